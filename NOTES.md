@@ -1,0 +1,35 @@
+# Notes
+
+## Open questions
+The brief leaves these open. Each says what the app does today.
+
+- **Is a day a calendar day or a working day?** The manager chooses for each project: Monday to Friday, or every day. Lengths, slips and the launch's distance from its promise are all counted in those days. Public holidays aren't known.
+- **Does blame ever move afterward?** No. If A slips five days, B then grows into the room that this made, and A shrinks back, the launch is still five days late and the ledger still charges A. B's delay left the launch unmoved, so it's never blamed. The controlling chain shows that B now holds the launch.
+- **When two overlapping delays arrive together, who pays?** The one that's saved first. The second is charged only what it adds.
+- **May the plan change after the promise?** Yes. A manager can add a task, drop one or change its prerequisites. Each is recorded against that task, as a revision is.
+- **Can a promise be made again?** No. A new promise takes a new project.
+- **Is there only one manager?** A manager can make others managers too, so that a project outlasts her holiday.
+
+## Rules that always hold
+Anyone with an account can start a project, and is its manager. Roles belong to a project, and the site's admins and staff get nothing extra in one.
+
+| In a project | Manager | Contributor | Sponsor | Anyone else |
+|-|-|-|-|-|
+| See the forecast, plan, ledger and team | yes | yes | yes | no |
+| Own a task | yes | yes | no | no |
+| Revise a task's length, or mark it finished | any task | their own | no | no |
+| Change the tasks, team or settings, or fix the promise | yes | no | no | no |
+
+1. Only a task's owner or a manager can revise it.
+2. The recorded slips and recoveries add up exactly to the launch's distance from its promised date, even when two owners report at once.
+3. A delay that leaves the launch unmoved is never blamed. Each entry records just how far its own change moved the launch.
+4. A revision is never charged more days than the task grew by, or credited with more than it shrank by.
+5. Once there's a promise, no length or prerequisite changes without an entry, which names the task and whoever changed it.
+6. A promise is never changed or deleted, and nor is an entry in the ledger.
+7. No task starts before its prerequisites have finished, and none waits for itself, however indirectly.
+8. Every task has an owner on the team, and every project has a manager.
+9. Nobody outside a project's team can see anything of it.
+
+## Other rules
+- A task starts on the day after its last prerequisite ends. The launch is on the day that the last task ends.
+- People are put on a team by email address, whether or not they have an account yet. They see the project once they sign in with that address.
