@@ -1,0 +1,2 @@
+.projects { display: grid; grid-template-columns: repeat(auto-fill, minmax(min(19rem, 100%), 1fr)); gap: 1rem; padding: 0; list-style: none }
+.projects:empty { display: none }

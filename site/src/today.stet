@@ -1,0 +1,14 @@
+// The reader's own date, which stays right in a tab that's left open overnight.
+import locale
+import time { Date }
+
+pub var date = read_clock()
+
+task follow_clock {
+  loop {
+    await sleep(10m)
+    @date = read_clock()
+  }
+}
+
+fn read_clock() -> Date { locale.local_date(Clock.now()) else time.date(Clock.now()) }
