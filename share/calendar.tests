@@ -1,0 +1,25 @@
+// March 1, 2027 is a Monday.
+fn march(day: Int) -> Date { Date.of(2027, 3, day) else panic("March has no such day") }
+
+test "six days from a Monday end on Saturday, or on Monday if weekends don't count" {
+  expect Calendar { start: march(1), workweek: :every_day }.end_date(6) == march(6)
+  expect Calendar { start: march(1), workweek: :weekdays }.end_date(5) == march(5)
+  expect Calendar { start: march(1), workweek: :weekdays }.end_date(6) == march(8)
+}
+
+test "a weekend belongs to the Monday after it" {
+  calendar = Calendar { start: march(3), workweek: :weekdays }
+  expect calendar.day_of(march(each(6, 7, 8))) == 3
+  expect calendar.day_of(march(1)) == -2
+}
+
+test "dates agree with counting them off one by one, from each day of the week" {
+  calendar = Calendar {
+    start: march(each(1..8)),
+    workweek: each(Workweek.weekdays, Workweek.every_day),
+  }
+
+  dates = calendar.start.through(Date { year: 2028, month: 4, day: 1 })
+  counted = dates.filter(date => calendar.workweek is :every_day or date.weekday() <= 5)
+  for day, date in counted { expect calendar.date_of(day) == date }
+}
