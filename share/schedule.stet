@@ -1,0 +1,120 @@
+// When a plan's tasks happen, and which of them control the launch. The server records moves with
+// this, and the page previews them. Each list of days has one for each task, in the plan's order.
+import ./plan { Days, Task }
+
+// Each task starts just as its last prerequisite ends, or on day 0 if it has none.
+spec fn is_on_time(tasks: [Task], ends: [Int], i: Int) -> Bool {
+  require 0 <= i < ends.size <= tasks.size
+
+  start = ends[i] - tasks[i].days
+  start >= 0
+    and every j in 0..i {
+      if tasks[i].waits_for(tasks[j]) { ends[j] <= start }
+    }
+    and (start == 0 or any j in 0..i { tasks[i].waits_for(tasks[j]) and ends[j] == start })
+}
+
+// How many days have gone by when each task ends.
+pub fn end_days(tasks: [Task]) -> List<Int> {
+  claim result.size == tasks.size
+  claim every i in 0..tasks.size { is_on_time(tasks, result, i) }
+
+  var ends = List<Int>()
+  for i, task in tasks {
+    var start = 0
+    for j in 0..i {
+      if task.waits_for(tasks[j]) { start = max(start, ends[j]) }
+    }
+
+    ends.push(start + task.days)
+  }
+
+  ends
+}
+
+// How many days it takes to reach the launch, which is when the last task ends.
+pub fn length(tasks: [Task]) -> Int {
+  claim every end in end_days(tasks) { end <= result }
+  claim if tasks.is_empty() { result == 0 } else { end_days(tasks).has(result) }
+
+  end_days(tasks).max() else 0
+}
+
+// How many days longer each task could take before the launch would move.
+pub fn slack_days(tasks: [Task]) -> List<Int> {
+  ends = end_days(tasks)
+  var latest_ends = List.filled(tasks.size, length(tasks))
+  for i, task in reverse tasks {
+    for j in 0..i {
+      if task.waits_for(tasks[j]) {
+        latest_ends[j] = min(latest_ends[j], latest_ends[i] - task.days)
+      }
+    }
+  }
+
+  List.filled_by(tasks.size, i => latest_ends[i] - ends[i])
+}
+
+// The positions of a chain of tasks that runs from day 0 to the launch with no gap. If several
+// chains tie, this is one of them.
+pub fn controlling_chain(tasks: [Task]) -> List<Int> {
+  claim every i in result { 0 <= i < tasks.size }
+  claim every n in 1..result.size { tasks[result[n]].waits_for(tasks[result[n - 1]]) }
+  claim result.sum(i => days_at(tasks, i)) == length(tasks)
+
+  ends = end_days(tasks)
+  var chain = List<Int>(), day = length(tasks)
+  for i, task in reverse tasks {
+    invariant chain.sum(link => days_at(tasks, link)) + day == length(tasks)
+
+    // Until the chain reaches day 0, its next link is among the tasks that are left.
+    invariant day == 0 or any j in 0..i {
+      ends[j] == day and (chain.is_empty() or tasks[chain[0]].waits_for(tasks[j]))
+    }
+
+    if ends[i] == day and (chain.is_empty() or tasks[chain[0]].waits_for(task)) {
+      chain.insert(0, i)
+      day -= task.days
+    }
+  }
+
+  chain
+}
+
+spec fn days_at(tasks: [Task], i: Int) -> Int { tasks.get(i)?.days else 0 }
+
+// A task that grows never brings the launch forward, or puts it back by more than it grew. The same
+// goes the other way round for one that shrinks.
+pub proof fn moves_no_further_than_its_cause(before: [Task], after: [Task], revised: Int) {
+  require differ_in_one_length(before, after, revised)
+
+  spec growth = after[revised].days - before[revised].days
+  claim min(0, growth) <= length(after) - length(before) <= max(0, growth)
+
+  ends_grow_no_further(before, after, revised, before.size)
+  ends_grow_no_further(after, before, revised, before.size)
+}
+
+pub spec fn differ_in_one_length(before: [Task], after: [Task], revised: Int) -> Bool {
+  0 <= revised < before.size and before.size == after.size and every i in 0..before.size {
+    before[i].id == after[i].id
+      and before[i].prerequisites == after[i].prerequisites
+      and (i == revised or before[i].days == after[i].days)
+  }
+}
+
+// The induction, over the first `count` tasks.
+proof fn ends_grow_no_further(before: [Task], after: [Task], revised: Int, count: Int) {
+  require differ_in_one_length(before, after, revised) and 0 <= count <= before.size
+
+  spec growth = max(0, after[revised].days - before[revised].days)
+  claim every i in 0..count {
+    end_days(after)[i] <= end_days(before)[i] + (if i < revised { 0 } else { growth })
+  }
+
+  if count > 0 {
+    ends_grow_no_further(before, after, revised, count - 1)
+    prove is_on_time(before, end_days(before), count - 1)
+    prove is_on_time(after, end_days(after), count - 1)
+  }
+}
