@@ -16,3 +16,6 @@ main > form.card { max-width: 32rem }
 .sign-in-again > .row { order: -1 }
 .sign-in-again::backdrop { background: var(--background) }
 fieldset[name=code] { display: contents }
+
+main { overflow-wrap: anywhere }
+.eyebrow { margin: 0; font-weight: 600; color: var(--primary-text) }

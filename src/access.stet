@@ -2,7 +2,7 @@
 // test the user themselves.
 import calls
 import server/backend { User }
-import server/private_rows { Reader }
+import server/private_rows
 import ../share/teammate { Teammate }
 import ./project { Project }
 import ./state { State }
@@ -35,4 +35,22 @@ pub fn as_teammate(db: State, user: User, project_id: Str) -> Viewer {
 pub fn project_ids(db: State, user: User) -> List<Text> {
   address = db.addresses.get(user.id) else return []
   db.projects.all_with_key(it => it.address, address).keys()
+}
+
+pub fn Viewer.may_manage(self) -> Bool { @me.role is :manager }
+
+pub fn as_manager(db: State, user: User, project_id: Str) -> Viewer {
+  viewer = as_teammate(db, user, project_id)
+  if not viewer.may_manage() {
+    fail calls.forbidden("Only the project's manager can do that.")
+  }
+
+  viewer
+}
+
+// A manager can't give up her own place, so a project always has one.
+pub fn Viewer.check_keeps_own_place(self, person_id: Int, becomes: Teammate?) {
+  if person_id == @me.id and (becomes?.role != @me.role or becomes?.address != @me.address) {
+    fail calls.forbidden("Only another manager can remove you, or change your role or address.")
+  }
 }

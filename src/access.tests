@@ -1,9 +1,14 @@
+import calls { Edit, Seen }
 import server/access_test { Customer }
-import server/scenarios { anonymous }
+import server/scenarios { TestClient, anonymous }
 import server/two_worlds
+import ../share/teammate { TeamRole }
 import ./account { joined, signed_in }
+import ./cast { person }
 import ./main { play }
 import ./people { invited }
+import ./projects
+import ./team { Member }
 
 // This fails if a user can see or change what's another's, or use what's only for staff. It finds
 // each export by itself.
@@ -44,11 +49,27 @@ fn set_up_users(name: Str) -> Customer {
   expect signed_out.post("/_calls/sign_out", "").status() == 204
   ((clerk, _), (leaver, leaver_id)) =
     (invited("clerk-{name}", :staff), invited("left-{name}", :staff))
+
+  id = user.send(Server.projects.create(cast.settings("{name}'s launch")))
+  (deputy, deputy_row) = on_team(user, id, "deputy-{name}", :manager)
+  (_, spare_row) = on_team(user, id, "spare-{name}", :sponsor)
+  renamed = Edit.of(spare_row.details, person("extra-{name}", :sponsor))
+  details = user.send(Server.team.update(id, spare_row.id, renamed))
+  user.send(Server.team.remove(id, Seen.of(Member { id: spare_row.id, details })))
+
   Customer {
-    people: [user],
+    people: [copy user],
     staff: [copy admin, copy clerk],  // They may see every user's data.
     staff_only: ["/_calls/people/*"],
     refused: [(signed_out, "/_calls/account/my_name"), (clerk, only_for_admins)],
-    leavers: [(leaver, admin.new_call(Server.people.set_disabled(leaver_id, true)))],
+    leavers: [
+      (leaver, admin.new_call(Server.people.set_disabled(leaver_id, true))),
+      (deputy, user.new_call(Server.team.remove(id, Seen.of(deputy_row)))),
+    ],
   }
+}
+
+fn on_team(manager: TestClient, id: Str, name: Str, role: TeamRole) -> (TestClient, Member) {
+  details = person(name, role)
+  (joined(name), Member { id: manager.send(Server.team.add(id, details)), details })
 }

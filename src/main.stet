@@ -18,7 +18,11 @@ import ./routes
 import ./state { database }
 
 // Only the rules, and a Viewer for someone on the team, can look inside a project's rows.
-claim never uses private_rows.read_as except [access.find, state.State.rules]
+claim never uses private_rows.read_as except [
+  access.find,
+  state.State.rules,
+  state.State.invariants,
+]
 
 fn main() {
   system.private_file_modes()  // so that this machine's other users can't read what it saves

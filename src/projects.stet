@@ -19,6 +19,23 @@ export query list(user: User, db: State) -> List<ProjectCard> {
   })
 }
 
+// What every screen of a project needs to know.
+pub data Heading { settings: Settings, my_id: Int, my_name: Text, may_manage: Bool }
+
+export query heading(user: User, db: State, id: Text) -> Heading {
+  viewer = access.as_teammate(db, user, id)
+  Heading {
+    settings: Settings(viewer.project),
+    my_id: viewer.me.id,
+    my_name: viewer.me.name,
+    may_manage: viewer.may_manage(),
+  }
+}
+
+fn Settings.new(saved: Project) -> Settings {
+  Settings { name: saved.name, calendar: saved.calendar }
+}
+
 // Whoever starts a project is its manager. Returns its id.
 export mutation create(user: User, edit db: State, edit tx: Tx, settings: Settings) -> Text {
   (some(name), some(address)) = (db.names.get(user.id), db.addresses.get(user.id))

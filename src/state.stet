@@ -34,6 +34,10 @@ pub fn State.add_account(edit self, id: Str, name: Name, email: Str) {
   @addresses.put(id, teammate.plain_address(email))
 }
 
+pub fn State.put_project(edit self, id: Str, take changed: Project) {
+  @projects.put(id, Private(id, changed))
+}
+
 pub const database = saved_state.Database<State>.new()
 
 // Users sign in with an email address that they've shown is theirs. Their session is in a cookie.
@@ -69,5 +73,14 @@ pub State is saved_state.Stored {
 
     kept_permitted = tx.keeps_rule("only a manager changes a project", is_permitted)
     proved require kept_permitted
+  }
+
+  // These are also tested on all the rows that a new release starts with.
+  fn invariants(before: State, after: State, edit checks: saved_state.Checks) {
+    has_manager = after.projects.all_changes(before.projects, (_, _, now) => {
+      opened(now)?.team.any(person => person.role is :manager) else true
+    })
+
+    checks.guard_rule("every project has a manager", has_manager)
   }
 }

@@ -55,3 +55,8 @@ test "only a manager changes a project" {
     .contains("only a manager")
   expect objection(other, :admin, db => db.projects.remove("atlas")).contains("only a manager")
 }
+
+test "every project has a manager" {
+  expect objection("ann", db => db.edit_project(it => { it.team[0].role = :sponsor }))
+    .contains("has a manager")
+}

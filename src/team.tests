@@ -1,0 +1,115 @@
+import tasks
+import test_tabs { css }
+import server/scenarios { becomes_true }
+import ./account { joined }
+import ./cast { Cast, ann_id, bo_id, person, sam_id }
+import ./main { play }
+import ./projects
+
+with scenarios
+
+test "someone who is added before they have an account finds the project when they join"
+    with test_tabs {
+  play(() => {
+    Cast { id, ann, .. } = cast.with_team()
+    tab = ann.open_tab("/projects/{id}/team")
+    tab.type("Name", "Di")
+    tab.type("Email", "DI@Example.com")
+    tab.type("Role", "sponsor")
+    tab.click("Add to the team")
+    expect tab.texts(css(".team b")) == ["Ann (you)", "Bo", "Cy", "Sam", "Di"]
+    expect tab.is_visible("5 people") and tab.is_visible("Sponsor · di@example.com")
+    expect joined("di").send(Server.projects.list())[0].role is :sponsor
+  })
+}
+
+test "no two people share a name or an address, and an address has to be one" {
+  play(() => {
+    Cast { id, ann, .. } = cast.with_team()
+    for (name, email, refusal) in [
+      ("bo", "other@example.com", "Someone on the team already has that name."),
+      ("Other", " BO@example.com", "That address is already on the team."),
+      ("Other", "other", "Enter an email address."),
+    ] {
+      expect ann.send(Server.team.add(id, Details { name, email })) fails e and e.message == refusal
+    }
+  })
+}
+
+test "a team has a limit" {
+  play(() => {
+    Cast { id, ann, .. } = cast.with_team()
+    for n in 4..max_team_size { _ = ann.send(Server.team.add(id, person("p{n}", :sponsor))) }
+    expect ann.send(Server.team.add(id, person("Di", :sponsor))) fails e
+      and e.message == "A team can have up to 100 people."
+  })
+}
+
+test "only a manager is offered changes to the team, or can make them" with test_tabs {
+  play(() => {
+    Cast { id, bo, sam, .. } = cast.with_team()
+    promotion = Edit.of(person("Bo", :contributor), person("Bo", :manager))
+    sams_row = Seen.of(Member { id: sam_id, details: person("Sam", :sponsor) })
+    for other in [bo, sam] {
+      expect other.open_tab("/projects/{id}/team").count(css("main button")) == 0
+      expect other.send(Server.team.add(id, person("Di", :manager))) fails e
+        and e.kind is :forbidden
+      expect other.send(Server.team.update(id, bo_id, promotion)) fails e and e.kind is :forbidden
+      expect other.send(Server.team.remove(id, sams_row)) fails e and e.kind is :forbidden
+    }
+  })
+}
+
+test "someone who is removed loses the project, even on a screen that's open" with test_tabs {
+  play(() => {
+    Cast { id, ann, sam, .. } = cast.with_team()
+    (anns, sams) = (ann.open_tab("/projects/{id}/team"), sam.open_tab("/projects/{id}/team"))
+    anns.click("Remove Sam")
+    anns.click(css("dialog .danger"))
+    expect becomes_true(
+      15s,
+      () => sams.is_visible("That project doesn't exist, or you aren't on its team."),
+    )
+    expect not sams.screen().contains("Atlas") and sam.send(Server.projects.list()).is_empty()
+  })
+}
+
+test "a manager can rename herself, but not step down, move or leave" with test_tabs {
+  play(() => {
+    Cast { id, ann, .. } = cast.with_team()
+    own = person("Ann", :manager)
+    for becomes in [person("Ann", :sponsor), person("Amy", :manager)] {
+      expect ann.send(Server.team.update(id, ann_id, Edit.of(own, becomes))) fails e
+        and e.kind is :forbidden
+    }
+
+    expect ann.send(Server.team.remove(id, Seen.of(Member { id: ann_id, details: own }))) fails e
+      and e.kind is :forbidden
+
+    tab = ann.open_tab("/projects/{id}/team")
+    tab.click("Edit Ann")
+    tab.type("Name", "Ann Lee")
+    tab.click("Save")
+    expect tab.is_visible("Ann Lee (you)")
+  })
+}
+
+test "when two managers demote each other at once, one is left" {
+  play(() => {
+    Cast { id, ann, bo, sam, .. } = cast.with_team()
+    _ = ann.send(
+      Server.team.update(id, bo_id, Edit.of(person("Bo", :contributor), person("Bo", :manager)))
+    )
+    rivals = [(ann, bo_id, "Bo"), (bo, ann_id, "Ann")]
+    simulate(only: [], () => {
+      _ = tasks.map_index(2, i => {
+        (client, other_id, name) = rivals[i]
+        client.post_call(
+          Server.team.update(id, other_id, Edit.of(person(name, :manager), person(name, :sponsor)))
+        )
+      })
+    })
+
+    expect sam.send(Server.team.list(id)).count(member => member.details.role is :manager) == 1
+  })
+}
