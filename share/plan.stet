@@ -14,3 +14,51 @@ pub data Task {
 }
 
 pub fn Task.waits_for(self, other: Task) -> Bool { @prerequisites.has(other.id) }
+
+// The schedule relies on this. It also means that no task waits for itself, however indirectly.
+pub fn is_in_order(tasks: [Task]) -> Bool {
+  var earlier = Set<Int>()
+  for task in tasks {
+    if earlier.has(task.id) or not task.prerequisites.all(id => earlier.has(id)) { return false }
+    earlier.add(task.id)
+  }
+
+  true
+}
+
+// Moves each task after its prerequisites. Returns none if some wait for each other in a circle, or
+// for a task that isn't there.
+pub fn put_in_order(tasks: [Task]) -> List<Task>? {
+  var ordered = List<Task>(), placed = Set<Int>()
+  while ordered.size < tasks.size {
+    ready = try tasks.first_where(
+      task => not placed.has(task.id) and task.prerequisites.all(id => placed.has(id))
+    )
+    placed.add(ready.id)
+    ordered.push(ready)
+  }
+
+  ordered
+}
+
+// Whatever waited for the dropped task waits for its prerequisites instead. Otherwise the chain
+// would come apart, and dropping one day's work could be credited with weeks.
+pub fn without(tasks: [Task], dropped: Task) -> List<Task> {
+  var rest = tasks.filter(task => task.id != dropped.id)
+  for edit task in rest {
+    if task.waits_for(dropped) {
+      task.prerequisites =
+        tidy(task.prerequisites.filter(id => id != dropped.id) + copy dropped.prerequisites)
+    }
+  }
+
+  rest
+}
+
+// Prerequisites are saved sorted and without repeats, so that the same choice always compares
+// equal.
+pub fn tidy(ids: [Int]) -> List<Int> {
+  var sorted = ids.sorted()
+  sorted.dedup()
+  sorted
+}
