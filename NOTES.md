@@ -35,3 +35,6 @@ Anyone with an account can start a project, and is its manager. Roles belong to 
 - People are put on a team by email address, whether or not they have an account yet. They see the project once they sign in with that address.
 - No email is sent when someone is added. Everyone on a team sees the others' addresses.
 - A team has up to 100 people, and no two share a name or an address. A manager can't remove herself, or change her own role or address.
+- Someone who owns a task can't be removed or made a sponsor until it's given to someone else.
+- A plan has up to 300 tasks, each of 1 to 999 days, and no two share a name.
+- When a task is dropped, those that waited for it wait for its prerequisites instead.

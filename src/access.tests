@@ -5,8 +5,10 @@ import server/two_worlds
 import ../share/teammate { TeamRole }
 import ./account { joined, signed_in }
 import ./cast { person }
+import ./forecast
 import ./main { play }
 import ./people { invited }
+import ./planning { TaskDetails }
 import ./projects
 import ./team { Member }
 
@@ -56,6 +58,7 @@ fn set_up_users(name: Str) -> Customer {
   renamed = Edit.of(spare_row.details, person("extra-{name}", :sponsor))
   details = user.send(Server.team.update(id, spare_row.id, renamed))
   user.send(Server.team.remove(id, Seen.of(Member { id: spare_row.id, details })))
+  plan_project(user, id, name)
 
   Customer {
     people: [copy user],
@@ -72,4 +75,23 @@ fn set_up_users(name: Str) -> Customer {
 fn on_team(manager: TestClient, id: Str, name: Str, role: TeamRole) -> (TestClient, Member) {
   details = person(name, role)
   (joined(name), Member { id: manager.send(Server.team.add(id, details)), details })
+}
+
+fn plan_project(manager: TestClient, id: Str, name: Str) {
+  for n in 0..3 {
+    _ = manager.send(Server.planning.add(id, TaskDetails {
+      title: "{name}'s task {n}",
+      owner: 0,
+      days: 2,
+    }))
+  }
+
+  planned = manager.send(Server.forecast.get(id)).tasks.map(row => copy row.task)
+  first = TaskDetails(planned[0])
+  _ = manager.send(Server.planning.update(id, planned[0].id, Edit.of(first, TaskDetails {
+    ..first,
+    days: 3,
+  })))
+
+  manager.send(Server.planning.drop(id, Seen.of(planned[2])))
 }

@@ -2,8 +2,11 @@
 import time { Date }
 import server/scenarios { TestClient }
 import ../share/calendar { Calendar }
+import ../share/plan { Task }
 import ../share/teammate { TeamRole }
 import ./account { joined }
+import ./forecast
+import ./planning { TaskDetails }
 import ./projects { Settings }
 import ./team { Details }
 
@@ -35,4 +38,35 @@ pub fn with_team() -> Cast {
   expect ann.send(Server.team.add(id, person("Cy", :contributor))) == cy_id
   expect ann.send(Server.team.add(id, person("Sam", :sponsor))) == sam_id
   Cast { id, ann, bo: joined("Bo"), cy: joined("Cy"), sam: joined("Sam") }
+}
+
+// The tasks' ids.
+pub const design = 4
+pub const build = 5
+pub const docs = 6
+pub const ship = 7
+
+// Design (5 days) comes before Build (10) and Docs (7), and Ship (3) waits for both of those. So
+// Docs has 3 days of slack, and the launch is after 18 working days, on Wednesday, March 24.
+pub fn with_plan() -> Cast {
+  people = with_team()
+  for details in [
+    TaskDetails { title: "Design", owner: ann_id, days: 5 },
+    TaskDetails { title: "Build", owner: bo_id, days: 10, prerequisites: [design] },
+    TaskDetails { title: "Docs", owner: cy_id, days: 7, prerequisites: [design] },
+    TaskDetails { title: "Ship", owner: bo_id, days: 3, prerequisites: [build, docs] },
+  ] {
+    _ = people.ann.send(Server.planning.add(people.id, details))
+  }
+
+  people
+}
+
+pub fn Cast.task(self, task_id: Int) -> Task {
+  rows = @sam.send(Server.forecast.get(@id)).tasks
+  rows.first_where(row => row.task.id == task_id)?.task else panic("it isn't in the plan")
+}
+
+pub fn Cast.launch(self) -> Text {
+  "{@sam.send(Server.forecast.get(@id)).launch else panic("there are no tasks")}"
 }

@@ -1,8 +1,18 @@
 // A project, as it's saved.
+import calls
+import time { Date }
 import ../share/calendar { Calendar }
+import ../share/plan { Task }
+import ../share/schedule
 import ../share/teammate { Name, Teammate }
 
-pub data Project { name: Name, calendar: Calendar, team: List<Teammate>, last_id: Int = 0 }
+pub data Project {
+  name: Name,
+  calendar: Calendar,
+  team: List<Teammate>,
+  tasks: List<Task> = [],
+  last_id: Int = 0,
+}
 
 // No id is given out twice, so a screen that's out of date can't act on the wrong row.
 pub fn Project.new_id(edit self) -> Int {
@@ -19,3 +29,19 @@ pub fn Project.teammate_at(self, address: Str) -> Teammate? {
 
   @team.first_where(person => person.address == address)
 }
+
+pub fn Project.can_own_tasks(self, person_id: Int) -> Bool {
+  @team.any(person => person.id == person_id and person.role is not :sponsor)
+}
+
+pub fn Project.owner_of(self, task: Task) -> Teammate {
+  @team.first_where(person => person.id == task.owner)
+    else panic("every task has an owner on the team")
+}
+
+pub fn Project.position_of(self, task_id: Int) -> Size {
+  @tasks.find_where(task => task.id == task_id)
+    else fail calls.not_found("That task is no longer in the plan.")
+}
+
+pub fn Project.launch(self) -> Date { @calendar.end_date(schedule.length(@tasks)) }

@@ -3,7 +3,9 @@ import server/backend
 import server/http
 import ./account
 import ./account_mail
+import ./forecast
 import ./people
+import ./planning
 import ./projects
 import ./reset
 import ./state { database }
@@ -19,7 +21,9 @@ pub fn config() -> http.Config {
 // A file's add_routes serves its queries and mutations.
 pub fn add(edit router: backend.Router) {
   account.add_routes(edit router)
+  forecast.add_routes(edit router)
   people.add_routes(edit router)
+  planning.add_routes(edit router)
   projects.add_routes(edit router)
   reset.add_routes(edit router)
   team.add_routes(edit router)

@@ -6,6 +6,7 @@ import server/members
 import server/private_rows { Private }
 import server/saved_state
 import server/store
+import ../share/plan
 import ../share/teammate { Name }
 import ./project { Project }
 import ./roles { Role }
@@ -82,5 +83,19 @@ pub State is saved_state.Stored {
     })
 
     checks.guard_rule("every project has a manager", has_manager)
+
+    has_owners = after.projects.all_changes(before.projects, (_, _, now) => {
+      saved = opened(now) else return true
+      saved.tasks.all(task => saved.can_own_tasks(task.owner))
+    })
+
+    checks.guard_rule("every task has an owner on the team", has_owners)
+
+    is_in_order = after.projects.all_changes(before.projects, (_, _, now) => {
+      saved = opened(now) else return true
+      plan.is_in_order(saved.tasks)
+    })
+
+    checks.guard_rule("every task comes after its prerequisites", is_in_order)
   }
 }

@@ -2,6 +2,7 @@
 // rule were weakened or removed.
 import time { Date }
 import ../share/calendar { Calendar }
+import ../share/plan { Task }
 import ../share/teammate { Teammate }
 
 // Ann manages the project, Bo and Cy contribute, Sam sponsors it, and Mal is a stranger.
@@ -16,6 +17,10 @@ fn sample_state() -> State {
       Teammate { id: 1, name: "Bo", address: "bo@example.com", role: :contributor },
       Teammate { id: 2, name: "Cy", address: "cy@example.com", role: :contributor },
       Teammate { id: 3, name: "Sam", address: "sam@example.com", role: :sponsor },
+    ],
+    tasks: [
+      Task { id: 4, title: "Build", owner: 1, days: 10 },
+      Task { id: 5, title: "Docs", owner: 2, days: 7 },
     ],
   }
 
@@ -59,4 +64,16 @@ test "only a manager changes a project" {
 test "every project has a manager" {
   expect objection("ann", db => db.edit_project(it => { it.team[0].role = :sponsor }))
     .contains("has a manager")
+}
+
+test "every task has an owner on the team" {
+  (sponsor, stranger) = (3, 9)
+  owner = each(sponsor, stranger)
+  expect objection("ann", db => db.edit_project(it => { it.tasks[0].owner = owner }))
+    .contains("has an owner")
+}
+
+test "every task comes after its prerequisites" {
+  expect objection("ann", db => db.edit_project(it => { it.tasks[0].prerequisites = [4] }))
+    .contains("comes after")
 }

@@ -48,6 +48,7 @@ export mutation update(
   person = checked(changed, person_id, change.over(Member(changed.team[at]).details))
   viewer.check_keeps_own_place(person_id, person)
   changed.team[at] = person
+  check_no_orphans(changed, person.name)
   db.put_project(id, changed)
   Member(person).details
 }
@@ -58,7 +59,14 @@ export mutation remove(user: User, edit db: State, id: Text, seen: Seen<Member>)
   leaver = changed.team.remove(position_of(changed, seen.value.id))
   seen.check_unchanged(Member(leaver))
   viewer.check_keeps_own_place(leaver.id, none)
+  check_no_orphans(changed, leaver.name)
   db.put_project(id, changed)
+}
+
+fn check_no_orphans(changed: Project, name: Str) {
+  if changed.tasks.first_where(task => not changed.can_own_tasks(task.owner)) is some(orphan) {
+    fail calls.invalid("{name} owns “{orphan.title}”. Give their tasks to someone else first.")
+  }
 }
 
 fn position_of(saved: Project, person_id: Int) -> Size {
