@@ -94,4 +94,5 @@ fn plan_project(manager: TestClient, id: Str, name: Str) {
   })))
 
   manager.send(Server.planning.drop(id, Seen.of(planned[2])))
+  manager.send(Server.projects.promise(id, cast.proposal(manager, id)))
 }

@@ -1,4 +1,5 @@
 // The people and the project that the scenes share.
+import calls { Seen }
 import time { Date }
 import server/scenarios { TestClient }
 import ../share/calendar { Calendar }
@@ -7,7 +8,7 @@ import ../share/teammate { TeamRole }
 import ./account { joined }
 import ./forecast
 import ./planning { TaskDetails }
-import ./projects { Settings }
+import ./projects { Proposal, Settings }
 import ./team { Details }
 
 // Ann manages the project, Bo and Cy contribute to it, and Sam sponsors it.
@@ -60,6 +61,17 @@ pub fn with_plan() -> Cast {
   }
 
   people
+}
+
+pub fn with_promise() -> Cast {
+  atlas = with_plan()
+  atlas.ann.send(Server.projects.promise(atlas.id, proposal(atlas.ann, atlas.id)))
+  atlas
+}
+
+pub fn proposal(client: TestClient, id: Str) -> Seen<Proposal> {
+  shown = client.send(Server.forecast.get(id))
+  Seen.of(Proposal { launch: shown.launch, tasks: shown.tasks.map(row => copy row.task) })
 }
 
 pub fn Cast.task(self, task_id: Int) -> Task {

@@ -6,11 +6,15 @@ import ../share/plan { Task }
 import ../share/schedule
 import ../share/teammate { Name, Teammate }
 
+// The plan as it was when it was fixed, and the date that it led to.
+pub data Promise { made_at: Moment, launch: Date, tasks: List<Task> }
+
 pub data Project {
   name: Name,
   calendar: Calendar,
   team: List<Teammate>,
   tasks: List<Task> = [],
+  promise: Promise? = none,
   last_id: Int = 0,
 }
 
@@ -45,3 +49,10 @@ pub fn Project.position_of(self, task_id: Int) -> Size {
 }
 
 pub fn Project.launch(self) -> Date { @calendar.end_date(schedule.length(@tasks)) }
+
+// How many of the project's days the launch is after its promised date. It's negative if it's
+// early.
+pub fn Project.days_late(self) -> Int {
+  promised = @promise else return 0
+  @calendar.day_of(@launch()) - @calendar.day_of(promised.launch)
+}

@@ -1,11 +1,13 @@
-// Starting a project, and listing a person's projects.
-import calls
+// A person's projects, and each one's life from a draft to a promise.
+import calls { Edit, Seen }
+import time { Date }
 import server/backend { Tx, User }
 import server/private_rows { Private }
 import ../share/calendar { Calendar }
+import ../share/plan { Task }
 import ../share/teammate { Name, TeamRole, Teammate }
 import ./access
-import ./project { Project }
+import ./project { Project, Promise }
 import ./state { State }
 
 pub data Settings { name: Name, calendar: Calendar }
@@ -20,12 +22,19 @@ export query list(user: User, db: State) -> List<ProjectCard> {
 }
 
 // What every screen of a project needs to know.
-pub data Heading { settings: Settings, my_id: Int, my_name: Text, may_manage: Bool }
+pub data Heading {
+  settings: Settings,
+  is_promised: Bool,
+  my_id: Int,
+  my_name: Text,
+  may_manage: Bool,
+}
 
 export query heading(user: User, db: State, id: Text) -> Heading {
   viewer = access.as_teammate(db, user, id)
   Heading {
     settings: Settings(viewer.project),
+    is_promised: viewer.project.promise is not none,
     my_id: viewer.me.id,
     my_name: viewer.me.name,
     may_manage: viewer.may_manage(),
@@ -46,4 +55,47 @@ export mutation create(user: User, edit db: State, edit tx: Tx, settings: Settin
   id = tx.new_id()
   db.projects.insert(id, Private(id, started))
   id
+}
+
+export mutation update(user: User, edit db: State, id: Text, change: Edit<Settings>) -> Settings {
+  saved = access.as_manager(db, user, id).project
+  settings = change.over(Settings(saved))
+  if saved.promise is not none and settings.calendar != saved.calendar {
+    fail calls.invalid(
+      "The start and the days that count are part of the promise, so they can't change."
+    )
+  }
+
+  db.put_project(id, Project { ..saved, name: settings.name, calendar: settings.calendar })
+  settings
+}
+
+export mutation delete(user: User, edit db: State, id: Text) {
+  if access.as_manager(db, user, id).project.promise is not none {
+    fail calls.invalid("A project that has made a promise can't be deleted.")
+  }
+
+  db.projects.remove(id)
+}
+
+// What the manager is looking at when she promises it.
+pub data Proposal { launch: Date?, tasks: List<Task> }
+
+export mutation promise(user: User, edit db: State, edit tx: Tx, id: Text, seen: Seen<Proposal>) {
+  saved = access.as_manager(db, user, id).project
+  if saved.promise is not none { fail calls.invalid("The promise has already been fixed.") }
+  if saved.tasks.is_empty() { fail calls.invalid("Add a task before you fix the promise.") }
+
+  launch = saved.launch()
+  seen.check_unchanged(Proposal { launch, tasks: saved.tasks })
+
+  // A date hasn't passed until it's over in the last time zone, 12 hours behind UTC.
+  if launch < time.date(tx.now - 12h) {
+    fail calls.invalid(
+      "That launch date has already passed. Change the start date or the tasks first."
+    )
+  }
+
+  promised = Promise { made_at: tx.now, launch, tasks: saved.tasks }
+  db.put_project(id, Project { ..saved, promise: promised })
 }

@@ -12,3 +12,11 @@ fn may_change(address: Str, was: Project?, now: Project?) -> Bool {
   earlier = was else return now?.teammate_at(address)?.role == :manager
   earlier.teammate_at(address)?.role == :manager
 }
+
+// The calendar is fixed along with the date, or the launch could move with no task to answer for
+// it.
+fn keeps_promise(was: Project?, now: Project?) -> Bool {
+  earlier = was else return true
+  if earlier.promise is none { return true }
+  now is some(later) and later.promise == earlier.promise and later.calendar == earlier.calendar
+}

@@ -74,6 +74,13 @@ pub State is saved_state.Stored {
 
     kept_permitted = tx.keeps_rule("only a manager changes a project", is_permitted)
     proved require kept_permitted
+
+    promise_stands = projects.all_changes(
+      before.projects,
+      (_, was, now) => keeps_promise(opened(was), opened(now)),
+    )
+    kept_promise = tx.keeps_rule("a promise is never changed or deleted", promise_stands)
+    proved require kept_promise
   }
 
   // These are also tested on all the rows that a new release starts with.

@@ -4,12 +4,13 @@ import time { Date }
 import ../share/calendar { Calendar }
 import ../share/plan { Task }
 import ../share/teammate { Teammate }
+import ./project { Promise }
 
 // Ann manages the project, Bo and Cy contribute, Sam sponsors it, and Mal is a stranger.
 fn sample_state() -> State {
   var db = State {}
   for id in ["ann", "bo", "cy", "sam", "mal"] { db.add_account(id, "Someone", "{id}@example.com") }
-  atlas = Project {
+  var atlas = Project {
     name: "Atlas",
     calendar: Calendar { start: Date { year: 2027, month: 3, day: 1 }, workweek: :weekdays },
     team: [
@@ -24,6 +25,7 @@ fn sample_state() -> State {
     ],
   }
 
+  atlas.promise = Promise { made_at: Moment.epoch(), launch: atlas.launch(), tasks: atlas.tasks }
   db.projects.insert("atlas", Private("atlas", atlas))
   db
 }
@@ -76,4 +78,12 @@ test "every task has an owner on the team" {
 test "every task comes after its prerequisites" {
   expect objection("ann", db => db.edit_project(it => { it.tasks[0].prerequisites = [4] }))
     .contains("comes after")
+}
+
+test "a promise is never changed or deleted" {
+  rule = "a promise is never changed"
+  expect objection("ann", db => db.edit_project(it => { it.promise = none })).contains(rule)
+  expect objection("ann", db => db.edit_project(it => { it.calendar.workweek = :every_day }))
+    .contains(rule)
+  expect objection("ann", db => db.projects.remove("atlas")).contains(rule)
 }
