@@ -39,3 +39,5 @@ Anyone with an account can start a project, and is its manager. Roles belong to 
 - A plan has up to 300 tasks, each of 1 to 999 days, and no two share a name.
 - When a task is dropped, those that waited for it wait for its prerequisites instead.
 - A promise needs a task, and a launch date that hasn't passed. It fixes the start date and the days that count too. Until then the project is a draft, which records nothing and can be deleted.
+- Every entry needs a reason. Renaming a task or giving it to someone else makes no entry, and earlier entries keep the names that they were written with.
+- A promised plan's last task can't be dropped.

@@ -1,6 +1,9 @@
 // A plan is a list of tasks, in which each comes after its prerequisites.
 import ./teammate { Name }
 
+// Each change schedules the whole plan again, and has to stay quick.
+pub const max_tasks = 300
+
 pub type Days = Int where 1 <= it <= 999, "Enter a whole number of days, from 1 to 999."
 
 // `owner` is a teammate's id, and the prerequisites are other tasks' ids.

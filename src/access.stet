@@ -2,8 +2,9 @@
 // test the user themselves.
 import calls
 import server/backend { User }
-import server/private_rows
+import server/private_rows { Private, Reader }
 import ../share/teammate { Teammate }
+import ./entry { Entry }
 import ./project { Project }
 import ./state { State }
 
@@ -12,6 +13,7 @@ pub check Viewer {
   pub readonly project_id: Text,
   pub readonly project: Project,
   pub readonly me: Teammate,
+  reader: Reader,
 }
 
 pub fn find(db: State, user: User, project_id: Str) -> Viewer? {
@@ -19,11 +21,15 @@ pub fn find(db: State, user: User, project_id: Str) -> Viewer? {
     viewer.project.team.has(viewer.me) and db.addresses.get(user.id) == viewer.me.address
   }
 
+  claim if result is some(viewer) {
+    viewer.project_id == project_id and db.holds(project_id, viewer.project)
+  }
+
   reader = private_rows.read_as(project_id)
   stored = try db.projects.get(project_id)
   saved = try stored.read(reader)
   me = try saved.teammate_at(try db.addresses.get(user.id))
-  Viewer { project_id, project: saved, me }
+  Viewer { project_id, project: saved, me, reader }
 }
 
 // A stranger is told the same whether or not the project exists.
@@ -35,6 +41,12 @@ pub fn as_teammate(db: State, user: User, project_id: Str) -> Viewer {
 pub fn project_ids(db: State, user: User) -> List<Text> {
   address = db.addresses.get(user.id) else return []
   db.projects.all_with_key(it => it.address, address).keys()
+}
+
+pub fn Viewer.entries(self, db: State) -> List<Entry> {
+  db.ledger.all().under(@project_id).values().map(stored => {
+    copy (stored.read(@reader) else panic("an entry belongs to the project that it's under"))
+  })
 }
 
 pub fn Viewer.may_manage(self) -> Bool { @me.role is :manager }

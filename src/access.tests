@@ -93,6 +93,6 @@ fn plan_project(manager: TestClient, id: Str, name: Str) {
     days: 3,
   })))
 
-  manager.send(Server.planning.drop(id, Seen.of(planned[2])))
   manager.send(Server.projects.promise(id, cast.proposal(manager, id)))
+  manager.send(Server.planning.drop(id, Seen.of(planned[2]), "{name} cut it"))
 }

@@ -7,6 +7,7 @@ import ../share/plan { Task }
 import ../share/teammate { TeamRole }
 import ./account { joined }
 import ./forecast
+import ./ledger { Line }
 import ./planning { TaskDetails }
 import ./projects { Proposal, Settings }
 import ./team { Details }
@@ -82,3 +83,5 @@ pub fn Cast.task(self, task_id: Int) -> Task {
 pub fn Cast.launch(self) -> Text {
   "{@sam.send(Server.forecast.get(@id)).launch else panic("there are no tasks")}"
 }
+
+pub fn Cast.lines(self) -> List<Line> { @sam.send(Server.ledger.lines(@id)) }

@@ -30,7 +30,7 @@ export query get(user: User, db: State, id: Text) -> Forecast {
     calendar: saved.calendar,
     launch: if not saved.tasks.is_empty() { saved.launch() } else { none },
     promised: saved.promise?.launch,
-    days_late: saved.days_late(),
+    days_late: saved.days_late,
     tasks: scheduled_tasks(viewer),
     chain: schedule.controlling_chain(saved.tasks),
   }

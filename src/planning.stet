@@ -1,15 +1,16 @@
-// How a manager adds, edits and drops tasks.
+// How a manager adds, edits and drops tasks. Once there's a promise, whatever can move the launch
+// takes a reason.
 import calls { Edit, Seen }
 import unicode
-import server/backend { User }
-import ../share/plan { Days, Task }
+import server/backend { Tx, User }
+import ../share/plan { Days, Task, max_tasks }
+import ../share/schedule
 import ../share/teammate { Name }
 import ./access
+import ./entry { Change, Reason }
+import ./ledger { Cause }
 import ./project { Project }
 import ./state { State }
-
-// Each change schedules the whole plan again, and has to stay quick.
-pub const max_tasks = 300
 
 pub data TaskDetails { title: Name, owner: Int, days: Days, prerequisites: List<Int> = [] }
 
@@ -19,9 +20,16 @@ pub fn TaskDetails.new(task: Task) -> TaskDetails {
 }
 
 // Returns the new task's id.
-export mutation add(user: User, edit db: State, id: Text, details: TaskDetails) -> Int {
+export mutation add(
+  user: User,
+  edit db: State,
+  edit tx: Tx,
+  id: Text,
+  details: TaskDetails,
+  reason: Reason? = none,
+) -> Int {
   viewer = access.as_manager(db, user, id)
-  var changed = viewer.project
+  var changed = copy viewer.project
   if changed.tasks.size >= max_tasks {
     fail calls.invalid("A plan can have up to {max_tasks} tasks.")
   }
@@ -29,42 +37,78 @@ export mutation add(user: User, edit db: State, id: Text, details: TaskDetails) 
   task_id = changed.new_id()
   task = checked(changed, task_id, details)
   changed.tasks.push(task)
-  db.put_project(id, changed)
+  _ = ledger.record(edit db, tx, viewer, changed, Cause { task, change: :added(task.days), reason })
   task_id
 }
 
 export mutation update(
   user: User,
   edit db: State,
+  edit tx: Tx,
   id: Text,
   task_id: Int,
   details: Edit<TaskDetails>,
+  reason: Reason? = none,
 ) -> TaskDetails {
   viewer = access.as_manager(db, user, id)
-  var changed = viewer.project
+  var changed = copy viewer.project
   at = changed.position_of(task_id)
   saved = viewer.project.tasks[at]
-  task = Task {
-    ..checked(changed, task_id, details.over(TaskDetails(saved))),
-    is_finished: saved.is_finished,
+  var task = checked(changed, task_id, details.over(TaskDetails(saved)))
+  task.is_finished = saved.is_finished
+
+  // An entry has one cause, so a new length can't come in along with new prerequisites.
+  if changed.promise is not none and task.days != saved.days {
+    fail calls.invalid(
+      "The plan has been promised, so a new length has to be recorded as a revision."
+    )
   }
 
   changed.tasks[at] = task
-  changed.tasks = plan.put_in_order(changed.tasks) else fail calls.invalid(
-    "One of those prerequisites waits for this task, so neither could start."
-  )
-  db.put_project(id, changed)
+  if task.prerequisites == saved.prerequisites {
+    // A promised task has kept its length too, so the launch stays put and there's nothing to
+    // record.
+    proof schedule.moves_no_further_than_its_cause(viewer.project.tasks, changed.tasks, at)
+    db.put_project(id, viewer.project, changed)
+  } else {
+    changed.tasks = plan.put_in_order(changed.tasks) else fail calls.invalid(circle_refusal)
+    change = relinking(changed.tasks, saved, task)
+    _ = ledger.record(edit db, tx, viewer, changed, Cause { task, change, reason })
+  }
+
   TaskDetails(task)
 }
 
-export mutation drop(user: User, edit db: State, id: Text, seen: Seen<Task>) {
-  viewer = access.as_manager(db, user, id)
-  var changed = viewer.project
-  task = viewer.project.tasks[changed.position_of(seen.value.id)]
-  seen.check_unchanged(task)
+const circle_refusal = "One of those prerequisites waits for this task, so neither could start."
 
-  changed.tasks = plan.without(changed.tasks, task)
-  db.put_project(id, changed)
+fn relinking(tasks: [Task], was: Task, now: Task) -> Change {
+  added = tasks.filter(other => now.waits_for(other) and not was.waits_for(other))
+  removed = tasks.filter(other => was.waits_for(other) and not now.waits_for(other))
+  :relinked(added.map(task => Text(task.title)), removed.map(task => Text(task.title)))
+}
+
+export mutation drop(
+  user: User,
+  edit db: State,
+  edit tx: Tx,
+  id: Text,
+  seen: Seen<Task>,
+  reason: Reason? = none,
+) {
+  viewer = access.as_manager(db, user, id)
+  saved = viewer.project
+  task = saved.tasks[saved.position_of(seen.value.id)]
+  seen.check_unchanged(task)
+  if saved.promise is not none and saved.tasks.size == 1 {
+    fail calls.invalid("That's the only task, and without it there would be no launch to forecast.")
+  }
+
+  changed = Project { ..saved, tasks: plan.without(saved.tasks, task) }
+  _ = ledger.record(edit db, tx, viewer, changed, Cause {
+    task,
+    change: :dropped(task.days),
+    reason,
+  })
 }
 
 // The ledger goes by titles, so no two tasks may share one.

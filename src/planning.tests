@@ -5,10 +5,10 @@ import ./team { Member }
 
 with scenarios
 
-pub fn relink(atlas: Cast, task_id: Int, prerequisites: [Int]) {
+pub fn relink(atlas: Cast, task_id: Int, prerequisites: [Int], reason: Reason? = none) {
   saved = TaskDetails(atlas.task(task_id))
   change = Edit.of(saved, TaskDetails { ..saved, prerequisites })
-  _ = atlas.ann.send(Server.planning.update(atlas.id, task_id, change))
+  _ = atlas.ann.send(Server.planning.update(atlas.id, task_id, change, reason))
 }
 
 test "the forecast follows the plan, even when a task waits for one that was added later" {

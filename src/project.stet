@@ -2,7 +2,7 @@
 import calls
 import time { Date }
 import ../share/calendar { Calendar }
-import ../share/plan { Task }
+import ../share/plan { Task, max_tasks }
 import ../share/schedule
 import ../share/teammate { Name, Teammate }
 
@@ -15,8 +15,9 @@ pub data Project {
   team: List<Teammate>,
   tasks: List<Task> = [],
   promise: Promise? = none,
+  days_late: Int = 0,  // The balance of its ledger.
   last_id: Int = 0,
-}
+} where tasks.size <= max_tasks and (promise is not none or days_late == 0)
 
 // No id is given out twice, so a screen that's out of date can't act on the wrong row.
 pub fn Project.new_id(edit self) -> Int {
@@ -52,7 +53,18 @@ pub fn Project.launch(self) -> Date { @calendar.end_date(schedule.length(@tasks)
 
 // How many of the project's days the launch is after its promised date. It's negative if it's
 // early.
-pub fn Project.days_late(self) -> Int {
+pub fn Project.distance_from_promise(self) -> Int {
   promised = @promise else return 0
-  @calendar.day_of(@launch()) - @calendar.day_of(promised.launch)
+  launch_day = schedule.length(@tasks) - 1
+  launch_day - @calendar.day_of(promised.launch)
+}
+
+pub fn Project.is_balanced(self) -> Bool { @days_late == @distance_from_promise() }
+
+// That distance is the one between the two dates that people are shown.
+pub proof fn distance_is_between_dates(saved: Project) {
+  claim if saved.promise is some(made) and saved.launch() returns date {
+    saved.distance_from_promise()
+      == saved.calendar.day_of(date) - saved.calendar.day_of(made.launch)
+  }
 }

@@ -66,7 +66,7 @@ export mutation update(user: User, edit db: State, id: Text, change: Edit<Settin
     )
   }
 
-  db.put_project(id, Project { ..saved, name: settings.name, calendar: settings.calendar })
+  db.put_project(id, saved, Project { ..saved, name: settings.name, calendar: settings.calendar })
   settings
 }
 
@@ -97,5 +97,5 @@ export mutation promise(user: User, edit db: State, edit tx: Tx, id: Text, seen:
   }
 
   promised = Promise { made_at: tx.now, launch, tasks: saved.tasks }
-  db.put_project(id, Project { ..saved, promise: promised })
+  db.put_project(id, saved, Project { ..saved, promise: promised })
 }

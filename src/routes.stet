@@ -4,6 +4,7 @@ import server/http
 import ./account
 import ./account_mail
 import ./forecast
+import ./ledger
 import ./people
 import ./planning
 import ./projects
@@ -22,6 +23,7 @@ pub fn config() -> http.Config {
 pub fn add(edit router: backend.Router) {
   account.add_routes(edit router)
   forecast.add_routes(edit router)
+  ledger.add_routes(edit router)
   people.add_routes(edit router)
   planning.add_routes(edit router)
   projects.add_routes(edit router)

@@ -1,22 +1,104 @@
-// The tests that State's rules are made of. Each is given a project as it was before a change and
-// as it is now, either of which is none if it didn't exist then.
+// The rules that every change has to keep, whichever mutation makes it. If one is broken, nothing
+// is saved. Those that are followed by `proved require` are also proved never to be broken.
 part of state
 
-// The rules have to see every project's rows. This is private, so that no query can use it.
-fn opened<T: Copy + Owned>(stored: Private<T>?) -> T? {
-  row = try stored
-  row.read(private_rows.read_as(row.owner))
-}
+pub State is saved_state.Stored {
+  keeps_members = true
+  keeps_jobs = true
+  staff_role = Role.staff.rank()  // The lowest rank for an export that takes `Staff`.
 
-fn may_change(address: Str, was: Project?, now: Project?) -> Bool {
-  earlier = was else return now?.teammate_at(address)?.role == :manager
-  earlier.teammate_at(address)?.role == :manager
-}
+  fn rules(before: State, after: State, edit tx: saved_state.Tx) {
+    State { names, addresses, projects, ledger } = after
+    caller = before.addresses.get(tx.user_id)
 
-// The calendar is fixed along with the date, or the launch could move with no task to answer for
-// it.
-fn keeps_promise(was: Project?, now: Project?) -> Bool {
-  earlier = was else return true
-  if earlier.promise is none { return true }
-  now is some(later) and later.promise == earlier.promise and later.calendar == earlier.calendar
+    only_own_account = names.all_changes(before.names, (id, _, _) => id == tx.user_id)
+      and addresses.all_changes(before.addresses, (id, _, _) => id == tx.user_id)
+    tx.guard_rule(
+      "only staff can set someone else's name or address",
+      only_own_account or tx.role >= Role.staff.rank(),
+    )
+
+    is_permitted = projects.all_changes(before.projects, (_, was, now) => {
+      caller is some(address) and may_change(address, opened(was), opened(now))
+    })
+
+    kept_permitted = tx.keeps_rule("only a manager changes a project", is_permitted)
+    proved require kept_permitted
+
+    promise_stands = projects.all_changes(
+      before.projects,
+      (_, was, now) => keeps_promise(opened(was), opened(now)),
+    )
+    kept_promise = tx.keeps_rule("a promise is never changed or deleted", promise_stands)
+    proved require kept_promise
+
+    ledger_stands = ledger.all_old_rows(before.ledger, _ => false)
+    kept_ledger = tx.keeps_rule("an entry is never changed or deleted", ledger_stands)
+    proved require kept_ledger
+
+    is_exact = ledger.all_changes(before.ledger, ((id, _), _, written) => {
+      records_the_move(opened(written), before.project(id), after.project(id))
+    })
+
+    kept_exact =
+      tx.keeps_rule("an entry records just how far its change moved the launch", is_exact)
+    proved require kept_exact
+
+    is_fair = ledger.all_changes(before.ledger, ((id, _), _, written) => {
+      names_the_cause(opened(written), caller, before.project(id), after.project(id))
+    })
+
+    tx.guard_rule("an entry names the task that changed, and who changed it", is_fair)
+
+    is_recorded = projects.all_changes(before.projects, (id, was, now) => {
+      not needs_entry(opened(was), opened(now))
+        or ledger.has((id, before.ledger.count_under(id) + 1))
+    })
+
+    tx.guard_rule("a promised schedule doesn't change without an entry", is_recorded)
+  }
+
+  // These are also tested on all the rows that a new release starts with.
+  fn invariants(before: State, after: State, edit checks: saved_state.Checks) {
+    adds_up = after.ledger.totals_match(
+      before.ledger,
+      key: row => row.owner,
+      amount: days_moved,
+      totals: after.projects,
+      totals_before: before.projects,
+      total: balance,
+    )
+    kept_sum = checks.keeps_rule("a project's entries add up to its days late", adds_up)
+    proved require kept_sum
+
+    // A proof starts from any rows at all, so this excuses one that was already wrong. None is,
+    // since a new row has no such excuse, and at a start every row counts as new.
+    stays_balanced = after.projects.all_changes(
+      before.projects,
+      (_, was, now) => opened(now)?.is_balanced() != false or opened(was)?.is_balanced() == false,
+    )
+    kept_balance =
+      checks.keeps_rule("its days late are the launch's distance from its promise", stays_balanced)
+    proved require kept_balance
+
+    has_manager = after.projects.all_changes(before.projects, (_, _, now) => {
+      opened(now)?.team.any(person => person.role is :manager) else true
+    })
+
+    checks.guard_rule("every project has a manager", has_manager)
+
+    has_owners = after.projects.all_changes(before.projects, (_, _, now) => {
+      saved = opened(now) else return true
+      saved.tasks.all(task => saved.can_own_tasks(task.owner))
+    })
+
+    checks.guard_rule("every task has an owner on the team", has_owners)
+
+    is_in_order = after.projects.all_changes(before.projects, (_, _, now) => {
+      saved = opened(now) else return true
+      plan.is_in_order(saved.tasks)
+    })
+
+    checks.guard_rule("every task comes after its prerequisites", is_in_order)
+  }
 }

@@ -1,13 +1,16 @@
-// What the server saves, and the rules that it follows. Rows are held in memory, and each change is
-// synced to a log on disk before the reply is sent.
+// What the server saves. Rows are held in memory, and each change is synced to a log on disk before
+// the reply is sent.
+part conditions
 part rules
 
 import server/members
 import server/private_rows { Private }
 import server/saved_state
 import server/store
-import ../share/plan
+import ../share/plan { Task }
+import ../share/schedule
 import ../share/teammate { Name }
+import ./entry { Entry }
 import ./project { Project }
 import ./roles { Role }
 
@@ -26,6 +29,9 @@ pub type State {
 
   // By id, which is also the row's owner.
   pub projects: store.Table<Text, Private<Project>, store.InMemory, ProjectIndexes> = store.Table(),
+
+  // By project, which owns the row, and then by number, from 1.
+  pub ledger: store.Table<(Text, Int), Private<Entry>> = store.Table(),
 }
 
 pub State is store.Tables
@@ -35,8 +41,22 @@ pub fn State.add_account(edit self, id: Str, name: Name, email: Str) {
   @addresses.put(id, teammate.plain_address(email))
 }
 
-pub fn State.put_project(edit self, id: Str, take changed: Project) {
-  @projects.put(id, Private(id, changed))
+// Saves a new version of a project. Each caller has to prove the requirements, and the rules'
+// proofs build on them.
+pub fn State.put_project(edit self, id: Str, was: Project, take now: Project) {
+  proved require @holds(id, was)
+  proved require keeps_promise(was, now)
+  proved require if was.is_balanced() returns true and now.is_balanced() returns still { still }
+  claim @holds(id, now) and @projects.differs_only_at(old @projects, id)
+
+  @projects.put(id, Private(id, now))
+}
+
+pub spec fn State.holds(self, id: Str, saved: Project) -> Bool {
+  @projects.row(id) is some(row)
+    and row.owner == id
+    and identical(contents(row), some(saved))
+    and balance(row) == saved.days_late
 }
 
 pub const database = saved_state.Database<State>.new()
@@ -48,61 +68,4 @@ pub const store_options: saved_state.Options = saved_state.Options {
     names: :confirmed_emails,
     top_role: Role.admin.rank(),  // So that an admin who leaves can be removed by another.
   },
-}
-
-pub State is saved_state.Stored {
-  keeps_members = true
-  keeps_jobs = true
-  staff_role = Role.staff.rank()  // The lowest rank for an export that takes `Staff`.
-
-  // This runs after every change, whichever mutation made it. If a rule is broken, nothing is
-  // saved.
-  fn rules(before: State, after: State, edit tx: saved_state.Tx) {
-    State { names, addresses, projects } = after
-    caller = before.addresses.get(tx.user_id)
-
-    only_own_account = names.all_changes(before.names, (id, _, _) => id == tx.user_id)
-      and addresses.all_changes(before.addresses, (id, _, _) => id == tx.user_id)
-    tx.guard_rule(
-      "only staff can set someone else's name or address",
-      only_own_account or tx.role >= Role.staff.rank(),
-    )
-
-    is_permitted = projects.all_changes(before.projects, (_, was, now) => {
-      caller is some(address) and may_change(address, opened(was), opened(now))
-    })
-
-    kept_permitted = tx.keeps_rule("only a manager changes a project", is_permitted)
-    proved require kept_permitted
-
-    promise_stands = projects.all_changes(
-      before.projects,
-      (_, was, now) => keeps_promise(opened(was), opened(now)),
-    )
-    kept_promise = tx.keeps_rule("a promise is never changed or deleted", promise_stands)
-    proved require kept_promise
-  }
-
-  // These are also tested on all the rows that a new release starts with.
-  fn invariants(before: State, after: State, edit checks: saved_state.Checks) {
-    has_manager = after.projects.all_changes(before.projects, (_, _, now) => {
-      opened(now)?.team.any(person => person.role is :manager) else true
-    })
-
-    checks.guard_rule("every project has a manager", has_manager)
-
-    has_owners = after.projects.all_changes(before.projects, (_, _, now) => {
-      saved = opened(now) else return true
-      saved.tasks.all(task => saved.can_own_tasks(task.owner))
-    })
-
-    checks.guard_rule("every task has an owner on the team", has_owners)
-
-    is_in_order = after.projects.all_changes(before.projects, (_, _, now) => {
-      saved = opened(now) else return true
-      plan.is_in_order(saved.tasks)
-    })
-
-    checks.guard_rule("every task comes after its prerequisites", is_in_order)
-  }
 }

@@ -27,11 +27,12 @@ fn sample_state() -> State {
 
   atlas.promise = Promise { made_at: Moment.epoch(), launch: atlas.launch(), tasks: atlas.tasks }
   db.projects.insert("atlas", Private("atlas", atlas))
+  db.write_entry("ann", docs, 0, number: 1)
   db
 }
 
 fn State.edit_project(edit self, change: fn(edit Project)) {
-  var atlas = opened(@projects.get("atlas")) else panic("the sample has it")
+  var atlas = @project("atlas") else panic("the sample has it")
   change(edit atlas)
   @projects.put("atlas", Private("atlas", atlas))
 }
@@ -76,8 +77,12 @@ test "every task has an owner on the team" {
 }
 
 test "every task comes after its prerequisites" {
-  expect objection("ann", db => db.edit_project(it => { it.tasks[0].prerequisites = [4] }))
-    .contains("comes after")
+  circle = objection("ann", db => {
+    db.edit_project(it => { it.tasks[0].prerequisites = [build] })
+    db.write_entry("ann", build, 0)
+  })
+
+  expect circle.contains("comes after")
 }
 
 test "a promise is never changed or deleted" {
@@ -86,4 +91,87 @@ test "a promise is never changed or deleted" {
   expect objection("ann", db => db.edit_project(it => { it.calendar.workweek = :every_day }))
     .contains(rule)
   expect objection("ann", db => db.projects.remove("atlas")).contains(rule)
+}
+
+// ## The ledger
+// Bo's Build takes 10 days and controls the launch. Cy's Docs takes 7, beside it.
+
+const build = 4
+const docs = 5
+
+fn State.set_days(edit self, task_id: Int, days: Int) {
+  @edit_project(it => { it.tasks[task_id - build].days = days })
+}
+
+fn State.write_entry(edit self, author_id: Str, task_id: Int, moved: Int, number: Int = 2) {
+  author = Teammate { id: 0, name: "Someone", address: "{author_id}@example.com", role: :manager }
+  written = Entry {
+    at: Moment.epoch(),
+    author,
+    task_id,
+    title: "A task",
+    owner: "Someone",
+    change: :added(1),
+    reason: "Rain",
+    moved,
+  }
+
+  @ledger.put(("atlas", number), Private("atlas", written))
+  @edit_project(it => { it.days_late += moved })
+}
+
+// Ann gives a task a new length, and writes whatever entry she likes.
+fn objection_to_entry(
+  task_id: Int,
+  days: Int,
+  moved: Int = 0,
+  blamed: Int? = none,
+  author_id: Str = "ann",
+) -> Text {
+  objection("ann", db => {
+    db.set_days(task_id, days)
+    db.write_entry(author_id, blamed else task_id, moved)
+  })
+}
+
+test "an entry is never changed or deleted" {
+  expect objection("ann", db => db.ledger.remove(("atlas", 1)))
+    .contains("an entry is never changed")
+  expect objection("ann", db => db.write_entry("bo", docs, 0, number: 1))
+    .contains("an entry is never changed")
+}
+
+test "an entry has just how far the launch moved, so a delay within slack isn't blamed" {
+  expect objection_to_entry(docs, 10, moved: 0) == ""
+    and objection_to_entry(docs, 12, moved: 2) == ""
+  expect objection_to_entry(docs, 10, moved: 3).contains("just how far")
+  expect objection_to_entry(docs, 12, moved: each(0, 5)).contains("just how far")
+}
+
+test "an entry names the task that changed, and who changed it" {
+  expect objection_to_entry(build, 12, moved: 2, blamed: docs).contains("names the task")
+  expect objection_to_entry(build, 12, moved: 2, author_id: "bo").contains("names the task")
+  scapegoating = objection("ann", db => {
+    db.set_days(build, 12)
+    db.set_days(docs, 8)
+    db.write_entry("ann", docs, 2)
+  })
+
+  expect scapegoating.contains("names the task")
+}
+
+test "a promised schedule doesn't change without an entry" {
+  expect objection("ann", db => db.set_days(docs, 8)).contains("without an entry")
+}
+
+test "the entries add up to the launch's distance from its promise" {
+  born_late = objection("ann", db => {
+    var late = db.project("atlas") else panic("the sample has it")
+    late.tasks[0].days = 11
+    db.projects.insert("zeus", Private("zeus", late))
+  })
+
+  expect born_late.contains("distance from its promise")
+  expect objection("ann", db => db.edit_project(it => { it.days_late = 1 }))
+    .contains("entries add up")
 }

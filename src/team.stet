@@ -24,14 +24,15 @@ export query list(user: User, db: State, id: Text) -> List<Member> {
 
 // Returns the new teammate's id.
 export mutation add(user: User, edit db: State, id: Text, details: Details) -> Int {
-  var changed = access.as_manager(db, user, id).project
+  viewer = access.as_manager(db, user, id)
+  var changed = viewer.project
   if changed.team.size >= max_team_size {
     fail calls.invalid("A team can have up to {max_team_size} people.")
   }
 
   person_id = changed.new_id()
   changed.team.push(checked(changed, person_id, details))
-  db.put_project(id, changed)
+  db.put_project(id, viewer.project, changed)
   person_id
 }
 
@@ -49,7 +50,7 @@ export mutation update(
   viewer.check_keeps_own_place(person_id, person)
   changed.team[at] = person
   check_no_orphans(changed, person.name)
-  db.put_project(id, changed)
+  db.put_project(id, viewer.project, changed)
   Member(person).details
 }
 
@@ -60,7 +61,7 @@ export mutation remove(user: User, edit db: State, id: Text, seen: Seen<Member>)
   seen.check_unchanged(Member(leaver))
   viewer.check_keeps_own_place(leaver.id, none)
   check_no_orphans(changed, leaver.name)
-  db.put_project(id, changed)
+  db.put_project(id, viewer.project, changed)
 }
 
 fn check_no_orphans(changed: Project, name: Str) {

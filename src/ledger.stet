@@ -1,0 +1,95 @@
+// Writing and reading the ledger.
+import calls
+import time { Date }
+import server/backend { Tx, User }
+import server/private_rows { Private }
+import ../share/plan { Task }
+import ../share/schedule
+import ./access { Viewer }
+import ./entry { Change, Entry, Reason }
+import ./project { Project }
+import ./state { State }
+
+// What was done to which task, and why.
+pub data Cause { task: Task, change: Change, reason: Reason? }
+
+// Saves a change to the schedule, with its entry if there's a promise, and returns how far it moved
+// the launch. That's measured inside the transaction, from the plan as it's saved and not as anyone
+// saw it, so of two reports that arrive together the second is charged only what it adds.
+pub fn record(edit db: State, tx: Tx, viewer: Viewer, changed: Project, cause: Cause) -> Int {
+  proved require db.holds(viewer.project_id, viewer.project)
+  proved require identical(changed.promise, viewer.project.promise)
+    and identical(changed.calendar, viewer.project.calendar)
+
+  id = viewer.project_id
+  if changed.promise is none {
+    db.put_project(id, viewer.project, changed)
+    return 0
+  }
+
+  moved = schedule.length(changed.tasks) - schedule.length(viewer.project.tasks)
+  days_late = viewer.project.days_late + moved
+  written = Entry {
+    at: tx.now,
+    author: viewer.me,
+    task_id: cause.task.id,
+    title: cause.task.title,
+    owner: changed.owner_of(cause.task).name,
+    change: cause.change,
+    reason: cause.reason
+      else fail calls.invalid("This goes in the ledger, so say why.", field: "reason"),
+    moved,
+  }
+
+  db.ledger.insert((id, db.ledger.count_under(id) + 1), Private(id, copy written))
+  prove state.days_moved(Private(id, written)) == moved
+  db.put_project(id, viewer.project, Project { ..changed, days_late })
+  moved
+}
+
+// An entry as it's shown, with where the launch stood after it.
+pub data Line {
+  key number: Int,
+  at: Moment,
+  author: Text,
+  author_email: Text,
+  task_id: Int,
+  title: Text,
+  owner: Text,
+  change: Change,
+  reason: Text,
+  moved: Int,
+  days_late: Int,
+  launch: Date,
+}
+
+// The oldest comes first.
+export query lines(user: User, db: State, id: Text) -> List<Line> {
+  read_lines(db, access.as_teammate(db, user, id))
+}
+
+pub fn read_lines(db: State, viewer: Viewer) -> List<Line> {
+  calendar = viewer.project.calendar
+  promised = viewer.project.promise?.launch else return []
+  var found = List<Line>(), days_late = 0
+  for i, saved in viewer.entries(db) {
+    Entry { at, author, task_id, title, owner, change, reason, moved } = saved
+    days_late += moved
+    found.push(Line {
+      number: i + 1,
+      at,
+      author: author.name,
+      author_email: author.address,
+      task_id,
+      title,
+      owner,
+      change,
+      reason,
+      moved,
+      days_late,
+      launch: calendar.date_of(calendar.day_of(promised) + days_late),
+    })
+  }
+
+  found
+}
