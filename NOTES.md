@@ -41,3 +41,4 @@ Anyone with an account can start a project, and is its manager. Roles belong to 
 - A promise needs a task, and a launch date that hasn't passed. It fixes the start date and the days that count too. Until then the project is a draft, which records nothing and can be deleted.
 - Every entry needs a reason. Renaming a task or giving it to someone else makes no entry, and earlier entries keep the names that they were written with.
 - A promised plan's last task can't be dropped.
+- The forecast moves only when someone changes the plan, and never just because time has passed. Marking a task finished doesn't change its length.

@@ -3,6 +3,7 @@
 import calls
 import server/backend { User }
 import server/private_rows { Private, Reader }
+import ../share/plan { Task }
 import ../share/teammate { Teammate }
 import ./entry { Entry }
 import ./project { Project }
@@ -58,6 +59,19 @@ pub fn as_manager(db: State, user: User, project_id: Str) -> Viewer {
   }
 
   viewer
+}
+
+// The forecast asks this too, so the page offers only what the server would allow.
+pub fn Viewer.may_revise(self, task: Task) -> Bool { @may_manage() or task.owner == @me.id }
+
+// Returns the task's position in the plan.
+pub fn Viewer.task_to_revise(self, task_id: Int) -> Size {
+  at = @project.position_of(task_id)
+  if not @may_revise(@project.tasks[at]) {
+    fail calls.forbidden("Only this task's owner or the project's manager can revise it.")
+  }
+
+  at
 }
 
 // A manager can't give up her own place, so a project always has one.

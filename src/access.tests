@@ -10,6 +10,7 @@ import ./main { play }
 import ./people { invited }
 import ./planning { TaskDetails }
 import ./projects
+import ./revisions { Estimate }
 import ./team { Member }
 
 // This fails if a user can see or change what's another's, or use what's only for staff. It finds
@@ -95,4 +96,7 @@ fn plan_project(manager: TestClient, id: Str, name: Str) {
 
   manager.send(Server.projects.promise(id, cast.proposal(manager, id)))
   manager.send(Server.planning.drop(id, Seen.of(planned[2]), "{name} cut it"))
+  estimate = Seen.of(Estimate { task_id: planned[1].id, days: 2 })
+  _ = manager.send(Server.revisions.revise(id, estimate, 5, "{name} was ill"))
+  manager.send(Server.revisions.set_finished(id, planned[0].id, true))
 }

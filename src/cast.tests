@@ -1,5 +1,5 @@
 // The people and the project that the scenes share.
-import calls { Seen }
+import calls { ExportCall, Seen }
 import time { Date }
 import server/scenarios { TestClient }
 import ../share/calendar { Calendar }
@@ -10,6 +10,7 @@ import ./forecast
 import ./ledger { Line }
 import ./planning { TaskDetails }
 import ./projects { Proposal, Settings }
+import ./revisions { Estimate }
 import ./team { Details }
 
 // Ann manages the project, Bo and Cy contribute to it, and Sam sponsors it.
@@ -85,3 +86,9 @@ pub fn Cast.launch(self) -> Text {
 }
 
 pub fn Cast.lines(self) -> List<Line> { @sam.send(Server.ledger.lines(@id)) }
+
+// The call that revises a task from the length that it has now.
+pub fn Cast.revision(self, task_id: Int, days: Int, reason: Str = "Rain") -> ExportCall<Int> {
+  seen = Seen.of(Estimate { task_id, days: @task(task_id).days })
+  Server.revisions.revise(@id, seen, days, reason)
+}

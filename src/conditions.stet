@@ -22,7 +22,29 @@ fn balance(row: Private<Project>) -> Int { contents(row)?.days_late else 0 }
 
 fn may_change(address: Str, was: Project?, now: Project?) -> Bool {
   earlier = was else return now?.teammate_at(address)?.role == :manager
-  earlier.teammate_at(address)?.role == :manager
+  caller = earlier.teammate_at(address) else return false
+  caller.role is :manager or (now is some(later) and revises_own_tasks(caller.id, earlier, later))
+}
+
+fn revises_own_tasks(person_id: Int, was: Project, now: Project) -> Bool {
+  // A new field won't compile until it's listed here.
+  Project { name, calendar, team, tasks, promise, last_id, days_late: _ } = now
+  name == was.name
+    and calendar == was.calendar
+    and team == was.team
+    and promise == was.promise
+    and last_id == was.last_id
+    and tasks.size == was.tasks.size
+    and every i in 0..tasks.size { is_own_revision(person_id, was.tasks[i], tasks[i]) }
+}
+
+fn is_own_revision(person_id: Int, was: Task, now: Task) -> Bool {
+  Task { id, title, owner, prerequisites, days, is_finished } = now
+  id == was.id
+    and title == was.title
+    and owner == was.owner
+    and prerequisites == was.prerequisites
+    and (owner == person_id or (days == was.days and is_finished == was.is_finished))
 }
 
 // The calendar is fixed too, or the launch could move with no task to answer for it.

@@ -11,7 +11,14 @@ import ./state { State }
 pub data Span { start: Int, end: Int }
 
 // `promised` is none for a task that wasn't part of a promise.
-pub data ScheduledTask { task: Task, owner: Text, span: Span, promised: Span?, slack: Int }
+pub data ScheduledTask {
+  task: Task,
+  owner: Text,
+  span: Span,
+  promised: Span?,
+  slack: Int,
+  may_revise: Bool,
+}
 
 // `launch` is none until there's a task. `chain` has positions in `tasks`, from first to last.
 pub data Forecast {
@@ -48,6 +55,7 @@ pub fn scheduled_tasks(viewer: Viewer) -> List<ScheduledTask> {
       span: spans[task.id],
       promised: promised_spans.get(task.id),
       slack: slack[i],
+      may_revise: viewer.may_revise(task),
     }
   })
 }

@@ -9,6 +9,7 @@ import ./people
 import ./planning
 import ./projects
 import ./reset
+import ./revisions
 import ./state { database }
 import ./team
 
@@ -28,6 +29,7 @@ pub fn add(edit router: backend.Router) {
   planning.add_routes(edit router)
   projects.add_routes(edit router)
   reset.add_routes(edit router)
+  revisions.add_routes(edit router)
   team.add_routes(edit router)
   backend.add_sign_out(edit router, database)
   router.background(() => account_mail.send_codes(database))

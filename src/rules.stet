@@ -22,7 +22,10 @@ pub State is saved_state.Stored {
       caller is some(address) and may_change(address, opened(was), opened(now))
     })
 
-    kept_permitted = tx.keeps_rule("only a manager changes a project", is_permitted)
+    kept_permitted = tx.keeps_rule(
+      "only a manager changes a project, but an owner may revise a task",
+      is_permitted,
+    )
     proved require kept_permitted
 
     promise_stands = projects.all_changes(

@@ -134,6 +134,31 @@ fn objection_to_entry(
   })
 }
 
+test "only a task's owner or a manager revises it" {
+  (id, is_allowed) =
+    each(("ann", true), ("bo", true), ("cy", false), ("sam", false), ("mal", false))
+  revising = objection(id, db => {
+    db.set_days(build, 12)
+    db.write_entry(id, build, 2)
+  })
+
+  finishing = objection(id, db => db.edit_project(it => { it.tasks[0].is_finished = true }))
+  for found in [revising, finishing] {
+    expect if is_allowed { found == "" } else { found.contains("only a manager") }
+  }
+}
+
+test "an owner can't take a task, give one away, rename it or drop it" {
+  expect objection("bo", db => db.edit_project(it => { it.tasks[1].owner = 1 }))
+    .contains("only a manager")
+  expect objection("cy", db => db.edit_project(it => { it.tasks[1].owner = 1 }))
+    .contains("only a manager")
+  expect objection("cy", db => db.edit_project(it => { it.tasks[1].title = "Nap" }))
+    .contains("only a manager")
+  expect objection("cy", db => db.edit_project(it => it.tasks.truncate(1)))
+    .contains("only a manager")
+}
+
 test "an entry is never changed or deleted" {
   expect objection("ann", db => db.ledger.remove(("atlas", 1)))
     .contains("an entry is never changed")
