@@ -19,3 +19,6 @@ fieldset[name=code] { display: contents }
 
 main { overflow-wrap: anywhere }
 .eyebrow { margin: 0; font-weight: 600; color: var(--primary-text) }
+.nowrap { white-space: nowrap }
+.task-cell { min-width: 11rem }
+.timeline-cell { width: 36% }

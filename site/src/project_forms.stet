@@ -1,5 +1,6 @@
 // The form that starts a project.
 import editing { Draft }
+import router
 import widgets/dialog
 import ../../share/calendar { StartDate, Workweek }
 import ../../src/projects { Settings }
@@ -17,8 +18,8 @@ pub view NewProjectDialog(on.close) {
       edits={edit @draft}
       key={1}
       on.submit={
-        _ = await Server.projects.create(form)
-        on.close()
+        id = await Server.projects.create(form)
+        router.push("/projects/{id}/plan")
       }
     >
       <h2>"Start a project"</h2>

@@ -13,6 +13,9 @@ pub view ProjectFrame(id: Text, children: view()) at "/projects/{id}" in Layout 
     <header>
       <Brand/>
       <nav aria-label="Project">
+        <a href="/projects/{id}/plan" aria-current={if is_at("plan") { "page" }}>
+          <Icon name={icons.chart_gantt}/>"Plan"
+        </a>
         <a href="/projects/{id}/team" aria-current={if is_at("team") { "page" }}>
           <Icon name={icons.users}/>"Team"
         </a>

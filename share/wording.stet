@@ -1,0 +1,22 @@
+// How numbers of days are put into words.
+import ./calendar { Workweek }
+
+pub fn days(count: Int) -> Text { count.with_noun("day", "days") }
+
+// For a distance between dates, where "3 days" could be taken to include a weekend.
+pub fn counted_days(count: Int, workweek: Workweek) -> Text {
+  count.with_noun(workweek.unit, "{workweek.unit}s")
+}
+
+pub fn signed(count: Int) -> Text {
+  if count > 0 { "+{count}" } else if count < 0 { "−{-count}" } else { "0" }
+}
+
+pub fn standing(days_late: Int, workweek: Workweek) -> Text {
+  if days_late == 0 { return "On time" }
+  "{counted_days(days_late.abs(), workweek)} {if days_late > 0 { "late" } else { "early" }}"
+}
+
+expect standing(1, :weekdays) == "1 working day late"
+expect standing(-3, :every_day) == "3 days early"
+expect standing(0, :weekdays) == "On time"

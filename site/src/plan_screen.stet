@@ -1,0 +1,91 @@
+// Every task of a project, in a table with a timeline.
+import fields
+import extra/data_table
+import ../../src/forecast { Forecast, ScheduledTask }
+import ../../src/projects
+import ./project_frame { ProjectFrame, ScreenHeader }
+import ./task_status { TaskStatus }
+import ./timeline { Scale }
+
+view PlanScreen(id: Text) at "/projects/{id}/plan" in ProjectFrame {
+  live heading = await Server.projects.heading(id)
+  live shown = await Server.forecast.get(id)
+
+  <ScreenHeader project={@heading.settings.name} title="Plan"/>
+  if @shown.tasks.is_empty() {
+    <p class="empty">"There are no tasks yet."</p>
+  } else {
+    <PlanTable shown={@shown}/>
+  }
+}
+
+// What the table sorts and searches by. `position` is the task's in the forecast.
+data PlanRow { id: Int, position: Int, title: Text, owner: Text, days: Int, start: Int, slack: Int }
+
+PlanRow is fields.Fields
+
+fn plan_rows(tasks: [ScheduledTask]) -> List<PlanRow> {
+  List.filled_by(tasks.size, position => {
+    ScheduledTask { task, owner, span, slack, .. } = tasks[position]
+    PlanRow {
+      id: task.id,
+      position,
+      title: task.title,
+      owner,
+      days: task.days,
+      start: span.start,
+      slack,
+    }
+  })
+}
+
+const columns = [
+  data_table.column("title", "Task", cell_class: "wrap task-cell"),
+  data_table.column("owner", "Owner", filter: true),
+  data_table.column("days", "Days", searchable: false),
+  data_table.column("start", "Dates", searchable: false),
+  data_table.column("slack", "Slack", searchable: false),
+  data_table.column("timeline", "Timeline", cell_class: "timeline-cell", has_data: false),
+]
+
+view PlanTable(shown: Forecast) {
+  live scale = Scale(shown)
+  live table =
+    data_table.table(plan_rows(shown.tasks), row => "{row.id}", columns, default_sort: "start")
+
+  <data_table.Toolbar table={@table}/>
+  <data_table.Table table={@table} label="Tasks">
+    view header(index, column) {
+      if column.field == "timeline" {
+        <th scope="col" class="timeline-cell" aria-label="Timeline">
+          <timeline.Axis scale={@scale}/>
+        </th>
+      } else {
+        <data_table.Header table={@table} index={index} column={column}/>
+      }
+    }
+    view cell(plan_row, field) {
+      row = shown.tasks.get(plan_row.position) else return
+      match field {
+        "title" => "{row.task.title}"
+        "days" => <Length row={row} is_promised={shown.promised is not none}/>
+        "start" => "{task_status.dates(row.span, shown.calendar)}"
+        "slack" => <TaskStatus row={row} calendar={shown.calendar}/>
+        "timeline" => <timeline.Track row={row} scale={@scale}/>
+        else => "{@table.cell_text(plan_row, field)}"
+      }
+    }
+  </data_table.Table>
+  <timeline.Legend scale={@scale}/>
+  <data_table.Footer table={@table}/>
+}
+
+view Length(row: ScheduledTask, is_promised: Bool) {
+  promised_days = row.promised.map(span => span.end - span.start)
+
+  match promised_days {
+    some(days) => if days != row.task.days { <span class="muted">"{days} → "</span> }
+    none => if is_promised { <span class="muted">"new, "</span> }
+  }
+  "{row.task.days}"
+}
