@@ -22,3 +22,9 @@ main { overflow-wrap: anywhere }
 .nowrap { white-space: nowrap }
 .task-cell { min-width: 11rem }
 .timeline-cell { width: 36% }
+.field-pair { display: flex; gap: 1rem }
+.field-pair > * { flex: 1; min-width: 0 }
+.prerequisites { --gap: 0.375rem }
+.impact:empty { position: absolute }
+.draft-notice { background: var(--selected) }
+.draft-notice small { display: block }

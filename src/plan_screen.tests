@@ -2,6 +2,7 @@ import test_tabs { BrowserTab, css }
 import server/scenarios
 import ./cast { build, docs }
 import ./main { play }
+import ./projects
 
 with scenarios
 
@@ -38,5 +39,82 @@ test "the timeline draws each task to scale, over where it was promised" with te
     expect tab.attribute(css("tr:nth-child(4) .today"), "style") == "left: 0%;"
     expect tab.count(css("tr .controlling")) == 3
       and tab.count(css("tr:nth-child(2) .controlling")) == 0
+  })
+}
+
+pub fn pick_prerequisite(tab: BrowserTab, title: Str) {
+  tab.type("Starts after", title)
+  tab.click(css("[role=option]", text: title))
+}
+
+fn fill_in_task(tab: BrowserTab, title: Str, days: Int) {
+  tab.click("Add task")
+  tab.type("Task name", title)
+  tab.type("Owned by", "Bo")
+  tab.type("Length in days", "{days}")
+}
+
+test "a manager enters a plan and fixes it as the promise" with test_tabs {
+  play(() => {
+    atlas = cast.with_team()
+    tab = atlas.ann.open_tab("/projects/{atlas.id}/plan")
+    expect tab.is_visible("There are no tasks yet") and not tab.is_visible("Fix as the promise")
+    fill_in_task(tab, "Dig", 0)
+    expect tab.texts(css("dialog option")) == ["Choose someone", "Ann", "Bo", "Cy"]
+    tab.click("Add to the plan")
+    expect tab.is_visible("Enter a whole number of days, from 1 to 999.")
+    tab.type("Length in days", "4")
+    tab.click("Add to the plan")
+
+    fill_in_task(tab, "Pour", 3)
+    pick_prerequisite(tab, "Dig")
+    expect tab.is_visible("The launch would be on Mar 9, 2027.")
+    tab.click("Add to the plan")
+    expect tab.is_visible("This plan is a draft. It would launch on Mar 9, 2027.")
+
+    tab.click("Fix as the promise")
+    tab.click("Promise it")
+    expect atlas.sam.send(Server.projects.heading(atlas.id)).is_promised
+    expect tab.count(css(".draft-notice")) == 0
+  })
+}
+
+test "a task that's added after the promise shows its cost first, and takes a reason"
+    with test_tabs {
+  play(() => {
+    atlas = cast.with_promise()
+    tab = atlas.ann.open_tab("/projects/{atlas.id}/plan")
+    fill_in_task(tab, "Audit", 5)
+    pick_prerequisite(tab, "Build")
+    expect tab.is_visible("This would cost the launch 2 working days, moving it to Mar 26, 2027.")
+    tab.type("Why", "Legal asked")
+    tab.click("Add to the plan")
+    expect column(tab, 3).last() == "new, 5" and atlas.lines()[0].reason == "Legal asked"
+  })
+}
+
+test "a manager moves a draft's start, and then deletes it" with test_tabs {
+  play(() => {
+    atlas = cast.with_plan()
+    tab = atlas.ann.open_tab("/projects/{atlas.id}/plan")
+    tab.click("Settings")
+    tab.type("Work starts on", "2027-04-01")
+    tab.type("Days that count", "Every day")
+    tab.click("Save")
+    expect tab.has_text(css(".draft-notice"), "Apr 18, 2027")
+
+    tab.click("Settings")
+    tab.click("Delete draft")
+    tab.click("Delete")
+    expect tab.address() == "/" and atlas.bo.send(Server.projects.list()).is_empty()
+  })
+}
+
+test "nobody but a manager is offered changes to the plan" with test_tabs {
+  play(() => {
+    atlas = cast.with_plan()
+    tab = atlas.bo.open_tab("/projects/{atlas.id}/plan")
+    expect tab.has_text(css(".draft-notice"), "Mar 24, 2027")
+    expect ["Add task", "Settings", "Fix as the promise"].all(label => not tab.is_visible(label))
   })
 }

@@ -1,21 +1,55 @@
 // Every task of a project, in a table with a timeline.
 import fields
+import icons { Icon }
 import extra/data_table
 import ../../src/forecast { Forecast, ScheduledTask }
 import ../../src/projects
+import ../../src/team
+import ./draft_notice { DraftNotice }
+import ./project_forms { SettingsDialog }
 import ./project_frame { ProjectFrame, ScreenHeader }
+import ./task_forms { NewTaskDialog }
 import ./task_status { TaskStatus }
 import ./timeline { Scale }
 
 view PlanScreen(id: Text) at "/projects/{id}/plan" in ProjectFrame {
   live heading = await Server.projects.heading(id)
   live shown = await Server.forecast.get(id)
+  live members = await Server.team.list(id)
+  var is_adding = false
+  var is_in_settings = false
 
-  <ScreenHeader project={@heading.settings.name} title="Plan"/>
-  if @shown.tasks.is_empty() {
-    <p class="empty">"There are no tasks yet."</p>
-  } else {
+  <ScreenHeader project={@heading.settings.name} title="Plan">
+    if @heading.may_manage {
+      <button class="ghost" on.click={@is_in_settings = true}>
+        <Icon name={icons.settings}/>"Settings"
+      </button>
+      <button class="primary" on.click={@is_adding = true}>
+        <Icon name={icons.plus}/>"Add task"
+      </button>
+    }
+  </ScreenHeader>
+  <DraftNotice project_id={id} shown={@shown} may_manage={@heading.may_manage}/>
+  if not @shown.tasks.is_empty() {
     <PlanTable shown={@shown}/>
+  } else if @heading.may_manage {
+    <div class="empty">
+      <h2>"There are no tasks yet"</h2>
+      <p>
+        "Put the owners on "
+        <a href="/projects/{id}/team">"your team"</a>
+        ", add their tasks, and then fix the plan as your promise."
+      </p>
+    </div>
+  } else {
+    <p class="empty">"The manager hasn't added any tasks yet."</p>
+  }
+
+  if @is_adding {
+    <NewTaskDialog project_id={id} shown={@shown} members={@members} on.close={@is_adding = false}/>
+  }
+  if @is_in_settings {
+    <SettingsDialog id={id} heading={@heading} on.close={@is_in_settings = false}/>
   }
 }
 

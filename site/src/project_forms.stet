@@ -1,9 +1,9 @@
-// The form that starts a project.
+// The dialogs that start a project and change its settings.
 import editing { Draft }
 import router
 import widgets/dialog
 import ../../share/calendar { StartDate, Workweek }
-import ../../src/projects { Settings }
+import ../../src/projects { Heading, Settings }
 import ./layout { Field }
 import ./today
 
@@ -23,7 +23,7 @@ pub view NewProjectDialog(on.close) {
       }
     >
       <h2>"Start a project"</h2>
-      <SettingsFields settings={edit @draft}/>
+      <SettingsFields settings={edit @draft} is_promised={false}/>
       <footer>
         <button type="button" on.click={on.close()}>"Cancel"</button>
         <button class="primary">"Create project"</button>
@@ -32,13 +32,61 @@ pub view NewProjectDialog(on.close) {
   </dialog.Dialog>
 }
 
-pub view SettingsFields(edit settings: Draft<Settings>) {
+pub view SettingsDialog(id: Str, heading: Heading, on.close) {
+  var draft = Draft.of(heading.settings)
+
+  <dialog.Dialog aria-label="Project settings" on.close={on.close()}>
+    <form
+      edits={edit @draft}
+      key={id}
+      on.submit={
+        await Server.projects.update(id, form)
+        on.close()
+      }
+    >
+      <h2>"Project settings"</h2>
+      <SettingsFields settings={edit @draft} is_promised={heading.is_promised}/>
+      <footer>
+        if not heading.is_promised { <DeleteButton id={id} name={heading.settings.name}/> }
+        <button type="button" on.click={on.close()}>"Cancel"</button>
+        <button class="primary">"Save"</button>
+      </footer>
+    </form>
+  </dialog.Dialog>
+}
+
+view DeleteButton(id: Str, name: Str) {
+  <button
+    type="button"
+    class="ghost danger"
+    on.click={
+      detail = "Its tasks and its team go with it."
+      if await dialog.confirm("Delete {name}?", detail, accept: "Delete", is_destructive: true) {
+        await Server.projects.delete(id)
+        router.push("/")
+      }
+    }
+  >
+    "Delete draft"
+  </button>
+}
+
+view SettingsFields(edit settings: Draft<Settings>, is_promised: Bool) {
   <Field label="Project name" value={edit @settings.name} required/>
-  <Field label="Work starts on" type="date" value={edit @settings.calendar.start} required/>
+  <Field
+    label="Work starts on"
+    type="date"
+    value={edit @settings.calendar.start}
+    required
+    disabled={is_promised}
+  />
   <label>
     "Days that count"
-    <select value={edit @settings.calendar.workweek}>
+    <select value={edit @settings.calendar.workweek} disabled={is_promised}>
       for workweek in Workweek.all { <option value={workweek.name}>{workweek.label}</option> }
     </select>
   </label>
+  if is_promised {
+    <p class="muted">"The start and the days that count are part of the promise."</p>
+  }
 }
