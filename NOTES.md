@@ -42,3 +42,4 @@ Anyone with an account can start a project, and is its manager. Roles belong to 
 - Every entry needs a reason. Renaming a task or giving it to someone else makes no entry, and earlier entries keep the names that they were written with.
 - A promised plan's last task can't be dropped.
 - The forecast moves only when someone changes the plan, and never just because time has passed. Marking a task finished doesn't change its length.
+- A task whose last day has passed, by the reader's own clock, is shown as overdue until it's revised or marked finished.

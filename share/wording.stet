@@ -12,6 +12,10 @@ pub fn signed(count: Int) -> Text {
   if count > 0 { "+{count}" } else if count < 0 { "−{-count}" } else { "0" }
 }
 
+pub fn signed_days(count: Int) -> Text {
+  "{signed(count)} {if count.abs() == 1 { "day" } else { "days" }}"
+}
+
 pub fn standing(days_late: Int, workweek: Workweek) -> Text {
   if days_late == 0 { return "On time" }
   "{counted_days(days_late.abs(), workweek)} {if days_late > 0 { "late" } else { "early" }}"
@@ -20,3 +24,4 @@ pub fn standing(days_late: Int, workweek: Workweek) -> Text {
 expect standing(1, :weekdays) == "1 working day late"
 expect standing(-3, :every_day) == "3 days early"
 expect standing(0, :weekdays) == "On time"
+expect [2, -1, 0].map(signed_days) == ["+2 days", "−1 day", "0 days"]

@@ -1,15 +1,9 @@
 // An entry in the ledger, as it's saved.
-import ../share/plan { Days }
+import ../share/change { Change }
 import ../share/teammate { Name, Teammate }
 
 pub type Reason = Text
   where not it.is_blank() and it.char_count() <= 500, "Say why, in up to 500 characters."
-
-pub type Change =
-  | revised(from: Days, to: Days)
-  | added(days: Days)
-  | dropped(days: Days)
-  | relinked(added: List<Text>, removed: List<Text>)  // The prerequisites' titles.
 
 // An entry keeps its own copy of each name, so it reads the same after a task is dropped or someone
 // leaves.

@@ -3,10 +3,11 @@ import calls
 import time { Date }
 import server/backend { Tx, User }
 import server/private_rows { Private }
+import ../share/change { Change }
 import ../share/plan { Task }
 import ../share/schedule
 import ./access { Viewer }
-import ./entry { Change, Entry, Reason }
+import ./entry { Entry, Reason }
 import ./project { Project }
 import ./state { State }
 
@@ -63,9 +64,11 @@ pub data Line {
   launch: Date,
 }
 
-// The oldest comes first.
-export query lines(user: User, db: State, id: Text) -> List<Line> {
-  read_lines(db, access.as_teammate(db, user, id))
+// Gives one task's lines, or else all of them. The oldest comes first.
+export query lines(user: User, db: State, id: Text, task_id: Int? = none) -> List<Line> {
+  var found = read_lines(db, access.as_teammate(db, user, id))
+  found.retain(line => task_id is none or line.task_id == task_id)
+  found
 }
 
 pub fn read_lines(db: State, viewer: Viewer) -> List<Line> {

@@ -3,11 +3,12 @@
 import calls { Edit, Seen }
 import unicode
 import server/backend { Tx, User }
+import ../share/change { Change }
 import ../share/plan { Days, Task, max_tasks }
 import ../share/schedule
 import ../share/teammate { Name }
 import ./access
-import ./entry { Change, Reason }
+import ./entry { Reason }
 import ./ledger { Cause }
 import ./project { Project }
 import ./state { State }

@@ -9,6 +9,7 @@ import ./people_screen
 import ./plan_screen
 import ./reset_screens
 import ./sign_in { SignInForm }
+import ./task_screen
 import ./team_screen
 
 // The page's settings, which an ordinary app leaves as they are.

@@ -31,7 +31,7 @@ view PlanScreen(id: Text) at "/projects/{id}/plan" in ProjectFrame {
   </ScreenHeader>
   <DraftNotice project_id={id} shown={@shown} may_manage={@heading.may_manage}/>
   if not @shown.tasks.is_empty() {
-    <PlanTable shown={@shown}/>
+    <PlanTable project_id={id} shown={@shown}/>
   } else if @heading.may_manage {
     <div class="empty">
       <h2>"There are no tasks yet"</h2>
@@ -82,7 +82,7 @@ const columns = [
   data_table.column("timeline", "Timeline", cell_class: "timeline-cell", has_data: false),
 ]
 
-view PlanTable(shown: Forecast) {
+view PlanTable(project_id: Str, shown: Forecast) {
   live scale = Scale(shown)
   live table =
     data_table.table(plan_rows(shown.tasks), row => "{row.id}", columns, default_sort: "start")
@@ -101,7 +101,9 @@ view PlanTable(shown: Forecast) {
     view cell(plan_row, field) {
       row = shown.tasks.get(plan_row.position) else return
       match field {
-        "title" => "{row.task.title}"
+        "title" => <a class="row-link" href="/projects/{project_id}/plan/{row.task.id}">
+          {row.task.title}
+        </a>
         "days" => <Length row={row} is_promised={shown.promised is not none}/>
         "start" => "{task_status.dates(row.span, shown.calendar)}"
         "slack" => <TaskStatus row={row} calendar={shown.calendar}/>

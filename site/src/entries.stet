@@ -1,0 +1,35 @@
+// The ledger's entries, as the screens show them.
+import locale
+import ../../share/wording
+import ../../src/ledger { Line }
+
+// The look's class for days lost or won back.
+pub fn tone(days: Int) -> Literal {
+  if days > 0 { "danger" } else if days < 0 { "success" } else { "neutral" }
+}
+
+pub view Move(days: Int) {
+  <span class="badge move {tone(days)}">
+    if days == 0 { "No move" } else { "{wording.signed_days(days)}" }
+  </span>
+}
+
+// Shows the newest first.
+pub view EntryList(lines: [Line], has_titles: Bool) {
+  <ul class="list entries">
+    for line in lines.reversed() {
+      <li>
+        <div>
+          if has_titles {
+            <b>{line.title}</b> " · {line.change.describe()}"
+          } else {
+            <b>{line.change.describe()}</b>
+          }
+          <p>{line.reason}</p>
+          <small>"{line.author} · {locale.moment_date(line.at)}"</small>
+        </div>
+        <Move days={line.moved}/>
+      </li>
+    }
+  </ul>
+}

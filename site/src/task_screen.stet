@@ -1,0 +1,124 @@
+// One task: its dates, its history, and the form that revises it.
+import ../../share/wording
+import ../../src/forecast { Forecast, ScheduledTask }
+import ../../src/ledger
+import ../../src/projects
+import ../../src/revisions
+import ./entries { EntryList, tone }
+import ./project_frame { ProjectFrame, ScreenHeader }
+import ./revision_form { RevisionForm }
+import ./task_status { TaskStatus, dates }
+import ./today
+
+view TaskScreen(id: Text, task_id: Int) at "/projects/{id}/plan/{task_id}" in ProjectFrame {
+  live heading = await Server.projects.heading(id)
+  live shown = await Server.forecast.get(id)
+  live history = await Server.ledger.lines(id, task_id)
+
+  if @shown.tasks.first_where(row => row.task.id == task_id) is some(row) {
+    <ScreenHeader project={@heading.settings.name} title={row.task.title}>
+      if row.may_revise {
+        <button
+          on.click={await Server.revisions.set_finished(id, task_id, not row.task.is_finished)}
+        >
+          if row.task.is_finished { "Reopen" } else { "Mark finished" }
+        </button>
+      }
+    </ScreenHeader>
+    <Warning row={row} shown={@shown}/>
+    <Figures row={row} shown={@shown} charged={@history.sum(line => line.moved)}/>
+    <div class="two-columns">
+      <div class="stack">
+        if row.may_revise {
+          <RevisionForm project_id={id} task={row.task} shown={@shown}/>
+        }
+        <Links
+          project_id={id}
+          title="Starts after"
+          rows={@shown.tasks.filter(other => row.task.waits_for(other.task))}
+          shown={@shown}
+        />
+        <Links
+          project_id={id}
+          title="Holds up"
+          rows={@shown.tasks.filter(other => other.task.waits_for(row.task))}
+          shown={@shown}
+        />
+      </div>
+      <section>
+        <h2>"History"</h2>
+        if @history.is_empty() {
+          <p class="muted">"Nothing has been recorded against this task."</p>
+        }
+        <EntryList lines={@history} has_titles={false}/>
+      </section>
+    </div>
+  } else {
+    <ScreenHeader project={@heading.settings.name} title="That task is no longer in the plan"/>
+    <a href="/projects/{id}/plan">"Back to the plan"</a>
+  }
+}
+
+// The forecast trusts the lengths, so this points out one that the calendar contradicts.
+view Warning(row: ScheduledTask, shown: Forecast) {
+  if task_status.is_overdue(row, shown.calendar, today.date) {
+    <p class="alert warning">
+      "This should have ended by now. It needs a new length, or to be marked finished."
+    </p>
+  } else if row.task.is_finished and shown.calendar.end_date(row.span.end) > today.date {
+    <p class="alert">
+      "This finished ahead of its dates. The forecast won't count that until its length is revised."
+    </p>
+  }
+}
+
+view Figures(row: ScheduledTask, shown: Forecast, charged: Int) {
+  <dl class="stats">
+    <div>
+      <dt>"Length"</dt>
+      <dd>{wording.days(row.task.days)}</dd>
+      <dd>"Owned by {row.owner}"</dd>
+    </div>
+    <div>
+      <dt>"Dates"</dt>
+      <dd>{dates(row.span, shown.calendar)}</dd>
+      <dd>
+        if row.promised is some(span) {
+          "Promised {dates(span, shown.calendar)}"
+        } else {
+          "Not part of a promise"
+        }
+      </dd>
+    </div>
+    <div>
+      <dt>"Slack"</dt>
+      <dd>{wording.days(row.slack)}</dd>
+      <dd>
+        if row.slack == 0 { "Any delay moves the launch" } else { "Before the launch moves" }
+      </dd>
+    </div>
+    <div>
+      <dt>"Effect on the launch"</dt>
+      <dd class={tone(charged)}>{wording.signed_days(charged)}</dd>
+      <dd>"The sum of its history"</dd>
+    </div>
+  </dl>
+}
+
+view Links(project_id: Str, title: Str, rows: [ScheduledTask], shown: Forecast) {
+  <section aria-label={title}>
+    <h2>{title}</h2>
+    if rows.is_empty() { <p class="muted">"No other task."</p> }
+    <ul class="list">
+      for row in rows key row.task.id {
+        <li>
+          <div>
+            <a href="/projects/{project_id}/plan/{row.task.id}">{row.task.title}</a>
+            <small>"{row.owner} · {dates(row.span, shown.calendar)}"</small>
+          </div>
+          <TaskStatus row={row} calendar={shown.calendar}/>
+        </li>
+      }
+    </ul>
+  </section>
+}
