@@ -44,6 +44,16 @@ pub fn put_in_order(tasks: [Task]) -> List<Task>? {
   ordered
 }
 
+// The tasks that could be prerequisites of this one without making a circle.
+pub fn may_come_before(tasks: [Task], task_id: Int) -> List<Task> {
+  var later = Set.of([task_id])
+  for task in tasks {
+    if task.prerequisites.any(id => later.has(id)) { later.add(task.id) }
+  }
+
+  tasks.filter(task => not later.has(task.id))
+}
+
 // Whatever waited for the dropped task waits for its prerequisites instead. Otherwise the chain
 // would come apart, and dropping one day's work could be credited with weeks.
 pub fn without(tasks: [Task], dropped: Task) -> List<Task> {

@@ -2,6 +2,7 @@ import test_tabs { BrowserTab, css }
 import server/scenarios { TestClient, becomes_true, wait }
 import ./cast { Cast, build, design, docs }
 import ./main { play }
+import ./plan_screen { column, pick_prerequisite }
 
 with scenarios
 
@@ -125,5 +126,52 @@ test "a task is overdue from the day after its last, until it's marked finished"
     expect tab.has_text(css(".alert"), "This finished ahead of its dates.")
     tab.click("Reopen")
     expect atlas.task(design).is_finished and not atlas.task(build).is_finished
+  })
+}
+
+test "a manager relinks a task, and isn't offered a circle" with test_tabs {
+  play(() => {
+    atlas = cast.with_promise()
+    tab = open_task(atlas.ann, atlas, design)
+    tab.click("Edit")
+    tab.type("Starts after", "i")
+    expect tab.count(css("[role=option]")) == 0
+    tab.click("Cancel")
+
+    tab.click("Docs")
+    tab.click("Edit")
+    expect not tab.is_visible("Length in days") and tab.count(css("dialog textarea")) == 0
+    pick_prerequisite(tab, "Build")
+    expect tab.is_visible("This would cost the launch 7 working days, moving it to Apr 2, 2027.")
+    tab.type(css("dialog textarea"), "It needs screenshots")
+    tab.click("Save")
+    expect tab.is_visible("Now waits for Build") and tab.texts(css(".entries .move")) == ["+7 days"]
+  })
+}
+
+test "a rename doesn't undo a revision that came in while it was typed" with test_tabs {
+  play(() => {
+    atlas = cast.with_promise()
+    tab = open_task(atlas.ann, atlas, build)
+    tab.click("Edit")
+    tab.type("Task name", "Construct")
+    _ = atlas.bo.send(atlas.revision(build, 12))
+    wait(15s)
+    tab.click("Save")
+    expect atlas.task(build).title == "Build"
+    tab.click("Save")
+    expect atlas.task(build).title == "Construct" and atlas.task(build).days == 12
+  })
+}
+
+test "a manager sees what dropping a task would win, and drops it" with test_tabs {
+  play(() => {
+    atlas = cast.with_promise()
+    tab = open_task(atlas.ann, atlas, build)
+    tab.click("Drop")
+    expect tab.is_visible("This would win back 3 working days, moving the launch to Mar 19, 2027.")
+    tab.type(css("dialog textarea"), "We'll buy one")
+    tab.click("Drop it")
+    expect column(tab, 1) == ["Design", "Docs", "Ship"] and atlas.launch() == "2027-03-19"
   })
 }

@@ -1,5 +1,7 @@
 // The dialogs with which a manager changes the plan.
+import calls
 import editing { Draft }
+import router
 import text_search
 import widgets/combobox { Option }
 import widgets/dialog
@@ -36,6 +38,79 @@ pub view NewTaskDialog(project_id: Str, shown: Forecast, members: [Member], on.c
       </footer>
     </form>
   </dialog.Dialog>
+}
+
+pub view EditTaskDialog(project_id: Str, task: Task, shown: Forecast, members: [Member], on.close) {
+  var draft = Draft.of(TaskDetails {
+    title: task.title,
+    owner: task.owner,
+    days: task.days,
+    prerequisites: task.prerequisites,
+  })
+
+  live is_relinked = @draft.prerequisites.value() != task.prerequisites
+
+  <dialog.Dialog aria-label="Edit a task" on.close={on.close()}>
+    <form
+      edits={edit @draft}
+      key={task.id}
+      on.submit={
+        await Server.planning.update(project_id, task.id, form)
+        on.close()
+      }
+    >
+      <h2>"Edit this task"</h2>
+
+      // A length that was typed just before the promise stays in view, so that it can be put back.
+      has_length = shown.promised is none or @draft.days.value() != task.days
+      <TaskFields details={edit @draft} members={members} has_length={has_length}/>
+      <Prerequisites
+        chosen={edit @draft.prerequisites}
+        offered={plan.may_come_before(tasks_of(shown), task.id)}
+      />
+      <Impact
+        shown={shown}
+        proposed={
+          if @is_relinked or shown.promised is none {
+            with_draft(shown, task.id, @draft)
+          } else {
+            none
+          }
+        }
+      />
+      if @is_relinked and shown.promised is not none { <ReasonField/> }
+      <footer>
+        <button type="button" on.click={on.close()}>"Cancel"</button>
+        <button class="primary">"Save"</button>
+      </footer>
+    </form>
+  </dialog.Dialog>
+}
+
+pub view DropButton(project_id: Str, task: Task, shown: Forecast) {
+  live decision = calls.deciding_on(task)
+  var is_asking = false
+
+  <button class="ghost" on.click={@is_asking = true}>"Drop"</button>
+  if @is_asking {
+    <dialog.Dialog aria-label="Drop a task" on.close={@is_asking = false}>
+      <form
+        on.submit={
+          await Server.planning.drop(project_id, @decision.seen, form)
+          router.push("/projects/{project_id}/plan")
+        }
+      >
+        <h2>"Drop “{task.title}”?"</h2>
+        <p>"Whatever waits for it will wait for its prerequisites instead."</p>
+        <Impact shown={shown} proposed={plan.without(tasks_of(shown), task)}/>
+        if shown.promised is not none { <ReasonField/> }
+        <footer>
+          <button type="button" on.click={@is_asking = false}>"Cancel"</button>
+          <button class="danger">"Drop it"</button>
+        </footer>
+      </form>
+    </dialog.Dialog>
+  }
 }
 
 // The plan as it would be with the draft in it. Only its length and prerequisites matter here, so

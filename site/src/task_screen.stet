@@ -4,9 +4,11 @@ import ../../src/forecast { Forecast, ScheduledTask }
 import ../../src/ledger
 import ../../src/projects
 import ../../src/revisions
+import ../../src/team
 import ./entries { EntryList, tone }
 import ./project_frame { ProjectFrame, ScreenHeader }
 import ./revision_form { RevisionForm }
+import ./task_forms { DropButton, EditTaskDialog }
 import ./task_status { TaskStatus, dates }
 import ./today
 
@@ -14,9 +16,15 @@ view TaskScreen(id: Text, task_id: Int) at "/projects/{id}/plan/{task_id}" in Pr
   live heading = await Server.projects.heading(id)
   live shown = await Server.forecast.get(id)
   live history = await Server.ledger.lines(id, task_id)
+  live members = await Server.team.list(id)
+  var is_editing = false
 
   if @shown.tasks.first_where(row => row.task.id == task_id) is some(row) {
     <ScreenHeader project={@heading.settings.name} title={row.task.title}>
+      if @heading.may_manage {
+        <DropButton project_id={id} task={row.task} shown={@shown}/>
+        <button class="ghost" on.click={@is_editing = true}>"Edit"</button>
+      }
       if row.may_revise {
         <button
           on.click={await Server.revisions.set_finished(id, task_id, not row.task.is_finished)}
@@ -25,6 +33,15 @@ view TaskScreen(id: Text, task_id: Int) at "/projects/{id}/plan/{task_id}" in Pr
         </button>
       }
     </ScreenHeader>
+    if @is_editing {
+      <EditTaskDialog
+        project_id={id}
+        task={row.task}
+        shown={@shown}
+        members={@members}
+        on.close={@is_editing = false}
+      />
+    }
     <Warning row={row} shown={@shown}/>
     <Figures row={row} shown={@shown} charged={@history.sum(line => line.moved)}/>
     <div class="two-columns">
