@@ -34,3 +34,4 @@ main { overflow-wrap: anywhere }
 .move { white-space: nowrap; font-variant-numeric: tabular-nums }
 .entries > li { align-items: start; flex-wrap: nowrap }
 .entries p { margin-block: 0.125rem; white-space: pre-line }
+:root { --lost: light-dark(#cf4b3f, #e5766b); --won: var(--success-mark) }

@@ -92,3 +92,14 @@ pub fn Cast.revision(self, task_id: Int, days: Int, reason: Str = "Rain") -> Exp
   seen = Seen.of(Estimate { task_id, days: @task(task_id).days })
   Server.revisions.revise(@id, seen, days, reason)
 }
+
+// Ten days are lost and three are won back, so the launch is on Friday, April 2.
+pub fn with_history() -> Cast {
+  atlas = with_promise()
+  expect atlas.cy.send(atlas.revision(docs, 9, "More screens")) == 0
+  expect atlas.bo.send(atlas.revision(build, 14, "Rain")) == 4
+  expect atlas.bo.send(atlas.revision(build, 13, "Overtime")) == -1
+  expect atlas.cy.send(atlas.revision(docs, 19, "Translations")) == 6
+  expect atlas.ann.send(atlas.revision(ship, 1, "By air")) == -2
+  atlas
+}

@@ -31,7 +31,10 @@ pub data Forecast {
 }
 
 export query get(user: User, db: State, id: Text) -> Forecast {
-  viewer = access.as_teammate(db, user, id)
+  Forecast(access.as_teammate(db, user, id))
+}
+
+pub fn Forecast.new(viewer: Viewer) -> Forecast {
   saved = viewer.project
   Forecast {
     calendar: saved.calendar,

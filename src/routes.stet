@@ -5,6 +5,7 @@ import ./account
 import ./account_mail
 import ./forecast
 import ./ledger
+import ./overview
 import ./people
 import ./planning
 import ./projects
@@ -25,6 +26,7 @@ pub fn add(edit router: backend.Router) {
   account.add_routes(edit router)
   forecast.add_routes(edit router)
   ledger.add_routes(edit router)
+  overview.add_routes(edit router)
   people.add_routes(edit router)
   planning.add_routes(edit router)
   projects.add_routes(edit router)

@@ -2,6 +2,7 @@
 // import that file here.
 import calls { CallError }
 import site
+import ./forecast_screen
 import ./layout { Doorway }
 import ./account_screen
 import ./home_screen

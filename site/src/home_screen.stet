@@ -29,7 +29,7 @@ view HomeScreen() at "/" in Shell {
 view Card(card: ProjectCard) {
   <li class="card stack">
     <hgroup>
-      <h2><a href="/projects/{card.id}/team">{card.name}</a></h2><p>{card.role.label}</p>
+      <h2><a href="/projects/{card.id}">{card.name}</a></h2><p>{card.role.label}</p>
     </hgroup>
   </li>
 }

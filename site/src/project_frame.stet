@@ -13,6 +13,9 @@ pub view ProjectFrame(id: Text, children: view()) at "/projects/{id}" in Layout 
     <header>
       <Brand/>
       <nav aria-label="Project">
+        <a href="/projects/{id}" aria-current={if is_at("") { "page" }}>
+          <Icon name={icons.flag}/>"Forecast"
+        </a>
         <a href="/projects/{id}/plan" aria-current={if is_at("plan") { "page" }}>
           <Icon name={icons.chart_gantt}/>"Plan"
         </a>

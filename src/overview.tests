@@ -1,0 +1,84 @@
+import calls { Edit, Seen }
+import test_tabs { css }
+import server/scenarios { becomes_true, wait }
+import ./cast { build, design, docs, ship }
+import ./main { play }
+import ./planning { TaskDetails }
+
+with scenarios
+
+test "a sponsor sees the forecast, where the days went and what controls the launch"
+    with test_tabs {
+  play(() => {
+    atlas = cast.with_history()
+    tab = atlas.sam.open_tab("/projects/{atlas.id}")
+    expect tab.texts(css("h1")) == ["7 working days late"]
+    expect tab.texts(css(".stats dd")) == [
+      "Apr 2, 2027", "Friday", "Mar 24, 2027", "Wednesday", "10 days", "By 2 tasks", "3 days",
+      "By 2 tasks",
+    ]
+
+    expect tab.texts(css(".totals .title")) == ["Docs", "Build", "Ship"]
+    expect tab.texts(css(".totals small")) == ["Lost 6", "Lost 4, won back 1", "Won back 2"]
+    expect tab.texts(css(".totals .net")) == ["+6", "+3", "−2", "+7"]
+    for i, share in [1, 1, 4, 2] {
+      expect tab.attribute(css(".totals li:nth-child(2) i:nth-child({i + 1})"), "style")
+        == "flex-grow: {share};"
+    }
+
+    expect tab.texts(css(".chain a")) == ["Design", "Docs", "Ship"]
+    expect tab.texts(css(".chain small"))
+      == ["Ann · Mar 1 – Mar 5", "Cy · Mar 8 – Apr 1", "Bo · Apr 2"]
+    expect tab.texts(css(".chain .number")) == ["5 days", "19 days", "1 day"]
+    expect tab.texts(css(".entries .move"))
+      == ["−2 days", "+6 days", "−1 day", "+4 days", "No move"]
+  })
+}
+
+test "the forecast follows a revision, and blames nobody for using up their slack" with test_tabs {
+  play(() => {
+    atlas = cast.with_promise()
+    tab = atlas.sam.open_tab("/projects/{atlas.id}")
+    _ = atlas.cy.send(atlas.revision(docs, 10))
+    expect becomes_true(15s, () => tab.is_visible("Also without slack: Build."))
+    expect tab.is_visible("On time") and tab.is_visible("No task has moved the launch.")
+  })
+}
+
+test "a task's total follows a rename, and outlasts the task" with test_tabs {
+  play(() => {
+    atlas = cast.with_history()
+    saved = TaskDetails(atlas.task(docs))
+    _ = atlas.ann.send(Server.planning.update(atlas.id, docs, Edit.of(saved, TaskDetails {
+      ..saved,
+      title: "Manual",
+    })))
+
+    atlas.ann.send(Server.planning.drop(atlas.id, Seen.of(atlas.task(build)), "We'll buy one"))
+    tab = atlas.sam.open_tab("/projects/{atlas.id}")
+    expect tab.texts(css(".totals .title")) == ["Manual", "Build (dropped)", "Ship"]
+    expect tab.texts(css(".entries p"))
+      == ["We'll buy one", "By air", "Translations", "Overtime", "Rain"]
+  })
+}
+
+test "a sponsor is warned that an overdue task may hide a slip" with test_tabs {
+  set_time_limit(2m)
+  play(() => {
+    atlas = cast.with_promise()
+    _ = atlas.ann.send(atlas.revision(design, 1))
+    wait(16h)
+    tab = atlas.sam.open_tab("/projects/{atlas.id}")
+    expect tab.is_visible("4 working days early") and tab.is_visible("1 task is overdue")
+  })
+}
+
+test "a draft shows its chain, if it has one, and no totals" with test_tabs {
+  has_tasks = each(false, true)
+  play(() => {
+    atlas = if has_tasks { cast.with_plan() } else { cast.with_team() }
+    tab = atlas.sam.open_tab("/projects/{atlas.id}")
+    expect tab.is_visible("Not promised yet") and tab.count(css(".stats")) == 0
+    expect tab.texts(css(".chain a")).join(" ") == if has_tasks { "Design Build Ship" } else { "" }
+  })
+}
