@@ -19,6 +19,7 @@ pub data Overview {
   forecast: Forecast,
   totals: List<TaskTotal>,  // For each task that has moved the launch, with the costliest first.
   latest: List<Line>,
+  latest_moves: List<Line>,
 }
 
 export query get(user: User, db: State, id: Text) -> Overview {
@@ -28,6 +29,7 @@ export query get(user: User, db: State, id: Text) -> Overview {
     forecast: Forecast(viewer),
     totals: totals_by_task(lines, viewer.project.tasks),
     latest: last_few(lines, 5),
+    latest_moves: last_few(lines.filter(line => line.moved != 0), 10),
   }
 }
 

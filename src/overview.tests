@@ -21,9 +21,9 @@ test "a sponsor sees the forecast, where the days went and what controls the lau
     expect tab.texts(css(".totals .title")) == ["Docs", "Build", "Ship"]
     expect tab.texts(css(".totals small")) == ["Lost 6", "Lost 4, won back 1", "Won back 2"]
     expect tab.texts(css(".totals .net")) == ["+6", "+3", "−2", "+7"]
-    for i, share in [1, 1, 4, 2] {
+    for i, share in ["12.5%", "12.5%", "50%"] {
       expect tab.attribute(css(".totals li:nth-child(2) i:nth-child({i + 1})"), "style")
-        == "flex-grow: {share};"
+        == "width: {share};"
     }
 
     expect tab.texts(css(".chain a")) == ["Design", "Docs", "Ship"]
@@ -80,5 +80,34 @@ test "a draft shows its chain, if it has one, and no totals" with test_tabs {
     tab = atlas.sam.open_tab("/projects/{atlas.id}")
     expect tab.is_visible("Not promised yet") and tab.count(css(".stats")) == 0
     expect tab.texts(css(".chain a")).join(" ") == if has_tasks { "Design Build Ship" } else { "" }
+  })
+}
+
+test "the chart walks from the promise to the forecast" with test_tabs {
+  play(() => {
+    atlas = cast.with_promise()
+    for (task_id, days) in [(design, 3), (docs, 8), (build, 20), (ship, 2)] {
+      _ = atlas.ann.send(atlas.revision(task_id, days))
+    }
+
+    tab = atlas.sam.open_tab("/projects/{atlas.id}")
+    expect tab.texts(css(".waterfall .label")) == ["Promise", "Design", "Build", "Ship", "Forecast"]
+    expect tab.texts(css(".step")) == ["−2", "+10", "−1", "+7"]
+    expect tab.texts(css(".step.won")) == ["−2", "−1"]
+
+    // It runs from 2 days early to 8 late, so each day is 10%.
+    for i, (bottom, height) in [(0, 20), (0, 100), (90, 10), (20, 70)] {
+      expect tab.attribute(css(".waterfall li:nth-child({i + 2}) .step"), "style")
+        == "bottom: {bottom}%; height: {height}%;"
+    }
+  })
+}
+
+test "the chart sums up the moves that it has no room for" with test_tabs {
+  play(() => {
+    atlas = cast.with_promise()
+    for days in 11..=23 { _ = atlas.bo.send(atlas.revision(build, days)) }
+    steps = atlas.sam.open_tab("/projects/{atlas.id}").texts(css(".step"))
+    expect steps.join(" ") == "+3 {"+1 ".repeat(10)}+13"
   })
 }

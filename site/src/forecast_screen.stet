@@ -12,6 +12,7 @@ import ./project_frame { ProjectFrame, ScreenHeader }
 import ./task_status
 import ./task_totals { TaskTotals }
 import ./today
+import ./waterfall { Waterfall }
 
 view ForecastScreen(id: Text) at "/projects/{id}" in ProjectFrame {
   live heading = await Server.projects.heading(id)
@@ -32,6 +33,9 @@ view ForecastScreen(id: Text) at "/projects/{id}" in ProjectFrame {
     (some(_), none) => <Chain project_id={id} shown={@shown}/>
     (some(launch), some(promised)) => {
       <Figures summary={@summary} launch={launch} promised={promised}/>
+      if not @summary.latest_moves.is_empty() {
+        <Waterfall moves={@summary.latest_moves} launch={launch} promised={promised}/>
+      }
       <div class="two-columns">
         <TaskTotals project_id={id} totals={@summary.totals}/>
         <Chain project_id={id} shown={@shown}/>

@@ -1,11 +1,12 @@
 // What each task has cost the launch, and what it has won back.
 import ../../share/wording
 import ../../src/overview { TaskTotal }
+import ./drawing { percent }
 import ./entries { tone }
 
 pub view TaskTotals(project_id: Str, totals: [TaskTotal]) {
-  live most_lost = totals.map(total => total.lost).max() else 0
   live most_won = totals.map(total => total.won_back).max() else 0
+  live range = @most_won + (totals.map(total => total.lost).max() else 0)
 
   <section>
     <hgroup>
@@ -29,12 +30,11 @@ pub view TaskTotals(project_id: Str, totals: [TaskTotal]) {
               <small>{breakdown(total)}</small>
             </div>
 
-            // Every row's four parts add up to the same, so the bars share a scale and a middle.
+            // The first part is a gap, which gives every row's bars the same middle.
             <span class="bars" aria-hidden="true">
-              <i style.flex-grow="{@most_won - total.won_back}"></i>
-              <i class="won" style.flex-grow="{total.won_back}"></i>
-              <i class="lost" style.flex-grow="{total.lost}"></i>
-              <i style.flex-grow="{@most_lost - total.lost}"></i>
+              <i style.width="{percent(@most_won - total.won_back, @range)}%"></i>
+              <i class="won" style.width="{percent(total.won_back, @range)}%"></i>
+              <i class="lost" style.width="{percent(total.lost, @range)}%"></i>
             </span>
             <Net days={total.lost - total.won_back}/>
           </li>

@@ -2,6 +2,7 @@
 import locale
 import ../../share/calendar { Calendar }
 import ../../src/forecast { Forecast, ScheduledTask, Span }
+import ./drawing
 import ./task_status { dates }
 import ./today
 
@@ -14,7 +15,7 @@ pub fn Scale.new(shown: Forecast) -> Scale {
   Scale { calendar: shown.calendar, length: max(last_end, promised_end else 0), promised_end }
 }
 
-fn Scale.percent(self, days: Int) -> F64 { F64(days * 10_000 / @length) / 100.0 }
+fn Scale.percent(self, days: Int) -> F64 { drawing.percent(days, @length) }
 
 pub view Axis(scale: Scale) {
   // There are at most six dates, a whole number of weeks apart.
