@@ -28,8 +28,7 @@ main { overflow-wrap: anywhere }
 .impact:empty { position: absolute }
 .draft-notice { background: var(--selected) }
 .draft-notice small { display: block }
-.two-columns { display: grid; grid-template-columns: repeat(auto-fit, minmax(min(24rem, 100%), 1fr)); gap: 2rem 3rem; align-items: start }
-.two-columns > .stack { gap: 2rem }
+.halves { --column-width: 22rem }
 .list:empty { display: none }
 .move { white-space: nowrap; font-variant-numeric: tabular-nums }
 .entries > li { align-items: start; flex-wrap: nowrap }

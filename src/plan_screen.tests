@@ -25,6 +25,15 @@ test "the plan shows each task's owner, length, dates and slack" with test_tabs 
   })
 }
 
+test "a date in another year says which" with test_tabs {
+  play(() => {
+    atlas = cast.with_plan()
+    _ = atlas.bo.send(atlas.revision(build, 260))
+    tab = atlas.sam.open_tab("/projects/{atlas.id}/plan")
+    expect column(tab, 4)[1] == "Mar 8 – Mar 3, 2028"
+  })
+}
+
 test "the timeline draws each task to scale, over where it was promised" with test_tabs {
   play(() => {
     atlas = cast.with_promise()

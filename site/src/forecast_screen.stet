@@ -36,7 +36,7 @@ view ForecastScreen(id: Text) at "/projects/{id}" in ProjectFrame {
       if not @summary.latest_moves.is_empty() {
         <Waterfall moves={@summary.latest_moves} launch={launch} promised={promised}/>
       }
-      <div class="two-columns">
+      <div class="columns halves">
         <TaskTotals project_id={id} totals={@summary.totals}/>
         <Chain project_id={id} shown={@shown}/>
       </div>

@@ -12,7 +12,6 @@ pub view RevisionForm(project_id: Str, task: Task, shown: Forecast) {
   var typed = ""
 
   <form
-    class="card"
     on.submit={
       moved = await Server.revisions.revise(project_id, @decision.seen, form)
       form.reset()
@@ -20,7 +19,6 @@ pub view RevisionForm(project_id: Str, task: Task, shown: Forecast) {
       toasts.show(outcome(moved, shown))
     }
   >
-    <h2>"Revise its length"</h2>
     <div>
       <label>
         "New length"

@@ -44,24 +44,13 @@ view TaskScreen(id: Text, task_id: Int) at "/projects/{id}/plan/{task_id}" in Pr
     }
     <Warning row={row} shown={@shown}/>
     <Figures row={row} shown={@shown} charged={@history.sum(line => line.moved)}/>
-    <div class="two-columns">
-      <div class="stack">
-        if row.may_revise {
+    <div class="columns halves">
+      if row.may_revise {
+        <section>
+          <h2>"Revise its length"</h2>
           <RevisionForm project_id={id} task={row.task} shown={@shown}/>
-        }
-        <Links
-          project_id={id}
-          title="Starts after"
-          rows={@shown.tasks.filter(other => row.task.waits_for(other.task))}
-          shown={@shown}
-        />
-        <Links
-          project_id={id}
-          title="Holds up"
-          rows={@shown.tasks.filter(other => other.task.waits_for(row.task))}
-          shown={@shown}
-        />
-      </div>
+        </section>
+      }
       <section>
         <h2>"History"</h2>
         if @history.is_empty() {
@@ -69,6 +58,12 @@ view TaskScreen(id: Text, task_id: Int) at "/projects/{id}/plan/{task_id}" in Pr
         }
         <EntryList lines={@history} has_titles={false}/>
       </section>
+    </div>
+    earlier = @shown.tasks.filter(other => row.task.waits_for(other.task))
+    later = @shown.tasks.filter(other => other.task.waits_for(row.task))
+    <div class="columns halves">
+      <Links project_id={id} title="Starts after" rows={earlier} shown={@shown}/>
+      <Links project_id={id} title="Holds up" rows={later} shown={@shown}/>
     </div>
   } else {
     <ScreenHeader project={@heading.settings.name} title="That task is no longer in the plan"/>

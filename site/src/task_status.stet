@@ -1,5 +1,4 @@
 // How a task's dates and its condition are shown, wherever it appears.
-import locale
 import time { Date }
 import ../../share/calendar { Calendar }
 import ../../share/wording
@@ -7,9 +6,9 @@ import ../../src/forecast { ScheduledTask, Span }
 import ./today
 
 pub fn dates(span: Span, calendar: Calendar) -> Text {
-  first = locale.date(calendar.date_of(span.start), :month_and_day)
+  first = today.short_date(calendar.date_of(span.start))
   if span.end - span.start == 1 { return first }
-  "{first} – {locale.date(calendar.end_date(span.end), :month_and_day)}"
+  "{first} – {today.short_date(calendar.end_date(span.end))}"
 }
 
 pub fn is_overdue(row: ScheduledTask, calendar: Calendar, date: Date) -> Bool {

@@ -12,3 +12,8 @@ task follow_clock {
 }
 
 fn read_clock() -> Date { locale.local_date(Clock.now()) else time.date(Clock.now()) }
+
+// Leaves out the year if it's this one.
+pub fn short_date(day: Date) -> Text {
+  if day.year == @date.year { locale.date(day, :month_and_day) } else { locale.date(day) }
+}

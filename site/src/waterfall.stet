@@ -4,6 +4,7 @@ import time { Date }
 import ../../share/wording
 import ../../src/ledger { Line }
 import ./drawing { percent }
+import ./today
 
 // One column, which goes `from` one number of days late `to` another.
 data Step { label: Text, note: Text, tip: Text, from: Int, to: Int, is_sum: Bool = false }
@@ -34,7 +35,7 @@ fn steps(moves: [Line], launch: Date) -> List<Step> {
     })
   }
 
-  note = locale.date(launch, :month_and_day)
+  note = today.short_date(launch)
   found.push(Step {
     label: "Forecast",
     note,
@@ -58,7 +59,7 @@ pub view Waterfall(moves: [Line], launch: Date, promised: Date) {
       <ol class="waterfall">
         <li>
           <div class="plot"><i class="start" style.bottom="{percent(-@low, @range)}%"></i></div>
-          <small>{locale.date(promised, :month_and_day)}</small>
+          <small>{today.short_date(promised)}</small>
           <span class="label">"Promise"</span>
         </li>
         for i, step in @columns key i {
