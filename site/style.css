@@ -34,3 +34,6 @@ main { overflow-wrap: anywhere }
 .entries > li { align-items: start; flex-wrap: nowrap }
 .entries p { margin-block: 0.125rem; white-space: pre-line }
 :root { --lost: light-dark(#cf4b3f, #e5766b); --won: var(--success-mark) }
+.reason-cell { width: 38%; min-width: 14rem }
+.two-lines > * { display: block }
+.two-lines > small { color: var(--muted-foreground) }

@@ -1,8 +1,11 @@
 import calls { Edit, Seen }
-import server/scenarios
+import test_tabs { css }
+import server/scenarios { becomes_true, wait }
 import ./cast { Cast, bo_id, build, cy_id, design, docs, ship }
 import ./main { play }
+import ./plan_screen { column }
 import ./planning { TaskDetails, relink }
+import ./projects
 
 with scenarios
 
@@ -65,5 +68,46 @@ test "a promised plan keeps its last task" {
 
     expect atlas.ann.send(Server.planning.drop(atlas.id, Seen.of(atlas.task(ship)), "Cut")) fails e
       and e.message.contains("the only task")
+  })
+}
+
+test "the ledger's screen lists each entry with its running balance, newest first" with test_tabs {
+  play(() => {
+    atlas = cast.with_history()
+    tab = atlas.sam.open_tab("/projects/{atlas.id}/ledger")
+    expect tab.texts(css("tbody .task-cell b")) == ["Ship", "Docs", "Build", "Build", "Docs"]
+    expect tab.texts(css("tbody tr:first-child small")) == ["Bo", "By air", "by Ann"]
+    expect tab.is_visible("Revised from 3 to 1 day") and tab.is_visible("#5 · Mar 1, 2027")
+    expect column(tab, 4) == ["−2 days", "+6 days", "−1 day", "+4 days", "No move"]
+    expect column(tab, 5) == ["+7", "+9", "+3", "+4", "0"]
+    expect column(tab, 6)
+      == ["Apr 2, 2027", "Apr 6, 2027", "Mar 29, 2027", "Mar 30, 2027", "Mar 24, 2027"]
+
+    tab.type(css("input[type=search]"), "overtime")
+    wait(1s)
+    expect column(tab, 5) == ["+3"]
+  })
+}
+
+test "the download has every entry, and a reason can't run as a formula" with test_tabs {
+  play(() => {
+    atlas = cast.with_history()
+    _ = atlas.ann.send(atlas.revision(docs, 18, "=1+1"))
+    tab = atlas.sam.open_tab("/projects/{atlas.id}/ledger")
+    tab.click("Download CSV")
+    text = tab.downloads()[0].body.utf8_lossy().replace("\"", "")
+    expect text.lines().size == 7
+    expect text.trim()
+      .ends_with(",Ann,ann@example.com,Docs,Cy,Revised from 19 to 18 days,'=1+1,-1,6,2027-04-01")
+  })
+}
+
+test "an empty ledger says why it's empty" with test_tabs {
+  play(() => {
+    atlas = cast.with_plan()
+    tab = atlas.sam.open_tab("/projects/{atlas.id}/ledger")
+    expect tab.is_visible("The ledger opens once the plan is fixed as the promise.")
+    atlas.ann.send(Server.projects.promise(atlas.id, cast.proposal(atlas.ann, atlas.id)))
+    expect becomes_true(15s, () => tab.is_visible("The schedule hasn't changed since the promise."))
   })
 }

@@ -6,6 +6,7 @@ import ./forecast_screen
 import ./layout { Doorway }
 import ./account_screen
 import ./home_screen
+import ./ledger_screen
 import ./people_screen
 import ./plan_screen
 import ./reset_screens

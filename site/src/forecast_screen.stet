@@ -42,7 +42,9 @@ view ForecastScreen(id: Text) at "/projects/{id}" in ProjectFrame {
       </div>
       if not @summary.latest.is_empty() {
         <section>
-          <h2>"Latest entries"</h2>
+          <header>
+            <h2>"Latest entries"</h2><a href="/projects/{id}/ledger">"The whole ledger"</a>
+          </header>
           <EntryList lines={@summary.latest} has_titles={true}/>
         </section>
       }

@@ -19,6 +19,9 @@ pub view ProjectFrame(id: Text, children: view()) at "/projects/{id}" in Layout 
         <a href="/projects/{id}/plan" aria-current={if is_at("plan") { "page" }}>
           <Icon name={icons.chart_gantt}/>"Plan"
         </a>
+        <a href="/projects/{id}/ledger" aria-current={if is_at("ledger") { "page" }}>
+          <Icon name={icons.book_open}/>"Ledger"
+        </a>
         <a href="/projects/{id}/team" aria-current={if is_at("team") { "page" }}>
           <Icon name={icons.users}/>"Team"
         </a>
