@@ -43,3 +43,4 @@ Anyone with an account can start a project, and is its manager. Roles belong to 
 - A promised plan's last task can't be dropped.
 - The forecast moves only when someone changes the plan, and never just because time has passed. Marking a task finished doesn't change its length.
 - A task whose last day has passed, by the reader's own clock, is shown as overdue until it's revised or marked finished.
+- Anyone can archive a project, which only tucks it away in their own list.

@@ -46,7 +46,7 @@ pub fn Forecast.new(viewer: Viewer) -> Forecast {
   }
 }
 
-pub fn scheduled_tasks(viewer: Viewer) -> List<ScheduledTask> {
+fn scheduled_tasks(viewer: Viewer) -> List<ScheduledTask> {
   saved = viewer.project
   (spans, slack) = (spans_by_id(saved.tasks), schedule.slack_days(saved.tasks))
   promised_spans = spans_by_id(saved.promise?.tasks else [])

@@ -1,6 +1,7 @@
 import test_tabs { BrowserTab, css }
 import server/scenarios
 import ./cast { build, docs }
+import ./home
 import ./main { play }
 import ./projects
 
@@ -115,7 +116,7 @@ test "a manager moves a draft's start, and then deletes it" with test_tabs {
     tab.click("Settings")
     tab.click("Delete draft")
     tab.click("Delete")
-    expect tab.address() == "/" and atlas.bo.send(Server.projects.list()).is_empty()
+    expect tab.address() == "/" and atlas.bo.send(Server.home.cards()).is_empty()
   })
 }
 

@@ -1,4 +1,4 @@
-// A person's projects, and each one's life from a draft to a promise.
+// A project's life, from a draft to a promise.
 import calls { Edit, Seen }
 import time { Date }
 import server/backend { Tx, User }
@@ -11,15 +11,6 @@ import ./project { Project, Promise }
 import ./state { State }
 
 pub data Settings { name: Name, calendar: Calendar }
-pub data ProjectCard { key id: Text, name: Text, role: TeamRole }
-
-// The newest comes first.
-export query list(user: User, db: State) -> List<ProjectCard> {
-  access.project_ids(db, user).reversed().map(id => {
-    viewer = access.as_teammate(db, user, id)
-    ProjectCard { id, name: viewer.project.name, role: viewer.me.role }
-  })
-}
 
 // What every screen of a project needs to know.
 pub data Heading {
@@ -76,6 +67,7 @@ export mutation delete(user: User, edit db: State, id: Text) {
   }
 
   db.projects.remove(id)
+  for key in db.archived.all().under(id).keys() { db.archived.remove(key) }
 }
 
 // What the manager is looking at when she promises it.

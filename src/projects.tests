@@ -3,6 +3,7 @@ import server/scenarios { wait }
 import ./account { join_by_form, joined, signed_in }
 import ./cast { Cast }
 import ./forecast
+import ./home
 import ./main { play }
 import ./planning { relink }
 
@@ -18,8 +19,9 @@ test "whoever starts a project manages it, and nobody else has it listed" with t
     tab.type("Project name", "Atlas")
     tab.click("Create project")
     tab.visit("/")
-    expect tab.texts(css(".projects hgroup > *")) == ["Atlas", "Manager"]
-    expect joined("Bo").send(Server.projects.list()).is_empty()
+    expect tab.texts(css(".card h2, .card p, .card small"))
+      == ["Atlas", "No tasks yet", "Draft", "Manager"]
+    expect joined("Bo").send(Server.home.cards()).is_empty()
   })
 }
 
@@ -35,7 +37,7 @@ test "only a manager can change the settings, fix the promise or delete a draft"
     }
 
     ann.send(Server.projects.delete(id))
-    expect ann.send(Server.projects.list()).is_empty()
+    expect ann.send(Server.home.cards()).is_empty()
   })
 }
 
@@ -53,7 +55,7 @@ test "a promise is made once, and then only the project's name can change" {
       Server.projects.update(id, Edit.of(cast.settings("Atlas"), longer_weeks))
     ) fails e and e.message.contains("part of the promise")
     _ = ann.send(Server.projects.update(id, Edit.of(cast.settings("Atlas"), cast.settings("Zeus"))))
-    expect ann.send(Server.projects.list())[0].name == "Zeus"
+    expect ann.send(Server.home.cards())[0].name == "Zeus"
   })
 }
 

@@ -4,6 +4,7 @@ import server/http
 import ./account
 import ./account_mail
 import ./forecast
+import ./home
 import ./ledger
 import ./overview
 import ./people
@@ -25,6 +26,7 @@ pub fn config() -> http.Config {
 pub fn add(edit router: backend.Router) {
   account.add_routes(edit router)
   forecast.add_routes(edit router)
+  home.add_routes(edit router)
   ledger.add_routes(edit router)
   overview.add_routes(edit router)
   people.add_routes(edit router)

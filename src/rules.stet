@@ -8,7 +8,7 @@ pub State is saved_state.Stored {
   staff_role = Role.staff.rank()  // The lowest rank for an export that takes `Staff`.
 
   fn rules(before: State, after: State, edit tx: saved_state.Tx) {
-    State { names, addresses, projects, ledger } = after
+    State { names, addresses, projects, ledger, archived } = after
     caller = before.addresses.get(tx.user_id)
 
     only_own_account = names.all_changes(before.names, (id, _, _) => id == tx.user_id)
@@ -17,6 +17,12 @@ pub State is saved_state.Stored {
       "only staff can set someone else's name or address",
       only_own_account or tx.role >= Role.staff.rank(),
     )
+
+    only_own_list = archived.all_changes(before.archived, ((id, user_id), _, now) => {
+      user_id == tx.user_id or (now is none and not projects.has(id))
+    })
+
+    tx.guard_rule("nobody archives a project for someone else", only_own_list)
 
     is_permitted = projects.all_changes(before.projects, (_, was, now) => {
       caller is some(address) and may_change(address, opened(was), opened(now))

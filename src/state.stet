@@ -32,6 +32,9 @@ pub type State {
 
   // By project, which owns the row, and then by number, from 1.
   pub ledger: store.Table<(Text, Int), Private<Entry>> = store.Table(),
+
+  // The projects that people have put away, by project and account.
+  pub archived: store.Table<(Text, Text), Bool> = store.Table(),
 }
 
 pub State is store.Tables

@@ -54,6 +54,11 @@ test "only staff can set someone else's name or address" {
   expect objection("bo", :staff, db => db.add_account("di", "Di", "di@example.com")) == ""
 }
 
+test "nobody archives a project for someone else" {
+  expect objection("bo", db => db.archived.put(("atlas", "bo"), true)) == ""
+  expect objection("ann", db => db.archived.put(("atlas", "sam"), true)).contains("nobody archives")
+}
+
 test "only a manager changes a project" {
   other = each("bo", "sam", "mal", "")
   expect objection("ann", db => db.edit_project(it => { it.name = "Zeus" })) == ""

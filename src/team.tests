@@ -3,8 +3,8 @@ import test_tabs { css }
 import server/scenarios { becomes_true }
 import ./account { joined }
 import ./cast { Cast, ann_id, bo_id, person, sam_id }
+import ./home
 import ./main { play }
-import ./projects
 
 with scenarios
 
@@ -19,7 +19,7 @@ test "someone who is added before they have an account finds the project when th
     tab.click("Add to the team")
     expect tab.texts(css(".team b")) == ["Ann (you)", "Bo", "Cy", "Sam", "Di"]
     expect tab.is_visible("5 people") and tab.is_visible("Sponsor · di@example.com")
-    expect joined("di").send(Server.projects.list())[0].role is :sponsor
+    expect joined("di").send(Server.home.cards())[0].role is :sponsor
   })
 }
 
@@ -70,7 +70,7 @@ test "someone who is removed loses the project, even on a screen that's open" wi
       15s,
       () => sams.is_visible("That project doesn't exist, or you aren't on its team."),
     )
-    expect not sams.screen().contains("Atlas") and sam.send(Server.projects.list()).is_empty()
+    expect not sams.screen().contains("Atlas") and sam.send(Server.home.cards()).is_empty()
   })
 }
 

@@ -1,11 +1,17 @@
-// The first screen lists the projects whose teams this person is on.
+// The first screen has a person's projects, and the tasks that they own.
 import icons { Icon }
-import ../../src/projects { ProjectCard }
+import locale
+import ../../share/wording
+import ../../src/home { ProjectCard }
+import ./entries { tone }
 import ./layout { Shell }
 import ./project_forms { NewProjectDialog }
+import ./task_status { TaskStatus, dates }
 
 view HomeScreen() at "/" in Shell {
-  live cards = await Server.projects.list()
+  live cards = await Server.home.cards()
+  live current = @cards.filter(card => not card.is_archived)
+  live archived = @cards.filter(card => card.is_archived)
   var is_starting = false
 
   <title>"Your projects"</title>
@@ -21,15 +27,67 @@ view HomeScreen() at "/" in Shell {
     </p>
   }
   <ul class="projects">
-    for card in @cards { <Card card={card}/> }
+    for card in @current { <Card card={card}/> }
   </ul>
+  for card in @current if not card.open_tasks.is_empty() { <OwnTasks card={card}/> }
+  if not @archived.is_empty() {
+    <details>
+      <summary>"Archived ({@archived.size})"</summary>
+      <ul class="projects">
+        for card in @archived { <Card card={card}/> }
+      </ul>
+    </details>
+  }
   if @is_starting { <NewProjectDialog on.close={@is_starting = false}/> }
 }
 
 view Card(card: ProjectCard) {
-  <li class="card stack">
-    <hgroup>
-      <h2><a href="/projects/{card.id}">{card.name}</a></h2><p>{card.role.label}</p>
-    </hgroup>
+  live verb = if card.is_archived { "Restore" } else { "Archive" }
+
+  <li class="card">
+    <h2><a href="/projects/{card.id}">{card.name}</a></h2>
+    <div>
+      <p class="launch">
+        if card.launch is some(launch) { "{locale.date(launch)}" } else { "No tasks yet" }
+      </p>
+      <p class="row">
+        if card.promised is some(promised) {
+          <span class="badge {tone(card.days_late)}">
+            {wording.standing(card.days_late, card.calendar.workweek)}
+          </span>
+          <small class="muted">"Promised {locale.date(promised)}"</small>
+        } else {
+          <span class="badge">"Draft"</span>
+        }
+      </p>
+    </div>
+    <div class="row">
+      <small class="muted">{card.role.label}</small>
+      <button
+        class="ghost small end"
+        aria-label="{@verb} {card.name}"
+        data-tip="This only changes your own list"
+        on.click={await Server.home.set_archived(card.id, not card.is_archived)}
+      >
+        {@verb}
+      </button>
+    </div>
   </li>
+}
+
+view OwnTasks(card: ProjectCard) {
+  <section>
+    <h2>"Your tasks in {card.name}"</h2>
+    <ul class="list own-tasks">
+      for row in card.open_tasks.sorted_by(it => it.span.end) key row.task.id {
+        <li>
+          <div>
+            <a href="/projects/{card.id}/plan/{row.task.id}">{row.task.title}</a>
+            <small>"{wording.days(row.task.days)} · {dates(row.span, card.calendar)}"</small>
+          </div>
+          <TaskStatus row={row} calendar={card.calendar}/>
+        </li>
+      }
+    </ul>
+  </section>
 }
