@@ -3,12 +3,25 @@
 /* The ink is blue, which leaves red and green to mean days lost and days won back. */
 @palette { color: #2f4b9a }
 
-:root { --font-heading: Charter, "Bitstream Charter", "Iowan Old Style", Georgia, serif }
+:root {
+  --font-heading: Charter, "Bitstream Charter", "Iowan Old Style", Georgia, serif;
+  --lost: light-dark(#cf4b3f, #e5766b);
+  --won: var(--success-mark);
+}
 
-.doorway { padding-top: 10vh }
-.doorway > .brand { display: flex; justify-content: center; align-items: center; gap: 0.5rem; font-size: 1.25rem; font-weight: 600; text-decoration: none }
+/* The charts are drawn with backgrounds, which a printout would otherwise leave out. */
+main { overflow-wrap: anywhere; print-color-adjust: exact }
 main > form.card { max-width: 32rem }
+.eyebrow { margin: 0; font-weight: 600; color: var(--primary-text) }
+.halves { --column-width: 22rem }
+.list:empty { display: none }
+.nowrap { white-space: nowrap }
+@media (width < 48rem) { .stats dt + dd { font-size: 1.375rem } }
 
+/* Signing in */
+.doorway { max-width: 26rem; margin-inline: auto; padding: 12vh 1rem 2rem }
+.doorway > .brand { display: flex; align-items: center; gap: 0.5rem; font: 600 1.375rem var(--font-heading); text-decoration: none }
+.shell .doorway > .brand { display: none }
 .sign-in { width: 100%; max-width: 24rem; margin-inline: auto }
 .signed-out { visibility: hidden }
 .sign-in-again { width: 26rem; border: 0; background: none; box-shadow: none }
@@ -17,23 +30,20 @@ main > form.card { max-width: 32rem }
 .sign-in-again::backdrop { background: var(--background) }
 fieldset[name=code] { display: contents }
 
-main { overflow-wrap: anywhere }
-.eyebrow { margin: 0; font-weight: 600; color: var(--primary-text) }
-.nowrap { white-space: nowrap }
-.task-cell { min-width: 11rem }
-.timeline-cell { width: 36% }
+/* Forms */
 .field-pair { display: flex; gap: 1rem }
 .field-pair > * { flex: 1; min-width: 0 }
 .prerequisites { --gap: 0.375rem }
 .impact:empty { position: absolute }
 .draft-notice { background: var(--selected) }
 .draft-notice small { display: block }
-.halves { --column-width: 22rem }
-.list:empty { display: none }
-.move { white-space: nowrap; font-variant-numeric: tabular-nums }
-.entries > li { align-items: start; flex-wrap: nowrap }
-.entries p { margin-block: 0.125rem; white-space: pre-line }
-:root { --lost: light-dark(#cf4b3f, #e5766b); --won: var(--success-mark) }
+
+/* Tables and the ledger's entries */
+.task-cell { min-width: 11rem }
+.timeline-cell { width: 36% }
 .reason-cell { width: 38%; min-width: 14rem }
 .two-lines > * { display: block }
 .two-lines > small { color: var(--muted-foreground) }
+.move { white-space: nowrap; font-variant-numeric: tabular-nums }
+.entries > li { align-items: start; flex-wrap: nowrap }
+.entries p { margin-block: 0.125rem; white-space: pre-line }

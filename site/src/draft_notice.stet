@@ -19,7 +19,7 @@ pub view DraftNotice(project_id: Str, shown: Forecast, may_manage: Bool) {
       </p>
       if may_manage {
         <button
-          class="end"
+          class="primary end"
           on.click={
             if await confirm_promise(launch) {
               await Server.projects.promise(project_id, @decision.seen)

@@ -27,11 +27,16 @@ pub view Layout(children: view()) {
 }
 
 // Goes around the screens that need no account.
-pub view Doorway(children: view()) in Layout {
-  <main class="flow narrow doorway">
+pub view VisitorFrame(children: view()) in Layout {
+  <main><Doorway>children()</Doorway></main>
+}
+
+// A narrow column under the app's name.
+pub view Doorway(children: view()) {
+  <div class="stack doorway">
     <Brand/>
     children()
-  </main>
+  </div>
 }
 
 // Goes around the screens that need an account, but aren't about one project.

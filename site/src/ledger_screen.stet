@@ -82,7 +82,7 @@ const columns = [
   ),
   data_table.column("number", "Entry", also_shows: ["author"]),
   data_table.column("effect", "Effect", filter: true, hidden: true),
-  data_table.column("moved", "Moved", searchable: false),
+  data_table.column("moved", "Moved", cell_class: "card-top", searchable: false),
   data_table.column("days_late", "Balance", searchable: false),
   data_table.column("launch", "Launch", searchable: false),
 ]

@@ -78,7 +78,7 @@ const columns = [
   data_table.column("owner", "Owner", filter: true),
   data_table.column("days", "Days", searchable: false),
   data_table.column("start", "Dates", searchable: false),
-  data_table.column("slack", "Slack", searchable: false),
+  data_table.column("slack", "Slack", cell_class: "card-top", searchable: false),
   data_table.column("timeline", "Timeline", cell_class: "timeline-cell", has_data: false),
 ]
 

@@ -1,4 +1,4 @@
-.totals > li { flex-wrap: nowrap }
+.totals > li { flex-wrap: nowrap; align-items: center }
 .totals > li > div { flex: 1; min-width: 0 }
 .bars { display: flex; flex: 0 0 36%; height: 0.875rem }
 .bars > .won { background: var(--won); border-radius: 3px 0 0 3px }

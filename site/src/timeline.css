@@ -10,6 +10,7 @@
 .deadline { border-left: 2px dashed var(--destructive) }
 .today { border-left: 2px solid var(--warning-mark) }
 .track > .deadline, .track > .today { inset-block: -0.65rem; margin-left: -1px }
+@media (width < 48rem) { .track > .deadline, .track > .today { inset-block: 0 } }
 
 .legend { --gap: 0.25rem 1.25rem; padding: 0; list-style: none; font-size: 0.8125rem }
 .legend li { display: flex; align-items: center; gap: 0.4rem }

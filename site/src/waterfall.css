@@ -1,6 +1,6 @@
 /* A reversed row starts out scrolled to its end, where the forecast is. */
 .scroller { display: flex; flex-direction: row-reverse; overflow-x: auto }
-.waterfall { flex: 1 0 0; min-width: min-content; display: grid; grid-auto-flow: column; grid-auto-columns: minmax(5.75rem, 1fr); margin: 0; padding: 0; list-style: none; text-align: center }
+.waterfall { flex: 1 0 0; min-width: min-content; display: grid; grid-auto-flow: column; grid-auto-columns: minmax(5.5rem, 1fr); margin: 0; padding: 0; list-style: none; text-align: center }
 .waterfall > li { margin: 0 }
 .label { display: -webkit-box; -webkit-box-orient: vertical; -webkit-line-clamp: 2; overflow: hidden; height: 2.5em; padding-inline: 0.25rem; font-size: 0.8125rem; line-height: 1.25 }
 small { display: block; font-size: 0.75rem; color: var(--muted-foreground) }
