@@ -31,7 +31,7 @@ Anyone with an account can start a project, and is its manager. Roles belong to 
 9. Nobody outside a project's team can see anything of it.
 
 ## Other rules
-- A task starts on the day after its last prerequisite ends. The launch is on the day that the last task ends.
+- A task starts on the day after its last prerequisite ends, or with the project if it has none, even if that day has passed. The launch is on the day that the last task ends.
 - People are put on a team by email address, whether or not they have an account yet. They see the project once they sign in with that address.
 - No email is sent when someone is added. Everyone on a team sees the others' addresses.
 - A team has up to 100 people, and no two share a name or an address. A manager can't remove herself, or change her own role or address.

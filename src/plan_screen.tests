@@ -1,5 +1,5 @@
 import test_tabs { BrowserTab, css }
-import server/scenarios
+import server/scenarios { wait }
 import ./cast { build, docs }
 import ./home
 import ./main { play }
@@ -61,7 +61,7 @@ fn fill_in_task(tab: BrowserTab, title: Str, days: Int) {
   tab.click("Add task")
   tab.type("Task name", title)
   tab.type("Owned by", "Bo")
-  tab.type("Length in days", "{days}")
+  tab.type("Length in working days", "{days}")
 }
 
 test "a manager enters a plan and fixes it as the promise" with test_tabs {
@@ -73,7 +73,7 @@ test "a manager enters a plan and fixes it as the promise" with test_tabs {
     expect tab.texts(css("dialog option")) == ["Choose someone", "Ann", "Bo", "Cy"]
     tab.click("Add to the plan")
     expect tab.is_visible("Enter a whole number of days, from 1 to 999.")
-    tab.type("Length in days", "4")
+    tab.type("Length in working days", "4")
     tab.click("Add to the plan")
 
     fill_in_task(tab, "Pour", 3)
@@ -100,6 +100,19 @@ test "a task that's added after the promise shows its cost first, and takes a re
     tab.type("Why", "Legal asked")
     tab.click("Add to the plan")
     expect column(tab, 3).last() == "new, 5" and atlas.lines()[0].reason == "Legal asked"
+  })
+}
+
+test "a manager is warned if a new task would start in the past" with test_tabs {
+  set_time_limit(2m)
+  play(() => {
+    atlas = cast.with_promise()
+    wait(16h)
+    tab = atlas.ann.open_tab("/projects/{atlas.id}/plan")
+    fill_in_task(tab, "Audit", 5)
+    expect tab.has_text(css("dialog .warning"), "It would start on Mar 1, which has passed.")
+    pick_prerequisite(tab, "Design")
+    expect tab.count(css("dialog .warning")) == 0
   })
 }
 

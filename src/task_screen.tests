@@ -140,7 +140,7 @@ test "a manager relinks a task, and isn't offered a circle" with test_tabs {
 
     tab.click("Docs")
     tab.click("Edit")
-    expect not tab.is_visible("Length in days") and tab.count(css("dialog textarea")) == 0
+    expect not tab.is_visible("Length in working days") and tab.count(css("dialog textarea")) == 0
     pick_prerequisite(tab, "Build")
     expect tab.is_visible("This would cost the launch 7 working days, moving it to Apr 2, 2027.")
     tab.type(css("dialog textarea"), "It needs screenshots")

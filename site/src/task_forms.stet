@@ -5,12 +5,14 @@ import router
 import text_search
 import widgets/combobox { Option }
 import widgets/dialog
+import ../../share/calendar { Workweek }
 import ../../share/plan { Task }
 import ../../src/forecast { Forecast }
 import ../../src/planning { TaskDetails }
 import ../../src/team { Member }
 import ./impact { Impact, ReasonField, tasks_of }
 import ./layout { Field }
+import ./today
 
 // No saved task has this id.
 const new_task_id = -1
@@ -28,8 +30,14 @@ pub view NewTaskDialog(project_id: Str, shown: Forecast, members: [Member], on.c
       }
     >
       <h2>"Add a task"</h2>
-      <TaskFields details={edit @draft} members={members} has_length={true}/>
+      <TaskFields
+        details={edit @draft}
+        members={members}
+        workweek={shown.calendar.workweek}
+        has_length={true}
+      />
       <Prerequisites chosen={edit @draft.prerequisites} offered={tasks_of(shown)}/>
+      <StartWarning shown={shown} prerequisites={@draft.prerequisites.value() else []}/>
       <Impact shown={shown} proposed={with_draft(shown, new_task_id, @draft)}/>
       if shown.promised is not none { <ReasonField/> }
       <footer>
@@ -38,6 +46,18 @@ pub view NewTaskDialog(project_id: Str, shown: Forecast, members: [Member], on.c
       </footer>
     </form>
   </dialog.Dialog>
+}
+
+// New work that's scheduled in the past would look cheaper than it is.
+view StartWarning(shown: Forecast, prerequisites: [Int]) {
+  earlier = shown.tasks.filter(row => prerequisites.has(row.task.id))
+  start = shown.calendar.date_of(earlier.map(row => row.span.end).max() else 0)
+
+  if start < today.date {
+    <p class="alert warning">
+      "It would start on {today.short_date(start)}, which has passed. Count its length from then, or have it start after a later task."
+    </p>
+  }
 }
 
 pub view EditTaskDialog(project_id: Str, task: Task, shown: Forecast, members: [Member], on.close) {
@@ -63,7 +83,12 @@ pub view EditTaskDialog(project_id: Str, task: Task, shown: Forecast, members: [
 
       // A length that was typed just before the promise stays in view, so that it can be put back.
       has_length = shown.promised is none or @draft.days.value() != task.days
-      <TaskFields details={edit @draft} members={members} has_length={has_length}/>
+      <TaskFields
+        details={edit @draft}
+        members={members}
+        workweek={shown.calendar.workweek}
+        has_length={has_length}
+      />
       <Prerequisites
         chosen={edit @draft.prerequisites}
         offered={plan.may_come_before(tasks_of(shown), task.id)}
@@ -122,7 +147,12 @@ fn with_draft(shown: Forecast, id: Int, draft: Draft<TaskDetails>) -> List<Task>
   plan.put_in_order(tasks)
 }
 
-view TaskFields(edit details: Draft<TaskDetails>, members: [Member], has_length: Bool) {
+view TaskFields(
+  edit details: Draft<TaskDetails>,
+  members: [Member],
+  workweek: Workweek,
+  has_length: Bool,
+) {
   <Field label="Task name" value={edit @details.title} required autocomplete="off"/>
   <div class="field-pair">
     <div>
@@ -137,7 +167,7 @@ view TaskFields(edit details: Draft<TaskDetails>, members: [Member], has_length:
       </label>
     </div>
     if has_length {
-      <Field label="Length in days" type="number" value={edit @details.days} required/>
+      <Field label="Length in {workweek.unit}s" type="number" value={edit @details.days} required/>
     }
   </div>
 }
