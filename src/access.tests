@@ -4,7 +4,7 @@ import server/scenarios { TestClient, anonymous }
 import server/two_worlds
 import ../share/teammate { TeamRole }
 import ./account { joined, signed_in }
-import ./cast { person }
+import ./cast { build, person, sam_id }
 import ./forecast
 import ./main { play }
 import ./people { invited }
@@ -36,6 +36,25 @@ test "only staff can tell what a member's email address is" with scenarios {
       () => admin.post_call(Server.people.invite("Ann", "ann@example.com", :member)),
       () => admin.post_call(Server.people.invite("Ann", "amy@example.com", :member)),
     )
+  })
+}
+
+test "outsiders, even the site's admin, can't tell that a launch has slipped" with scenarios {
+  set_time_limit(5m)
+  two_worlds.run(play, worlds => {
+    atlas = cast.with_promise()
+    outsiders = [joined("mal"), signed_in("admin"), anonymous()]
+    (id, details) = (atlas.id, TaskDetails(atlas.task(build)))
+    (slip, guess) = (atlas.revision(build, 30, "Our supplier quit"), atlas.revision(build, 11))
+    _ = worlds.secretly(owner: atlas.bo, outsiders: outsiders, () => atlas.bo.post_call(slip))
+
+    // These would be refused as out of date in just one world, if that were tested before access.
+    sam = person("Sam", :sponsor)
+    for outsider in outsiders {
+      _ = outsider.post_call(guess)
+      _ = outsider.post_call(Server.planning.update(id, build, Edit.of(details, details)))
+      _ = outsider.post_call(Server.team.update(id, sam_id, Edit.of(sam, sam)))
+    }
   })
 }
 

@@ -114,7 +114,8 @@ export mutation drop(
 
 // The ledger goes by titles, so no two tasks may share one.
 fn checked(saved: Project, task_id: Int, details: TaskDetails) -> Task {
-  TaskDetails { title, owner, days, prerequisites } = details
+  TaskDetails { title, owner, days, .. } = details
+  prerequisites = plan.tidy(details.prerequisites)
   others = saved.tasks.filter(task => task.id != task_id)
   if others.any(other => unicode.name_key(other.title) == unicode.name_key(title)) {
     fail calls.invalid("Another task already has that name.", field: "title")
@@ -128,5 +129,5 @@ fn checked(saved: Project, task_id: Int, details: TaskDetails) -> Task {
     fail calls.invalid("A task can only wait for other tasks that are still in the plan.")
   }
 
-  Task { id: task_id, title, owner, days, prerequisites: plan.tidy(prerequisites) }
+  Task { id: task_id, title, owner, days, prerequisites }
 }
