@@ -18,6 +18,13 @@ pub State is saved_state.Stored {
       only_own_account or tx.role >= Role.staff.rank(),
     )
 
+    // A place on a team goes by address, so a new one could take over someone else's projects.
+    keeps_address = addresses.all_changes(
+      before.addresses,
+      (_, was, now) => was is none or now is none or was == now,
+    )
+    tx.guard_rule("an account keeps the address that it confirmed", keeps_address)
+
     only_own_list = archived.all_changes(before.archived, ((id, user_id), _, now) => {
       user_id == tx.user_id or (now is none and not projects.has(id))
     })

@@ -54,6 +54,11 @@ test "only staff can set someone else's name or address" {
   expect objection("bo", :staff, db => db.add_account("di", "Di", "di@example.com")) == ""
 }
 
+test "an account keeps the address that it confirmed" {
+  expect objection("mal", db => db.addresses.put("mal", "ann@example.com"))
+    .contains("keeps the address")
+}
+
 test "nobody archives a project for someone else" {
   expect objection("bo", db => db.archived.put(("atlas", "bo"), true)) == ""
   expect objection("ann", db => db.archived.put(("atlas", "sam"), true)).contains("nobody archives")

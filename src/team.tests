@@ -5,6 +5,7 @@ import ./account { joined }
 import ./cast { Cast, ann_id, bo_id, person, sam_id }
 import ./home
 import ./main { play }
+import ./people { invited }
 
 with scenarios
 
@@ -20,6 +21,14 @@ test "someone who is added before they have an account finds the project when th
     expect tab.texts(css(".team b")) == ["Ann (you)", "Bo", "Cy", "Sam", "Di"]
     expect tab.is_visible("5 people") and tab.is_visible("Sponsor · di@example.com")
     expect joined("di").send(Server.home.cards())[0].role is :sponsor
+  })
+}
+
+test "someone whom the site's admin invites finds their place too" {
+  play(() => {
+    Cast { id, ann, .. } = cast.with_team()
+    _ = ann.send(Server.team.add(id, person("Di", :sponsor)))
+    expect invited("di").0.send(Server.home.cards()).size == 1
   })
 }
 
