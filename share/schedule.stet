@@ -1,6 +1,6 @@
 // When a plan's tasks happen, and which of them control the launch. The server records moves with
 // this, and the page previews them. Each list of days has one for each task, in the plan's order.
-import ./plan { Days, Task }
+import ./plan { Task }
 
 // Each task starts just as its last prerequisite ends, or on day 0 if it has none.
 spec fn is_on_time(tasks: [Task], ends: [Int], i: Int) -> Bool {

@@ -1,3 +1,5 @@
+import ./plan { Days }
+
 pub fn task(id: Int, days: Days, prerequisites: [Int] = []) -> Task {
   Task { id, title: "Task {id}", owner: 0, days, prerequisites }
 }

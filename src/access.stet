@@ -2,7 +2,7 @@
 // test the user themselves.
 import calls
 import server/backend { User }
-import server/private_rows { Private, Reader }
+import server/private_rows { Reader }
 import ../share/plan { Task }
 import ../share/teammate { Teammate }
 import ./entry { Entry }

@@ -92,7 +92,7 @@ test "the chart walks from the promise to the forecast" with test_tabs {
 
     tab = atlas.sam.open_tab("/projects/{atlas.id}")
     expect tab.texts(css(".waterfall .label")) == ["Promise", "Design", "Build", "Ship", "Forecast"]
-    expect tab.texts(css(".step")) == ["−2", "+10", "−1", "+7"]
+    expect tab.texts(css(".step")) == ["0", "−2", "+10", "−1", "+7"]
     expect tab.texts(css(".step.won")) == ["−2", "−1"]
 
     // It runs from 2 days early to 8 late, so each day is 10%.
@@ -108,6 +108,6 @@ test "the chart sums up the moves that it has no room for" with test_tabs {
     atlas = cast.with_promise()
     for days in 11..=23 { _ = atlas.bo.send(atlas.revision(build, days)) }
     steps = atlas.sam.open_tab("/projects/{atlas.id}").texts(css(".step"))
-    expect steps.join(" ") == "+3 {"+1 ".repeat(10)}+13"
+    expect steps.join(" ") == "0 +3 {"+1 ".repeat(10)}+13"
   })
 }

@@ -67,8 +67,7 @@ export mutation update(
 
   changed.tasks[at] = task
   if task.prerequisites == saved.prerequisites {
-    // A promised task has kept its length too, so the launch stays put and there's nothing to
-    // record.
+    // A promised task has kept its length too, so the launch stays put.
     proof schedule.moves_no_further_than_its_cause(viewer.project.tasks, changed.tasks, at)
     db.put_project(id, viewer.project, changed)
   } else {

@@ -51,8 +51,7 @@ pub fn Project.position_of(self, task_id: Int) -> Size {
 
 pub fn Project.launch(self) -> Date { @calendar.end_date(schedule.length(@tasks)) }
 
-// How many of the project's days the launch is after its promised date. It's negative if it's
-// early.
+// How many of the project's days the launch is after its promised date, or negative if before.
 pub fn Project.distance_from_promise(self) -> Int {
   promised = @promise else return 0
   launch_day = schedule.length(@tasks) - 1

@@ -2,16 +2,13 @@
 import calls
 import editing { Draft }
 import router
-import text_search
-import widgets/combobox { Option }
 import widgets/dialog
-import ../../share/calendar { Workweek }
 import ../../share/plan { Task }
 import ../../src/forecast { Forecast }
 import ../../src/planning { TaskDetails }
 import ../../src/team { Member }
 import ./impact { Impact, ReasonField, tasks_of }
-import ./layout { Field }
+import ./task_fields { Prerequisites, TaskFields }
 import ./today
 
 // No saved task has this id.
@@ -60,7 +57,22 @@ view StartWarning(shown: Forecast, prerequisites: [Int]) {
   }
 }
 
-pub view EditTaskDialog(project_id: Str, task: Task, shown: Forecast, members: [Member], on.close) {
+pub view EditButton(project_id: Str, task: Task, shown: Forecast, members: [Member]) {
+  var is_open = false
+
+  <button class="ghost" on.click={@is_open = true}>"Edit"</button>
+  if @is_open {
+    <EditDialog
+      project_id={project_id}
+      task={task}
+      shown={shown}
+      members={members}
+      on.close={@is_open = false}
+    />
+  }
+}
+
+view EditDialog(project_id: Str, task: Task, shown: Forecast, members: [Member], on.close) {
   var draft = Draft.of(TaskDetails {
     title: task.title,
     owner: task.owner,
@@ -93,16 +105,9 @@ pub view EditTaskDialog(project_id: Str, task: Task, shown: Forecast, members: [
         chosen={edit @draft.prerequisites}
         offered={plan.may_come_before(tasks_of(shown), task.id)}
       />
-      <Impact
-        shown={shown}
-        proposed={
-          if @is_relinked or shown.promised is none {
-            with_draft(shown, task.id, @draft)
-          } else {
-            none
-          }
-        }
-      />
+      if @is_relinked or shown.promised is none {
+        <Impact shown={shown} proposed={with_draft(shown, task.id, @draft)}/>
+      }
       if @is_relinked and shown.promised is not none { <ReasonField/> }
       <footer>
         <button type="button" on.click={on.close()}>"Cancel"</button>
@@ -146,47 +151,3 @@ fn with_draft(shown: Forecast, id: Int, draft: Draft<TaskDetails>) -> List<Task>
   tasks.push(Task { id, title: "Draft", owner: 0, days, prerequisites })
   plan.put_in_order(tasks)
 }
-
-view TaskFields(
-  edit details: Draft<TaskDetails>,
-  members: [Member],
-  workweek: Workweek,
-  has_length: Bool,
-) {
-  <Field label="Task name" value={edit @details.title} required autocomplete="off"/>
-  <div class="field-pair">
-    <div>
-      <label>
-        "Owned by"
-        <select value={edit @details.owner} required>
-          <option value="">"Choose someone"</option>
-          for member in members if member.details.role is not :sponsor {
-            <option value="{member.id}">{member.details.name}</option>
-          }
-        </select>
-      </label>
-    </div>
-    if has_length {
-      <Field label="Length in {workweek.unit}s" type="number" value={edit @details.days} required/>
-    }
-  </div>
-}
-
-view Prerequisites(edit chosen: Draft<List<Int>>, offered: [Task]) {
-  var typed = ""
-  live ids = @chosen.value() else []
-
-  <div class="stack prerequisites">
-    <label for="prerequisites">"Starts after"</label>
-    <combobox.MultiSelect
-      id="prerequisites"
-      placeholder={if @ids.is_empty() { "Nothing, so it starts with the project" }}
-      chosen={offered.filter(task => @ids.has(task.id)).map(as_option)}
-      options={offered.filter(task => text_search.contains(task.title, @typed)).map(as_option)}
-      on.search={@typed = value}
-      on.change={@chosen.set(plan.tidy(value.filter_map(option => option.value.to_int())))}
-    />
-  </div>
-}
-
-fn as_option(task: Task) -> Option { Option { value: "{task.id}", label: task.title } }

@@ -1,14 +1,15 @@
 // One task: its dates, its history, and the form that revises it.
+import ../../share/plan { Task }
 import ../../share/wording
 import ../../src/forecast { Forecast, ScheduledTask }
-import ../../src/ledger
+import ../../src/ledger { Line }
 import ../../src/projects
 import ../../src/revisions
 import ../../src/team
 import ./entries { EntryList, tone }
 import ./project_frame { ProjectFrame, ScreenHeader }
 import ./revision_form { RevisionForm }
-import ./task_forms { DropButton, EditTaskDialog }
+import ./task_forms { DropButton, EditButton }
 import ./task_status { TaskStatus, dates }
 import ./today
 
@@ -17,31 +18,15 @@ view TaskScreen(id: Text, task_id: Int) at "/projects/{id}/plan/{task_id}" in Pr
   live shown = await Server.forecast.get(id)
   live history = await Server.ledger.lines(id, task_id)
   live members = await Server.team.list(id)
-  var is_editing = false
 
   if @shown.tasks.first_where(row => row.task.id == task_id) is some(row) {
     <ScreenHeader project={@heading.settings.name} title={row.task.title}>
       if @heading.may_manage {
         <DropButton project_id={id} task={row.task} shown={@shown}/>
-        <button class="ghost" on.click={@is_editing = true}>"Edit"</button>
+        <EditButton project_id={id} task={row.task} shown={@shown} members={@members}/>
       }
-      if row.may_revise {
-        <button
-          on.click={await Server.revisions.set_finished(id, task_id, not row.task.is_finished)}
-        >
-          if row.task.is_finished { "Reopen" } else { "Mark finished" }
-        </button>
-      }
+      if row.may_revise { <FinishButton project_id={id} task={row.task}/> }
     </ScreenHeader>
-    if @is_editing {
-      <EditTaskDialog
-        project_id={id}
-        task={row.task}
-        shown={@shown}
-        members={@members}
-        on.close={@is_editing = false}
-      />
-    }
     <Warning row={row} shown={@shown}/>
     <Figures row={row} shown={@shown} charged={@history.sum(line => line.moved)}/>
     <div class="columns halves">
@@ -51,24 +36,19 @@ view TaskScreen(id: Text, task_id: Int) at "/projects/{id}/plan/{task_id}" in Pr
           <RevisionForm project_id={id} task={row.task} shown={@shown}/>
         </section>
       }
-      <section>
-        <h2>"History"</h2>
-        if @history.is_empty() {
-          <p class="muted">"Nothing has been recorded against this task."</p>
-        }
-        <EntryList lines={@history} has_titles={false}/>
-      </section>
+      <History lines={@history}/>
     </div>
-    earlier = @shown.tasks.filter(other => row.task.waits_for(other.task))
-    later = @shown.tasks.filter(other => other.task.waits_for(row.task))
-    <div class="columns halves">
-      <Links project_id={id} title="Starts after" rows={earlier} shown={@shown}/>
-      <Links project_id={id} title="Holds up" rows={later} shown={@shown}/>
-    </div>
+    <Neighbors project_id={id} task={row.task} shown={@shown}/>
   } else {
     <ScreenHeader project={@heading.settings.name} title="That task is no longer in the plan"/>
     <a href="/projects/{id}/plan">"Back to the plan"</a>
   }
+}
+
+view FinishButton(project_id: Str, task: Task) {
+  <button on.click={await Server.revisions.set_finished(project_id, task.id, not task.is_finished)}>
+    if task.is_finished { "Reopen" } else { "Mark finished" }
+  </button>
 }
 
 // The forecast trusts the lengths, so this points out one that the calendar contradicts.
@@ -115,6 +95,26 @@ view Figures(row: ScheduledTask, shown: Forecast, charged: Int) {
       <dd>"The sum of its history"</dd>
     </div>
   </dl>
+}
+
+view History(lines: [Line]) {
+  <section>
+    <h2>"History"</h2>
+    if lines.is_empty() {
+      <p class="muted">"Nothing has been recorded against this task."</p>
+    }
+    <EntryList lines={lines} has_titles={false}/>
+  </section>
+}
+
+view Neighbors(project_id: Str, task: Task, shown: Forecast) {
+  earlier = shown.tasks.filter(other => task.waits_for(other.task))
+  later = shown.tasks.filter(other => other.task.waits_for(task))
+
+  <div class="columns halves">
+    <Links project_id={project_id} title="Starts after" rows={earlier} shown={shown}/>
+    <Links project_id={project_id} title="Holds up" rows={later} shown={shown}/>
+  </div>
 }
 
 view Links(project_id: Str, title: Str, rows: [ScheduledTask], shown: Forecast) {

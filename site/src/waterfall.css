@@ -8,8 +8,9 @@ small { display: block; font-size: 0.75rem; color: var(--muted-foreground) }
 .plot { position: relative; height: 11rem; margin-block: 1.5rem 0.625rem }
 .plot > * { position: absolute }
 .level { inset-inline: 0; border-bottom: 1px dashed var(--input) }
-.joint { left: -22%; width: 44%; border-bottom: 1px solid var(--input) }
-.start, .step { inset-inline: 22%; min-height: 3px; border-radius: 3px; background: var(--chart-1) }
+li:last-child .joint { display: none }
+.joint { left: 78%; width: 44%; border-bottom: 1px solid var(--input) }
+.step { inset-inline: 22%; min-height: 3px; border-radius: 3px; background: var(--chart-1) }
 .step.lost { background: var(--lost) }
 .step.won { background: var(--won) }
 .step > b { position: absolute; inset-inline: -1rem; bottom: 100%; font-variant-numeric: tabular-nums }
