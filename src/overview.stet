@@ -17,6 +17,7 @@ pub data TaskTotal {
 
 pub data Overview {
   forecast: Forecast,
+  promised_at: Moment?,
   totals: List<TaskTotal>,  // For each task that has moved the launch, with the costliest first.
   latest: List<Line>,
   latest_moves: List<Line>,
@@ -27,6 +28,7 @@ export query get(user: User, db: State, id: Text) -> Overview {
   lines = ledger.read_lines(db, viewer)
   Overview {
     forecast: Forecast(viewer),
+    promised_at: viewer.project.promise?.made_at,
     totals: totals_by_task(lines, viewer.project.tasks),
     latest: last_few(lines, 5),
     latest_moves: last_few(lines.filter(line => line.moved != 0), 10),

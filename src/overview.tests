@@ -14,7 +14,13 @@ test "a sponsor sees the forecast, where the days went and what controls the lau
     tab = atlas.sam.open_tab("/projects/{atlas.id}")
     expect tab.texts(css("h1")) == ["7 working days late"]
     expect tab.texts(css(".stats dd")) == [
-      "Apr 2, 2027", "Friday", "Mar 24, 2027", "Wednesday", "10 days", "By 2 tasks", "3 days",
+      "Apr 2, 2027",
+      "Friday",
+      "Mar 24, 2027",
+      "Fixed on Mar 1, 2027",
+      "10 days",
+      "By 2 tasks",
+      "3 days",
       "By 2 tasks",
     ]
 

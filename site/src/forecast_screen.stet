@@ -84,7 +84,7 @@ view Figures(summary: Overview, launch: Date, promised: Date) {
     <div>
       <dt>"Promised"</dt>
       <dd>{locale.date(promised)}</dd>
-      <dd>{locale.date(promised, :weekday)}</dd>
+      if summary.promised_at is some(at) { <dd>"Fixed on {locale.moment_date(at)}"</dd> }
     </div>
     <div>
       <dt>"Lost"</dt>
