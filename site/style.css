@@ -41,6 +41,8 @@ fieldset[name=code] { display: contents }
 /* Tables and the ledger's entries */
 .task-cell { min-width: 11rem }
 .timeline-cell { width: 36% }
+/* On a tablet the dates make way for the timeline, which has them in its tooltips. */
+@media (48rem <= width < 64rem) { .dates-cell, th:has(.dates-header) { display: none } }
 .reason-cell { width: 38%; min-width: 14rem }
 .two-lines > * { display: block }
 .two-lines > small { color: var(--muted-foreground) }

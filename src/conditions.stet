@@ -38,8 +38,8 @@ fn revises_own_tasks(person_id: Int, was: Project, now: Project) -> Bool {
     and every i in 0..tasks.size { is_own_revision(person_id, was.tasks[i], tasks[i]) }
 }
 
-fn is_own_revision(person_id: Int, was: plan.Task, now: plan.Task) -> Bool {
-  plan.Task { id, title, owner, prerequisites, days, is_finished } = now
+fn is_own_revision(person_id: Int, was: Task, now: Task) -> Bool {
+  Task { id, title, owner, prerequisites, days, is_finished } = now
   id == was.id
     and title == was.title
     and owner == was.owner

@@ -77,7 +77,7 @@ const columns = [
   data_table.column("title", "Task", cell_class: "wrap task-cell"),
   data_table.column("owner", "Owner", filter: true),
   data_table.column("days", "Days", searchable: false),
-  data_table.column("start", "Dates", searchable: false),
+  data_table.column("start", "Dates", cell_class: "dates-cell", searchable: false),
   data_table.column("slack", "Slack", cell_class: "card-top", searchable: false),
   data_table.column("timeline", "Timeline", cell_class: "timeline-cell", has_data: false),
 ]
@@ -95,7 +95,12 @@ view PlanTable(project_id: Str, shown: Forecast) {
           <timeline.Axis scale={@scale}/>
         </th>
       } else {
-        <data_table.Header table={@table} index={index} column={column}/>
+        <data_table.Header
+          table={@table}
+          index={index}
+          column={column}
+          class.dates-header={column.field == "start"}
+        />
       }
     }
     view cell(plan_row, field) {

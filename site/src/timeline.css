@@ -1,6 +1,7 @@
-.axis, .track { position: relative; width: 100%; min-width: 14rem }
+.axis, .track { position: relative; width: 100%; min-width: 10rem }
 .axis { height: 1.25rem; font-size: 0.75rem; font-weight: 400; color: var(--muted-foreground) }
 .axis > span { position: absolute; padding-left: 0.25rem; border-left: 1px solid var(--input); white-space: nowrap }
+@media (width < 72rem) { .axis > span:nth-child(even) { display: none } }
 
 .track { height: 2rem }
 .track > i { position: absolute }

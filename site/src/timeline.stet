@@ -1,4 +1,5 @@
 // The plan's timeline, which is drawn a row at a time in a column of its table.
+import locale
 import ../../share/calendar { Calendar }
 import ../../src/forecast { Forecast, ScheduledTask, Span }
 import ./drawing
@@ -24,7 +25,7 @@ pub view Axis(scale: Scale) {
   <div class="axis" aria-hidden="true">
     for tick in 0..6 if scale.percent(tick * step) < 88.0 {
       <span style.left="{scale.percent(tick * step)}%">
-        {today.short_date(scale.calendar.date_of(tick * step))}
+        {locale.date(scale.calendar.date_of(tick * step), :month_and_day)}
       </span>
     }
   </div>
