@@ -40,7 +40,8 @@ Anyone with an account can start a project, and is its manager. Roles belong to 
 - When a task is dropped, those that waited for it wait for its prerequisites instead.
 - A promise needs a task, and a launch date that hasn't passed. It fixes the start date and the days that count too. Until then the project is a draft, which records nothing and can be deleted.
 - Every entry needs a reason. Renaming a task or giving it to someone else makes no entry, and earlier entries keep the names that they were written with.
-- A promised plan's last task can't be dropped.
+- A promised plan's only task can't be dropped.
+- If several chains tie for the launch, one is shown, and the other tasks without slack are named under it.
 - The forecast moves only when someone changes the plan, and never just because time has passed. Marking a task finished doesn't change its length.
 - A task whose last day has passed, by the reader's own clock, is shown as overdue until it's revised or marked finished.
 - Anyone can archive a project, which only tucks it away in their own list.
