@@ -1,9 +1,13 @@
+import calls { Edit }
 import test_tabs { BrowserTab, css }
+import time { Date }
 import server/scenarios { wait }
-import ./cast { build, docs }
+import ./cast { build, docs, ship }
 import ./home
 import ./main { play }
+import ./planning { relink }
 import ./projects
+import ./revisions
 
 with scenarios
 
@@ -49,6 +53,31 @@ test "the timeline draws each task to scale, over where it was promised" with te
     expect tab.attribute(css("tr:nth-child(4) .today"), "style") == "left: 0%;"
     expect tab.count(css("tr .controlling")) == 3
       and tab.count(css("tr:nth-child(2) .controlling")) == 0
+  })
+}
+
+test "a project that's under way and early has its tasks by date, and its promise in view"
+    with test_tabs {
+  play(() => {
+    atlas = cast.with_plan()
+    var last_week = cast.settings("Atlas")
+    last_week.calendar.start = Date { year: 2027, month: 2, day: 22 }
+    _ = atlas.ann.send(Server.projects.update(atlas.id, Edit.of(cast.settings("Atlas"), last_week)))
+    atlas.ann.send(Server.projects.promise(atlas.id, cast.proposal(atlas.ann, atlas.id)))
+    atlas.bo.send(Server.revisions.set_finished(atlas.id, ship, true))
+    relink(atlas, ship, [], "It went first")
+
+    tab = atlas.bo.open_tab("/projects/{atlas.id}/plan")
+    expect column(tab, 1) == ["Design", "Ship", "Build", "Docs"]
+    expect column(tab, 5) == ["Overdue", "Finished", "Controls launch", "3 days of slack"]
+
+    // Five of the 18 promised days have gone.
+    expect tab.attribute(css("tr:first-child .today"), "style") == "left: 27.77%;"
+    expect tab.attribute(css("tr:first-child .deadline"), "style") == "left: 100%;"
+    tab.click("Ship")
+    tab.click("Reopen")
+    tab.visit("/")
+    expect tab.texts(css(".own-tasks a")) == ["Ship", "Build"]
   })
 }
 
