@@ -9,9 +9,10 @@ spec fn is_on_time(tasks: [Task], ends: [Int], i: Int) -> Bool {
   start = ends[i] - tasks[i].days
   start >= 0
     and every j in 0..i {
-      if tasks[i].waits_for(tasks[j]) { ends[j] <= start }
+      if tasks[i].prerequisites.has(tasks[j].id) { ends[j] <= start }
     }
-    and (start == 0 or any j in 0..i { tasks[i].waits_for(tasks[j]) and ends[j] == start })
+    and (start == 0
+      or any j in 0..i { tasks[i].prerequisites.has(tasks[j].id) and ends[j] == start })
 }
 
 // How many days have gone by when each task ends.
@@ -59,7 +60,7 @@ pub fn slack_days(tasks: [Task]) -> List<Int> {
 // chains tie, this is one of them.
 pub fn controlling_chain(tasks: [Task]) -> List<Int> {
   claim every i in result { 0 <= i < tasks.size }
-  claim every n in 1..result.size { tasks[result[n]].waits_for(tasks[result[n - 1]]) }
+  claim every n in 1..result.size { tasks[result[n]].prerequisites.has(tasks[result[n - 1]].id) }
   claim result.sum(i => days_at(tasks, i)) == length(tasks)
 
   ends = end_days(tasks)
