@@ -1,0 +1,191 @@
+// Plays a drawn history on the server and on model.tests, from the draft onward. They have to
+// accept the same changes, and show a sponsor the same after each.
+import calls { CallError, Edit, Seen }
+import server/scenarios { TestClient, kill, start }
+import ../share/plan { Task }
+import ./cast { Cast }
+import ./forecast { Forecast, Span }
+import ./ledger { Line }
+import ./main { play }
+import ./model { Model, Person }
+import ./overview
+import ./planning { TaskDetails }
+import ./projects
+import ./revisions { Estimate }
+
+with scenarios
+
+// Short lengths make ties common. A pick stands for one of the tasks that the plan has by then.
+type ShortDays = Int where 1 <= it <= 6
+type Pick = Int where 0 <= it <= 11
+data NewTask { owner: Person, days: ShortDays, links: [Pick?; 3] }
+
+// A part that's none stays as it is.
+data Update { is_renamed: Bool, owner: Person?, links: [Pick?; 2]? }
+
+type Action =
+  | add(NewTask)
+  | drop
+  | update(Update)
+  | relink([Pick?; 2])
+  | resize(ShortDays)
+  | revise(ShortDays)
+  | finish(Bool)
+
+// If `first_try` is refused, the manager tries too, so that most steps change something.
+data Step { pick: Pick, action: Action, first_try: Person }
+
+test "the server agrees with a plain model, whoever changes whatever" (
+  planned: [NewTask; 4],
+  drafted: [Step; 4],
+  promised: [Step; 20],
+) {
+  set_time_limit(5m)
+  play(() => {
+    atlas = cast.with_team()
+    var plain = Model {}
+    for task in planned { _ = add(atlas, edit plain, :ann, task) }
+    for step in drafted { play_step(atlas, edit plain, step) }
+    expect add(atlas, edit plain, :ann, NewTask { ..planned[0], owner: :bo })
+    atlas.ann.send(Server.projects.promise(atlas.id, cast.proposal(atlas.ann, atlas.id)))
+    plain.promised = plain.tasks
+    for step in promised { play_step(atlas, edit plain, step) }
+    kill()
+    start([])
+    compare(atlas, plain)
+  })
+}
+
+fn play_step(atlas: Cast, edit plain: Model, step: Step) {
+  if not attempt(atlas, edit plain, step.first_try, step) {
+    _ = attempt(atlas, edit plain, :ann, step)
+  }
+
+  compare(atlas, plain)
+}
+
+// Returns whether the step was accepted.
+fn attempt(atlas: Cast, edit plain: Model, author: Person, step: Step) -> Bool {
+  if step.action is :add(drawn) { return add(atlas, edit plain, author, drawn) }
+  if plain.tasks.is_empty() { return false }
+
+  (id, client, reason) = (atlas.id, client_of(atlas, author), plain.next_reason())
+  was = copy plain.tasks[step.pick % plain.tasks.size]
+  var now = copy was
+  match step.action {
+    :add(_) => panic("that was handled above")
+    :drop => return agree(plain.drop(author, was), () => {
+      client.send(Server.planning.drop(id, Seen.of(was), reason))
+    })
+    :revise(days) => return agree(plain.revise(author, was, days), () => {
+      seen = Seen.of(Estimate { task_id: was.id, days: was.days })
+      _ = client.send(Server.revisions.revise(id, seen, days, reason))
+    })
+    :finish(is_finished) => return agree(plain.finish(author, was, is_finished), () => {
+      client.send(Server.revisions.set_finished(id, was.id, is_finished))
+    })
+    :resize(days) => now.days = days
+    :relink(links) => now.prerequisites = picked(plain, links)
+    :update(Update { is_renamed, owner, links }) => {
+      if is_renamed { now.title = "{was.title}+" }
+      if owner is some(person) { now.owner = Int(person) }
+      if links is some(picks) { now.prerequisites = picked(plain, picks) }
+    }
+  }
+
+  agree(plain.update(author, was, now), () => {
+    change = Edit.of(TaskDetails(was), as_typed(now))
+    _ = client.send(Server.planning.update(id, was.id, change, reason))
+  })
+}
+
+fn add(atlas: Cast, edit plain: Model, author: Person, drawn: NewTask) -> Bool {
+  (id, reason) = (plain.last_id + 1, plain.next_reason())
+  task = Task {
+    id,
+    title: "Task {id}",
+    owner: Int(drawn.owner),
+    days: drawn.days,
+    prerequisites: picked(plain, drawn.links),
+  }
+
+  agree(plain.add(author, task), () => {
+    given_id = client_of(atlas, author).send(Server.planning.add(atlas.id, as_typed(task), reason))
+    expect given_id == id
+  })
+}
+
+// A refusal has to be the mutation's own, and not the 500 of a broken rule.
+fn agree(is_permitted: Bool, call: fn() fails CallError) -> Bool {
+  call() catch e {
+    expect not is_permitted and e.kind is :invalid | :forbidden
+    return false
+  }
+
+  expect is_permitted
+  true
+}
+
+fn client_of(atlas: Cast, person: Person) -> TestClient {
+  match person {
+    :ann => atlas.ann
+    :bo => atlas.bo
+    :cy => atlas.cy
+    :sam => atlas.sam
+  }
+}
+
+fn picked(plain: Model, picks: [Pick?]) -> List<Int> {
+  ids = plain.tasks.map(task => task.id)
+  ids.filter(id => picks.any(pick => pick is some(n) and ids[n % ids.size] == id))
+}
+
+// A caller may send prerequisites in any order, and repeat them.
+fn as_typed(task: Task) -> TaskDetails {
+  TaskDetails {
+    ..TaskDetails(task),
+    prerequisites: task.prerequisites.reversed() + copy task.prerequisites,
+  }
+}
+
+fn compare(atlas: Cast, plain: Model) {
+  (shown, lines) = (atlas.sam.send(Server.overview.get(atlas.id)), atlas.lines())
+  compare_forecast(shown.forecast, plain)
+  expect lines.map(as_modeled) == plain.lines
+  expect shown.totals.sorted_by(total => total.task_id) == plain.totals()
+  costs = shown.totals.map(total => total.lost - total.won_back)
+  expect costs == costs.sorted().reversed()
+  moves = lines.filter(line => line.moved != 0)
+  expect shown.latest == lines[max(0, lines.size - 5)..]
+  expect shown.latest_moves == moves[max(0, moves.size - 10)..]
+}
+
+fn compare_forecast(shown: Forecast, plain: Model) {
+  expect shown.tasks.map(row => copy row.task).sorted_by(task => task.id) == plain.tasks
+  expect shown.launch
+    == if plain.tasks.is_empty() { none } else { some(model.launch_of(plain.tasks)) }
+  expect shown.promised == plain.promised.map(tasks => model.launch_of(tasks))
+  expect shown.days_late
+    == model.length_of(plain.tasks) - model.length_of(plain.promised else plain.tasks)
+  for row in shown.tasks {
+    expect row.owner == Person.all[row.task.owner].label
+    expect row.span == span_of(plain.tasks, row.task.id)
+    expect row.promised == span_of(plain.promised else [], row.task.id)
+  }
+}
+
+fn span_of(tasks: [Task], id: Int) -> Span? {
+  task = try tasks.first_where(it => it.id == id)
+  end = model.end_of(tasks, task)
+  Span { start: end - task.days, end }
+}
+
+// The model has no clock, and lists titles alphabetically.
+fn as_modeled(line: Line) -> Line {
+  var modeled = Line { ..line, at: Moment.epoch() }
+  if line.change is :relinked(added, removed) {
+    modeled.change = :relinked(added.sorted(), removed.sorted())
+  }
+
+  modeled
+}

@@ -1,0 +1,137 @@
+// A slow, plain model of one project, which history.tests compares with the server. It's written
+// from NOTES.md, and calls none of the code that it checks.
+import time { Date }
+import ../share/change { Change }
+import ../share/plan { Task }
+import ./ledger { Line }
+import ./overview { TaskTotal }
+
+// In the order of their ids on the team.
+pub table Person | label: Str {
+  ann            | "Ann"
+  bo             | "Bo"
+  cy             | "Cy"
+  sam            | "Sam"
+}
+
+// The tasks are in the order of their ids, whatever they wait for. The lines have no times.
+pub data Model { tasks: List<Task> = [], promised: List<Task>? = none, lines: List<Line> = [], last_id: Int = Int(Person.sam) }
+
+pub fn end_of(tasks: [Task], last: Task) -> Int {
+  earlier = tasks.filter(task => last.prerequisites.has(task.id))
+  last.days + (earlier.map(task => end_of(tasks, task)).max() else 0)
+}
+
+pub fn length_of(tasks: [Task]) -> Int { tasks.map(task => end_of(tasks, task)).max() else 0 }
+
+// Counts off working days from Monday, March 1.
+pub fn launch_of(tasks: [Task]) -> Date {
+  dates = Date { year: 2027, month: 3, day: 1 }.through(Date { year: 2028, month: 3, day: 1 })
+  dates.filter(date => date.weekday() <= 5)[length_of(tasks) - 1]
+}
+
+fn Model.leads_to(self, ids: [Int], wanted: Int) -> Bool {
+  ids.has(wanted) or @tasks.any(task => ids.has(task.id) and @leads_to(task.prerequisites, wanted))
+}
+
+// ## Changes
+// Each returns false, and changes nothing, if the server should refuse it.
+
+pub fn Model.add(edit self, author: Person, task: Task) -> Bool {
+  if author is not :ann or task.owner == Int(Person.sam) { return false }
+  @last_id = task.id
+  @record(author, task, :added(task.days), @tasks + [task])
+  true
+}
+
+pub fn Model.drop(edit self, author: Person, task: Task) -> Bool {
+  if author is not :ann or (@promised is not none and @tasks.size == 1) { return false }
+  var rest = @tasks.filter(other => other.id != task.id)
+  ids = rest.map(other => other.id)
+  for edit other in rest {
+    if other.prerequisites.has(task.id) {
+      other.prerequisites = ids.filter(id => other.prerequisites.has(id) or task.prerequisites.has(id))
+    }
+  }
+
+  @record(author, task, :dropped(task.days), rest)
+  true
+}
+
+pub fn Model.update(edit self, author: Person, was: Task, now: Task) -> Bool {
+  if author is not :ann or now.owner == Int(Person.sam) { return false }
+  if @promised is not none and now.days != was.days { return false }
+  if @leads_to(now.prerequisites, now.id) { return false }
+
+  gained = @titles(now.prerequisites.filter(id => not was.prerequisites.has(id)))
+  lost = @titles(was.prerequisites.filter(id => not now.prerequisites.has(id)))
+  if gained.is_empty() and lost.is_empty() {
+    @tasks = @tasks_with(now)
+  } else {
+    @record(author, now, :relinked(gained, lost), @tasks_with(now))
+  }
+
+  true
+}
+
+pub fn Model.revise(edit self, author: Person, task: Task, days: Int) -> Bool {
+  if (author is not :ann and Int(author) != task.owner) or days == task.days { return false }
+  @record(author, task, :revised(task.days, days), @tasks_with(Task { ..task, days }))
+  true
+}
+
+pub fn Model.finish(edit self, author: Person, task: Task, is_finished: Bool) -> Bool {
+  if author is not :ann and Int(author) != task.owner { return false }
+  @tasks = @tasks_with(Task { ..task, is_finished })
+  true
+}
+
+fn Model.tasks_with(self, changed: Task) -> List<Task> {
+  @tasks.map(task => if task.id == changed.id { copy changed } else { copy task })
+}
+
+fn Model.titles(self, ids: [Int]) -> List<Text> {
+  @tasks.filter(task => ids.has(task.id)).map(task => Text(task.title)).sorted()
+}
+
+pub fn Model.next_reason(self) -> Text { "Reason {@lines.size + 1}" }
+
+fn Model.record(edit self, author: Person, task: Task, change: Change, take tasks: List<Task>) {
+  if @promised is some(promised) {
+    line = Line {
+      number: @lines.size + 1,
+      at: Moment.epoch(),
+      author: author.label,
+      author_email: "{author.name}@example.com",
+      task_id: task.id,
+      title: task.title,
+      owner: Person.all[task.owner].label,
+      change,
+      reason: @next_reason(),
+      moved: length_of(tasks) - length_of(@tasks),
+      days_late: length_of(tasks) - length_of(promised),
+      launch: launch_of(tasks),
+    }
+
+    @lines.push(line)
+  }
+
+  @tasks = tasks
+}
+
+// In the order of the tasks' ids.
+pub fn Model.totals(self) -> List<TaskTotal> {
+  var blamed = @lines.filter(line => line.moved != 0).map(line => line.task_id).sorted()
+  blamed.dedup()
+  blamed.map(task_id => {
+    own = @lines.filter(line => line.task_id == task_id)
+    planned = @tasks.first_where(task => task.id == task_id)
+    TaskTotal {
+      task_id,
+      title: if planned is some(task) { Text(task.title) } else { own[own.size - 1].title },
+      is_dropped: planned is none,
+      lost: own.sum(line => max(line.moved, 0)),
+      won_back: own.sum(line => max(-line.moved, 0)),
+    }
+  })
+}
