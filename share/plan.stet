@@ -1,4 +1,6 @@
 // A plan is a list of tasks, in which each comes after its prerequisites.
+part proofs/plan
+
 import ./teammate { Name }
 
 // Each change schedules the whole plan again, and has to stay quick.
@@ -18,10 +20,51 @@ pub data Task {
 
 pub fn Task.waits_for(self, other: Task) -> Bool { @prerequisites.has(other.id) }
 
-// The schedule relies on this. It also means that no task waits for itself, however indirectly.
+// No two tasks share an id, and each comes after all of its prerequisites.
+pub spec fn is_ordered(tasks: [Task]) -> Bool {
+  has_distinct_ids(tasks) and every i in 0..tasks.size {
+    every id in tasks[i].prerequisites {
+      any j in 0..i { tasks[j].id == id }
+    }
+  }
+}
+
+pub spec fn has_distinct_ids(tasks: [Task]) -> Bool {
+  every i in 0..tasks.size {
+    every j in 0..i { tasks[j].id != tasks[i].id }
+  }
+}
+
+pub spec fn has_id(tasks: [Task], id: Int) -> Bool {
+  any task in tasks { task.id == id }
+}
+
+pub spec fn has_same_tasks(a: [Task], b: [Task]) -> Bool {
+  a.size == b.size and every task in a { b.has(task) } and every task in b { a.has(task) }
+}
+
+// No task waits for itself, however indirectly. `path` has positions in the plan.
+pub proof fn has_no_circle(tasks: [Task], path: [Int]) {
+  require is_ordered(tasks) and path.size > 1 and every at in path { 0 <= at < tasks.size }
+  require every n in 1..path.size { tasks[path[n]].prerequisites.has(tasks[path[n - 1]].id) }
+  claim tasks[path[0]].id != tasks[path[path.size - 1]].id
+
+  prove every n in 1..path.size { path[n - 1] < path[n] }
+  prove every n in 1..path.size { path[0] < path[n] }
+}
+
 pub fn is_in_order(tasks: [Task]) -> Bool {
+  claim result == is_ordered(tasks)
+
   var earlier = Set<Int>()
-  for task in tasks {
+  for at, task in tasks {
+    invariant is_ordered(tasks[..at])
+    invariant every id: Int {
+      earlier.has(id) == any j in 0..at { tasks[j].id == id }
+    }
+
+    proof extends_order(tasks[..at], task)
+    prove tasks[..at + 1] == tasks[..at] + [task]
     if earlier.has(task.id) or not task.prerequisites.all(id => earlier.has(id)) { return false }
     earlier.add(task.id)
   }
@@ -32,15 +75,36 @@ pub fn is_in_order(tasks: [Task]) -> Bool {
 // Moves each task after its prerequisites. Returns none if some wait for each other in a circle, or
 // for a task that isn't there.
 pub fn put_in_order(tasks: [Task]) -> List<Task>? {
+  claim if result is some(ordered) { is_ordered(ordered) and has_same_tasks(ordered, tasks) }
+
+  // It only gives up if no order would do.
+  claim if result is none {
+    every other: List<Task> { not (has_same_tasks(other, tasks) and is_ordered(other)) }
+  }
+
   var ordered = List<Task>(), placed = Set<Int>()
   while ordered.size < tasks.size {
+    invariant ordered.size <= tasks.size and is_ordered(ordered)
+    invariant every task in ordered { tasks.has(task) }
+    invariant every id: Int { placed.has(id) == has_id(ordered, id) }
+
+    prove every other: List<Task> {
+      if has_same_tasks(other, tasks) and is_ordered(other) {
+        any task in tasks { is_ready(ordered, task) }
+      }
+    } by {
+      one_is_ready(ordered, other)
+    }
+
     ready = try tasks.first_where(
       task => not placed.has(task.id) and task.prerequisites.all(id => placed.has(id))
     )
+    proof extends_order(ordered, ready)
     placed.add(ready.id)
     ordered.push(ready)
   }
 
+  proof pigeonhole(ordered, task => task, tasks)
   ordered
 }
 
@@ -57,6 +121,11 @@ pub fn may_come_before(tasks: [Task], task_id: Int) -> List<Task> {
 // Whatever waited for the dropped task waits for its prerequisites instead. Otherwise the chain
 // would come apart, and dropping one day's work could be credited with weeks.
 pub fn without(tasks: [Task], dropped: Task) -> List<Task> {
+  spec others = tasks.filter(task => task.id != dropped.id)
+  claim result.size == others.size
+  claim every i in 0..others.size { bypasses(others[i], result[i], dropped) }
+  claim if is_ordered(tasks) and tasks.has(dropped) { is_ordered(result) }
+
   var rest = tasks.filter(task => task.id != dropped.id)
   for edit task in rest {
     if task.waits_for(dropped) {
@@ -65,12 +134,30 @@ pub fn without(tasks: [Task], dropped: Task) -> List<Task> {
     }
   }
 
+  prove every i in 0..others.size { bypasses(others[i], rest[i], dropped) }
+  proof if is_ordered(tasks) and tasks.find(dropped) is some(at) {
+    filter_drops_one(tasks, at, dropped)
+    bypassing_keeps_order(tasks, rest, at)
+  }
+
   rest
+}
+
+// Only its prerequisites change, and only if the dropped task was one of them.
+pub spec fn bypasses(was: Task, now: Task, dropped: Task) -> Bool {
+  if not was.prerequisites.has(dropped.id) { return now == was }
+  now == Task { ..was, prerequisites: now.prerequisites } and every id: Int {
+    now.prerequisites.has(id)
+      == ((was.prerequisites.has(id) and id != dropped.id) or dropped.prerequisites.has(id))
+  }
 }
 
 // Prerequisites are saved sorted and without repeats, so that the same choice always compares
 // equal.
 pub fn tidy(ids: [Int]) -> List<Int> {
+  claim every id: Int { result.has(id) == ids.has(id) }
+  claim every i in 1..result.size { result[i - 1] < result[i] }
+
   var sorted = ids.sorted()
   sorted.dedup()
   sorted

@@ -42,3 +42,16 @@ test "dropping a task never wins more days than it took, and never loses any" (
     expect 0 <= schedule.length(tasks) - schedule.length(rest) <= dropped.days
   }
 }
+
+test "a task is offered just the prerequisites that make no circle" (sketches: List<Sketch>) {
+  tasks = plan_from(sketches)
+  for at, waiting in tasks {
+    harmless = tasks.filter(other => {
+      var linked = copy tasks
+      linked[at].prerequisites.push(other.id)
+      put_in_order(linked) is not none
+    })
+
+    expect may_come_before(tasks, waiting.id) == harmless
+  }
+}

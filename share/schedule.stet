@@ -1,6 +1,6 @@
 // When a plan's tasks happen, and which of them control the launch. The server records moves with
 // this, and the page previews them. Each list of days has one for each task, in the plan's order.
-import ./plan { Task }
+import ./plan { Task, is_ordered }
 
 // Each task starts just as its last prerequisite ends, or on day 0 if it has none.
 spec fn is_on_time(tasks: [Task], ends: [Int], i: Int) -> Bool {
@@ -15,10 +15,23 @@ spec fn is_on_time(tasks: [Task], ends: [Int], i: Int) -> Bool {
       or any j in 0..i { tasks[i].prerequisites.has(tasks[j].id) and ends[j] == start })
 }
 
+// Each prerequisite is in the plan, and has ended by the time that the task starts. Unlike
+// `is_on_time`, this doesn't go by where they are in the list.
+spec fn waits_for_all(tasks: [Task], ends: [Int]) -> Bool {
+  require ends.size == tasks.size
+
+  every i in 0..tasks.size {
+    every id in tasks[i].prerequisites {
+      any j in 0..tasks.size { tasks[j].id == id and ends[j] <= ends[i] - tasks[i].days }
+    }
+  }
+}
+
 // How many days have gone by when each task ends.
 pub fn end_days(tasks: [Task]) -> List<Int> {
   claim result.size == tasks.size
   claim every i in 0..tasks.size { is_on_time(tasks, result, i) }
+  claim if is_ordered(tasks) { waits_for_all(tasks, result) }
 
   var ends = List<Int>()
   for i, task in tasks {
