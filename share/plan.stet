@@ -22,6 +22,8 @@ pub fn Task.waits_for(self, other: Task) -> Bool { @prerequisites.has(other.id) 
 
 // No two tasks share an id, and each comes after all of its prerequisites.
 pub spec fn is_ordered(tasks: [Task]) -> Bool {
+  opaque
+
   has_distinct_ids(tasks) and every i in 0..tasks.size {
     every id in tasks[i].prerequisites {
       any j in 0..i { tasks[j].id == id }
@@ -121,11 +123,12 @@ pub fn may_come_before(tasks: [Task], task_id: Int) -> List<Task> {
 // Whatever waited for the dropped task waits for its prerequisites instead. Otherwise the chain
 // would come apart, and dropping one day's work could be credited with weeks.
 pub fn without(tasks: [Task], dropped: Task) -> List<Task> {
-  spec others = tasks.filter(task => task.id != dropped.id)
-  claim result.size == others.size
-  claim every i in 0..others.size { bypasses(others[i], result[i], dropped) }
   claim if is_ordered(tasks) and tasks.has(dropped) { is_ordered(result) }
+  claim every at, task in tasks {
+    if is_ordered(tasks) and task == dropped { lacks_only(tasks, result, at) }
+  }
 
+  spec others = tasks.filter(task => task.id != dropped.id)
   var rest = tasks.filter(task => task.id != dropped.id)
   for edit task in rest {
     if task.waits_for(dropped) {
@@ -141,6 +144,15 @@ pub fn without(tasks: [Task], dropped: Task) -> List<Task> {
   }
 
   rest
+}
+
+// Every task but the one at `at` is still there, in the same order.
+pub spec fn lacks_only(tasks: [Task], rest: [Task], at: Int) -> Bool {
+  opaque
+
+  0 <= at < tasks.size and rest.size == tasks.size - 1 and every i in 0..rest.size {
+    bypasses(tasks[if i < at { i } else { i + 1 }], rest[i], tasks[at])
+  }
 }
 
 // Only its prerequisites change, and only if the dropped task was one of them.

@@ -17,6 +17,14 @@ fn opened<T>(stored: Private<T>?) -> read T? {
 
 fn State.project(self, id: Str) -> Project? { opened(@projects.get(id)) }
 
+// Whether this is true of each project that a change added or edited.
+inline fn State.all_saved_projects(self, before: State, condition: fn(Project) -> Bool) -> Bool {
+  @projects.all_changes(before.projects, (_, _, now) => {
+    saved = opened(now) else return true
+    condition(saved)
+  })
+}
+
 pub fn days_moved(row: Private<Entry>) -> Int { contents(row)?.moved else 0 }
 fn balance(row: Private<Project>) -> Int { contents(row)?.days_late else 0 }
 

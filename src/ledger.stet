@@ -21,6 +21,7 @@ pub fn record(edit db: State, tx: Tx, viewer: Viewer, changed: Project, cause: C
   proved require db.holds(viewer.project_id, viewer.project)
   proved require identical(changed.promise, viewer.project.promise)
     and identical(changed.calendar, viewer.project.calendar)
+  proved require if viewer.project.is_sound() { changed.is_sound() }
 
   id = viewer.project_id
   if changed.promise is none {

@@ -15,7 +15,12 @@ pub table Person | label: Str {
 }
 
 // The tasks are in the order of their ids, whatever they wait for. The lines have no times.
-pub data Model { tasks: List<Task> = [], promised: List<Task>? = none, lines: List<Line> = [], last_id: Int = Int(Person.sam) }
+pub data Model {
+  tasks: List<Task> = [],
+  promised: List<Task>? = none,
+  lines: List<Line> = [],
+  last_id: Int = Int(Person.sam),
+}
 
 pub fn end_of(tasks: [Task], last: Task) -> Int {
   earlier = tasks.filter(task => last.prerequisites.has(task.id))
@@ -50,7 +55,8 @@ pub fn Model.drop(edit self, author: Person, task: Task) -> Bool {
   ids = rest.map(other => other.id)
   for edit other in rest {
     if other.prerequisites.has(task.id) {
-      other.prerequisites = ids.filter(id => other.prerequisites.has(id) or task.prerequisites.has(id))
+      other.prerequisites =
+        ids.filter(id => other.prerequisites.has(id) or task.prerequisites.has(id))
     }
   }
 

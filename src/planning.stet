@@ -97,13 +97,15 @@ export mutation drop(
 ) {
   viewer = access.as_manager(db, user, id)
   saved = viewer.project
-  task = saved.tasks[saved.position_of(seen.value.id)]
+  at = saved.position_of(seen.value.id)
+  task = saved.tasks[at]
   seen.check_unchanged(task)
   if saved.promise is not none and saved.tasks.size == 1 {
     fail calls.invalid("That's the only task, and without it there would be no launch to forecast.")
   }
 
   changed = Project { ..saved, tasks: plan.without(saved.tasks, task) }
+  proof project.dropping_keeps_sound(saved, changed, at)
   _ = ledger.record(edit db, tx, viewer, changed, Cause {
     task,
     change: :dropped(task.days),

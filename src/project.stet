@@ -36,7 +36,20 @@ pub fn Project.teammate_at(self, address: Str) -> Teammate? {
 }
 
 pub fn Project.can_own_tasks(self, person_id: Int) -> Bool {
+  claim result == any person in @team { person.id == person_id and person.role is not :sponsor }
+
   @team.any(person => person.id == person_id and person.role is not :sponsor)
+}
+
+pub fn Project.has_manager(self) -> Bool { @team.any(person => person.role is :manager) }
+pub fn Project.has_owners(self) -> Bool { @tasks.all(task => @can_own_tasks(task.owner)) }
+pub fn Project.has_issued_ids(self) -> Bool { @tasks.all(task => task.id <= @last_id) }
+
+// What's true of every saved project (valid.stet).
+pub spec fn Project.is_sound(self) -> Bool {
+  opaque
+
+  @has_manager() and @has_owners() and @has_issued_ids() and plan.is_ordered(@tasks)
 }
 
 pub fn Project.owner_of(self, task: Task) -> Teammate {
@@ -66,4 +79,13 @@ pub proof fn distance_is_between_dates(saved: Project) {
     saved.distance_from_promise()
       == saved.calendar.day_of(date) - saved.calendar.day_of(made.launch)
   }
+}
+
+pub proof fn dropping_keeps_sound(was: Project, now: Project, at: Int) {
+  require identical(now, Project { ..was, tasks: now.tasks })
+  require if plan.is_ordered(was.tasks) {
+    plan.is_ordered(now.tasks) and plan.lacks_only(was.tasks, now.tasks, at)
+  }
+
+  claim if was.is_sound() { now.is_sound() }
 }

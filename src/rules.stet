@@ -72,6 +72,12 @@ pub State is saved_state.Stored {
     })
 
     tx.guard_rule("a promised schedule doesn't change without an entry", is_recorded)
+
+    // Only the tests that break a rule on purpose skip their proofs.
+    if not tx.skips_proof {
+      // So no mutation is ever stopped by an invariant about a project's team or tasks.
+      proved require if before.is_valid() { after.is_valid() }
+    }
   }
 
   // These are also tested on all the rows that a new release starts with.
@@ -97,24 +103,23 @@ pub State is saved_state.Stored {
       checks.keeps_rule("its days late are the launch's distance from its promise", stays_balanced)
     proved require kept_balance
 
-    has_manager = after.projects.all_changes(before.projects, (_, _, now) => {
-      opened(now)?.team.any(person => person.role is :manager) else true
-    })
-
+    has_manager = after.all_saved_projects(before, saved => saved.has_manager())
     checks.guard_rule("every project has a manager", has_manager)
 
-    has_owners = after.projects.all_changes(before.projects, (_, _, now) => {
-      saved = opened(now) else return true
-      saved.tasks.all(task => saved.can_own_tasks(task.owner))
-    })
-
+    has_owners = after.all_saved_projects(before, saved => saved.has_owners())
     checks.guard_rule("every task has an owner on the team", has_owners)
 
-    is_in_order = after.projects.all_changes(before.projects, (_, _, now) => {
-      saved = opened(now) else return true
-      plan.is_in_order(saved.tasks)
-    })
-
+    is_in_order = after.all_saved_projects(before, saved => plan.is_in_order(saved.tasks))
     checks.guard_rule("every task comes after its prerequisites", is_in_order)
+
+    has_issued_ids = after.all_saved_projects(before, saved => saved.has_issued_ids())
+    checks.guard_rule("no task has an id that's still to be given out", has_issued_ids)
+
+    // At a start `before` is empty, so this reads every row, whichever release saved it.
+    checks.guard_rule(
+      "the rows are as the proofs assume",
+      before.projects.size() > 0 or after.has_valid_rows(),
+    )
+    proved require if before.is_valid() and checks.have_passed() { after.is_valid() }
   }
 }

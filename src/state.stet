@@ -2,6 +2,7 @@
 // the reply is sent.
 part conditions
 part rules
+part valid
 
 import server/members
 import server/private_rows { Private }
@@ -49,6 +50,7 @@ pub fn State.add_account(edit self, id: Str, name: Name, email: Str) {
 pub fn State.put_project(edit self, id: Str, was: Project, take now: Project) {
   proved require @holds(id, was)
   proved require keeps_promise(was, now)
+  proved require if was.is_sound() { now.is_sound() }
   proved require if was.is_balanced() returns true and now.is_balanced() returns still { still }
   claim @holds(id, now) and @projects.differs_only_at(old @projects, id)
 

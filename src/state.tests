@@ -23,6 +23,7 @@ fn sample_state() -> State {
       Task { id: 4, title: "Build", owner: 1, days: 10 },
       Task { id: 5, title: "Docs", owner: 2, days: 7 },
     ],
+    last_id: 5,
   }
 
   atlas.promise = Promise { made_at: Moment.epoch(), launch: atlas.launch(), tasks: atlas.tasks }
@@ -93,6 +94,11 @@ test "every task comes after its prerequisites" {
   })
 
   expect circle.contains("comes after")
+}
+
+test "no task has an id that's still to be given out" {
+  expect objection("ann", db => db.edit_project(it => { it.last_id -= 1 }))
+    .contains("still to be given out")
 }
 
 test "a promise is never changed or deleted" {

@@ -33,8 +33,7 @@ proof fn filter_drops_one(tasks: [Task], at: Int, dropped: Task) {
 
 // Whatever waited for the dropped task came after it, and so after its prerequisites too.
 proof fn bypassing_keeps_order(tasks: [Task], rest: [Task], at: Int) {
-  require 0 <= at < tasks.size and is_ordered(tasks) and rest.size == tasks.size - 1
-  require every i in 0..rest.size { bypasses(tasks.without(at)[i], rest[i], tasks[at]) }
+  require is_ordered(tasks) and lacks_only(tasks, rest, at)
   claim is_ordered(rest)
 
   prove every i in 0..rest.size {
