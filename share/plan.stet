@@ -42,6 +42,8 @@ pub spec fn has_id(tasks: [Task], id: Int) -> Bool {
 }
 
 pub spec fn has_same_tasks(a: [Task], b: [Task]) -> Bool {
+  opaque
+
   a.size == b.size and every task in a { b.has(task) } and every task in b { a.has(task) }
 }
 

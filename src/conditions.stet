@@ -25,7 +25,7 @@ inline fn State.all_saved_projects(self, before: State, condition: fn(Project) -
   })
 }
 
-pub fn days_moved(row: Private<Entry>) -> Int { contents(row)?.moved else 0 }
+fn days_moved(row: Private<Entry>) -> Int { contents(row)?.moved else 0 }
 fn balance(row: Private<Project>) -> Int { contents(row)?.days_late else 0 }
 
 fn may_change(address: Str, was: Project?, now: Project?) -> Bool {
@@ -67,28 +67,23 @@ fn records_the_move(written: Entry?, was: Project?, now: Project?) -> Bool {
   moved == schedule.length(later.tasks) - schedule.length(earlier.tasks)
 }
 
-// The entry's task is one whose timing changed, and no other task has a new length.
-fn names_the_cause(written: Entry?, caller: Text?, was: Project?, now: Project?) -> Bool {
-  (some(blamed), some(earlier), some(later)) = (written?.task_id, was, now) else return false
-  (old_timings, new_timings) = (timings(earlier), timings(later))
-  written?.author.address == caller
-    and old_timings.get(blamed) != new_timings.get(blamed)
-    and (old_timings.keys() + new_timings.keys()).all(
-      id => id == blamed or old_timings.get(id)?.days == new_timings.get(id)?.days
-    )
+fn is_signed(written: Entry?, caller: Text?, time: Moment, was: Project?) -> Bool {
+  (some(signed), some(address), some(earlier)) = (written, caller, was) else return false
+  earlier.team.has(signed.author) and signed.author.address == address and signed.at == time
+}
+
+fn names_the_cause(written: Entry?, was: Project?, now: Project?) -> Bool {
+  claim result
+    == (written is some(told)
+      and was is some(earlier)
+      and now is some(later)
+      and causes.tells_truth(told, earlier, later))
+
+  (some(told), some(earlier), some(later)) = (written, was, now) else return false
+  causes.is_true_entry(told, earlier, later)
 }
 
 fn needs_entry(was: Project?, now: Project?) -> Bool {
   (some(earlier), some(later)) = (was, now) else return false
-  earlier.promise is not none and timings(earlier) != timings(later)
-}
-
-// The parts of a task that the schedule depends on.
-data Timing { days: Int, prerequisites: List<Int> }
-
-fn timings(saved: Project) -> Map<Int, Timing> {
-  Map.of(
-    saved.tasks,
-    task => (task.id, Timing { days: task.days, prerequisites: task.prerequisites }),
-  )
+  earlier.promise is not none and not causes.is_same_schedule(earlier.tasks, later.tasks)
 }

@@ -2,7 +2,6 @@
 import calls
 import time { Date }
 import server/backend { Tx, User }
-import server/private_rows { Private }
 import ../share/change { Change }
 import ../share/plan { Task }
 import ../share/schedule
@@ -10,6 +9,7 @@ import ./access { Viewer }
 import ./entry { Entry, Reason }
 import ./project { Project }
 import ./state { State }
+import ./causes
 
 // What was done to which task, and why.
 pub data Cause { task: Task, change: Change, reason: Reason? }
@@ -22,6 +22,9 @@ pub fn record(edit db: State, tx: Tx, viewer: Viewer, changed: Project, cause: C
   proved require identical(changed.promise, viewer.project.promise)
     and identical(changed.calendar, viewer.project.calendar)
   proved require if viewer.project.is_sound() { changed.is_sound() }
+  proved require if viewer.project.is_sound() and changed.promise is not none {
+    causes.explains(cause.change, cause.task, viewer.project.tasks, changed.tasks)
+  }
 
   id = viewer.project_id
   if changed.promise is none {
@@ -30,7 +33,7 @@ pub fn record(edit db: State, tx: Tx, viewer: Viewer, changed: Project, cause: C
   }
 
   moved = schedule.length(changed.tasks) - schedule.length(viewer.project.tasks)
-  days_late = viewer.project.days_late + moved
+  balanced = Project { ..changed, days_late: viewer.project.days_late + moved }
   written = Entry {
     at: tx.now,
     author: viewer.me,
@@ -43,9 +46,9 @@ pub fn record(edit db: State, tx: Tx, viewer: Viewer, changed: Project, cause: C
     moved,
   }
 
-  db.ledger.insert((id, db.ledger.count_under(id) + 1), Private(id, copy written))
-  prove state.days_moved(Private(id, written)) == moved
-  db.put_project(id, viewer.project, Project { ..changed, days_late })
+  proof causes.explained_entry_is_true(written, cause.task, viewer.project, balanced)
+  db.add_entry(id, written)
+  db.put_project(id, viewer.project, balanced)
   moved
 }
 

@@ -12,6 +12,7 @@ import ./entry { Reason }
 import ./ledger { Cause }
 import ./project { Project }
 import ./state { State }
+import ./causes
 
 pub data TaskDetails { title: Name, owner: Int, days: Days, prerequisites: List<Int> = [] }
 
@@ -38,6 +39,7 @@ export mutation add(
   task_id = changed.new_id()
   task = checked(changed, task_id, details)
   changed.tasks.push(task)
+  proof causes.adding_is_explained(viewer.project.tasks, changed.tasks, task)
   _ = ledger.record(edit db, tx, viewer, changed, Cause { task, change: :added(task.days), reason })
   task_id
 }
@@ -52,36 +54,61 @@ export mutation update(
   reason: Reason? = none,
 ) -> TaskDetails {
   viewer = access.as_manager(db, user, id)
-  var changed = copy viewer.project
-  at = changed.position_of(task_id)
+  at = viewer.project.position_of(task_id)
   saved = viewer.project.tasks[at]
-  var task = checked(changed, task_id, details.over(TaskDetails(saved)))
+  var task = checked(viewer.project, task_id, details.over(TaskDetails(saved)))
   task.is_finished = saved.is_finished
 
   // An entry has one cause, so a new length can't come in along with new prerequisites.
-  if changed.promise is not none and task.days != saved.days {
+  if viewer.project.promise is not none and task.days != saved.days {
     fail calls.invalid(
       "The plan has been promised, so a new length has to be recorded as a revision."
     )
   }
 
-  changed.tasks[at] = task
   if task.prerequisites == saved.prerequisites {
+    var changed = copy viewer.project
+    changed.tasks[at] = task
+
     // A promised task has kept its length too, so the launch stays put.
     proof schedule.moves_no_further_than_its_cause(viewer.project.tasks, changed.tasks, at)
     db.put_project(id, viewer.project, changed)
   } else {
-    changed.tasks = plan.put_in_order(changed.tasks) else fail calls.invalid(circle_refusal)
-    change = relinking(changed.tasks, saved, task)
+    (changed, change) = relinked(viewer.project, at, task)
     _ = ledger.record(edit db, tx, viewer, changed, Cause { task, change, reason })
   }
 
   TaskDetails(task)
 }
 
+// Replaces the task at `at` with a version that has other prerequisites, and says how they differ.
+fn relinked(saved: Project, at: Size, task: Task) -> (Project, Change) {
+  proved require saved.tasks.get(at) is some(was)
+    and was.id == task.id
+    and was.prerequisites != task.prerequisites
+  proved require saved.can_own_tasks(task.owner)
+  claim if succeeds {
+    identical(result.0, Project { ..saved, tasks: result.0.tasks })
+  }
+
+  claim if succeeds and saved.is_sound() { result.0.is_sound() }
+  claim if succeeds and saved.is_sound() and task.days == saved.tasks[at].days {
+    causes.explains(result.1, task, saved.tasks, result.0.tasks)
+  }
+
+  var changed = copy saved
+  changed.tasks[at] = task
+  changed.tasks = plan.put_in_order(changed.tasks) else fail calls.invalid(circle_refusal)
+  change = relinking(changed.tasks, saved.tasks[at], task)
+  proof causes.relinking_is_explained(saved.tasks, changed.tasks, at, task, change)
+  (changed, change)
+}
+
 const circle_refusal = "One of those prerequisites waits for this task, so neither could start."
 
 fn relinking(tasks: [Task], was: Task, now: Task) -> Change {
+  claim causes.describes_relinking(result, tasks, was, now)
+
   added = tasks.filter(other => now.waits_for(other) and not was.waits_for(other))
   removed = tasks.filter(other => was.waits_for(other) and not now.waits_for(other))
   :relinked(added.map(task => Text(task.title)), removed.map(task => Text(task.title)))
@@ -106,6 +133,7 @@ export mutation drop(
 
   changed = Project { ..saved, tasks: plan.without(saved.tasks, task) }
   proof project.dropping_keeps_sound(saved, changed, at)
+  proof causes.dropping_is_explained(saved.tasks, changed.tasks, at)
   _ = ledger.record(edit db, tx, viewer, changed, Cause {
     task,
     change: :dropped(task.days),
@@ -115,6 +143,8 @@ export mutation drop(
 
 // The ledger goes by titles, so no two tasks may share one.
 fn checked(saved: Project, task_id: Int, details: TaskDetails) -> Task {
+  claim if succeeds { result.id == task_id and saved.can_own_tasks(result.owner) }
+
   TaskDetails { title, owner, days, .. } = details
   prerequisites = plan.tidy(details.prerequisites)
   others = saved.tasks.filter(task => task.id != task_id)

@@ -53,6 +53,8 @@ pub spec fn Project.is_sound(self) -> Bool {
 }
 
 pub fn Project.owner_of(self, task: Task) -> Teammate {
+  claim @team.has(result) and result.id == task.owner
+
   @team.first_where(person => person.id == task.owner)
     else panic("every task has an owner on the team")
 }

@@ -7,6 +7,7 @@ import ./access
 import ./entry { Reason }
 import ./ledger { Cause }
 import ./state { State }
+import ./causes
 
 // A revision depends on its own task's length alone, so other people's reports never get it
 // refused.
@@ -37,6 +38,7 @@ export mutation revise(
   var changed = copy viewer.project
   changed.tasks[at].days = days
   proof schedule.moves_no_further_than_its_cause(viewer.project.tasks, changed.tasks, at)
+  proof causes.revising_is_explained(viewer.project.tasks, changed.tasks, at)
   ledger.record(edit db, tx, viewer, changed, Cause {
     task,
     change: :revised(task.days, days),

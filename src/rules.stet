@@ -61,20 +61,31 @@ pub State is saved_state.Stored {
     proved require kept_exact
 
     is_fair = ledger.all_changes(before.ledger, ((id, _), _, written) => {
-      names_the_cause(opened(written), caller, before.project(id), after.project(id))
+      names_the_cause(opened(written), before.project(id), after.project(id))
     })
 
-    tx.guard_rule("an entry names the task that changed, and who changed it", is_fair)
+    tx.guard_rule("an entry names the task that changed, its owner, and just what changed", is_fair)
+
+    is_authentic = ledger.all_changes(before.ledger, ((id, _), _, written) => {
+      is_signed(opened(written), caller, tx.now, before.project(id))
+    })
+
+    kept_authentic = tx.keeps_rule("an entry says who made the change, and when", is_authentic)
+    proved require kept_authentic
 
     is_recorded = projects.all_changes(before.projects, (id, was, now) => {
       not needs_entry(opened(was), opened(now))
         or ledger.has((id, before.ledger.count_under(id) + 1))
     })
 
-    tx.guard_rule("a promised schedule doesn't change without an entry", is_recorded)
+    kept_recorded =
+      tx.keeps_rule("a promised schedule doesn't change without an entry", is_recorded)
+    proved require kept_recorded
 
     // Only the tests that break a rule on purpose skip their proofs.
     if not tx.skips_proof {
+      proved require if before.is_valid() { is_fair }
+
       // So no mutation is ever stopped by an invariant about a project's team or tasks.
       proved require if before.is_valid() { after.is_valid() }
     }

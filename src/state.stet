@@ -11,6 +11,7 @@ import server/store
 import ../share/plan { Task }
 import ../share/schedule
 import ../share/teammate { Name }
+import ./causes
 import ./entry { Entry }
 import ./project { Project }
 import ./roles { Role }
@@ -55,6 +56,18 @@ pub fn State.put_project(edit self, id: Str, was: Project, take now: Project) {
   claim @holds(id, now) and @projects.differs_only_at(old @projects, id)
 
   @projects.put(id, Private(id, now))
+}
+
+// Adds an entry at the end of a project's ledger.
+pub fn State.add_entry(edit self, id: Str, take written: Entry) {
+  spec key = (id, (old @ledger).count_under(id) + 1)
+  claim (old @ledger).row(key) is none and @ledger.differs_only_at(old @ledger, key)
+  claim @ledger.row(key) is some(row)
+    and row.owner == id
+    and identical(contents(row), some(written))
+    and days_moved(row) == written.moved
+
+  @ledger.insert((id, @ledger.count_under(id) + 1), Private(id, written))
 }
 
 pub spec fn State.holds(self, id: Str, saved: Project) -> Bool {

@@ -2,6 +2,7 @@
 // rule were weakened or removed.
 import time { Date }
 import ../share/calendar { Calendar }
+import ../share/change { Change }
 import ../share/plan { Task }
 import ../share/teammate { Teammate }
 import ./project { Promise }
@@ -28,7 +29,7 @@ fn sample_state() -> State {
 
   atlas.promise = Promise { made_at: Moment.epoch(), launch: atlas.launch(), tasks: atlas.tasks }
   db.projects.insert("atlas", Private("atlas", atlas))
-  db.write_entry("ann", docs, 0, number: 1)
+  db.write_entry(db.new_entry("ann", docs, :revised(6, 7)), number: 1)
   db
 }
 
@@ -90,7 +91,7 @@ test "every task has an owner on the team" {
 test "every task comes after its prerequisites" {
   circle = objection("ann", db => {
     db.edit_project(it => { it.tasks[0].prerequisites = [build] })
-    db.write_entry("ann", build, 0)
+    db.write_entry(db.new_entry("ann", build, :relinked(["Build"], [])))
   })
 
   expect circle.contains("comes after")
@@ -119,34 +120,50 @@ fn State.set_days(edit self, task_id: Int, days: Int) {
   @edit_project(it => { it.tasks[task_id - build].days = days })
 }
 
-fn State.write_entry(edit self, author_id: Str, task_id: Int, moved: Int, number: Int = 2) {
-  author = Teammate { id: 0, name: "Someone", address: "{author_id}@example.com", role: :manager }
-  written = Entry {
+// The names in it are all true, for a test to spoil one.
+fn State.new_entry(self, author_id: Str, task_id: Int, change: Change, moved: Int = 0) -> Entry {
+  atlas = @project("atlas") else panic("the sample has it")
+  task = atlas.tasks[task_id - build]
+  address: Text = "{author_id}@example.com"
+  Entry {
     at: Moment.epoch(),
-    author,
+    author: atlas.teammate_at(address)
+      else Teammate { id: 9, name: "Mal", address, role: :manager },
     task_id,
-    title: "A task",
-    owner: "Someone",
-    change: :added(1),
+    title: task.title,
+    owner: atlas.owner_of(task).name,
+    change,
     reason: "Rain",
     moved,
   }
-
-  @ledger.put(("atlas", number), Private("atlas", written))
-  @edit_project(it => { it.days_late += moved })
 }
 
-// Ann gives a task a new length, and writes whatever entry she likes.
-fn objection_to_entry(
-  task_id: Int,
-  days: Int,
-  moved: Int = 0,
-  blamed: Int? = none,
-  author_id: Str = "ann",
-) -> Text {
+fn State.write_entry(edit self, written: Entry, number: Int = 2) {
+  @ledger.put(("atlas", number), Private("atlas", copy written))
+  @edit_project(it => { it.days_late += written.moved })
+}
+
+// Gives a task a new length, and returns the entry for that, without writing it.
+fn State.revise(edit self, author_id: Str, task_id: Int, days: Int, moved: Int) -> Entry {
+  from = @project("atlas")?.tasks[task_id - build].days else panic("the sample has it")
+  @set_days(task_id, days)
+  @new_entry(author_id, task_id, :revised(from, days), moved)
+}
+
+// Ann gives a task a new length, and charges it whatever she likes.
+fn objection_to_entry(task_id: Int, days: Int, moved: Int = 0) -> Text {
   objection("ann", db => {
-    db.set_days(task_id, days)
-    db.write_entry(author_id, blamed else task_id, moved)
+    written = db.revise("ann", task_id, days, moved)
+    db.write_entry(written)
+  })
+}
+
+// Ann adds two days to Build, and alters the entry before it's written.
+fn objection_to_forgery(forge: fn(edit Entry)) -> Text {
+  objection("ann", db => {
+    var written = db.revise("ann", build, 12, 2)
+    forge(edit written)
+    db.write_entry(written)
   })
 }
 
@@ -154,8 +171,8 @@ test "only a task's owner or a manager revises it" {
   (id, is_allowed) =
     each(("ann", true), ("bo", true), ("cy", false), ("sam", false), ("mal", false))
   revising = objection(id, db => {
-    db.set_days(build, 12)
-    db.write_entry(id, build, 2)
+    written = db.revise(id, build, 12, 2)
+    db.write_entry(written)
   })
 
   finishing = objection(id, db => db.edit_project(it => { it.tasks[0].is_finished = true }))
@@ -178,7 +195,7 @@ test "an owner can't take a task, give one away, rename it or drop it" {
 test "an entry is never changed or deleted" {
   expect objection("ann", db => db.ledger.remove(("atlas", 1)))
     .contains("an entry is never changed")
-  expect objection("ann", db => db.write_entry("bo", docs, 0, number: 1))
+  expect objection("ann", db => db.write_entry(db.new_entry("bo", docs, :revised(6, 7)), number: 1))
     .contains("an entry is never changed")
 }
 
@@ -189,20 +206,40 @@ test "an entry has just how far the launch moved, so a delay within slack isn't 
   expect objection_to_entry(docs, 12, moved: each(0, 5)).contains("just how far")
 }
 
-test "an entry names the task that changed, and who changed it" {
-  expect objection_to_entry(build, 12, moved: 2, blamed: docs).contains("names the task")
-  expect objection_to_entry(build, 12, moved: 2, author_id: "bo").contains("names the task")
+test "an entry names the task that changed, its owner, and just what changed" {
+  rule = "names the task"
+  expect objection_to_forgery(it => { it.reason = "Snow" }) == ""
+  expect objection_to_forgery(it => { it.task_id = docs }).contains(rule)
+  expect objection_to_forgery(it => { it.title = "Docs" }).contains(rule)
+  expect objection_to_forgery(it => { it.owner = "Cy" }).contains(rule)
+  lie = each(Change.revised(9, 12), Change.revised(10, 13), Change.added(12), Change.dropped(10))
+  expect objection_to_forgery(it => { it.change = lie }).contains(rule)
   scapegoating = objection("ann", db => {
     db.set_days(build, 12)
-    db.set_days(docs, 8)
-    db.write_entry("ann", docs, 2)
+    written = db.revise("ann", docs, 9, 2)
+    db.write_entry(written)
   })
 
-  expect scapegoating.contains("names the task")
+  expect scapegoating.contains(rule)
+}
+
+test "an entry says who made the change, and when" {
+  rule = "who made the change"
+  bo = Teammate { id: 1, name: "Bo", address: "bo@example.com", role: :contributor }
+  expect objection_to_forgery(it => { it.author = bo }).contains(rule)
+  expect objection_to_forgery(it => { it.author.name = "Bo" }).contains(rule)
+  expect objection_to_forgery(it => { it.at = it.at + 1h }).contains(rule)
 }
 
 test "a promised schedule doesn't change without an entry" {
   expect objection("ann", db => db.set_days(docs, 8)).contains("without an entry")
+  expect objection("ann", db => db.edit_project(it => it.tasks.truncate(1)))
+    .contains("without an entry")
+  expect objection("ann", db => db.edit_project(it => { it.tasks[1].prerequisites = [build] }))
+    .contains("without an entry")
+  extra = Task { id: 3, title: "Party", owner: 0, days: 1 }
+  expect objection("ann", db => db.edit_project(it => it.tasks.push(extra)))
+    .contains("without an entry")
 }
 
 test "the entries add up to the launch's distance from its promise" {

@@ -1,0 +1,54 @@
+// The proofs show that each true entry passes. These show that false ones don't.
+import ../share/schedule { task }
+
+// Task 3 waits for 2, which waits for 1. Task 4 stands alone.
+fn sample() -> List<Task> { [task(1, 1), task(2, 2, [1]), task(3, 3, [2]), task(4, 4)] }
+
+fn passes(change: Change, task_id: Int, now: [Task]) -> Bool {
+  is_whole_change(change, task_id, sample(), now)
+}
+
+// The sample, with these tasks in place of those that have their ids.
+fn edited(tasks: [Task]) -> List<Task> {
+  sample().filter(was => not tasks.any(now => now.id == was.id)) + tasks
+}
+
+test "an addition has to be of a new task, at its length, and of nothing else" {
+  expect passes(:added(5), 5, edited([task(5, 5, [1])]))
+  expect not passes(:added(6), 5, edited([task(5, 5)]))
+  expect not passes(:added(4), 4, sample())
+  extra = each(task(6, 1), task(4, 9), task(4, 4, [5]))
+  expect not passes(:added(5), 5, edited([task(5, 5), extra]))
+}
+
+test "a revision has to change that length, and nothing else" {
+  expect passes(:revised(2, 9), 2, edited([task(2, 9, [1])]))
+  expect not passes(:revised(2, 2), 2, sample())
+  expect not passes(:revised(2, 9), 2, edited([task(2, 9)]))
+  expect not passes(:revised(2, 9), 2, edited([task(2, 9, [1]), task(4, 4, [3])]))
+}
+
+test "a relinking has to list just the prerequisites that came and went" {
+  (now, told) = (edited([task(3, 3, [4])]), Change.relinked(["Task 4"], ["Task 2"]))
+  expect passes(told, 3, now)
+  expect not passes(:relinked(["Task 2"], ["Task 4"]), 3, now)
+  expect not passes(:relinked(["Task 4"], []), 3, now)
+  expect not passes(:relinked(["Task 1", "Task 4"], ["Task 2"]), 3, now)
+  expect not passes(:relinked([], []), 3, sample())
+  expect not passes(told, 3, edited([task(3, 9, [4])]))
+  expect not passes(told, 3, edited([task(3, 3, [4]), task(2, 2)]))
+}
+
+test "a drop has to close the chain, and do nothing else" {
+  closed = [task(1, 1), task(3, 3, [1]), task(4, 4)]
+  expect passes(:dropped(2), 2, closed)
+  expect not passes(:dropped(9), 2, closed)
+  expect not passes(:dropped(2), 2, closed[..2])
+  expect not passes(:dropped(2), 2, closed + [task(5, 5)])
+  expect not passes(:dropped(2), 2, [task(1, 1), task(3, 3, [1]), task(4, 4, [1])])
+  third = each(task(3, 3), task(3, 3, [1, 4]), task(3, 9, [1]))
+  expect not passes(:dropped(2), 2, [task(1, 1), task(4, 4), third])
+
+  forked = [task(1, 1), task(2, 2), task(3, 3, [1, 2])]
+  expect not is_whole_change(:dropped(2), 2, forked, [task(1, 1), task(3, 3)])
+}
