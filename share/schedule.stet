@@ -1,5 +1,7 @@
 // When a plan's tasks happen, and which of them control the launch. The server records moves with
 // this, and the page previews them. Each list of days has one for each task, in the plan's order.
+part proofs/schedule
+
 import ./plan { Task, is_ordered }
 
 // Each task starts just as its last prerequisite ends, or on day 0 if it has none.
@@ -117,18 +119,26 @@ pub spec fn differ_in_one_length(before: [Task], after: [Task], revised: Int) ->
   }
 }
 
-// The induction, over the first `count` tasks.
-proof fn ends_grow_no_further(before: [Task], after: [Task], revised: Int, count: Int) {
-  require differ_in_one_length(before, after, revised) and 0 <= count <= before.size
+// A new task never brings the launch forward, or puts it back by more than its own length.
+pub proof fn adding_costs_at_most_its_length(before: [Task], after: [Task], added: Task) {
+  require after == before + [added]
+  claim 0 <= length(after) - length(before) <= added.days
 
-  spec growth = max(0, after[revised].days - before[revised].days)
-  claim every i in 0..count {
-    end_days(after)[i] <= end_days(before)[i] + (if i < revised { 0 } else { growth })
+  earlier_ends_stay(before, after, before.size)
+  prove is_on_time(after, end_days(after), before.size)
+}
+
+// Dropping a task never puts the launch back, or brings it forward by more than its own length.
+pub proof fn dropping_wins_at_most_its_length(before: [Task], after: [Task], at: Int) {
+  require is_ordered(before) and plan.lacks_only(before, after, at)
+  claim 0 <= length(before) - length(after) <= before[at].days
+
+  ends_shrink_no_further(before, after, at, after.size)
+  prove is_on_time(before, end_days(before), at)
+  prove every i in 0..before.size {
+    i == at
+      or end_days(before)[i] <= end_days(after)[if i < at { i } else { i - 1 }] + before[at].days
   }
 
-  if count > 0 {
-    ends_grow_no_further(before, after, revised, count - 1)
-    prove is_on_time(before, end_days(before), count - 1)
-    prove is_on_time(after, end_days(after), count - 1)
-  }
+  prove end_days(before)[at] <= length(after) + before[at].days
 }

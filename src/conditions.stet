@@ -67,6 +67,17 @@ fn records_the_move(written: Entry?, was: Project?, now: Project?) -> Bool {
   moved == schedule.length(later.tasks) - schedule.length(earlier.tasks)
 }
 
+// New prerequisites can move the launch any distance, either way.
+fn is_in_proportion(written: Entry?) -> Bool {
+  Entry { change, moved, .. } = written else return false
+  match change {
+    :revised(from, to) => min(0, to - from) <= moved <= max(0, to - from)
+    :added(days) => 0 <= moved <= days
+    :dropped(days) => -days <= moved <= 0
+    :relinked(_, _) => true
+  }
+}
+
 fn is_signed(written: Entry?, caller: Text?, time: Moment, was: Project?) -> Bool {
   (some(signed), some(address), some(earlier)) = (written, caller, was) else return false
   earlier.team.has(signed.author) and signed.author.address == address and signed.at == time

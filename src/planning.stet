@@ -39,6 +39,7 @@ export mutation add(
   task_id = changed.new_id()
   task = checked(changed, task_id, details)
   changed.tasks.push(task)
+  proof schedule.adding_costs_at_most_its_length(viewer.project.tasks, changed.tasks, task)
   proof causes.adding_is_explained(viewer.project.tasks, changed.tasks, task)
   _ = ledger.record(edit db, tx, viewer, changed, Cause { task, change: :added(task.days), reason })
   task_id
@@ -131,14 +132,34 @@ export mutation drop(
     fail calls.invalid("That's the only task, and without it there would be no launch to forecast.")
   }
 
-  changed = Project { ..saved, tasks: plan.without(saved.tasks, task) }
-  proof project.dropping_keeps_sound(saved, changed, at)
-  proof causes.dropping_is_explained(saved.tasks, changed.tasks, at)
+  changed = without_task(saved, at)
   _ = ledger.record(edit db, tx, viewer, changed, Cause {
     task,
     change: :dropped(task.days),
     reason,
   })
+}
+
+fn without_task(saved: Project, at: Size) -> Project {
+  require at < saved.tasks.size
+
+  spec task = saved.tasks[at]
+  claim identical(result, Project { ..saved, tasks: result.tasks })
+  claim if saved.is_sound() {
+    result.is_sound() and causes.explains(:dropped(task.days), task, saved.tasks, result.tasks)
+  }
+
+  claim if saved.is_sound() {
+    0 <= schedule.length(saved.tasks) - schedule.length(result.tasks) <= task.days
+  }
+
+  tasks = plan.without(saved.tasks, saved.tasks[at])
+  proof if saved.is_sound() {
+    causes.dropping_is_explained(saved.tasks, tasks, at)
+    schedule.dropping_wins_at_most_its_length(saved.tasks, tasks, at)
+  }
+
+  Project { ..saved, tasks }
 }
 
 // The ledger goes by titles, so no two tasks may share one.

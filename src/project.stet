@@ -82,12 +82,3 @@ pub proof fn distance_is_between_dates(saved: Project) {
       == saved.calendar.day_of(date) - saved.calendar.day_of(made.launch)
   }
 }
-
-pub proof fn dropping_keeps_sound(was: Project, now: Project, at: Int) {
-  require identical(now, Project { ..was, tasks: now.tasks })
-  require if plan.is_ordered(was.tasks) {
-    plan.is_ordered(now.tasks) and plan.lacks_only(was.tasks, now.tasks, at)
-  }
-
-  claim if was.is_sound() { now.is_sound() }
-}

@@ -60,6 +60,10 @@ pub State is saved_state.Stored {
       tx.keeps_rule("an entry records just how far its change moved the launch", is_exact)
     proved require kept_exact
 
+    in_proportion =
+      ledger.all_changes(before.ledger, (_, _, written) => is_in_proportion(opened(written)))
+    tx.guard_rule("an entry has no more days than its task grew or shrank by", in_proportion)
+
     is_fair = ledger.all_changes(before.ledger, ((id, _), _, written) => {
       names_the_cause(opened(written), before.project(id), after.project(id))
     })
@@ -84,6 +88,7 @@ pub State is saved_state.Stored {
 
     // Only the tests that break a rule on purpose skip their proofs.
     if not tx.skips_proof {
+      proved require if before.is_valid() { in_proportion }
       proved require if before.is_valid() { is_fair }
 
       // So no mutation is ever stopped by an invariant about a project's team or tasks.

@@ -206,13 +206,33 @@ test "an entry has just how far the launch moved, so a delay within slack isn't 
   expect objection_to_entry(docs, 12, moved: each(0, 5)).contains("just how far")
 }
 
+test "a slip has no more days than its task grew by" {
+  told = each(Change.revised(11, 12), Change.revised(14, 12), Change.added(1), Change.dropped(10))
+  expect objection_to_forgery(it => { it.change = told }).contains("no more days")
+}
+
+test "a recovery has no more days than its task shrank by" {
+  told = each(Change.revised(9, 8), Change.revised(6, 8), Change.added(8), Change.dropped(1))
+  boasting = objection("ann", db => {
+    written = db.revise("ann", build, 8, -2)
+    db.write_entry(Entry { ..written, change: told })
+  })
+
+  expect boasting.contains("no more days")
+}
+
 test "an entry names the task that changed, its owner, and just what changed" {
   rule = "names the task"
   expect objection_to_forgery(it => { it.reason = "Snow" }) == ""
   expect objection_to_forgery(it => { it.task_id = docs }).contains(rule)
   expect objection_to_forgery(it => { it.title = "Docs" }).contains(rule)
   expect objection_to_forgery(it => { it.owner = "Cy" }).contains(rule)
-  lie = each(Change.revised(9, 12), Change.revised(10, 13), Change.added(12), Change.dropped(10))
+  lie = each(
+    Change.revised(9, 12),
+    Change.revised(10, 13),
+    Change.added(12),
+    Change.relinked([], []),
+  )
   expect objection_to_forgery(it => { it.change = lie }).contains(rule)
   scapegoating = objection("ann", db => {
     db.set_days(build, 12)

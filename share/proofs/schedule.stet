@@ -1,0 +1,86 @@
+// The inductions behind schedule.stet's lemmas. Each is over the first `count` tasks.
+part of schedule
+
+proof fn ends_grow_no_further(before: [Task], after: [Task], revised: Int, count: Int) {
+  require differ_in_one_length(before, after, revised) and 0 <= count <= before.size
+
+  spec growth = max(0, after[revised].days - before[revised].days)
+  claim every i in 0..count {
+    end_days(after)[i] <= end_days(before)[i] + (if i < revised { 0 } else { growth })
+  }
+
+  if count > 0 {
+    ends_grow_no_further(before, after, revised, count - 1)
+    prove is_on_time(before, end_days(before), count - 1)
+    prove is_on_time(after, end_days(after), count - 1)
+  }
+}
+
+proof fn earlier_ends_stay(before: [Task], after: [Task], count: Int) {
+  require 0 <= count <= before.size <= after.size and every i in 0..count { before[i] == after[i] }
+  claim every i in 0..count { end_days(after)[i] == end_days(before)[i] }
+
+  if count > 0 {
+    earlier_ends_stay(before, after, count - 1)
+    prove is_on_time(before, end_days(before), count - 1)
+    prove is_on_time(after, end_days(after), count - 1)
+  }
+}
+
+proof fn ends_shrink_no_further(before: [Task], after: [Task], at: Int, count: Int) {
+  require is_ordered(before) and plan.lacks_only(before, after, at) and 0 <= count <= after.size
+  claim every i in 0..count {
+    shrinks_within(end_days(before), end_days(after), at, before[at].days, i)
+  }
+
+  if count > 0 {
+    ends_shrink_no_further(before, after, at, count - 1)
+    next_end_shrinks(before, after, end_days(before), end_days(after), at, count - 1)
+  }
+}
+
+// The tasks before the dropped one stay put, and the others come forward by up to `days`.
+spec fn shrinks_within(was: [Int], now: [Int], at: Int, days: Int, i: Int) -> Bool {
+  require 0 <= i < now.size and was.size == now.size + 1
+
+  if i < at { now[i] == was[i] } else { was[i + 1] - days <= now[i] <= was[i + 1] }
+}
+
+proof fn next_end_shrinks(before: [Task], after: [Task], was: [Int], now: [Int], at: Int, i: Int) {
+  require is_ordered(before) and plan.lacks_only(before, after, at) and 0 <= i < after.size
+  require was.size == before.size and now.size == after.size
+
+  spec from = if i < at { i } else { i + 1 }
+
+  require is_on_time(before, was, from)
+    and is_on_time(before, was, at)
+    and is_on_time(after, now, i)
+  require every j in 0..i { shrinks_within(was, now, at, before[at].days, j) }
+
+  claim shrinks_within(was, now, at, before[at].days, i)
+
+  prove plan.bypasses(before[from], after[i], before[at])
+  prove every j in 0..after.size {
+    after[j].id == before[if j < at { j } else { j + 1 }].id
+  }
+
+  prove every j in at..before.size { not before[at].prerequisites.has(before[j].id) }
+  prove i >= at or not before[i].prerequisites.has(before[at].id)
+  spec old_start = was[from] - before[from].days
+  spec new_start = now[i] - after[i].days
+  prove every j in 0..i {
+    if after[i].prerequisites.has(after[j].id) { now[j] <= old_start }
+  }
+
+  prove every j in 0..from {
+    if j != at and after[i].prerequisites.has(before[j].id) {
+      now[if j < at { j } else { j - 1 }] <= new_start
+    }
+  }
+
+  prove every j in 0..from {
+    if before[from].prerequisites.has(before[j].id) {
+      was[j] <= new_start + (if j < at { 0 } else { before[at].days })
+    }
+  }
+}
