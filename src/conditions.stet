@@ -55,6 +55,21 @@ fn is_own_revision(person_id: Int, was: Task, now: Task) -> Bool {
     and (owner == person_id or (days == was.days and is_finished == was.is_finished))
 }
 
+fn promises_the_plan(time: Moment, was: Project?, now: Project?) -> Bool {
+  later = now else return true
+  made = later.promise else return true
+  earlier = was else return false
+  if earlier.promise is not none { return true }
+
+  Promise { made_at, launch, tasks } = made
+  made_at == time
+    and not tasks.is_empty()
+    and tasks == earlier.tasks
+    and launch == earlier.launch()
+    and later.tasks == earlier.tasks
+    and later.calendar == earlier.calendar
+}
+
 // The calendar is fixed too, or the launch could move with no task to answer for it.
 fn keeps_promise(was: Project?, now: Project?) -> Bool {
   earlier = was else return true

@@ -41,6 +41,13 @@ pub State is saved_state.Stored {
     )
     proved require kept_permitted
 
+    is_the_plan = projects.all_changes(before.projects, (_, was, now) => {
+      promises_the_plan(tx.now, opened(was), opened(now))
+    })
+
+    kept_plan = tx.keeps_rule("a new promise is the plan as it stood, with its launch", is_the_plan)
+    proved require kept_plan
+
     promise_stands = projects.all_changes(
       before.projects,
       (_, was, now) => keeps_promise(opened(was), opened(now)),

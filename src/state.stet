@@ -13,7 +13,7 @@ import ../share/schedule
 import ../share/teammate { Name }
 import ./causes
 import ./entry { Entry }
-import ./project { Project }
+import ./project { Project, Promise }
 import ./roles { Role }
 
 pub data ProjectIndexes { address: store.Index<Text> }

@@ -5,7 +5,6 @@ import ../share/calendar { Calendar }
 import ../share/change { Change }
 import ../share/plan { Task }
 import ../share/teammate { Teammate }
-import ./project { Promise }
 
 // Ann manages the project, Bo and Cy contribute, Sam sponsors it, and Mal is a stranger.
 fn sample_state() -> State {
@@ -42,7 +41,10 @@ fn State.edit_project(edit self, change: fn(edit Project)) {
 // Returns the name of the first rule that stops `user_id` from making this edit, or "" if none
 // does.
 fn objection(user_id: Str, role: Role = :member, change: fn(edit State)) -> Text {
-  before = sample_state()
+  objection_from(sample_state(), user_id, role, change)
+}
+
+fn objection_from(before: State, user_id: Str, role: Role, change: fn(edit State)) -> Text {
   var after = copy before, tx = saved_state.fake_tx(user_id, Moment.epoch(), role.rank())
   change(edit after)
   saved_state.run_rules(before, after, edit tx)
@@ -100,6 +102,35 @@ test "every task comes after its prerequisites" {
 test "no task has an id that's still to be given out" {
   expect objection("ann", db => db.edit_project(it => { it.last_id -= 1 }))
     .contains("still to be given out")
+}
+
+// Ann fixes a draft's promise, and alters the project as she does.
+fn objection_to_promise(alter: fn(edit Project, edit Promise)) -> Text {
+  var draft = sample_state()
+  var made = draft.project("atlas")?.promise else panic("the sample has one")
+  draft.edit_project(it => { it.promise = none })
+  objection_from(draft, "ann", :member, db => db.edit_project(it => {
+    alter(edit it, edit made)
+    it.promise = made
+  }))
+}
+
+test "a new promise is the plan as it stood, with its launch" {
+  rule = "the plan as it stood"
+  expect objection_to_promise((_, _) => {}) == ""
+  expect objection_to_promise((_, made) => { made.tasks[1].days = 8 }).contains(rule)
+  expect objection_to_promise((it, _) => { it.tasks[1].days = 8 }).contains(rule)
+  expect objection_to_promise((it, _) => { it.calendar.workweek = :every_day }).contains(rule)
+  expect objection_to_promise((it, made) => { made.launch = it.calendar.start }).contains(rule)
+  expect objection_to_promise((_, made) => { made.made_at = made.made_at + 1h }).contains(rule)
+
+  born_late = objection("ann", db => {
+    var late = db.project("atlas") else panic("the sample has it")
+    late.tasks[0].days = 11
+    db.projects.insert("zeus", Private("zeus", late))
+  })
+
+  expect born_late.contains(rule)
 }
 
 test "a promise is never changed or deleted" {
@@ -263,13 +294,14 @@ test "a promised schedule doesn't change without an entry" {
 }
 
 test "the entries add up to the launch's distance from its promise" {
-  born_late = objection("ann", db => {
-    var late = db.project("atlas") else panic("the sample has it")
-    late.tasks[0].days = 11
-    db.projects.insert("zeus", Private("zeus", late))
-  })
+  var chained = sample_state()
+  chained.edit_project(it => { it.tasks[1].prerequisites = [build] })
+  chained.write_entry(chained.new_entry("ann", docs, :relinked(["Build"], []), 7))
 
-  expect born_late.contains("distance from its promise")
+  // Out of order, Docs would stop waiting for Build, and the launch would move with no entry.
+  shuffling =
+    objection_from(chained, "ann", :member, db => db.edit_project(it => it.tasks.reverse()))
+  expect shuffling.contains("distance from its promise")
   expect objection("ann", db => db.edit_project(it => { it.days_late = 1 }))
     .contains("entries add up")
 }
