@@ -4,8 +4,13 @@ part proofs/schedule
 
 import ./plan { Task, is_ordered }
 
+// The limit of plan.Days, for the proofs.
+const max_days = 999
+
 // Each task starts just as its last prerequisite ends, or on day 0 if it has none.
 spec fn is_on_time(tasks: [Task], ends: [Int], i: Int) -> Bool {
+  opaque
+
   require 0 <= i < ends.size <= tasks.size
 
   start = ends[i] - tasks[i].days
@@ -20,6 +25,8 @@ spec fn is_on_time(tasks: [Task], ends: [Int], i: Int) -> Bool {
 // Each prerequisite is in the plan, and has ended by the time that the task starts. Unlike
 // `is_on_time`, this doesn't go by where they are in the list.
 spec fn waits_for_all(tasks: [Task], ends: [Int]) -> Bool {
+  opaque
+
   require ends.size == tasks.size
 
   every i in 0..tasks.size {
@@ -35,10 +42,17 @@ pub fn end_days(tasks: [Task]) -> List<Int> {
   claim every i in 0..tasks.size { is_on_time(tasks, result, i) }
   claim if is_ordered(tasks) { waits_for_all(tasks, result) }
 
+  // So a proof knows that no sum on a plan's length overflows.
+  claim every end in result { 0 <= end <= tasks.size * max_days }
+
   var ends = List<Int>()
   for i, task in tasks {
+    invariant ends.size == i and every end in ends { 0 <= end <= i * max_days }
+
     var start = 0
     for j in 0..i {
+      invariant 0 <= start <= i * max_days
+
       if task.waits_for(tasks[j]) { start = max(start, ends[j]) }
     }
 

@@ -45,7 +45,9 @@ pub fn project_ids(db: State, user: User) -> List<Text> {
 }
 
 pub fn Viewer.entries(self, db: State) -> List<Entry> {
-  db.ledger.all().under(@project_id).values().map(stored => {
+  claim result.sum(written => written.moved) == db.total_moved(@project_id)
+
+  db.ledger_of(@project_id).map(((_, stored)) => {
     copy (stored.read(@reader) else panic("an entry belongs to the project that it's under"))
   })
 }

@@ -25,7 +25,7 @@ inline fn State.all_saved_projects(self, before: State, condition: fn(Project) -
   })
 }
 
-fn days_moved(row: Private<Entry>) -> Int { contents(row)?.moved else 0 }
+pub fn days_moved(row: Private<Entry>) -> Int { contents(row)?.moved else 0 }
 fn balance(row: Private<Project>) -> Int { contents(row)?.days_late else 0 }
 
 fn may_change(address: Str, was: Project?, now: Project?) -> Bool {

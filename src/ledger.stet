@@ -47,7 +47,7 @@ pub fn record(edit db: State, tx: Tx, viewer: Viewer, changed: Project, cause: C
   }
 
   proof causes.explained_entry_is_true(written, cause.task, viewer.project, balanced)
-  db.add_entry(id, written)
+  db.add_entry(id, db.ledger.count_under(id) + 1, written)
   db.put_project(id, viewer.project, balanced)
   moved
 }

@@ -75,6 +75,11 @@ pub fn Project.distance_from_promise(self) -> Int {
 
 pub fn Project.is_balanced(self) -> Bool { @days_late == @distance_from_promise() }
 
+// The same, for a requirement, which can't assume that a call returns.
+pub spec fn Project.is_in_balance(self) -> Bool {
+  if @is_balanced() returns answer { answer }
+}
+
 // That distance is the one between the two dates that people are shown.
 pub proof fn distance_is_between_dates(saved: Project) {
   claim if saved.promise is some(made) and saved.launch() returns date {

@@ -6,6 +6,7 @@ import ../share/schedule
 import ./access
 import ./entry { Reason }
 import ./ledger { Cause }
+import ./project { Project }
 import ./state { State }
 import ./causes
 
@@ -27,6 +28,12 @@ export mutation revise(
     min(0, days - seen.value.days) <= result <= max(0, days - seen.value.days)
   }
 
+  claim if succeeds { result == db.total_moved(id) - (old db).total_moved(id) }
+
+  // The rules' proofs go by a mutation's claims if it has any, so they need these too.
+  claim if succeeds and (old db).adds_up() { db.adds_up() }
+  claim if succeeds and (old db).is_balanced() { db.is_balanced() }
+
   viewer = access.as_teammate(db, user, id)
   at = viewer.task_to_revise(seen.value.task_id)
   task = viewer.project.tasks[at]
@@ -35,15 +42,33 @@ export mutation revise(
     fail calls.invalid("That's its length already.", field: "days")
   }
 
-  var changed = copy viewer.project
-  changed.tasks[at].days = days
-  proof schedule.moves_no_further_than_its_cause(viewer.project.tasks, changed.tasks, at)
-  proof causes.revising_is_explained(viewer.project.tasks, changed.tasks, at)
+  changed = with_length(viewer.project, at, days)
   ledger.record(edit db, tx, viewer, changed, Cause {
     task,
     change: :revised(task.days, days),
     reason,
   })
+}
+
+fn with_length(saved: Project, at: Size, days: Days) -> Project {
+  require at < saved.tasks.size and days != saved.tasks[at].days
+
+  spec task = saved.tasks[at]
+  spec growth = days - task.days
+  claim identical(result, Project { ..saved, tasks: result.tasks })
+  claim min(0, growth)
+    <= schedule.length(result.tasks) - schedule.length(saved.tasks)
+    <= max(0, growth)
+  claim if saved.is_sound() {
+    result.is_sound()
+      and causes.explains(:revised(task.days, days), task, saved.tasks, result.tasks)
+  }
+
+  var changed = copy saved
+  changed.tasks[at].days = days
+  proof schedule.moves_no_further_than_its_cause(saved.tasks, changed.tasks, at)
+  proof causes.revising_is_explained(saved.tasks, changed.tasks, at)
+  changed
 }
 
 // This doesn't move the schedule. It only stops the task from being shown as overdue.

@@ -1,5 +1,5 @@
 // The rules that every change has to keep, whichever mutation makes it. If one is broken, nothing
-// is saved. Those that are followed by `proved require` are also proved never to be broken.
+// is saved. Those that a `proved require` names are also proved never to be broken.
 part of state
 
 pub State is saved_state.Stored {
@@ -59,6 +59,19 @@ pub State is saved_state.Stored {
     kept_ledger = tx.keeps_rule("an entry is never changed or deleted", ledger_stands)
     proved require kept_ledger
 
+    // The total goes by a row's owner and the screens go by its key, so those have to agree.
+    is_next = ledger.all_changes(before.ledger, ((id, number), _, written) => {
+      written?.owner == id
+        and number == before.ledger.count_under(id) + 1
+        and before.project(id)?.promise is not none
+    })
+
+    kept_next = tx.keeps_rule(
+      "a change adds at most one entry, at the end of a promised project's ledger",
+      is_next,
+    )
+    proved require kept_next
+
     is_exact = ledger.all_changes(before.ledger, ((id, _), _, written) => {
       records_the_move(opened(written), before.project(id), after.project(id))
     })
@@ -93,13 +106,13 @@ pub State is saved_state.Stored {
       tx.keeps_rule("a promised schedule doesn't change without an entry", is_recorded)
     proved require kept_recorded
 
-    // Only the tests that break a rule on purpose skip their proofs.
+    // These rest on valid.stet. Only the tests that break a rule on purpose skip their proofs.
     if not tx.skips_proof {
-      proved require if before.is_valid() { in_proportion }
-      proved require if before.is_valid() { is_fair }
+      proved require if before.is_sound() { in_proportion }
+      proved require if before.is_sound() { is_fair }
 
       // So no mutation is ever stopped by an invariant about a project's team or tasks.
-      proved require if before.is_valid() { after.is_valid() }
+      proved require if before.is_sound() { after.is_sound() }
     }
   }
 
@@ -141,8 +154,10 @@ pub State is saved_state.Stored {
     // At a start `before` is empty, so this reads every row, whichever release saved it.
     checks.guard_rule(
       "the rows are as the proofs assume",
-      before.projects.size() > 0 or after.has_valid_rows(),
+      before.projects.size() > 0 or (after.has_sound_projects() and after.has_right_totals()),
     )
-    proved require if before.is_valid() and checks.have_passed() { after.is_valid() }
+    proved require if before.is_sound() and checks.have_passed() { after.is_sound() }
+    proved require if before.adds_up() and checks.have_passed() { after.adds_up() }
+    proved require if before.is_balanced() and checks.have_passed() { after.is_balanced() }
   }
 }

@@ -1,6 +1,7 @@
 // What the server saves. Rows are held in memory, and each change is synced to a log on disk before
 // the reply is sent.
 part conditions
+part proofs/state
 part rules
 part valid
 
@@ -58,16 +59,30 @@ pub fn State.put_project(edit self, id: Str, was: Project, take now: Project) {
   @projects.put(id, Private(id, now))
 }
 
-// Adds an entry at the end of a project's ledger.
-pub fn State.add_entry(edit self, id: Str, take written: Entry) {
-  spec key = (id, (old @ledger).count_under(id) + 1)
-  claim (old @ledger).row(key) is none and @ledger.differs_only_at(old @ledger, key)
-  claim @ledger.row(key) is some(row)
+pub fn State.add_entry(edit self, id: Text, number: Int, take written: Entry) {
+  claim (old @ledger).row((id, number)) is none
+    and @ledger.differs_only_at(old @ledger, (id, number))
+  claim @ledger.row((id, number)) is some(row)
     and row.owner == id
     and identical(contents(row), some(written))
     and days_moved(row) == written.moved
+  claim every other: Text {
+    @total_moved(other)
+      == (old self).total_moved(other) + (if other == id { written.moved } else { 0 })
+  }
 
-  @ledger.insert((id, @ledger.count_under(id) + 1), Private(id, written))
+  @ledger.insert((id, number), Private(id, written))
+}
+
+pub type LedgerRow = ((Text, Int), Private<Entry>)
+
+// One project's entries, with their keys. The oldest comes first.
+pub fn State.ledger_of(self, id: Text) -> List<LedgerRow> {
+  claim result.sum(row => days_moved(row.1)) == @total_moved(id)
+
+  own = @ledger.all().under(id).to_list()
+  proof own_rows_make_the_total(@ledger.entries(), own, id)
+  own
 }
 
 pub spec fn State.holds(self, id: Str, saved: Project) -> Bool {

@@ -230,6 +230,35 @@ test "an entry is never changed or deleted" {
     .contains("an entry is never changed")
 }
 
+test "a change adds at most one entry, at the end of a promised project's ledger" {
+  rule = "at most one entry"
+  numbers: List<Int> = each([0], [3], [2, 3])
+  misnumbered = objection("ann", db => {
+    written = db.revise("ann", docs, 8, 0)
+    for number in numbers { db.write_entry(written, number) }
+  })
+
+  misfiled = objection("ann", db => {
+    written = db.revise("ann", docs, 8, 0)
+    db.ledger.put(("atlas", 2), Private("zeus", written))
+  })
+
+  var draft = sample_state()
+  draft.edit_project(it => { it.promise = none })
+  too_soon = objection_from(draft, "ann", :member, db => {
+    written = db.revise("ann", docs, 8, 0)
+    db.write_entry(written)
+  })
+
+  expect misnumbered.contains(rule) and misfiled.contains(rule) and too_soon.contains(rule)
+}
+
+test "a start would notice an entry that has no project" {
+  var orphaned = sample_state()
+  orphaned.projects.remove("atlas")
+  expect objection_from(orphaned, "ann", :member, _ => {}).contains("as the proofs assume")
+}
+
 test "an entry has just how far the launch moved, so a delay within slack isn't blamed" {
   expect objection_to_entry(docs, 10, moved: 0) == ""
     and objection_to_entry(docs, 12, moved: 2) == ""
