@@ -30,11 +30,38 @@ pub data Forecast {
   chain: List<Int>,
 }
 
+// The days late are the distance between the two dates that are shown.
+pub spec fn Forecast.has_true_distance(self) -> Bool {
+  if @launch is some(launch) and @promised is some(promised) {
+    @days_late == @calendar.day_of(launch) - @calendar.day_of(promised)
+  }
+}
+
+// Each task takes its length, and none starts until all of its prerequisites have ended.
+pub spec fn Forecast.has_true_spans(self) -> Bool {
+  opaque
+
+  every row in @tasks {
+    row.span.end - row.span.start == row.task.days and every id in row.task.prerequisites {
+      any other in @tasks { other.task.id == id and other.span.end <= row.span.start }
+    }
+  }
+}
+
 export query get(user: User, db: State, id: Text) -> Forecast {
+  claim if succeeds and db.is_valid() { result.has_true_distance() and result.has_true_spans() }
+
   Forecast(access.as_teammate(db, user, id))
 }
 
 pub fn Forecast.new(viewer: Viewer) -> Forecast {
+  claim result.days_late == viewer.project.days_late
+  claim result.launch
+    == if viewer.project.tasks.is_empty() { none } else { some(viewer.project.launch()) }
+  claim result.promised == viewer.project.promise?.launch
+  claim if viewer.project.is_in_balance() { result.has_true_distance() }
+  claim if viewer.project.is_sound() { result.has_true_spans() }
+
   saved = viewer.project
   Forecast {
     calendar: saved.calendar,
@@ -47,6 +74,14 @@ pub fn Forecast.new(viewer: Viewer) -> Forecast {
 }
 
 fn scheduled_tasks(viewer: Viewer) -> List<ScheduledTask> {
+  spec tasks = viewer.project.tasks
+  claim result.size == tasks.size and every i, row in result { row.task == tasks[i] }
+  claim if plan.has_distinct_ids(tasks) {
+    every i, row in result {
+      row.span.end == schedule.end_days(tasks)[i] and row.span.start == row.span.end - tasks[i].days
+    }
+  }
+
   saved = viewer.project
   (spans, slack) = (spans_by_id(saved.tasks), schedule.slack_days(saved.tasks))
   promised_spans = spans_by_id(saved.promise?.tasks else [])
@@ -64,6 +99,14 @@ fn scheduled_tasks(viewer: Viewer) -> List<ScheduledTask> {
 }
 
 fn spans_by_id(tasks: [Task]) -> Map<Int, Span> {
+  claim if plan.has_distinct_ids(tasks) {
+    every i, task in tasks {
+      result.get(task.id) is some(span)
+        and span.end == schedule.end_days(tasks)[i]
+        and span.start == span.end - task.days
+    }
+  }
+
   var spans = Map<Int, Span>()
   for i, end in schedule.end_days(tasks) {
     spans[tasks[i].id] = Span { start: end - tasks[i].days, end }

@@ -2,11 +2,13 @@
 import calls
 import time { Date }
 import server/backend { Tx, User }
+import ../share/calendar { Calendar }
 import ../share/change { Change }
 import ../share/plan { Task }
 import ../share/schedule
 import ./access { Viewer }
 import ./entry { Entry, Reason }
+import ./forecast { Forecast }
 import ./project { Project }
 import ./state { State }
 import ./causes
@@ -70,16 +72,59 @@ pub data Line {
 
 // Gives one task's lines, or else all of them. The oldest comes first.
 export query lines(user: User, db: State, id: Text, task_id: Int? = none) -> List<Line> {
+  // The whole ledger ends where the forecast stands.
+  claim if succeeds
+      and db.is_valid()
+      and task_id is none
+      and forecast.get(user, db, id) returns shown {
+    has_running_balance(result) and ends_at(result, shown)
+  }
+
   var found = read_lines(db, access.as_teammate(db, user, id))
   found.retain(line => task_id is none or line.task_id == task_id)
   found
 }
 
+pub spec fn has_running_balance(shown: [Line]) -> Bool {
+  every i, line in shown { line.days_late == shown[..i + 1].sum(it => it.moved) }
+}
+
+pub spec fn ends_at(history: [Line], shown: Forecast) -> Bool {
+  last = history.last() else return shown.days_late == 0
+  last.days_late == shown.days_late and (shown.launch is none or shown.launch == last.launch)
+}
+
 pub fn read_lines(db: State, viewer: Viewer) -> List<Line> {
-  calendar = viewer.project.calendar
+  proved require db.holds(viewer.project_id, viewer.project)
+  claim has_running_balance(result)
+  claim if db.is_valid() { result.sum(line => line.moved) == viewer.project.days_late }
+  claim if db.is_valid() and result.last() is some(last) {
+    last.days_late == viewer.project.days_late and last.launch == viewer.project.launch()
+  }
+
   promised = viewer.project.promise?.launch else return []
+  with_balances(viewer.entries(db), viewer.project.calendar, promised)
+}
+
+fn with_balances(entries: [Entry], calendar: Calendar, promised: Date) -> List<Line> {
+  claim result.size == entries.size
+  claim every i, line in result {
+    line.task_id == entries[i].task_id and line.moved == entries[i].moved
+  }
+
+  claim result.sum(line => line.moved) == entries.sum(saved => saved.moved)
+  claim has_running_balance(result)
+  claim every line in result {
+    line.launch == calendar.date_of(calendar.day_of(promised) + line.days_late)
+  }
+
   var found = List<Line>(), days_late = 0
-  for i, saved in viewer.entries(db) {
+  for i, saved in entries {
+    invariant found.size == i
+      and days_late == found.sum(it => it.moved)
+      and days_late == entries[..i].sum(it => it.moved)
+    invariant has_running_balance(found)
+
     Entry { at, author, task_id, title, owner, change, reason, moved } = saved
     days_late += moved
     found.push(Line {
