@@ -15,6 +15,7 @@ import server/saved_state
 import ./access
 import ./people
 import ./routes
+import ./secrecy  // so that it's proved
 import ./state { database }
 
 // Only the rules, and a Viewer for someone on the team, can look inside a project's rows.
