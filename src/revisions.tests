@@ -105,6 +105,31 @@ test "two owners who report at once share the slip, in either order" {
   })
 }
 
+test "a task that's revised and dropped at once gets just one of those, beside another report" {
+  set_time_limit(2m)
+  play(() => {
+    atlas = cast.with_promise()
+    dropping = Server.planning.drop(atlas.id, Seen.of(atlas.task(docs)), "Cut")
+    (growing, shrinking) = (atlas.revision(docs, 16), atlas.revision(build, 2))
+    first = each(0, 1, 2)
+    statuses = simulate(only: [], () => tasks.map_index(3, i => match (first + i) % 3 {
+      0 => atlas.ann.post_call(dropping).status()
+      1 => atlas.cy.post_call(growing).status()
+      else => atlas.bo.post_call(shrinking).status()
+    }))
+
+    by_caller = [0, 1, 2].map(caller => statuses[(caller + 3 - first) % 3])
+    charged = atlas.lines().map(line => "{line.title} {line.moved}")
+    if by_caller[0] == 400 {
+      expect by_caller == [400, 200, 200] and atlas.launch() == "2027-04-01"
+      expect charged == ["Build -3", "Docs 9"] or charged == ["Docs 6", "Build 0"]
+    } else {
+      expect by_caller == [200, 404, 200] and atlas.launch() == "2027-03-12"
+      expect charged == ["Build -3", "Docs -5"] or charged == ["Docs 0", "Build -8"]
+    }
+  })
+}
+
 test "of two revisions of one task from the same length, the second is refused" {
   play(() => {
     atlas = cast.with_promise()

@@ -85,3 +85,8 @@ with server():
     distance = date.fromisoformat(forecast["launch"]) - date.fromisoformat(forecast["promised"])
     assert sum(line["moved"] for line in lines) == distance.days == -80
     assert len(forecast["chain"]) == TASKS
+
+    # Half of the plan has to be routed around this one.
+    middle = forecast["tasks"][TASKS // 2]["task"]
+    call("planning/drop", id=project, seen=middle, reason="Cut")
+    assert call("ledger/lines", id=project)[-1]["days_late"] == -80 - DAYS
