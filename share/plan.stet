@@ -54,7 +54,6 @@ pub proof fn has_no_circle(tasks: [Task], path: [Int]) {
   claim tasks[path[0]].id != tasks[path[path.size - 1]].id
 
   prove every n in 1..path.size { path[n - 1] < path[n] }
-  prove every n in 1..path.size { path[0] < path[n] }
 }
 
 pub fn is_in_order(tasks: [Task]) -> Bool {
@@ -67,8 +66,6 @@ pub fn is_in_order(tasks: [Task]) -> Bool {
       earlier.has(id) == any j in 0..at { tasks[j].id == id }
     }
 
-    proof extends_order(tasks[..at], task)
-    prove tasks[..at + 1] == tasks[..at] + [task]
     if earlier.has(task.id) or not task.prerequisites.all(id => earlier.has(id)) { return false }
     earlier.add(task.id)
   }

@@ -139,7 +139,6 @@ pub proof fn adding_costs_at_most_its_length(before: [Task], after: [Task], adde
   claim 0 <= length(after) - length(before) <= added.days
 
   earlier_ends_stay(before, after, before.size)
-  prove is_on_time(after, end_days(after), before.size)
 }
 
 // Dropping a task never puts the launch back, or brings it forward by more than its own length.
@@ -148,11 +147,4 @@ pub proof fn dropping_wins_at_most_its_length(before: [Task], after: [Task], at:
   claim 0 <= length(before) - length(after) <= before[at].days
 
   ends_shrink_no_further(before, after, at, after.size)
-  prove is_on_time(before, end_days(before), at)
-  prove every i in 0..before.size {
-    i == at
-      or end_days(before)[i] <= end_days(after)[if i < at { i } else { i - 1 }] + before[at].days
-  }
-
-  prove end_days(before)[at] <= length(after) + before[at].days
 }

@@ -7,11 +7,11 @@ import ../share/change { Change }
 import ../share/plan { Task }
 import ../share/schedule
 import ./access { Viewer }
+import ./causes
 import ./entry { Entry, Reason }
 import ./forecast { Forecast }
 import ./project { Project }
 import ./state { State }
-import ./causes
 
 // What was done to which task, and why.
 pub data Cause { task: Task, change: Change, reason: Reason? }
@@ -123,7 +123,6 @@ fn with_balances(entries: [Entry], calendar: Calendar, promised: Date) -> List<L
     invariant found.size == i
       and days_late == found.sum(it => it.moved)
       and days_late == entries[..i].sum(it => it.moved)
-    invariant has_running_balance(found)
 
     Entry { at, author, task_id, title, owner, change, reason, moved } = saved
     days_late += moved

@@ -92,9 +92,6 @@ fn totals_by_task(lines: [Line], tasks: [Task]) -> List<TaskTotal> {
     }
 
     invariant every line in lines[..at] { line.moved == 0 or totals.has(line.task_id) }
-    invariant every id: Int {
-      totals.has(id) or (days_lost(id, lines[..at]) == 0 and days_won_back(id, lines[..at]) == 0)
-    }
 
     if moved == 0 { continue }
     blank = TaskTotal { task_id, title: titles[task_id], is_dropped: not planned.has(task_id) }

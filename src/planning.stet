@@ -8,11 +8,11 @@ import ../share/plan { Days, Task, max_tasks }
 import ../share/schedule
 import ../share/teammate { Name }
 import ./access
+import ./causes
 import ./entry { Reason }
 import ./ledger { Cause }
 import ./project { Project }
 import ./state { State }
-import ./causes
 
 pub data TaskDetails { title: Name, owner: Int, days: Days, prerequisites: List<Int> = [] }
 
@@ -101,7 +101,6 @@ fn relinked(saved: Project, at: Size, task: Task) -> (Project, Change) {
   changed.tasks[at] = task
   changed.tasks = plan.put_in_order(changed.tasks) else fail calls.invalid(circle_refusal)
   change = relinking(changed.tasks, saved.tasks[at], task)
-  proof causes.relinking_is_explained(saved.tasks, changed.tasks, at, task, change)
   (changed, change)
 }
 

@@ -4,11 +4,11 @@ import server/backend { Tx, User }
 import ../share/plan { Days }
 import ../share/schedule
 import ./access
+import ./causes
 import ./entry { Reason }
 import ./ledger { Cause }
 import ./project { Project }
 import ./state { State }
-import ./causes
 
 // A revision depends on its own task's length alone, so other people's reports never get it
 // refused.

@@ -9,22 +9,14 @@ proof fn ends_grow_no_further(before: [Task], after: [Task], revised: Int, count
     end_days(after)[i] <= end_days(before)[i] + (if i < revised { 0 } else { growth })
   }
 
-  if count > 0 {
-    ends_grow_no_further(before, after, revised, count - 1)
-    prove is_on_time(before, end_days(before), count - 1)
-    prove is_on_time(after, end_days(after), count - 1)
-  }
+  if count > 0 { ends_grow_no_further(before, after, revised, count - 1) }
 }
 
 proof fn earlier_ends_stay(before: [Task], after: [Task], count: Int) {
   require 0 <= count <= before.size <= after.size and every i in 0..count { before[i] == after[i] }
   claim every i in 0..count { end_days(after)[i] == end_days(before)[i] }
 
-  if count > 0 {
-    earlier_ends_stay(before, after, count - 1)
-    prove is_on_time(before, end_days(before), count - 1)
-    prove is_on_time(after, end_days(after), count - 1)
-  }
+  if count > 0 { earlier_ends_stay(before, after, count - 1) }
 }
 
 proof fn ends_shrink_no_further(before: [Task], after: [Task], at: Int, count: Int) {
@@ -59,28 +51,13 @@ proof fn next_end_shrinks(before: [Task], after: [Task], was: [Int], now: [Int],
 
   claim shrinks_within(was, now, at, before[at].days, i)
 
-  prove plan.bypasses(before[from], after[i], before[at])
   prove every j in 0..after.size {
     after[j].id == before[if j < at { j } else { j + 1 }].id
   }
 
-  prove every j in at..before.size { not before[at].prerequisites.has(before[j].id) }
   prove i >= at or not before[i].prerequisites.has(before[at].id)
   spec old_start = was[from] - before[from].days
-  spec new_start = now[i] - after[i].days
   prove every j in 0..i {
     if after[i].prerequisites.has(after[j].id) { now[j] <= old_start }
-  }
-
-  prove every j in 0..from {
-    if j != at and after[i].prerequisites.has(before[j].id) {
-      now[if j < at { j } else { j - 1 }] <= new_start
-    }
-  }
-
-  prove every j in 0..from {
-    if before[from].prerequisites.has(before[j].id) {
-      was[j] <= new_start + (if j < at { 0 } else { before[at].days })
-    }
   }
 }

@@ -26,7 +26,6 @@ proof fn own_rows_make_the_total(whole: [LedgerRow], own: [LedgerRow], id: Text)
 
   if whole.last() is some(last) {
     if last.0.0 == id {
-      prove identical(own[own.size - 1], last)
       own_rows_make_the_total(whole[..whole.size - 1], own[..own.size - 1], id)
     } else {
       own_rows_make_the_total(whole[..whole.size - 1], own, id)
