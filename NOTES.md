@@ -23,9 +23,9 @@ Anyone with an account can start a project, and is its manager. Roles belong to 
 1. Only a task's owner or a manager can revise it.
 2. The recorded slips and recoveries add up exactly to the launch's distance from its promised date, even when two owners report at once.
 3. A delay that leaves the launch unmoved is never blamed. Each entry records just how far its own change moved the launch.
-4. A revision is never charged more days than the task grew by, or credited with more than it shrank by.
-5. Once there's a promise, no length or prerequisite changes without an entry, which names the task and whoever changed it.
-6. A promise is never changed or deleted, and nor is an entry in the ledger.
+4. A revision is never charged more days than the task grew by, or credited with more than it shrank by. Adding or dropping a task moves the launch by at most its length.
+5. Once there's a promise, no length or prerequisite changes without an entry, which names the task, its owner and whoever changed it, and says just what changed.
+6. A promise is the plan as it stood when it was made. It's never changed or deleted, and nor is an entry in the ledger.
 7. No task starts before its prerequisites have finished, and none waits for itself, however indirectly.
 8. Every task has an owner on the team, and every project has a manager.
 9. Nobody outside a project's team can see anything of it.
@@ -39,7 +39,7 @@ Anyone with an account can start a project, and is its manager. Roles belong to 
 - A plan has up to 300 tasks, each of 1 to 999 days, and no two share a name.
 - When a task is dropped, those that waited for it wait for its prerequisites instead.
 - A promise needs a task, and a launch date that hasn't passed. It fixes the start date and the days that count too. Until then the project is a draft, which records nothing and can be deleted.
-- Every entry needs a reason. Renaming a task or giving it to someone else makes no entry, and earlier entries keep the names that they were written with.
+- Every entry needs a reason. Renaming a task or giving it to someone else makes no entry, and earlier entries keep the names that they were written with. If the same edit changes its prerequisites, that entry has the new name and owner.
 - A promised plan's only task can't be dropped.
 - If several chains tie for the launch, one is shown, and the other tasks without slack are named under it.
 - The forecast moves only when someone changes the plan, and never just because time has passed. Marking a task finished doesn't change its length.

@@ -14,23 +14,38 @@ These are **proved** for every mutation, and are also checked as each change is 
 - Only a task's owner or a manager can revise it, and only a manager can change the rest of the plan, the team or the settings.
 - A project's saved entries add up exactly to the launch's distance from its promised date.
 - Each entry has just the days that its own change moved the launch, so a delay that left it unmoved is charged nothing.
-- A promise is never changed or deleted, and nor is an entry.
+- No entry charges more days than its task grew by, or credits more than it shrank by. That goes for adding and dropping a task too, but not for new prerequisites.
+- Once there's a promise, no task is added or dropped, and no length or prerequisite changes, without exactly one entry.
+- That entry has the right task, title, owner, author and time, and says just what changed. No other task's length or prerequisites change with it, except to close the chain around a dropped task.
+- A new promise is the plan as it stood, with that plan's launch date. A promise is never changed or deleted, and nor is an entry.
+- Every prerequisite is in the plan, and no task waits for itself, however indirectly.
+- Every task has an owner on the team who isn't a sponsor, and every project has a manager.
+
+These are **proved** of what the server sends:
+- The forecast's days late are the distance between its two dates, and none of its tasks starts before a prerequisite has ended.
+- Each running balance in the whole ledger is the sum of the moves so far. Its last line has the forecast's days late and launch date, and the chart's last move ends on those days late too.
+- The totals by task add up to the forecast's days late. Each has just its own task's slips and recoveries, and a task whose entries all moved nothing has none.
+- Someone who isn't on a team, and asks for its heading, team, forecast, overview or ledger, is told just what an empty server would tell them. The compiler checks that no query can open a project's rows without the same test of the team.
 
 These are **proved** of the functions that work them out:
-- The charge that a revision reports is never more than the task grew by, and the credit never more than it shrank by.
-- Each task starts just as the last of its prerequisites ends, provided that they come before it in the plan. The launch is when the last task ends.
+- Each task starts just as the last of its prerequisites ends, and the launch is when the last task ends.
 - Each task in the controlling chain waits for the one before, and their lengths add up to the whole project's.
-- A project is only opened for someone whose address is on its team. The compiler checks that a query has no other way into its rows.
+- Putting a plan in order loses no task, and only gives up if no order would do.
 
-The proofs take Stet's store at its word, including that it saves one change at a time.
+**Where the proofs stop.**
+- They take Stet's store and sign-in at their word, including that changes are saved one at a time.
+- They say nothing of a call that panics, or that a permitted change is accepted.
+- They rely on the saved plans being in order and the sums being right (src/valid.stet). That's proved of each change, and **checked at a start** for rows that another release saved. Nothing checks afterward what an older entry says.
+- They count in a project's own days, and take the calendar's word for which dates those are.
 
-These are **checked on every save,** and tested, but not proved: a promised schedule doesn't change without an entry; an entry names the right task and author; each task comes after its prerequisites, so there are no circles; and every task has an owner, and every project a manager.
+The rest is **only tested.** That includes that a permitted change is accepted and saved as it was asked for; which dates are working days; slack; that no two tasks or teammates share a name; the names and reasons in a reply; the order of the totals; the list of projects; that a stranger's writes give nothing away; and all that the screens show. The rules about an account's name, address and archive are **checked on every save,** and tested, but not proved.
 
-The rest is **only tested.** That includes that a permitted change is accepted, which dates are working days, slack, dropping a task, the totals by task, and all that the screens show. There are scenes for two owners reporting at once, screens that are out of date, lost replies, crashes and strangers.
+One scene draws a plan and then a history of adds, drops, relinks, new owners and revisions, by everyone on the team. It compares what the server accepts and shows with a plain model. There are also scenes for several people reporting at once, screens that are out of date, lost replies, crashes and strangers.
 
 ## Reading the code
 - share/ has the plan, the schedule and the calendar, as plain functions that both sides use.
-- src/ is the server. Start with project.stet and rules.stet, then access.stet, and `record` in ledger.stet. The tests share the project in cast.tests.
+- src/ is the server. Start with project.stet and rules.stet, then access.stet, and `record` in ledger.stet. causes.stet judges whether an entry is true. The tests share the project in cast.tests.
+- share/proofs/ and src/proofs/ have lemmas, which a reader can skip.
 - site/ is the page, which starts in site/src/app.stet.
 
 The page uses Stet's look, data table, dialogs, toasts, menus, tooltips, MultiSelect and icons. It leaves out tabs, since each section is a link with its own address; extra/sortable, since prerequisites decide the order; extra/tree_view, since a task can have several prerequisites; and extra/zoomable, since the timeline is a column of the table. Stet has no charts, so those are drawn with CSS.
