@@ -1,14 +1,16 @@
 // Promising a draft and deleting it can't be undone, so each has to be of the draft that was shown.
-import calls { Edit }
+import calls { Edit, Seen }
 import test_tabs
 import time { Date }
 import server/scenarios { wait }
 import ../share/calendar { Calendar }
-import ./cast { Cast, bo_id }
+import ./cast { Cast, bo_id, docs }
 import ./home
 import ./main { play }
-import ./planning { TaskDetails }
+import ./planning { TaskDetails, relink }
 import ./projects { Settings }
+import ./revisions
+import ./team
 
 with scenarios
 
@@ -44,5 +46,62 @@ test "a draft that was shown empty isn't deleted with the tasks that it has gain
     wait(2s)
     tab.click("Delete")
     expect atlas.bo.send(Server.home.cards()).size == 1
+  })
+}
+
+type Decision = promise | delete
+
+type Meanwhile =
+  | nothing
+  | calendar
+  | new_task
+  | length
+  | links
+  | owner
+  | finished
+  | dropped
+  | renamed
+  | team
+
+// None of these moves the launch.
+fn change_draft(atlas: Cast, meanwhile: Meanwhile) {
+  Cast { id, ann, cy, .. } = atlas
+  saved = TaskDetails(atlas.task(docs))
+  match meanwhile {
+    :nothing => {}
+    :calendar => {
+      calendar = Calendar { start: Date { year: 2027, month: 2, day: 28 }, workweek: :weekdays }
+      set_settings(atlas, Settings { name: "Atlas", calendar })
+    }
+    :new_task => _ = ann.send(Server.planning.add(id, TaskDetails { ..saved, title: "Party" }))
+    :length => _ = cy.send(atlas.revision(docs, 8))
+    :links => relink(atlas, docs, [])
+    :owner => {
+      reassigned = Edit.of(saved, TaskDetails { ..saved, owner: bo_id })
+      _ = ann.send(Server.planning.update(id, docs, reassigned))
+    }
+    :finished => cy.send(Server.revisions.set_finished(id, docs, true))
+    :dropped => ann.send(Server.planning.drop(id, Seen.of(atlas.task(docs))))
+    :renamed => set_settings(atlas, cast.settings("Zeus"))
+    :team => _ = ann.send(Server.team.add(id, cast.person("Di", :sponsor)))
+  }
+}
+
+test "a decision goes through just if nothing that it would fix or destroy has changed"
+    with test_tabs {
+  set_time_limit(2m)
+  (decision, meanwhile) = (each(Decision.all), each(Meanwhile.all))
+  play(() => {
+    atlas = cast.with_plan()
+    tab = atlas.ann.open_tab("/projects/{atlas.id}/plan")
+    if decision is :delete { tab.click("Settings") }
+    tab.click(if decision is :delete { "Delete draft" } else { "Fix as the promise" })
+    change_draft(atlas, meanwhile)
+    wait(2s)
+    tab.click(if decision is :delete { "Delete" } else { "Promise it" })
+
+    is_harmless = meanwhile is :nothing or (decision is :promise and meanwhile is :renamed | :team)
+    is_still_draft = atlas.sam.send(Server.home.cards()).any(card => card.promised is none)
+    expect is_still_draft != is_harmless
   })
 }
