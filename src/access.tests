@@ -79,6 +79,8 @@ fn set_up_users(name: Str) -> Customer {
   details = user.send(Server.team.update(id, spare_row.id, renamed))
   user.send(Server.team.remove(id, Seen.of(Member { id: spare_row.id, details })))
   plan_project(user, id, name)
+  draft = user.send(Server.projects.create(cast.settings("{name}'s draft")))
+  user.send(Server.projects.delete(draft, cast.contents(user, draft)))
 
   Customer {
     people: [copy user],

@@ -9,7 +9,7 @@ import ./account { joined }
 import ./forecast
 import ./ledger { Line }
 import ./planning { TaskDetails }
-import ./projects { Proposal, Settings }
+import ./projects { Contents, Proposal, Settings }
 import ./revisions { Estimate }
 import ./team { Details }
 
@@ -73,7 +73,16 @@ pub fn with_promise() -> Cast {
 
 pub fn proposal(client: TestClient, id: Str) -> Seen<Proposal> {
   shown = client.send(Server.forecast.get(id))
-  Seen.of(Proposal { launch: shown.launch, tasks: shown.tasks.map(row => copy row.task) })
+  tasks = shown.tasks.map(row => copy row.task)
+  Seen.of(Proposal { calendar: shown.calendar, launch: shown.launch, tasks })
+}
+
+pub fn contents(client: TestClient, id: Str) -> Seen<Contents> {
+  Seen.of(Contents {
+    settings: client.send(Server.projects.heading(id)).settings,
+    tasks: proposal(client, id).value.tasks,
+    members: client.send(Server.team.list(id)),
+  })
 }
 
 pub fn Cast.task(self, task_id: Int) -> Task {

@@ -63,6 +63,10 @@ type Meanwhile =
   | renamed
   | team
 
+fn is_harmless(meanwhile: Meanwhile, decision: Decision) -> Bool {
+  meanwhile is :nothing or (decision is :promise and meanwhile is :renamed | :team)
+}
+
 // None of these moves the launch.
 fn change_draft(atlas: Cast, meanwhile: Meanwhile) {
   Cast { id, ann, cy, .. } = atlas
@@ -100,8 +104,26 @@ test "a decision goes through just if nothing that it would fix or destroy has c
     wait(2s)
     tab.click(if decision is :delete { "Delete" } else { "Promise it" })
 
-    is_harmless = meanwhile is :nothing or (decision is :promise and meanwhile is :renamed | :team)
     is_still_draft = atlas.sam.send(Server.home.cards()).any(card => card.promised is none)
-    expect is_still_draft != is_harmless
+    expect is_still_draft != is_harmless(meanwhile, decision)
+  })
+}
+
+test "the server refuses those itself, for a screen that hasn't heard of the change" {
+  set_time_limit(2m)
+  (decision, meanwhile) = (each(Decision.all), each(Meanwhile.all))
+  play(() => {
+    atlas = cast.with_plan()
+    call = match decision {
+      :promise => Server.projects.promise(atlas.id, cast.proposal(atlas.ann, atlas.id))
+      :delete => Server.projects.delete(atlas.id, cast.contents(atlas.ann, atlas.id))
+    }
+
+    change_draft(atlas, meanwhile)
+    if is_harmless(meanwhile, decision) {
+      atlas.ann.send(call)
+    } else {
+      expect atlas.ann.send(call) fails e and e.code == "changed_elsewhere"
+    }
   })
 }

@@ -42,7 +42,7 @@ test "a draft can be deleted after someone has archived it" {
   play(() => {
     atlas = cast.with_team()
     atlas.bo.send(Server.home.set_archived(atlas.id, true))
-    atlas.ann.send(Server.projects.delete(atlas.id))
+    atlas.ann.send(Server.projects.delete(atlas.id, cast.contents(atlas.ann, atlas.id)))
     expect atlas.bo.send(Server.home.cards()).is_empty()
   })
 }

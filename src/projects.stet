@@ -9,6 +9,7 @@ import ../share/teammate { Name, TeamRole, Teammate }
 import ./access
 import ./project { Project, Promise }
 import ./state { State }
+import ./team { Member }
 
 pub data Settings { name: Name, calendar: Calendar }
 
@@ -61,17 +62,23 @@ export mutation update(user: User, edit db: State, id: Text, change: Edit<Settin
   settings
 }
 
-export mutation delete(user: User, edit db: State, id: Text) {
-  if access.as_manager(db, user, id).project.promise is not none {
+// What the manager is looking at when she deletes a draft, which is all that goes with it.
+pub data Contents { settings: Settings, tasks: List<Task>, members: List<Member> }
+
+export mutation delete(user: User, edit db: State, id: Text, seen: Seen<Contents>) {
+  saved = access.as_manager(db, user, id).project
+  if saved.promise is not none {
     fail calls.invalid("A project that has made a promise can't be deleted.")
   }
 
+  members = saved.team.map(person => Member(person))
+  seen.check_unchanged(Contents { settings: Settings(saved), tasks: saved.tasks, members })
   db.projects.remove(id)
   for key in db.archived.all().under(id).keys() { db.archived.remove(key) }
 }
 
-// What the manager is looking at when she promises it.
-pub data Proposal { launch: Date?, tasks: List<Task> }
+// What the manager is looking at when she promises it, which is all that the promise fixes.
+pub data Proposal { calendar: Calendar, launch: Date?, tasks: List<Task> }
 
 export mutation promise(user: User, edit db: State, edit tx: Tx, id: Text, seen: Seen<Proposal>) {
   saved = access.as_manager(db, user, id).project
@@ -79,7 +86,7 @@ export mutation promise(user: User, edit db: State, edit tx: Tx, id: Text, seen:
   if saved.tasks.is_empty() { fail calls.invalid("Add a task before you fix the promise.") }
 
   launch = saved.launch()
-  seen.check_unchanged(Proposal { launch, tasks: saved.tasks })
+  seen.check_unchanged(Proposal { calendar: saved.calendar, launch, tasks: saved.tasks })
 
   // A date hasn't passed until it's over in the last time zone, 12 hours behind UTC.
   if launch < time.date(tx.now - 12h) {

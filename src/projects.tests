@@ -33,10 +33,11 @@ test "only a manager can change the settings, fix the promise or delete a draft"
       expect other.send(Server.projects.update(id, renamed)) fails e and e.kind is :forbidden
       expect other.send(Server.projects.promise(id, cast.proposal(other, id))) fails e
         and e.kind is :forbidden
-      expect other.send(Server.projects.delete(id)) fails e and e.kind is :forbidden
+      expect other.send(Server.projects.delete(id, cast.contents(ann, id))) fails e
+        and e.kind is :forbidden
     }
 
-    ann.send(Server.projects.delete(id))
+    ann.send(Server.projects.delete(id, cast.contents(ann, id)))
     expect ann.send(Server.home.cards()).is_empty()
   })
 }
@@ -47,7 +48,8 @@ test "a promise is made once, and then only the project's name can change" {
     expect ann.send(Server.forecast.get(id)).promised == Date.of(2027, 3, 24)
     expect ann.send(Server.projects.promise(id, cast.proposal(ann, id))) fails e
       and e.message == "The promise has already been fixed."
-    expect ann.send(Server.projects.delete(id)) fails e and e.message.contains("can't be deleted")
+    expect ann.send(Server.projects.delete(id, cast.contents(ann, id))) fails e
+      and e.message.contains("can't be deleted")
 
     var longer_weeks = cast.settings("Atlas")
     longer_weeks.calendar.workweek = :every_day

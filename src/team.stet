@@ -13,7 +13,7 @@ pub const max_team_size = 100
 pub data Details { name: Name, email: Text, role: TeamRole = :contributor }
 pub data Member { key id: Int, details: Details }
 
-fn Member.new(person: Teammate) -> Member {
+pub fn Member.new(person: Teammate) -> Member {
   details = Details { name: person.name, email: person.address, role: person.role }
   Member { id: person.id, details }
 }

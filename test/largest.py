@@ -75,7 +75,8 @@ with server():
         assert json.load(refusal)["message"] == "A plan can have up to 300 tasks."
 
     draft = call("forecast/get", id=project)
-    proposal = {"launch": draft["launch"], "tasks": [row["task"] for row in draft["tasks"]]}
+    planned = [row["task"] for row in draft["tasks"]]
+    proposal = {"calendar": calendar, "launch": draft["launch"], "tasks": planned}
     call("projects/promise", id=project, seen=proposal)
     with ThreadPoolExecutor(4) as pool:
         assert list(pool.map(lambda task: shorten(project, task), tasks[:40])) == [-2] * 40

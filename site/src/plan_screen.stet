@@ -1,11 +1,14 @@
 // Every task of a project, in a table with a timeline.
+import calls
 import fields
 import icons { Icon }
+import router
 import extra/data_table
 import ../../src/forecast { Forecast, ScheduledTask }
-import ../../src/projects
+import ../../src/projects { Contents }
 import ../../src/team
 import ./draft_notice { DraftNotice }
+import ./impact { tasks_of }
 import ./project_forms { SettingsDialog }
 import ./project_frame { ProjectFrame, ScreenHeader }
 import ./task_forms { NewTaskDialog }
@@ -16,6 +19,7 @@ view PlanScreen(id: Text) at "/projects/{id}/plan" in ProjectFrame {
   live heading = await Server.projects.heading(id)
   live shown = await Server.forecast.get(id)
   live members = await Server.team.list(id)
+  live decision = calls.deciding_on(Contents { settings: @heading.settings, tasks: tasks_of(@shown), members: @members })
   var is_adding = false
   var is_in_settings = false
 
@@ -49,7 +53,15 @@ view PlanScreen(id: Text) at "/projects/{id}/plan" in ProjectFrame {
     <NewTaskDialog project_id={id} shown={@shown} members={@members} on.close={@is_adding = false}/>
   }
   if @is_in_settings {
-    <SettingsDialog id={id} heading={@heading} on.close={@is_in_settings = false}/>
+    <SettingsDialog
+      id={id}
+      heading={@heading}
+      on.delete={
+        await Server.projects.delete(id, @decision.seen)
+        router.push("/")
+      }
+      on.close={@is_in_settings = false}
+    />
   }
 }
 

@@ -32,7 +32,7 @@ pub view NewProjectDialog(on.close) {
   </dialog.Dialog>
 }
 
-pub view SettingsDialog(id: Str, heading: Heading, on.close) {
+pub view SettingsDialog(id: Str, heading: Heading, on.delete, on.close) {
   var draft = Draft.of(heading.settings)
 
   <dialog.Dialog aria-label="Project settings" on.close={on.close()}>
@@ -47,7 +47,7 @@ pub view SettingsDialog(id: Str, heading: Heading, on.close) {
       <h2>"Project settings"</h2>
       <SettingsFields settings={edit @draft} is_promised={heading.is_promised}/>
       <footer>
-        if not heading.is_promised { <DeleteButton id={id} name={heading.settings.name}/> }
+        if not heading.is_promised { <DeleteButton name={heading.settings.name} on.delete={await on.delete()}/> }
         <button type="button" on.click={on.close()}>"Cancel"</button>
         <button class="primary">"Save"</button>
       </footer>
@@ -55,15 +55,14 @@ pub view SettingsDialog(id: Str, heading: Heading, on.close) {
   </dialog.Dialog>
 }
 
-view DeleteButton(id: Str, name: Str) {
+view DeleteButton(name: Str, on.delete) {
   <button
     type="button"
     class="ghost danger"
     on.click={
       detail = "Its tasks and its team go with it."
       if await dialog.confirm("Delete {name}?", detail, accept: "Delete", is_destructive: true) {
-        await Server.projects.delete(id)
-        router.push("/")
+        await on.delete()
       }
     }
   >
