@@ -1,4 +1,4 @@
-import calls { Edit }
+import calls { Edit, Seen }
 import test_tabs { BrowserTab, css }
 import time { Date }
 import server/scenarios { wait }
@@ -168,5 +168,22 @@ test "nobody but a manager is offered changes to the plan" with test_tabs {
     tab = atlas.bo.open_tab("/projects/{atlas.id}/plan")
     expect tab.has_text(css(".draft-notice"), "Mar 24, 2027")
     expect ["Add task", "Settings", "Fix as the promise"].all(label => not tab.is_visible(label))
+  })
+}
+
+test "a prerequisite that's dropped while a task is being added can be taken off it"
+    with test_tabs {
+  play(() => {
+    atlas = cast.with_plan()
+    tab = atlas.ann.open_tab("/projects/{atlas.id}/plan")
+    fill_in_task(tab, "Audit", 5)
+    pick_prerequisite(tab, "Docs")
+    atlas.ann.send(Server.planning.drop(atlas.id, Seen.of(atlas.task(docs))))
+    wait(2s)
+    tab.click("Add to the plan")
+    expect tab.is_visible("A task can only wait for other tasks that are still in the plan.")
+    tab.click("Remove: A dropped task")
+    tab.click("Add to the plan")
+    expect column(tab, 1).has("Audit")
   })
 }
