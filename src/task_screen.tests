@@ -1,8 +1,10 @@
+import calls { Seen }
 import test_tabs { BrowserTab, css }
 import server/scenarios { TestClient, becomes_true, wait }
-import ./cast { Cast, build, design, docs }
+import ./cast { Cast, build, design, docs, ship }
 import ./main { play }
 import ./plan_screen { column, pick_prerequisite }
+import ./planning { relink }
 
 with scenarios
 
@@ -173,5 +175,34 @@ test "a manager sees what dropping a task would win, and drops it" with test_tab
     tab.type(css("dialog textarea"), "We'll buy one")
     tab.click("Drop it")
     expect column(tab, 1) == ["Design", "Docs", "Ship"] and atlas.launch() == "2027-03-19"
+  })
+}
+
+type Fate = kept | dropped | waits_for_it | waits_indirectly
+
+test "a form shows each prerequisite that it would send, whatever has become of it" with test_tabs {
+  (fate, is_promised) = (each(Fate.all), each(false, true))
+  play(() => {
+    atlas = if is_promised { cast.with_promise() } else { cast.with_plan() }
+    tab = open_task(atlas.ann, atlas, docs)
+    tab.click("Edit")
+    tab.type("Task name", "Manual")
+    pick_prerequisite(tab, "Build")
+    match fate {
+      :kept => {}
+      :dropped => atlas.ann.send(Server.planning.drop(atlas.id, Seen.of(atlas.task(build)), "Cut"))
+      :waits_for_it => relink(atlas, build, [docs], "Docs first")
+      :waits_indirectly => {
+        relink(atlas, ship, [docs], "Ship early")
+        relink(atlas, build, [ship], "Build last")
+      }
+    }
+
+    wait(2s)
+    label = if fate is :dropped { "A dropped task" } else { "Build" }
+    expect tab.is_visible("Remove: Design") and tab.is_visible("Remove: {label}")
+    tab.click("Remove: {label}")
+    tab.click("Save")
+    expect atlas.task(docs).title == "Manual" and atlas.task(docs).prerequisites == [design]
   })
 }
