@@ -9,7 +9,11 @@ import ../../src/projects { Proposal }
 import ./impact { tasks_of }
 
 pub view DraftNotice(project_id: Str, shown: Forecast, may_manage: Bool) {
-  live decision = calls.deciding_on(Proposal { calendar: shown.calendar, launch: shown.launch, tasks: tasks_of(shown) })
+  live decision = calls.deciding_on(Proposal {
+    calendar: shown.calendar,
+    launch: shown.launch,
+    tasks: tasks_of(shown),
+  })
 
   if shown.promised is none and shown.launch is some(launch) {
     <div class="card row draft-notice">

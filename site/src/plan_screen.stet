@@ -19,7 +19,12 @@ view PlanScreen(id: Text) at "/projects/{id}/plan" in ProjectFrame {
   live heading = await Server.projects.heading(id)
   live shown = await Server.forecast.get(id)
   live members = await Server.team.list(id)
-  live decision = calls.deciding_on(Contents { settings: @heading.settings, tasks: tasks_of(@shown), members: @members })
+  live decision = calls.deciding_on(Contents {
+    settings: @heading.settings,
+    tasks: tasks_of(@shown),
+    members: @members,
+  })
+
   var is_adding = false
   var is_in_settings = false
 

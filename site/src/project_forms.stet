@@ -47,7 +47,9 @@ pub view SettingsDialog(id: Str, heading: Heading, on.delete, on.close) {
       <h2>"Project settings"</h2>
       <SettingsFields settings={edit @draft} is_promised={heading.is_promised}/>
       <footer>
-        if not heading.is_promised { <DeleteButton name={heading.settings.name} on.delete={await on.delete()}/> }
+        if not heading.is_promised {
+          <DeleteButton name={heading.settings.name} on.delete={await on.delete()}/>
+        }
         <button type="button" on.click={on.close()}>"Cancel"</button>
         <button class="primary">"Save"</button>
       </footer>

@@ -33,17 +33,19 @@ pub view TaskFields(
   </div>
 }
 
-pub view Prerequisites(edit chosen: Draft<List<Int>>, offered: [Task]) {
+// The plan can change while the form is open. Each pick keeps its chip, so that it can be removed.
+pub view Prerequisites(edit chosen: Draft<List<Int>>, tasks: [Task], task_id: Int) {
   var typed = ""
   live ids = @chosen.value() else []
+  live offered = plan.may_come_before(tasks, task_id)
 
   <div class="stack prerequisites">
     <label for="prerequisites">"Starts after"</label>
     <combobox.MultiSelect
       id="prerequisites"
       placeholder={if @ids.is_empty() { "Nothing, so it starts with the project" }}
-      chosen={offered.filter(task => @ids.has(task.id)).map(as_option)}
-      options={offered.filter(task => text_search.contains(task.title, @typed)).map(as_option)}
+      chosen={@ids.map(id => as_chip(id, tasks))}
+      options={@offered.filter(task => text_search.contains(task.title, @typed)).map(as_option)}
       on.search={@typed = value}
       on.change={@chosen.set(plan.tidy(value.filter_map(option => option.value.to_int())))}
     />
@@ -51,3 +53,8 @@ pub view Prerequisites(edit chosen: Draft<List<Int>>, offered: [Task]) {
 }
 
 fn as_option(task: Task) -> Option { Option { value: "{task.id}", label: task.title } }
+
+fn as_chip(id: Int, tasks: [Task]) -> Option {
+  if tasks.first_where(it => it.id == id) is some(task) { return as_option(task) }
+  Option { value: "{id}", label: "A dropped task" }
+}

@@ -33,7 +33,11 @@ pub view NewTaskDialog(project_id: Str, shown: Forecast, members: [Member], on.c
         workweek={shown.calendar.workweek}
         has_length={true}
       />
-      <Prerequisites chosen={edit @draft.prerequisites} offered={tasks_of(shown)}/>
+      <Prerequisites
+        chosen={edit @draft.prerequisites}
+        tasks={tasks_of(shown)}
+        task_id={new_task_id}
+      />
       <StartWarning shown={shown} prerequisites={@draft.prerequisites.value() else []}/>
       <Impact shown={shown} proposed={with_draft(shown, new_task_id, @draft)}/>
       if shown.promised is not none { <ReasonField/> }
@@ -101,10 +105,7 @@ view EditDialog(project_id: Str, task: Task, shown: Forecast, members: [Member],
         workweek={shown.calendar.workweek}
         has_length={has_length}
       />
-      <Prerequisites
-        chosen={edit @draft.prerequisites}
-        offered={plan.may_come_before(tasks_of(shown), task.id)}
-      />
+      <Prerequisites chosen={edit @draft.prerequisites} tasks={tasks_of(shown)} task_id={task.id}/>
       if @is_relinked or shown.promised is none {
         <Impact shown={shown} proposed={with_draft(shown, task.id, @draft)}/>
       }
