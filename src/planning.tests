@@ -38,6 +38,7 @@ test "a task needs a name of its own, and an owner who isn't a sponsor" {
     Cast { id, ann, .. } = cast.with_plan()
     for (title, owner, refusal) in [
       ("BUILD", bo_id, "Another task already has that name."),
+      ("Build\u{200b}", bo_id, "Another task already has that name."),
       ("Party", sam_id, "Choose a manager or a contributor who is on the team."),
       ("Party", 99, "Choose a manager or a contributor who is on the team."),
     ] {

@@ -45,6 +45,16 @@ test "no two people share a name or an address, and an address has to be one" {
   })
 }
 
+test "a second space doesn't make a new name" {
+  play(() => {
+    Cast { id, ann, .. } = cast.with_team()
+    _ = ann.send(Server.team.add(id, Details { name: "Di Lee", email: "di@example.com" }))
+    double = Details { name: "Di  Lee", email: "lee@example.com" }
+    expect ann.send(Server.team.add(id, double)) fails e
+      and e.message == "Someone on the team already has that name."
+  })
+}
+
 test "a team has a limit" {
   play(() => {
     Cast { id, ann, .. } = cast.with_team()
