@@ -1,0 +1,70 @@
+// The ledger goes by names, so a reader has to be able to tell any two of them apart.
+import calls { Edit }
+import unicode
+import server/scenarios
+import ./cast { Cast, cy_id, docs }
+import ./main { play }
+import ./planning { TaskDetails }
+import ./team { Details }
+
+with scenarios
+
+table Gap  | text: Str {
+  space    | " "
+  double   | "  "
+  tab      | "\t"
+  line     | "\n"
+  no_break | "\u{a0}"
+}
+
+table Unseen  | text: Str {
+  nothing     | ""
+  zero_width  | "\u{200b}"
+  soft_hyphen | "\u{ad}"
+  direction   | "\u{200e}"
+  joiner      | "\u{2060}"
+}
+
+// One of the ways to write "Zoé Lee".
+data Spelling {
+  is_upper: Bool,
+  is_composed: Bool,
+  is_padded: Bool,
+  gaps: [Gap; 2],
+  unseen: [Unseen; 3],
+}
+
+fn Spelling.text(self) -> Text {
+  last_letter = if @is_composed { "é" } else { "e\u{301}" }
+  gap = "{@gaps[0].text}{@unseen[1].text}{@gaps[1].text}"
+  var name = "Zo{@unseen[0].text}{last_letter}{gap}Lee"
+  if @is_upper { name = unicode.upper(name) }
+  "{name}{if @is_padded { " " } else { "" }}{@unseen[2].text}"
+}
+
+test "a name is taken however it's written, and one that reads differently isn't" (
+  first: Spelling,
+  second: Spelling,
+) {
+  set_time_limit(2m)
+  play(() => {
+    atlas = cast.with_plan()
+    expect accepted(atlas, first.text(), "first") == [true, false, true, false]
+    expect accepted(atlas, second.text(), "second") == [false, false, false, false]
+    expect accepted(atlas, "Zoe Lee", "third") == [true, false, true, false]
+    expect accepted(atlas, "ZoéLee", "fourth") == [true, false, true, false]
+  })
+}
+
+// Tries the name on a new task, an old task, a new teammate and an old teammate, in that order.
+fn accepted(atlas: Cast, name: Str, mailbox: Str) -> List<Bool> {
+  Cast { id, ann, .. } = atlas
+  (task, cy) = (TaskDetails(atlas.task(docs)), cast.person("Cy", :contributor))
+  renamed = TaskDetails { ..task, title: name }
+  [
+    ann.post_call(Server.planning.add(id, renamed)),
+    ann.post_call(Server.planning.update(id, docs, Edit.of(task, renamed))),
+    ann.post_call(Server.team.add(id, Details { name, email: "{mailbox}@example.com" })),
+    ann.post_call(Server.team.update(id, cy_id, Edit.of(cy, Details { ..cy, name }))),
+  ].map(reply => reply.status() == 200)
+}
