@@ -37,6 +37,7 @@ Anyone with an account can start a project, and is its manager. Roles belong to 
 - A team has up to 100 people, and no two share a name or an address. A manager can't remove herself, or change her own role or address.
 - Someone who owns a task can't be removed or made a sponsor until it's given to someone else.
 - A plan has up to 300 tasks, each of 1 to 999 days, and no two share a name.
+- Names count as the same if they differ only in case, spacing or invisible characters. Letters from different scripts still differ, even if they look alike.
 - When a task is dropped, those that waited for it wait for its prerequisites instead.
 - A promise needs a task, and a launch date that hasn't passed. It fixes the start date and the days that count too. Until then the project is a draft, which records nothing and can be deleted.
 - A promise is stopped if the tasks or the calendar have changed since they were shown. So is deleting a draft, if anything in it has. The manager can look, and press again.

@@ -1,4 +1,3 @@
-// The ledger goes by names, so a reader has to be able to tell any two of them apart.
 import calls { Edit }
 import unicode
 import server/scenarios

@@ -1,7 +1,6 @@
 // How a manager adds, edits and drops tasks. Once there's a promise, whatever can move the launch
 // takes a reason.
 import calls { Edit, Seen }
-import unicode
 import server/backend { Tx, User }
 import ../share/change { Change }
 import ../share/plan { Days, Task, max_tasks }
@@ -11,6 +10,7 @@ import ./access
 import ./causes
 import ./entry { Reason }
 import ./ledger { Cause }
+import ./names
 import ./project { Project }
 import ./state { State }
 
@@ -168,7 +168,7 @@ fn checked(saved: Project, task_id: Int, details: TaskDetails) -> Task {
   TaskDetails { title, owner, days, .. } = details
   prerequisites = plan.tidy(details.prerequisites)
   others = saved.tasks.filter(task => task.id != task_id)
-  if others.any(other => unicode.name_key(other.title) == unicode.name_key(title)) {
+  if others.any(other => names.key(other.title) == names.key(title)) {
     fail calls.invalid("Another task already has that name.", field: "title")
   }
 

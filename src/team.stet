@@ -1,10 +1,10 @@
 // A project's team, which its managers choose. No reply says whether an address has an account.
 import calls { Edit, Seen }
 import email { Email }
-import unicode
 import server/backend { User }
 import ../share/teammate { Name, TeamRole, Teammate }
 import ./access
+import ./names
 import ./project { Project }
 import ./state { State }
 
@@ -87,7 +87,7 @@ fn checked(saved: Project, person_id: Int, details: Details) -> Teammate {
     fail calls.invalid("That address is already on the team.", field: "email")
   }
 
-  if others.any(other => unicode.name_key(other.name) == unicode.name_key(details.name)) {
+  if others.any(other => names.key(other.name) == names.key(details.name)) {
     fail calls.invalid("Someone on the team already has that name.", field: "name")
   }
 
