@@ -187,3 +187,21 @@ test "a prerequisite that's dropped while a task is being added can be taken off
     expect column(tab, 1).has("Audit")
   })
 }
+
+fn click_outside_dialog(tab: BrowserTab) {
+  tab.point_at(css("dialog[open]"), -20.0, 20.0)
+  tab.pointer_down()
+  tab.pointer_up()
+}
+
+test "a stray click beside a new task's form doesn't lose it" with test_tabs {
+  play(() => {
+    atlas = cast.with_promise()
+    tab = atlas.ann.open_tab("/projects/{atlas.id}/plan")
+    fill_in_task(tab, "Audit", 5)
+    tab.type("Why", "Legal asked")
+    click_outside_dialog(tab)
+    if tab.count(css("dialog[open]")) == 0 { tab.click("Add task") }
+    expect tab.screen().contains("Legal asked")
+  })
+}
