@@ -201,7 +201,9 @@ test "a stray click beside a new task's form doesn't lose it" with test_tabs {
     fill_in_task(tab, "Audit", 5)
     tab.type("Why", "Legal asked")
     click_outside_dialog(tab)
-    if tab.count(css("dialog[open]")) == 0 { tab.click("Add task") }
-    expect tab.screen().contains("Legal asked")
+    expect tab.value("Task name") == "Audit" and tab.value("Why") == "Legal asked"
+    expect tab.attribute(css("dialog[open]"), "role") == "dialog"
+    tab.press("escape")
+    expect tab.count(css("dialog[open]")) == 0
   })
 }

@@ -85,3 +85,10 @@ pub view AccountMenu(name: Str) {
 // An input and its label. If what's typed is refused, Stet puts the reason after the label, inside
 // the div.
 pub view Field(label: Str, ...input) {<div><label>{label} <input .../></label></div>}
+
+// Escape cancels it, but a click outside doesn't, since a stray one would lose what was typed.
+pub view FormDialog(label: Str, on.close, children: view()) {
+  <dialog.AlertDialog role="dialog" aria-label={label} on.close={on.close()}>
+    children()
+  </dialog.AlertDialog>
+}

@@ -4,7 +4,7 @@ import router
 import widgets/dialog
 import ../../share/calendar { StartDate, Workweek }
 import ../../src/projects { Heading, Settings }
-import ./layout { Field }
+import ./layout { Field, FormDialog }
 import ./today
 
 pub view NewProjectDialog(on.close) {
@@ -13,7 +13,7 @@ pub view NewProjectDialog(on.close) {
     new.calendar.workweek.set(:weekdays)
   })
 
-  <dialog.Dialog aria-label="Start a project" on.close={on.close()}>
+  <FormDialog label="Start a project" on.close={on.close()}>
     <form
       edits={edit @draft}
       key={1}
@@ -29,13 +29,13 @@ pub view NewProjectDialog(on.close) {
         <button class="primary">"Create project"</button>
       </footer>
     </form>
-  </dialog.Dialog>
+  </FormDialog>
 }
 
 pub view SettingsDialog(id: Str, heading: Heading, on.delete, on.close) {
   var draft = Draft.of(heading.settings)
 
-  <dialog.Dialog aria-label="Project settings" on.close={on.close()}>
+  <FormDialog label="Project settings" on.close={on.close()}>
     <form
       edits={edit @draft}
       key={id}
@@ -54,7 +54,7 @@ pub view SettingsDialog(id: Str, heading: Heading, on.delete, on.close) {
         <button class="primary">"Save"</button>
       </footer>
     </form>
-  </dialog.Dialog>
+  </FormDialog>
 }
 
 view DeleteButton(name: Str, on.delete) {

@@ -2,12 +2,12 @@
 import calls
 import editing { Draft }
 import router
-import widgets/dialog
 import ../../share/plan { Task }
 import ../../src/forecast { Forecast }
 import ../../src/planning { TaskDetails }
 import ../../src/team { Member }
 import ./impact { Impact, ReasonField, tasks_of }
+import ./layout { FormDialog }
 import ./task_fields { Prerequisites, TaskFields }
 import ./today
 
@@ -17,7 +17,7 @@ const new_task_id = -1
 pub view NewTaskDialog(project_id: Str, shown: Forecast, members: [Member], on.close) {
   var draft = Draft<TaskDetails>.blank()
 
-  <dialog.Dialog aria-label="Add a task" on.close={on.close()}>
+  <FormDialog label="Add a task" on.close={on.close()}>
     <form
       edits={edit @draft}
       key={project_id}
@@ -46,7 +46,7 @@ pub view NewTaskDialog(project_id: Str, shown: Forecast, members: [Member], on.c
         <button class="primary">"Add to the plan"</button>
       </footer>
     </form>
-  </dialog.Dialog>
+  </FormDialog>
 }
 
 // New work that's scheduled in the past would look cheaper than it is.
@@ -86,7 +86,7 @@ view EditDialog(project_id: Str, task: Task, shown: Forecast, members: [Member],
 
   live is_relinked = @draft.prerequisites.value() != task.prerequisites
 
-  <dialog.Dialog aria-label="Edit a task" on.close={on.close()}>
+  <FormDialog label="Edit a task" on.close={on.close()}>
     <form
       edits={edit @draft}
       key={task.id}
@@ -115,7 +115,7 @@ view EditDialog(project_id: Str, task: Task, shown: Forecast, members: [Member],
         <button class="primary">"Save"</button>
       </footer>
     </form>
-  </dialog.Dialog>
+  </FormDialog>
 }
 
 pub view DropButton(project_id: Str, task: Task, shown: Forecast) {
@@ -124,7 +124,7 @@ pub view DropButton(project_id: Str, task: Task, shown: Forecast) {
 
   <button class="ghost" on.click={@is_asking = true}>"Drop"</button>
   if @is_asking {
-    <dialog.Dialog aria-label="Drop a task" on.close={@is_asking = false}>
+    <FormDialog label="Drop a task" on.close={@is_asking = false}>
       <form
         on.submit={
           await Server.planning.drop(project_id, @decision.seen, form)
@@ -140,7 +140,7 @@ pub view DropButton(project_id: Str, task: Task, shown: Forecast) {
           <button class="danger">"Drop it"</button>
         </footer>
       </form>
-    </dialog.Dialog>
+    </FormDialog>
   }
 }
 

@@ -6,7 +6,7 @@ import widgets/dialog
 import ../../share/teammate { TeamRole }
 import ../../src/projects
 import ../../src/team { Details, Member }
-import ./layout { Field }
+import ./layout { Field, FormDialog }
 import ./project_frame { ProjectFrame, ScreenHeader }
 
 view TeamScreen(id: Text) at "/projects/{id}/team" in ProjectFrame {
@@ -99,7 +99,7 @@ view NewMemberForm(project_id: Str) {
 view MemberEditor(project_id: Str, member: Member, on.close) {
   var draft = Draft.of(member.details)
 
-  <dialog.Dialog aria-label="Edit a teammate" on.close={on.close()}>
+  <FormDialog label="Edit a teammate" on.close={on.close()}>
     <form
       edits={edit @draft}
       key={member.id}
@@ -115,7 +115,7 @@ view MemberEditor(project_id: Str, member: Member, on.close) {
         <button class="primary">"Save"</button>
       </footer>
     </form>
-  </dialog.Dialog>
+  </FormDialog>
 }
 
 view MemberFields(edit details: Draft<Details>) {
