@@ -2,51 +2,13 @@
 """Gives the built server the largest plan that it allows, revises many tasks at once, kills it,
 and checks that the ledger still adds up."""
 import json
-import os
-import subprocess
-import time
 import urllib.error
-import urllib.request
-import uuid
 from concurrent.futures import ThreadPoolExecutor
-from contextlib import contextmanager
 from datetime import date
 
-URL = os.environ["URL"]
-EMAIL, PASSWORD = "admin@example.com", "a-long-password"
+from serving import call, promise, server
+
 TASKS, DAYS = 300, 999
-client = urllib.request.build_opener(
-    urllib.request.ProxyHandler({}), urllib.request.HTTPCookieProcessor()
-)
-
-
-def call(route, **arguments):
-    headers = {"content-type": "application/json", "origin": URL, "idempotency-key": uuid.uuid4().hex}
-    request = urllib.request.Request(f"{URL}/_calls/{route}", json.dumps(arguments).encode(), headers)
-    with client.open(request, timeout=60) as reply:
-        return json.loads(reply.read() or "null")
-
-
-@contextmanager
-def server():
-    settings = {**os.environ, "ADMIN_EMAIL": EMAIL, "ADMIN_PASSWORD": PASSWORD}
-    process = subprocess.Popen([os.environ["PROGRAM"]], env=settings)
-    try:
-        wait_until_ready()
-        call("account/sign_in", email=EMAIL, password=PASSWORD)
-        yield
-    finally:
-        process.kill()
-        process.wait()
-
-
-def wait_until_ready():
-    for _ in range(600):
-        try:
-            return client.open(f"{URL}/healthz", timeout=60).close()
-        except OSError:
-            time.sleep(0.1)
-    raise TimeoutError("the server didn't start")
 
 
 def add_task(project, prerequisites):
@@ -74,10 +36,7 @@ with server():
     except urllib.error.HTTPError as refusal:
         assert json.load(refusal)["message"] == "A plan can have up to 300 tasks."
 
-    draft = call("forecast/get", id=project)
-    planned = [row["task"] for row in draft["tasks"]]
-    proposal = {"calendar": calendar, "launch": draft["launch"], "tasks": planned}
-    call("projects/promise", id=project, seen=proposal)
+    promise(project)
     with ThreadPoolExecutor(4) as pool:
         assert list(pool.map(lambda task: shorten(project, task), tasks[:40])) == [-2] * 40
 

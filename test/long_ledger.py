@@ -1,0 +1,26 @@
+#!/usr/bin/env python3
+"""Fills a ledger with 120 MB of the longest entries, and checks that it can still be read."""
+from serving import call, promise, server
+
+TASKS, ENTRIES = 300, 1000
+
+with server():
+    calendar = {"start": "2100-12-31", "workweek": "every_day"}
+    project = call("projects/create", settings={"name": "Babel", "calendar": calendar})
+    tasks = []
+    for n in range(TASKS):
+        was = {"title": f"{n}".ljust(100, "😀"), "owner": 0, "days": 1, "prerequisites": []}
+        tasks.append(call("planning/add", id=project, details=was))
+    promise(project)
+
+    # The last task waits for all the others and then for none, so each entry has all their titles.
+    now = {**was, "prerequisites": tasks[:-1]}
+    for _ in range(ENTRIES):
+        change = {"was": was, "now": now}
+        call("planning/update", id=project, task_id=tasks[-1], details=change, reason="Again")
+        was, now = now, was
+
+    [total] = call("overview/get", id=project)["totals"]
+    assert total["lost"] == total["won_back"] == ENTRIES // 2
+    call("ledger/lines", id=project)
+    call("ledger/lines", id=project, task_id=tasks[0])
