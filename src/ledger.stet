@@ -70,8 +70,30 @@ pub data Line {
   launch: Date,
 }
 
+// A ledger has no limit, so a reply ends once it has this much. That's thousands of ordinary lines.
+const reply_bytes = 2_000_000
+
+// About how much of a reply it takes.
+fn Line.bytes(self) -> Int {
+  numbers_and_labels = 200
+  numbers_and_labels
+    + @author.size
+    + @author_email.size
+    + @title.size
+    + @owner.size
+    + @change.describe().size
+    + @reason.size
+}
+
+// There was still room for its oldest line.
+spec fn fits_a_reply(shown: [Line]) -> Bool {
+  shown.is_empty() or shown[1..].sum(line => line.bytes()) < reply_bytes
+}
+
 // Gives one task's lines, or else all of them. The oldest comes first.
 export query lines(user: User, db: State, id: Text, task_id: Int? = none) -> List<Line> {
+  claim if succeeds { fits_a_reply(result) }
+
   // The whole ledger ends where the forecast stands.
   claim if succeeds
       and db.is_valid()
