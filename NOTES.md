@@ -42,6 +42,7 @@ Anyone with an account can start a project, and is its manager. Roles belong to 
 - A promise needs a task, and a launch date that hasn't passed. It fixes the start date and the days that count too. Until then the project is a draft, which records nothing and can be deleted.
 - A promise is stopped if the tasks or the calendar have changed since they were shown. So is deleting a draft, if anything in it has. The manager can look, and press again.
 - Every entry needs a reason. Renaming a task or giving it to someone else makes no entry, and earlier entries keep the names that they were written with. If the same edit changes its prerequisites, that entry has the new name and owner.
+- A ledger has no limit. One of over about 2 MB, which is thousands of ordinary entries, is shown, searched and downloaded a part at a time. The totals still cover all of it.
 - A promised plan's only task can't be dropped.
 - If several chains tie for the launch, one is shown, and the other tasks without slack are named under it.
 - The forecast moves only when someone changes the plan, and never just because time has passed. Marking a task finished doesn't change its length.

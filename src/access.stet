@@ -5,7 +5,7 @@ import server/backend { User }
 import server/private_rows { Reader }
 import ../share/plan { Task }
 import ../share/teammate { Teammate }
-import ./entry { Entry }
+import ./entry { Charge, Entry }
 import ./project { Project }
 import ./state { State }
 
@@ -44,12 +44,35 @@ pub fn project_ids(db: State, user: User) -> List<Text> {
   db.projects.all_with_key(it => it.address, address).keys()
 }
 
-pub fn Viewer.entries(self, db: State) -> List<Entry> {
-  claim result.sum(written => written.moved) == db.total_moved(@project_id)
+pub fn Viewer.entry(self, db: State, number: Int) -> Entry {
+  claim result.moved == db.moved_by((@project_id, number))
 
-  db.ledger_of(@project_id).map(((_, stored)) => {
-    copy (stored.read(@reader) else panic("an entry belongs to the project that it's under"))
-  })
+  stored = db.ledger.get((@project_id, number)) else panic("an entry is never deleted")
+  copy (stored.read(@reader) else panic("an entry belongs to the project that it's under"))
+}
+
+// The oldest comes first.
+pub fn Viewer.charges(self, db: State) -> List<Charge> {
+  claim result.sum(charge => charge.moved) == db.total_moved(@project_id)
+  claim entry.has_true_balances(result)
+  claim every charge in result {
+    charge.task_id == @entry(db, charge.number).task_id
+      and charge.moved == @entry(db, charge.number).moved
+  }
+
+  keys = db.ledger_keys(@project_id)
+  var found = List<Charge>(), days_late = 0
+  for i, (_, number) in keys {
+    invariant found.size == i
+      and days_late == found.sum(it => it.moved)
+      and days_late == keys[..i].sum(key => db.moved_by(key))
+
+    Entry { task_id, moved, .. } = @entry(db, number)
+    days_late += moved
+    found.push(Charge { number, task_id, moved, days_late })
+  }
+
+  found
 }
 
 pub fn Viewer.may_manage(self) -> Bool { @me.role is :manager }

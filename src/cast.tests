@@ -94,7 +94,7 @@ pub fn Cast.launch(self) -> Text {
   "{@sam.send(Server.forecast.get(@id)).launch else panic("there are no tasks")}"
 }
 
-pub fn Cast.lines(self) -> List<Line> { @sam.send(Server.ledger.lines(@id)) }
+pub fn Cast.lines(self) -> List<Line> { @sam.send(Server.ledger.lines(@id)).lines }
 
 // The call that revises a task from the length that it has now.
 pub fn Cast.revision(self, task_id: Int, days: Int, reason: Str = "Rain") -> ExportCall<Int> {

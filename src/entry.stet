@@ -17,3 +17,11 @@ pub data Entry {
   reason: Reason,
   moved: Int,  // How many days this put the launch back. It's negative for a recovery.
 }
+
+// An entry's figures, with the balance after it. A long ledger's words wouldn't fit in a request's
+// memory, so whatever goes through all of it uses these.
+pub data Charge { number: Int, task_id: Int, moved: Int, days_late: Int }
+
+pub spec fn has_true_balances(charges: [Charge]) -> Bool {
+  every i, charge in charges { charge.days_late == charges[..i + 1].sum(it => it.moved) }
+}

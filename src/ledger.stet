@@ -2,13 +2,12 @@
 import calls
 import time { Date }
 import server/backend { Tx, User }
-import ../share/calendar { Calendar }
 import ../share/change { Change }
 import ../share/plan { Task }
 import ../share/schedule
 import ./access { Viewer }
 import ./causes
-import ./entry { Entry, Reason }
+import ./entry { Charge, Entry, Reason }
 import ./forecast { Forecast }
 import ./project { Project }
 import ./state { State }
@@ -87,28 +86,55 @@ fn Line.bytes(self) -> Int {
 
 // There was still room for its oldest line.
 spec fn fits_a_reply(shown: [Line]) -> Bool {
-  shown.is_empty() or shown[1..].sum(line => line.bytes()) < reply_bytes
+  shown.is_empty() or shown.sum(line => line.bytes()) - shown[0].bytes() < reply_bytes
 }
 
-// Gives one task's lines, or else all of them. The oldest comes first.
-export query lines(user: User, db: State, id: Text, task_id: Int? = none) -> List<Line> {
-  claim if succeeds { fits_a_reply(result) }
+pub type EntryNumber = Int where it >= 1
+
+// The oldest line comes first. `moved` is the sum of these lines and any earlier ones.
+pub data Excerpt { lines: List<Line>, has_earlier: Bool, moved: Int }
+
+// Gives the latest lines that fit, of one task or else of all. They can be asked to end at an
+// earlier entry.
+export query lines(
+  user: User,
+  db: State,
+  id: Text,
+  task_id: Int? = none,
+  through: EntryNumber? = none,
+) -> Excerpt {
+  claim if succeeds { fits_a_reply(result.lines) }
+  claim if succeeds and task_id is none { result.has_running_balance() }
 
   // The whole ledger ends where the forecast stands.
   claim if succeeds
       and db.is_valid()
       and task_id is none
+      and through is none
       and forecast.get(user, db, id) returns shown {
-    has_running_balance(result) and ends_at(result, shown)
+    ends_at(result.lines, shown)
   }
 
-  var found = read_lines(db, access.as_teammate(db, user, id))
-  found.retain(line => task_id is none or line.task_id == task_id)
-  found
+  viewer = access.as_teammate(db, user, id)
+  var wanted = viewer.charges(db)
+  if through is some(number) { wanted.truncate(min(number, wanted.size)) }
+  if task_id is not none { wanted.retain(charge => charge.task_id == task_id) }
+  found = latest_that_fit(db, viewer, wanted)
+  Excerpt {
+    has_earlier: found.size < wanted.size,
+    lines: found,
+    moved: wanted.sum(charge => charge.moved),
+  }
 }
 
-pub spec fn has_running_balance(shown: [Line]) -> Bool {
-  every i, line in shown { line.days_late == shown[..i + 1].sum(it => it.moved) }
+spec fn Excerpt.has_running_balance(self) -> Bool {
+  every i, line in @lines {
+    if i > 0 {
+      line.days_late == @lines[i - 1].days_late + line.moved
+    } else {
+      @has_earlier or line.days_late == line.moved
+    }
+  }
 }
 
 pub spec fn ends_at(history: [Line], shown: Forecast) -> Bool {
@@ -116,53 +142,62 @@ pub spec fn ends_at(history: [Line], shown: Forecast) -> Bool {
   last.days_late == shown.days_late and (shown.launch is none or shown.launch == last.launch)
 }
 
-pub fn read_lines(db: State, viewer: Viewer) -> List<Line> {
-  proved require db.holds(viewer.project_id, viewer.project)
-  claim has_running_balance(result)
-  claim if db.is_valid() { result.sum(line => line.moved) == viewer.project.days_late }
-  claim if db.is_valid() and result.last() is some(last) {
-    last.days_late == viewer.project.days_late and last.launch == viewer.project.launch()
+fn latest_that_fit(db: State, viewer: Viewer, charges: [Charge]) -> List<Line> {
+  claim fits_a_reply(result)
+  claim result.size <= charges.size and every i, line in result {
+    line.shows(charges[charges.size - result.size + i], viewer.project)
   }
 
-  promised = viewer.project.promise?.launch else return []
-  with_balances(viewer.entries(db), viewer.project.calendar, promised)
+  // None is left out while there's room.
+  claim result.size == charges.size or result.sum(line => line.bytes()) >= reply_bytes
+
+  var found = List<Line>(), bytes = 0
+  while found.size < charges.size and bytes < reply_bytes {
+    invariant found.size <= charges.size and bytes == found.sum(it => it.bytes())
+    invariant found.is_empty() or bytes - found[found.size - 1].bytes() < reply_bytes
+    invariant every i, it in found { it.shows(charges[charges.size - 1 - i], viewer.project) }
+
+    line = Line(db, viewer, charges[charges.size - 1 - found.size])
+    bytes += line.bytes()
+    found.push(line)
+  }
+
+  found.reverse()
+  found
 }
 
-fn with_balances(entries: [Entry], calendar: Calendar, promised: Date) -> List<Line> {
-  claim result.size == entries.size
-  claim every i, line in result {
-    line.task_id == entries[i].task_id and line.moved == entries[i].moved
+spec fn Line.shows(self, charge: Charge, saved: Project) -> Bool {
+  charge == Charge { number: @number, task_id: @task_id, moved: @moved, days_late: @days_late }
+    and saved.promise is some(made)
+    and @launch == saved.calendar.date_of(saved.calendar.day_of(made.launch) + @days_late)
+}
+
+pub fn read_lines(db: State, viewer: Viewer, charges: [Charge]) -> List<Line> {
+  claim result.size == charges.size
+    and every i, line in result { line.shows(charges[i], viewer.project) }
+
+  charges.map(charge => Line(db, viewer, charge))
+}
+
+fn Line.new(db: State, viewer: Viewer, charge: Charge) -> Line {
+  claim result.shows(charge, viewer.project)
+
+  Charge { number, task_id, moved, days_late } = charge
+  Entry { at, author, title, owner, change, reason, .. } = viewer.entry(db, number)
+  calendar = viewer.project.calendar
+  promised = viewer.project.promise?.launch else panic("only a promised project has entries")
+  Line {
+    number,
+    at,
+    author: author.name,
+    author_email: author.address,
+    task_id,
+    title,
+    owner,
+    change,
+    reason,
+    moved,
+    days_late,
+    launch: calendar.date_of(calendar.day_of(promised) + days_late),
   }
-
-  claim result.sum(line => line.moved) == entries.sum(saved => saved.moved)
-  claim has_running_balance(result)
-  claim every line in result {
-    line.launch == calendar.date_of(calendar.day_of(promised) + line.days_late)
-  }
-
-  var found = List<Line>(), days_late = 0
-  for i, saved in entries {
-    invariant found.size == i
-      and days_late == found.sum(it => it.moved)
-      and days_late == entries[..i].sum(it => it.moved)
-
-    Entry { at, author, task_id, title, owner, change, reason, moved } = saved
-    days_late += moved
-    found.push(Line {
-      number: i + 1,
-      at,
-      author: author.name,
-      author_email: author.address,
-      task_id,
-      title,
-      owner,
-      change,
-      reason,
-      moved,
-      days_late,
-      launch: calendar.date_of(calendar.day_of(promised) + days_late),
-    })
-  }
-
-  found
 }

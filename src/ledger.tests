@@ -111,3 +111,38 @@ test "an empty ledger says why it's empty" with test_tabs {
     expect becomes_true(15s, () => tab.is_visible("The schedule hasn't changed since the promise."))
   })
 }
+
+test "a ledger that's too long for one reply is shown in parts, with its totals whole"
+    with test_tabs {
+  set_time_limit(2m)
+  play(() => {
+    atlas = cast.with_plan()
+    Cast { id, ann, .. } = atlas
+    chores = List.filled_by(100, n => {
+      title = "{n.zero_pad(2)}{"😀".repeat(98)}"
+      ann.send(Server.planning.add(id, TaskDetails { title, owner: bo_id, days: 1 }))
+    })
+
+    ann.send(Server.projects.promise(id, cast.proposal(ann, id)))
+    expect atlas.bo.send(atlas.revision(ship, 7)) == 4
+
+    // Each of these takes just over 40,000 bytes, so 50 fill a reply.
+    for _ in 0..26 {
+      relink(atlas, ship, copy chores + [build, docs], "x".repeat(300))
+      relink(atlas, ship, [build, docs], "x".repeat(300))
+    }
+
+    tab = atlas.sam.open_tab("/projects/{id}/ledger")
+    expect tab.has_text(css(".alert"), "entries 4 to 53.") and not tab.is_visible("Latest entries")
+    expect column(tab, 5).first() == "+4"
+    tab.click("Earlier entries")
+    expect tab.has_text(css(".alert"), "entries 1 to 3.") and not tab.is_visible("Earlier entries")
+    expect column(tab, 4) == ["No move", "No move", "+4 days"]
+    tab.click("Latest entries")
+    expect tab.has_text(css(".alert"), "entries 4 to 53.")
+
+    tab.visit("/projects/{id}/plan/{ship}")
+    expect tab.is_visible("Its earlier entries are in the ledger.")
+    expect tab.texts(css("dt + dd")).last() == "+4 days"
+  })
+}

@@ -3,6 +3,7 @@
 import server/backend { User }
 import ../share/plan { Task }
 import ./access
+import ./entry { Charge }
 import ./forecast { Forecast }
 import ./ledger { Line }
 import ./state { State }
@@ -39,62 +40,67 @@ export query get(user: User, db: State, id: Text) -> Overview {
   }
 
   // The totals are those of the whole ledger.
-  claim if succeeds and ledger.lines(user, db, id) returns whole {
+  claim if succeeds and access.as_teammate(db, user, id).charges(db) returns whole {
     every total in result.totals { is_total_of(total, whole) }
   }
 
   viewer = access.as_teammate(db, user, id)
-  lines = ledger.read_lines(db, viewer)
-  proof last_move_has_the_balance(lines)
+  charges = viewer.charges(db)
+  moves = charges.filter(charge => charge.moved != 0)
+  proof last_move_has_the_balance(charges)
   Overview {
     forecast: Forecast(viewer),
     promised_at: viewer.project.promise?.made_at,
-    totals: totals_by_task(lines, viewer.project.tasks),
-    latest: last_few(lines, 5),
-    latest_moves: last_few(lines.filter(line => line.moved != 0), 10),
+    totals: totals_by_task(charges, viewer.project.tasks, number => viewer.entry(db, number).title),
+    latest: ledger.read_lines(db, viewer, last_few(charges, 5)),
+    latest_moves: ledger.read_lines(db, viewer, last_few(moves, 10)),
   }
 }
 
 // A total has just its own task's slips and recoveries, and that task has moved the launch.
-spec fn is_total_of(total: TaskTotal, lines: [Line]) -> Bool {
-  total.lost == days_lost(total.task_id, lines)
-    and total.won_back == days_won_back(total.task_id, lines)
-    and any line in lines { line.task_id == total.task_id and line.moved != 0 }
+spec fn is_total_of(total: TaskTotal, charges: [Charge]) -> Bool {
+  total.lost == days_lost(total.task_id, charges)
+    and total.won_back == days_won_back(total.task_id, charges)
+    and any charge in charges { charge.task_id == total.task_id and charge.moved != 0 }
 }
 
-spec fn days_lost(task_id: Int, lines: [Line]) -> Int {
-  lines.sum(line => if line.task_id == task_id { max(line.moved, 0) } else { 0 })
+spec fn days_lost(task_id: Int, charges: [Charge]) -> Int {
+  charges.sum(charge => if charge.task_id == task_id { max(charge.moved, 0) } else { 0 })
 }
 
-spec fn days_won_back(task_id: Int, lines: [Line]) -> Int {
-  lines.sum(line => if line.task_id == task_id { max(-line.moved, 0) } else { 0 })
+spec fn days_won_back(task_id: Int, charges: [Charge]) -> Int {
+  charges.sum(charge => if charge.task_id == task_id { max(-charge.moved, 0) } else { 0 })
 }
 
-fn totals_by_task(lines: [Line], tasks: [Task]) -> List<TaskTotal> {
-  claim result.sum(total => total.lost - total.won_back) == lines.sum(line => line.moved)
-  claim every total in result { is_total_of(total, lines) }
-  claim every line in lines {
-    line.moved == 0 or any total in result { total.task_id == line.task_id }
+fn totals_by_task(
+  charges: [Charge],
+  tasks: [Task],
+  title_in_entry: fn(Int) -> Text,
+) -> List<TaskTotal> {
+  claim result.sum(total => total.lost - total.won_back) == charges.sum(charge => charge.moved)
+  claim every total in result { is_total_of(total, charges) }
+  claim every charge in charges {
+    charge.moved == 0 or any total in result { total.task_id == charge.task_id }
   }
 
   claim result.all_distinct(total => total.task_id)
 
   // A task goes by the title that it has now, or else by its last.
-  var titles = Map.of(lines, line => (line.task_id, copy line.title))
-  for task in tasks { titles[task.id] = task.title }
-  planned = Set.of(tasks.map(task => task.id))
+  titles = Map.of(tasks, task => (task.id, Text(task.title)))
+  last_entries = Map.of(charges, charge => (charge.task_id, charge.number))
 
   var totals = Map<Int, TaskTotal>()
-  for at, Line { task_id, moved, .. } in lines {
-    invariant totals.values().sum(it => it.lost - it.won_back) == lines[..at].sum(it => it.moved)
+  for at, Charge { task_id, moved, .. } in charges {
+    invariant totals.values().sum(it => it.lost - it.won_back) == charges[..at].sum(it => it.moved)
     invariant every id, so_far in totals {
-      so_far.task_id == id and is_total_of(so_far, lines[..at])
+      so_far.task_id == id and is_total_of(so_far, charges[..at])
     }
 
-    invariant every line in lines[..at] { line.moved == 0 or totals.has(line.task_id) }
+    invariant every charge in charges[..at] { charge.moved == 0 or totals.has(charge.task_id) }
 
     if moved == 0 { continue }
-    blank = TaskTotal { task_id, title: titles[task_id], is_dropped: not planned.has(task_id) }
+    title = titles.get(task_id) else title_in_entry(last_entries[task_id])
+    blank = TaskTotal { task_id, title, is_dropped: not titles.has(task_id) }
     edit total = totals.get_or_insert(task_id, blank)
     if moved > 0 { total.lost += moved } else { total.won_back -= moved }
   }
@@ -102,12 +108,14 @@ fn totals_by_task(lines: [Line], tasks: [Task]) -> List<TaskTotal> {
   totals.values().sorted_by(total => total.won_back - total.lost)
 }
 
-fn last_few(lines: [Line], count: Int) -> List<Line> { lines[max(0, lines.size - count)..] }
+fn last_few(charges: [Charge], count: Int) -> List<Charge> {
+  charges[max(0, charges.size - count)..]
+}
 
-proof fn last_move_has_the_balance(lines: [Line]) {
-  require ledger.has_running_balance(lines)
-  claim (lines.filter(line => line.moved != 0).last()?.days_late else 0)
-    == lines.sum(line => line.moved)
+proof fn last_move_has_the_balance(charges: [Charge]) {
+  require entry.has_true_balances(charges)
+  claim (charges.filter(charge => charge.moved != 0).last()?.days_late else 0)
+    == charges.sum(charge => charge.moved)
 
-  if lines.size > 0 { last_move_has_the_balance(lines[..lines.size - 1]) }
+  if charges.size > 0 { last_move_has_the_balance(charges[..charges.size - 1]) }
 }

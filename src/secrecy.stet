@@ -23,8 +23,13 @@ spec fn is_stranger(db: State, user: User, id: Text) -> Bool {
   }
 }
 
-pub fn hides_project(db: State, user: User, id: Text, task_id: Int?) -> ProofOnly<Bool>
-    fails nothing {
+pub fn hides_project(
+  db: State,
+  user: User,
+  id: Text,
+  task_id: Int?,
+  through: ledger.EntryNumber?,
+) -> ProofOnly<Bool> fails nothing {
   claim result
 
   empty = State {}
@@ -33,14 +38,14 @@ pub fn hides_project(db: State, user: User, id: Text, task_id: Int?) -> ProofOnl
     outcome(() => team.list(user, db, id)),
     outcome(() => forecast.get(user, db, id)),
     outcome(() => overview.get(user, db, id)),
-    outcome(() => ledger.lines(user, db, id, task_id)),
+    outcome(() => ledger.lines(user, db, id, task_id, through)),
   )
   told_of_nothing = (
     outcome(() => projects.heading(user, empty, id)),
     outcome(() => team.list(user, empty, id)),
     outcome(() => forecast.get(user, empty, id)),
     outcome(() => overview.get(user, empty, id)),
-    outcome(() => ledger.lines(user, empty, id, task_id)),
+    outcome(() => ledger.lines(user, empty, id, task_id, through)),
   )
 
   proof_only(not is_stranger(db, user, id) or identical(told, told_of_nothing))

@@ -76,13 +76,18 @@ pub fn State.add_entry(edit self, id: Text, number: Int, take written: Entry) {
 
 pub type LedgerRow = ((Text, Int), Private<Entry>)
 
-// One project's entries, with their keys. The oldest comes first.
-pub fn State.ledger_of(self, id: Text) -> List<LedgerRow> {
-  claim result.sum(row => days_moved(row.1)) == @total_moved(id)
+// The keys of one project's entries. The oldest comes first.
+pub fn State.ledger_keys(self, id: Text) -> List<(Text, Int)> {
+  claim result.sum(key => @moved_by(key)) == @total_moved(id)
+  claim every key in result { key.0 == id }
 
-  own = @ledger.all().under(id).to_list()
-  proof own_rows_make_the_total(@ledger.entries(), own, id)
-  own
+  keys = @ledger.all().under(id).keys()
+  proof own_keys_make_the_total(self, @ledger.entries(), keys, id)
+  keys
+}
+
+pub fn State.moved_by(self, key: (Text, Int)) -> Int {
+  if @ledger.get(key) is some(row) { days_moved(row) } else { 0 }
 }
 
 pub spec fn State.holds(self, id: Str, saved: Project) -> Bool {

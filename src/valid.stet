@@ -57,7 +57,7 @@ fn State.has_right_totals(self) -> Bool {
   }
 
   for (id, row) in @projects.all().to_list() {
-    if @ledger_of(id).sum(written => days_moved(written.1)) != balance(row) { return false }
+    if @ledger_keys(id).sum(key => @moved_by(key)) != balance(row) { return false }
   }
 
   true

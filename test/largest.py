@@ -41,7 +41,8 @@ with server():
         assert list(pool.map(lambda task: shorten(project, task), tasks[:40])) == [-2] * 40
 
 with server():
-    forecast, lines = call("overview/get", id=project)["forecast"], call("ledger/lines", id=project)
+    forecast = call("overview/get", id=project)["forecast"]
+    lines = call("ledger/lines", id=project)["lines"]
     distance = date.fromisoformat(forecast["launch"]) - date.fromisoformat(forecast["promised"])
     assert sum(line["moved"] for line in lines) == distance.days == -80
     assert len(forecast["chain"]) == TASKS
@@ -49,4 +50,4 @@ with server():
     # Half of the plan has to be routed around this one.
     middle = forecast["tasks"][TASKS // 2]["task"]
     call("planning/drop", id=project, seen=middle, reason="Cut")
-    assert call("ledger/lines", id=project)[-1]["days_late"] == -80 - DAYS
+    assert call("ledger/lines", id=project)["lines"][-1]["days_late"] == -80 - DAYS

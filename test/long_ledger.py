@@ -22,5 +22,12 @@ with server():
 
     [total] = call("overview/get", id=project)["totals"]
     assert total["lost"] == total["won_back"] == ENTRIES // 2
-    call("ledger/lines", id=project)
-    call("ledger/lines", id=project, task_id=tasks[0])
+    assert call("ledger/lines", id=project, task_id=tasks[0])["lines"] == []
+
+    numbers, through = [], None
+    while through != 0:
+        excerpt = call("ledger/lines", id=project, through=through)
+        numbers = [line["number"] for line in excerpt["lines"]] + numbers
+        through = numbers[0] - 1
+        assert excerpt["has_earlier"] == (through > 0)
+    assert numbers == list(range(1, ENTRIES + 1))

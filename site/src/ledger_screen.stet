@@ -7,14 +7,18 @@ import locale
 import time { Date }
 import extra/data_table { DataTable }
 import ../../share/wording
-import ../../src/ledger { Line }
+import ../../src/ledger { EntryNumber, Excerpt, Line }
 import ../../src/projects
 import ./entries { Move }
 import ./project_frame { ProjectFrame, ScreenHeader }
 
-view LedgerScreen(id: Text) at "/projects/{id}/ledger" in ProjectFrame {
+view LedgerScreen(
+  id: Text,
+  through: EntryNumber? = none,
+) at "/projects/{id}/ledger" in ProjectFrame {
   live heading = await Server.projects.heading(id)
-  live lines = await Server.ledger.lines(id)
+  live excerpt = await Server.ledger.lines(id, none, through)
+  live lines = @excerpt.lines
 
   <ScreenHeader project={@heading.settings.name} title="Ledger">
     if not @lines.is_empty() {
@@ -28,8 +32,26 @@ view LedgerScreen(id: Text) at "/projects/{id}/ledger" in ProjectFrame {
   } else if @lines.is_empty() {
     <p class="empty">"The schedule hasn't changed since the promise."</p>
   } else {
+    if @excerpt.has_earlier or through is not none {
+      <PartNotice project_id={id} excerpt={@excerpt} is_latest={through is none}/>
+    }
     <LedgerTable lines={@lines}/>
   }
+}
+
+view PartNotice(project_id: Str, excerpt: Excerpt, is_latest: Bool) {
+  first = excerpt.lines.first()?.number else return
+  last = first + excerpt.lines.size - 1
+
+  <p class="alert">
+    "This ledger is too long to show at once. The table, its search and the download have entries {first} to {last}."
+  </p>
+  <nav class="row" aria-label="Parts of the ledger">
+    if excerpt.has_earlier {
+      <a href="/projects/{project_id}/ledger?through={first - 1}">"Earlier entries"</a>
+    }
+    if not is_latest { <a href="/projects/{project_id}/ledger">"Latest entries"</a> }
+  </nav>
 }
 
 data LedgerRow {

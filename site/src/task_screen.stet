@@ -2,7 +2,7 @@
 import ../../share/plan { Task }
 import ../../share/wording
 import ../../src/forecast { Forecast, ScheduledTask }
-import ../../src/ledger { Line }
+import ../../src/ledger { Excerpt }
 import ../../src/projects
 import ../../src/revisions
 import ../../src/team
@@ -28,7 +28,7 @@ view TaskScreen(id: Text, task_id: Int) at "/projects/{id}/plan/{task_id}" in Pr
       if row.may_revise { <FinishButton project_id={id} task={row.task}/> }
     </ScreenHeader>
     <Warning row={row} shown={@shown}/>
-    <Figures row={row} shown={@shown} charged={@history.sum(line => line.moved)}/>
+    <Figures row={row} shown={@shown} charged={@history.moved}/>
     <div class="columns halves">
       if row.may_revise {
         <section>
@@ -36,7 +36,7 @@ view TaskScreen(id: Text, task_id: Int) at "/projects/{id}/plan/{task_id}" in Pr
           <RevisionForm project_id={id} task={row.task} shown={@shown}/>
         </section>
       }
-      <History lines={@history}/>
+      <History history={@history}/>
     </div>
     <Neighbors project_id={id} task={row.task} shown={@shown}/>
   } else {
@@ -97,13 +97,16 @@ view Figures(row: ScheduledTask, shown: Forecast, charged: Int) {
   </dl>
 }
 
-view History(lines: [Line]) {
+view History(history: Excerpt) {
   <section>
     <h2>"History"</h2>
-    if lines.is_empty() {
+    if history.lines.is_empty() {
       <p class="muted">"Nothing has been recorded against this task."</p>
     }
-    <EntryList lines={lines} has_titles={false}/>
+    <EntryList lines={history.lines} has_titles={false}/>
+    if history.has_earlier {
+      <p class="muted">"Its earlier entries are in the ledger."</p>
+    }
   </section>
 }
 
