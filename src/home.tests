@@ -1,9 +1,11 @@
 import test_tabs { css }
 import server/scenarios
+import ./account { joined }
 import ./cast { build }
 import ./main { play }
 import ./projects
 import ./revisions
+import ./team
 
 with scenarios
 
@@ -44,5 +46,20 @@ test "a draft can be deleted after someone has archived it" {
     atlas.bo.send(Server.home.set_archived(atlas.id, true))
     atlas.ann.send(Server.projects.delete(atlas.id, cast.contents(atlas.ann, atlas.id)))
     expect atlas.bo.send(Server.home.cards()).is_empty()
+  })
+}
+
+test "a stranger's projects aren't all worked out for someone who has archived them" {
+  set_time_limit(2m)
+  play(() => {
+    (atlas, mal) = (cast.with_plan(), joined("Mal"))
+    for n in 0..60 {
+      id = mal.send(Server.projects.create(cast.settings("Spam {n}")))
+      _ = mal.send(Server.team.add(id, cast.person("Bo", :contributor)))
+      atlas.bo.send(Server.home.set_archived(id, true))
+    }
+
+    shown = atlas.bo.send(Server.home.cards())
+    expect shown.size <= 24 and shown.any(card => card.name == "Atlas")
   })
 }
