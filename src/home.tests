@@ -63,3 +63,43 @@ test "a stranger's projects aren't all worked out for someone who has archived t
     expect shown.size <= 24 and shown.any(card => card.name == "Atlas")
   })
 }
+
+type ProjectCount = Int where 0 <= it <= 50
+
+test "each project is on just one page of up to 24, with the archived ones last" (
+  count: ProjectCount,
+  is_archived: [Bool; 50],
+) with test_tabs {
+  set_time_limit(5m)
+  check_pages(is_archived[..count])
+}
+
+test "a full page has no empty one after it" with test_tabs {
+  set_time_limit(2m)
+  check_pages(List.filled_by(each(24, 25, 48), n => n % 3 == 0))
+}
+
+fn check_pages(is_archived: [Bool]) {
+  play(() => {
+    ann = joined("Ann")
+    var current = List<Text>(), archived = List<Text>()
+    for n, is_put_away in is_archived {
+      id = ann.send(Server.projects.create(cast.settings("Project {n}")))
+      if is_put_away {
+        ann.send(Server.home.set_archived(id, true))
+        archived.insert(0, "Project {n}")
+      } else {
+        current.insert(0, "Project {n}")
+      }
+    }
+
+    (tab, expected) = (ann.open_tab("/"), current + archived)
+    for i, names in expected.chunks(24) {
+      if i > 0 { tab.click("Next page") }
+      if tab.count(css("details:not([open])")) > 0 { tab.click(css("summary")) }
+      expect tab.texts(css(".card h2")) == names and tab.is_visible("Previous page") == (i > 0)
+    }
+
+    expect not tab.is_visible("Next page")
+  })
+}
