@@ -47,4 +47,4 @@ Anyone with an account can start a project, and is its manager. Roles belong to 
 - If several chains tie for the launch, one is shown, and the other tasks without slack are named under it.
 - The forecast moves only when someone changes the plan, and never just because time has passed. Marking a task finished doesn't change its length.
 - A task whose last day has passed, by the reader's own clock, is shown as overdue until it's revised or marked finished.
-- Anyone can archive a project, which only tucks it away in their own list.
+- Anyone can archive a project, which only tucks it away in their own list. That list has 24 projects to a page, with the archived ones last.

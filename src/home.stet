@@ -19,9 +19,21 @@ pub data ProjectCard {
   is_archived: Bool,
 }
 
-// The newest comes first.
-export query cards(user: User, db: State) -> List<ProjectCard> {
-  access.project_ids(db, user).reversed().map(id => {
+// Anyone can put this person on any number of teams, and each card takes a whole forecast.
+const page_size = 24
+
+pub type PageNumber = Int where it >= 1
+
+export query page_count(user: User, db: State) -> Int {
+  access.project_ids(db, user).size.ceil_div(page_size)
+}
+
+// The newest comes first, but those that are archived follow all the others.
+export query cards(user: User, db: State, page: PageNumber = 1) -> List<ProjectCard> {
+  ids = access.project_ids(db, user).reversed().sorted_by(id => db.archived.has((id, user.id)))
+  pages = ids.chunks(page_size)
+  on_page = pages.get(page - 1) else return []
+  on_page.map(id => {
     viewer = access.as_teammate(db, user, id)
     Forecast { calendar, launch, promised, days_late, tasks, .. } = Forecast(viewer)
     ProjectCard {

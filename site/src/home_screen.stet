@@ -2,14 +2,15 @@
 import icons { Icon }
 import locale
 import ../../share/wording
-import ../../src/home { ProjectCard }
+import ../../src/home { PageNumber, ProjectCard }
 import ./entries { tone }
 import ./layout { Shell }
 import ./project_forms { NewProjectDialog }
 import ./task_status { TaskStatus, dates }
 
-view HomeScreen() at "/" in Shell {
-  live cards = await Server.home.cards()
+view HomeScreen(page: PageNumber = 1) at "/" in Shell {
+  live cards = await Server.home.cards(page)
+  live page_count = await Server.home.page_count()
   live current = @cards.filter(card => not card.is_archived)
   live archived = @cards.filter(card => card.is_archived)
   var is_starting = false
@@ -21,7 +22,7 @@ view HomeScreen() at "/" in Shell {
       <Icon name={icons.plus}/>"New project"
     </button>
   </header>
-  if @cards.is_empty() {
+  if @page_count == 0 {
     <p class="empty">
       "You aren't on any projects yet. Start one, or ask its manager to add your email address."
     </p>
@@ -37,6 +38,13 @@ view HomeScreen() at "/" in Shell {
         for card in @archived { <Card card={card}/> }
       </ul>
     </details>
+  }
+  if page > 1 or @page_count > 1 {
+    <nav class="row" aria-label="Pages">
+      <span class="muted">"Page {page} of {@page_count}"</span>
+      if page > 1 { <a href="/?page={page - 1}">"Previous page"</a> }
+      if page < @page_count { <a href="/?page={page + 1}">"Next page"</a> }
+    </nav>
   }
   if @is_starting { <NewProjectDialog on.close={@is_starting = false}/> }
 }
