@@ -19,7 +19,7 @@ These are **proved** for every mutation, and are also checked as each change is 
 - That entry has the right task, title, owner, author and time, and says just what changed. No other task's length or prerequisites change with it, except to close the chain around a dropped task.
 - A new promise is the plan as it stood, with that plan's launch date. A promise is never changed or deleted, and nor is an entry.
 - Every prerequisite is in the plan, and no task waits for itself, however indirectly.
-- Every task has an owner on the team who isn't a sponsor, and every project has a manager.
+- Every task has an owner on the team who isn't a sponsor, and every project has a manager. No two teammates share an id or an address, so nobody can pass for a task's owner.
 
 These are **proved** of what the server sends:
 - The forecast's days late are the distance between its two dates, and none of its tasks starts before a prerequisite has ended.

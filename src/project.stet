@@ -43,13 +43,29 @@ pub fn Project.can_own_tasks(self, person_id: Int) -> Bool {
 
 pub fn Project.has_manager(self) -> Bool { @team.any(person => person.role is :manager) }
 pub fn Project.has_owners(self) -> Bool { @tasks.all(task => @can_own_tasks(task.owner)) }
-pub fn Project.has_issued_ids(self) -> Bool { @tasks.all(task => task.id <= @last_id) }
+
+pub fn Project.has_issued_ids(self) -> Bool {
+  @tasks.all(task => task.id <= @last_id) and @team.all(person => person.id <= @last_id)
+}
+
+// A task's owner is an id, so anyone else who had that id could revise it too.
+pub fn Project.has_distinct_people(self) -> Bool {
+  every i in 0..@team.size {
+    every j in 0..i {
+      @team[j].id != @team[i].id and @team[j].address != @team[i].address
+    }
+  }
+}
 
 // What's true of every saved project (valid.stet).
 pub spec fn Project.is_sound(self) -> Bool {
   opaque
 
-  @has_manager() and @has_owners() and @has_issued_ids() and plan.is_ordered(@tasks)
+  @has_manager()
+    and @has_owners()
+    and @has_issued_ids()
+    and @has_distinct_people()
+    and plan.is_ordered(@tasks)
 }
 
 pub fn Project.owner_of(self, task: Task) -> Teammate {

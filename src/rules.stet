@@ -149,7 +149,10 @@ pub State is saved_state.Stored {
     checks.guard_rule("every task comes after its prerequisites", is_in_order)
 
     has_issued_ids = after.all_saved_projects(before, saved => saved.has_issued_ids())
-    checks.guard_rule("no task has an id that's still to be given out", has_issued_ids)
+    checks.guard_rule("no task or teammate has an id that's still to be given out", has_issued_ids)
+
+    has_distinct_people = after.all_saved_projects(before, saved => saved.has_distinct_people())
+    checks.guard_rule("no two teammates share an id or an address", has_distinct_people)
 
     // At a start `before` is empty, so this reads every row, whichever release saved it.
     checks.guard_rule(

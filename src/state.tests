@@ -99,9 +99,18 @@ test "every task comes after its prerequisites" {
   expect circle.contains("comes after")
 }
 
-test "no task has an id that's still to be given out" {
+test "no task or teammate has an id that's still to be given out" {
   expect objection("ann", db => db.edit_project(it => { it.last_id -= 1 }))
     .contains("still to be given out")
+  expect objection("ann", db => db.edit_project(it => { it.team[3].id = 6 }))
+    .contains("still to be given out")
+}
+
+test "no two teammates share an id or an address" {
+  expect objection("ann", db => db.edit_project(it => { it.team[3].id = 1 }))
+    .contains("no two teammates")
+  expect objection("ann", db => db.edit_project(it => { it.team[3].address = "bo@example.com" }))
+    .contains("no two teammates")
 }
 
 // Ann fixes a draft's promise, and alters the project as she does.

@@ -40,6 +40,7 @@ fn State.has_sound_projects(self) -> Bool {
         and saved.is_balanced()
         and saved.has_owners()
         and saved.has_issued_ids()
+        and saved.has_distinct_people()
         and plan.is_in_order(saved.tasks)) {
       return false
     }
