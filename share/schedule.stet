@@ -91,11 +91,20 @@ pub fn controlling_chain(tasks: [Task]) -> List<Int> {
   claim every i in result { 0 <= i < tasks.size }
   claim every n in 1..result.size { tasks[result[n]].prerequisites.has(tasks[result[n - 1]].id) }
   claim result.sum(i => days_at(tasks, i)) == length(tasks)
+  claim result.is_empty() == tasks.is_empty()
+  claim if result.last() is some(last) { end_days(tasks)[last] == length(tasks) }
+  claim every n, i in result {
+    end_days(tasks)[i] - tasks[i].days == if n == 0 { 0 } else { end_days(tasks)[result[n - 1]] }
+  }
 
   ends = end_days(tasks)
   var chain = List<Int>(), day = length(tasks)
   for i, task in reverse tasks {
     invariant chain.sum(link => days_at(tasks, link)) + day == length(tasks)
+    invariant chain.is_empty() or day == ends[chain[0]] - tasks[chain[0]].days
+    invariant every n in 1..chain.size {
+      ends[chain[n]] - tasks[chain[n]].days == ends[chain[n - 1]]
+    }
 
     // Until the chain reaches day 0, its next link is among the tasks that are left.
     invariant day == 0 or any j in 0..i {

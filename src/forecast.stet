@@ -48,8 +48,26 @@ pub spec fn Forecast.has_true_spans(self) -> Bool {
   }
 }
 
+// The chain runs from day 0 to the launch, each of its tasks waits for the one before and starts as
+// that ends, and no task ends after it.
+pub spec fn Forecast.has_true_chain(self) -> Bool {
+  opaque
+
+  last = @chain.last() else return @tasks.is_empty()
+  (every at in @chain { 0 <= at < @tasks.size })
+    and @tasks[@chain[0]].span.start == 0
+    and @launch == @calendar.end_date(@tasks[last].span.end)
+    and (every row in @tasks { row.span.end <= @tasks[last].span.end })
+    and every n in 1..@chain.size {
+      @tasks[@chain[n]].task.prerequisites.has(@tasks[@chain[n - 1]].task.id)
+        and @tasks[@chain[n]].span.start == @tasks[@chain[n - 1]].span.end
+    }
+}
+
 export query get(user: User, db: State, id: Text) -> Forecast {
-  claim if succeeds and db.is_valid() { result.has_true_distance() and result.has_true_spans() }
+  claim if succeeds and db.is_valid() {
+    result.has_true_distance() and result.has_true_spans() and result.has_true_chain()
+  }
 
   Forecast(access.as_teammate(db, user, id))
 }
@@ -61,6 +79,7 @@ pub fn Forecast.new(viewer: Viewer) -> Forecast {
   claim result.promised == viewer.project.promise?.launch
   claim if viewer.project.is_in_balance() { result.has_true_distance() }
   claim if viewer.project.is_sound() { result.has_true_spans() }
+  claim if viewer.project.is_sound() { result.has_true_chain() }
 
   saved = viewer.project
   Forecast {

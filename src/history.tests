@@ -171,6 +171,10 @@ fn compare_forecast(shown: Forecast, plain: Model) {
     expect row.owner == Person.all[row.task.owner].label
     expect row.span == span_of(plain.tasks, row.task.id)
     expect row.promised == span_of(plain.promised else [], row.task.id)
+
+    // The first day past its slack costs the launch just one.
+    late = Task { ..row.task, days: row.task.days + row.slack + 1 }
+    expect model.length_of(plain.tasks_with(late)) == model.length_of(plain.tasks) + 1
   }
 }
 

@@ -92,7 +92,7 @@ pub fn Model.finish(edit self, author: Person, task: Task, is_finished: Bool) ->
   true
 }
 
-fn Model.tasks_with(self, changed: Task) -> List<Task> {
+pub fn Model.tasks_with(self, changed: Task) -> List<Task> {
   @tasks.map(task => if task.id == changed.id { copy changed } else { copy task })
 }
 

@@ -27,7 +27,9 @@ pub data Overview {
 export query get(user: User, db: State, id: Text) -> Overview {
   // Every part of the screen agrees with the forecast.
   claim if succeeds and db.is_valid() {
-    result.forecast.has_true_distance() and result.forecast.has_true_spans()
+    result.forecast.has_true_distance()
+      and result.forecast.has_true_spans()
+      and result.forecast.has_true_chain()
   }
 
   claim if succeeds and db.is_valid() {
