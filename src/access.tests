@@ -4,8 +4,9 @@ import server/scenarios { TestClient, anonymous }
 import server/two_worlds
 import ../share/teammate { TeamRole }
 import ./account { joined, signed_in }
-import ./cast { build, person, sam_id }
+import ./cast { Cast, build, person, sam_id }
 import ./forecast
+import ./home
 import ./main { play }
 import ./people { invited }
 import ./planning { TaskDetails }
@@ -56,6 +57,38 @@ test "outsiders, even the site's admin, can't tell that a launch has slipped" wi
       _ = outsider.post_call(Server.team.update(id, sam_id, Edit.of(sam, sam)))
     }
   })
+}
+
+test "a stranger's write is answered just as if the project didn't exist" with scenarios {
+  is_promised = each(false, true)
+  play(() => {
+    atlas = if is_promised { cast.with_promise() } else { cast.with_plan() }
+    for outsider in [joined("mal"), signed_in("admin")] {
+      refusals = try_writes(outsider, atlas.id, atlas)
+      expect refusals == try_writes(outsider, "nothing", atlas)
+      expect refusals.all(refusal => refusal.0 == 404)
+    }
+  })
+}
+
+// Sends each of a project's mutations, with what's in `atlas`, and returns the statuses and bodies.
+fn try_writes(client: TestClient, id: Str, atlas: Cast) -> List<(Int, Text)> {
+  (task, sam, settings) = (atlas.task(build), person("Sam", :sponsor), cast.settings("Atlas"))
+  (details, estimate) = (TaskDetails(task), Estimate { task_id: build, days: task.days })
+  [
+    client.post_call(Server.home.set_archived(id, true)),
+    client.post_call(Server.planning.add(id, details, "Why")),
+    client.post_call(Server.planning.update(id, build, Edit.of(details, details))),
+    client.post_call(Server.planning.drop(id, Seen.of(task), "Why")),
+    client.post_call(Server.projects.update(id, Edit.of(settings, settings))),
+    client.post_call(Server.projects.promise(id, cast.proposal(atlas.ann, atlas.id))),
+    client.post_call(Server.projects.delete(id, cast.contents(atlas.ann, atlas.id))),
+    client.post_call(Server.revisions.revise(id, Seen.of(estimate), 11, "Why")),
+    client.post_call(Server.revisions.set_finished(id, build, true)),
+    client.post_call(Server.team.add(id, sam)),
+    client.post_call(Server.team.update(id, sam_id, Edit.of(sam, sam))),
+    client.post_call(Server.team.remove(id, Seen.of(Member { id: sam_id, details: sam }))),
+  ].map(reply => (Int(reply.status()), reply.body.utf8_lossy()))
 }
 
 // List what a lower role may use after `except`, so that a route that's added later is refused too.
