@@ -25,7 +25,7 @@ These are **proved** of what the server sends:
 - The forecast's days late are the distance between its two dates, and none of its tasks starts before a prerequisite has ended.
 - Its controlling chain runs from the start to the launch with no gap. Each of its tasks waits for the one before, and no task ends after it.
 - Each running balance in a reply is the one before plus its own move, from 0 at the ledger's first line. The ledger's last line has the forecast's days late and launch date, and the chart's last move ends on those days late too.
-- A reply of the ledger's lines stops once it has about 2 MB of text.
+- A reply of the ledger's lines stops once it has about 2 MB of text, and only then says that it has left earlier ones out.
 - The totals by task add up to the forecast's days late. Each has just its own task's slips and recoveries, and a task whose entries all moved nothing has none.
 - Someone who isn't on a team, and asks for its heading, team, forecast, overview or ledger, is told just what an empty server would tell them. The compiler checks that no query can open a project's rows without the same test of the team.
 

@@ -106,6 +106,9 @@ export query lines(
   claim if succeeds { fits_a_reply(result.lines) }
   claim if succeeds and task_id is none { result.has_running_balance() }
 
+  // So a ledger that fits is sent whole.
+  claim if succeeds and result.has_earlier { result.lines.sum(line => line.bytes()) >= reply_bytes }
+
   // The whole ledger ends where the forecast stands.
   claim if succeeds
       and db.is_valid()
