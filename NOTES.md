@@ -3,6 +3,16 @@
 ## Open questions
 The brief leaves these open. Each says what the app does today.
 
+**These can do harm, so settle them before a release.**
+- **How much may one account save?** There's no limit, and anyone may join. One account can fill a 512 MB server in under a minute, and other people's saves are then soon refused too. Nobody can delete a promised project to make room. The alternatives are joining by invitation only (share/joining.stet), or a quota and a way for an admin to remove a project.
+- **Must someone agree to be on a team?** No, and they can't leave. A stranger's projects can bury theirs until each is archived. The alternative is an invitation to accept.
+- **Who pays for work that's put into the middle of a chain?** The task that's made to wait for it. If a 3-day Audit is added beside Ship, and Ship is then made to wait for it, Ship and its owner are charged 3 days and Audit none. The alternative is to say what a new task holds up as it's added, and charge it.
+- **May a revision contradict what has happened?** Yes. A task can be cut to fewer days than have gone by, and be credited. A task that grows pushes back even the finished tasks after it, and is charged. The alternative is to pin a finished task's dates, and refuse an unfinished one's end in the past.
+- **Is a manager trusted with the names in the ledger?** Yes. She can take a teammate's name for a while, so that her entry reads "by Bo". Its true address is only in the tooltip and the download. She can also give a task to someone just before it slips, with no entry. The alternative is to record renames and new owners.
+- **What if a project's only manager has left?** Nobody can take over, since the site's admins get nothing in a project. Owners can still revise. The alternative is to let an admin appoint a manager.
+- **May an address have letters outside ASCII?** The server lets émile@example.com join, but a manager can't put it on a team. Allowing that needs a rule for which spellings are the same person. The alternative is to refuse it at joining too.
+
+**The rest:**
 - **Is a day a calendar day or a working day?** The manager chooses for each project: Monday to Friday, or every day. Lengths, slips and the launch's distance from its promise are all counted in those days. Public holidays aren't known.
 - **Does blame ever move afterward?** No. If A slips five days, B then grows into the room that this made, and A shrinks back, the launch is still five days late and the ledger still charges A. B's delay left the launch unmoved, so it's never blamed. The controlling chain shows that B now holds the launch.
 - **When two overlapping delays arrive together, who pays?** The one that's saved first. The second is charged only what it adds.

@@ -36,13 +36,13 @@ These are **proved** of the functions that work them out:
 
 **Where the proofs stop.**
 - They take Stet's store and sign-in at their word, including that changes are saved one at a time.
-- They say nothing of a call that panics, or that a permitted change is accepted.
+- They say nothing of a call that panics or runs out of memory, or that a permitted change is accepted.
 - They rely on the saved plans being in order and the sums being right (src/valid.stet). That's proved of each change, and **checked at a start** for rows that another release saved. Nothing checks afterward what an older entry says.
 - They count in a project's own days, and take the calendar's word for which dates those are.
 
-The rest is **only tested.** That includes that a permitted change is accepted and saved as it was asked for; which dates are working days; slack; that no two tasks or teammates share a name; the names and reasons in a reply; the order of the totals; the list of projects; that a stranger's writes give nothing away; and all that the screens show. The rules about an account's name, address and archive are **checked on every save,** and tested, but not proved.
+The rest is **only tested.** That includes that a permitted change is accepted and saved as it was asked for; which dates are working days; slack; that no two tasks or teammates share a name; the names and reasons in a reply; one task's history and its sum; the order of the totals; that a promise or a deletion is of the draft that was shown; the list of projects; that a stranger's writes give nothing away; and all that the screens show. The rules about an account's name, address and archive are **checked on every save,** and tested, but not proved.
 
-One scene draws a plan and then a history of adds, drops, relinks, new owners and revisions, by everyone on the team. It compares what the server accepts and shows with a plain model. There are also scenes for several people reporting at once, screens that are out of date, lost replies, crashes and strangers.
+One scene draws a plan and then a history of adds, drops, relinks, new owners and revisions, by everyone on the team. It compares what the server accepts and shows with a plain model. There are also scenes for several people reporting at once, screens that are out of date, lost replies, crashes and strangers. The scripts in test/ give the built server the largest plan, and a ledger of 120 MB. A read still goes through the figures of every entry, so it slows as a ledger grows.
 
 ## Reading the code
 - share/ has the plan, the schedule and the calendar, as plain functions that both sides use.
@@ -55,7 +55,7 @@ The page uses Stet's look, data table, dialogs, toasts, menus, tooltips, MultiSe
 ## Putting it online
 Stet's pages are experimental, and `stet doc KNOWN.pages` lists their known bugs.
 
-Anyone can join, with a code that's mailed to their address, unless share/joining.stet says otherwise. So nobody can join until the server can send mail, or has SMTP=log to print it. The site's staff can invite people and disable them. Its admins also give those roles, and can demote or disable each other. Neither can see a project unless they're on its team.
+Anyone can join, with a code that's mailed to their address, unless share/joining.stet says otherwise. So nobody can join until the server can send mail, or has SMTP=log to print it. Nothing limits how much an account saves, so read NOTES.md's first question before you let strangers reach it. The site's staff can invite people and disable them. Its admins also give those roles, and can demote or disable each other. Neither can see a project unless they're on its team.
 
 For a hosting service, run `stet release --verify --target x86_64-linux-gnu` and then `stet deploy docker`, which adds a Dockerfile and out/backup. Ship everything in out/, and give it these settings. `stet doc DEPLOY BACKUPS` has the rest.
 - HOST=0.0.0.0 serves other machines, and PORT is 8080 by default. HOSTS lists the names that people call it by, separated by commas, such as notes.example.com or a router's nas.lan or nas.fritz.box. The server refuses any other, apart from an address or a local name such as localhost.
