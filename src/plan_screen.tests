@@ -86,7 +86,7 @@ pub fn pick_prerequisite(tab: BrowserTab, title: Str) {
   tab.click(css("[role=option]", text: title))
 }
 
-fn fill_in_task(tab: BrowserTab, title: Str, days: Int) {
+pub fn fill_in_task(tab: BrowserTab, title: Str, days: Int) {
   tab.click("Add task")
   tab.type("Task name", title)
   tab.type("Owned by", "Bo")
