@@ -21,10 +21,12 @@ pub fn is_same_schedule(was: [Task], now: [Task]) -> Bool {
 }
 
 // Whether `change` is just what happened to this task, and no other task's timing changed, except
-// to close the chain around one that was dropped.
+// to wait for one that was added, or to close the chain around one that was dropped.
 fn is_whole_change(change: Change, task_id: Int, was: [Task], now: [Task]) -> Bool {
   match (change, with_id(was, task_id), with_id(now, task_id)) {
-    (:added(days), none, some(later)) => days == later.days and keeps_others(task_id, was, now)
+    (:added(days), none, some(later)) => days == later.days and only_holds_up([], task_id, was, now)
+    (:inserted(days, held_up), none, some(later)) =>
+      days == later.days and only_holds_up(held_up, task_id, was, now)
     (:dropped(days), some(earlier), none) =>
       days == earlier.days and closes_chain(earlier, was, now)
     (:revised(from, to), some(earlier), some(later)) => from == earlier.days
@@ -55,6 +57,23 @@ fn is_same_timing(a: Task, b: Task) -> Bool {
 fn keeps_others(task_id: Int, was: [Task], now: [Task]) -> Bool {
   was.all(earlier => earlier.id == task_id or now.any(later => is_same_timing(earlier, later)))
     and now.all(later => later.id == task_id or was.any(earlier => earlier.id == later.id))
+}
+
+// Whether these are the titles of just the tasks that wait for the new one, and that's all that has
+// changed about any other task.
+fn only_holds_up(titles: [Text], new_id: Int, was: [Task], now: [Task]) -> Bool {
+  now.size == was.size + 1
+    and was.all(earlier => now.any(later => at_most_gains(new_id, earlier, later)))
+    and now.all(task => not task.prerequisites.has(new_id) or titles.has(task.title))
+    and titles.all(title => now.any(task => task.title == title and task.prerequisites.has(new_id)))
+}
+
+fn at_most_gains(new_id: Int, was: Task, now: Task) -> Bool {
+  if was.id != now.id { return false }
+  if not now.prerequisites.has(new_id) { return now == was }
+  now == Task { ..was, prerequisites: now.prerequisites }
+    and was.prerequisites.all(id => now.prerequisites.has(id))
+    and now.prerequisites.all(id => id == new_id or was.prerequisites.has(id))
 }
 
 fn closes_chain(dropped: Task, was: [Task], now: [Task]) -> Bool {

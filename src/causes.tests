@@ -21,6 +21,22 @@ test "an addition has to be of a new task, at its length, and of nothing else" {
   expect not passes(:added(5), 5, edited([task(5, 5), extra]))
 }
 
+test "an addition changes no other task, except that those it names now wait for it" {
+  (new, waiting, told) = (task(5, 5), task(3, 3, [2, 5]), Change.inserted(5, ["Task 3"]))
+  expect passes(told, 5, edited([new, waiting]))
+  expect not passes(:inserted(6, ["Task 3"]), 5, edited([new, waiting]))
+  expect not passes(told, 5, edited([new]))
+  expect not passes(told, 5, edited([new, waiting, task(4, 4, [5])]))
+  expect not passes(:inserted(5, ["Task 3", "Task 4"]), 5, edited([new, waiting]))
+  for altered in [task(3, 3, [5]), task(3, 3, [2, 4, 5]), task(3, 9, [2, 5])] {
+    expect not passes(told, 5, edited([new, altered]))
+  }
+
+  expect not passes(told, 5, edited([new, Task { ..waiting, owner: 1 }]))
+  expect not passes(told, 5, edited([new, waiting, Task { ..task(4, 4), is_finished: true }]))
+  expect not passes(:added(5), 5, edited([new, Task { ..task(4, 4), title: "Other" }]))
+}
+
 test "a revision has to change that length, and nothing else" {
   expect passes(:revised(2, 9), 2, edited([task(2, 9, [1])]))
   expect not passes(:revised(2, 2), 2, sample())

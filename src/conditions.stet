@@ -87,7 +87,7 @@ fn is_in_proportion(written: Entry?) -> Bool {
   Entry { change, moved, .. } = written else return false
   match change {
     :revised(from, to) => min(0, to - from) <= moved <= max(0, to - from)
-    :added(days) => 0 <= moved <= days
+    :added(days) | :inserted(days, _) => 0 <= moved <= days
     :dropped(days) => -days <= moved <= 0
     :relinked(_, _) => true
   }

@@ -18,7 +18,7 @@ with scenarios
 // Short lengths make ties common. A pick stands for one of the tasks that the plan has by then.
 type ShortDays = Int where 1 <= it <= 6
 type Pick = Int where 0 <= it <= 11
-data NewTask { owner: Person, days: ShortDays, links: [Pick?; 3] }
+data NewTask { owner: Person, days: ShortDays, links: [Pick?; 3], holds_up: [Pick?; 2] }
 
 // A part that's none stays as it is.
 data Update { is_renamed: Bool, owner: Person?, links: [Pick?; 2]? }
@@ -46,7 +46,7 @@ test "the server agrees with a plain model, whoever changes whatever" (
     var plain = Model {}
     for task in planned { _ = add(atlas, edit plain, :ann, task) }
     for step in drafted { play_step(atlas, edit plain, step) }
-    expect add(atlas, edit plain, :ann, NewTask { ..planned[0], owner: :bo })
+    expect add(atlas, edit plain, :ann, NewTask { ..planned[0], owner: :bo, holds_up: [none; 2] })
     atlas.ann.send(Server.projects.promise(atlas.id, cast.proposal(atlas.ann, atlas.id)))
     plain.promised = plain.tasks
     for step in promised { play_step(atlas, edit plain, step) }
@@ -109,8 +109,10 @@ fn add(atlas: Cast, edit plain: Model, author: Person, drawn: NewTask) -> Bool {
     prerequisites: picked(plain, drawn.links),
   }
 
-  agree(plain.add(author, task), () => {
-    given_id = client_of(atlas, author).send(Server.planning.add(atlas.id, as_typed(task), reason))
+  holds_up = picked(plain, drawn.holds_up)
+  agree(plain.add(author, task, holds_up), () => {
+    adding = Server.planning.add(atlas.id, as_typed(task), reason, jumbled(holds_up))
+    given_id = client_of(atlas, author).send(adding)
     expect given_id == id
   })
 }
@@ -140,12 +142,11 @@ fn picked(plain: Model, picks: [Pick?]) -> List<Int> {
   ids.filter(id => picks.any(pick => pick is some(n) and ids[n % ids.size] == id))
 }
 
-// A caller may send prerequisites in any order, and repeat them.
+// A caller may send ids in any order, and repeat them.
+fn jumbled(ids: [Int]) -> List<Int> { ids.reversed() + ids }
+
 fn as_typed(task: Task) -> TaskDetails {
-  TaskDetails {
-    ..TaskDetails(task),
-    prerequisites: task.prerequisites.reversed() + copy task.prerequisites,
-  }
+  TaskDetails { ..TaskDetails(task), prerequisites: jumbled(task.prerequisites) }
 }
 
 fn compare(atlas: Cast, plain: Model) {
@@ -191,5 +192,6 @@ fn as_modeled(line: Line) -> Line {
     modeled.change = :relinked(added.sorted(), removed.sorted())
   }
 
+  if line.change is :inserted(days, held_up) { modeled.change = :inserted(days, held_up.sorted()) }
   modeled
 }

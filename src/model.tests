@@ -42,10 +42,20 @@ fn Model.leads_to(self, ids: [Int], wanted: Int) -> Bool {
 // ## Changes
 // Each returns false, and changes nothing, if the server should refuse it.
 
-pub fn Model.add(edit self, author: Person, task: Task) -> Bool {
+pub fn Model.add(edit self, author: Person, task: Task, holds_up: [Int]) -> Bool {
   if author is not :ann or task.owner == Int(Person.sam) { return false }
+  if holds_up.any(id => @leads_to(task.prerequisites, id)) { return false }
+
+  var tasks = @tasks + [task]
+  for edit other in tasks {
+    if holds_up.has(other.id) { other.prerequisites.push(task.id) }
+  }
+
+  if @promised is not none and length_of(tasks) > length_of(@tasks) + task.days { return false }
   @last_id = task.id
-  @record(author, task, :added(task.days), @tasks + [task])
+  change: Change =
+    if holds_up.is_empty() { :added(task.days) } else { :inserted(task.days, @titles(holds_up)) }
+  @record(author, task, change, tasks)
   true
 }
 

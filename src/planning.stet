@@ -29,7 +29,9 @@ export mutation add(
   id: Text,
   details: TaskDetails,
   reason: Reason? = none,
+  holds_up: List<Int> = [],
 ) -> Int {
+  _ = holds_up
   viewer = access.as_manager(db, user, id)
   var changed = copy viewer.project
   if changed.tasks.size >= max_tasks {

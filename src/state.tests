@@ -280,6 +280,22 @@ test "a slip has no more days than its task grew by" {
   expect objection_to_forgery(it => { it.change = told }).contains("no more days")
 }
 
+test "an addition costs no more than its length, whatever it holds up" {
+  (prerequisites, moved, rule) = each((List<Int>(), 0, ""), ([build], 8, "no more days"))
+  found = objection("ann", db => {
+    db.edit_project(it => {
+      it.tasks.push(Task { id: it.new_id(), title: "Check", owner: 0, days: 1, prerequisites })
+      it.tasks[1].prerequisites = [it.last_id]
+    })
+
+    written = db.new_entry("ann", docs + 1, :inserted(1, ["Docs"]), moved)
+    db.edit_project(it => it.tasks.swap(1, 2))
+    db.write_entry(written)
+  })
+
+  expect found.contains(rule) and found.is_empty() == rule.is_empty()
+}
+
 test "a recovery has no more days than its task shrank by" {
   told = each(Change.revised(9, 8), Change.revised(6, 8), Change.added(8), Change.dropped(1))
   boasting = objection("ann", db => {
