@@ -1,7 +1,6 @@
 # Notes
 
 ## Open questions
-- **Who pays for work that's put into the middle of a chain?** The task that's made to wait for it. If a 3-day Audit is added beside Ship, and Ship is then made to wait for it, Ship and its owner are charged 3 days and Audit none. The alternative is to say what a new task holds up as it's added, and charge it.
 - **Can an entry pass for someone else's?** Yes. A manager can take a teammate's name for a while, so that her entry reads "by Bo". Its true address is only in the tooltip and the download.
 - **May an address have letters outside ASCII?** The server lets émile@example.com join, but a manager can't put it on a team. Allowing that needs a rule for which spellings are the same person. The alternative is to refuse it at joining too.
 
@@ -25,6 +24,8 @@ Anyone with an account can start a project, and is its manager. Roles belong to 
 8. Every task has an owner on the team, and every project has a manager.
 9. Nobody outside a project's team can see anything of it.
 10. Apart from an admin named in the server's settings, nobody gets an account without an invitation.
+11. Adding a task to a promised plan makes exactly one entry, against that task, for just the days that the launch moved, and never more than its length. A refused addition changes nothing.
+12. An addition changes no other task, except that those its entry names now wait for it.
 
 ## Other rules
 - Staff and admins invite people, and no screen suggests creating an account. An account from before that rule still works.
@@ -44,6 +45,8 @@ Anyone with an account can start a project, and is its manager. Roles belong to 
 - Someone who owns a task can't be removed or made a sponsor until it's given to someone else.
 - A plan has up to 300 tasks, each of 1 to 999 days, and no two share a name.
 - Names count as the same if they differ only in case, spacing or invisible characters. Letters from different scripts still differ, even if they look alike.
+- As a manager adds a task, she can choose any tasks that it holds up, and each gains it as a prerequisite. The form shows the cost first, and the entry names those tasks wherever it's shown or downloaded.
+- An addition is refused if it makes a circle, or names a task that's no longer in the plan. After the promise it's also refused if it would move the launch by more than its own length, and she's told to change the held-up tasks' prerequisites first. One that reorders old work at no more than that cost is accepted.
 - When a task is dropped, those that waited for it wait for its prerequisites instead.
 - A promise needs a task, and a launch date that hasn't passed. It fixes the start date and the days that count too. Until then the project is a draft, which records nothing and can be deleted.
 - A promise is stopped if the tasks or the calendar have changed since they were shown. So is deleting a draft, if anything in it has. The manager can look, and press again.

@@ -2,7 +2,7 @@
 
 A project forecast that records which task cost the launch each lost day, and which won days back.
 
-A **manager** puts people on a project's team, enters its tasks, and fixes the plan as the promise. **Owners** revise how long their tasks will take, and see what that would cost before they save it. **Sponsors** see the forecast, the chain of tasks that controls it, and a ledger of every day lost and won back, with the reasons. [NOTES.md](NOTES.md) has the rules and the open questions.
+A **manager** puts people on a project's team, enters its tasks, and fixes the plan as the promise. If she adds work later, she says which tasks it holds up, and it's charged the days that it costs. **Owners** revise how long their tasks will take, and see what that would cost before they save it. **Sponsors** see the forecast, the chain of tasks that controls it, and a ledger of every day lost and won back, with the reasons. [NOTES.md](NOTES.md) has the rules and the open questions.
 
     stet run --watch       # serves it at http://127.0.0.1:8081, and prints the code that it would mail you to join
     stet test --scripts    # needs Node 22.15 or later, Python 3 and Chromium
@@ -14,9 +14,10 @@ These are **proved** for every mutation, and are also checked as each change is 
 - Only a task's owner or a manager can revise it, and only a manager can change the rest of the plan, the team or the settings.
 - A project's saved entries add up exactly to the launch's distance from its promised date.
 - Each entry has just the days that its own change moved the launch, so a delay that left it unmoved is charged nothing.
-- No entry charges more days than its task grew by, or credits more than it shrank by. That goes for adding and dropping a task too, but not for new prerequisites.
+- No entry charges more days than its task grew by, or credits more than it shrank by. That goes for adding and dropping a task too, but not for new prerequisites. An addition is kept within its length by a check on every call, which refuses it otherwise.
 - Once there's a promise, no task is added or dropped, and no length or prerequisite changes, without exactly one entry.
-- That entry has the right task, title, owner, author and time, and says just what changed. No other task's length or prerequisites change with it, except to close the chain around a dropped task.
+- That entry has the right task, title, owner, author and time, and says just what changed. No other task's length or prerequisites change with it, except to wait for an added task or close the chain around a dropped one.
+- An addition to a promised plan changes nothing about any other task, except that those whose titles are in its entry now wait for it.
 - A new promise is the plan as it stood, with that plan's launch date. A promise is never changed or deleted, and nor is an entry.
 - Every prerequisite is in the plan, and no task waits for itself, however indirectly.
 - Every task has an owner on the team who isn't a sponsor, and every project has a manager. No two teammates share an id or an address, so nobody can pass for a task's owner.
@@ -32,6 +33,7 @@ These are **proved** of what the server sends:
 These are **proved** of the functions that work them out:
 - Each task starts just as the last of its prerequisites ends, and the launch is when the last task ends.
 - Each task in the controlling chain waits for the one before, and their lengths add up to the whole project's.
+- A new task holds up just the tasks that were chosen, in a draft too, and never brings the launch forward.
 - Putting a plan in order loses no task, and only gives up if no order would do.
 
 **Where the proofs stop.**

@@ -119,6 +119,42 @@ pub fn may_come_before(tasks: [Task], task_id: Int) -> List<Task> {
   tasks.filter(task => not later.has(task.id))
 }
 
+// Each of the tasks in `holds_up` gains the new one as a prerequisite. Returns none if that makes a
+// circle, or if one of the new task's prerequisites isn't there.
+pub fn with_added(tasks: [Task], added: Task, holds_up: [Int]) -> List<Task>? {
+  claim if result is some(now) { is_ordered(now) and adds_only(tasks, now, added, holds_up) }
+
+  var linked: List<Task> = copy tasks
+  for edit task in linked {
+    if holds_up.has(task.id) { task.prerequisites = tidy(task.prerequisites + [added.id]) }
+  }
+
+  prove every i in 0..tasks.size { is_held(tasks[i], linked[i], added, holds_up) }
+  put_in_order(linked + [added])
+}
+
+// The plan has the new task and all the old ones, in any order.
+pub spec fn adds_only(tasks: [Task], now: [Task], added: Task, holds_up: [Int]) -> Bool {
+  opaque
+
+  now.size == tasks.size + 1
+    and now.has(added)
+    and (every was in tasks {
+      any later in now { is_held(was, later, added, holds_up) }
+    })
+    and every later in now {
+      later == added or any was in tasks { is_held(was, later, added, holds_up) }
+    }
+}
+
+// It's unchanged, except that it also waits for the new task if it's in `holds_up`.
+pub spec fn is_held(was: Task, now: Task, added: Task, holds_up: [Int]) -> Bool {
+  if not holds_up.has(was.id) { return now == was }
+  now == Task { ..was, prerequisites: now.prerequisites } and every id: Int {
+    now.prerequisites.has(id) == (was.prerequisites.has(id) or id == added.id)
+  }
+}
+
 // Whatever waited for the dropped task waits for its prerequisites instead. Otherwise the chain
 // would come apart, and dropping one day's work could be credited with weeks.
 pub fn without(tasks: [Task], dropped: Task) -> List<Task> {

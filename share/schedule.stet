@@ -142,7 +142,18 @@ pub spec fn differ_in_one_length(before: [Task], after: [Task], revised: Int) ->
   }
 }
 
-// A new task never brings the launch forward, or puts it back by more than its own length.
+// A new task never brings the launch forward, whatever it holds up.
+pub proof fn adding_wins_nothing(before: [Task], after: [Task], added: Task, holds_up: [Int]) {
+  require is_ordered(before) and is_ordered(after)
+  require plan.adds_only(before, after, added, holds_up)
+  claim length(before) <= length(after)
+
+  prove keeps_all_work(before, after)
+
+  no_task_ends_sooner(before, after, before.size)
+}
+
+// One that holds up nothing can't put it back by more than its own length either.
 pub proof fn adding_costs_at_most_its_length(before: [Task], after: [Task], added: Task) {
   require after == before + [added]
   claim 0 <= length(after) - length(before) <= added.days

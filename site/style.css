@@ -33,7 +33,7 @@ fieldset[name=code] { display: contents }
 /* Forms */
 .field-pair { display: flex; gap: 1rem }
 .field-pair > * { flex: 1; min-width: 0 }
-.prerequisites { --gap: 0.375rem }
+.task-picker { --gap: 0.375rem }
 .impact:empty { position: absolute }
 .draft-notice { background: var(--selected) }
 .draft-notice small { display: block }

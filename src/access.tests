@@ -148,6 +148,8 @@ fn plan_project(manager: TestClient, id: Str, name: Str) {
     days: 3,
   })))
 
+  kickoff = TaskDetails { title: "{name}'s kickoff", owner: 0, days: 1 }
+  _ = manager.send(Server.planning.add(id, kickoff, holds_up: [planned[0].id, planned[1].id]))
   manager.send(Server.projects.promise(id, cast.proposal(manager, id)))
   manager.send(Server.planning.drop(id, Seen.of(planned[2]), "{name} cut it"))
   estimate = Seen.of(Estimate { task_id: planned[1].id, days: 2 })

@@ -1,15 +1,39 @@
 // Adding a task that holds others up.
+import calls { ExportCall, Seen }
+import tasks
 import test_tabs { BrowserTab, css }
-import server/scenarios
-import ./cast { build, docs, ship }
+import server/scenarios { wait }
+import ./cast { Cast, build, cy_id, design, docs, ship }
+import ./forecast
 import ./main { play }
-import ./plan_screen { fill_in_task, pick_prerequisite }
+import ./plan_screen { column, fill_in_task, pick_prerequisite }
+import ./planning { TaskDetails }
+import ./projects
 
 with scenarios
 
 fn hold_up(tab: BrowserTab, title: Str) {
   tab.type("Holds up", title)
   tab.click(css("[role=option]", text: title))
+}
+
+fn adding(atlas: Cast, title: Str, days: Int, after: [Int], holds_up: [Int]) -> ExportCall<Int> {
+  details = TaskDetails { title, owner: cy_id, days, prerequisites: after }
+  Server.planning.add(atlas.id, details, "We missed it", holds_up)
+}
+
+fn charges(atlas: Cast) -> List<Text> { atlas.lines().map(it => "{it.title} {it.moved}") }
+
+// Returns why the call was refused, having checked that it changed nothing.
+fn refusal(atlas: Cast, call: ExportCall<Int>) -> Text {
+  before = atlas.sam.send(Server.forecast.get(atlas.id))
+  _ = atlas.ann.send(call) catch e {
+    expect e.kind is :invalid and atlas.lines().is_empty()
+    expect atlas.sam.send(Server.forecast.get(atlas.id)) == before
+    return e.message
+  }
+
+  panic("it was accepted")
 }
 
 test "work that's put into the middle of a chain is charged to itself" with test_tabs {
@@ -35,7 +59,132 @@ test "work that's put into the middle of a chain is charged to itself" with test
     tab.click("Drop")
     tab.type(css("dialog textarea"), "Legal relented")
     tab.click("Drop it")
-    expect atlas.lines().map(it => "{it.title} {it.moved}") == ["Audit 3", "Audit -3"]
+    expect charges(atlas) == ["Audit 3", "Audit -3"]
     expect atlas.launch() == "2027-03-24"
+  })
+}
+
+test "new work is charged only what it takes beyond the slack" {
+  (days, moved, launch) = each((2, 0, "2027-03-24"), (5, 2, "2027-03-26"))
+  play(() => {
+    atlas = cast.with_promise()
+    _ = atlas.ann.send(adding(atlas, "Proofread", days, [docs], [ship]))
+    expect charges(atlas) == ["Proofread {moved}"] and atlas.launch() == launch
+  })
+}
+
+test "one entry names all the tasks held up, wherever it's shown" with test_tabs {
+  play(() => {
+    atlas = cast.with_promise()
+    sign_off = atlas.ann.send(adding(atlas, "Sign-off", 2, [design], [build, docs]))
+    expect charges(atlas) == ["Sign-off 2"] and atlas.launch() == "2027-03-26"
+
+    told = "Added to the plan, at 2 days, holding up Build, Docs"
+    tab = atlas.sam.open_tab("/projects/{atlas.id}")
+    expect tab.has_text(css(".entries"), told)
+    expect tab.attribute(css(".waterfall li:nth-child(2)"), "data-tip") == "{told}. We missed it"
+    tab.visit("/projects/{atlas.id}/plan/{sign_off}")
+    expect tab.is_visible(told)
+    tab.click("Ledger")
+    expect tab.is_visible(told)
+    tab.click("Download CSV")
+    expect tab.downloads()[0].body.utf8_lossy().contains(",\"{told}\",")
+  })
+}
+
+test "an addition can reorder old work in a draft, but not at the promise's cost" {
+  is_promised = each(false, true)
+  play(() => {
+    atlas = if is_promised { cast.with_promise() } else { cast.with_plan() }
+    call = adding(atlas, "Check", 1, [build], [docs])
+    if is_promised {
+      expect refusal(atlas, call)
+        == "That would cost the launch 8 working days, which is more than this task takes, since it reorders old work. Change the prerequisites of the tasks that it holds up first."
+    } else {
+      _ = atlas.ann.send(call)
+      expect atlas.launch() == "2027-04-05" and atlas.lines().is_empty()
+    }
+  })
+}
+
+test "an addition is refused for costing even one day more than its length" {
+  play(() => {
+    atlas = cast.with_plan()
+    _ = atlas.cy.send(atlas.revision(docs, 1))
+    atlas.ann.send(Server.projects.promise(atlas.id, cast.proposal(atlas.ann, atlas.id)))
+    expect refusal(atlas, adding(atlas, "Check", 2, [build], [docs])).contains("3 working days")
+  })
+}
+
+test "a new task can't make a circle, or hold up a task that isn't there" {
+  is_promised = each(false, true)
+  play(() => {
+    atlas = if is_promised { cast.with_promise() } else { cast.with_plan() }
+    for (after, held_up) in [(ship, design), (build, build)] {
+      expect refusal(atlas, adding(atlas, "Loop", 1, [after], [held_up]))
+        == "It would wait for a task that it holds up, so neither could start."
+    }
+
+    its_own_id = ship + 1
+    for held_up in [its_own_id, 99] {
+      expect refusal(atlas, adding(atlas, "Lost", 1, [], [ship, held_up]))
+        == "A task can only hold up other tasks that are still in the plan."
+    }
+  })
+}
+
+test "a held-up task that's dropped while the form is open can be taken off it" with test_tabs {
+  play(() => {
+    atlas = cast.with_promise()
+    tab = atlas.ann.open_tab("/projects/{atlas.id}/plan")
+    fill_in_task(tab, "Audit", 3)
+    pick_prerequisite(tab, "Design")
+    hold_up(tab, "Docs")
+    hold_up(tab, "Build")
+    tab.type("Why", "Legal asked")
+    atlas.ann.send(Server.planning.drop(atlas.id, Seen.of(atlas.task(docs)), "Cut"))
+    wait(2s)
+    expect tab.count(css(".impact p")) == 0
+    tab.click("Add to the plan")
+    expect tab.is_visible("A task can only hold up other tasks that are still in the plan.")
+    expect charges(atlas) == ["Docs 0"]
+
+    tab.click("Remove: A dropped task")
+    tab.click("Add to the plan")
+    expect column(tab, 1) == ["Design", "Audit", "Build", "Ship"]
+    expect atlas.lines()[1].change == :inserted(3, ["Build"]) and atlas.lines()[1].moved == 3
+  })
+}
+
+// Either is fine alone, but together they'd make Build and Docs wait for each other.
+test "of two additions at once that would make a circle, just one is saved" {
+  set_time_limit(2m)
+  play(() => {
+    atlas = cast.with_plan()
+    rivals = [adding(atlas, "One", 1, [build], [docs]), adding(atlas, "Two", 1, [docs], [build])]
+    statuses =
+      simulate(only: [], () => tasks.map_index(2, i => atlas.ann.post_call(rivals[i]).status()))
+    expect statuses.sorted() == [200, 400] and atlas.launch() == "2027-04-05"
+  })
+}
+
+test "an addition that races with a revision is charged only what it adds" {
+  set_time_limit(2m)
+  play(() => {
+    atlas = cast.with_promise()
+    racers = [
+      (copy atlas.ann, adding(atlas, "Audit", 3, [build], [ship])),
+      (copy atlas.cy, atlas.revision(docs, 12)),
+    ]
+    first = each(0, 1)
+    simulate(only: [], () => {
+      _ = tasks.map_index(2, i => {
+        (client, call) = racers[(first + i) % 2]
+        client.post_call(call)
+      })
+    })
+
+    expect charges(atlas) == ["Audit 3", "Docs 0"] or charges(atlas) == ["Docs 2", "Audit 1"]
+    expect atlas.launch() == "2027-03-29"
   })
 }

@@ -59,13 +59,17 @@ fn keeps_others(task_id: Int, was: [Task], now: [Task]) -> Bool {
     and now.all(later => later.id == task_id or was.any(earlier => earlier.id == later.id))
 }
 
-// Whether these are the titles of just the tasks that wait for the new one, and that's all that has
-// changed about any other task.
+// Whether nothing about any other task has changed, except that these now wait for the new one.
 fn only_holds_up(titles: [Text], new_id: Int, was: [Task], now: [Task]) -> Bool {
   now.size == was.size + 1
     and was.all(earlier => now.any(later => at_most_gains(new_id, earlier, later)))
-    and now.all(task => not task.prerequisites.has(new_id) or titles.has(task.title))
-    and titles.all(title => now.any(task => task.title == title and task.prerequisites.has(new_id)))
+    and lists_waiting(titles, now, new_id)
+}
+
+// Whether these are the titles of just the tasks that wait for this one.
+fn lists_waiting(titles: [Text], tasks: [Task], id: Int) -> Bool {
+  tasks.all(it => not it.prerequisites.has(id) or titles.has(it.title))
+    and titles.all(title => tasks.any(it => it.title == title and it.prerequisites.has(id)))
 }
 
 fn at_most_gains(new_id: Int, was: Task, now: Task) -> Bool {

@@ -53,8 +53,12 @@ pub fn Model.add(edit self, author: Person, task: Task, holds_up: [Int]) -> Bool
 
   if @promised is not none and length_of(tasks) > length_of(@tasks) + task.days { return false }
   @last_id = task.id
-  change: Change =
-    if holds_up.is_empty() { :added(task.days) } else { :inserted(task.days, @titles(holds_up)) }
+  change: Change = if holds_up.is_empty() {
+    :added(task.days)
+  } else {
+    :inserted(task.days, @titles(holds_up))
+  }
+
   @record(author, task, change, tasks)
   true
 }

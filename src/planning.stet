@@ -6,6 +6,7 @@ import ../share/change { Change }
 import ../share/plan { Days, Task, max_tasks }
 import ../share/schedule
 import ../share/teammate { Name }
+import ../share/wording
 import ./access
 import ./causes
 import ./entry { Reason }
@@ -21,7 +22,7 @@ pub fn TaskDetails.new(task: Task) -> TaskDetails {
   TaskDetails { title, owner, days, prerequisites }
 }
 
-// Returns the new task's id.
+// The tasks in `holds_up` are made to wait for the new one. Returns its id.
 export mutation add(
   user: User,
   edit db: State,
@@ -31,20 +32,85 @@ export mutation add(
   reason: Reason? = none,
   holds_up: List<Int> = [],
 ) -> Int {
-  _ = holds_up
   viewer = access.as_manager(db, user, id)
-  var changed = copy viewer.project
-  if changed.tasks.size >= max_tasks {
+  if viewer.project.tasks.size >= max_tasks {
     fail calls.invalid("A plan can have up to {max_tasks} tasks.")
   }
 
+  (changed, cause) = with_task(viewer.project, details, plan.tidy(holds_up), reason)
+  _ = ledger.record(edit db, tx, viewer, changed, cause)
+  cause.task.id
+}
+
+fn with_task(
+  saved: Project,
+  details: TaskDetails,
+  holds_up: [Int],
+  reason: Reason?,
+) -> (Project, Cause) {
+  require saved.tasks.size < max_tasks
+  claim if succeeds {
+    identical(result.0, Project { ..saved, tasks: result.0.tasks, last_id: saved.last_id + 1 })
+  }
+
+  // In a draft too, where no entry is judged.
+  claim if succeeds {
+    plan.adds_only(saved.tasks, result.0.tasks, result.1.task, holds_up)
+  }
+
+  claim if succeeds and saved.is_sound() {
+    result.0.is_sound()
+      and causes.explains(result.1.change, result.1.task, saved.tasks, result.0.tasks)
+  }
+
+  claim if succeeds and saved.is_sound() and saved.promise is not none {
+    (result.1.change is :added(days) | :inserted(days, _))
+      and 0 <= schedule.length(result.0.tasks) - schedule.length(saved.tasks) <= days
+  }
+
+  var changed = copy saved
   task_id = changed.new_id()
-  task = checked(changed, task_id, details)
-  changed.tasks.push(task)
-  proof schedule.adding_costs_at_most_its_length(viewer.project.tasks, changed.tasks, task)
-  proof causes.adding_is_explained(viewer.project.tasks, changed.tasks, task)
-  _ = ledger.record(edit db, tx, viewer, changed, Cause { task, change: :added(task.days), reason })
-  task_id
+  task = checked(saved, task_id, details)
+  if not holds_up.all(wanted => saved.tasks.any(other => other.id == wanted)) {
+    fail calls.invalid("A task can only hold up other tasks that are still in the plan.")
+  }
+
+  changed.tasks = plan.with_added(saved.tasks, task, holds_up)
+    else fail calls.invalid("It would wait for a task that it holds up, so neither could start.")
+  if saved.promise is not none { check_cost(saved, changed.tasks, task) }
+  change = addition(changed.tasks, task)
+  proof if saved.is_sound() {
+    schedule.adding_wins_nothing(saved.tasks, changed.tasks, task, holds_up)
+    causes.adding_is_explained(change, saved.tasks, changed.tasks, task, holds_up)
+  }
+
+  (changed, Cause { task, change, reason })
+}
+
+// Any days beyond its own length would come from putting old tasks one after another, and the new
+// one mustn't be blamed for that.
+fn check_cost(saved: Project, tasks: [Task], added: Task) {
+  claim succeeds == (schedule.length(tasks) <= schedule.length(saved.tasks) + added.days)
+  claim if tasks == saved.tasks + [added] { succeeds }
+
+  proof if tasks == saved.tasks + [added] {
+    schedule.adding_costs_at_most_its_length(saved.tasks, tasks, added)
+  }
+
+  moved = schedule.length(tasks) - schedule.length(saved.tasks)
+  if moved > added.days {
+    cost = wording.counted_days(moved, saved.calendar.workweek)
+    fail calls.invalid(
+      "That would cost the launch {cost}, which is more than this task takes, since it reorders old work. Change the prerequisites of the tasks that it holds up first."
+    )
+  }
+}
+
+fn addition(tasks: [Task], added: Task) -> Change {
+  claim causes.describes_adding(result, tasks, added)
+
+  held_up = tasks.filter(task => task.waits_for(added)).map(task => Text(task.title))
+  if held_up.is_empty() { :added(added.days) } else { :inserted(added.days, held_up) }
 }
 
 export mutation update(

@@ -51,3 +51,9 @@ with server():
     middle = forecast["tasks"][TASKS // 2]["task"]
     call("planning/drop", id=project, seen=middle, reason="Cut")
     assert call("ledger/lines", id=project)["lines"][-1]["days_late"] == -80 - DAYS
+
+    # A new one takes its place, and holds up that whole half.
+    before, after = tasks[: TASKS // 2], tasks[TASKS // 2 + 1 :]
+    details = {"title": "Spire", "owner": 0, "days": DAYS, "prerequisites": before}
+    call("planning/add", id=project, details=details, reason="Back in", holds_up=after)
+    assert call("ledger/lines", id=project)["lines"][-1]["days_late"] == -80

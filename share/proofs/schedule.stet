@@ -19,6 +19,28 @@ proof fn earlier_ends_stay(before: [Task], after: [Task], count: Int) {
   if count > 0 { earlier_ends_stay(before, after, count - 1) }
 }
 
+// Each task is still there, in any order, with its length and at least its prerequisites.
+spec fn keeps_all_work(before: [Task], after: [Task]) -> Bool {
+  every was in before {
+    any now in after {
+      now.id == was.id
+        and now.days == was.days
+        and every id in was.prerequisites { now.prerequisites.has(id) }
+    }
+  }
+}
+
+proof fn no_task_ends_sooner(before: [Task], after: [Task], count: Int) {
+  require is_ordered(after) and keeps_all_work(before, after) and 0 <= count <= before.size
+  claim every i in 0..count {
+    every k in 0..after.size {
+      if after[k].id == before[i].id { end_days(before)[i] <= end_days(after)[k] }
+    }
+  }
+
+  if count > 0 { no_task_ends_sooner(before, after, count - 1) }
+}
+
 proof fn ends_shrink_no_further(before: [Task], after: [Task], at: Int, count: Int) {
   require is_ordered(before) and plan.lacks_only(before, after, at) and 0 <= count <= after.size
   claim every i in 0..count {

@@ -33,21 +33,39 @@ pub view TaskFields(
   </div>
 }
 
-// The plan can change while the form is open. Each pick keeps its chip, so that it can be removed.
 pub view Prerequisites(edit chosen: Draft<List<Int>>, tasks: [Task], task_id: Int) {
-  var typed = ""
-  live ids = @chosen.value() else []
-  live offered = plan.may_come_before(tasks, task_id)
+  <TaskPicker
+    id="prerequisites"
+    label="Starts after"
+    if_empty="Nothing, so it starts with the project"
+    chosen={@chosen.value() else []}
+    offered={plan.may_come_before(tasks, task_id)}
+    tasks={tasks}
+    on.change={@chosen.set(value)}
+  />
+}
 
-  <div class="stack prerequisites">
-    <label for="prerequisites">"Starts after"</label>
+// The plan can change while the form is open. Each pick keeps its chip, so that it can be removed.
+pub view TaskPicker(
+  id: HtmlName,
+  label: Str,
+  if_empty: Str,
+  chosen: [Int],
+  offered: [Task],
+  tasks: [Task],
+  on.change: List<Int>,
+) {
+  var typed = ""
+
+  <div class="stack task-picker">
+    <label for={id}>{label}</label>
     <combobox.MultiSelect
-      id="prerequisites"
-      placeholder={if @ids.is_empty() { "Nothing, so it starts with the project" }}
-      chosen={@ids.map(id => as_chip(id, tasks))}
-      options={@offered.filter(task => text_search.contains(task.title, @typed)).map(as_option)}
+      id={id}
+      placeholder={if chosen.is_empty() { if_empty }}
+      chosen={chosen.map(task_id => as_chip(task_id, tasks))}
+      options={offered.filter(task => text_search.contains(task.title, @typed)).map(as_option)}
       on.search={@typed = value}
-      on.change={@chosen.set(plan.tidy(value.filter_map(option => option.value.to_int())))}
+      on.change={on.change(plan.tidy(value.filter_map(option => option.value.to_int())))}
     />
   </div>
 }

@@ -8,7 +8,7 @@ import ../../src/planning { TaskDetails }
 import ../../src/team { Member }
 import ./impact { Impact, ReasonField, tasks_of }
 import ./layout { FormDialog }
-import ./task_fields { Prerequisites, TaskFields }
+import ./task_fields { Prerequisites, TaskFields, TaskPicker }
 import ./today
 
 // No saved task has this id.
@@ -16,13 +16,14 @@ const new_task_id = -1
 
 pub view NewTaskDialog(project_id: Str, shown: Forecast, members: [Member], on.close) {
   var draft = Draft<TaskDetails>.blank()
+  var holds_up = List<Int>()
 
   <FormDialog label="Add a task" on.close={on.close()}>
     <form
       edits={edit @draft}
       key={project_id}
       on.submit={
-        _ = await Server.planning.add(project_id, form)
+        _ = await Server.planning.add(project_id, form, holds_up: @holds_up)
         on.close()
       }
     >
@@ -38,8 +39,17 @@ pub view NewTaskDialog(project_id: Str, shown: Forecast, members: [Member], on.c
         tasks={tasks_of(shown)}
         task_id={new_task_id}
       />
+      <TaskPicker
+        id="holds-up"
+        label="Holds up"
+        if_empty="Nothing, so no other task waits for it"
+        chosen={@holds_up}
+        offered={tasks_of(shown)}
+        tasks={tasks_of(shown)}
+        on.change={@holds_up = value}
+      />
       <StartWarning shown={shown} prerequisites={@draft.prerequisites.value() else []}/>
-      <Impact shown={shown} proposed={with_draft(shown, new_task_id, @draft)}/>
+      <Impact shown={shown} proposed={with_draft(shown, new_task_id, @draft, @holds_up)}/>
       if shown.promised is not none { <ReasonField/> }
       <footer>
         <button type="button" on.click={on.close()}>"Cancel"</button>
@@ -146,9 +156,14 @@ pub view DropButton(project_id: Str, task: Task, shown: Forecast) {
 
 // The plan as it would be with the draft in it. Only its length and prerequisites matter here, so
 // the rest needn't be filled in.
-fn with_draft(shown: Forecast, id: Int, draft: Draft<TaskDetails>) -> List<Task>? {
+fn with_draft(
+  shown: Forecast,
+  id: Int,
+  draft: Draft<TaskDetails>,
+  holds_up: [Int] = [],
+) -> List<Task>? {
   (days, prerequisites) = (try draft.days.value(), try draft.prerequisites.value())
-  var tasks = tasks_of(shown).filter(task => task.id != id)
-  tasks.push(Task { id, title: "Draft", owner: 0, days, prerequisites })
-  plan.put_in_order(tasks)
+  others = tasks_of(shown).filter(task => task.id != id)
+  if not holds_up.all(wanted => others.any(task => task.id == wanted)) { return none }
+  plan.with_added(others, Task { id, title: "Draft", owner: 0, days, prerequisites }, holds_up)
 }

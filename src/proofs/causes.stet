@@ -18,6 +18,16 @@ pub spec fn tells_truth(written: Entry, was: Project, now: Project) -> Bool {
   is_true_entry(written, was, now)
 }
 
+pub spec fn describes_adding(change: Change, tasks: [Task], added: Task) -> Bool {
+  opaque
+
+  match change {
+    :added(days) => days == added.days and lists_waiting([], tasks, added.id)
+    :inserted(days, held_up) => days == added.days and lists_waiting(held_up, tasks, added.id)
+    else => false
+  }
+}
+
 pub spec fn describes_relinking(change: Change, tasks: [Task], was: Task, now: Task) -> Bool {
   opaque
 
@@ -32,11 +42,16 @@ pub proof fn explained_entry_is_true(written: Entry, task: Task, was: Project, n
   claim if explains(written.change, task, was.tasks, now.tasks) { tells_truth(written, was, now) }
 }
 
-pub proof fn adding_is_explained(was: [Task], now: [Task], task: Task) {
-  require now == was + [task]
-  claim if every earlier in was { earlier.id < task.id } {
-    explains(:added(task.days), task, was, now)
-  }
+pub proof fn adding_is_explained(
+  change: Change,
+  was: [Task],
+  now: [Task],
+  task: Task,
+  holds_up: [Int],
+) {
+  require is_ordered(was) and is_ordered(now) and plan.adds_only(was, now, task, holds_up)
+  require describes_adding(change, now, task) and every earlier in was { earlier.id < task.id }
+  claim explains(change, task, was, now)
 }
 
 pub proof fn revising_is_explained(was: [Task], now: [Task], at: Int) {
