@@ -1,10 +1,11 @@
 // Who a screen says wrote an entry.
-import calls { Edit }
+import calls { Edit, Seen }
 import test_tabs { css }
 import server/scenarios
+import ./account { joined }
 import ./cast { Cast, ann_id, bo_id, build }
 import ./main { play }
-import ./team { Details }
+import ./team { Details, Member }
 
 with scenarios
 
@@ -41,5 +42,80 @@ test "an entry that's written under a borrowed name shows its author's address" 
     rename(atlas, bo_id, "Bo")
     _ = atlas.bo.send(atlas.revision(build, 13))
     expect_authors(atlas, ["Bo (ann@example.com)", "Bo"])
+  })
+}
+
+// Ann and Di are both managers. Eve has no account, but her address can be given a place.
+type Writer = ann | di
+type Mailbox = ann | di | eve
+
+table Alias | text: Str {
+  ann       | "Ann"
+  di        | "Di"
+  loud_di   | "DI"
+  eve       | "Eve"
+}
+
+type Step =
+  | write(Writer)
+  | rename(Mailbox, Alias)
+  | readdress(Mailbox, Mailbox)
+  | remove(Mailbox)
+  | add(Mailbox, Alias)
+
+fn Mailbox.address(self) -> Text { "{@name}@example.com" }
+
+fn member_at(atlas: Cast, address: Str) -> Member? {
+  atlas.sam.send(Server.team.list(atlas.id)).first_where(it => it.details.email == address)
+}
+
+// Ann tries the step. The server refuses some, such as a name that's taken.
+fn change_team(atlas: Cast, step: Step) {
+  Cast { id, ann, .. } = atlas
+  match step {
+    :write(_) => {}
+    :rename(mailbox, alias) => {
+      Member { id: person_id, details } = member_at(atlas, mailbox.address()) else return
+      change = Edit.of(details, Details { ..details, name: alias.text })
+      _ = ann.post_call(Server.team.update(id, person_id, change))
+    }
+    :readdress(from, to) => {
+      Member { id: person_id, details } = member_at(atlas, from.address()) else return
+      change = Edit.of(details, Details { ..details, email: to.address() })
+      _ = ann.post_call(Server.team.update(id, person_id, change))
+    }
+    :remove(mailbox) => {
+      member = member_at(atlas, mailbox.address()) else return
+      _ = ann.post_call(Server.team.remove(id, Seen.of(member)))
+    }
+    :add(mailbox, alias) => {
+      details = Details { name: alias.text, email: mailbox.address(), role: :manager }
+      _ = ann.post_call(Server.team.add(id, details))
+    }
+  }
+}
+
+test "a name stands alone just if the Team screen has it at the author's address" (
+  steps: [Step; 10],
+) with test_tabs {
+  set_time_limit(5m)
+  play(() => {
+    (atlas, di) = (cast.with_promise(), joined("Di"))
+    change_team(atlas, :add(:di, :di))
+    var signers = List<Details>()
+    opening: List<Step> = [:write(:ann), :write(:di)]
+    for step in opening + steps[..] {
+      change_team(atlas, step)
+      :write(writer) = step else continue
+      signer = member_at(atlas, "{writer.name}@example.com") else continue
+      client = if writer is :ann { atlas.ann } else { di }
+      _ = client.send(atlas.revision(build, 11 + signers.size))
+      signers.push(signer.details)
+    }
+
+    expect_authors(atlas, signers.map(signer => {
+      is_there = member_at(atlas, signer.email)?.details.name == signer.name
+      if is_there { "{signer.name}" } else { "{signer.name} ({signer.email})" }
+    }))
   })
 }
