@@ -1,7 +1,6 @@
 # Notes
 
 ## Open questions
-- **Can an entry pass for someone else's?** Yes. A manager can take a teammate's name for a while, so that her entry reads "by Bo". Its true address is only in the tooltip and the download.
 - **May an address have letters outside ASCII?** The server lets émile@example.com join, but a manager can't put it on a team. Allowing that needs a rule for which spellings are the same person. The alternative is to refuse it at joining too.
 
 ## Rules that always hold
@@ -51,6 +50,7 @@ Anyone with an account can start a project, and is its manager. Roles belong to 
 - A promise needs a task, and a launch date that hasn't passed. It fixes the start date and the days that count too. Until then the project is a draft, which records nothing and can be deleted.
 - A promise is stopped if the tasks or the calendar have changed since they were shown. So is deleting a draft, if anything in it has. The manager can look, and press again.
 - Every entry needs a reason. Entries keep the names that they were written with. If one edit changes a task's prerequisites along with its name or owner, its entry has the new ones.
+- Wherever a screen names an entry's author, the entry's saved address is beside the name, unless a present teammate has both that name, spelled exactly so, and that address. The download always has both.
 - A ledger has no limit. One of over about 2 MB, which is thousands of ordinary entries, is shown, searched and downloaded a part at a time. The totals still cover all of it.
 - A promised plan's only task can't be dropped.
 - If several chains tie for the launch, one is shown, and the other tasks without slack are named under it.

@@ -26,6 +26,7 @@ These are **proved** of what the server sends:
 - The forecast's days late are the distance between its two dates, and none of its tasks starts before a prerequisite has ended.
 - Its controlling chain runs from the start to the launch with no gap. Each of its tasks waits for the one before, and no task ends after it.
 - Each running balance in a reply is the one before plus its own move, from 0 at the ledger's first line. The ledger's last line has the forecast's days late and launch date, and the chart's last move ends on those days late too.
+- Each entry that's sent for a list or the ledger's table has its saved author and address, and says truly whether a present teammate has both. That the screens then show the address is only tested.
 - A reply of the ledger's lines stops once it has about 2 MB of text, and only then says that it has left earlier ones out.
 - The totals by task add up to the forecast's days late. Each has just its own task's slips and recoveries, and a task whose entries all moved nothing has none.
 - Someone who isn't on a team, and asks for its heading, team, forecast, overview or ledger, is told just what an empty server would tell them. The compiler checks that no query can open a project's rows without the same test of the team.
@@ -42,7 +43,7 @@ These are **proved** of the functions that work them out:
 - They rely on the saved plans being in order and the sums being right (src/valid.stet). That's proved of each change, and **checked at a start** for rows that another release saved. Nothing checks afterward what an older entry says.
 - They count in a project's own days, and take the calendar's word for which dates those are.
 
-The rest is **only tested.** That includes that a permitted change is accepted and saved as it was asked for; which dates are working days; slack; that no two tasks or teammates share a name; the names and reasons in a reply; one task's history and its sum; the order of the totals; that a promise or a deletion is of the draft that was shown; the list of projects; that a stranger's writes give nothing away; and all that the screens show. The rules about an account's name, address and archive are **checked on every save,** and tested, but not proved.
+The rest is **only tested.** That includes that a permitted change is accepted and saved as it was asked for; which dates are working days; slack; that no two tasks or teammates share a name; the other names and the reasons in a reply; one task's history and its sum; the order of the totals; that a promise or a deletion is of the draft that was shown; the list of projects; that a stranger's writes give nothing away; and all that the screens show. The rules about an account's name, address and archive are **checked on every save,** and tested, but not proved.
 
 One scene draws a plan and then a history of adds, drops, relinks, new owners and revisions, by everyone on the team. It compares what the server accepts and shows with a plain model. There are also scenes for several people reporting at once, screens that are out of date, lost replies, crashes and strangers. The scripts in test/ give the built server the largest plan, and a ledger of 120 MB. A read still goes through the figures of every entry, so it slows as a ledger grows.
 

@@ -44,6 +44,7 @@ fieldset[name=code] { display: contents }
 /* On a tablet the dates make way for the timeline, which has them in its tooltips. */
 @media (48rem <= width < 64rem) { .dates-cell, th:has(.dates-header) { display: none } }
 .reason-cell { width: 38%; min-width: 14rem }
+.entry-cell { min-width: 9.5rem }
 .two-lines > * { display: block }
 .two-lines > small { color: var(--muted-foreground) }
 .move { white-space: nowrap; font-variant-numeric: tabular-nums }

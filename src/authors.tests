@@ -1,7 +1,7 @@
 // Who a screen says wrote an entry.
 import calls { Edit, Seen }
 import test_tabs { css }
-import server/scenarios
+import server/scenarios { wait }
 import ./account { joined }
 import ./cast { Cast, ann_id, bo_id, build }
 import ./main { play }
@@ -42,6 +42,11 @@ test "an entry that's written under a borrowed name shows its author's address" 
     rename(atlas, bo_id, "Bo")
     _ = atlas.bo.send(atlas.revision(build, 13))
     expect_authors(atlas, ["Bo (ann@example.com)", "Bo"])
+
+    tab = atlas.sam.open_tab("/projects/{atlas.id}/ledger")
+    tab.type(css("input[type=search]"), "ann@example.com")
+    wait(1s)
+    expect tab.texts(css("tbody [data-tip] small")) == ["by Bo (ann@example.com)"]
   })
 }
 

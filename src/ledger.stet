@@ -59,6 +59,7 @@ pub data Line {
   at: Moment,
   author: Text,
   author_email: Text,
+  is_author_on_team: Bool,  // Whether a present teammate has both that name and that address.
   task_id: Int,
   title: Text,
   owner: Text,
@@ -67,6 +68,15 @@ pub data Line {
   moved: Int,
   days_late: Int,
   launch: Date,
+}
+
+// It has the entry's saved author, and only vouches for a name that's at that address on the team.
+pub spec fn Line.has_true_author(self, db: State, viewer: Viewer) -> Bool {
+  @author == viewer.entry(db, @number).author.name
+    and @author_email == viewer.entry(db, @number).author.address
+    and @is_author_on_team == any person in viewer.project.team {
+      person.name == @author and person.address == @author_email
+    }
 }
 
 // A ledger has no limit, so a reply ends once it has this much. That's thousands of ordinary lines.
@@ -105,6 +115,10 @@ export query lines(
 ) -> Excerpt {
   claim if succeeds { fits_a_reply(result.lines) }
   claim if succeeds and task_id is none { result.has_running_balance() }
+
+  claim if succeeds and access.as_teammate(db, user, id) returns reader {
+    every line in result.lines { line.has_true_author(db, reader) }
+  }
 
   // So a ledger that fits is sent whole.
   claim if succeeds and result.has_earlier { result.lines.sum(line => line.bytes()) >= reply_bytes }
@@ -146,7 +160,7 @@ pub spec fn ends_at(history: [Line], shown: Forecast) -> Bool {
 }
 
 fn latest_that_fit(db: State, viewer: Viewer, charges: [Charge]) -> List<Line> {
-  claim fits_a_reply(result)
+  claim fits_a_reply(result) and every line in result { line.has_true_author(db, viewer) }
   claim result.size <= charges.size and every i, line in result {
     line.shows(charges[charges.size - result.size + i], viewer.project)
   }
@@ -158,6 +172,7 @@ fn latest_that_fit(db: State, viewer: Viewer, charges: [Charge]) -> List<Line> {
   while found.size < charges.size and bytes < reply_bytes {
     invariant found.size <= charges.size and bytes == found.sum(it => it.bytes())
     invariant found.is_empty() or bytes - found[found.size - 1].bytes() < reply_bytes
+    invariant every it in found { it.has_true_author(db, viewer) }
     invariant every i, it in found { it.shows(charges[charges.size - 1 - i], viewer.project) }
 
     line = Line(db, viewer, charges[charges.size - 1 - found.size])
@@ -178,12 +193,13 @@ spec fn Line.shows(self, charge: Charge, saved: Project) -> Bool {
 pub fn read_lines(db: State, viewer: Viewer, charges: [Charge]) -> List<Line> {
   claim result.size == charges.size
     and every i, line in result { line.shows(charges[i], viewer.project) }
+  claim every line in result { line.has_true_author(db, viewer) }
 
   charges.map(charge => Line(db, viewer, charge))
 }
 
 fn Line.new(db: State, viewer: Viewer, charge: Charge) -> Line {
-  claim result.shows(charge, viewer.project)
+  claim result.shows(charge, viewer.project) and result.has_true_author(db, viewer)
 
   Charge { number, task_id, moved, days_late } = charge
   Entry { at, author, title, owner, change, reason, .. } = viewer.entry(db, number)
@@ -194,6 +210,9 @@ fn Line.new(db: State, viewer: Viewer, charge: Charge) -> Line {
     at,
     author: author.name,
     author_email: author.address,
+    is_author_on_team: viewer.project.team.any(
+      person => person.name == author.name and person.address == author.address
+    ),
     task_id,
     title,
     owner,

@@ -123,6 +123,7 @@ fn Model.record(edit self, author: Person, task: Task, change: Change, take task
       at: Moment.epoch(),
       author: author.label,
       author_email: "{author.name}@example.com",
+      is_author_on_team: true,
       task_id: task.id,
       title: task.title,
       owner: Person.all[task.owner].label,

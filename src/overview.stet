@@ -41,6 +41,10 @@ export query get(user: User, db: State, id: Text) -> Overview {
     (result.latest_moves.last()?.days_late else 0) == result.forecast.days_late
   }
 
+  claim if succeeds and access.as_teammate(db, user, id) returns reader {
+    every line in result.latest { line.has_true_author(db, reader) }
+  }
+
   // The totals are those of the whole ledger.
   claim if succeeds and access.as_teammate(db, user, id).charges(db) returns whole {
     every total in result.totals { is_total_of(total, whole) }

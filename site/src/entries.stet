@@ -14,6 +14,11 @@ pub view Move(days: Int) {
   </span>
 }
 
+// How every screen names an entry's author. A name can be borrowed, but an address can't.
+pub fn byline(line: Line) -> Text {
+  if line.is_author_on_team { line.author } else { "{line.author} ({line.author_email})" }
+}
+
 // Shows the newest first.
 pub view EntryList(lines: [Line], has_titles: Bool) {
   <ul class="list entries">
@@ -26,7 +31,7 @@ pub view EntryList(lines: [Line], has_titles: Bool) {
             <b>{line.change.describe()}</b>
           }
           <p>{line.reason}</p>
-          <small>"{line.author} · {locale.moment_date(line.at)}"</small>
+          <small>"{byline(line)} · {locale.moment_date(line.at)}"</small>
         </div>
         <Move days={line.moved}/>
       </li>

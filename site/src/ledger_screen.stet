@@ -9,7 +9,7 @@ import extra/data_table { DataTable }
 import ../../share/wording
 import ../../src/ledger { EntryNumber, Excerpt, Line }
 import ../../src/projects
-import ./entries { Move }
+import ./entries { Move, byline }
 import ./project_frame { ProjectFrame, ScreenHeader }
 
 view LedgerScreen(
@@ -72,13 +72,13 @@ data LedgerRow {
 LedgerRow is fields.Fields
 
 fn LedgerRow.new(line: Line) -> LedgerRow {
-  Line { number, at, author, author_email, title, owner, reason, moved, days_late, launch, .. } =
+  Line { number, at, author_email, title, owner, reason, moved, days_late, launch, .. } =
     line
   effect = if moved > 0 { "Slip" } else if moved < 0 { "Recovery" } else { "No move" }
   LedgerRow {
     number,
     at,
-    author,
+    author: byline(line),
     author_email,
     title,
     owner,
@@ -102,7 +102,7 @@ const columns = [
     cell_class: "wrap reason-cell",
     also_shows: ["reason"],
   ),
-  data_table.column("number", "Entry", also_shows: ["author"]),
+  data_table.column("number", "Entry", cell_class: "wrap entry-cell", also_shows: ["author"]),
   data_table.column("effect", "Effect", filter: true, hidden: true),
   data_table.column("moved", "Moved", cell_class: "card-top", searchable: false),
   data_table.column("days_late", "Balance", searchable: false),
