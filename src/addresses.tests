@@ -1,10 +1,12 @@
 // An account is no use at an address that no team would take.
+import calls { Edit }
 import test_tabs { css }
 import server/scenarios { checkpoint, wait }
 import ./account { signed_in }
-import ./cast
+import ./cast { Cast, sam_id }
 import ./main { play }
 import ./people
+import ./team { Details }
 
 with scenarios
 
@@ -36,5 +38,60 @@ test "both forms say that letters outside ASCII aren't supported" with test_tabs
     tab.type("Email", address)
     tab.click("Add to the team")
     expect tab.is_visible(unsupported) and tab.count(css(".team li")) == 4
+  })
+}
+
+// What can go anywhere in an address. The Kelvin sign is lowered to an ASCII k by some rules.
+table Piece | text: Str {
+  nothing   | ""
+  capital   | "Q"
+  tag       | "+1"
+  dot       | "."
+  hyphen    | "-"
+  low_line  | "_"
+  space     | " "
+  quote     | "\""
+  at        | "@"
+  long      | "xxxxxxxxxxxxxxxxxxxxxxxxxxxxxxxxxxxxxxxxxxxxxxxxxxxxxxxxxxxxxxxx"
+  accent    | "é"
+  cyrillic  | "о"
+  kelvin    | "\u{212a}"
+  no_break  | "\u{a0}"
+}
+
+type Place = first | before_at | after_at | in_domain | last
+
+fn spelled(mailbox: Str, piece: Piece, place: Place) -> Text {
+  match place {
+    :first => "{piece.text}{mailbox}@example.com"
+    :before_at => "{mailbox}{piece.text}@example.com"
+    :after_at => "{mailbox}@{piece.text}example.com"
+    :in_domain => "{mailbox}@exam{piece.text}ple.com"
+    :last => "{mailbox}@example.com{piece.text}"
+  }
+}
+
+test "an address is invited only if a team takes it, and is otherwise refused in the same words" {
+  set_time_limit(2m)
+  place = each(Place.all)
+  play(() => {
+    (Cast { id, ann, .. }, admin) = (cast.with_team(), signed_in("admin"))
+    for n, piece in Piece.all {
+      details = Details { name: "Di {n}", email: spelled("di{n}", piece, place) }
+      adding = ann.post_call(Server.team.add(id, details))
+      inviting = admin.post_call(Server.people.invite(details.name, details.email, :member))
+      expect adding.contains("outside ASCII")
+        == (piece is :accent | :cyrillic | :kelvin | :no_break)
+      if adding.status() == 200 { continue }
+
+      expect inviting.status() == 400 and inviting.body == adding.body
+      moving = Server.team.update(id, sam_id, Edit.of(cast.person("Sam", :sponsor), details))
+      expect ann.post_call(moving).body == adding.body
+    }
+
+    // Each new account has its place.
+    on_team = ann.send(Server.team.list(id)).map(member => member.details.email)
+    accounts = admin.send(Server.people.list()).map(person => person.email.lower_ascii())
+    expect accounts.size > 5 and accounts.filter(it => not on_team.has(it)) == ["admin@example.com"]
   })
 }
