@@ -1,7 +1,7 @@
 # Notes
 
 ## Open questions
-- **May an address have letters outside ASCII?** The server lets émile@example.com join, but a manager can't put it on a team. Allowing that needs a rule for which spellings are the same person. The alternative is to refuse it at joining too.
+None.
 
 ## Rules that always hold
 Anyone with an account can start a project, and is its manager. Roles belong to a project. The site's admins and staff get nothing extra in one, and can't appoint its manager.
@@ -39,6 +39,7 @@ Anyone with an account can start a project, and is its manager. Roles belong to 
 - A promise is made once. A new promise takes a new project.
 - A task starts on the day after its last prerequisite ends, or with the project if it has none, even if that day has passed. The launch is on the day that the last task ends.
 - People are put on a team by email address, whether or not they have an account yet. The Team screen tells a manager that staff must invite anyone who has none, but not who that is. They see the project once they sign in with that address.
+- An address that a team would refuse as malformed can't be invited either. If it has letters outside ASCII, both refusals say that those aren't supported. An older account or an ADMIN_EMAIL with such an address can sign in, but can't be put on a team.
 - No email is sent when someone is added. Everyone on a team sees the others' addresses.
 - A team has up to 100 people, and no two share a name or an address. A manager can't remove herself, or change her own role or address.
 - Someone who owns a task can't be removed or made a sponsor until it's given to someone else.

@@ -43,7 +43,7 @@ These are **proved** of the functions that work them out:
 - They rely on the saved plans being in order and the sums being right (src/valid.stet). That's proved of each change, and **checked at a start** for rows that another release saved. Nothing checks afterward what an older entry says.
 - They count in a project's own days, and take the calendar's word for which dates those are.
 
-The rest is **only tested.** That includes that a permitted change is accepted and saved as it was asked for; which dates are working days; slack; that no two tasks or teammates share a name; the other names and the reasons in a reply; one task's history and its sum; the order of the totals; that a promise or a deletion is of the draft that was shown; the list of projects; that a stranger's writes give nothing away; and all that the screens show. The rules about an account's name, address and archive are **checked on every save,** and tested, but not proved.
+The rest is **only tested.** That includes that a permitted change is accepted and saved as it was asked for; which dates are working days; slack; that no two tasks or teammates share a name; that only an address which a team would take is invited; the other names and the reasons in a reply; one task's history and its sum; the order of the totals; that a promise or a deletion is of the draft that was shown; the list of projects; that a stranger's writes give nothing away; and all that the screens show. The rules about an account's name, address and archive are **checked on every save,** and tested, but not proved.
 
 One scene draws a plan and then a history of adds, drops, relinks, new owners and revisions, by everyone on the team. It compares what the server accepts and shows with a plain model. There are also scenes for several people reporting at once, screens that are out of date, lost replies, crashes and strangers. The scripts in test/ give the built server the largest plan, and a ledger of 120 MB. A read still goes through the figures of every entry, so it slows as a ledger grows.
 

@@ -10,6 +10,7 @@ import server/password_reset
 import ./account
 import ./account { UserName }
 import ./account_mail
+import ./addresses
 import ./roles
 import ./roles { Role }
 import ./state { database, State }
@@ -62,7 +63,8 @@ data Invitation { name: UserName, email: Text, role: Role }
 Invitation is backend.Change {
   fn save(self, staff: Staff, edit db: State, edit tx: Tx) {
     if @role is not :member { roles.check_at_least(staff.role, :admin) }
-    member = password_reset.invite(edit tx, @email, members.as_staff(staff), database)
+    _ = addresses.checked(@email)
+    member = password_reset.invite(edit tx, @email.trim(), members.as_staff(staff), database)
     members.set_role(edit tx, member.id, @role.rank(), members.as_staff(staff), database)
     db.add_account(member.id, @name, member.name)
   }

@@ -1,9 +1,9 @@
 // A project's team, which its managers choose. No reply says whether an address has an account.
 import calls { Edit, Seen }
-import email { Email }
 import server/backend { User }
 import ../share/teammate { Name, TeamRole, Teammate }
 import ./access
+import ./addresses
 import ./names
 import ./project { Project }
 import ./state { State }
@@ -77,11 +77,7 @@ fn position_of(saved: Project, person_id: Int) -> Size {
 
 // The ledger goes by names, so no two people may share one.
 fn checked(saved: Project, person_id: Int, details: Details) -> Teammate {
-  address = teammate.plain_address(details.email)
-  if Email.read(address) is none {
-    fail calls.invalid("Enter an email address.", field: "email")
-  }
-
+  address = addresses.checked(details.email)
   others = saved.team.filter(person => person.id != person_id)
   if others.any(other => other.address == address) {
     fail calls.invalid("That address is already on the team.", field: "email")

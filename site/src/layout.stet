@@ -86,6 +86,20 @@ pub view AccountMenu(name: Str) {
 // the div.
 pub view Field(label: Str, ...input) {<div><label>{label} <input .../></label></div>}
 
+// For someone else's address. With type="email", the browser would stop or respell one that isn't
+// ASCII, before the server could say what's wrong with it.
+pub view AddressField(label: Str, ...Field) {
+  <Field
+    label={label}
+    inputmode="email"
+    autocomplete="off"
+    autocapitalize="none"
+    spellcheck="false"
+    required
+    ...
+  />
+}
+
 // Escape cancels it, but a click outside doesn't, since a stray one would lose what was typed.
 pub view FormDialog(label: Str, on.close, children: view()) {
   <dialog.AlertDialog role="dialog" aria-label={label} on.close={on.close()}>

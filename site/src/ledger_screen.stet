@@ -72,8 +72,7 @@ data LedgerRow {
 LedgerRow is fields.Fields
 
 fn LedgerRow.new(line: Line) -> LedgerRow {
-  Line { number, at, author_email, title, owner, reason, moved, days_late, launch, .. } =
-    line
+  Line { number, at, author_email, title, owner, reason, moved, days_late, launch, .. } = line
   effect = if moved > 0 { "Slip" } else if moved < 0 { "Recovery" } else { "No move" }
   LedgerRow {
     number,

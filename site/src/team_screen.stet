@@ -6,7 +6,7 @@ import widgets/dialog
 import ../../share/teammate { TeamRole }
 import ../../src/projects
 import ../../src/team { Details, Member }
-import ./layout { Field, FormDialog }
+import ./layout { AddressField, Field, FormDialog }
 import ./project_frame { ProjectFrame, ScreenHeader }
 
 view TeamScreen(id: Text) at "/projects/{id}/team" in ProjectFrame {
@@ -120,7 +120,7 @@ view MemberEditor(project_id: Str, member: Member, on.close) {
 
 view MemberFields(edit details: Draft<Details>) {
   <Field label="Name" value={edit @details.name} required autocomplete="off"/>
-  <Field label="Email" type="email" value={edit @details.email} required autocomplete="off"/>
+  <AddressField label="Email" value={edit @details.email}/>
   <label>
     "Role"
     <select aria-label="Role" value={edit @details.role}>
