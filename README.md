@@ -2,12 +2,30 @@
 
 A project forecast that records which task cost the launch each lost day, and which won days back.
 
-A **manager** puts people on a project's team, enters its tasks, and fixes the plan as the promise. If she adds work later, she says which tasks it holds up, and it's charged the days that it costs. **Owners** revise how long their tasks will take, and see what that would cost before they save it. **Sponsors** see the forecast, the chain of tasks that controls it, and a ledger of every day lost and won back, with the reasons. [NOTES.md](NOTES.md) has the rules and the open questions.
+A **manager** puts people on a project's team, enters its tasks, and fixes the plan as the promise. If she adds work later, she says which tasks it holds up, and it's charged the days that it costs. **Owners** revise how long their tasks will take, and see what that would cost before they save it. **Sponsors** see the forecast, the chain of tasks that controls it, and a ledger of every day lost and won back, with the reasons. [NOTES.md](NOTES.md) has the rules.
 
-    stet run --watch       # serves it at http://127.0.0.1:8081, and prints the code that it would mail you to join
+    stet run --watch       # serves it at http://127.0.0.1:8081, and prints each mail that it would send
     stet test --scripts    # needs Node 22.15 or later, Python 3 and Chromium
     stet prove
     stet release           # writes the server, with the page in it, to out/
+
+## From an empty server to a signed-in manager
+Joining is by invitation only, so the first account comes from the server's settings.
+
+1. Start the server with an admin. Locally that's the line below, which serves http://127.0.0.1:8080. Online, give it those two settings and the ones for mail, under "Putting it online".
+
+       ADMIN_EMAIL=admin@example.com ADMIN_PASSWORD=a-long-password stet run
+
+2. Sign in as that admin, open **People**, and invite the manager by her name and address. The role "member" is enough.
+3. She opens the link in her invitation, chooses a password and signs in. Locally no mail is sent, and the link is printed in the terminal.
+4. She presses **New project**, and is its manager. She can put anyone on its team, and staff or an admin have to invite those who have no account.
+
+An older server's accounts keep working. If it has no admin to invite more, set ADMIN_EMAIL to an address that has no account there.
+
+## Limits
+- **Invited people are trusted.** There's no quota, so one account can fill the server, and being put on a team needs no consent.
+- **Admins get nothing in a project,** and can't appoint its manager. If its only manager leaves, nobody can take over.
+- **Managers are trusted** to rename people and tasks, and to reassign tasks, without an entry.
 
 ## What's proved, and what's tested
 These are **proved** for every mutation, and are also checked as each change is saved:
@@ -35,6 +53,7 @@ These are **proved** of the functions that work them out:
 - Each task starts just as the last of its prerequisites ends, and the launch is when the last task ends.
 - Each task in the controlling chain waits for the one before, and their lengths add up to the whole project's.
 - A new task holds up just the tasks that were chosen, in a draft too, and never brings the launch forward.
+- A call to join is always refused, and never reaches the code that makes an account or mails a code.
 - Putting a plan in order loses no task, and only gives up if no order would do.
 
 **Where the proofs stop.**
@@ -43,7 +62,7 @@ These are **proved** of the functions that work them out:
 - They rely on the saved plans being in order and the sums being right (src/valid.stet). That's proved of each change, and **checked at a start** for rows that another release saved. Nothing checks afterward what an older entry says.
 - They count in a project's own days, and take the calendar's word for which dates those are.
 
-The rest is **only tested.** That includes that a permitted change is accepted and saved as it was asked for; which dates are working days; slack; that no two tasks or teammates share a name; that only an address which a team would take is invited; the other names and the reasons in a reply; one task's history and its sum; the order of the totals; that a promise or a deletion is of the draft that was shown; the list of projects; that a stranger's writes give nothing away; and all that the screens show. The rules about an account's name, address and archive are **checked on every save,** and tested, but not proved.
+The rest is **only tested.** That includes that a permitted change is accepted and saved as it was asked for; which dates are working days; slack; that no two tasks or teammates share a name; that only an address which a team would take is invited; the other names and the reasons in a reply; one task's history and its sum; the order of the totals; that a promise or a deletion is of the draft that was shown; the list of projects; that a stranger's writes give nothing away; and all that the screens show. The rules about an account's name, address and archive, and that only staff or an admin add an account, are **checked on every save,** and tested, but not proved.
 
 One scene draws a plan and then a history of adds, drops, relinks, new owners and revisions, by everyone on the team. It compares what the server accepts and shows with a plain model. There are also scenes for several people reporting at once, screens that are out of date, lost replies, crashes and strangers. The scripts in test/ give the built server the largest plan, and a ledger of 120 MB. A read still goes through the figures of every entry, so it slows as a ledger grows.
 
@@ -58,11 +77,11 @@ The page uses Stet's look, data table, dialogs, toasts, menus, tooltips, MultiSe
 ## Putting it online
 Stet's pages are experimental, and `stet doc KNOWN.pages` lists their known bugs.
 
-Anyone can join, with a code that's mailed to their address, unless share/joining.stet says otherwise. So nobody can join until the server can send mail, or has SMTP=log to print it. Nothing limits how much an account saves, so read NOTES.md's first question before you let strangers reach it. The site's staff can invite people and disable them. Its admins also give those roles, and can demote or disable each other. Neither can see a project unless they're on its team.
+An invitation is a mailed link, so nobody can be invited until the server can send mail, or has SMTP=log to print it. The site's staff can invite people and disable them. Its admins also give those roles, and can demote or disable each other. Neither can see a project unless they're on its team.
 
 For a hosting service, run `stet release --verify --target x86_64-linux-gnu` and then `stet deploy docker`, which adds a Dockerfile and out/backup. Ship everything in out/, and give it these settings. `stet doc DEPLOY BACKUPS` has the rest.
 - HOST=0.0.0.0 serves other machines, and PORT is 8080 by default. HOSTS lists the names that people call it by, separated by commas, such as notes.example.com or a router's nas.lan or nas.fritz.box. The server refuses any other, apart from an address or a local name such as localhost.
 - STET_BEHIND_PROXY=https says that a proxy in front of it handles TLS. With no proxy, as on a local network, set it to `none`. Passwords and cookies then travel unencrypted.
 - DATA is the folder that it saves in, which has to be on a disk that lasts. After the first start, set DATA_THERE=1, so that it won't start empty if that disk is missing. Back it up with `out/backup --from FOLDER --to NEW_FOLDER`, and never with cp.
-- ADMIN_EMAIL and ADMIN_PASSWORD add an admin. Use an address that's yours, since its mail can reset the password. If no admin can sign in, a new address adds another.
+- ADMIN_EMAIL and ADMIN_PASSWORD add an admin. Use an address that's yours, since its mail can reset the password, and keep it to ASCII, or no team can take it. If no admin can sign in, a new address adds another.
 - SMTP is the mail relay's HOST:PORT, and SMTP_LOGIN is user:password@HOST if it needs a login. MAIL_FROM is the sender's address, and SITE_URL is where a mail's links lead.

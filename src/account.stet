@@ -28,6 +28,10 @@ export mutation join(
 ) by anyone {
   safe to repeat
 
+  // Joining is by invitation only, so this makes no account and mails no code.
+  claim fails
+  claim backend.sign_up_with_code never called
+
   if not anyone_may_join { fail calls.forbidden("You need an invitation to join.") }
   account_mail.check_can_send()
   backend.sign_up_with_code(edit session, email, password, code, database, (draft, user) => {

@@ -18,6 +18,10 @@ pub State is saved_state.Stored {
       only_own_account or tx.role >= Role.staff.rank(),
     )
 
+    // An invitation is how staff add one. The admin in the settings is added with that role.
+    adds_no_account = addresses.all_changes(before.addresses, (_, was, _) => was is not none)
+    tx.guard_rule("only staff add an account", adds_no_account or tx.role >= Role.staff.rank())
+
     // A place on a team goes by address, so a new one could take over someone else's projects.
     keeps_address = addresses.all_changes(
       before.addresses,

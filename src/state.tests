@@ -58,6 +58,11 @@ test "only staff can set someone else's name or address" {
   expect objection("bo", :staff, db => db.add_account("di", "Di", "di@example.com")) == ""
 }
 
+test "nobody but staff adds an account, even their own" {
+  expect objection("di", db => db.add_account("di", "Di", "di@example.com"))
+    == "only staff add an account"
+}
+
 test "an account keeps the address that it confirmed" {
   expect objection("mal", db => db.addresses.put("mal", "ann@example.com"))
     .contains("keeps the address")

@@ -91,7 +91,7 @@ view NewMemberForm(project_id: Str) {
     <MemberFields details={edit @draft}/>
     <button class="primary">"Add to the team"</button>
     <p class="muted">
-      "No email is sent, so share this page's link. They'll see the project once they sign in or create an account with that address."
+      "If they have no account yet, the site's staff must invite them at that address. Adding them here sends no email, so share this page's link."
     </p>
   </form>
 }
