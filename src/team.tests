@@ -113,6 +113,26 @@ test "a manager can rename herself, but not step down, move or leave" with test_
   })
 }
 
+test "a project's only manager is warned of that, until she makes a second" with test_tabs {
+  play(() => {
+    Cast { id, ann, bo, sam, .. } = cast.with_team()
+    tabs = [ann, bo, sam].map(client => client.open_tab("/projects/{id}/team"))
+    expect tabs[0].has_text(css(".warning"), "nobody could take over if you left")
+    expect tabs[0].has_text(css(".warning"), "making a second manager")
+    expect tabs.map(tab => tab.count(css(".warning"))) == [1, 0, 0]
+
+    tabs[0].click("Edit Bo")
+    tabs[0].type(css("dialog select"), "Manager")
+    tabs[0].click("Save")
+    expect becomes_true(15s, () => tabs[1].is_visible("Add someone"))
+    expect tabs.map(tab => tab.count(css(".warning"))) == [0, 0, 0]
+
+    tabs[1].click("Remove Ann")
+    tabs[1].click(css("dialog .danger"))
+    expect tabs[1].count(css(".warning")) == 1
+  })
+}
+
 test "when two managers demote each other at once, one is left" {
   play(() => {
     Cast { id, ann, bo, sam, .. } = cast.with_team()

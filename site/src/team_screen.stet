@@ -12,8 +12,14 @@ import ./project_frame { ProjectFrame, ScreenHeader }
 view TeamScreen(id: Text) at "/projects/{id}/team" in ProjectFrame {
   live heading = await Server.projects.heading(id)
   live members = await Server.team.list(id)
+  live manager_count = @members.count(member => member.details.role is :manager)
 
   <ScreenHeader project={@heading.settings.name} title="Team"/>
+  if @heading.may_manage and @manager_count == 1 {
+    <p class="alert warning">
+      "You're this project's only manager, so nobody could take over if you left. Consider making a second manager."
+    </p>
+  }
   <div class="columns">
     <section class="wide">
       <h2>{@members.size.with_noun("person", "people")}</h2>
