@@ -42,6 +42,7 @@ export mutation add(
   cause.task.id
 }
 
+// Returns the project with the new task in it, and what the ledger should say of that.
 fn with_task(
   saved: Project,
   details: TaskDetails,
@@ -91,6 +92,8 @@ fn with_task(
 // one mustn't be blamed for that.
 fn check_cost(saved: Project, tasks: [Task], added: Task) {
   claim succeeds == (schedule.length(tasks) <= schedule.length(saved.tasks) + added.days)
+
+  // So a task that's only put at the end of the list is never refused.
   claim if tasks == saved.tasks + [added] { succeeds }
 
   proof if tasks == saved.tasks + [added] {
