@@ -1,6 +1,7 @@
 // A plan is a list of tasks, in which each comes after its prerequisites.
 part proofs/plan
 
+import ./calendar { StartDate }
 import ./teammate { Name }
 
 // Each change schedules the whole plan again, and has to stay quick.
@@ -16,6 +17,7 @@ pub data Task {
   days: Days,
   prerequisites: List<Int> = [],
   is_finished: Bool = false,
+  not_before: StartDate? = none,
 }
 
 pub fn Task.waits_for(self, other: Task) -> Bool { @prerequisites.has(other.id) }

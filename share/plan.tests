@@ -1,4 +1,4 @@
-import ./schedule { Sketch, plan_from, task }
+import ./schedule { Sketch, march, plan_from, task }
 
 test "a task is moved after its prerequisites, and the others stay in order" {
   (first, second, third) = (task(1, 1, [3]), task(2, 1), task(3, 1))
@@ -24,7 +24,7 @@ test "any plan can be put back in order, with the same tasks and launch" (sketch
   expect put_in_order(tasks) == tasks
   ordered = put_in_order(tasks.reversed()) else panic("it has no circle")
   expect is_in_order(ordered) and ordered.sorted_by(it => -it.id) == tasks
-  expect schedule.length(ordered) == schedule.length(tasks)
+  expect schedule.length(ordered, march) == schedule.length(tasks, march)
 }
 
 test "dropping a task closes the chain around it" {
@@ -32,14 +32,15 @@ test "dropping a task closes the chain around it" {
   expect without(tasks, tasks[2]) == [task(1, 9), task(2, 1), task(4, 1, [1, 2])]
 }
 
-test "dropping a task never wins more days than it took, and never loses any" (
+test "dropping a task never wins more days than it took and waited, and never loses any" (
   sketches: List<Sketch>,
 ) {
   tasks = plan_from(sketches)
   for dropped in tasks {
     rest = without(tasks, dropped)
     expect is_in_order(rest)
-    expect 0 <= schedule.length(tasks) - schedule.length(rest) <= dropped.days
+    most = dropped.days + schedule.wait_days(tasks, march, dropped)
+    expect 0 <= schedule.length(tasks, march) - schedule.length(rest, march) <= most
   }
 }
 

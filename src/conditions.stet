@@ -47,11 +47,12 @@ fn revises_own_tasks(person_id: Int, was: Project, now: Project) -> Bool {
 }
 
 fn is_own_revision(person_id: Int, was: Task, now: Task) -> Bool {
-  Task { id, title, owner, prerequisites, days, is_finished } = now
+  Task { id, title, owner, prerequisites, days, is_finished, not_before } = now
   id == was.id
     and title == was.title
     and owner == was.owner
     and prerequisites == was.prerequisites
+    and not_before == was.not_before
     and (owner == person_id or (days == was.days and is_finished == was.is_finished))
 }
 
@@ -79,7 +80,7 @@ fn keeps_promise(was: Project?, now: Project?) -> Bool {
 
 fn records_the_move(written: Entry?, was: Project?, now: Project?) -> Bool {
   (some(moved), some(earlier), some(later)) = (written?.moved, was, now) else return false
-  moved == schedule.length(later.tasks) - schedule.length(earlier.tasks)
+  moved == later.length() - earlier.length()
 }
 
 // New prerequisites can move the launch any distance, either way.

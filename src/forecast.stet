@@ -37,25 +37,41 @@ pub spec fn Forecast.has_true_distance(self) -> Bool {
   }
 }
 
-// Each task takes its length, and none starts until all of its prerequisites have ended.
+// Each task takes its length, and starts on the first day that its prerequisites and its date
+// allow.
 pub spec fn Forecast.has_true_spans(self) -> Bool {
   opaque
 
   every row in @tasks {
-    row.span.end - row.span.start == row.task.days and every id in row.task.prerequisites {
-      any other in @tasks { other.task.id == id and other.span.end <= row.span.start }
-    }
+    row.span.end - row.span.start == row.task.days
+      and row.span.start >= @first_day(row)
+      and (every id in row.task.prerequisites {
+        any other in @tasks { other.task.id == id and other.span.end <= row.span.start }
+      })
+      and (row.span.start == @first_day(row) or @follows_on(row))
   }
 }
 
-// The chain runs from day 0 to the launch, each of its tasks waits for the one before and starts as
-// that ends, and no task ends after it.
+spec fn Forecast.first_day(self, row: ScheduledTask) -> Int {
+  if row.task.not_before is some(date) { max(0, @calendar.day_of(date)) } else { 0 }
+}
+
+// It starts just as one of its prerequisites ends.
+spec fn Forecast.follows_on(self, row: ScheduledTask) -> Bool {
+  any other in @tasks {
+    row.task.waits_for(other.task) and other.span.end == row.span.start
+  }
+}
+
+// The chain runs to the launch, from day 0 or from a task that only its date holds back. Each of
+// its other tasks waits for the one before and starts as that ends, and no task ends after it.
 pub spec fn Forecast.has_true_chain(self) -> Bool {
   opaque
 
   last = @chain.last() else return @tasks.is_empty()
   (every at in @chain { 0 <= at < @tasks.size })
-    and @tasks[@chain[0]].span.start == 0
+    and @tasks[@chain[0]].span.start == @first_day(@tasks[@chain[0]])
+    and not @follows_on(@tasks[@chain[0]])
     and @launch == @calendar.end_date(@tasks[last].span.end)
     and (every row in @tasks { row.span.end <= @tasks[last].span.end })
     and every n in 1..@chain.size {
@@ -88,7 +104,7 @@ pub fn Forecast.new(viewer: Viewer) -> Forecast {
     promised: saved.promise?.launch,
     days_late: saved.days_late,
     tasks: scheduled_tasks(viewer),
-    chain: schedule.controlling_chain(saved.tasks),
+    chain: schedule.controlling_chain(saved.tasks, saved.calendar),
   }
 }
 
@@ -97,13 +113,15 @@ fn scheduled_tasks(viewer: Viewer) -> List<ScheduledTask> {
   claim result.size == tasks.size and every i, row in result { row.task == tasks[i] }
   claim if plan.has_distinct_ids(tasks) {
     every i, row in result {
-      row.span.end == schedule.end_days(tasks)[i] and row.span.start == row.span.end - tasks[i].days
+      row.span.end == schedule.end_days(tasks, viewer.project.calendar)[i]
+        and row.span.start == row.span.end - tasks[i].days
     }
   }
 
   saved = viewer.project
-  (spans, slack) = (spans_by_id(saved.tasks), schedule.slack_days(saved.tasks))
-  promised_spans = spans_by_id(saved.promise?.tasks else [])
+  spans = spans_by_id(saved.tasks, saved.calendar)
+  slack = schedule.slack_days(saved.tasks, saved.calendar)
+  promised_spans = spans_by_id(saved.promise?.tasks else [], saved.calendar)
   List.filled_by(saved.tasks.size, i => {
     task = saved.tasks[i]
     ScheduledTask {
@@ -117,17 +135,17 @@ fn scheduled_tasks(viewer: Viewer) -> List<ScheduledTask> {
   })
 }
 
-fn spans_by_id(tasks: [Task]) -> Map<Int, Span> {
+fn spans_by_id(tasks: [Task], calendar: Calendar) -> Map<Int, Span> {
   claim if plan.has_distinct_ids(tasks) {
     every i, task in tasks {
       result.get(task.id) is some(span)
-        and span.end == schedule.end_days(tasks)[i]
+        and span.end == schedule.end_days(tasks, calendar)[i]
         and span.start == span.end - task.days
     }
   }
 
   var spans = Map<Int, Span>()
-  for i, end in schedule.end_days(tasks) {
+  for i, end in schedule.end_days(tasks, calendar) {
     spans[tasks[i].id] = Span { start: end - tasks[i].days, end }
   }
 

@@ -33,7 +33,7 @@ pub fn record(edit db: State, tx: Tx, viewer: Viewer, changed: Project, cause: C
     return 0
   }
 
-  moved = schedule.length(changed.tasks) - schedule.length(viewer.project.tasks)
+  moved = changed.length() - viewer.project.length()
   balanced = Project { ..changed, days_late: viewer.project.days_late + moved }
   written = Entry {
     at: tx.now,

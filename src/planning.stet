@@ -66,7 +66,7 @@ fn with_task(
 
   claim if succeeds and saved.is_sound() and saved.promise is not none {
     (result.1.change is :added(days) | :inserted(days, _))
-      and 0 <= schedule.length(result.0.tasks) - schedule.length(saved.tasks) <= days
+      and 0 <= result.0.length() - saved.length() <= days
   }
 
   var changed = copy saved
@@ -81,7 +81,7 @@ fn with_task(
   if saved.promise is not none { check_cost(saved, changed.tasks, task) }
   change = addition(changed.tasks, task)
   proof if saved.is_sound() {
-    schedule.adding_wins_nothing(saved.tasks, changed.tasks, task, holds_up)
+    schedule.adding_wins_nothing(saved.tasks, changed.tasks, saved.calendar, task, holds_up)
     causes.adding_is_explained(change, saved.tasks, changed.tasks, task, holds_up)
   }
 
@@ -91,16 +91,16 @@ fn with_task(
 // Any days beyond its own length would come from putting old tasks one after another, and the new
 // one mustn't be blamed for that.
 fn check_cost(saved: Project, tasks: [Task], added: Task) {
-  claim succeeds == (schedule.length(tasks) <= schedule.length(saved.tasks) + added.days)
+  claim succeeds == (schedule.length(tasks, saved.calendar) <= saved.length() + added.days)
 
   // So a task that's only put at the end of the list is never refused.
   claim if tasks == saved.tasks + [added] { succeeds }
 
   proof if tasks == saved.tasks + [added] {
-    schedule.adding_costs_at_most_its_length(saved.tasks, tasks, added)
+    schedule.adding_costs_at_most_its_days(saved.tasks, tasks, saved.calendar, added)
   }
 
-  moved = schedule.length(tasks) - schedule.length(saved.tasks)
+  moved = schedule.length(tasks, saved.calendar) - saved.length()
   if moved > added.days {
     cost = wording.counted_days(moved, saved.calendar.workweek)
     fail calls.invalid(
@@ -143,7 +143,9 @@ export mutation update(
     changed.tasks[at] = task
 
     // A promised task has kept its length too, so the launch stays put.
-    proof schedule.moves_no_further_than_its_cause(viewer.project.tasks, changed.tasks, at)
+    proof schedule.moves_no_further_than_its_cause(
+      viewer.project.tasks, changed.tasks, viewer.project.calendar, at,
+    )
     db.put_project(id, viewer.project, changed)
   } else {
     (changed, change) = relinked(viewer.project, at, task)
@@ -219,14 +221,12 @@ fn without_task(saved: Project, at: Size) -> Project {
     result.is_sound() and causes.explains(:dropped(task.days), task, saved.tasks, result.tasks)
   }
 
-  claim if saved.is_sound() {
-    0 <= schedule.length(saved.tasks) - schedule.length(result.tasks) <= task.days
-  }
+  claim if saved.is_sound() { 0 <= saved.length() - result.length() <= task.days }
 
   tasks = plan.without(saved.tasks, saved.tasks[at])
   proof if saved.is_sound() {
     causes.dropping_is_explained(saved.tasks, tasks, at)
-    schedule.dropping_wins_at_most_its_length(saved.tasks, tasks, at)
+    schedule.dropping_wins_at_most_its_days(saved.tasks, tasks, saved.calendar, at)
   }
 
   Project { ..saved, tasks }

@@ -80,12 +80,15 @@ pub fn Project.position_of(self, task_id: Int) -> Size {
     else fail calls.not_found("That task is no longer in the plan.")
 }
 
-pub fn Project.launch(self) -> Date { @calendar.end_date(schedule.length(@tasks)) }
+// How many of its days it takes to reach the launch.
+pub fn Project.length(self) -> Int { schedule.length(@tasks, @calendar) }
+
+pub fn Project.launch(self) -> Date { @calendar.end_date(@length()) }
 
 // How many of the project's days the launch is after its promised date, or negative if before.
 pub fn Project.distance_from_promise(self) -> Int {
   promised = @promise else return 0
-  launch_day = schedule.length(@tasks) - 1
+  launch_day = @length() - 1
   launch_day - @calendar.day_of(promised.launch)
 }
 

@@ -56,9 +56,7 @@ fn with_length(saved: Project, at: Size, days: Days) -> Project {
   spec task = saved.tasks[at]
   spec growth = days - task.days
   claim identical(result, Project { ..saved, tasks: result.tasks })
-  claim min(0, growth)
-    <= schedule.length(result.tasks) - schedule.length(saved.tasks)
-    <= max(0, growth)
+  claim min(0, growth) <= result.length() - saved.length() <= max(0, growth)
   claim if saved.is_sound() {
     result.is_sound()
       and causes.explains(:revised(task.days, days), task, saved.tasks, result.tasks)
@@ -66,7 +64,7 @@ fn with_length(saved: Project, at: Size, days: Days) -> Project {
 
   var changed = copy saved
   changed.tasks[at].days = days
-  proof schedule.moves_no_further_than_its_cause(saved.tasks, changed.tasks, at)
+  proof schedule.moves_no_further_than_its_cause(saved.tasks, changed.tasks, saved.calendar, at)
   proof causes.revising_is_explained(saved.tasks, changed.tasks, at)
   changed
 }
@@ -83,6 +81,8 @@ export mutation set_finished(
   at = viewer.task_to_revise(task_id)
   var changed = copy viewer.project
   changed.tasks[at].is_finished = is_finished
-  proof schedule.moves_no_further_than_its_cause(viewer.project.tasks, changed.tasks, at)
+  proof schedule.moves_no_further_than_its_cause(
+    viewer.project.tasks, changed.tasks, viewer.project.calendar, at,
+  )
   db.put_project(id, viewer.project, changed)
 }

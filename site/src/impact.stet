@@ -12,8 +12,8 @@ pub fn tasks_of(shown: Forecast) -> List<Task> { shown.tasks.map(row => copy row
 pub view Impact(shown: Forecast, proposed: List<Task>?) {
   <div class="impact" role="status">
     if proposed is some(tasks) and not tasks.is_empty() {
-      length = schedule.length(tasks)
-      moved = length - schedule.length(tasks_of(shown))
+      length = schedule.length(tasks, shown.calendar)
+      moved = length - schedule.length(tasks_of(shown), shown.calendar)
       launch = locale.date(shown.calendar.end_date(length))
       days = wording.counted_days(moved.abs(), shown.calendar.workweek)
       if shown.promised is none {
