@@ -1,4 +1,6 @@
 // The changes to a task that the ledger records.
+import time { Date }
+import ./calendar { StartDate }
 import ./plan { Days }
 import ./wording
 
@@ -8,19 +10,31 @@ pub type Change =
   | dropped(days: Days)
   | relinked(added: List<Text>, removed: List<Text>)  // The prerequisites' titles.
   | inserted(days: Days, held_up: List<Text>)  // Added, with the titles of those that wait for it.
+  | added_with_date(days: Days, held_up: List<Text>, not_before: StartDate)
+  | redated(from: StartDate?, to: StartDate?)  // Its "not before" date.
 
 pub fn Change.describe(self) -> Text {
   match self {
     :revised(from, to) => "Revised from {from} to {wording.days(to)}"
-    :added(days) => "Added to the plan, at {wording.days(days)}"
-    :inserted(days, held_up) =>
-      "Added to the plan, at {wording.days(days)}, holding up {held_up.join(", ")}"
+    :added(days) => describe_addition(days, [], none)
+    :inserted(days, held_up) => describe_addition(days, held_up, none)
+    :added_with_date(days, held_up, not_before) => describe_addition(days, held_up, not_before)
     :dropped(days) => "Dropped from the plan, at {wording.days(days)}"
     :relinked(added, []) => "Now waits for {added.join(", ")}"
     :relinked([], removed) => "No longer waits for {removed.join(", ")}"
     :relinked(added, removed) => "Waits for {added.join(", ")} instead of {removed.join(", ")}"
+    :redated(from, to) => "“Not before” changed from {date_or_none(from)} to {date_or_none(to)}"
   }
 }
+
+fn describe_addition(days: Days, held_up: [Text], not_before: Date?) -> Text {
+  var told: Text = "Added to the plan, at {wording.days(days)}"
+  if not_before is some(date) { told.add(", not before {wording.date(date)}") }
+  if not held_up.is_empty() { told.add(", holding up {held_up.join(", ")}") }
+  told
+}
+
+fn date_or_none(date: Date?) -> Text { date.map(wording.date) else "no date" }
 
 expect Change.revised(2, 1).describe() == "Revised from 2 to 1 day"
 expect Change.added(4).describe() == "Added to the plan, at 4 days"

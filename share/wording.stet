@@ -1,4 +1,5 @@
-// How numbers of days are put into words.
+// How dates and numbers of days are put into words.
+import time { Date }
 import ./calendar { Workweek }
 
 pub fn days(count: Int) -> Text { count.with_noun("day", "days") }
@@ -6,6 +7,11 @@ pub fn days(count: Int) -> Text { count.with_noun("day", "days") }
 // For a distance between dates, where "3 days" could be taken to include a weekend.
 pub fn counted_days(count: Int, workweek: Workweek) -> Text {
   count.with_noun(workweek.unit, "{workweek.unit}s")
+}
+
+// For an entry or a refusal, which the server words without knowing the reader's language.
+pub fn date(day: Date) -> Text {
+  "{time.month_names[day.month - 1].first_bytes(3)} {day.day}, {day.year}"
 }
 
 pub fn signed(count: Int) -> Text {
@@ -21,6 +27,7 @@ pub fn standing(days_late: Int, workweek: Workweek) -> Text {
   "{counted_days(days_late.abs(), workweek)} {if days_late > 0 { "late" } else { "early" }}"
 }
 
+expect date(Date { year: 2027, month: 12, day: 5 }) == "Dec 5, 2027"
 expect standing(1, :weekdays) == "1 working day late"
 expect standing(-3, :every_day) == "3 days early"
 expect standing(0, :weekdays) == "On time"

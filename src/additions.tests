@@ -4,7 +4,6 @@ import tasks
 import test_tabs { BrowserTab, css }
 import server/scenarios { wait }
 import ./cast { Cast, build, cy_id, design, docs, ship }
-import ./forecast
 import ./main { play }
 import ./plan_screen { column, fill_in_task, pick_prerequisite }
 import ./planning { TaskDetails }
@@ -20,20 +19,6 @@ fn hold_up(tab: BrowserTab, title: Str) {
 fn adding(atlas: Cast, title: Str, days: Int, after: [Int], holds_up: [Int]) -> ExportCall<Int> {
   details = TaskDetails { title, owner: cy_id, days, prerequisites: after }
   Server.planning.add(atlas.id, details, "We missed it", holds_up)
-}
-
-fn charges(atlas: Cast) -> List<Text> { atlas.lines().map(it => "{it.title} {it.moved}") }
-
-// Returns why the call was refused, having checked that it changed nothing.
-fn refusal(atlas: Cast, call: ExportCall<Int>) -> Text {
-  before = atlas.sam.send(Server.forecast.get(atlas.id))
-  _ = atlas.ann.send(call) catch e {
-    expect e.kind is :invalid and atlas.lines().is_empty()
-    expect atlas.sam.send(Server.forecast.get(atlas.id)) == before
-    return e.message
-  }
-
-  panic("it was accepted")
 }
 
 test "work that's put into the middle of a chain is charged to itself" with test_tabs {
@@ -59,7 +44,7 @@ test "work that's put into the middle of a chain is charged to itself" with test
     tab.click("Drop")
     tab.type(css("dialog textarea"), "Legal relented")
     tab.click("Drop it")
-    expect charges(atlas) == ["Audit 3", "Audit -3"]
+    expect atlas.charges() == ["Audit 3", "Audit -3"]
     expect atlas.launch() == "2027-03-24"
   })
 }
@@ -69,7 +54,7 @@ test "new work is charged only what it takes beyond the slack" {
   play(() => {
     atlas = cast.with_promise()
     _ = atlas.ann.send(adding(atlas, "Proofread", days, [docs], [ship]))
-    expect charges(atlas) == ["Proofread {moved}"] and atlas.launch() == launch
+    expect atlas.charges() == ["Proofread {moved}"] and atlas.launch() == launch
   })
 }
 
@@ -77,7 +62,7 @@ test "one entry names all the tasks held up, wherever it's shown" with test_tabs
   play(() => {
     atlas = cast.with_promise()
     sign_off = atlas.ann.send(adding(atlas, "Sign-off", 2, [design], [build, docs]))
-    expect charges(atlas) == ["Sign-off 2"] and atlas.launch() == "2027-03-26"
+    expect atlas.charges() == ["Sign-off 2"] and atlas.launch() == "2027-03-26"
 
     told = "Added to the plan, at 2 days, holding up Build, Docs"
     tab = atlas.sam.open_tab("/projects/{atlas.id}")
@@ -98,7 +83,7 @@ test "an addition can reorder old work in a draft, but not at the promise's cost
     atlas = if is_promised { cast.with_promise() } else { cast.with_plan() }
     call = adding(atlas, "Check", 1, [build], [docs])
     if is_promised {
-      expect refusal(atlas, call)
+      expect atlas.refusal(call)
         == "That would cost the launch 8 working days, which is more than this task takes, since it reorders old work. Change the prerequisites of the tasks that it holds up first."
     } else {
       _ = atlas.ann.send(call)
@@ -112,7 +97,7 @@ test "an addition is refused for costing even one day more than its length" {
     atlas = cast.with_plan()
     _ = atlas.cy.send(atlas.revision(docs, 1))
     atlas.ann.send(Server.projects.promise(atlas.id, cast.proposal(atlas.ann, atlas.id)))
-    expect refusal(atlas, adding(atlas, "Check", 2, [build], [docs])).contains("3 working days")
+    expect atlas.refusal(adding(atlas, "Check", 2, [build], [docs])).contains("3 working days")
   })
 }
 
@@ -121,13 +106,13 @@ test "a new task can't make a circle, or hold up a task that isn't there" {
   play(() => {
     atlas = if is_promised { cast.with_promise() } else { cast.with_plan() }
     for (after, held_up) in [(ship, design), (build, build)] {
-      expect refusal(atlas, adding(atlas, "Loop", 1, [after], [held_up]))
+      expect atlas.refusal(adding(atlas, "Loop", 1, [after], [held_up]))
         == "It would wait for a task that it holds up, so neither could start."
     }
 
     its_own_id = ship + 1
     for held_up in [its_own_id, 99] {
-      expect refusal(atlas, adding(atlas, "Lost", 1, [], [ship, held_up]))
+      expect atlas.refusal(adding(atlas, "Lost", 1, [], [ship, held_up]))
         == "A task can only hold up other tasks that are still in the plan."
     }
   })
@@ -147,7 +132,7 @@ test "a held-up task that's dropped while the form is open can be taken off it" 
     expect tab.count(css(".impact p")) == 0
     tab.click("Add to the plan")
     expect tab.is_visible("A task can only hold up other tasks that are still in the plan.")
-    expect charges(atlas) == ["Docs 0"]
+    expect atlas.charges() == ["Docs 0"]
 
     tab.click("Remove: A dropped task")
     tab.click("Add to the plan")
@@ -184,7 +169,7 @@ test "an addition that races with a revision is charged only what it adds" {
       })
     })
 
-    expect charges(atlas) == ["Audit 3", "Docs 0"] or charges(atlas) == ["Docs 2", "Audit 1"]
+    expect atlas.charges() == ["Audit 3", "Docs 0"] or atlas.charges() == ["Docs 2", "Audit 1"]
     expect atlas.launch() == "2027-03-29"
   })
 }

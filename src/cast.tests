@@ -1,7 +1,7 @@
 // The people and the project that the scenes share.
-import calls { ExportCall, Seen }
+import calls { Edit, ExportCall, Seen }
 import time { Date }
-import server/scenarios { TestClient }
+import server/scenarios { TestClient, wait }
 import ../share/calendar { Calendar }
 import ../share/plan { Task }
 import ../share/teammate { TeamRole }
@@ -21,6 +21,12 @@ pub const ann_id = 0
 pub const bo_id = 1
 pub const cy_id = 2
 pub const sam_id = 3
+
+pub fn march(day: Int) -> Date { Date.of(2027, 3, day) else panic("March has no such day") }
+pub fn april(day: Int) -> Date { Date.of(2027, 4, day) else panic("April has no such day") }
+
+// A scene starts at 09:00 UTC on March 1, and this goes on from there to 09:00 on a later day.
+pub fn skip_to_march(day: Int) { wait(24h * (day - 1), jumps: 2) }
 
 // Work starts on the Monday that each scene does.
 pub fn settings(name: Str) -> Settings {
@@ -95,6 +101,35 @@ pub fn Cast.launch(self) -> Text {
 }
 
 pub fn Cast.lines(self) -> List<Line> { @sam.send(Server.ledger.lines(@id)).lines }
+
+pub fn Cast.charges(self) -> List<Text> { @lines().map(it => "{it.title} {it.moved}") }
+
+// A task's first and last days.
+pub fn Cast.dates(self, task_id: Int) -> (Date, Date) {
+  shown = @sam.send(Server.forecast.get(@id))
+  span = shown.tasks.first_where(row => row.task.id == task_id)?.span else panic("it's not there")
+  (shown.calendar.date_of(span.start), shown.calendar.end_date(span.end))
+}
+
+// Returns why Ann's call was refused, having checked that it changed nothing.
+pub fn Cast.refusal<T: Owned>(self, call: ExportCall<T>) -> Text {
+  (shown, lines) = (@sam.send(Server.forecast.get(@id)), @lines())
+  _ = @ann.send(call) catch e {
+    expect e.kind is :invalid and @lines() == lines
+    expect @sam.send(Server.forecast.get(@id)) == shown
+    return e.message
+  }
+
+  panic("it was accepted")
+}
+
+// The call that edits a task from the details that it has now.
+pub fn Cast.editing(self, task_id: Int, change: fn(edit TaskDetails)) -> ExportCall<TaskDetails> {
+  saved = TaskDetails(@task(task_id))
+  var edited = copy saved
+  change(edit edited)
+  Server.planning.update(@id, task_id, Edit.of(saved, edited), "New plans")
+}
 
 // The call that revises a task from the length that it has now.
 pub fn Cast.revision(self, task_id: Int, days: Int, reason: Str = "Rain") -> ExportCall<Int> {

@@ -2,8 +2,10 @@
 // rules use this, so it calls none of the code that makes a change or describes one.
 part proofs/causes
 
+import ../share/calendar { StartDate }
 import ../share/change { Change }
 import ../share/plan { Task, is_ordered }
+import ../share/schedule
 import ./entry { Entry }
 import ./project { Project }
 
@@ -14,7 +16,13 @@ pub fn is_true_entry(written: Entry, was: Project, now: Project) -> Bool {
     and now.team.any(person => person.id == task.owner and person.name == written.owner)
 }
 
-// Whether two plans have the same tasks, with the same lengths and prerequisites.
+// How many days its date holds back a task that's added or dropped.
+pub fn days_waited(task_id: Int, was: Project, now: Project) -> Int {
+  task = latest(task_id, was.tasks, now.tasks) else return 0
+  schedule.wait_days(was.tasks, was.calendar, task)
+}
+
+// Whether two plans have the same tasks, with the same lengths, dates and prerequisites.
 pub fn is_same_schedule(was: [Task], now: [Task]) -> Bool {
   was.all(earlier => now.any(later => is_same_timing(earlier, later)))
     and now.all(later => was.any(earlier => is_same_timing(earlier, later)))
@@ -24,17 +32,28 @@ pub fn is_same_schedule(was: [Task], now: [Task]) -> Bool {
 // to wait for one that was added, or to close the chain around one that was dropped.
 fn is_whole_change(change: Change, task_id: Int, was: [Task], now: [Task]) -> Bool {
   match (change, with_id(was, task_id), with_id(now, task_id)) {
-    (:added(days), none, some(later)) => days == later.days and only_holds_up([], task_id, was, now)
+    (:added(days), none, some(later)) =>
+      has_figures(later, days, none) and only_holds_up([], task_id, was, now)
     (:inserted(days, held_up), none, some(later)) =>
-      days == later.days and only_holds_up(held_up, task_id, was, now)
+      has_figures(later, days, none) and only_holds_up(held_up, task_id, was, now)
+    (:added_with_date(days, held_up, date), none, some(later)) =>
+      has_figures(later, days, date) and only_holds_up(held_up, task_id, was, now)
     (:dropped(days), some(earlier), none) =>
       days == earlier.days and closes_chain(earlier, was, now)
     (:revised(from, to), some(earlier), some(later)) => from == earlier.days
       and to == later.days
       and from != to
+      and earlier.not_before == later.not_before
       and earlier.prerequisites == later.prerequisites
       and keeps_others(task_id, was, now)
-    (:relinked(added, removed), some(earlier), some(later)) => earlier.days == later.days
+    (:redated(from, to), some(earlier), some(later)) => from == earlier.not_before
+      and has_figures(later, earlier.days, to)
+      and from != to
+      and earlier.prerequisites == later.prerequisites
+      and keeps_others(task_id, was, now)
+    (:relinked(added, removed), some(earlier), some(later)) => has_figures(
+      later, earlier.days, earlier.not_before,
+    )
       and earlier.prerequisites != later.prerequisites
       and lists_extras(added, now, later, earlier)
       and lists_extras(removed, now, earlier, later)
@@ -50,8 +69,12 @@ fn latest(task_id: Int, was: [Task], now: [Task]) -> read Task? {
 
 fn with_id(tasks: [Task], id: Int) -> read Task? { tasks.first_where(task => task.id == id) }
 
+fn has_figures(task: Task, days: Int, not_before: StartDate?) -> Bool {
+  task.days == days and task.not_before == not_before
+}
+
 fn is_same_timing(a: Task, b: Task) -> Bool {
-  a.id == b.id and a.days == b.days and a.prerequisites == b.prerequisites
+  a.id == b.id and has_figures(b, a.days, a.not_before) and a.prerequisites == b.prerequisites
 }
 
 fn keeps_others(task_id: Int, was: [Task], now: [Task]) -> Bool {
@@ -88,7 +111,7 @@ fn closes_chain(dropped: Task, was: [Task], now: [Task]) -> Bool {
 }
 
 fn goes_around(dropped: Task, was: Task, now: Task) -> Bool {
-  if was.id != now.id or was.days != now.days { return false }
+  if was.id != now.id or not has_figures(now, was.days, was.not_before) { return false }
   if not was.prerequisites.has(dropped.id) { return was.prerequisites == now.prerequisites }
   was.prerequisites.all(id => id == dropped.id or now.prerequisites.has(id))
     and dropped.prerequisites.all(id => now.prerequisites.has(id))

@@ -1,5 +1,5 @@
 // The proofs show that each true entry passes. These show that false ones don't.
-import ../share/schedule { task }
+import ../share/schedule { dated, march, task }
 
 // Task 3 waits for 2, which waits for 1. Task 4 stands alone.
 fn sample() -> List<Task> { [task(1, 1), task(2, 2, [1]), task(3, 3, [2]), task(4, 4)] }
@@ -67,4 +67,29 @@ test "a drop has to close the chain, and do nothing else" {
 
   forked = [task(1, 1), task(2, 2), task(3, 3, [1, 2])]
   expect not is_whole_change(:dropped(2), 2, forked, [task(1, 1), task(3, 3)])
+}
+
+test "an addition has to give its date, if it has one" {
+  (now, date) = (edited([dated(9, task(5, 5))]), march.date_of(9))
+  expect passes(:added_with_date(5, [], date), 5, now)
+  expect not passes(:added_with_date(5, [], march.date_of(8)), 5, now)
+  expect not passes(:added_with_date(6, [], date), 5, now)
+  expect not passes(:added_with_date(5, ["Task 3"], date), 5, now)
+  expect not passes(:added(5), 5, now) and not passes(:inserted(5, []), 5, now)
+}
+
+test "a new date has to give the old and new ones, and change nothing else" {
+  (date, redated) = (march.date_of(9), dated(9, task(2, 2, [1])))
+  expect passes(:redated(none, date), 2, edited([redated]))
+  expect not passes(:redated(march.date_of(8), date), 2, edited([redated]))
+  expect not passes(:redated(none, march.date_of(8)), 2, edited([redated]))
+  expect not passes(:redated(none, none), 2, sample())
+  expect not passes(:redated(none, date), 2, edited([dated(9, each(task(2, 9, [1]), task(2, 2)))]))
+  expect not passes(:redated(none, date), 2, edited([redated, dated(9, task(4, 4))]))
+}
+
+test "no other kind of entry can hide a new date" {
+  expect not passes(:revised(2, 9), 2, edited([dated(9, task(2, 9, [1]))]))
+  expect not passes(:relinked([], ["Task 1"]), 2, edited([dated(9, task(2, 2))]))
+  expect not passes(:dropped(2), 2, [task(1, 1), dated(9, task(3, 3, [1])), task(4, 4)])
 }

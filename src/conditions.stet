@@ -83,14 +83,16 @@ fn records_the_move(written: Entry?, was: Project?, now: Project?) -> Bool {
   moved == later.length() - earlier.length()
 }
 
-// New prerequisites can move the launch any distance, either way.
-fn is_in_proportion(written: Entry?) -> Bool {
-  Entry { change, moved, .. } = written else return false
+// New prerequisites or a new date can move the launch any distance, either way.
+fn is_in_proportion(written: Entry?, was: Project?, now: Project?) -> Bool {
+  Entry { task_id, change, moved, .. } = written else return false
+  (some(earlier), some(later)) = (was, now) else return false
   match change {
     :revised(from, to) => min(0, to - from) <= moved <= max(0, to - from)
     :added(days) | :inserted(days, _) => 0 <= moved <= days
-    :dropped(days) => -days <= moved <= 0
-    :relinked(_, _) => true
+    :added_with_date(days, _, _) => 0 <= moved <= days + causes.days_waited(task_id, earlier, later)
+    :dropped(days) => 0 <= -moved <= days + causes.days_waited(task_id, earlier, later)
+    :relinked(_, _) | :redated(_, _) => true
   }
 }
 

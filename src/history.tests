@@ -1,6 +1,7 @@
 // Plays a drawn history on the server and on model.tests, from the draft onward. They have to
 // accept the same changes, and show a sponsor the same after each.
 import calls { CallError, Edit, Seen }
+import time { Date }
 import server/scenarios { TestClient, kill, start }
 import ../share/plan { Task }
 import ./cast { Cast }
@@ -18,16 +19,25 @@ with scenarios
 // Short lengths make ties common. A pick stands for one of the tasks that the plan has by then.
 type ShortDays = Int where 1 <= it <= 6
 type Pick = Int where 0 <= it <= 11
-data NewTask { owner: Person, days: ShortDays, links: [Pick?; 3], holds_up: [Pick?; 2] }
+type NearDay = Int where -2 <= it <= 25  // The days after March 1, including weekends.
+
+data NewTask {
+  owner: Person,
+  days: ShortDays,
+  links: [Pick?; 3],
+  holds_up: [Pick?; 2],
+  date: NearDay?,
+}
 
 // A part that's none stays as it is.
-data Update { is_renamed: Bool, owner: Person?, links: [Pick?; 2]? }
+data Update { is_renamed: Bool, owner: Person?, links: [Pick?; 2]?, date: NearDay? }
 
 type Action =
   | add(NewTask)
   | drop
   | update(Update)
   | relink([Pick?; 2])
+  | redate(NearDay?)
   | resize(ShortDays)
   | revise(ShortDays)
   | finish(Bool)
@@ -86,10 +96,12 @@ fn attempt(atlas: Cast, edit plain: Model, author: Person, step: Step) -> Bool {
     })
     :resize(days) => now.days = days
     :relink(links) => now.prerequisites = picked(plain, links)
-    :update(Update { is_renamed, owner, links }) => {
+    :redate(day) => now.not_before = day.map(date_of)
+    :update(Update { is_renamed, owner, links, date }) => {
       if is_renamed { now.title = "{was.title}+" }
       if owner is some(person) { now.owner = Int(person) }
       if links is some(picks) { now.prerequisites = picked(plain, picks) }
+      if date is some(day) { now.not_before = date_of(day) }
     }
   }
 
@@ -107,6 +119,7 @@ fn add(atlas: Cast, edit plain: Model, author: Person, drawn: NewTask) -> Bool {
     owner: Int(drawn.owner),
     days: drawn.days,
     prerequisites: picked(plain, drawn.links),
+    not_before: drawn.date.map(date_of),
   }
 
   holds_up = picked(plain, drawn.holds_up)
@@ -136,6 +149,8 @@ fn client_of(atlas: Cast, person: Person) -> TestClient {
     :sam => atlas.sam
   }
 }
+
+fn date_of(day: NearDay) -> Date { Date.from_day_number(cast.march(1).day_number() + day) }
 
 fn picked(plain: Model, picks: [Pick?]) -> List<Int> {
   ids = plain.tasks.map(task => task.id)
@@ -193,5 +208,9 @@ fn as_modeled(line: Line) -> Line {
   }
 
   if line.change is :inserted(days, held_up) { modeled.change = :inserted(days, held_up.sorted()) }
+  if line.change is :added_with_date(days, held_up, date) {
+    modeled.change = :added_with_date(days, held_up.sorted(), date)
+  }
+
   modeled
 }

@@ -22,18 +22,29 @@ pub data Model {
   last_id: Int = Int(Person.sam),
 }
 
-pub fn end_of(tasks: [Task], last: Task) -> Int {
-  earlier = tasks.filter(task => last.prerequisites.has(task.id))
-  last.days + (earlier.map(task => end_of(tasks, task)).max() else 0)
+// The working days from Monday, March 1.
+const working_days: List<Date> = Date { year: 2027, month: 3, day: 1 }.through(Date {
+  year: 2028,
+  month: 3,
+  day: 1,
+}).filter(date => date.weekday() <= 5)
+
+fn ready_of(tasks: [Task], waiting: Task) -> Int {
+  earlier = tasks.filter(task => waiting.prerequisites.has(task.id))
+  earlier.map(task => end_of(tasks, task)).max() else 0
 }
+
+fn start_of(tasks: [Task], task: Task) -> Int {
+  var day = ready_of(tasks, task)
+  while task.not_before is some(date) and working_days[day] < date { day += 1 }
+  day
+}
+
+pub fn end_of(tasks: [Task], task: Task) -> Int { start_of(tasks, task) + task.days }
 
 pub fn length_of(tasks: [Task]) -> Int { tasks.map(task => end_of(tasks, task)).max() else 0 }
 
-// Counts off working days from Monday, March 1.
-pub fn launch_of(tasks: [Task]) -> Date {
-  dates = Date { year: 2027, month: 3, day: 1 }.through(Date { year: 2028, month: 3, day: 1 })
-  dates.filter(date => date.weekday() <= 5)[length_of(tasks) - 1]
-}
+pub fn launch_of(tasks: [Task]) -> Date { working_days[length_of(tasks) - 1] }
 
 fn Model.leads_to(self, ids: [Int], wanted: Int) -> Bool {
   ids.has(wanted) or @tasks.any(task => ids.has(task.id) and @leads_to(task.prerequisites, wanted))
@@ -51,9 +62,12 @@ pub fn Model.add(edit self, author: Person, task: Task, holds_up: [Int]) -> Bool
     if holds_up.has(other.id) { other.prerequisites.push(task.id) }
   }
 
-  if @promised is not none and length_of(tasks) > length_of(@tasks) + task.days { return false }
+  limit = task.days + start_of(tasks, task) - ready_of(tasks, task)
+  if @promised is not none and length_of(tasks) > length_of(@tasks) + limit { return false }
   @last_id = task.id
-  change: Change = if holds_up.is_empty() {
+  change: Change = if task.not_before is some(date) {
+    :added_with_date(task.days, @titles(holds_up), date)
+  } else if holds_up.is_empty() {
     :added(task.days)
   } else {
     :inserted(task.days, @titles(holds_up))
@@ -85,10 +99,14 @@ pub fn Model.update(edit self, author: Person, was: Task, now: Task) -> Bool {
 
   gained = @titles(now.prerequisites.filter(id => not was.prerequisites.has(id)))
   lost = @titles(was.prerequisites.filter(id => not now.prerequisites.has(id)))
-  if gained.is_empty() and lost.is_empty() {
-    @tasks = @tasks_with(now)
-  } else {
+  (is_relinked, is_redated) = (gained.size + lost.size > 0, now.not_before != was.not_before)
+  if @promised is not none and is_relinked and is_redated { return false }
+  if is_relinked {
     @record(author, now, :relinked(gained, lost), @tasks_with(now))
+  } else if is_redated {
+    @record(author, now, :redated(was.not_before, now.not_before), @tasks_with(now))
+  } else {
+    @tasks = @tasks_with(now)
   }
 
   true

@@ -2,6 +2,7 @@
 // takes a reason.
 import calls { Edit, Seen }
 import server/backend { Tx, User }
+import ../share/calendar { StartDate }
 import ../share/change { Change }
 import ../share/plan { Days, Task, max_tasks }
 import ../share/schedule
@@ -15,11 +16,17 @@ import ./names
 import ./project { Project }
 import ./state { State }
 
-pub data TaskDetails { title: Name, owner: Int, days: Days, prerequisites: List<Int> = [] }
+pub data TaskDetails {
+  title: Name,
+  owner: Int,
+  days: Days,
+  prerequisites: List<Int> = [],
+  not_before: StartDate? = none,
+}
 
 pub fn TaskDetails.new(task: Task) -> TaskDetails {
-  Task { title, owner, days, prerequisites, .. } = task
-  TaskDetails { title, owner, days, prerequisites }
+  Task { title, owner, days, prerequisites, not_before, .. } = task
+  TaskDetails { title, owner, days, prerequisites, not_before }
 }
 
 // The tasks in `holds_up` are made to wait for the new one. Returns its id.
@@ -65,8 +72,7 @@ fn with_task(
   }
 
   claim if succeeds and saved.is_sound() and saved.promise is not none {
-    (result.1.change is :added(days) | :inserted(days, _))
-      and 0 <= result.0.length() - saved.length() <= days
+    0 <= result.0.length() - saved.length() <= most_days(saved, result.1.task)
   }
 
   var changed = copy saved
@@ -88,10 +94,16 @@ fn with_task(
   (changed, Cause { task, change, reason })
 }
 
-// Any days beyond its own length would come from putting old tasks one after another, and the new
-// one mustn't be blamed for that.
+// The furthest that adding or dropping this task may move the launch.
+fn most_days(saved: Project, task: Task) -> Int {
+  task.days + schedule.wait_days(saved.tasks, saved.calendar, task)
+}
+
+// Any days beyond its own length and wait would come from putting old tasks one after another, and
+// the new one mustn't be blamed for that.
 fn check_cost(saved: Project, tasks: [Task], added: Task) {
-  claim succeeds == (schedule.length(tasks, saved.calendar) <= saved.length() + added.days)
+  claim succeeds
+    == (schedule.length(tasks, saved.calendar) <= saved.length() + most_days(saved, added))
 
   // So a task that's only put at the end of the list is never refused.
   claim if tasks == saved.tasks + [added] { succeeds }
@@ -101,10 +113,11 @@ fn check_cost(saved: Project, tasks: [Task], added: Task) {
   }
 
   moved = schedule.length(tasks, saved.calendar) - saved.length()
-  if moved > added.days {
+  if moved > most_days(saved, added) {
     cost = wording.counted_days(moved, saved.calendar.workweek)
+    takes = if added.not_before is none { "takes" } else { "takes and waits for its date" }
     fail calls.invalid(
-      "That would cost the launch {cost}, which is more than this task takes, since it reorders old work. Change the prerequisites of the tasks that it holds up first."
+      "That would cost the launch {cost}, which is more than this task {takes}, since it reorders old work. Change the prerequisites of the tasks that it holds up first."
     )
   }
 }
@@ -113,6 +126,7 @@ fn addition(tasks: [Task], added: Task) -> Change {
   claim causes.describes_adding(result, tasks, added)
 
   held_up = tasks.filter(task => task.waits_for(added)).map(task => Text(task.title))
+  if added.not_before is some(date) { return :added_with_date(added.days, held_up, date) }
   if held_up.is_empty() { :added(added.days) } else { :inserted(added.days, held_up) }
 }
 
@@ -131,14 +145,15 @@ export mutation update(
   var task = checked(viewer.project, task_id, details.over(TaskDetails(saved)))
   task.is_finished = saved.is_finished
 
-  // An entry has one cause, so a new length can't come in along with new prerequisites.
-  if viewer.project.promise is not none and task.days != saved.days {
-    fail calls.invalid(
-      "The plan has been promised, so a new length has to be recorded as a revision."
-    )
-  }
+  if viewer.project.promise is not none { check_one_cause(saved, task) }
 
-  if task.prerequisites == saved.prerequisites {
+  if task.prerequisites != saved.prerequisites {
+    (changed, change) = relinked(viewer.project, at, task)
+    _ = ledger.record(edit db, tx, viewer, changed, Cause { task, change, reason })
+  } else if task.not_before != saved.not_before {
+    (changed, change) = redated(viewer.project, at, task)
+    _ = ledger.record(edit db, tx, viewer, changed, Cause { task, change, reason })
+  } else {
     var changed = copy viewer.project
     changed.tasks[at] = task
 
@@ -147,12 +162,42 @@ export mutation update(
       viewer.project.tasks, changed.tasks, viewer.project.calendar, at,
     )
     db.put_project(id, viewer.project, changed)
-  } else {
-    (changed, change) = relinked(viewer.project, at, task)
-    _ = ledger.record(edit db, tx, viewer, changed, Cause { task, change, reason })
   }
 
   TaskDetails(task)
+}
+
+// An entry has one cause, so a length, a date and prerequisites can't change together.
+fn check_one_cause(was: Task, now: Task) {
+  if now.days != was.days {
+    fail calls.invalid(
+      "The plan has been promised, so a new length has to be recorded as a revision."
+    )
+  }
+
+  if now.not_before != was.not_before and now.prerequisites != was.prerequisites {
+    fail calls.invalid(
+      "A new date and new prerequisites each get their own entry, so save them one at a time."
+    )
+  }
+}
+
+// Replaces the task at `at` with a version that has another date.
+fn redated(saved: Project, at: Size, task: Task) -> (Project, Change) {
+  proved require saved.tasks.get(at) is some(was)
+    and was.id == task.id
+    and was.prerequisites == task.prerequisites
+    and was.not_before != task.not_before
+  proved require saved.can_own_tasks(task.owner)
+  claim identical(result.0, Project { ..saved, tasks: result.0.tasks })
+  claim if saved.is_sound() { result.0.is_sound() }
+  claim if saved.is_sound() and task.days == saved.tasks[at].days {
+    causes.explains(result.1, task, saved.tasks, result.0.tasks)
+  }
+
+  var changed = copy saved
+  changed.tasks[at] = task
+  (changed, :redated(saved.tasks[at].not_before, task.not_before))
 }
 
 // Replaces the task at `at` with a version that has other prerequisites, and says how they differ.
@@ -166,7 +211,10 @@ fn relinked(saved: Project, at: Size, task: Task) -> (Project, Change) {
   }
 
   claim if succeeds and saved.is_sound() { result.0.is_sound() }
-  claim if succeeds and saved.is_sound() and task.days == saved.tasks[at].days {
+  claim if succeeds
+      and saved.is_sound()
+      and task.days == saved.tasks[at].days
+      and task.not_before == saved.tasks[at].not_before {
     causes.explains(result.1, task, saved.tasks, result.0.tasks)
   }
 
@@ -221,7 +269,9 @@ fn without_task(saved: Project, at: Size) -> Project {
     result.is_sound() and causes.explains(:dropped(task.days), task, saved.tasks, result.tasks)
   }
 
-  claim if saved.is_sound() { 0 <= saved.length() - result.length() <= task.days }
+  claim if saved.is_sound() {
+    0 <= saved.length() - result.length() <= most_days(saved, task)
+  }
 
   tasks = plan.without(saved.tasks, saved.tasks[at])
   proof if saved.is_sound() {
@@ -236,7 +286,7 @@ fn without_task(saved: Project, at: Size) -> Project {
 fn checked(saved: Project, task_id: Int, details: TaskDetails) -> Task {
   claim if succeeds { result.id == task_id and saved.can_own_tasks(result.owner) }
 
-  TaskDetails { title, owner, days, .. } = details
+  TaskDetails { title, owner, days, not_before, .. } = details
   prerequisites = plan.tidy(details.prerequisites)
   others = saved.tasks.filter(task => task.id != task_id)
   if others.any(other => names.key(other.title) == names.key(title)) {
@@ -251,5 +301,5 @@ fn checked(saved: Project, task_id: Int, details: TaskDetails) -> Task {
     fail calls.invalid("A task can only wait for other tasks that are still in the plan.")
   }
 
-  Task { id: task_id, title, owner, days, prerequisites }
+  Task { id: task_id, title, owner, days, prerequisites, not_before }
 }

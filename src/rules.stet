@@ -84,9 +84,11 @@ pub State is saved_state.Stored {
       tx.keeps_rule("an entry records just how far its change moved the launch", is_exact)
     proved require kept_exact
 
-    in_proportion =
-      ledger.all_changes(before.ledger, (_, _, written) => is_in_proportion(opened(written)))
-    tx.guard_rule("an entry has no more days than its task grew or shrank by", in_proportion)
+    in_proportion = ledger.all_changes(before.ledger, ((id, _), _, written) => {
+      is_in_proportion(opened(written), before.project(id), after.project(id))
+    })
+
+    tx.guard_rule("an entry has no more days than its task grew, shrank or waited", in_proportion)
 
     is_fair = ledger.all_changes(before.ledger, ((id, _), _, written) => {
       names_the_cause(opened(written), before.project(id), after.project(id))

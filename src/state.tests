@@ -226,7 +226,11 @@ test "only a task's owner or a manager revises it" {
   }
 }
 
-test "an owner can't take a task, give one away, rename it or drop it" {
+test "an owner can't take a task, give one away, rename it, date it or drop it" {
+  expect objection("cy", db => db.edit_project(it => {
+    it.tasks[1].not_before = it.calendar.start
+  })).contains("only a manager")
+
   expect objection("bo", db => db.edit_project(it => { it.tasks[1].owner = 1 }))
     .contains("only a manager")
   expect objection("cy", db => db.edit_project(it => { it.tasks[1].owner = 1 }))
@@ -301,6 +305,24 @@ test "an addition costs no more than its length, whatever it holds up" {
   expect found.contains(rule) and found.is_empty() == rule.is_empty()
 }
 
+test "an addition with a date may cost its wait too, and no more" {
+  (days, rule) = each((1, ""), (2, "no more days"))
+  found = objection("ann", db => {
+    // It waits 14 days, and Build follows it. Its entry owns up to just one day's work.
+    date = Date { year: 2027, month: 3, day: 19 }
+    db.edit_project(it => {
+      it.tasks.push(Task { id: it.new_id(), title: "Check", owner: 0, days, not_before: date })
+      it.tasks[0].prerequisites = [it.last_id]
+    })
+
+    written = db.new_entry("ann", docs + 1, :added_with_date(1, ["Build"], date), 14 + days)
+    db.edit_project(it => it.tasks.reverse())
+    db.write_entry(written)
+  })
+
+  expect found.contains(rule) and found.is_empty() == rule.is_empty()
+}
+
 test "a recovery has no more days than its task shrank by" {
   told = each(Change.revised(9, 8), Change.revised(6, 8), Change.added(8), Change.dropped(1))
   boasting = objection("ann", db => {
@@ -347,6 +369,10 @@ test "a promised schedule doesn't change without an entry" {
     .contains("without an entry")
   expect objection("ann", db => db.edit_project(it => { it.tasks[1].prerequisites = [build] }))
     .contains("without an entry")
+  expect objection("ann", db => db.edit_project(it => {
+    it.tasks[1].not_before = it.calendar.start
+  })).contains("without an entry")
+
   extra = Task { id: 3, title: "Party", owner: 0, days: 1 }
   expect objection("ann", db => db.edit_project(it => it.tasks.push(extra)))
     .contains("without an entry")

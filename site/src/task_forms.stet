@@ -92,6 +92,7 @@ view EditDialog(project_id: Str, task: Task, shown: Forecast, members: [Member],
     owner: task.owner,
     days: task.days,
     prerequisites: task.prerequisites,
+    not_before: task.not_before,
   })
 
   live is_relinked = @draft.prerequisites.value() != task.prerequisites

@@ -22,8 +22,11 @@ pub spec fn describes_adding(change: Change, tasks: [Task], added: Task) -> Bool
   opaque
 
   match change {
-    :added(days) => days == added.days and lists_waiting([], tasks, added.id)
-    :inserted(days, held_up) => days == added.days and lists_waiting(held_up, tasks, added.id)
+    :added(days) => has_figures(added, days, none) and lists_waiting([], tasks, added.id)
+    :inserted(days, held_up) =>
+      has_figures(added, days, none) and lists_waiting(held_up, tasks, added.id)
+    :added_with_date(days, held_up, date) =>
+      has_figures(added, days, date) and lists_waiting(held_up, tasks, added.id)
     else => false
   }
 }

@@ -1,0 +1,105 @@
+// A task's "not before" date.
+import calls { ExportCall, Seen }
+import time { Date }
+import server/scenarios
+import ./cast { Cast, april, build, cy_id, design, docs, march, ship }
+import ./forecast
+import ./main { play }
+import ./planning { TaskDetails }
+
+with scenarios
+
+fn dating(atlas: Cast, task_id: Int, date: Date?) -> ExportCall<TaskDetails> {
+  atlas.editing(task_id, it => { it.not_before = date })
+}
+
+fn adding_press(atlas: Cast, date: Date, holds_up: Int) -> ExportCall<Int> {
+  press = TaskDetails {
+    title: "Press",
+    owner: cy_id,
+    days: 1,
+    prerequisites: [build],
+    not_before: date,
+  }
+
+  Server.planning.add(atlas.id, press, "Embargo", [holds_up])
+}
+
+test "a new task is charged for its wait too, and dropping it wins that back" {
+  play(() => {
+    atlas = cast.with_promise()
+    cast.skip_to_march(12)
+    press = atlas.ann.send(adding_press(atlas, april(5), ship))
+    expect atlas.launch() == "2027-04-08" and atlas.dates(press) == (april(5), april(5))
+    expect atlas.lines()[0].change.describe()
+      == "Added to the plan, at 1 day, not before Apr 5, 2027, holding up Ship"
+
+    atlas.ann.send(Server.planning.drop(atlas.id, Seen.of(atlas.task(press)), "Lifted"))
+    expect atlas.charges() == ["Press 11", "Press -11"] and atlas.launch() == "2027-03-24"
+  })
+}
+
+test "a new task can't cost more than its length and its wait" {
+  (date, cost) = each((april(5), 18), (march(1), 8))
+  play(() => {
+    atlas = cast.with_promise()
+    expect atlas.refusal(adding_press(atlas, date, docs)).starts_with(
+      "That would cost the launch {cost} working days, which is more than this task takes and waits"
+    )
+  })
+}
+
+test "setting, moving and clearing a date are each one entry, for just the days moved" {
+  play(() => {
+    atlas = cast.with_promise()
+    _ = atlas.ann.send(dating(atlas, docs, march(10)))
+    expect atlas.launch() == "2027-03-24"
+    _ = atlas.ann.send(dating(atlas, docs, march(13)))
+    expect atlas.dates(docs) == (march(15), march(23)) and atlas.launch() == "2027-03-26"
+
+    shown = atlas.sam.send(Server.forecast.get(atlas.id))
+    expect shown.chain.map(at => shown.tasks[at].task.id) == [docs, ship]
+    expect shown.tasks.map(row => row.slack) == [2, 2, 0, 0]
+
+    _ = atlas.ann.send(atlas.revision(design, 3))
+    _ = atlas.ann.send(dating(atlas, docs, none))
+    expect atlas.charges() == ["Docs 0", "Docs 2", "Design 0", "Docs -4"]
+    expect atlas.launch() == "2027-03-22"
+    expect atlas.lines().filter(it => it.task_id == docs).map(it => it.change.describe()) == [
+      "“Not before” changed from no date to Mar 10, 2027",
+      "“Not before” changed from Mar 10, 2027 to Mar 13, 2027",
+      "“Not before” changed from Mar 13, 2027 to no date",
+    ]
+  })
+}
+
+test "an owner can't give their own task a date" {
+  play(() => {
+    atlas = cast.with_promise()
+    expect atlas.cy.send(dating(atlas, docs, march(10))) fails e and e.kind is :forbidden
+  })
+}
+
+test "a date and prerequisites can only change together in a draft" {
+  is_promised = each(false, true)
+  play(() => {
+    atlas = if is_promised { cast.with_promise() } else { cast.with_plan() }
+    both = atlas.editing(docs, it => { (it.not_before, it.prerequisites) = (march(15), []) })
+    if is_promised {
+      expect atlas.refusal(both).contains("one at a time")
+    } else {
+      _ = atlas.ann.send(both)
+      expect atlas.launch() == "2027-03-26" and atlas.lines().is_empty()
+    }
+  })
+}
+
+test "a date can be as early as 2000 or as late as 2100" {
+  play(() => {
+    atlas = cast.with_promise()
+    _ = atlas.ann.send(dating(atlas, design, Date.of(2000, 1, 1)))
+    expect atlas.dates(design) == (march(1), march(5))
+    _ = atlas.ann.send(dating(atlas, ship, Date.of(2100, 12, 31)))
+    expect atlas.launch() == "2101-01-04"
+  })
+}
