@@ -34,13 +34,16 @@ fieldset[name=code] { display: contents }
 .field-pair { display: flex; gap: 1rem }
 .field-pair > * { flex: 1; min-width: 0 }
 .task-picker { --gap: 0.375rem }
+.impact { display: grid; gap: 0.5rem }
+.impact > p { margin: 0 }
 .impact:empty { position: absolute }
 .draft-notice { background: var(--selected) }
 .draft-notice small { display: block }
 
 /* Tables and the ledger's entries */
 .task-cell { min-width: 11rem }
-.timeline-cell { width: 36% }
+.after-cell { min-width: 8rem }
+.timeline-cell { width: 30% }
 /* On a tablet the dates make way for the timeline, which has them in its tooltips. */
 @media (48rem <= width < 64rem) { .dates-cell, th:has(.dates-header) { display: none } }
 .reason-cell { width: 38%; min-width: 14rem }

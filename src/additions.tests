@@ -34,7 +34,7 @@ test "work that's put into the middle of a chain is charged to itself" with test
     tab.click("Add to the plan")
 
     expect atlas.lines().map(it => "{it.title} ({it.owner}) {it.moved}: {it.change.describe()}")
-      == ["Audit (Cy) 3: Added to the plan, at 3 days, holding up Ship"]
+      == ["Audit (Cy) 3: Added to the plan, at 3 days, not before Mar 1, 2027, holding up Ship"]
     audit = atlas.lines()[0].task_id
     expect atlas.launch() == "2027-03-29" and atlas.task(ship).prerequisites == [build, docs, audit]
     tab.click("Forecast")
@@ -137,7 +137,8 @@ test "a held-up task that's dropped while the form is open can be taken off it" 
     tab.click("Remove: A dropped task")
     tab.click("Add to the plan")
     expect column(tab, 1) == ["Design", "Audit", "Build", "Ship"]
-    expect atlas.lines()[1].change == :inserted(3, ["Build"]) and atlas.lines()[1].moved == 3
+    expect atlas.lines()[1].change == :added_with_date(3, ["Build"], cast.march(1))
+      and atlas.lines()[1].moved == 3
   })
 }
 

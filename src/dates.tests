@@ -1,10 +1,12 @@
 // A task's "not before" date.
 import calls { ExportCall, Seen }
+import test_tabs { css }
 import time { Date }
 import server/scenarios
 import ./cast { Cast, april, build, cy_id, design, docs, march, ship }
 import ./forecast
 import ./main { play }
+import ./plan_screen { column, fill_in_task }
 import ./planning { TaskDetails }
 
 with scenarios
@@ -101,5 +103,76 @@ test "a date can be as early as 2000 or as late as 2100" {
     expect atlas.dates(design) == (march(1), march(5))
     _ = atlas.ann.send(dating(atlas, ship, Date.of(2100, 12, 31)))
     expect atlas.launch() == "2101-01-04"
+  })
+}
+
+test "work that's added after the promise is offered today, and can control the launch alone"
+    with test_tabs {
+  play(() => {
+    atlas = cast.with_promise()
+    cast.skip_to_march(12)
+    tab = atlas.ann.open_tab("/projects/{atlas.id}/plan")
+    fill_in_task(tab, "Legal", 15)
+    expect tab.value("Not before") == "2027-03-12"
+    expect tab.texts(css(".impact p")) == [
+      "Its dates would be Mar 12 – Apr 1, which is 15 working days.",
+      "This would cost the launch 6 working days, moving it to Apr 1, 2027.",
+    ]
+
+    tab.type("Why", "New rules")
+    tab.click("Add to the plan")
+    expect atlas.charges() == ["Legal 6"]
+    tab.click("Forecast")
+    expect tab.texts(css(".chain a, .chain small"))
+      == ["Legal", "Bo · Mar 12 – Apr 1", "Held back only by its date, not before Mar 12"]
+    expect tab.has_text(css(".entries"), "Added to the plan, at 15 days, not before Mar 12, 2027")
+  })
+}
+
+test "a draft offers no date, and the one that's offered later can be cleared" with test_tabs {
+  is_promised = each(false, true)
+  play(() => {
+    atlas = if is_promised { cast.with_promise() } else { cast.with_plan() }
+    tab = atlas.ann.open_tab("/projects/{atlas.id}/plan")
+    fill_in_task(tab, "Legal", 15)
+    expect tab.value("Not before") == if is_promised { "2027-03-01" } else { "" }
+    tab.type("Not before", "")
+    if is_promised { tab.type("Why", "New rules") }
+    tab.click("Add to the plan")
+    expect atlas.task(ship + 1).not_before is none
+  })
+}
+
+test "a manager sees what a date would cost, and the plan then shows it" with test_tabs {
+  play(() => {
+    atlas = cast.with_promise()
+    tab = atlas.ann.open_tab("/projects/{atlas.id}/plan/{docs}")
+    tab.click("Edit")
+    tab.type("Not before", each("1999-12-31", "2101-01-01"))
+    tab.click("Save")
+    expect tab.is_visible("Choose a date from 2000 to 2100.") and tab.count(css(".impact p")) == 0
+
+    tab.type("Not before", "2027-03-13")
+    expect tab.texts(css("dialog .impact p")) == [
+      "Its dates would be Mar 15 – Mar 23, which is 7 working days.",
+      "This would cost the launch 2 working days, moving it to Mar 26, 2027.",
+    ]
+
+    tab.type(css("dialog textarea"), "The writer is away")
+    tab.click("Save")
+    expect tab.is_visible("Not before Mar 13") and atlas.charges() == ["Docs 2"]
+    tab.click("Plan")
+    expect column(tab, 1) == ["Design", "Build", "Docs", "Ship"]
+    expect tab.texts(css("td.after-cell .two-lines > *"))
+      == ["No task", "Design", "Design", "Not before Mar 13", "Build, Docs"]
+  })
+}
+
+test "a chain isn't said to be held by a date that the project's start has reached" with test_tabs {
+  play(() => {
+    atlas = cast.with_promise()
+    _ = atlas.ann.send(dating(atlas, design, march(1)))
+    tab = atlas.sam.open_tab("/projects/{atlas.id}")
+    expect not tab.has_text(css(".chain"), "Held back")
   })
 }

@@ -139,6 +139,8 @@ test "a manager is warned if a new task would start in the past" with test_tabs 
     wait(16h)
     tab = atlas.ann.open_tab("/projects/{atlas.id}/plan")
     fill_in_task(tab, "Audit", 5)
+    expect tab.count(css("dialog .warning")) == 0
+    tab.type("Not before", "")
     expect tab.has_text(css("dialog .warning"), "It would start on Mar 1, which has passed.")
     pick_prerequisite(tab, "Design")
     expect tab.count(css("dialog .warning")) == 0

@@ -15,11 +15,14 @@ pub view Chain(project_id: Str, shown: Forecast) {
       <p>"Each starts as the one before ends, so a day lost on any of them moves the launch."</p>
     </hgroup>
     <ol class="chain">
-      for row in @links key row.task.id {
+      for i, row in @links key row.task.id {
         <li class.finished={row.task.is_finished}>
           <div>
             <a href="/projects/{project_id}/plan/{row.task.id}">{row.task.title}</a>
             <small>"{row.owner} · {dates(row.span, shown.calendar)}"</small>
+            if i == 0 and row.span.start > 0 and row.task.not_before is some(date) {
+              <small>"Held back only by its date, not before {today.short_date(date)}"</small>
+            }
           </div>
           if row.task.is_finished or task_status.is_overdue(row, shown.calendar, today.date) {
             <TaskStatus row={row} calendar={shown.calendar}/>

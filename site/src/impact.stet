@@ -3,19 +3,27 @@ import locale
 import ../../share/plan { Task }
 import ../../share/schedule
 import ../../share/wording
-import ../../src/forecast { Forecast }
+import ../../src/forecast { Forecast, Span }
+import ./task_status { dates }
 
 pub fn tasks_of(shown: Forecast) -> List<Task> { shown.tasks.map(row => copy row.task) }
 
-// Says where the launch would be with the `proposed` tasks. It's only a preview, since the server
-// measures the move again as it saves.
-pub view Impact(shown: Forecast, proposed: List<Task>?) {
+// Says where the launch would be with the `proposed` tasks, and when this task would be if it's
+// among them. It's only a preview, since the server measures the move again as it saves.
+pub view Impact(shown: Forecast, proposed: List<Task>?, task_id: Int) {
   <div class="impact" role="status">
     if proposed is some(tasks) and not tasks.is_empty() {
       length = schedule.length(tasks, shown.calendar)
       moved = length - schedule.length(tasks_of(shown), shown.calendar)
       launch = locale.date(shown.calendar.end_date(length))
       days = wording.counted_days(moved.abs(), shown.calendar.workweek)
+      if tasks.find_where(task => task.id == task_id) is some(at) {
+        end = schedule.end_days(tasks, shown.calendar)[at]
+        span = Span { start: end - tasks[at].days, end }
+        <p class="new-dates">
+          "Its dates would be {dates(span, shown.calendar)}, which is {wording.counted_days(tasks[at].days, shown.calendar.workweek)}."
+        </p>
+      }
       if shown.promised is none {
         <p class="alert">"The launch would be on {launch}."</p>
       } else if moved > 0 {

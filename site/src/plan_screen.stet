@@ -4,6 +4,7 @@ import fields
 import icons { Icon }
 import router
 import extra/data_table
+import ../../share/plan { Task }
 import ../../src/forecast { Forecast, ScheduledTask }
 import ../../src/projects { Contents }
 import ../../src/team
@@ -14,6 +15,7 @@ import ./project_frame { ProjectFrame, ScreenHeader }
 import ./task_forms { NewTaskDialog }
 import ./task_status { TaskStatus }
 import ./timeline { Scale }
+import ./today
 
 view PlanScreen(id: Text) at "/projects/{id}/plan" in ProjectFrame {
   live heading = await Server.projects.heading(id)
@@ -96,6 +98,7 @@ const columns = [
   data_table.column("days", "Days", searchable: false),
   data_table.column("start", "Dates", cell_class: "dates-cell", searchable: false),
   data_table.column("slack", "Slack", cell_class: "card-top", searchable: false),
+  data_table.column("after", "Starts after", cell_class: "wrap after-cell", has_data: false),
   data_table.column("timeline", "Timeline", cell_class: "timeline-cell", has_data: false),
 ]
 
@@ -129,6 +132,7 @@ view PlanTable(project_id: Str, shown: Forecast) {
         "days" => <Length row={row} is_promised={shown.promised is not none}/>
         "start" => "{task_status.dates(row.span, shown.calendar)}"
         "slack" => <TaskStatus row={row} calendar={shown.calendar}/>
+        "after" => <StartsAfter task={row.task} shown={shown}/>
         "timeline" => <timeline.Track row={row} scale={@scale}/>
         else => "{@table.cell_text(plan_row, field)}"
       }
@@ -136,6 +140,19 @@ view PlanTable(project_id: Str, shown: Forecast) {
   </data_table.Table>
   <timeline.Legend scale={@scale}/>
   <data_table.Footer table={@table}/>
+}
+
+view StartsAfter(task: Task, shown: Forecast) {
+  titles = shown.tasks.filter(row => task.waits_for(row.task)).map(row => Text(row.task.title))
+
+  <div class="two-lines">
+    if titles.is_empty() {
+      <span class="muted">"No task"</span>
+    } else {
+      <span>{titles.join(", ")}</span>
+    }
+    if task.not_before is some(date) { <small>"Not before {today.short_date(date)}"</small> }
+  </div>
 }
 
 view Length(row: ScheduledTask, is_promised: Bool) {

@@ -34,7 +34,7 @@ pub view RevisionForm(project_id: Str, task: Task, shown: Forecast) {
         </small>
       </label>
     </div>
-    <Impact shown={shown} proposed={with_length(shown, task.id, @typed)}/>
+    <Impact shown={shown} proposed={with_length(shown, task.id, @typed)} task_id={task.id}/>
     if shown.promised is not none { <ReasonField/> }
     <button class="primary">"Save revision"</button>
   </form>

@@ -2,7 +2,7 @@
 import editing { Draft }
 import text_search
 import widgets/combobox { Option }
-import ../../share/calendar { Workweek }
+import ../../share/calendar { StartDate, Workweek }
 import ../../share/plan { Task }
 import ../../src/planning { TaskDetails }
 import ../../src/team { Member }
@@ -33,11 +33,21 @@ pub view TaskFields(
   </div>
 }
 
+pub view NotBefore(edit date: Draft<StartDate?>) {
+  <div>
+    <label>
+      "Not before"
+      <input type="date" aria-label="Not before" value={edit @date}/>
+      <small>"Leave it empty if only its prerequisites hold it back."</small>
+    </label>
+  </div>
+}
+
 pub view Prerequisites(edit chosen: Draft<List<Int>>, tasks: [Task], task_id: Int) {
   <TaskPicker
     id="prerequisites"
     label="Starts after"
-    if_empty="Nothing, so it starts with the project"
+    if_empty="Nothing, so it waits for no other task"
     chosen={@chosen.value() else []}
     offered={plan.may_come_before(tasks, task_id)}
     tasks={tasks}

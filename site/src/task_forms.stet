@@ -2,20 +2,24 @@
 import calls
 import editing { Draft }
 import router
+import ../../share/calendar { StartDate }
 import ../../share/plan { Task }
 import ../../src/forecast { Forecast }
 import ../../src/planning { TaskDetails }
 import ../../src/team { Member }
 import ./impact { Impact, ReasonField, tasks_of }
 import ./layout { FormDialog }
-import ./task_fields { Prerequisites, TaskFields, TaskPicker }
+import ./task_fields { NotBefore, Prerequisites, TaskFields, TaskPicker }
 import ./today
 
 // No saved task has this id.
 const new_task_id = -1
 
 pub view NewTaskDialog(project_id: Str, shown: Forecast, members: [Member], on.close) {
-  var draft = Draft<TaskDetails>.blank()
+  var draft = Draft<TaskDetails>.blank().preset((edit new) => {
+    if shown.promised is not none { new.not_before.set(StartDate.of(today.date)) }
+  })
+
   var holds_up = List<Int>()
 
   <FormDialog label="Add a task" on.close={on.close()}>
@@ -39,6 +43,7 @@ pub view NewTaskDialog(project_id: Str, shown: Forecast, members: [Member], on.c
         tasks={tasks_of(shown)}
         task_id={new_task_id}
       />
+      <NotBefore date={edit @draft.not_before}/>
       <TaskPicker
         id="holds-up"
         label="Holds up"
@@ -48,8 +53,12 @@ pub view NewTaskDialog(project_id: Str, shown: Forecast, members: [Member], on.c
         tasks={tasks_of(shown)}
         on.change={@holds_up = value}
       />
-      <StartWarning shown={shown} prerequisites={@draft.prerequisites.value() else []}/>
-      <Impact shown={shown} proposed={with_draft(shown, new_task_id, @draft, @holds_up)}/>
+      <StartWarning shown={shown} draft={@draft}/>
+      <Impact
+        shown={shown}
+        proposed={with_draft(shown, new_task_id, @draft, @holds_up)}
+        task_id={new_task_id}
+      />
       if shown.promised is not none { <ReasonField/> }
       <footer>
         <button type="button" on.click={on.close()}>"Cancel"</button>
@@ -60,13 +69,15 @@ pub view NewTaskDialog(project_id: Str, shown: Forecast, members: [Member], on.c
 }
 
 // New work that's scheduled in the past would look cheaper than it is.
-view StartWarning(shown: Forecast, prerequisites: [Int]) {
+view StartWarning(shown: Forecast, draft: Draft<TaskDetails>) {
+  prerequisites = draft.prerequisites.value() else []
   earlier = shown.tasks.filter(row => prerequisites.has(row.task.id))
-  start = shown.calendar.date_of(earlier.map(row => row.span.end).max() else 0)
+  first_day = shown.calendar.day_of(draft.not_before.value() else shown.calendar.start)
+  start = shown.calendar.date_of(max(first_day, earlier.map(row => row.span.end).max() else 0))
 
   if start < today.date {
     <p class="alert warning">
-      "It would start on {today.short_date(start)}, which has passed. Count its length from then, or have it start after a later task."
+      "It would start on {today.short_date(start)}, which has passed. Count its length from then, give it a later date, or have it start after a later task."
     </p>
   }
 }
@@ -95,7 +106,8 @@ view EditDialog(project_id: Str, task: Task, shown: Forecast, members: [Member],
     not_before: task.not_before,
   })
 
-  live is_relinked = @draft.prerequisites.value() != task.prerequisites
+  live is_rescheduled = @draft.prerequisites.value() != task.prerequisites
+    or @draft.not_before.value() != task.not_before
 
   <FormDialog label="Edit a task" on.close={on.close()}>
     <form
@@ -117,10 +129,11 @@ view EditDialog(project_id: Str, task: Task, shown: Forecast, members: [Member],
         has_length={has_length}
       />
       <Prerequisites chosen={edit @draft.prerequisites} tasks={tasks_of(shown)} task_id={task.id}/>
-      if @is_relinked or shown.promised is none {
-        <Impact shown={shown} proposed={with_draft(shown, task.id, @draft)}/>
+      <NotBefore date={edit @draft.not_before}/>
+      if @is_rescheduled or shown.promised is none {
+        <Impact shown={shown} proposed={with_draft(shown, task.id, @draft)} task_id={task.id}/>
       }
-      if @is_relinked and shown.promised is not none { <ReasonField/> }
+      if @is_rescheduled and shown.promised is not none { <ReasonField/> }
       <footer>
         <button type="button" on.click={on.close()}>"Cancel"</button>
         <button class="primary">"Save"</button>
@@ -144,7 +157,7 @@ pub view DropButton(project_id: Str, task: Task, shown: Forecast) {
       >
         <h2>"Drop “{task.title}”?"</h2>
         <p>"Whatever waits for it will wait for its prerequisites instead."</p>
-        <Impact shown={shown} proposed={plan.without(tasks_of(shown), task)}/>
+        <Impact shown={shown} proposed={plan.without(tasks_of(shown), task)} task_id={task.id}/>
         if shown.promised is not none { <ReasonField/> }
         <footer>
           <button type="button" on.click={@is_asking = false}>"Cancel"</button>
@@ -155,8 +168,8 @@ pub view DropButton(project_id: Str, task: Task, shown: Forecast) {
   }
 }
 
-// The plan as it would be with the draft in it. Only its length and prerequisites matter here, so
-// the rest needn't be filled in.
+// The plan as it would be with the draft in it. Only its length, date and prerequisites matter
+// here, so the rest needn't be filled in.
 fn with_draft(
   shown: Forecast,
   id: Int,
@@ -166,5 +179,8 @@ fn with_draft(
   (days, prerequisites) = (try draft.days.value(), try draft.prerequisites.value())
   others = tasks_of(shown).filter(task => task.id != id)
   if not holds_up.all(wanted => others.any(task => task.id == wanted)) { return none }
-  plan.with_added(others, Task { id, title: "Draft", owner: 0, days, prerequisites }, holds_up)
+  not_before = draft.not_before.value()
+  if not_before is none and not draft.not_before.text().is_empty() { return none }
+  drafted = Task { id, title: "Draft", owner: 0, days, prerequisites, not_before }
+  plan.with_added(others, drafted, holds_up)
 }

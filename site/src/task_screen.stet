@@ -81,6 +81,7 @@ view Figures(row: ScheduledTask, shown: Forecast, charged: Int) {
           "Not part of a promise"
         }
       </dd>
+      if row.task.not_before is some(date) { <dd>"Not before {today.short_date(date)}"</dd> }
     </div>
     <div>
       <dt>"Slack"</dt>
