@@ -172,6 +172,38 @@ pub fn controlling_chain(tasks: [Task], calendar: Calendar) -> List<Int> {
 
 spec fn days_at(tasks: [Task], i: Int) -> Int { tasks.get(i)?.days else 0 }
 
+// The first finished task that would be gone from `after`, or have other dates there.
+pub fn moved_finished_task(before: [Task], after: [Task], calendar: Calendar) -> Task? {
+  claim (result is none) == keeps_finished_dates(before, after, calendar)
+
+  if not before.any(task => task.is_finished) { return none }
+  (old_ends, new_ends) = (end_days(before, calendar), end_days(after, calendar))
+  for i, task in before {
+    if not task.is_finished { continue }
+    stays = any k in 0..after.size {
+      after[k].id == task.id and after[k].days == task.days and new_ends[k] == old_ends[i]
+    }
+
+    if not stays { return task }
+  }
+
+  none
+}
+
+pub spec fn keeps_finished_dates(before: [Task], after: [Task], calendar: Calendar) -> Bool {
+  opaque
+
+  spec was = end_days(before, calendar)
+  spec now = end_days(after, calendar)
+  every i in 0..before.size {
+    not before[i].is_finished or any k in 0..after.size {
+      after[k].id == before[i].id
+        and now[k] - after[k].days == was[i] - before[i].days
+        and now[k] == was[i]
+    }
+  }
+}
+
 // A task that grows never brings the launch forward, or puts it back by more than it grew. The same
 // goes the other way round for one that shrinks.
 pub proof fn moves_no_further_than_its_cause(

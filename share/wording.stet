@@ -1,4 +1,4 @@
-// How dates and numbers of days are put into words.
+// How dates, numbers of days and the like are put into words.
 import time { Date }
 import ./calendar { Workweek }
 
@@ -25,6 +25,11 @@ pub fn signed_days(count: Int) -> Text {
 pub fn standing(days_late: Int, workweek: Workweek) -> Text {
   if days_late == 0 { return "On time" }
   "{counted_days(days_late.abs(), workweek)} {if days_late > 0 { "late" } else { "early" }}"
+}
+
+// The server refuses with this, and a form warns with it first.
+pub fn would_move_finished(title: Str) -> Text {
+  "That would move “{title}”, which is finished. It would have to be reopened first."
 }
 
 expect date(Date { year: 2027, month: 12, day: 5 }) == "Dec 5, 2027"

@@ -78,6 +78,13 @@ fn keeps_promise(was: Project?, now: Project?) -> Bool {
   now is some(later) and later.promise == earlier.promise and later.calendar == earlier.calendar
 }
 
+// Reopening a task doesn't move it either, so that has to be saved first.
+fn keeps_finished(was: Project?, now: Project?) -> Bool {
+  (some(earlier), some(later)) = (was, now) else return true
+  earlier.promise is none
+    or schedule.moved_finished_task(earlier.tasks, later.tasks, earlier.calendar) is none
+}
+
 fn records_the_move(written: Entry?, was: Project?, now: Project?) -> Bool {
   (some(moved), some(earlier), some(later)) = (written?.moved, was, now) else return false
   moved == later.length() - earlier.length()

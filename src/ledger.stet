@@ -5,6 +5,7 @@ import server/backend { Tx, User }
 import ../share/change { Change }
 import ../share/plan { Task }
 import ../share/schedule
+import ../share/wording
 import ./access { Viewer }
 import ./causes
 import ./entry { Charge, Entry, Reason }
@@ -31,6 +32,11 @@ pub fn record(edit db: State, tx: Tx, viewer: Viewer, changed: Project, cause: C
   if changed.promise is none {
     db.put_project(id, viewer.project, changed)
     return 0
+  }
+
+  if schedule.moved_finished_task(viewer.project.tasks, changed.tasks, changed.calendar)
+      is some(finished) {
+    fail calls.invalid(wording.would_move_finished(finished.title))
   }
 
   moved = changed.length() - viewer.project.length()

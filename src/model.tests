@@ -50,12 +50,22 @@ fn Model.leads_to(self, ids: [Int], wanted: Int) -> Bool {
   ids.has(wanted) or @tasks.any(task => ids.has(task.id) and @leads_to(task.prerequisites, wanted))
 }
 
+fn Model.is_locked(self, task: Task) -> Bool { @promised is not none and task.is_finished }
+
+fn Model.moves_finished(self, tasks: [Task]) -> Bool {
+  @tasks.any(
+    was => @is_locked(was)
+      and tasks.any(now => now.id == was.id and end_of(tasks, now) != end_of(@tasks, was))
+  )
+}
+
 // ## Changes
 // Each returns false, and changes nothing, if the server should refuse it.
 
 pub fn Model.add(edit self, author: Person, task: Task, holds_up: [Int]) -> Bool {
   if author is not :ann or task.owner == Int(Person.sam) { return false }
   if holds_up.any(id => @leads_to(task.prerequisites, id)) { return false }
+  if @tasks.any(other => holds_up.has(other.id) and @is_locked(other)) { return false }
 
   var tasks = @tasks + [task]
   for edit other in tasks {
@@ -64,6 +74,7 @@ pub fn Model.add(edit self, author: Person, task: Task, holds_up: [Int]) -> Bool
 
   limit = task.days + start_of(tasks, task) - ready_of(tasks, task)
   if @promised is not none and length_of(tasks) > length_of(@tasks) + limit { return false }
+  if @moves_finished(tasks) { return false }
   @last_id = task.id
   change: Change = if task.not_before is some(date) {
     :added_with_date(task.days, @titles(holds_up), date)
@@ -88,6 +99,7 @@ pub fn Model.drop(edit self, author: Person, task: Task) -> Bool {
     }
   }
 
+  if @is_locked(task) or @moves_finished(rest) { return false }
   @record(author, task, :dropped(task.days), rest)
   true
 }
@@ -101,6 +113,8 @@ pub fn Model.update(edit self, author: Person, was: Task, now: Task) -> Bool {
   lost = @titles(was.prerequisites.filter(id => not now.prerequisites.has(id)))
   (is_relinked, is_redated) = (gained.size + lost.size > 0, now.not_before != was.not_before)
   if @promised is not none and is_relinked and is_redated { return false }
+  if @is_locked(was) and (is_relinked or is_redated) { return false }
+  if @moves_finished(@tasks_with(now)) { return false }
   if is_relinked {
     @record(author, now, :relinked(gained, lost), @tasks_with(now))
   } else if is_redated {
@@ -114,7 +128,9 @@ pub fn Model.update(edit self, author: Person, was: Task, now: Task) -> Bool {
 
 pub fn Model.revise(edit self, author: Person, task: Task, days: Int) -> Bool {
   if (author is not :ann and Int(author) != task.owner) or days == task.days { return false }
-  @record(author, task, :revised(task.days, days), @tasks_with(Task { ..task, days }))
+  tasks = @tasks_with(Task { ..task, days })
+  if @is_locked(task) or @moves_finished(tasks) { return false }
+  @record(author, task, :revised(task.days, days), tasks)
   true
 }
 

@@ -64,8 +64,8 @@ test "a project that's under way and early has its tasks by date, and its promis
     last_week.calendar.start = Date { year: 2027, month: 2, day: 22 }
     _ = atlas.ann.send(Server.projects.update(atlas.id, Edit.of(cast.settings("Atlas"), last_week)))
     atlas.ann.send(Server.projects.promise(atlas.id, cast.proposal(atlas.ann, atlas.id)))
-    atlas.bo.send(Server.revisions.set_finished(atlas.id, ship, true))
     relink(atlas, ship, [], "It went first")
+    atlas.bo.send(Server.revisions.set_finished(atlas.id, ship, true))
 
     tab = atlas.bo.open_tab("/projects/{atlas.id}/plan")
     expect column(tab, 1) == ["Design", "Ship", "Build", "Docs"]

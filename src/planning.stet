@@ -82,6 +82,10 @@ fn with_task(
     fail calls.invalid("A task can only hold up other tasks that are still in the plan.")
   }
 
+  for other in saved.tasks {
+    if holds_up.has(other.id) { saved.check_not_finished(other) }
+  }
+
   changed.tasks = plan.with_added(saved.tasks, task, holds_up)
     else fail calls.invalid("It would wait for a task that it holds up, so neither could start.")
   if saved.promise is not none { check_cost(saved, changed.tasks, task) }
@@ -145,6 +149,8 @@ export mutation update(
   var task = checked(viewer.project, task_id, details.over(TaskDetails(saved)))
   task.is_finished = saved.is_finished
 
+  is_only_relabeled = task == Task { ..saved, title: task.title, owner: task.owner }
+  if not is_only_relabeled { viewer.project.check_not_finished(saved) }
   if viewer.project.promise is not none { check_one_cause(saved, task) }
 
   if task.prerequisites != saved.prerequisites {
@@ -248,6 +254,7 @@ export mutation drop(
   at = saved.position_of(seen.value.id)
   task = saved.tasks[at]
   seen.check_unchanged(task)
+  saved.check_not_finished(task)
   if saved.promise is not none and saved.tasks.size == 1 {
     fail calls.invalid("That's the only task, and without it there would be no launch to forecast.")
   }

@@ -80,6 +80,15 @@ pub fn Project.position_of(self, task_id: Int) -> Size {
     else fail calls.not_found("That task is no longer in the plan.")
 }
 
+// A change to a finished task is refused even if it wouldn't move it.
+pub fn Project.check_not_finished(self, task: Task) {
+  claim succeeds == (@promise is none or not task.is_finished)
+
+  if @promise is not none and task.is_finished {
+    fail calls.invalid("“{task.title}” is finished, so it would have to be reopened first.")
+  }
+}
+
 // How many of its days it takes to reach the launch.
 pub fn Project.length(self) -> Int { schedule.length(@tasks, @calendar) }
 

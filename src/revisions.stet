@@ -38,6 +38,7 @@ export mutation revise(
   at = viewer.task_to_revise(seen.value.task_id)
   task = viewer.project.tasks[at]
   seen.check_unchanged(Estimate { task_id: task.id, days: task.days })
+  viewer.project.check_not_finished(task)
   if days == task.days {
     fail calls.invalid("That's its length already.", field: "days")
   }
@@ -69,7 +70,7 @@ fn with_length(saved: Project, at: Size, days: Days) -> Project {
   changed
 }
 
-// This doesn't move the schedule. It only stops the task from being shown as overdue.
+// This doesn't move the schedule.
 export mutation set_finished(
   user: User,
   edit db: State,

@@ -59,6 +59,14 @@ pub State is saved_state.Stored {
     kept_promise = tx.keeps_rule("a promise is never changed or deleted", promise_stands)
     proved require kept_promise
 
+    finished_stay = projects.all_changes(
+      before.projects,
+      (_, was, now) => keeps_finished(opened(was), opened(now)),
+    )
+    kept_finished =
+      tx.keeps_rule("after the promise, a finished task's dates don't move", finished_stay)
+    proved require kept_finished
+
     ledger_stands = ledger.all_old_rows(before.ledger, _ => false)
     kept_ledger = tx.keeps_rule("an entry is never changed or deleted", ledger_stands)
     proved require kept_ledger

@@ -226,6 +226,31 @@ test "only a task's owner or a manager revises it" {
   }
 }
 
+test "after the promise, a finished task's dates don't move, even as it's reopened" {
+  var finished = sample_state()
+  finished.edit_project(it => {
+    it.tasks[1].prerequisites = [build]
+    it.tasks[1].is_finished = true
+  })
+
+  finished.write_entry(finished.new_entry("ann", docs, :relinked(["Build"], []), 7))
+  expect objection_from(finished, "ann", :member, db => db.edit_project(it => {
+    it.tasks[1].is_finished = false
+  })) == ""
+
+  (task_id, days, moved) = each((build, 11, 1), (build, 9, -1), (docs, 8, 1))
+  is_reopened = each(false, true)
+  moving = objection_from(finished, "ann", :member, db => {
+    written = db.revise("ann", task_id, days, moved)
+    db.edit_project(it => { it.tasks[1].is_finished = not is_reopened })
+    db.write_entry(written, number: 3)
+  })
+
+  dropping =
+    objection_from(finished, "ann", :member, db => db.edit_project(it => it.tasks.truncate(1)))
+  expect moving.contains("a finished task's dates") and dropping.contains("a finished task's dates")
+}
+
 test "an owner can't take a task, give one away, rename it, date it or drop it" {
   expect objection("cy", db => db.edit_project(it => {
     it.tasks[1].not_before = it.calendar.start

@@ -8,6 +8,11 @@ import ./task_status { dates }
 
 pub fn tasks_of(shown: Forecast) -> List<Task> { shown.tasks.map(row => copy row.task) }
 
+// After the promise, a finished task has to be reopened before anything can move it.
+pub fn is_locked(task: Task, shown: Forecast) -> Bool {
+  task.is_finished and shown.promised is not none
+}
+
 // Says where the launch would be with the `proposed` tasks, and when this task would be if it's
 // among them. It's only a preview, since the server measures the move again as it saves.
 pub view Impact(shown: Forecast, proposed: List<Task>?, task_id: Int) {
@@ -26,6 +31,9 @@ pub view Impact(shown: Forecast, proposed: List<Task>?, task_id: Int) {
       }
       if shown.promised is none {
         <p class="alert">"The launch would be on {launch}."</p>
+      } else if schedule.moved_finished_task(tasks_of(shown), tasks, shown.calendar)
+          is some(finished) {
+        <p class="alert warning">{wording.would_move_finished(finished.title)}</p>
       } else if moved > 0 {
         <p class="alert danger">"This would cost the launch {days}, moving it to {launch}."</p>
       } else if moved < 0 {

@@ -7,7 +7,7 @@ import ../../share/plan { Task }
 import ../../src/forecast { Forecast }
 import ../../src/planning { TaskDetails }
 import ../../src/team { Member }
-import ./impact { Impact, ReasonField, tasks_of }
+import ./impact { Impact, ReasonField, is_locked, tasks_of }
 import ./layout { FormDialog }
 import ./task_fields { NotBefore, Prerequisites, TaskFields, TaskPicker }
 import ./today
@@ -49,7 +49,7 @@ pub view NewTaskDialog(project_id: Str, shown: Forecast, members: [Member], on.c
         label="Holds up"
         if_empty="Nothing, so no other task waits for it"
         chosen={@holds_up}
-        offered={tasks_of(shown)}
+        offered={tasks_of(shown).filter(task => not is_locked(task, shown))}
         tasks={tasks_of(shown)}
         on.change={@holds_up = value}
       />
@@ -128,8 +128,16 @@ view EditDialog(project_id: Str, task: Task, shown: Forecast, members: [Member],
         workweek={shown.calendar.workweek}
         has_length={has_length}
       />
-      <Prerequisites chosen={edit @draft.prerequisites} tasks={tasks_of(shown)} task_id={task.id}/>
-      <NotBefore date={edit @draft.not_before}/>
+      if @is_rescheduled or not is_locked(task, shown) {
+        <Prerequisites
+          chosen={edit @draft.prerequisites}
+          tasks={tasks_of(shown)}
+          task_id={task.id}
+        />
+        <NotBefore date={edit @draft.not_before}/>
+      } else {
+        <p class="muted">"It's finished, so reopen it to change its date or its prerequisites."</p>
+      }
       if @is_rescheduled or shown.promised is none {
         <Impact shown={shown} proposed={with_draft(shown, task.id, @draft)} task_id={task.id}/>
       }

@@ -7,6 +7,7 @@ import ../../src/projects
 import ../../src/revisions
 import ../../src/team
 import ./entries { EntryList, tone }
+import ./impact { is_locked }
 import ./project_frame { ProjectFrame, ScreenHeader }
 import ./revision_form { RevisionForm }
 import ./task_forms { DropButton, EditButton }
@@ -22,7 +23,9 @@ view TaskScreen(id: Text, task_id: Int) at "/projects/{id}/plan/{task_id}" in Pr
   if @shown.tasks.first_where(row => row.task.id == task_id) is some(row) {
     <ScreenHeader project={@heading.settings.name} title={row.task.title}>
       if @heading.may_manage {
-        <DropButton project_id={id} task={row.task} shown={@shown}/>
+        if not is_locked(row.task, @shown) {
+          <DropButton project_id={id} task={row.task} shown={@shown}/>
+        }
         <EditButton project_id={id} task={row.task} shown={@shown} members={@members}/>
       }
       if row.may_revise { <FinishButton project_id={id} task={row.task}/> }
@@ -33,7 +36,11 @@ view TaskScreen(id: Text, task_id: Int) at "/projects/{id}/plan/{task_id}" in Pr
       if row.may_revise {
         <section>
           <h2>"Revise its length"</h2>
-          <RevisionForm project_id={id} task={row.task} shown={@shown}/>
+          if is_locked(row.task, @shown) {
+            <p class="muted">"It's finished, so its dates stay as they are until it's reopened."</p>
+          } else {
+            <RevisionForm project_id={id} task={row.task} shown={@shown}/>
+          }
         </section>
       }
       <History history={@history}/>
