@@ -26,6 +26,16 @@ pub fn Calendar.day_of(self, date: Date) -> Int { @days_before(date) - @days_bef
 // The date of the last day of work, if it's all done after `length` days.
 pub fn Calendar.end_date(self, length: Int) -> Date { @date_of(length - 1) }
 
+// How many of the project's days have gone by at the end of `date`. So as a last day, a date that
+// doesn't count means the previous one that does.
+pub fn Calendar.days_through(self, date: Date) -> Int {
+  counts = date.weekday() <= @workweek.size
+  @day_of(date) + if counts { 1 } else { 0 }
+}
+
+// A date hasn't passed until it's over in the last time zone, 12 hours behind UTC.
+pub fn has_passed(date: Date, now: Moment) -> Bool { date < time.date(now - 12h) }
+
 // The day number of the Monday that weeks are counted from.
 const first_monday = 4
 

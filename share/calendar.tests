@@ -23,3 +23,14 @@ test "dates agree with counting them off one by one, from each day of the week" 
   counted = dates.filter(date => calendar.workweek is :every_day or date.weekday() <= 5)
   for day, date in counted { expect calendar.date_of(day) == date }
 }
+
+test "as a last day, a weekend belongs to the Friday before it" {
+  calendar = Calendar { start: march(3), workweek: :weekdays }
+  expect [2, 4, 5, 6, 7, 8].map(day => calendar.days_through(march(day))) == [0, 2, 3, 3, 3, 4]
+  expect Calendar { ..calendar, workweek: :every_day }.days_through(march(7)) == 5
+}
+
+test "a date has passed from noon UTC on the day after it" {
+  noon = march(6).start_of_day() + 12h
+  expect has_passed(march(5), noon) and not has_passed(march(5), noon - 1ms)
+}

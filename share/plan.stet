@@ -121,6 +121,17 @@ pub fn may_come_before(tasks: [Task], task_id: Int) -> List<Task> {
   tasks.filter(task => not later.has(task.id))
 }
 
+// The ids of the tasks that this one waits for, however indirectly.
+pub fn all_waited_for(tasks: [Task], waiting: Task) -> Set<Int> {
+  var earlier = Set.of(waiting.prerequisites)
+  for task in reverse tasks {
+    if not earlier.has(task.id) { continue }
+    for id in task.prerequisites { earlier.add(id) }
+  }
+
+  earlier
+}
+
 // Each of the tasks in `holds_up` gains the new one as a prerequisite. Returns none if that makes a
 // circle, or if one of the new task's prerequisites isn't there.
 pub fn with_added(tasks: [Task], added: Task, holds_up: [Int]) -> List<Task>? {

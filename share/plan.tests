@@ -56,3 +56,13 @@ test "a task is offered just the prerequisites that make no circle" (sketches: L
     expect may_come_before(tasks, waiting.id) == harmless
   }
 }
+
+test "a task waits for just those that it couldn't come before" (sketches: List<Sketch>) {
+  tasks = plan_from(sketches)
+  for waiting in tasks {
+    for other in tasks.filter(it => it != waiting) {
+      expect all_waited_for(tasks, waiting).has(other.id)
+        != may_come_before(tasks, other.id).has(waiting)
+    }
+  }
+}

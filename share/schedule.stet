@@ -2,6 +2,7 @@
 // this, and the page previews them. Each list of days has one for each task, in the plan's order.
 part proofs/schedule
 
+import time { Date }
 import ./calendar { Calendar }
 import ./plan { Task, is_ordered }
 
@@ -78,6 +79,15 @@ pub fn length(tasks: [Task], calendar: Calendar) -> Int {
   claim if tasks.is_empty() { result == 0 } else { end_days(tasks, calendar).has(result) }
 
   end_days(tasks, calendar).max() else 0
+}
+
+// The length with which the task at `at` would end on this date. It's under 1 if that's before its
+// start.
+pub fn days_to_end_on(tasks: [Task], calendar: Calendar, at: Size, last_day: Date) -> Int {
+  require at < tasks.size
+
+  start = end_days(tasks, calendar)[at] - tasks[at].days
+  calendar.days_through(last_day) - start
 }
 
 // The day by which all of a task's prerequisites have ended, or 0 if it has none. The task needn't

@@ -84,6 +84,7 @@ fn try_writes(client: TestClient, id: Str, atlas: Cast) -> List<(Int, Text)> {
     client.post_call(Server.projects.promise(id, cast.proposal(atlas.ann, atlas.id))),
     client.post_call(Server.projects.delete(id, cast.contents(atlas.ann, atlas.id))),
     client.post_call(Server.revisions.revise(id, Seen.of(estimate), 11, "Why")),
+    client.post_call(Server.revisions.revise_by_date(id, Seen.of(estimate), cast.march(26), "Why")),
     client.post_call(Server.revisions.set_finished(id, build, true)),
     client.post_call(Server.team.add(id, sam)),
     client.post_call(Server.team.update(id, sam_id, Edit.of(sam, sam))),
@@ -154,5 +155,7 @@ fn plan_project(manager: TestClient, id: Str, name: Str) {
   manager.send(Server.planning.drop(id, Seen.of(planned[2]), "{name} cut it"))
   estimate = Seen.of(Estimate { task_id: planned[1].id, days: 2 })
   _ = manager.send(Server.revisions.revise(id, estimate, 5, "{name} was ill"))
+  longer = Seen.of(Estimate { task_id: planned[1].id, days: 5 })
+  _ = manager.send(Server.revisions.revise_by_date(id, longer, cast.march(12), "{name} still is"))
   manager.send(Server.revisions.set_finished(id, planned[0].id, true))
 }

@@ -131,10 +131,17 @@ pub fn Cast.editing(self, task_id: Int, change: fn(edit TaskDetails)) -> ExportC
   Server.planning.update(@id, task_id, Edit.of(saved, edited), "New plans")
 }
 
+pub fn Cast.estimate(self, task_id: Int) -> Seen<Estimate> {
+  Seen.of(Estimate { task_id, days: @task(task_id).days })
+}
+
 // The call that revises a task from the length that it has now.
 pub fn Cast.revision(self, task_id: Int, days: Int, reason: Str = "Rain") -> ExportCall<Int> {
-  seen = Seen.of(Estimate { task_id, days: @task(task_id).days })
-  Server.revisions.revise(@id, seen, days, reason)
+  Server.revisions.revise(@id, @estimate(task_id), days, reason)
+}
+
+pub fn Cast.revision_to(self, task_id: Int, last_day: Date) -> ExportCall<Int> {
+  Server.revisions.revise_by_date(@id, @estimate(task_id), last_day, "Rain")
 }
 
 // Ten days are lost and three are won back, so the launch is on Friday, April 2.

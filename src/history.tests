@@ -2,8 +2,9 @@
 // accept the same changes, and show a sponsor the same after each.
 import calls { CallError, Edit, Seen }
 import time { Date }
-import server/scenarios { TestClient, kill, start }
+import server/scenarios { TestClient, kill, move_clock, start }
 import ../share/plan { Task }
+import ./account { signed_in }
 import ./cast { Cast }
 import ./forecast { Forecast, Span }
 import ./ledger { Line }
@@ -40,10 +41,13 @@ type Action =
   | redate(NearDay?)
   | resize(ShortDays)
   | revise(ShortDays)
+  | revise_by_date(NearDay)
   | finish(Bool)
 
+type Hours = Int where 0 <= it <= 60
+
 // If `first_try` is refused, the manager tries too, so that most steps change something.
-data Step { pick: Pick, action: Action, first_try: Person }
+data Step { pick: Pick, action: Action, first_try: Person, later_by: Hours }
 
 test "the server agrees with a plain model, whoever changes whatever" (
   planned: [NewTask; 4],
@@ -52,18 +56,32 @@ test "the server agrees with a plain model, whoever changes whatever" (
 ) {
   set_time_limit(5m)
   play(() => {
-    atlas = cast.with_team()
+    var atlas = cast.with_team()
     var plain = Model {}
     for task in planned { _ = add(atlas, edit plain, :ann, task) }
     for step in drafted { play_step(atlas, edit plain, step) }
     expect add(atlas, edit plain, :ann, NewTask { ..planned[0], owner: :bo, holds_up: [none; 2] })
     atlas.ann.send(Server.projects.promise(atlas.id, cast.proposal(atlas.ann, atlas.id)))
     plain.promised = plain.tasks
-    for step in promised { play_step(atlas, edit plain, step) }
+    for step in promised {
+      let_time_pass(edit atlas, edit plain, step.later_by)
+      play_step(atlas, edit plain, step)
+    }
+
     kill()
     start([])
     compare(atlas, plain)
   })
+}
+
+// Everyone signs in again each week, since a session doesn't last as long as a history can.
+fn let_time_pass(edit atlas: Cast, edit plain: Model, hours: Hours) {
+  week = plain.hour / 168
+  move_clock(1h * hours)
+  plain.hour += hours
+  if plain.hour / 168 == week { return }
+  (atlas.ann, atlas.bo) = (signed_in("Ann"), signed_in("Bo"))
+  (atlas.cy, atlas.sam) = (signed_in("Cy"), signed_in("Sam"))
 }
 
 fn play_step(atlas: Cast, edit plain: Model, step: Step) {
@@ -81,6 +99,7 @@ fn attempt(atlas: Cast, edit plain: Model, author: Person, step: Step) -> Bool {
 
   (id, client, reason) = (atlas.id, client_of(atlas, author), plain.next_reason())
   was = copy plain.tasks[step.pick % plain.tasks.size]
+  seen = Seen.of(Estimate { task_id: was.id, days: was.days })
   var now = copy was
   match step.action {
     :add(_) => panic("that was handled above")
@@ -88,8 +107,10 @@ fn attempt(atlas: Cast, edit plain: Model, author: Person, step: Step) -> Bool {
       client.send(Server.planning.drop(id, Seen.of(was), reason))
     })
     :revise(days) => return agree(plain.revise(author, was, days), () => {
-      seen = Seen.of(Estimate { task_id: was.id, days: was.days })
       _ = client.send(Server.revisions.revise(id, seen, days, reason))
+    })
+    :revise_by_date(day) => return agree(plain.revise_by_date(author, was, date_of(day)), () => {
+      _ = client.send(Server.revisions.revise_by_date(id, seen, date_of(day), reason))
     })
     :finish(is_finished) => return agree(plain.finish(author, was, is_finished), () => {
       client.send(Server.revisions.set_finished(id, was.id, is_finished))
@@ -200,7 +221,7 @@ fn span_of(tasks: [Task], id: Int) -> Span? {
   Span { start: end - task.days, end }
 }
 
-// The model has no clock, and lists titles alphabetically.
+// The model's lines have no times, and it lists titles alphabetically.
 fn as_modeled(line: Line) -> Line {
   var modeled = Line { ..line, at: Moment.epoch() }
   if line.change is :relinked(added, removed) {

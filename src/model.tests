@@ -20,6 +20,7 @@ pub data Model {
   promised: List<Task>? = none,
   lines: List<Line> = [],
   last_id: Int = Int(Person.sam),
+  hour: Int = 9,  // Since March 1 began in UTC.
 }
 
 // The working days from Monday, March 1.
@@ -48,6 +49,17 @@ pub fn launch_of(tasks: [Task]) -> Date { working_days[length_of(tasks) - 1] }
 
 fn Model.leads_to(self, ids: [Int], wanted: Int) -> Bool {
   ids.has(wanted) or @tasks.any(task => ids.has(task.id) and @leads_to(task.prerequisites, wanted))
+}
+
+// The last time zone's day ends 36 hours after UTC's begins.
+fn Model.has_passed(self, date: Date) -> Bool {
+  @hour >= time.days_between(working_days[0], date) * 24 + 36
+}
+
+fn last_day_of(tasks: [Task], task: Task) -> Date { working_days[end_of(tasks, task) - 1] }
+
+fn Model.days_until(self, task: Task, last_day: Date) -> Int {
+  working_days[start_of(@tasks, task)..].count(date => date <= last_day)
 }
 
 fn Model.is_locked(self, task: Task) -> Bool { @promised is not none and task.is_finished }
@@ -130,8 +142,21 @@ pub fn Model.revise(edit self, author: Person, task: Task, days: Int) -> Bool {
   if (author is not :ann and Int(author) != task.owner) or days == task.days { return false }
   tasks = @tasks_with(Task { ..task, days })
   if @is_locked(task) or @moves_finished(tasks) { return false }
+  is_cut_short = days < task.days and @has_passed(last_day_of(tasks, Task { ..task, days }))
+  if @promised is not none and is_cut_short { return false }
   @record(author, task, :revised(task.days, days), tasks)
   true
+}
+
+pub fn Model.revise_by_date(edit self, author: Person, task: Task, last_day: Date) -> Bool {
+  overdue =
+    @tasks.filter(other => not other.is_finished and @has_passed(last_day_of(@tasks, other)))
+  if @promised is not none and overdue.any(other => @leads_to(task.prerequisites, other.id)) {
+    return false
+  }
+
+  days = @days_until(task, last_day)
+  days >= 1 and @revise(author, task, days)
 }
 
 pub fn Model.finish(edit self, author: Person, task: Task, is_finished: Bool) -> Bool {

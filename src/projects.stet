@@ -88,8 +88,7 @@ export mutation promise(user: User, edit db: State, edit tx: Tx, id: Text, seen:
   launch = saved.launch()
   seen.check_unchanged(Proposal { calendar: saved.calendar, launch, tasks: saved.tasks })
 
-  // A date hasn't passed until it's over in the last time zone, 12 hours behind UTC.
-  if launch < time.date(tx.now - 12h) {
+  if calendar.has_passed(launch, tx.now) {
     fail calls.invalid(
       "That launch date has already passed. Change the start date or the tasks first."
     )

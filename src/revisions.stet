@@ -1,17 +1,21 @@
-// What an owner reports about a task: how long it will take, and whether it's finished.
+// What an owner reports about a task: how long it will take or when it will end, and whether it's
+// finished.
 import calls { Seen }
+import time { Date }
 import server/backend { Tx, User }
+import ../share/calendar
 import ../share/plan { Days }
 import ../share/schedule
-import ./access
+import ../share/wording
+import ./access { Viewer }
 import ./causes
 import ./entry { Reason }
 import ./ledger { Cause }
 import ./project { Project }
 import ./state { State }
 
-// A revision depends on its own task's length alone, so other people's reports never get it
-// refused.
+// A revision is only out of date if its own task's length has changed, so owners can report at
+// once.
 pub data Estimate { task_id: Int, days: Days }
 
 // Returns how many days the ledger charged the task, which is negative for a recovery.
@@ -35,14 +39,90 @@ export mutation revise(
   claim if succeeds and (old db).is_balanced() { db.is_balanced() }
 
   viewer = access.as_teammate(db, user, id)
+  at = seen_task(viewer, seen)
+  check_new_length(viewer.project, at, days, tx.now, field: "days")
+  record_length(edit db, tx, viewer, at, days, reason)
+}
+
+// The same, with the length that makes the task end on this day.
+export mutation revise_by_date(
+  user: User,
+  edit db: State,
+  edit tx: Tx,
+  id: Text,
+  seen: Seen<Estimate>,
+  last_day: Date,
+  reason: Reason? = none,
+) -> Int {
+  viewer = access.as_teammate(db, user, id)
+  at = seen_task(viewer, seen)
+  if viewer.project.promise is not none { check_start_is_known(viewer.project, at, tx.now) }
+  days = length_ending_on(viewer.project, at, last_day)
+  check_new_length(viewer.project, at, days, tx.now, field: "last_day")
+  record_length(edit db, tx, viewer, at, days, reason)
+}
+
+// Returns the task's position in the plan.
+fn seen_task(viewer: Viewer, seen: Seen<Estimate>) -> Size {
   at = viewer.task_to_revise(seen.value.task_id)
   task = viewer.project.tasks[at]
   seen.check_unchanged(Estimate { task_id: task.id, days: task.days })
   viewer.project.check_not_finished(task)
-  if days == task.days {
-    fail calls.invalid("That's its length already.", field: "days")
+  at
+}
+
+// While earlier work is overdue, its delay would be counted into this task's length and charged
+// here.
+fn check_start_is_known(saved: Project, at: Size, now: Moment) {
+  earlier = plan.all_waited_for(saved.tasks, saved.tasks[at])
+  ends = schedule.end_days(saved.tasks, saved.calendar)
+  for i, task in saved.tasks {
+    last_day = saved.calendar.end_date(ends[i])
+    if earlier.has(task.id) and not task.is_finished and calendar.has_passed(last_day, now) {
+      fail calls.invalid(
+        "This waits for “{task.title}”, which should have ended on {wording.date(last_day)}. That has to be finished or revised first."
+      )
+    }
+  }
+}
+
+fn length_ending_on(saved: Project, at: Size, last_day: Date) -> Days {
+  days = schedule.days_to_end_on(saved.tasks, saved.calendar, at, last_day)
+  if days < 1 {
+    fail calls.invalid("That's before its first day.", field: "last_day")
   }
 
+  Days.of(days)
+    else fail calls.invalid("That would make it longer than 999 days.", field: "last_day")
+}
+
+// Only finishing a task can claim that it's already over.
+fn check_new_length(saved: Project, at: Size, days: Days, now: Moment, field: Str) {
+  growth = days - saved.tasks[at].days
+  if growth == 0 {
+    fail calls.invalid("That's its length already.", field: field)
+  }
+
+  if growth > 0 or saved.promise is none { return }
+
+  last_day = saved.calendar.end_date(schedule.end_days(saved.tasks, saved.calendar)[at] + growth)
+  if calendar.has_passed(last_day, now) {
+    fail calls.invalid(
+      "That would end it on {wording.date(last_day)}, which has passed. If it's done, mark it finished instead.",
+      field: field,
+    )
+  }
+}
+
+fn record_length(
+  edit db: State,
+  tx: Tx,
+  viewer: Viewer,
+  at: Size,
+  days: Days,
+  reason: Reason?,
+) -> Int {
+  task = viewer.project.tasks[at]
   changed = with_length(viewer.project, at, days)
   ledger.record(edit db, tx, viewer, changed, Cause {
     task,

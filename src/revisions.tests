@@ -57,6 +57,7 @@ test "only a task's owner or the manager can revise it or finish it" {
       (anonymous(), calls.CallErrorKind.signed_out),
     ] {
       expect other.send(atlas.revision(build, 11)) fails e and e.kind == kind
+      expect other.send(atlas.revision_to(build, cast.march(26))) fails e and e.kind == kind
       expect other.send(finishing) fails e and e.kind == kind
     }
 

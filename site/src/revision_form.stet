@@ -1,7 +1,9 @@
-// The form with which an owner reports a task's new length.
+// The form with which an owner reports a task's new length or last day.
 import calls
+import time { Date }
 import widgets/toasts
 import ../../share/plan { Days, Task }
+import ../../share/schedule
 import ../../share/wording
 import ../../src/forecast { Forecast }
 import ../../src/revisions { Estimate }
@@ -9,39 +11,84 @@ import ./impact { Impact, ReasonField, tasks_of }
 
 pub view RevisionForm(project_id: Str, task: Task, shown: Forecast) {
   live decision = calls.deciding_on(Estimate { task_id: task.id, days: task.days })
+  var is_by_date = false
   var typed = ""
+  live days = if @is_by_date {
+    days_until(shown, task.id, Date.parse(@typed))
+  } else {
+    @typed.to_int()
+  }
+
+  fn choose(by_date: Bool) {
+    if by_date != @is_by_date { (@is_by_date, @typed) = (by_date, "") }
+  }
 
   <form
     on.submit={
-      moved = await Server.revisions.revise(project_id, @decision.seen, form)
+      moved = if @is_by_date {
+        await Server.revisions.revise_by_date(project_id, @decision.seen, form)
+      } else {
+        await Server.revisions.revise(project_id, @decision.seen, form)
+      }
+
       form.reset()
       @typed = ""
       toasts.show(outcome(moved, shown))
     }
   >
     <div>
-      <label>
-        "New length"
-        <input
-          name="days"
-          aria-label="New length"
-          type="number"
-          required
-          on.input={@typed = value}
-        />
-        <small>
-          "It's {task.days} now. Count all its {shown.calendar.workweek.unit}s, including those already spent."
-        </small>
-      </label>
+      <div class="segmented" role="group" aria-label="How to revise it">
+        <button type="button" aria-pressed={not @is_by_date} on.click={choose(false)}>
+          "By length"
+        </button>
+        <button type="button" aria-pressed={@is_by_date} on.click={choose(true)}>"By date"</button>
+      </div>
     </div>
-    <Impact shown={shown} proposed={with_length(shown, task.id, @typed)} task_id={task.id}/>
+    if @is_by_date {
+      <div>
+        <label>
+          "New last day"
+          <input
+            name="last_day"
+            aria-label="New last day"
+            type="date"
+            required
+            on.input={@typed = value}
+          />
+          <small>"Its length is counted from its start as that stands when you save."</small>
+        </label>
+      </div>
+    } else {
+      <div>
+        <label>
+          "New length"
+          <input
+            name="days"
+            aria-label="New length"
+            type="number"
+            required
+            on.input={@typed = value}
+          />
+          <small>
+            "It's {task.days} now. Count all its {shown.calendar.workweek.unit}s, including those already spent."
+          </small>
+        </label>
+      </div>
+    }
+    <Impact shown={shown} proposed={with_length(shown, task.id, @days)} task_id={task.id}/>
     if shown.promised is not none { <ReasonField/> }
     <button class="primary">"Save revision"</button>
   </form>
 }
 
-fn with_length(shown: Forecast, task_id: Int, typed: Str) -> List<Task>? {
-  days = try Days.of(try typed.to_int())
+// The length with which the task would end on this day.
+fn days_until(shown: Forecast, task_id: Int, last_day: Date?) -> Int? {
+  at = try shown.tasks.find_where(row => row.task.id == task_id)
+  schedule.days_to_end_on(tasks_of(shown), shown.calendar, at, try last_day)
+}
+
+fn with_length(shown: Forecast, task_id: Int, length: Int?) -> List<Task>? {
+  days = try Days.of(try length)
   tasks_of(shown)
     .map(task => Task { ..task, days: if task.id == task_id { days } else { task.days } })
 }

@@ -35,7 +35,7 @@ view TaskScreen(id: Text, task_id: Int) at "/projects/{id}/plan/{task_id}" in Pr
     <div class="columns halves">
       if row.may_revise {
         <section>
-          <h2>"Revise its length"</h2>
+          <h2>"Revise its length or last day"</h2>
           if is_locked(row.task, @shown) {
             <p class="muted">"It's finished, so its dates stay as they are until it's reopened."</p>
           } else {
