@@ -34,3 +34,8 @@ test "a date has passed from noon UTC on the day after it" {
   noon = march(6).start_of_day() + 12h
   expect has_passed(march(5), noon) and not has_passed(march(5), noon - 1ms)
 }
+
+test "a date is in the future until 10:00 UTC on the day before it" {
+  ten = march(4).start_of_day() + 10h
+  expect is_in_future(march(5), ten - 1ms) and not is_in_future(march(5), ten)
+}

@@ -47,12 +47,14 @@ test "outsiders, even the site's admin, can't tell that a launch has slipped" wi
     outsiders = [joined("mal"), signed_in("admin"), anonymous()]
     (id, details) = (atlas.id, TaskDetails(atlas.task(build)))
     (slip, guess) = (atlas.revision(build, 30, "Our supplier quit"), atlas.revision(build, 11))
+    by_date = [atlas.revision_to(build, cast.march(26)), atlas.finishing(build, cast.march(1))]
     _ = worlds.secretly(owner: atlas.bo, outsiders: outsiders, () => atlas.bo.post_call(slip))
 
     // These would be refused as out of date in just one world, if that were tested before access.
     sam = person("Sam", :sponsor)
     for outsider in outsiders {
       _ = outsider.post_call(guess)
+      for call in by_date { _ = outsider.post_call(call) }
       _ = outsider.post_call(Server.planning.update(id, build, Edit.of(details, details)))
       _ = outsider.post_call(Server.team.update(id, sam_id, Edit.of(sam, sam)))
     }
@@ -85,7 +87,8 @@ fn try_writes(client: TestClient, id: Str, atlas: Cast) -> List<(Int, Text)> {
     client.post_call(Server.projects.delete(id, cast.contents(atlas.ann, atlas.id))),
     client.post_call(Server.revisions.revise(id, Seen.of(estimate), 11, "Why")),
     client.post_call(Server.revisions.revise_by_date(id, Seen.of(estimate), cast.march(26), "Why")),
-    client.post_call(Server.revisions.set_finished(id, build, true)),
+    client.post_call(Server.revisions.finish(id, Seen.of(estimate), cast.march(1), "Why")),
+    client.post_call(Server.revisions.reopen(id, build)),
     client.post_call(Server.team.add(id, sam)),
     client.post_call(Server.team.update(id, sam_id, Edit.of(sam, sam))),
     client.post_call(Server.team.remove(id, Seen.of(Member { id: sam_id, details: sam }))),
@@ -150,12 +153,16 @@ fn plan_project(manager: TestClient, id: Str, name: Str) {
   })))
 
   kickoff = TaskDetails { title: "{name}'s kickoff", owner: 0, days: 1 }
-  _ = manager.send(Server.planning.add(id, kickoff, holds_up: [planned[0].id, planned[1].id]))
+  kickoff_id =
+    manager.send(Server.planning.add(id, kickoff, holds_up: [planned[0].id, planned[1].id]))
   manager.send(Server.projects.promise(id, cast.proposal(manager, id)))
   manager.send(Server.planning.drop(id, Seen.of(planned[2]), "{name} cut it"))
   estimate = Seen.of(Estimate { task_id: planned[1].id, days: 2 })
   _ = manager.send(Server.revisions.revise(id, estimate, 5, "{name} was ill"))
   longer = Seen.of(Estimate { task_id: planned[1].id, days: 5 })
   _ = manager.send(Server.revisions.revise_by_date(id, longer, cast.march(12), "{name} still is"))
-  manager.send(Server.revisions.set_finished(id, planned[0].id, true))
+  one_day = Seen.of(Estimate { task_id: kickoff_id, days: 1 })
+  _ = manager.send(Server.revisions.finish(id, one_day, cast.march(1)))
+  manager.send(Server.revisions.reopen(id, kickoff_id))
+  _ = manager.send(Server.revisions.finish(id, one_day, cast.march(1)))
 }

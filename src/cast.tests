@@ -6,6 +6,7 @@ import ../share/calendar { Calendar }
 import ../share/plan { Task }
 import ../share/teammate { TeamRole }
 import ./account { joined }
+import ./entry { Reason }
 import ./forecast
 import ./ledger { Line }
 import ./planning { TaskDetails }
@@ -142,6 +143,22 @@ pub fn Cast.revision(self, task_id: Int, days: Int, reason: Str = "Rain") -> Exp
 
 pub fn Cast.revision_to(self, task_id: Int, last_day: Date) -> ExportCall<Int> {
   Server.revisions.revise_by_date(@id, @estimate(task_id), last_day, "Rain")
+}
+
+pub fn Cast.finishing(
+  self,
+  task_id: Int,
+  last_day: Date,
+  reason: Reason? = none,
+) -> ExportCall<Int> {
+  Server.revisions.finish(@id, @estimate(task_id), last_day, reason)
+}
+
+// Ann finishes each of these on the day that it was due.
+pub fn Cast.finish_on_time(self, task_ids: [Int]) {
+  for task_id in task_ids {
+    expect @ann.send(@finishing(task_id, @dates(task_id).1)) == 0
+  }
 }
 
 // Ten days are lost and three are won back, so the launch is on Friday, April 2.

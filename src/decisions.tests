@@ -4,12 +4,11 @@ import test_tabs
 import time { Date }
 import server/scenarios { wait }
 import ../share/calendar { Calendar }
-import ./cast { Cast, bo_id, docs }
+import ./cast { Cast, bo_id, design, docs }
 import ./home
 import ./main { play }
 import ./planning { TaskDetails, relink }
 import ./projects { Settings }
-import ./revisions
 import ./team
 
 with scenarios
@@ -84,7 +83,7 @@ fn change_draft(atlas: Cast, meanwhile: Meanwhile) {
       reassigned = Edit.of(saved, TaskDetails { ..saved, owner: bo_id })
       _ = ann.send(Server.planning.update(id, docs, reassigned))
     }
-    :finished => cy.send(Server.revisions.set_finished(id, docs, true))
+    :finished => atlas.finish_on_time([design])
     :dropped => ann.send(Server.planning.drop(id, Seen.of(atlas.task(docs))))
     :renamed => set_settings(atlas, cast.settings("Zeus"))
     :team => _ = ann.send(Server.team.add(id, cast.person("Di", :sponsor)))
@@ -97,6 +96,7 @@ test "a decision goes through just if nothing that it would fix or destroy has c
   (decision, meanwhile) = (each(Decision.all), each(Meanwhile.all))
   play(() => {
     atlas = cast.with_plan()
+    if meanwhile is :finished { cast.skip_to_march(5) }
     tab = atlas.ann.open_tab("/projects/{atlas.id}/plan")
     if decision is :delete { tab.click("Settings") }
     tab.click(if decision is :delete { "Delete draft" } else { "Fix as the promise" })
@@ -114,6 +114,7 @@ test "the server refuses those itself, for a screen that hasn't heard of the cha
   (decision, meanwhile) = (each(Decision.all), each(Meanwhile.all))
   play(() => {
     atlas = cast.with_plan()
+    if meanwhile is :finished { cast.skip_to_march(5) }
     call = match decision {
       :promise => Server.projects.promise(atlas.id, cast.proposal(atlas.ann, atlas.id))
       :delete => Server.projects.delete(atlas.id, cast.contents(atlas.ann, atlas.id))

@@ -42,8 +42,11 @@ type Action =
   | resize(ShortDays)
   | revise(ShortDays)
   | revise_by_date(NearDay)
-  | finish(Bool)
+  | finish(Lateness)
+  | finish_next(Lateness)  // Of the first task that's unfinished, which is seldom refused.
+  | reopen
 
+type Lateness = Int where -3 <= it <= 3
 type Hours = Int where 0 <= it <= 60
 
 // If `first_try` is refused, the manager tries too, so that most steps change something.
@@ -98,7 +101,14 @@ fn attempt(atlas: Cast, edit plain: Model, author: Person, step: Step) -> Bool {
   if plain.tasks.is_empty() { return false }
 
   (id, client, reason) = (atlas.id, client_of(atlas, author), plain.next_reason())
-  was = copy plain.tasks[step.pick % plain.tasks.size]
+  next =
+    plain.tasks.filter(task => not task.is_finished).min_by(task => model.end_of(plain.tasks, task))
+  was = if step.action is :finish_next(_) and next is some(task) {
+    copy task
+  } else {
+    copy plain.tasks[step.pick % plain.tasks.size]
+  }
+
   seen = Seen.of(Estimate { task_id: was.id, days: was.days })
   var now = copy was
   match step.action {
@@ -112,8 +122,14 @@ fn attempt(atlas: Cast, edit plain: Model, author: Person, step: Step) -> Bool {
     :revise_by_date(day) => return agree(plain.revise_by_date(author, was, date_of(day)), () => {
       _ = client.send(Server.revisions.revise_by_date(id, seen, date_of(day), reason))
     })
-    :finish(is_finished) => return agree(plain.finish(author, was, is_finished), () => {
-      client.send(Server.revisions.set_finished(id, was.id, is_finished))
+    :finish(late) | :finish_next(late) => {
+      last_day = Date.from_day_number(model.last_day_of(plain.tasks, was).day_number() + late)
+      return agree(plain.finish(author, was, last_day), () => {
+        _ = client.send(Server.revisions.finish(id, seen, last_day, reason))
+      })
+    }
+    :reopen => return agree(plain.reopen(author, was), () => {
+      client.send(Server.revisions.reopen(id, was.id))
     })
     :resize(days) => now.days = days
     :relink(links) => now.prerequisites = picked(plain, links)

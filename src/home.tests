@@ -1,10 +1,9 @@
 import test_tabs { css }
 import server/scenarios
 import ./account { joined }
-import ./cast { build }
+import ./cast { build, design }
 import ./main { play }
 import ./projects
-import ./revisions
 import ./team
 
 with scenarios
@@ -21,7 +20,8 @@ test "an owner sees how each project stands, and their own unfinished tasks" wit
     expect tab.texts(css(".own-tasks a")) == ["Build", "Ship"]
     expect tab.texts(css(".own-tasks small")) == ["13 days · Mar 8 – Mar 24", "1 day · Apr 2"]
 
-    atlas.bo.send(Server.revisions.set_finished(atlas.id, build, true))
+    cast.skip_to_march(24)
+    atlas.finish_on_time([design, build])
     tab.reload()
     expect tab.texts(css(".own-tasks a")) == ["Ship"]
   })

@@ -16,7 +16,7 @@ test "a last day becomes a length, once the work before it is accounted for" {
     expect atlas.refusal(atlas.revision_to(build, march(24)))
       == "This waits for “Design”, which should have ended on Mar 5, 2027. That has to be finished or revised first."
 
-    atlas.ann.send(Server.revisions.set_finished(atlas.id, design, true))
+    atlas.finish_on_time([design])
     expect atlas.bo.send(atlas.revision_to(build, march(24))) == 3
     expect atlas.lines()[0].change == :revised(10, 13) and atlas.launch() == "2027-03-29"
 
@@ -39,6 +39,16 @@ test "overdue work stops a last day however far back it is, but never a longer l
     // It may grow and still be overdue, and it doesn't stop its own last day.
     expect atlas.ann.send(atlas.revision(design, 6)) == 1
     expect atlas.ann.send(atlas.revision_to(design, march(9))) == 1
+  })
+}
+
+test "overdue work stops a last day even from behind a finished task" {
+  play(() => {
+    atlas = cast.with_promise()
+    cast.skip_to_march(22)
+    atlas.finish_on_time([design, build, docs])
+    atlas.ann.send(Server.revisions.reopen(atlas.id, design))
+    expect atlas.refusal(atlas.revision_to(ship, march(26))).contains("“Design”")
   })
 }
 

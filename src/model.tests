@@ -56,7 +56,12 @@ fn Model.has_passed(self, date: Date) -> Bool {
   @hour >= time.days_between(working_days[0], date) * 24 + 36
 }
 
-fn last_day_of(tasks: [Task], task: Task) -> Date { working_days[end_of(tasks, task) - 1] }
+// The first one's begins 14 hours before it.
+fn Model.has_begun(self, date: Date) -> Bool {
+  @hour >= time.days_between(working_days[0], date) * 24 - 14
+}
+
+pub fn last_day_of(tasks: [Task], task: Task) -> Date { working_days[end_of(tasks, task) - 1] }
 
 fn Model.days_until(self, task: Task, last_day: Date) -> Int {
   working_days[start_of(@tasks, task)..].count(date => date <= last_day)
@@ -159,9 +164,28 @@ pub fn Model.revise_by_date(edit self, author: Person, task: Task, last_day: Dat
   days >= 1 and @revise(author, task, days)
 }
 
-pub fn Model.finish(edit self, author: Person, task: Task, is_finished: Bool) -> Bool {
+pub fn Model.finish(edit self, author: Person, task: Task, last_day: Date) -> Bool {
+  if (author is not :ann and Int(author) != task.owner) or @is_locked(task) { return false }
+  if @tasks.any(other => task.prerequisites.has(other.id) and not other.is_finished) {
+    return false
+  }
+
+  days = @days_until(task, last_day)
+  if days < 1 or not @has_begun(last_day) { return false }
+  tasks = @tasks_with(Task { ..task, days, is_finished: true })
+  if @moves_finished(tasks) { return false }
+  if days == task.days {
+    @tasks = tasks
+  } else {
+    @record(author, task, :revised(task.days, days), tasks)
+  }
+
+  true
+}
+
+pub fn Model.reopen(edit self, author: Person, task: Task) -> Bool {
   if author is not :ann and Int(author) != task.owner { return false }
-  @tasks = @tasks_with(Task { ..task, is_finished })
+  @tasks = @tasks_with(Task { ..task, is_finished: false })
   true
 }
 

@@ -7,7 +7,6 @@ import ./home
 import ./main { play }
 import ./planning { relink }
 import ./projects
-import ./revisions
 
 with scenarios
 
@@ -65,7 +64,7 @@ test "a project that's under way and early has its tasks by date, and its promis
     _ = atlas.ann.send(Server.projects.update(atlas.id, Edit.of(cast.settings("Atlas"), last_week)))
     atlas.ann.send(Server.projects.promise(atlas.id, cast.proposal(atlas.ann, atlas.id)))
     relink(atlas, ship, [], "It went first")
-    atlas.bo.send(Server.revisions.set_finished(atlas.id, ship, true))
+    atlas.finish_on_time([ship])
 
     tab = atlas.bo.open_tab("/projects/{atlas.id}/plan")
     expect column(tab, 1) == ["Design", "Ship", "Build", "Docs"]

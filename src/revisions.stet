@@ -62,6 +62,34 @@ export mutation revise_by_date(
   record_length(edit db, tx, viewer, at, days, reason)
 }
 
+// If this changes the task's length, that's a revision too. Returns the days that it was charged.
+export mutation finish(
+  user: User,
+  edit db: State,
+  edit tx: Tx,
+  id: Text,
+  seen: Seen<Estimate>,
+  last_day: Date,
+  reason: Reason? = none,
+) -> Int {
+  viewer = access.as_teammate(db, user, id)
+  at = seen_task(viewer, seen)
+  check_can_finish(viewer.project, at, last_day, tx.now)
+  days = length_ending_on(viewer.project, at, last_day)
+  if days != viewer.project.tasks[at].days {
+    return record_length(edit db, tx, viewer, at, days, reason, finishes: true)
+  }
+
+  db.put_project(id, viewer.project, with_mark(viewer.project, at, is_finished: true))
+  0
+}
+
+export mutation reopen(user: User, edit db: State, id: Text, task_id: Int) {
+  viewer = access.as_teammate(db, user, id)
+  changed = with_mark(viewer.project, viewer.task_to_revise(task_id), is_finished: false)
+  db.put_project(id, viewer.project, changed)
+}
+
 // Returns the task's position in the plan.
 fn seen_task(viewer: Viewer, seen: Seen<Estimate>) -> Size {
   at = viewer.task_to_revise(seen.value.task_id)
@@ -83,6 +111,18 @@ fn check_start_is_known(saved: Project, at: Size, now: Moment) {
         "This waits for “{task.title}”, which should have ended on {wording.date(last_day)}. That has to be finished or revised first."
       )
     }
+  }
+}
+
+fn check_can_finish(saved: Project, at: Size, last_day: Date, now: Moment) {
+  task = saved.tasks[at]
+  if saved.tasks.first_where(other => task.waits_for(other) and not other.is_finished)
+      is some(open) {
+    fail calls.invalid("This waits for “{open.title}”, which has to be finished first.")
+  }
+
+  if calendar.is_in_future(last_day, now) {
+    fail calls.invalid("That day is still to come.", field: "last_day")
   }
 }
 
@@ -121,9 +161,10 @@ fn record_length(
   at: Size,
   days: Days,
   reason: Reason?,
+  finishes: Bool = false,
 ) -> Int {
   task = viewer.project.tasks[at]
-  changed = with_length(viewer.project, at, days)
+  changed = with_length(viewer.project, at, days, finishes)
   ledger.record(edit db, tx, viewer, changed, Cause {
     task,
     change: :revised(task.days, days),
@@ -131,7 +172,7 @@ fn record_length(
   })
 }
 
-fn with_length(saved: Project, at: Size, days: Days) -> Project {
+fn with_length(saved: Project, at: Size, days: Days, finishes: Bool) -> Project {
   require at < saved.tasks.size and days != saved.tasks[at].days
 
   spec task = saved.tasks[at]
@@ -145,25 +186,17 @@ fn with_length(saved: Project, at: Size, days: Days) -> Project {
 
   var changed = copy saved
   changed.tasks[at].days = days
+  if finishes { changed.tasks[at].is_finished = true }
   proof schedule.moves_no_further_than_its_cause(saved.tasks, changed.tasks, saved.calendar, at)
   proof causes.revising_is_explained(saved.tasks, changed.tasks, at)
   changed
 }
 
-// This doesn't move the schedule.
-export mutation set_finished(
-  user: User,
-  edit db: State,
-  id: Text,
-  task_id: Int,
-  is_finished: Bool,
-) {
-  viewer = access.as_teammate(db, user, id)
-  at = viewer.task_to_revise(task_id)
-  var changed = copy viewer.project
+fn with_mark(saved: Project, at: Size, is_finished: Bool) -> Project {
+  require at < saved.tasks.size
+
+  var changed = copy saved
   changed.tasks[at].is_finished = is_finished
-  proof schedule.moves_no_further_than_its_cause(
-    viewer.project.tasks, changed.tasks, viewer.project.calendar, at,
-  )
-  db.put_project(id, viewer.project, changed)
+  proof schedule.moves_no_further_than_its_cause(saved.tasks, changed.tasks, saved.calendar, at)
+  changed
 }

@@ -45,10 +45,10 @@ test "an owner can revise a draft, which records nothing" {
   })
 }
 
-test "only a task's owner or the manager can revise it or finish it" {
+test "only a task's owner or the manager can revise it, finish it or reopen it" {
   play(() => {
     atlas = cast.with_promise()
-    finishing = Server.revisions.set_finished(atlas.id, build, true)
+    reopening = Server.revisions.reopen(atlas.id, build)
     for (other, kind) in [
       (copy atlas.cy, calls.CallErrorKind.forbidden),
       (copy atlas.sam, calls.CallErrorKind.forbidden),
@@ -58,15 +58,20 @@ test "only a task's owner or the manager can revise it or finish it" {
     ] {
       expect other.send(atlas.revision(build, 11)) fails e and e.kind == kind
       expect other.send(atlas.revision_to(build, cast.march(26))) fails e and e.kind == kind
-      expect other.send(finishing) fails e and e.kind == kind
+      expect other.send(atlas.finishing(build, cast.march(1))) fails e and e.kind == kind
+      expect other.send(reopening) fails e and e.kind == kind
     }
 
     expect atlas.bo.send(atlas.revision(build, 11)) == 1
     expect atlas.ann.send(atlas.revision(build, 12)) == 1
     expect atlas.lines().map(line => "{line.author} for {line.owner}")
       == ["Bo for Bo", "Ann for Bo"]
-    atlas.bo.send(finishing)
+    cast.skip_to_march(23)
+    atlas.finish_on_time([design])
+    expect atlas.bo.send(atlas.finishing(build, cast.march(23))) == 0
     expect atlas.task(build).is_finished
+    atlas.bo.send(reopening)
+    expect not atlas.task(build).is_finished
   })
 }
 

@@ -121,11 +121,14 @@ test "a task is overdue from the day after its last, until it's marked finished"
     tab.show()
     expect tab.has_text(css(".alert"), "This should have ended by now.")
     tab.click("Mark finished")
+    tab.type("Its last day", "2027-03-01")
+    tab.click("Finish it")
     expect tab.count(css(".alert")) == 0
 
     tab.click("Build")
     tab.click("Mark finished")
-    expect tab.has_text(css(".alert"), "This finished ahead of its dates.")
+    tab.type(css("dialog textarea"), "We bought one")
+    tab.click("Finish it")
     tab.click("Reopen")
     expect atlas.task(design).is_finished and not atlas.task(build).is_finished
   })

@@ -1,4 +1,4 @@
-// The form with which an owner reports a task's new length or last day.
+// The forms with which an owner reports a task's new length or last day, or that it's finished.
 import calls
 import time { Date }
 import widgets/toasts
@@ -8,6 +8,8 @@ import ../../share/wording
 import ../../src/forecast { Forecast }
 import ../../src/revisions { Estimate }
 import ./impact { Impact, ReasonField, tasks_of }
+import ./layout { Field, FormDialog }
+import ./today
 
 pub view RevisionForm(project_id: Str, task: Task, shown: Forecast) {
   live decision = calls.deciding_on(Estimate { task_id: task.id, days: task.days })
@@ -79,6 +81,53 @@ pub view RevisionForm(project_id: Str, task: Task, shown: Forecast) {
     if shown.promised is not none { <ReasonField/> }
     <button class="primary">"Save revision"</button>
   </form>
+}
+
+pub view FinishButton(project_id: Str, task: Task, shown: Forecast) {
+  var is_asking = false
+
+  <button
+    on.click={
+      if task.is_finished {
+        await Server.revisions.reopen(project_id, task.id)
+      } else {
+        @is_asking = true
+      }
+    }
+  >
+    if task.is_finished { "Reopen" } else { "Mark finished" }
+  </button>
+  if @is_asking {
+    <FinishDialog project_id={project_id} task={task} shown={shown} on.close={@is_asking = false}/>
+  }
+}
+
+view FinishDialog(project_id: Str, task: Task, shown: Forecast, on.close) {
+  live decision = calls.deciding_on(Estimate { task_id: task.id, days: task.days })
+  var last_day: Date? = today.date
+  live days = days_until(shown, task.id, @last_day)
+  live proposed = with_length(shown, task.id, @days)
+  live is_revision = @proposed is not none and @days != task.days
+
+  <FormDialog label="Finish a task" on.close={on.close()}>
+    <form
+      on.submit={
+        was_revision = @is_revision
+        moved = await Server.revisions.finish(project_id, @decision.seen, form)
+        if was_revision { toasts.show(outcome(moved, shown)) }
+        on.close()
+      }
+    >
+      <h2>"Finish “{task.title}”"</h2>
+      <Field label="Its last day" name="last_day" type="date" value={edit @last_day} required/>
+      <Impact shown={shown} proposed={@proposed} task_id={task.id}/>
+      if @is_revision and shown.promised is not none { <ReasonField/> }
+      <footer>
+        <button type="button" on.click={on.close()}>"Cancel"</button>
+        <button class="primary">"Finish it"</button>
+      </footer>
+    </form>
+  </FormDialog>
 }
 
 // The length with which the task would end on this day.

@@ -4,12 +4,11 @@ import ../../share/wording
 import ../../src/forecast { Forecast, ScheduledTask }
 import ../../src/ledger { Excerpt }
 import ../../src/projects
-import ../../src/revisions
 import ../../src/team
 import ./entries { EntryList, tone }
 import ./impact { is_locked }
 import ./project_frame { ProjectFrame, ScreenHeader }
-import ./revision_form { RevisionForm }
+import ./revision_form { FinishButton, RevisionForm }
 import ./task_forms { DropButton, EditButton }
 import ./task_status { TaskStatus, dates }
 import ./today
@@ -28,7 +27,9 @@ view TaskScreen(id: Text, task_id: Int) at "/projects/{id}/plan/{task_id}" in Pr
         }
         <EditButton project_id={id} task={row.task} shown={@shown} members={@members}/>
       }
-      if row.may_revise { <FinishButton project_id={id} task={row.task}/> }
+      if row.may_revise {
+        <FinishButton project_id={id} task={row.task} shown={@shown}/>
+      }
     </ScreenHeader>
     <Warning row={row} shown={@shown}/>
     <Figures row={row} shown={@shown} charged={@history.moved}/>
@@ -52,12 +53,6 @@ view TaskScreen(id: Text, task_id: Int) at "/projects/{id}/plan/{task_id}" in Pr
   }
 }
 
-view FinishButton(project_id: Str, task: Task) {
-  <button on.click={await Server.revisions.set_finished(project_id, task.id, not task.is_finished)}>
-    if task.is_finished { "Reopen" } else { "Mark finished" }
-  </button>
-}
-
 // The forecast trusts the lengths, so this points out one that the calendar contradicts.
 view Warning(row: ScheduledTask, shown: Forecast) {
   if task_status.is_overdue(row, shown.calendar, today.date) {
@@ -66,7 +61,7 @@ view Warning(row: ScheduledTask, shown: Forecast) {
     </p>
   } else if row.task.is_finished and shown.calendar.end_date(row.span.end) > today.date {
     <p class="alert">
-      "This finished ahead of its dates. The forecast won't count that until its length is revised."
+      "This finished ahead of its dates. The forecast won't count that until it's reopened, and finished on its real last day."
     </p>
   }
 }

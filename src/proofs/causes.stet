@@ -59,7 +59,12 @@ pub proof fn adding_is_explained(
 
 pub proof fn revising_is_explained(was: [Task], now: [Task], at: Int) {
   require 0 <= at < was.size and was.size == now.size and was[at].days != now[at].days
-  require now == was.with_item_at(at, Task { ..was[at], days: now[at].days })
+  require now == was.with_item_at(at, Task {
+    ..was[at],
+    days: now[at].days,
+    is_finished: now[at].is_finished,
+  })
+
   claim if is_ordered(was) {
     explains(:revised(was[at].days, now[at].days), was[at], was, now)
   }
