@@ -76,6 +76,7 @@ test "a sponsor is warned that an overdue task may hide a slip" with test_tabs {
     wait(16h)
     tab = atlas.sam.open_tab("/projects/{atlas.id}")
     expect tab.is_visible("4 working days early") and tab.is_visible("1 task is overdue")
+    expect tab.has_text(css(".warning"), "Mar 19, 2027, which is 3 working days early.")
   })
 }
 

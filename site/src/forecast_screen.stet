@@ -1,6 +1,7 @@
 // What a sponsor comes for: when the launch will be, what controls it, and where the time went.
 import locale
 import time { Date }
+import ../../share/overdue
 import ../../share/wording
 import ../../src/forecast { Forecast }
 import ../../src/overview { Overview }
@@ -8,6 +9,7 @@ import ../../src/projects
 import ./chain { Chain }
 import ./draft_notice { DraftNotice }
 import ./entries { EntryList, tone }
+import ./impact { tasks_of }
 import ./project_frame { ProjectFrame, ScreenHeader }
 import ./task_status
 import ./task_totals { TaskTotals }
@@ -18,10 +20,13 @@ view ForecastScreen(id: Text) at "/projects/{id}" in ProjectFrame {
   live heading = await Server.projects.heading(id)
   live summary = await Server.overview.get(id)
   live shown = @summary.forecast
+  live outlook = outlook_on(today.date, @shown)
 
-  <ScreenHeader project={@heading.settings.name} title={headline(@shown)}/>
+  <ScreenHeader project={@heading.settings.name} title={headline(@shown, @outlook)}/>
   <DraftNotice project_id={id} shown={@shown} may_manage={@heading.may_manage}/>
-  <OverdueNotice project_id={id} shown={@shown}/>
+  if @outlook is some(outlook) {
+    <OverdueNotice project_id={id} outlook={outlook} shown={@shown}/>
+  }
   match (@shown.launch, @shown.promised) {
     (none, _) => <p class="empty">
       <span>
@@ -52,24 +57,50 @@ view ForecastScreen(id: Text) at "/projects/{id}" in ProjectFrame {
   }
 }
 
-fn headline(shown: Forecast) -> Text {
+// The overdue tasks in the order that they were due, and where they would put the launch.
+data Outlook { titles: List<Text>, launch: Date, days_late: Int? }
+
+// Returns none if nothing is overdue.
+fn outlook_on(date: Date, shown: Forecast) -> Outlook? {
+  calendar = shown.calendar
+  rows = shown.tasks.filter(row => task_status.is_overdue(row, calendar, date))
+  if rows.is_empty() { return none }
+  launch = calendar.end_date(overdue.length(tasks_of(shown), calendar, date))
+  Outlook {
+    titles: rows.sorted_by(row => row.span.end).map(row => Text(row.task.title)),
+    launch,
+    days_late: shown.promised.map(promised => calendar.day_of(launch) - calendar.day_of(promised)),
+  }
+}
+
+fn headline(shown: Forecast, outlook: Outlook?) -> Text {
   if shown.promised is none { return "Not promised yet" }
+  if shown.days_late <= 0 and outlook?.days_late is some(days) and days > 0 { return "At risk" }
   wording.standing(shown.days_late, shown.calendar.workweek)
 }
 
-view OverdueNotice(project_id: Str, shown: Forecast) {
-  live count = shown.tasks.count(row => task_status.is_overdue(row, shown.calendar, today.date))
+const max_named = 5
 
-  if @count > 0 {
-    <p class="alert warning">
-      <span>
-        <a href="/projects/{project_id}/plan">
-          {@count.with_noun("task is", "tasks are")} " overdue"
-        </a>
-        ", so this forecast may be too hopeful."
-      </span>
-    </p>
+view OverdueNotice(project_id: Str, outlook: Outlook, shown: Forecast) {
+  Outlook { titles, launch, days_late } = outlook
+  named = if titles.size <= max_named {
+    titles
+  } else {
+    titles[..max_named] + ["{titles.size - max_named} more"]
   }
+
+  <p class="alert warning">
+    <span>
+      <a href="/projects/{project_id}/plan">
+        {titles.size.with_noun("task is", "tasks are")} " overdue"
+      </a>
+      ": {locale.list(named)}. If no unfinished task ends before today, the launch would be on {locale.date(launch)}"
+      if days_late is some(days) {
+        ", which is {wording.standing(days, shown.calendar.workweek).lower_ascii()}"
+      }
+      "."
+    </span>
+  </p>
 }
 
 view Figures(summary: Overview, launch: Date, promised: Date) {
