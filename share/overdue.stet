@@ -47,3 +47,14 @@ pub fn length(tasks: [Task], calendar: Calendar, today: Date) -> Int {
 
   end_days(tasks, calendar, today).max() else 0
 }
+
+// The last `today` for which that would still keep a promise that the forecast keeps. It's none if
+// everything is finished.
+pub fn at_risk_after(tasks: [Task], calendar: Calendar, promised: Date) -> Date? {
+  if tasks.all(task => task.is_finished) { return none }
+
+  // On the promised day, each day over is one that the unfinished work was needed sooner.
+  promised_day = calendar.day_of(promised)
+  days_over = length(tasks, calendar, promised) - 1 - promised_day
+  calendar.date_of(promised_day - days_over)
+}

@@ -23,3 +23,21 @@ test "with nothing finished, it's as if each overdue task were revised in turn t
 
   expect length(tasks, march, march.date_of(day)) == schedule.length(revised, march)
 }
+
+type Margin = Int where 0 <= it <= 3
+
+test "a promise is at risk from just the day that overdue work would miss it" (
+  sketches: List<Sketch>,
+  marks: [Bool; 12],
+  margin: Margin,
+) {
+  var tasks = plan_from(sketches)
+  for i in 0..tasks.size { tasks[i].is_finished = marks[i] }
+  calendar = Calendar { ..march, workweek: :weekdays }
+  promised_length = schedule.length(tasks, calendar) + margin
+  last_safe_day = at_risk_after(tasks, calendar, calendar.end_date(promised_length))
+  for today in march.date_of(-3).through(march.date_of(100)) {
+    expect (length(tasks, calendar, today) > promised_length)
+      == (last_safe_day is some(day) and today > day)
+  }
+}

@@ -2,6 +2,7 @@
 import time { Date }
 import server/backend { User }
 import ../share/calendar { Calendar }
+import ../share/overdue
 import ../share/teammate { TeamRole }
 import ./access
 import ./forecast { Forecast, ScheduledTask }
@@ -15,6 +16,7 @@ pub data ProjectCard {
   launch: Date?,
   promised: Date?,
   days_late: Int,
+  at_risk_after: Date?,  // The server doesn't know the reader's date, so the page compares it.
   open_tasks: List<ScheduledTask>,  // Their own that aren't finished.
   is_archived: Bool,
 }
@@ -44,6 +46,11 @@ export query cards(user: User, db: State, page: PageNumber = 1) -> List<ProjectC
       launch,
       promised,
       days_late,
+      at_risk_after: if promised is some(date) and days_late <= 0 {
+        overdue.at_risk_after(viewer.project.tasks, calendar, date)
+      } else {
+        none
+      },
       open_tasks: tasks.filter(row => row.task.owner == viewer.me.id and not row.task.is_finished),
       is_archived: db.archived.has((id, user.id)),
     }

@@ -7,10 +7,14 @@ import ./planning { TaskDetails }
 
 with scenarios
 
-// The headline that Sam reads, and the notice under it.
+// The headline that Sam reads, and the notice under it. His card for the project has to agree.
 fn read_forecast(atlas: Cast) -> (Text, Text) {
   tab = atlas.sam.open_tab("/projects/{atlas.id}")
-  (tab.texts(css("h1")).join(""), tab.texts(css("p.warning")).join(""))
+  (headline, told) = (tab.texts(css("h1")).join(""), tab.texts(css("p.warning")).join(""))
+  tab.visit("/")
+  expect tab.texts(css(".card .badge"))
+    == [if headline == "Not promised yet" { "Draft" } else { headline }]
+  (headline, told)
 }
 
 fn notice(overdue: Str, launch: Str) -> Text {

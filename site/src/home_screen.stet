@@ -7,6 +7,7 @@ import ./entries { tone }
 import ./layout { Shell }
 import ./project_forms { NewProjectDialog }
 import ./task_status { TaskStatus, dates }
+import ./today
 
 view HomeScreen(page: PageNumber = 1) at "/" in Shell {
   live cards = await Server.home.cards(page)
@@ -60,9 +61,13 @@ view Card(card: ProjectCard) {
       </p>
       <p class="row">
         if card.promised is some(promised) {
-          <span class="badge {tone(card.days_late)}">
-            {wording.standing(card.days_late, card.calendar.workweek)}
-          </span>
+          if card.at_risk_after is some(date) and today.date > date {
+            <span class="badge warning">"At risk"</span>
+          } else {
+            <span class="badge {tone(card.days_late)}">
+              {wording.standing(card.days_late, card.calendar.workweek)}
+            </span>
+          }
           <small class="muted">"Promised {locale.date(promised)}"</small>
         } else {
           <span class="badge">"Draft"</span>
