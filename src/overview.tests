@@ -48,6 +48,7 @@ test "the forecast follows a revision, and blames nobody for using up their slac
     _ = atlas.cy.send(atlas.revision(docs, 10))
     expect becomes_true(15s, () => tab.is_visible("Also without slack: Build."))
     expect tab.is_visible("On time") and tab.is_visible("No task has moved the launch.")
+    expect tab.texts(css(".stats dd"))[4..] == ["0 days", "0 days"]
   })
 }
 
@@ -116,5 +117,19 @@ test "the chart sums up the moves that it has no room for" with test_tabs {
     for days in 11..=23 { _ = atlas.bo.send(atlas.revision(build, days)) }
     steps = atlas.sam.open_tab("/projects/{atlas.id}").texts(css(".step"))
     expect steps.join(" ") == "0 +3 {"+1 ".repeat(10)}+13"
+  })
+}
+
+test "the chart says that it has earlier moves just if they're scrolled out of view"
+    with test_tabs {
+  set_time_limit(2m)
+  play(() => {
+    atlas = cast.with_history()
+    tab = atlas.sam.open_tab("/projects/{atlas.id}")
+    for (width, is_cut_off) in [(390, true), (700, false), (1280, false)] {
+      tab.resize(width, 800)
+      expect (tab.bounding_box(css(".waterfall li:first-child")).x < 0.0) == is_cut_off
+      expect (tab.bounding_box(css(".scroll-hint")).height > 10.0) == is_cut_off
+    }
   })
 }

@@ -120,12 +120,16 @@ view Figures(summary: Overview, launch: Date, promised: Date) {
     <div>
       <dt>"Lost"</dt>
       <dd>{wording.days(totals.sum(total => total.lost))}</dd>
-      <dd>"By {totals.count(total => total.lost > 0).with_noun("task", "tasks")}"</dd>
+      <ByTasks count={totals.count(total => total.lost > 0)}/>
     </div>
     <div>
       <dt>"Won back"</dt>
       <dd>{wording.days(totals.sum(total => total.won_back))}</dd>
-      <dd>"By {totals.count(total => total.won_back > 0).with_noun("task", "tasks")}"</dd>
+      <ByTasks count={totals.count(total => total.won_back > 0)}/>
     </div>
   </dl>
+}
+
+view ByTasks(count: Int) {
+  if count > 0 { <dd>"By {count.with_noun("task", "tasks")}"</dd> }
 }

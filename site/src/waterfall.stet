@@ -41,6 +41,9 @@ pub view Waterfall(moves: [Line], launch: Date, promised: Date) {
 
   <section>
     <h2>"How the launch moved"</h2>
+    <div class="scroll-hint" style.--columns={@columns.size} aria-hidden="true">
+      <p>"← Scroll back for earlier moves"</p>
+    </div>
     <div class="scroller" tabindex="0" role="group" aria-label="The latest moves, oldest first">
       <ol class="waterfall">
         for i, step in @columns key i { <Column step={step} low={@low} range={@high - @low}/> }
