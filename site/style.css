@@ -45,7 +45,11 @@ fieldset[name=code] { display: contents }
 .after-cell { min-width: 8rem }
 .timeline-cell { width: 30% }
 /* On a tablet the dates make way for the timeline, which has them in its tooltips. */
-@media (48rem <= width < 64rem) { .dates-cell, th:has(.dates-header) { display: none } }
+@media (48rem < width < 64rem) { .dates-cell, th:has(.dates-header) { display: none } }
+@media (48rem < width < 72rem) {
+  tr:has(.after-cell) > :is(.task-cell, .after-cell) { min-width: 6rem }
+  tr > :has(+ .timeline-cell) { padding-left: 0.5rem }
+}
 .reason-cell { width: 38%; min-width: 14rem }
 .entry-cell { min-width: 9.5rem }
 .two-lines > * { display: block }

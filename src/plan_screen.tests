@@ -208,3 +208,17 @@ test "a stray click beside a new task's form doesn't lose it" with test_tabs {
     expect tab.count(css("dialog[open]")) == 0
   })
 }
+
+test "the plan's prerequisites leave room for its whole timeline, at any width" with test_tabs {
+  set_time_limit(2m)
+  play(() => {
+    atlas = cast.with_history()
+    tab = atlas.sam.open_tab("/projects/{atlas.id}/plan")
+    for width in [390, 768, 769, 1024, 1280] {
+      tab.resize(width, 800)
+      (track, legend) =
+        (tab.bounding_box(css("tr:first-child .track")), tab.bounding_box(css(".legend")))
+      expect tab.is_visible("Build, Docs") and track.x + track.width <= legend.x + legend.width
+    }
+  })
+}

@@ -25,7 +25,7 @@ pub view Impact(shown: Forecast, proposed: List<Task>?, task_id: Int) {
       if tasks.find_where(task => task.id == task_id) is some(at) {
         end = schedule.end_days(tasks, shown.calendar)[at]
         span = Span { start: end - tasks[at].days, end }
-        <p class="new-dates">
+        <p>
           "Its dates would be {dates(span, shown.calendar)}, which is {wording.counted_days(tasks[at].days, shown.calendar.workweek)}."
         </p>
       }
