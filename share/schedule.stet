@@ -47,6 +47,15 @@ spec fn waits_for_all(tasks: [Task], ends: [Int]) -> Bool {
   }
 }
 
+// One of its prerequisites ends just as the task starts, wherever that is in the list.
+pub spec fn follows_on(tasks: [Task], ends: [Int], i: Int) -> Bool {
+  require 0 <= i < tasks.size and ends.size == tasks.size
+
+  any j in 0..tasks.size {
+    tasks[i].waits_for(tasks[j]) and ends[j] == ends[i] - tasks[i].days
+  }
+}
+
 // How many days have gone by when each task ends.
 pub fn end_days(tasks: [Task], calendar: Calendar) -> List<Int> {
   claim result.size == tasks.size
@@ -148,9 +157,7 @@ pub fn controlling_chain(tasks: [Task], calendar: Calendar) -> List<Int> {
     spec start = first_day(tasks[first], calendar)
     end_days(tasks, calendar)[first] - tasks[first].days == start
       and start + result.sum(i => days_at(tasks, i)) == length(tasks, calendar)
-      and every j in 0..first {
-        if tasks[first].waits_for(tasks[j]) { end_days(tasks, calendar)[j] < start }
-      }
+      and not (is_ordered(tasks) and follows_on(tasks, end_days(tasks, calendar), first))
   }
 
   ends = end_days(tasks, calendar)
@@ -163,18 +170,22 @@ pub fn controlling_chain(tasks: [Task], calendar: Calendar) -> List<Int> {
     }
 
     // If the chain has another link, that's among the tasks that are left.
-    invariant if chain.is_empty() {
-      any j in 0..=i { ends[j] == day }
+    invariant if chain.is_empty() and not tasks.is_empty() {
+      any j in 0..i { ends[j] == day }
     }
 
     invariant if chain.first() is some(first) {
-      every j in i + 1..first { not (ends[j] == day and tasks[first].waits_for(tasks[j])) }
+      every j in i..first { not (ends[j] == day and tasks[first].waits_for(tasks[j])) }
     }
 
     if ends[i] == day and (chain.is_empty() or tasks[chain[0]].waits_for(task)) {
       chain.insert(0, i)
       day -= task.days
     }
+  }
+
+  prove if chain.first() is some(first) {
+    is_on_time(tasks, calendar, ends, first) and day == first_day(tasks[first], calendar)
   }
 
   chain
@@ -226,6 +237,8 @@ pub proof fn moves_no_further_than_its_cause(
 
   spec growth = after[revised].days - before[revised].days
   claim min(0, growth) <= length(after, calendar) - length(before, calendar) <= max(0, growth)
+
+  claim if growth == 0 { keeps_finished_dates(before, after, calendar) }
 
   ends_grow_no_further(before, after, calendar, revised, before.size)
   ends_grow_no_further(after, before, calendar, revised, before.size)
@@ -285,5 +298,6 @@ pub proof fn dropping_wins_at_most_its_days(
     <= length(before, calendar) - length(after, calendar)
     <= before[at].days + wait_days(before, calendar, before[at])
 
-  ends_shrink_no_further(before, after, calendar, at, after.size)
+  spec days = before[at].days + wait_days(before, calendar, before[at])
+  ends_shrink_no_further(before, after, calendar, at, days, after.size)
 }

@@ -98,7 +98,7 @@ pub fn Forecast.new(viewer: Viewer) -> Forecast {
   claim if viewer.project.is_sound() { result.has_true_chain() }
 
   saved = viewer.project
-  Forecast {
+  shown = Forecast {
     calendar: saved.calendar,
     launch: if not saved.tasks.is_empty() { saved.launch() } else { none },
     promised: saved.promise?.launch,
@@ -106,6 +106,16 @@ pub fn Forecast.new(viewer: Viewer) -> Forecast {
     tasks: scheduled_tasks(viewer),
     chain: schedule.controlling_chain(saved.tasks, saved.calendar),
   }
+
+  spec ends = schedule.end_days(saved.tasks, saved.calendar)
+  prove if saved.is_sound() {
+    every i, row in shown.tasks {
+      shown.first_day(row) == schedule.first_day(saved.tasks[i], saved.calendar)
+        and shown.follows_on(row) == schedule.follows_on(saved.tasks, ends, i)
+    }
+  }
+
+  shown
 }
 
 fn scheduled_tasks(viewer: Viewer) -> List<ScheduledTask> {

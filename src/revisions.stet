@@ -4,7 +4,7 @@ import calls { Seen }
 import time { Date }
 import server/backend { Tx, User }
 import ../share/calendar
-import ../share/plan { Days }
+import ../share/plan { Days, Task }
 import ../share/schedule
 import ../share/wording
 import ./access { Viewer }
@@ -163,6 +163,9 @@ fn record_length(
   reason: Reason?,
   finishes: Bool = false,
 ) -> Int {
+  proved require db.holds(viewer.project_id, viewer.project)
+  proved require viewer.project.tasks.get(at) is some(was) and was.days != days
+
   task = viewer.project.tasks[at]
   changed = with_length(viewer.project, at, days, finishes)
   ledger.record(edit db, tx, viewer, changed, Cause {
@@ -194,6 +197,11 @@ fn with_length(saved: Project, at: Size, days: Days, finishes: Bool) -> Project 
 
 fn with_mark(saved: Project, at: Size, is_finished: Bool) -> Project {
   require at < saved.tasks.size
+  claim identical(result, Project { ..saved, tasks: result.tasks })
+  claim result.tasks == saved.tasks.with_item_at(at, Task { ..saved.tasks[at], is_finished })
+  claim result.length() == saved.length()
+  claim schedule.keeps_finished_dates(saved.tasks, result.tasks, saved.calendar)
+  claim if saved.is_sound() { result.is_sound() }
 
   var changed = copy saved
   changed.tasks[at].is_finished = is_finished

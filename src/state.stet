@@ -52,6 +52,8 @@ pub fn State.add_account(edit self, id: Str, name: Name, email: Str) {
 pub fn State.put_project(edit self, id: Str, was: Project, take now: Project) {
   proved require @holds(id, was)
   proved require keeps_promise(was, now)
+  proved require was.promise is none
+    or schedule.keeps_finished_dates(was.tasks, now.tasks, was.calendar)
   proved require if was.is_sound() { now.is_sound() }
   proved require if was.is_balanced() returns true and now.is_balanced() returns still { still }
   claim @holds(id, now) and @projects.differs_only_at(old @projects, id)

@@ -60,21 +60,17 @@ proof fn ends_shrink_no_further(
   after: [Task],
   calendar: Calendar,
   at: Int,
+  days: Int,
   count: Int,
 ) {
   require is_ordered(before) and plan.lacks_only(before, after, at) and 0 <= count <= after.size
+  require takes_at_most(before, end_days(before, calendar), at, days)
   claim every i in 0..count {
-    shrinks_within(
-      end_days(before, calendar),
-      end_days(after, calendar),
-      at,
-      before[at].days + wait_days(before, calendar, before[at]),
-      i,
-    )
+    shrinks_within(end_days(before, calendar), end_days(after, calendar), at, days, i)
   }
 
   if count > 0 {
-    ends_shrink_no_further(before, after, calendar, at, count - 1)
+    ends_shrink_no_further(before, after, calendar, at, days, count - 1)
     next_end_shrinks(
       before,
       after,
@@ -82,9 +78,19 @@ proof fn ends_shrink_no_further(
       end_days(before, calendar),
       end_days(after, calendar),
       at,
+      days,
       count - 1,
     )
   }
+}
+
+// The task ends within `days` of the project's start, or of one of its prerequisites' ends.
+spec fn takes_at_most(tasks: [Task], ends: [Int], at: Int, days: Int) -> Bool {
+  require 0 <= at < tasks.size and ends.size == tasks.size
+
+  days >= 0
+    and (ends[at] <= days
+      or any j in 0..at { tasks[at].waits_for(tasks[j]) and ends[at] <= ends[j] + days })
 }
 
 // The tasks before the dropped one stay put, and the others come forward by up to `days`.
@@ -101,21 +107,22 @@ proof fn next_end_shrinks(
   was: [Int],
   now: [Int],
   at: Int,
+  days: Int,
   i: Int,
 ) {
   require is_ordered(before) and plan.lacks_only(before, after, at) and 0 <= i < after.size
-  require was.size == before.size and now.size == after.size
+  require was.size == before.size
+    and now.size == after.size
+    and takes_at_most(before, was, at, days)
 
   spec from = if i < at { i } else { i + 1 }
 
   require is_on_time(before, calendar, was, from)
     and is_on_time(before, calendar, was, at)
     and is_on_time(after, calendar, now, i)
-  require every j in 0..i {
-    shrinks_within(was, now, at, before[at].days + wait_days(before, calendar, before[at]), j)
-  }
+  require every j in 0..i { shrinks_within(was, now, at, days, j) }
 
-  claim shrinks_within(was, now, at, before[at].days + wait_days(before, calendar, before[at]), i)
+  claim shrinks_within(was, now, at, days, i)
 
   prove every j in 0..after.size {
     after[j].id == before[if j < at { j } else { j + 1 }].id
