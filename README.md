@@ -2,7 +2,7 @@
 
 A project forecast that records which task cost the launch each lost day, and which won days back.
 
-A **manager** puts people on a project's team, enters its tasks, and fixes the plan as the promise. If she adds work later, she says which tasks it holds up, and it's charged the days that it costs. **Owners** revise how long their tasks will take, and see what that would cost before they save it. **Sponsors** see the forecast, the chain of tasks that controls it, and a ledger of every day lost and won back, with the reasons. [NOTES.md](NOTES.md) has the rules.
+A **manager** puts people on a project's team, enters its tasks, and fixes the plan as the promise. If she adds work later, she says which tasks it holds up, and it's charged the days that it costs. She can give any task a "not before" date. **Owners** revise a task's length or its last day, and finish it on the day that it really ended. They see the dates and the cost before they save. **Sponsors** see the forecast, the chain of tasks that controls it, what overdue work would mean for it, and a ledger of every day lost and won back, with the reasons. [NOTES.md](NOTES.md) has the rules.
 
     stet run --watch       # serves it at http://127.0.0.1:8081, and prints each mail that it would send
     stet test --scripts    # needs Node 22.15 or later, Python 3 and Chromium
@@ -29,20 +29,21 @@ An older server's accounts keep working. If it has no admin to invite more, set 
 
 ## What's proved, and what's tested
 These are **proved** for every mutation, and are also checked as each change is saved:
-- Only a task's owner or a manager can revise it, and only a manager can change the rest of the plan, the team or the settings.
+- Only a task's owner or a manager can revise, finish or reopen it, and only a manager can change its date, the rest of the plan, the team or the settings.
 - A project's saved entries add up exactly to the launch's distance from its promised date.
 - Each entry has just the days that its own change moved the launch, so a delay that left it unmoved is charged nothing.
-- No entry charges more days than its task grew by, or credits more than it shrank by. That goes for adding and dropping a task too, but not for new prerequisites. An addition is kept within its length by a check on every call, which refuses it otherwise.
-- Once there's a promise, no task is added or dropped, and no length or prerequisite changes, without exactly one entry.
-- That entry has the right task, title, owner, author and time, and says just what changed. No other task's length or prerequisites change with it, except to wait for an added task or close the chain around a dropped one.
+- No entry charges more days than its task grew by, or credits more than it shrank by. Adding or dropping a task moves the launch by at most its length plus the days that it waits for its date. New prerequisites or a new date have no such limit. An addition is kept within its limit by a check on every call, which refuses it otherwise.
+- Once there's a promise, no task is added or dropped, and no length, date or prerequisite changes, without exactly one entry.
+- That entry has the right task, title, owner, author and time, and says just what changed. No other task's length, date or prerequisites change with it, except to wait for an added task or close the chain around a dropped one.
 - An addition to a promised plan changes nothing about any other task, except that those whose titles are in its entry now wait for it.
+- After the promise, no change drops a finished task or moves its first or last day. Reopening it doesn't either. A change that makes an entry is kept to this by a check on every call, which refuses it otherwise.
 - A new promise is the plan as it stood, with that plan's launch date. A promise is never changed or deleted, and nor is an entry.
 - Every prerequisite is in the plan, and no task waits for itself, however indirectly.
 - Every task has an owner on the team who isn't a sponsor, and every project has a manager. No two teammates share an id or an address, so nobody can pass for a task's owner.
 
 These are **proved** of what the server sends:
-- The forecast's days late are the distance between its two dates, and none of its tasks starts before a prerequisite has ended.
-- Its controlling chain runs from the start to the launch with no gap. Each of its tasks waits for the one before, and no task ends after it.
+- The forecast's days late are the distance between its two dates, and each of its tasks starts on the first day that its prerequisites and its date allow.
+- Its controlling chain runs to the launch with no gap, from the start or from a task that only its date holds back. Each of its other tasks waits for the one before, and no task ends after it.
 - Each running balance in a reply is the one before plus its own move, from 0 at the ledger's first line. The ledger's last line has the forecast's days late and launch date, and the chart's last move ends on those days late too.
 - Each entry that's sent for a list or the ledger's table has its saved author and address, and says truly whether a present teammate has both. That the screens then show the address is only tested.
 - A reply of the ledger's lines stops once it has about 2 MB of text, and only then says that it has left earlier ones out.
@@ -50,8 +51,9 @@ These are **proved** of what the server sends:
 - Someone who isn't on a team, and asks for its heading, team, forecast, overview or ledger, is told just what an empty server would tell them. The compiler checks that no query can open a project's rows without the same test of the team.
 
 These are **proved** of the functions that work them out:
-- Each task starts just as the last of its prerequisites ends, and the launch is when the last task ends.
-- Each task in the controlling chain waits for the one before, and their lengths add up to the whole project's.
+- Each task starts on its date or just as the last of its prerequisites ends, whichever is later, and the launch is when the last task ends.
+- Each task in the controlling chain waits for the one before, and their lengths add up to the days from the chain's start to the launch.
+- In working out the overdue notice's launch, finished tasks stay put, and each other task ends as soon as its plan, today and its prerequisites allow. That launch is never before the forecast's, or before today while a task is unfinished.
 - A new task holds up just the tasks that were chosen, in a draft too, and never brings the launch forward.
 - A call to join is always refused, and never reaches the code that makes an account or mails a code.
 - Putting a plan in order loses no task, and only gives up if no order would do.
@@ -62,13 +64,13 @@ These are **proved** of the functions that work them out:
 - They rely on the saved plans being in order and the sums being right (src/valid.stet). That's proved of each change, and **checked at a start** for rows that another release saved. Nothing checks afterward what an older entry says.
 - They count in a project's own days, and take the calendar's word for which dates those are.
 
-The rest is **only tested.** That includes that a permitted change is accepted and saved as it was asked for; which dates are working days; slack; that no two tasks or teammates share a name; that only an address which a team would take is invited; the other names and the reasons in a reply; one task's history and its sum; the order of the totals; that a promise or a deletion is of the draft that was shown; the list of projects; that a stranger's writes give nothing away; and all that the screens show. The rules about an account's name, address and archive, and that only staff or an admin add an account, are **checked on every save,** and tested, but not proved.
+The rest is **only tested.** That includes that a permitted change is accepted and saved as it was asked for; which dates are working days, have passed or are in the future; the length that a last day comes to; the refusals of a last day, of a cut into the past, of a finish, and of an edit that wouldn't move a finished task; when a project is "At risk"; slack; that no two tasks or teammates share a name; that only an address which a team would take is invited; the other names and the reasons in a reply; one task's history and its sum; the order of the totals; that a promise or a deletion is of the draft that was shown; the list of projects; that a stranger's writes give nothing away; and all that the screens show. The rules about an account's name, address and archive, and that only staff or an admin add an account, are **checked on every save,** and tested, but not proved.
 
-One scene draws a plan and then a history of additions that may hold up other tasks, drops, relinks, new owners and revisions, by everyone on the team. It compares what the server accepts and shows with a plain model. There are also scenes for several people reporting at once, screens that are out of date, lost replies, crashes and strangers. The scripts in test/ give the built server the largest plan, and a ledger of 120 MB. A read still goes through the figures of every entry, so it slows as a ledger grows.
+One scene draws a plan and then a history of additions that may hold up other tasks, drops, relinks, dates, new owners, revisions, finishes and reopenings, by everyone on the team, as weeks go by. It compares what the server accepts and shows with a plain model. There are also scenes for several people reporting at once, screens that are out of date, lost replies, crashes and strangers. The scripts in test/ give the built server the largest plan, with dates and without, and a ledger of 120 MB. A read still goes through the figures of every entry, so it slows as a ledger grows.
 
 ## Reading the code
-- share/ has the plan, the schedule and the calendar, as plain functions that both sides use.
-- src/ is the server. Start with project.stet and rules.stet, then access.stet, and `record` in ledger.stet. planning.stet adds, edits and drops tasks, and causes.stet judges whether an entry is true. The tests share the project in cast.tests.
+- share/ has the plan, the schedule, the calendar and what overdue work would mean, as plain functions that both sides use.
+- src/ is the server. Start with project.stet and rules.stet, then access.stet, and `record` in ledger.stet. planning.stet adds, edits and drops tasks, revisions.stet revises and finishes them, and causes.stet judges whether an entry is true. The tests share the project in cast.tests.
 - share/proofs/ and src/proofs/ have lemmas, which a reader can skip.
 - site/ is the page, which starts in site/src/app.stet.
 
