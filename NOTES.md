@@ -2,9 +2,9 @@
 
 ## Open questions
 Each has an answer for now, which is among the rules below.
-- Should a draft also refuse a revision that shortens a task to end on a passed day? It doesn't, since nothing is credited there.
-- Is the badge on a project's card a "headline"? It's taken to be one, so it says "At risk" when the forecast does.
-- If a task is reopened behind a finished one, should it hold back the tasks after that one? It stops them being revised by date once its last day has passed. It doesn't stop them being finished, or push them back in the overdue notice.
+- What should a take-back give back if other tasks have changed since the revision? Giving back just what was charged would break rules 2 and 3, so its line has the days that the launch really moves. The summary then counts only what's left of the two lines, against that task, so that it still adds up.
+- May someone take back their revision once the task is no longer theirs? Not unless they're a manager, because of rule 1.
+- Can a revision that came with finishing a task be taken back? Not while the task is finished, because of rule 13. Once it's reopened, it can, like any other revision by date.
 
 ## Rules that always hold
 Anyone with an account can start a project, and is its manager. Roles belong to a project. The site's admins and staff get nothing extra in one, and can't appoint its manager.
@@ -14,6 +14,7 @@ Anyone with an account can start a project, and is its manager. Roles belong to 
 | See the forecast, plan, ledger and team | yes | yes | yes | no |
 | Own a task | yes | yes | no | no |
 | Revise a task's length or last day, finish it or reopen it | any task | their own | no | no |
+| Take back a revision | any | one that they made, of their own task | no | no |
 | Change the tasks, their "not before" dates, the team or the settings, or fix the promise | yes | no | no | no |
 
 1. Only a task's owner or a manager can revise it.
@@ -29,6 +30,8 @@ Anyone with an account can start a project, and is its manager. Roles belong to 
 11. Adding a task to a promised plan makes exactly one entry, against that task, for just the days that the launch moved, and never more than its length plus its wait. A refused addition changes nothing.
 12. An addition changes no other task, except that those its entry names now wait for it.
 13. After the promise, a finished task's dates never move until it's reopened.
+14. A take-back gives the task just the length that it had before that revision, and changes no other length, date or prerequisite.
+15. No revision is taken back twice, or after its 24 hours.
 
 ## Other rules
 - Staff and admins invite people, and no screen suggests creating an account. An account from before that rule still works.
@@ -40,11 +43,17 @@ Anyone with an account can start a project, and is its manager. Roles belong to 
 - A manager can give any task a "not before" date from 2000 to 2100, even one that has passed. A date that doesn't count means the next that does. After the promise the add form offers today, and an addition's entry gives its date.
 - After the promise, setting, moving or clearing a task's date is one entry with the old and new dates, even if the task doesn't move. An edit that changes its prerequisites too is refused.
 - A revision can give a task's last day in place of its length. A last day that doesn't count means the previous one that does. The length is counted from the task's start as it stands when saved, and is what's kept, so the last day moves if the start does.
-- After the promise, a revision by date is refused while an unfinished task that this one waits for, however indirectly, has a last day that has passed. The refusal names one that's first in line. Any revision that shortens a task to end on a passed day is refused too, unless it comes with finishing the task.
+- After the promise, a revision by date is refused while an unfinished task that this one waits for, however indirectly, has a last day that has passed. The refusal names one that's first in line. Any revision that shortens a task to end on a passed day is refused too, unless it comes with finishing the task. A draft refuses neither.
+- A manager may clear a date or a prerequisite so that an unfinished task lands in the past. It then shows as overdue.
+- A revision can be taken back for 24 hours after it was saved, while it's its task's latest entry, even if the task then ends on a day that has passed. No other entry can, and nor can a take-back. Whoever made a revision is known by their address.
+- A take-back is refused if its task is finished, or if it would move a finished one. A task's history offers it until the 24 hours are up by the reader's clock, and the server goes by its own.
+- A take-back is one more entry, which says which entry was taken back, and from what length to what. The revision stays, and is marked as taken back wherever it's listed or downloaded.
+- A revision and its take-back are left out of the chart, "Lost", "Won back" and "Where the days went". If they don't cancel out, what's left counts there as one move of that task, at the take-back. So if +120 is taken back for −118, sponsors read that the task lost 2. The form says so first.
 - Finishing a task takes its last day, in a draft too. That can't be in the future or before its start, and its direct prerequisites have to be finished. If the length changes, that's a revision, which is saved with the mark or not at all. Otherwise there's no entry or reason.
 - After the promise, a finished task can't be revised, dropped or held up, or have its date or prerequisites edited. Any other change that would move it, either way, is refused and names it. It can be renamed, reassigned or reopened with no entry, and a task that it waits for can be dropped if that doesn't move it.
+- A task that's reopened behind a finished one stops the tasks after that one being revised by date, once its last day has passed. It doesn't stop them being finished, or push them back in the overdue notice.
 - A finished mark from before these rules stands, even if the task's prerequisites are unfinished or its dates are still to come.
-- The forms that add, edit, revise or finish a task show its resulting dates and the cost before saving.
+- The forms that add, edit, revise or finish a task, or take back a revision, show its resulting dates and the cost before saving.
 - Blame never moves. If A slips five days, B grows into the room that this made, and A shrinks back, the launch is still five days late and the ledger still charges A.
 - Of two overlapping delays, the one that's saved first pays. The second is charged only what it adds.
 - After the promise, a manager can still add a task, drop one or change its prerequisites. Each is recorded against that task, as a revision is.
