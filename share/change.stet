@@ -12,6 +12,13 @@ pub type Change =
   | inserted(days: Days, held_up: List<Text>)  // Added, with the titles of those that wait for it.
   | added_with_date(days: Days, held_up: List<Text>, not_before: StartDate)
   | redated(from: StartDate?, to: StartDate?)  // Its "not before" date.
+  // The revision that's in the entry of this number.
+  | took_back(number: Int, from: Days, to: Days)
+
+// The number of the entry that it takes back, if any.
+pub fn Change.takes_back(self) -> Int? {
+  if self is :took_back(number, _, _) { number } else { none }
+}
 
 pub fn Change.describe(self) -> Text {
   match self {
@@ -24,6 +31,7 @@ pub fn Change.describe(self) -> Text {
     :relinked([], removed) => "No longer waits for {removed.join(", ")}"
     :relinked(added, removed) => "Waits for {added.join(", ")} instead of {removed.join(", ")}"
     :redated(from, to) => "“Not before” changed from {date_or_none(from)} to {date_or_none(to)}"
+    :took_back(number, from, to) => "Took back entry #{number}, from {from} to {wording.days(to)}"
   }
 }
 
@@ -37,6 +45,7 @@ fn describe_addition(days: Days, held_up: [Text], not_before: Date?) -> Text {
 fn date_or_none(date: Date?) -> Text { date.map(wording.date) else "no date" }
 
 expect Change.revised(2, 1).describe() == "Revised from 2 to 1 day"
+expect Change.took_back(3, 130, 10).describe() == "Took back entry #3, from 130 to 10 days"
 expect Change.added(4).describe() == "Added to the plan, at 4 days"
 expect Change.inserted(1, ["A", "B"]).describe() == "Added to the plan, at 1 day, holding up A, B"
 expect Change.dropped(4).describe() == "Dropped from the plan, at 4 days"

@@ -99,6 +99,22 @@ pub fn Viewer.task_to_revise(self, task_id: Int) -> Size {
   at
 }
 
+// A take-back changes a length, so they also have to be someone who may revise the task. The author
+// goes by address, since a place on the team can be handed to someone else.
+pub fn Viewer.may_take_back(self, written: Entry) -> Bool {
+  @may_manage() or written.author.address == @me.address
+}
+
+pub fn Viewer.entry_to_take_back(self, db: State, number: Int) -> Entry {
+  if not db.ledger.has((@project_id, number)) { fail calls.not_found("There's no such entry.") }
+  written = @entry(db, number)
+  if not @may_take_back(written) {
+    fail calls.forbidden("Only whoever made a revision, or a manager, can take it back.")
+  }
+
+  written
+}
+
 // A manager can't give up her own place, so a project always has one.
 pub fn Viewer.check_keeps_own_place(self, person_id: Int, becomes: Teammate?) {
   if person_id == @me.id and (becomes?.role != @me.role or becomes?.address != @me.address) {

@@ -13,6 +13,7 @@ import ./planning { TaskDetails }
 import ./projects
 import ./revisions { Estimate }
 import ./team { Member }
+import ./take_backs
 
 // This fails if a user can see or change what's another's, or use what's only for staff. It finds
 // each export by itself.
@@ -55,6 +56,7 @@ test "outsiders, even the site's admin, can't tell that a launch has slipped" wi
     for outsider in outsiders {
       _ = outsider.post_call(guess)
       for call in by_date { _ = outsider.post_call(call) }
+      _ = outsider.post_call(atlas.taking_back(1))
       _ = outsider.post_call(Server.planning.update(id, build, Edit.of(details, details)))
       _ = outsider.post_call(Server.team.update(id, sam_id, Edit.of(sam, sam)))
     }
@@ -89,6 +91,7 @@ fn try_writes(client: TestClient, id: Str, atlas: Cast) -> List<(Int, Text)> {
     client.post_call(Server.revisions.revise_by_date(id, Seen.of(estimate), cast.march(26), "Why")),
     client.post_call(Server.revisions.finish(id, Seen.of(estimate), cast.march(1), "Why")),
     client.post_call(Server.revisions.reopen(id, build)),
+    client.post_call(Server.take_backs.take_back(id, 1, "Why")),
     client.post_call(Server.team.add(id, sam)),
     client.post_call(Server.team.update(id, sam_id, Edit.of(sam, sam))),
     client.post_call(Server.team.remove(id, Seen.of(Member { id: sam_id, details: sam }))),
@@ -161,6 +164,7 @@ fn plan_project(manager: TestClient, id: Str, name: Str) {
   _ = manager.send(Server.revisions.revise(id, estimate, 5, "{name} was ill"))
   longer = Seen.of(Estimate { task_id: planned[1].id, days: 5 })
   _ = manager.send(Server.revisions.revise_by_date(id, longer, cast.march(12), "{name} still is"))
+  _ = manager.send(Server.take_backs.take_back(id, 3, "{name} got better"))
   one_day = Seen.of(Estimate { task_id: kickoff_id, days: 1 })
   _ = manager.send(Server.revisions.finish(id, one_day, cast.march(1)))
   manager.send(Server.revisions.reopen(id, kickoff_id))

@@ -12,6 +12,7 @@ import ./ledger { Line }
 import ./planning { TaskDetails }
 import ./projects { Contents, Proposal, Settings }
 import ./revisions { Estimate }
+import ./take_backs
 import ./team { Details }
 
 // Ann manages the project, Bo and Cy contribute to it, and Sam sponsors it.
@@ -143,6 +144,10 @@ pub fn Cast.revision(self, task_id: Int, days: Int, reason: Str = "Rain") -> Exp
 
 pub fn Cast.revision_to(self, task_id: Int, last_day: Date) -> ExportCall<Int> {
   Server.revisions.revise_by_date(@id, @estimate(task_id), last_day, "Rain")
+}
+
+pub fn Cast.taking_back(self, number: Int) -> ExportCall<Int> {
+  Server.take_backs.take_back(@id, number, "A typo")
 }
 
 pub fn Cast.finishing(

@@ -44,6 +44,17 @@ test "a revision has to change that length, and nothing else" {
   expect not passes(:revised(2, 9), 2, edited([task(2, 9, [1]), task(4, 4, [3])]))
 }
 
+test "so does a take-back, and it has to give both lengths" {
+  expect passes(:took_back(1, 2, 9), 2, edited([task(2, 9, [1])]))
+  expect not passes(:took_back(1, 3, 9), 2, edited([task(2, 9, [1])]))
+  expect not passes(:took_back(1, 2, 8), 2, edited([task(2, 9, [1])]))
+  for now in [[task(2, 9)], [dated(9, task(2, 9, [1]))]] {
+    expect not passes(:took_back(1, 2, 9), 2, edited(now))
+  }
+
+  expect not passes(:took_back(1, 2, 9), 2, edited([task(2, 9, [1]), task(4, 5)]))
+}
+
 test "a relinking has to list just the prerequisites that came and went" {
   (now, told) = (edited([task(3, 3, [4])]), Change.relinked(["Task 4"], ["Task 2"]))
   expect passes(told, 3, now)

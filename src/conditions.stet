@@ -95,7 +95,7 @@ fn is_in_proportion(written: Entry?, was: Project?, now: Project?) -> Bool {
   Entry { task_id, change, moved, .. } = written else return false
   (some(earlier), some(later)) = (was, now) else return false
   match change {
-    :revised(from, to) => min(0, to - from) <= moved <= max(0, to - from)
+    :revised(from, to) | :took_back(_, from, to) => min(0, to - from) <= moved <= max(0, to - from)
     :added(days) | :inserted(days, _) => 0 <= moved <= days
     :added_with_date(days, _, _) => 0 <= moved <= days + causes.days_waited(task_id, earlier, later)
     :dropped(days) => 0 <= -moved <= days + causes.days_waited(task_id, earlier, later)

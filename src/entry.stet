@@ -18,6 +18,9 @@ pub data Entry {
   moved: Int,  // How many days this put the launch back. It's negative for a recovery.
 }
 
+// A revision can be taken back until just before this.
+pub fn Entry.take_back_deadline(self) -> Moment { @at + 24h }
+
 // An entry's figures, with the balance after it. A long ledger's words wouldn't fit in a request's
 // memory, so whatever goes through all of it uses these.
 pub data Charge { number: Int, task_id: Int, moved: Int, days_late: Int }

@@ -175,7 +175,7 @@ fn record_length(
   })
 }
 
-fn with_length(saved: Project, at: Size, days: Days, finishes: Bool) -> Project {
+pub fn with_length(saved: Project, at: Size, days: Days, finishes: Bool) -> Project {
   require at < saved.tasks.size and days != saved.tasks[at].days
 
   spec task = saved.tasks[at]

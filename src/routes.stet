@@ -13,6 +13,7 @@ import ./projects
 import ./reset
 import ./revisions
 import ./state { database }
+import ./take_backs
 import ./team
 
 // To keep one user from filling the server, add `calls_per_tenant` (`stet doc OVERLOAD`).
@@ -34,6 +35,7 @@ pub fn add(edit router: backend.Router) {
   projects.add_routes(edit router)
   reset.add_routes(edit router)
   revisions.add_routes(edit router)
+  take_backs.add_routes(edit router)
   team.add_routes(edit router)
   backend.add_sign_out(edit router, database)
   router.background(() => account_mail.send_codes(database))
