@@ -17,6 +17,8 @@ fn opened<T>(stored: Private<T>?) -> read T? {
 
 fn State.project(self, id: Str) -> Project? { opened(@projects.get(id)) }
 
+fn State.entry(self, id: Text, number: Int) -> Entry? { opened(@ledger.get((id, number))) }
+
 // Whether this is true of each project that a change added or edited.
 inline fn State.all_saved_projects(self, before: State, condition: fn(Project) -> Bool) -> Bool {
   @projects.all_changes(before.projects, (_, _, now) => {
@@ -106,6 +108,22 @@ fn is_in_proportion(written: Entry?, was: Project?, now: Project?) -> Bool {
 fn is_signed(written: Entry?, caller: Text?, time: Moment, was: Project?) -> Bool {
   (some(signed), some(address), some(earlier)) = (written, caller, was) else return false
   earlier.team.has(signed.author) and signed.author.address == address and signed.at == time
+}
+
+// `written` is to be the entry of this number. It's allowed if it isn't a take-back.
+fn State.allows_take_back(self, id: Text, number: Int, written: Entry) -> Bool {
+  :took_back(taken, _, restored) = written.change else return true
+  revision = @entry(id, taken) else return false
+  revision.task_id == written.task_id
+    and revision.change is :revised(earlier, _)
+    and restored == earlier
+    and written.at < revision.at + 24h
+    and (written.author.role is :manager or written.author.address == revision.author.address)
+    and every n in taken + 1..number {
+      @entry(id, n) is some(between)
+        and between.task_id != written.task_id
+        and between.change.takes_back() != taken
+    }
 }
 
 fn names_the_cause(written: Entry?, was: Project?, now: Project?) -> Bool {

@@ -111,6 +111,16 @@ pub State is saved_state.Stored {
     kept_authentic = tx.keeps_rule("an entry says who made the change, and when", is_authentic)
     proved require kept_authentic
 
+    is_undoing = ledger.all_changes(before.ledger, ((id, number), _, written) => {
+      opened(written) is some(told) and before.allows_take_back(id, number, told)
+    })
+
+    kept_undoing = tx.keeps_rule(
+      "a take-back undoes its task's latest revision, once, in time, for its author or a manager",
+      is_undoing,
+    )
+    proved require kept_undoing
+
     is_recorded = projects.all_changes(before.projects, (id, was, now) => {
       not needs_entry(opened(was), opened(now))
         or ledger.has((id, before.ledger.count_under(id) + 1))

@@ -388,6 +388,53 @@ test "an entry says who made the change, and when" {
   expect objection_to_forgery(it => { it.at = it.at + 1h }).contains(rule)
 }
 
+// The sample's first entry is Ann's, and revised Docs from 6 days to 7.
+fn objection_to_take_back(
+  before: State,
+  author_id: Str = "ann",
+  task_id: Int = docs,
+  number: Int = 1,
+  days: Int = 6,
+  moved: Int = 0,
+) -> Text {
+  objection_from(before, author_id, :member, db => {
+    written = db.revise(author_id, task_id, days, moved)
+    :revised(from, to) = written.change else panic("it's a revision")
+    next = db.ledger.count_under("atlas") + 1
+    db.write_entry(Entry { ..written, change: :took_back(number, from, to) }, next)
+  })
+}
+
+const take_back_rule = "a take-back undoes"
+
+test "a take-back restores the length from before its own task's revision" {
+  before = sample_state()
+  expect objection_to_take_back(before) == ""
+  expect objection_to_take_back(before, days: 5).contains(take_back_rule)
+  expect objection_to_take_back(before, number: each(0, 2)).contains(take_back_rule)
+  expect objection_to_take_back(before, task_id: build, moved: -3).contains(take_back_rule)
+}
+
+test "a take-back is by the revision's author or a manager, within 24 hours" {
+  (author_id, age, is_allowed) =
+    each(("cy", 24h - 1ms, true), ("cy", 24h, false), ("ann", 1h, false))
+  var before = sample_state()
+  revision = before.new_entry(author_id, docs, :revised(6, 7))
+  before.write_entry(Entry { ..revision, at: revision.at - age }, number: 1)
+  found = objection_to_take_back(before, author_id: "cy")
+  expect if is_allowed { found == "" } else { found.contains(take_back_rule) }
+}
+
+test "a take-back is of its task's latest entry, which is a revision, so none is taken back twice" {
+  var before = sample_state()
+  before.write_entry(before.new_entry("ann", build, :revised(9, 10)))
+  expect objection_to_take_back(before) == ""
+
+  later = each(Change.relinked([], ["Build"]), Change.took_back(1, 6, 7))
+  before.write_entry(before.new_entry("ann", docs, later), number: 3)
+  expect objection_to_take_back(before, number: each(1, 3)).contains(take_back_rule)
+}
+
 test "a promised schedule doesn't change without an entry" {
   expect objection("ann", db => db.set_days(docs, 8)).contains("without an entry")
   expect objection("ann", db => db.edit_project(it => it.tasks.truncate(1)))
