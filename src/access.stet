@@ -67,7 +67,8 @@ pub fn Viewer.charges(self, db: State) -> List<Charge> {
       and days_late == found.sum(it => it.moved)
       and days_late == keys[..i].sum(key => db.moved_by(key))
 
-    Entry { task_id, moved, .. } = @entry(db, number)
+    Entry { task_id, change, moved, .. } = @entry(db, number)
+    if change.takes_back() is some(taken) { found[taken - 1].is_taken_back = true }
     days_late += moved
     found.push(Charge { number, task_id, moved, days_late })
   }

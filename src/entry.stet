@@ -23,7 +23,13 @@ pub fn Entry.take_back_deadline(self) -> Moment { @at + 24h }
 
 // An entry's figures, with the balance after it. A long ledger's words wouldn't fit in a request's
 // memory, so whatever goes through all of it uses these.
-pub data Charge { number: Int, task_id: Int, moved: Int, days_late: Int }
+pub data Charge {
+  number: Int,
+  task_id: Int,
+  moved: Int,
+  days_late: Int,
+  is_taken_back: Bool = false,  // An entry is never changed, so this comes from the later ones.
+}
 
 pub spec fn has_true_balances(charges: [Charge]) -> Bool {
   every i, charge in charges { charge.days_late == charges[..i + 1].sum(it => it.moved) }

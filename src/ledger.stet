@@ -74,6 +74,7 @@ pub data Line {
   moved: Int,
   days_late: Int,
   launch: Date,
+  is_taken_back: Bool = false,
 }
 
 // It has the entry's saved author, and only vouches for a name that's at that address on the team.
@@ -191,7 +192,13 @@ fn latest_that_fit(db: State, viewer: Viewer, charges: [Charge]) -> List<Line> {
 }
 
 spec fn Line.shows(self, charge: Charge, saved: Project) -> Bool {
-  charge == Charge { number: @number, task_id: @task_id, moved: @moved, days_late: @days_late }
+  charge == Charge {
+    number: @number,
+    task_id: @task_id,
+    moved: @moved,
+    days_late: @days_late,
+    is_taken_back: @is_taken_back,
+  }
     and saved.promise is some(made)
     and @launch == saved.calendar.date_of(saved.calendar.day_of(made.launch) + @days_late)
 }
@@ -207,7 +214,7 @@ pub fn read_lines(db: State, viewer: Viewer, charges: [Charge]) -> List<Line> {
 fn Line.new(db: State, viewer: Viewer, charge: Charge) -> Line {
   claim result.shows(charge, viewer.project) and result.has_true_author(db, viewer)
 
-  Charge { number, task_id, moved, days_late } = charge
+  Charge { number, task_id, moved, days_late, is_taken_back } = charge
   Entry { at, author, title, owner, change, reason, .. } = viewer.entry(db, number)
   calendar = viewer.project.calendar
   promised = viewer.project.promise?.launch else panic("only a promised project has entries")
@@ -227,5 +234,6 @@ fn Line.new(db: State, viewer: Viewer, charge: Charge) -> Line {
     moved,
     days_late,
     launch: calendar.date_of(calendar.day_of(promised) + days_late),
+    is_taken_back,
   }
 }

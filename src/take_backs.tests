@@ -1,9 +1,11 @@
 import calls { CallErrorKind, Edit, Seen }
 import tasks
+import test_tabs { css }
 import server/scenarios { anonymous, kill, start, wait }
 import ./account { joined, signed_in }
 import ./cast { Cast, bo_id, build, cy_id, design, docs, march, ship }
 import ./main { play }
+import ./plan_screen { column }
 import ./planning { TaskDetails, relink }
 import ./forecast
 import ./team
@@ -198,5 +200,46 @@ test "a take-back can't move a finished task, its own or a later one, until that
     expect atlas.refusal(atlas.taking_back(1)).starts_with("That would move “Docs”")
     atlas.ann.send(Server.revisions.reopen(atlas.id, docs))
     expect atlas.ann.send(atlas.taking_back(1)) == -1 and atlas.task(design).days == 5
+  })
+}
+
+// ## What the screens show
+
+// Bo types 130 for 13, and takes it back.
+fn with_typo() -> Cast {
+  atlas = cast.with_promise()
+  _ = atlas.bo.send(atlas.revision(build, 130))
+  _ = atlas.bo.send(atlas.taking_back(1))
+  atlas
+}
+
+test "the ledger, the download and the history keep the revision, marked, and gain a line"
+    with test_tabs {
+  play(() => {
+    atlas = with_typo()
+    (marked, added) =
+      ("Revised from 10 to 130 days (taken back)", "Took back entry #1, from 130 to 10 days")
+    tab = atlas.sam.open_tab("/projects/{atlas.id}/ledger")
+    expect tab.texts(css("tbody .reason-cell .two-lines > span")) == [added, marked]
+    expect column(tab, 4) == ["−120 days", "+120 days"] and column(tab, 5) == ["0", "+120"]
+
+    tab.click("Download CSV")
+    rows = tab.downloads()[0].body.utf8_lossy().replace("\"", "").lines().map(row => Text(row))
+    expect rows.size == 3 and rows[1].ends_with(",Build,Bo,{marked},Rain,120,120,2027-09-08")
+    expect rows[2].ends_with(",Build,Bo,{added},A typo,-120,0,2027-03-24")
+
+    tab.visit("/projects/{atlas.id}/plan/{build}")
+    expect tab.texts(css(".entries b")) == [added, marked]
+    expect tab.texts(css(".entries small")) == ["Bo · Mar 1, 2027", "#1 · Bo · Mar 1, 2027"]
+    tab.visit("/projects/{atlas.id}")
+    expect tab.has_text(css(".entries"), marked) and tab.has_text(css(".entries"), added)
+  })
+}
+
+test "a revision is marked in a part of the ledger that ends before its take-back" {
+  play(() => {
+    atlas = with_typo()
+    excerpt = atlas.sam.send(Server.ledger.lines(atlas.id, through: 1))
+    expect excerpt.lines.map(line => line.is_taken_back) == [true]
   })
 }

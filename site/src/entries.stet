@@ -19,6 +19,11 @@ pub fn byline(line: Line) -> Text {
   if line.is_author_on_team { line.author } else { "{line.author} ({line.author_email})" }
 }
 
+// What changed, and whether that still stands.
+pub fn summary(line: Line) -> Text {
+  if line.is_taken_back { "{line.change.describe()} (taken back)" } else { line.change.describe() }
+}
+
 // Shows the newest first.
 pub view EntryList(lines: [Line], has_titles: Bool) {
   <ul class="list entries">
@@ -26,12 +31,16 @@ pub view EntryList(lines: [Line], has_titles: Bool) {
       <li>
         <div>
           if has_titles {
-            <b>{line.title}</b> " · {line.change.describe()}"
+            <b>{line.title}</b> " · {summary(line)}"
           } else {
-            <b>{line.change.describe()}</b>
+            <b>{summary(line)}</b>
           }
           <p>{line.reason}</p>
-          <small>"{byline(line)} · {locale.moment_date(line.at)}"</small>
+          <small>
+            // Its take-back names it by number.
+            if line.is_taken_back { "#{line.number} · " }
+            "{byline(line)} · {locale.moment_date(line.at)}"
+          </small>
         </div>
         <Move days={line.moved}/>
       </li>
