@@ -58,6 +58,7 @@ pub fn Viewer.charges(self, db: State) -> List<Charge> {
   claim every charge in result {
     charge.task_id == @entry(db, charge.number).task_id
       and charge.moved == @entry(db, charge.number).moved
+      and charge.takes_back == @entry(db, charge.number).change.takes_back()
   }
 
   keys = db.ledger_keys(@project_id)
@@ -68,9 +69,10 @@ pub fn Viewer.charges(self, db: State) -> List<Charge> {
       and days_late == keys[..i].sum(key => db.moved_by(key))
 
     Entry { task_id, change, moved, .. } = @entry(db, number)
-    if change.takes_back() is some(taken) { found[taken - 1].is_taken_back = true }
+    takes_back = change.takes_back()
+    if takes_back is some(taken) { found[taken - 1].is_taken_back = true }
     days_late += moved
-    found.push(Charge { number, task_id, moved, days_late })
+    found.push(Charge { number, task_id, moved, days_late, takes_back })
   }
 
   found

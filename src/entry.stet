@@ -28,6 +28,7 @@ pub data Charge {
   task_id: Int,
   moved: Int,
   days_late: Int,
+  takes_back: Int?,
   is_taken_back: Bool = false,  // An entry is never changed, so this comes from the later ones.
 }
 

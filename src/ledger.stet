@@ -193,6 +193,7 @@ fn latest_that_fit(db: State, viewer: Viewer, charges: [Charge]) -> List<Line> {
 
 spec fn Line.shows(self, charge: Charge, saved: Project) -> Bool {
   charge == Charge {
+    ..charge,
     number: @number,
     task_id: @task_id,
     moved: @moved,
@@ -214,7 +215,7 @@ pub fn read_lines(db: State, viewer: Viewer, charges: [Charge]) -> List<Line> {
 fn Line.new(db: State, viewer: Viewer, charge: Charge) -> Line {
   claim result.shows(charge, viewer.project) and result.has_true_author(db, viewer)
 
-  Charge { number, task_id, moved, days_late, is_taken_back } = charge
+  Charge { number, task_id, moved, days_late, is_taken_back, .. } = charge
   Entry { at, author, title, owner, change, reason, .. } = viewer.entry(db, number)
   calendar = viewer.project.calendar
   promised = viewer.project.promise?.launch else panic("only a promised project has entries")

@@ -21,7 +21,7 @@ pub data Overview {
   promised_at: Moment?,
   totals: List<TaskTotal>,  // For each task that has moved the launch, with the costliest first.
   latest: List<Line>,
-  latest_moves: List<Line>,
+  latest_moves: List<Line>,  // With the days and balances that `without_take_backs` gives.
 }
 
 export query get(user: User, db: State, id: Text) -> Overview {
@@ -45,22 +45,44 @@ export query get(user: User, db: State, id: Text) -> Overview {
     every line in result.latest { line.has_true_author(db, reader) }
   }
 
-  // The totals are those of the whole ledger.
-  claim if succeeds and access.as_teammate(db, user, id).charges(db) returns whole {
+  // The totals are those of the whole ledger, apart from what was taken back.
+  claim if succeeds
+      and without_take_backs(access.as_teammate(db, user, id).charges(db)) returns whole {
     every total in result.totals { is_total_of(total, whole) }
   }
 
   viewer = access.as_teammate(db, user, id)
   charges = viewer.charges(db)
-  moves = charges.filter(charge => charge.moved != 0)
-  proof last_move_has_the_balance(charges)
+  counted = without_take_backs(charges)
+  moves = counted.filter(charge => charge.moved != 0)
+  proof last_move_has_the_balance(counted)
   Overview {
     forecast: Forecast(viewer),
     promised_at: viewer.project.promise?.made_at,
-    totals: totals_by_task(charges, viewer.project.tasks, number => viewer.entry(db, number).title),
+    totals: totals_by_task(counted, viewer.project.tasks, number => viewer.entry(db, number).title),
     latest: ledger.read_lines(db, viewer, last_few(charges, 5)),
     latest_moves: ledger.read_lines(db, viewer, last_few(moves, 10)),
   }
+}
+
+// The entries as the summary counts them, with balances to match. A revision's days are moved to
+// its take-back, where they cancel out. If other tasks changed in between, some may be left, and
+// without those the summary wouldn't add up to the forecast.
+fn without_take_backs(charges: [Charge]) -> List<Charge> {
+  var counted: List<Charge> = copy charges
+  for at, charge in charges {
+    number = charge.takes_back else continue
+    counted[at].moved += counted[number - 1].moved
+    counted[number - 1].moved = 0
+  }
+
+  var days_late = 0
+  for edit charge in counted {
+    days_late += charge.moved
+    charge.days_late = days_late
+  }
+
+  counted
 }
 
 // A total has just its own task's slips and recoveries, and that task has moved the launch.

@@ -243,3 +243,106 @@ test "a revision is marked in a part of the ledger that ends before its take-bac
     expect excerpt.lines.map(line => line.is_taken_back) == [true]
   })
 }
+
+// What Sam reads on the forecast.
+data Summary { launch: Text, lost: Text, won_back: Text, chart: List<Text>, totals: List<Text> }
+
+fn Summary.new(atlas: Cast) -> Summary {
+  tab = atlas.sam.open_tab("/projects/{atlas.id}")
+  (figures, steps) = (tab.texts(css(".stats dt + dd")), tab.texts(css(".step")))
+  (labels, titles) = (tab.texts(css(".waterfall .label")), tab.texts(css(".totals .title")))
+  breakdowns = tab.texts(css(".totals small"))
+  Summary {
+    launch: figures[0],
+    lost: figures[2],
+    won_back: figures[3],
+    chart: List.filled_by(steps.size, i => "{labels[i]} {steps[i]}"),
+    totals: List.filled_by(titles.size, i => "{titles[i]}: {breakdowns[i]}"),
+  }
+}
+
+test "a mistake that's taken back doesn't count in the summary" with test_tabs {
+  play(() => {
+    atlas = with_typo()
+    expect Summary(atlas) == Summary {
+      launch: "Mar 24, 2027",
+      lost: "0 days",
+      won_back: "0 days",
+      chart: [],
+      totals: [],
+    }
+
+    _ = atlas.bo.send(atlas.revision(build, 13))
+    expect Summary(atlas) == Summary {
+      launch: "Mar 29, 2027",
+      lost: "3 days",
+      won_back: "0 days",
+      chart: ["Promise 0", "Build +3", "Forecast +3"],
+      totals: ["Build: Lost 3"],
+    }
+  })
+}
+
+test "nor does a recovery that's taken back, but the slip before it does" with test_tabs {
+  play(() => {
+    atlas = cast.with_promise()
+    for days in [14, 8] { _ = atlas.bo.send(atlas.revision(build, days)) }
+    _ = atlas.bo.send(atlas.taking_back(2))
+    expect Summary(atlas) == Summary {
+      launch: "Mar 30, 2027",
+      lost: "4 days",
+      won_back: "0 days",
+      chart: ["Promise 0", "Build +4", "Forecast +4"],
+      totals: ["Build: Lost 4"],
+    }
+  })
+}
+
+test "a move between a revision and its take-back is charted as if neither had happened"
+    with test_tabs {
+  play(() => {
+    atlas = cast.with_promise()
+    _ = atlas.bo.send(atlas.revision(build, 14))
+    _ = atlas.ann.send(atlas.revision(ship, 5))
+    _ = atlas.bo.send(atlas.taking_back(1))
+    expect Summary(atlas) == Summary {
+      launch: "Mar 26, 2027",
+      lost: "2 days",
+      won_back: "0 days",
+      chart: ["Promise 0", "Ship +2", "Forecast +2"],
+      totals: ["Ship: Lost 2"],
+    }
+  })
+}
+
+test "days that a take-back couldn't give back still count, so the summary adds up" with test_tabs {
+  play(() => {
+    atlas = cast.with_promise()
+    _ = atlas.bo.send(atlas.revision(build, 130))
+    _ = atlas.cy.send(atlas.revision(docs, 12))
+    _ = atlas.bo.send(atlas.taking_back(1))
+    expect Summary(atlas) == Summary {
+      launch: "Mar 26, 2027",
+      lost: "2 days",
+      won_back: "0 days",
+      chart: ["Promise 0", "Build +2", "Forecast +2"],
+      totals: ["Build: Lost 2"],
+    }
+
+    tab = atlas.sam.open_tab("/projects/{atlas.id}")
+    expect tab.attribute(css(".waterfall li:nth-child(2)"), "data-tip")
+      == "What's left after a take-back. Took back entry #1, from 130 to 10 days. A typo"
+  })
+}
+
+test "a mistake takes none of the chart's ten places, and isn't among its earlier moves"
+    with test_tabs {
+  play(() => {
+    atlas = cast.with_promise()
+    _ = atlas.ann.send(atlas.revision(ship, 30))
+    for days in 11..=22 { _ = atlas.bo.send(atlas.revision(build, days)) }
+    _ = atlas.ann.send(atlas.taking_back(1))
+    expect Summary(atlas).chart.join(", ")
+      == "Promise 0, Earlier moves +2, {"Build +1, ".repeat(10)}Forecast +12"
+  })
+}

@@ -12,11 +12,12 @@ type Kind = total | lost | won
 data Step { kind: Kind, label: Text, note: Text, tip: Text? = none, from: Int = 0, to: Int }
 
 fn Step.new(line: Line) -> Step {
+  preface = if line.change.takes_back() is none { "" } else { "What's left after a take-back. " }
   Step {
     kind: if line.moved > 0 { :lost } else { :won },
     label: line.title,
     note: "Logged {locale.moment_date(line.at, :month_and_day)}",
-    tip: "{line.change.describe()}. {line.reason}",
+    tip: "{preface}{line.change.describe()}. {line.reason}",
     from: line.days_late - line.moved,
     to: line.days_late,
   }
