@@ -56,4 +56,5 @@ fieldset[name=code] { display: contents }
 .two-lines > small { color: var(--muted-foreground) }
 .move { white-space: nowrap; font-variant-numeric: tabular-nums }
 .entries > li { align-items: start; flex-wrap: nowrap }
+.entries > li > .entry-end { display: grid; flex: none; gap: 0.5rem; justify-items: end }
 .entries p { margin-block: 0.125rem; white-space: pre-line }

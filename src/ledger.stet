@@ -109,7 +109,15 @@ spec fn fits_a_reply(shown: [Line]) -> Bool {
 pub type EntryNumber = Int where it >= 1
 
 // The oldest line comes first. `moved` is the sum of these lines and any earlier ones.
-pub data Excerpt { lines: List<Line>, has_earlier: Bool, moved: Int }
+pub data Excerpt {
+  lines: List<Line>,
+  has_earlier: Bool,
+  moved: Int,
+
+  // For one task's history, if the reader may take back its latest entry. The page compares this
+  // with its clock, since a query that took the time would be run again every few seconds.
+  take_back_until: Moment?,
+}
 
 // Gives the latest lines that fit, of one task or else of all. They can be asked to end at an
 // earlier entry.
@@ -148,7 +156,19 @@ export query lines(
     has_earlier: found.size < wanted.size,
     lines: found,
     moved: wanted.sum(charge => charge.moved),
+    take_back_until: if task_id is not none and through is none and wanted.last() is some(latest) {
+      take_back_offer(viewer, viewer.entry(db, latest.number))
+    } else {
+      none
+    },
   }
+}
+
+fn take_back_offer(viewer: Viewer, latest: Entry) -> Moment? {
+  task = try viewer.project.tasks.first_where(it => it.id == latest.task_id)
+  if latest.change is not :revised(_, _) or task.is_finished { return none }
+  if not (viewer.may_take_back(latest) and viewer.may_revise(task)) { return none }
+  latest.take_back_deadline()
 }
 
 spec fn Excerpt.has_running_balance(self) -> Bool {

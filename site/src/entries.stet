@@ -24,8 +24,8 @@ pub fn summary(line: Line) -> Text {
   if line.is_taken_back { "{line.change.describe()} (taken back)" } else { line.change.describe() }
 }
 
-// Shows the newest first.
-pub view EntryList(lines: [Line], has_titles: Bool) {
+// Shows the newest first, with the children beside it.
+pub view EntryList(lines: [Line], has_titles: Bool, children: view()) {
   <ul class="list entries">
     for line in lines.reversed() {
       <li>
@@ -42,7 +42,10 @@ pub view EntryList(lines: [Line], has_titles: Bool) {
             "{byline(line)} · {locale.moment_date(line.at)}"
           </small>
         </div>
-        <Move days={line.moved}/>
+        <div class="entry-end">
+          <Move days={line.moved}/>
+          if line.number == lines.last()?.number { children() }
+        </div>
       </li>
     }
   </ul>

@@ -14,8 +14,9 @@ pub fn is_locked(task: Task, shown: Forecast) -> Bool {
 }
 
 // Says where the launch would be with the `proposed` tasks, and when this task would be if it's
-// among them. It's only a preview, since the server measures the move again as it saves.
-pub view Impact(shown: Forecast, proposed: List<Task>?, task_id: Int) {
+// among them. It's only a preview, since the server measures the move again as it saves. For a
+// take-back, `taken_back` is what its revision was charged.
+pub view Impact(shown: Forecast, proposed: List<Task>?, task_id: Int, taken_back: Int? = none) {
   <div class="impact" role="status">
     if proposed is some(tasks) and not tasks.is_empty() {
       length = schedule.length(tasks, shown.calendar)
@@ -34,6 +35,13 @@ pub view Impact(shown: Forecast, proposed: List<Task>?, task_id: Int) {
       } else if schedule.moved_finished_task(tasks_of(shown), tasks, shown.calendar)
           is some(finished) {
         <p class="alert warning">{wording.would_move_finished(finished.title)}</p>
+      } else if taken_back is some(charged) {
+        <p class="alert">"The launch would {if moved == 0 { "stay on" } else { "move to" }} {launch}."</p>
+        if charged + moved != 0 {
+          <p class="alert warning">
+            "The ledger has {wording.signed_days(charged)} for this revision. Other tasks have changed since, so taking it back would record {wording.signed_days(moved)}."
+          </p>
+        }
       } else if moved > 0 {
         <p class="alert danger">"This would cost the launch {days}, moving it to {launch}."</p>
       } else if moved < 0 {

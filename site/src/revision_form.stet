@@ -136,7 +136,7 @@ fn days_until(shown: Forecast, task_id: Int, last_day: Date?) -> Int? {
   schedule.days_to_end_on(tasks_of(shown), shown.calendar, at, try last_day)
 }
 
-fn with_length(shown: Forecast, task_id: Int, length: Int?) -> List<Task>? {
+pub fn with_length(shown: Forecast, task_id: Int, length: Int?) -> List<Task>? {
   days = try Days.of(try length)
   tasks_of(shown)
     .map(task => Task { ..task, days: if task.id == task_id { days } else { task.days } })

@@ -2,13 +2,14 @@
 import ../../share/plan { Task }
 import ../../share/wording
 import ../../src/forecast { Forecast, ScheduledTask }
-import ../../src/ledger { Excerpt }
+import ../../src/ledger { Excerpt, Line }
 import ../../src/projects
 import ../../src/team
 import ./entries { EntryList, tone }
 import ./impact { is_locked }
 import ./project_frame { ProjectFrame, ScreenHeader }
 import ./revision_form { FinishButton, RevisionForm }
+import ./take_back_form { TakeBackButton, TakeBackDialog }
 import ./task_forms { DropButton, EditButton }
 import ./task_status { TaskStatus, dates }
 import ./today
@@ -44,7 +45,7 @@ view TaskScreen(id: Text, task_id: Int) at "/projects/{id}/plan/{task_id}" in Pr
           }
         </section>
       }
-      <History history={@history}/>
+      <History project_id={id} history={@history} shown={@shown}/>
     </div>
     <Neighbors project_id={id} task={row.task} shown={@shown}/>
   } else {
@@ -100,13 +101,29 @@ view Figures(row: ScheduledTask, shown: Forecast, charged: Int) {
   </dl>
 }
 
-view History(history: Excerpt) {
+view History(project_id: Str, history: Excerpt, shown: Forecast) {
+  // An open form keeps to its own revision, whatever is recorded meanwhile.
+  var taking_back: Line? = none
+
   <section>
     <h2>"History"</h2>
     if history.lines.is_empty() {
       <p class="muted">"Nothing has been recorded against this task."</p>
     }
-    <EntryList lines={history.lines} has_titles={false}/>
+    <EntryList lines={history.lines} has_titles={false}>
+      if history.take_back_until is some(until) {
+        <TakeBackButton until={until} on.click={@taking_back = history.lines.last()}/>
+      }
+    </EntryList>
+    if @taking_back is some(revision) {
+      <TakeBackDialog
+        project_id={project_id}
+        revision={revision}
+        is_latest={revision.number == history.lines.last()?.number}
+        shown={shown}
+        on.close={@taking_back = none}
+      />
+    }
     if history.has_earlier {
       <p class="muted">"Its earlier entries are in the ledger."</p>
     }
