@@ -48,7 +48,8 @@ Anyone with an account can start a project, and is its manager. Roles belong to 
 - A revision can be taken back for 24 hours after it was saved, while it's its task's latest entry, even if the task then ends on a day that has passed. No other entry can, and nor can a take-back. Whoever made a revision is known by their address.
 - A take-back is refused if its task is finished, or if it would move a finished one. A task's history offers it until the 24 hours are up by the reader's clock, and the server goes by its own.
 - A take-back is one more entry, which says which entry was taken back, and from what length to what. The revision stays, and is marked as taken back wherever it's listed or downloaded.
-- A revision and its take-back are left out of the chart, "Lost", "Won back" and "Where the days went". If they don't cancel out, what's left counts there as one move of that task, at the take-back. So if +120 is taken back for −118, sponsors read that the task lost 2. The form says so first.
+- A revision and its take-back are left out of the chart, "Lost", "Won back" and "Where the days went". If they don't cancel out, what's left counts there as one move of that task, at the take-back. So if +120 is taken back for −118, sponsors read that the task lost 2. What's left of one take-back first cancels any opposite days that earlier ones left, the latest first, so two mistakes that overlapped both go.
+- The take-back form warns if its line wouldn't cancel the revision's.
 - Finishing a task takes its last day, in a draft too. That can't be in the future or before its start, and its direct prerequisites have to be finished. If the length changes, that's a revision, which is saved with the mark or not at all. Otherwise there's no entry or reason.
 - After the promise, a finished task can't be revised, dropped or held up, or have its date or prerequisites edited. Any other change that would move it, either way, is refused and names it. It can be renamed, reassigned or reopened with no entry, and a task that it waits for can be dropped if that doesn't move it.
 - A task that's reopened behind a finished one stops the tasks after that one being revised by date, once its last day has passed. It doesn't stop them being finished, or push them back in the overdue notice.

@@ -3,6 +3,7 @@
 import server/backend { User }
 import ../share/plan { Task }
 import ./access
+import ./counting { without_take_backs }
 import ./entry { Charge }
 import ./forecast { Forecast }
 import ./ledger { Line }
@@ -63,26 +64,6 @@ export query get(user: User, db: State, id: Text) -> Overview {
     latest: ledger.read_lines(db, viewer, last_few(charges, 5)),
     latest_moves: ledger.read_lines(db, viewer, last_few(moves, 10)),
   }
-}
-
-// The entries as the summary counts them, with balances to match. A revision's days are moved to
-// its take-back, where they cancel out. If other tasks changed in between, some may be left, and
-// without those the summary wouldn't add up to the forecast.
-fn without_take_backs(charges: [Charge]) -> List<Charge> {
-  var counted: List<Charge> = copy charges
-  for at, charge in charges {
-    number = charge.takes_back else continue
-    counted[at].moved += counted[number - 1].moved
-    counted[number - 1].moved = 0
-  }
-
-  var days_late = 0
-  for edit charge in counted {
-    days_late += charge.moved
-    charge.days_late = days_late
-  }
-
-  counted
 }
 
 // A total has just its own task's slips and recoveries, and that task has moved the launch.

@@ -335,6 +335,24 @@ test "days that a take-back couldn't give back still count, so the summary adds 
   })
 }
 
+test "two mistakes that overlap both leave the summary, whichever is taken back first"
+    with test_tabs {
+  (order, moves) = each(([1, 2], [0, -130]), ([2, 1], [-10, -120]))
+  play(() => {
+    atlas = cast.with_promise()
+    expect atlas.bo.send(atlas.revision(build, 130)) == 120
+    expect atlas.cy.send(atlas.revision(docs, 140)) == 10
+    expect order.map(number => atlas.ann.send(atlas.taking_back(number))) == moves
+    expect Summary(atlas) == Summary {
+      launch: "Mar 24, 2027",
+      lost: "0 days",
+      won_back: "0 days",
+      chart: [],
+      totals: [],
+    }
+  })
+}
+
 test "a mistake takes none of the chart's ten places, and isn't among its earlier moves"
     with test_tabs {
   play(() => {
