@@ -14,6 +14,7 @@ import ./overview
 import ./planning { TaskDetails }
 import ./projects
 import ./revisions { Estimate }
+import ./take_backs
 
 with scenarios
 
@@ -45,8 +46,10 @@ type Action =
   | finish(Lateness)
   | finish_next(Lateness)  // Of the first task that's unfinished, which is seldom refused.
   | reopen
+  | take_back(Recency)
 
 type Lateness = Int where -3 <= it <= 3
+type Recency = Int where 0 <= it <= 3  // How many entries are newer.
 type Hours = Int where 0 <= it <= 60
 
 // If `first_try` is refused, the manager tries too, so that most steps change something.
@@ -74,6 +77,40 @@ test "the server agrees with a plain model, whoever changes whatever" (
     kill()
     start([])
     compare(atlas, plain)
+  })
+}
+
+// Among all those actions a take-back is seldom in time, so these histories have little else.
+data Report {
+  pick: Pick,
+  days: ShortDays,
+  taken_back: Recency?,
+  first_try: Person,
+  later_by: FewHours,
+}
+
+type FewHours = Int where 0 <= it <= 12
+
+test "it also agrees when revisions and take-backs come close together" (
+  planned: [NewTask; 3],
+  reports: [Report; 12],
+) {
+  set_time_limit(5m)
+  play(() => {
+    var atlas = cast.with_team()
+    var plain = Model {}
+    for task in planned { _ = add(atlas, edit plain, :ann, task) }
+    expect add(atlas, edit plain, :ann, NewTask { ..planned[0], owner: :bo, holds_up: [none; 2] })
+    atlas.ann.send(Server.projects.promise(atlas.id, cast.proposal(atlas.ann, atlas.id)))
+    plain.promised = plain.tasks
+    for Report { pick, days, taken_back, first_try, later_by } in reports {
+      revising = Step { pick, action: :revise(days), first_try, later_by }
+      play_step(atlas, edit plain, revising)
+      let_time_pass(edit atlas, edit plain, later_by)
+      if taken_back is some(newer) {
+        play_step(atlas, edit plain, Step { ..revising, action: :take_back(newer) })
+      }
+    }
   })
 }
 
@@ -131,6 +168,12 @@ fn attempt(atlas: Cast, edit plain: Model, author: Person, step: Step) -> Bool {
     :reopen => return agree(plain.reopen(author, was), () => {
       client.send(Server.revisions.reopen(id, was.id))
     })
+    :take_back(newer) => {
+      number = plain.lines.size - newer
+      return number >= 1 and agree(plain.take_back(author, number), () => {
+        _ = client.send(Server.take_backs.take_back(id, number, reason))
+      })
+    }
     :resize(days) => now.days = days
     :relink(links) => now.prerequisites = picked(plain, links)
     :redate(day) => now.not_before = day.map(date_of)
@@ -208,9 +251,9 @@ fn compare(atlas: Cast, plain: Model) {
   expect shown.totals.sorted_by(total => total.task_id) == plain.totals()
   costs = shown.totals.map(total => total.lost - total.won_back)
   expect costs == costs.sorted().reversed()
-  moves = lines.filter(line => line.moved != 0)
+  moves = plain.moves()
   expect shown.latest == lines[max(0, lines.size - 5)..]
-  expect shown.latest_moves == moves[max(0, moves.size - 10)..]
+  expect shown.latest_moves.map(as_modeled) == moves[max(0, moves.size - 10)..]
 }
 
 fn compare_forecast(shown: Forecast, plain: Model) {

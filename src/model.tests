@@ -21,6 +21,7 @@ pub data Model {
   lines: List<Line> = [],
   last_id: Int = Int(Person.sam),
   hour: Int = 9,  // Since March 1 began in UTC.
+  line_hours: List<Int> = [],  // When each line was saved.
 }
 
 // The working days from Monday, March 1.
@@ -29,6 +30,11 @@ const working_days: List<Date> = Date { year: 2027, month: 3, day: 1 }.through(D
   month: 3,
   day: 1,
 }).filter(date => date.weekday() <= 5)
+
+// A balance that leaves out a mistake can put the launch before the start.
+fn working_day(day: Int) -> Date {
+  Date.from_day_number(working_days[0].day_number() + day.floor_div(5) * 7 + day.floor_mod(5))
+}
 
 fn ready_of(tasks: [Task], waiting: Task) -> Int {
   earlier = tasks.filter(task => waiting.prerequisites.has(task.id))
@@ -189,6 +195,22 @@ pub fn Model.reopen(edit self, author: Person, task: Task) -> Bool {
   true
 }
 
+pub fn Model.take_back(edit self, author: Person, number: Int) -> Bool {
+  line = copy @lines[number - 1]
+  :revised(from, to) = line.change else return false
+  if @lines[number..].any(later => later.task_id == line.task_id) { return false }
+  if @hour - @line_hours[number - 1] >= 24 { return false }
+
+  task = copy (@tasks.first_where(it => it.id == line.task_id) else panic("a drop is a later line"))
+  is_own = line.author == author.label and Int(author) == task.owner
+  if author is not :ann and not is_own { return false }
+  tasks = @tasks_with(Task { ..task, days: from })
+  if @is_locked(task) or @moves_finished(tasks) { return false }
+  @lines[number - 1].is_taken_back = true
+  @record(author, task, :took_back(number, to, from), tasks)
+  true
+}
+
 pub fn Model.tasks_with(self, changed: Task) -> List<Task> {
   @tasks.map(task => if task.id == changed.id { copy changed } else { copy task })
 }
@@ -218,24 +240,57 @@ fn Model.record(edit self, author: Person, task: Task, change: Change, take task
     }
 
     @lines.push(line)
+    @line_hours.push(@hour)
   }
 
   @tasks = tasks
 }
 
+// The lines that count in the summary, with the days that count and balances to match.
+pub fn Model.moves(self) -> List<Line> {
+  // Each day that a take-back left over, as its line's number and 1 or -1.
+  var left = List<(Int, Int)>()
+  for line in @lines {
+    :took_back(number, _, _) = line.change else continue
+    net = line.moved + @lines[number - 1].moved
+    sign = if net > 0 { 1 } else { -1 }
+    for _ in 0..net.abs() {
+      if left.last() is some((_, last)) and last == -sign { _ = left.pop() } else { left.push((line.number, sign)) }
+    }
+  }
+
+  var moves = List<Line>()
+  for line in @lines {
+    moved = if line.is_taken_back or line.change is :took_back(_, _, _) {
+      left.filter(day => day.0 == line.number).sum(day => day.1)
+    } else {
+      line.moved
+    }
+
+    if moved == 0 { continue }
+    days_late = moves.sum(it => it.moved) + moved
+    launch = working_day(length_of(@promised else []) + days_late - 1)
+    moves.push(Line { ..line, moved, days_late, launch })
+  }
+
+  moves
+}
+
 // In the order of the tasks' ids.
 pub fn Model.totals(self) -> List<TaskTotal> {
-  var blamed = @lines.filter(line => line.moved != 0).map(line => line.task_id).sorted()
+  moves = @moves()
+  var blamed = moves.map(line => line.task_id).sorted()
   blamed.dedup()
   blamed.map(task_id => {
     own = @lines.filter(line => line.task_id == task_id)
+    counted = moves.filter(line => line.task_id == task_id)
     planned = @tasks.first_where(task => task.id == task_id)
     TaskTotal {
       task_id,
       title: if planned is some(task) { Text(task.title) } else { own[own.size - 1].title },
       is_dropped: planned is none,
-      lost: own.sum(line => max(line.moved, 0)),
-      won_back: own.sum(line => max(-line.moved, 0)),
+      lost: counted.sum(line => max(line.moved, 0)),
+      won_back: counted.sum(line => max(-line.moved, 0)),
     }
   })
 }

@@ -20,13 +20,13 @@ export mutation take_back(
 ) -> Int {
   viewer = access.as_teammate(db, user, id)
   revision = viewer.entry_to_take_back(db, number)
-  at = viewer.task_to_revise(revision.task_id)
   :revised(days, _) = revision.change else fail calls.invalid("Only a revision can be taken back.")
   if tx.now >= revision.take_back_deadline() {
     fail calls.invalid("A revision can only be taken back for 24 hours after it was saved.")
   }
 
   check_is_latest(db, viewer, number, revision.task_id)
+  at = viewer.task_to_revise(revision.task_id)
   task = viewer.project.tasks[at]
   viewer.project.check_not_finished(task)
   if task.days == days {

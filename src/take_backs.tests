@@ -183,9 +183,8 @@ test "no other kind of entry can be taken back, and each closes the revision bef
 
     _ = ann.send(atlas.revision(docs, 9))
     ann.send(Server.planning.drop(id, Seen.of(atlas.task(docs)), "Cut"))
-    for number in [5, 6] {
-      expect ann.send(atlas.taking_back(number)) fails e and e.message.contains("no longer in")
-    }
+    expect [5, 6].map(number => atlas.refusal(atlas.taking_back(number)))
+      == [not_latest, not_a_revision]
   })
 }
 
