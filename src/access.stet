@@ -46,6 +46,7 @@ pub fn project_ids(db: State, user: User) -> List<Text> {
 
 pub fn Viewer.entry(self, db: State, number: Int) -> Entry {
   claim result.moved == db.moved_by((@project_id, number))
+  claim identical(db.saved_entry(@project_id, number), some(result))
 
   stored = db.ledger.get((@project_id, number)) else panic("an entry is never deleted")
   copy (stored.read(@reader) else panic("an entry belongs to the project that it's under"))

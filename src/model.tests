@@ -20,7 +20,7 @@ pub data Model {
   promised: List<Task>? = none,
   lines: List<Line> = [],
   last_id: Int = Int(Person.sam),
-  hour: Int = 9,  // Since March 1 began in UTC.
+  hour: Int = 9,               // Since March 1 began in UTC.
   line_hours: List<Int> = [],  // When each line was saved.
 }
 
@@ -255,7 +255,11 @@ pub fn Model.moves(self) -> List<Line> {
     net = line.moved + @lines[number - 1].moved
     sign = if net > 0 { 1 } else { -1 }
     for _ in 0..net.abs() {
-      if left.last() is some((_, last)) and last == -sign { _ = left.pop() } else { left.push((line.number, sign)) }
+      if left.last() is some((_, last)) and last == -sign {
+        _ = left.pop()
+      } else {
+        left.push((line.number, sign))
+      }
     }
   }
 

@@ -99,6 +99,9 @@ pub spec fn State.holds(self, id: Str, saved: Project) -> Bool {
     and balance(row) == saved.days_late
 }
 
+// For claims, since only a Viewer may open an entry in a query or a mutation.
+pub spec fn State.saved_entry(self, id: Text, number: Int) -> Entry? { @entry(id, number) }
+
 pub const database = saved_state.Database<State>.new()
 
 // Users sign in with an email address that they've shown is theirs. Their session is in a cookie.

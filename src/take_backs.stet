@@ -42,6 +42,14 @@ export mutation take_back(
 }
 
 fn check_is_latest(db: State, viewer: Viewer, number: Int, task_id: Int) {
+  claim if succeeds {
+    every n in number + 1..=db.ledger.count_under(viewer.project_id) {
+      db.saved_entry(viewer.project_id, n) is some(saved)
+        and saved.task_id != task_id
+        and saved.change.takes_back() != number
+    }
+  }
+
   for later_number in number + 1..=db.ledger.count_under(viewer.project_id) {
     later = viewer.entry(db, later_number)
     if later.change.takes_back() == number {

@@ -36,7 +36,9 @@ pub view Impact(shown: Forecast, proposed: List<Task>?, task_id: Int, taken_back
           is some(finished) {
         <p class="alert warning">{wording.would_move_finished(finished.title)}</p>
       } else if taken_back is some(charged) {
-        <p class="alert">"The launch would {if moved == 0 { "stay on" } else { "move to" }} {launch}."</p>
+        <p class="alert">
+          "The launch would {if moved == 0 { "stay on" } else { "move to" }} {launch}."
+        </p>
         if charged + moved != 0 {
           <p class="alert warning">
             "The ledger has {wording.signed_days(charged)} for this revision. Other tasks have changed since, so taking it back would record {wording.signed_days(moved)}."

@@ -19,10 +19,18 @@ pub view TakeBackButton(until: Moment, on.click) {
     }
   }
 
-  if @now < until { <button class="small" on.click={on.click()}>"Take back"</button> }
+  if @now < until {
+    <button class="small" on.click={on.click()}>"Take back"</button>
+  }
 }
 
-pub view TakeBackDialog(project_id: Str, revision: Line, is_latest: Bool, shown: Forecast, on.close) {
+pub view TakeBackDialog(
+  project_id: Str,
+  revision: Line,
+  is_latest: Bool,
+  shown: Forecast,
+  on.close,
+) {
   :revised(restored, mistyped) = revision.change else panic("only a revision is offered")
 
   <FormDialog label="Take back a revision" on.close={on.close()}>
