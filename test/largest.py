@@ -1,6 +1,6 @@
 #!/usr/bin/env python3
 """Gives the built server the largest plan that it allows, revises many tasks at once, kills it,
-and checks that the ledger still adds up."""
+checks that the ledger still adds up, and takes the revisions back."""
 import json
 import urllib.error
 from concurrent.futures import ThreadPoolExecutor
@@ -20,6 +20,13 @@ def add_task(project, prerequisites):
 def shorten(project, task):
     seen = {"task_id": task, "days": DAYS}
     return call("revisions/revise", id=project, seen=seen, days=DAYS - 2, reason="x" * 500)
+
+
+def take_back(project, number):
+    try:
+        return call("take_backs/take_back", id=project, number=number, reason="x" * 500)
+    except urllib.error.HTTPError as refusal:
+        assert json.load(refusal)["message"] == "That revision has already been taken back."
 
 
 with server():
@@ -57,3 +64,11 @@ with server():
     details = {"title": "Spire", "owner": 0, "days": DAYS, "prerequisites": before}
     call("planning/add", id=project, details=details, reason="Back in", holds_up=after)
     assert call("ledger/lines", id=project)["lines"][-1]["days_late"] == -80
+
+    # All at once, and each of them twice.
+    with ThreadPoolExecutor(4) as pool:
+        moves = list(pool.map(lambda n: take_back(project, 1 + n // 2), range(80)))
+    assert all({*moves[n : n + 2]} == {2, None} for n in range(0, 80, 2))
+    summary = call("overview/get", id=project)
+    assert summary["forecast"]["days_late"] == 0
+    assert [line["moved"] for line in summary["latest_moves"]] == [-DAYS, DAYS]
