@@ -40,13 +40,14 @@ fn is_whole_change(change: Change, task_id: Int, was: [Task], now: [Task]) -> Bo
       has_figures(later, days, date) and only_holds_up(held_up, task_id, was, now)
     (:dropped(days), some(earlier), none) =>
       days == earlier.days and closes_chain(earlier, was, now)
-    (:revised(from, to) | :took_back(_, from, to), some(earlier), some(later)) => from
-        == earlier.days
-      and to == later.days
-      and from != to
-      and earlier.not_before == later.not_before
-      and earlier.prerequisites == later.prerequisites
-      and keeps_others(task_id, was, now)
+    (:revised(from, to) | :took_back(_, from, to), some(earlier), some(later)) => {
+      from == earlier.days
+        and to == later.days
+        and from != to
+        and earlier.not_before == later.not_before
+        and earlier.prerequisites == later.prerequisites
+        and keeps_others(task_id, was, now)
+    }
     (:redated(from, to), some(earlier), some(later)) => from == earlier.not_before
       and has_figures(later, earlier.days, to)
       and from != to

@@ -19,8 +19,8 @@ pub fn byline(line: Line) -> Text {
   if line.is_author_on_team { line.author } else { "{line.author} ({line.author_email})" }
 }
 
-// What changed, and whether that still stands.
-pub fn summary(line: Line) -> Text {
+// How every list, and the download, describes an entry and marks one that was taken back.
+pub fn what_changed(line: Line) -> Text {
   if line.is_taken_back { "{line.change.describe()} (taken back)" } else { line.change.describe() }
 }
 
@@ -31,9 +31,9 @@ pub view EntryList(lines: [Line], has_titles: Bool, children: view()) {
       <li>
         <div>
           if has_titles {
-            <b>{line.title}</b> " · {summary(line)}"
+            <b>{line.title}</b> " · {what_changed(line)}"
           } else {
-            <b>{summary(line)}</b>
+            <b>{what_changed(line)}</b>
           }
           <p>{line.reason}</p>
           <small>

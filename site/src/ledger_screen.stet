@@ -9,7 +9,7 @@ import extra/data_table { DataTable }
 import ../../share/wording
 import ../../src/ledger { EntryNumber, Excerpt, Line }
 import ../../src/projects
-import ./entries { Move, byline, summary }
+import ./entries { Move, byline, what_changed }
 import ./project_frame { ProjectFrame, ScreenHeader }
 
 view LedgerScreen(
@@ -81,7 +81,7 @@ fn LedgerRow.new(line: Line) -> LedgerRow {
     author_email,
     title,
     owner,
-    change: summary(line),
+    change: what_changed(line),
     reason,
     effect,
     moved,
@@ -152,7 +152,7 @@ fn as_csv(lines: [Line]) -> Text {
       line.author_email,
       line.title,
       line.owner,
-      summary(line),
+      what_changed(line),
       line.reason,
       "{line.moved}",
       "{line.days_late}",
