@@ -2,7 +2,7 @@
 
 A project forecast that records which task cost the launch each lost day, and which won days back.
 
-A **manager** puts people on a project's team, enters its tasks, and fixes the plan as the promise. If she adds work later, she says which tasks it holds up, and it's charged the days that it costs. She can give any task a "not before" date. **Owners** revise a task's length or its last day, and finish it on the day that it really ended. They see the dates and the cost before they save. **Sponsors** see the forecast, the chain of tasks that controls it, what overdue work would mean for it, and a ledger of every day lost and won back, with the reasons. [NOTES.md](NOTES.md) has the rules.
+A **manager** puts people on a project's team, enters its tasks, and fixes the plan as the promise. If she adds work later, she says which tasks it holds up, and it's charged the days that it costs. She can give any task a "not before" date. **Owners** revise a task's length or its last day, and finish it on the day that it really ended. They see the dates and the cost before they save, and have 24 hours to take back a mistyped revision. **Sponsors** see the forecast, the chain of tasks that controls it, what overdue work would mean for it, and a ledger of every day lost and won back, with the reasons. [NOTES.md](NOTES.md) has the rules.
 
     stet run --watch       # serves it at http://127.0.0.1:8081, and prints each mail that it would send
     stet test --scripts    # needs Node 22.15 or later, Python 3 and Chromium
@@ -35,6 +35,8 @@ These are **proved** for every mutation, and are also checked as each change is 
 - No entry charges more days than its task grew by, or credits more than it shrank by. Adding or dropping a task moves the launch by at most its length plus the days that it waits for its date. New prerequisites or a new date have no such limit. An addition is kept within its limit by a check on every call, which refuses it otherwise.
 - Once there's a promise, no task is added or dropped, and no length, date or prerequisite changes, without exactly one entry.
 - That entry has the right task, title, owner, author and time, and says just what changed. No other task's length, date or prerequisites change with it, except to wait for an added task or close the chain around a dropped one.
+- A take-back gives its task just the length that the revision's entry says it had before, and changes no other length, date or prerequisite.
+- Only a revision is taken back, and only while it's its task's latest entry. None is taken back twice, after its 24 hours, or by anyone but a manager or an author who still owns the task.
 - An addition to a promised plan changes nothing about any other task, except that those whose titles are in its entry now wait for it.
 - After the promise, no change drops a finished task or moves its first or last day. Reopening it doesn't either. A change that makes an entry is kept to this by a check on every call, which refuses it otherwise.
 - A new promise is the plan as it stood, with that plan's launch date. A promise is never changed or deleted, and nor is an entry.
@@ -47,13 +49,14 @@ These are **proved** of what the server sends:
 - Each running balance in a reply is the one before plus its own move, from 0 at the ledger's first line. The ledger's last line has the forecast's days late and launch date, and the chart's last move ends on those days late too.
 - Each entry that's sent for a list or the ledger's table has its saved author and address, and says truly whether a present teammate has both. That the screens then show the address is only tested.
 - A reply of the ledger's lines stops once it has about 2 MB of text, and only then says that it has left earlier ones out.
-- The totals by task add up to the forecast's days late. Each has just its own task's slips and recoveries, and a task whose entries all moved nothing has none.
+- The totals by task add up to the forecast's days late. Each has just the days that the summary counts for its own task's entries, and a task whose entries all count for nothing has none.
 - Someone who isn't on a team, and asks for its heading, team, forecast, overview or ledger, is told just what an empty server would tell them. The compiler checks that no query can open a project's rows without the same test of the team.
 
 These are **proved** of the functions that work them out:
 - Each task starts on its date or just as the last of its prerequisites ends, whichever is later, and the launch is when the last task ends.
 - Each task in the controlling chain waits for the one before, and their lengths add up to the days from the chain's start to the launch.
 - In working out the overdue notice's launch, finished tasks stay put, and each other task ends as soon as its plan, today and its prerequisites allow. That launch is never before the forecast's, or before today while a task is unfinished.
+- The summary counts a revision that was taken back for nothing, and any other change for just its own days. Take-backs count only for the days that it then needs to add up. Which take-back gets those days, and that an entry's number is its place in the ledger, are only tested.
 - A new task holds up just the tasks that were chosen, in a draft too, and never brings the launch forward.
 - A call to join is always refused, and never reaches the code that makes an account or mails a code.
 - Putting a plan in order loses no task, and only gives up if no order would do.
@@ -64,13 +67,13 @@ These are **proved** of the functions that work them out:
 - They rely on the saved plans being in order and the sums being right (src/valid.stet). That's proved of each change, and **checked at a start** for rows that another release saved. Nothing checks afterward what an older entry says.
 - They count in a project's own days, and take the calendar's word for which dates those are.
 
-The rest is **only tested.** That includes that a permitted change is accepted and saved as it was asked for; which dates are working days, have passed or are in the future; the length that a last day comes to; the refusals of a last day, of a cut into the past, of a finish, and of an edit that wouldn't move a finished task; when a project is "At risk"; slack; that no two tasks or teammates share a name; that only an address which a team would take is invited; the other names and the reasons in a reply; one task's history and its sum; the order of the totals; that a promise or a deletion is of the draft that was shown; the list of projects; that a stranger's writes give nothing away; and all that the screens show. The rules about an account's name, address and archive, and that only staff or an admin add an account, are **checked on every save,** and tested, but not proved.
+The rest is **only tested.** That includes that a permitted change is accepted and saved as it was asked for; which dates are working days, have passed or are in the future; the length that a last day comes to; the refusals of a last day, of a cut into the past, of a finish, and of an edit that wouldn't move a finished task; who is offered a take-back, and which lines are marked as taken back; when a project is "At risk"; slack; that no two tasks or teammates share a name; that only an address which a team would take is invited; the other names and the reasons in a reply; one task's history and its sum; the order of the totals; that a promise or a deletion is of the draft that was shown; the list of projects; that a stranger's writes give nothing away; and all that the screens show. The rules about an account's name, address and archive, and that only staff or an admin add an account, are **checked on every save,** and tested, but not proved.
 
-One scene draws a plan and then a history of additions that may hold up other tasks, drops, relinks, dates, new owners, revisions, finishes and reopenings, by everyone on the team, as weeks go by. It compares what the server accepts and shows with a plain model. There are also scenes for several people reporting at once, screens that are out of date, lost replies, crashes and strangers. The scripts in test/ give the built server the largest plan, with dates and without, and a ledger of 120 MB. A read still goes through the figures of every entry, so it slows as a ledger grows.
+One scene draws a plan and then a history of additions that may hold up other tasks, drops, relinks, dates, new owners, revisions, take-backs, finishes and reopenings, by everyone on the team, as weeks go by. Another draws revisions and take-backs close together. Each compares what the server accepts and shows with a plain model. There are also scenes for several people reporting at once, screens that are out of date, lost replies, crashes and strangers. The scripts in test/ give the built server the largest plan, with dates and without, and a ledger of 120 MB, which grows to twice that between a revision and its take-back. A read still goes through the figures of every entry, so it slows as a ledger grows.
 
 ## Reading the code
 - share/ has the plan, the schedule, the calendar and what overdue work would mean, as plain functions that both sides use.
-- src/ is the server. Start with project.stet and rules.stet, then access.stet, and `record` in ledger.stet. planning.stet adds, edits and drops tasks, revisions.stet revises and finishes them, and causes.stet judges whether an entry is true. The tests share the project in cast.tests.
+- src/ is the server. Start with project.stet and rules.stet, then access.stet, and `record` in ledger.stet. planning.stet adds, edits and drops tasks, revisions.stet revises and finishes them, take_backs.stet undoes a revision, and causes.stet judges whether an entry is true. counting.stet leaves what was taken back out of the summary. The tests share the project in cast.tests.
 - share/proofs/ and src/proofs/ have lemmas, which a reader can skip.
 - site/ is the page, which starts in site/src/app.stet.
 
