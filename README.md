@@ -32,42 +32,52 @@ These are **proved** for every mutation, and are also checked as each change is 
 - Only a task's owner or a manager can revise, finish or reopen it, and only a manager can change its date, the rest of the plan, the team or the settings.
 - A project's saved entries add up exactly to the launch's distance from its promised date.
 - Each entry has just the days that its own change moved the launch, so a delay that left it unmoved is charged nothing.
-- No entry charges more days than its task grew by, or credits more than it shrank by. Adding or dropping a task moves the launch by at most its length plus the days that it waits for its date. New prerequisites or a new date have no such limit. An addition is kept within its limit by a check on every call, which refuses it otherwise.
+- No revision or take-back is charged more days than its task grew by, or credited with more than it shrank by. New prerequisites or a new date have no such limit.
+- After the promise, adding or dropping a task moves the launch by at most its length plus the days that it waits for its date. Counting that wait is only tested. An addition is kept within the limit by a check on every call, which refuses it otherwise.
 - Once there's a promise, no task is added or dropped, and no length, date or prerequisite changes, without exactly one entry.
 - That entry has the right task, title, owner, author and time, and says just what changed. No other task's length, date or prerequisites change with it, except to wait for an added task or close the chain around a dropped one.
 - A take-back gives its task just the length that the revision's entry says it had before, and changes no other length, date or prerequisite.
 - Only a revision is taken back, and only while it's its task's latest entry. None is taken back twice, after its 24 hours, or by anyone but a manager or an author who still owns the task.
 - An addition to a promised plan changes nothing about any other task, except that those whose titles are in its entry now wait for it.
-- After the promise, no change drops a finished task or moves its first or last day. Reopening it doesn't either. A change that makes an entry is kept to this by a check on every call, which refuses it otherwise.
+- After the promise, a finished task isn't dropped, and its first and last days don't move, until it has been reopened. A change that makes an entry is kept to this by a check on every call, which refuses it otherwise.
 - A new promise is the plan as it stood, with that plan's launch date. A promise is never changed or deleted, and nor is an entry.
 - Every prerequisite is in the plan, and no task waits for itself, however indirectly.
-- Every task has an owner on the team who isn't a sponsor, and every project has a manager. No two teammates share an id or an address, so nobody can pass for a task's owner.
+- Every task has an owner on the team who isn't a sponsor, and every project has a manager. No two teammates share an id or an address.
 
 These are **proved** of what the server sends:
 - The forecast's days late are the distance between its two dates, and each of its tasks starts on the first day that its prerequisites and its date allow.
 - Its controlling chain runs to the launch with no gap, from the start or from a task that only its date holds back. Each of its other tasks waits for the one before, and no task ends after it.
-- Each running balance in a reply is the one before plus its own move, from 0 at the ledger's first line. The ledger's last line has the forecast's days late and launch date, and the chart's last move ends on those days late too.
-- Each entry that's sent for a list or the ledger's table has its saved author and address, and says truly whether a present teammate has both. That the screens then show the address is only tested.
+- Each balance in the ledger's table is the one before plus that line's move, starting from 0. Its last line has the forecast's days late and launch date.
+- The chart's last move ends on the forecast's days late. Its other figures, and that it leaves out what was taken back, are only tested.
+- "Where the days went" adds up to the forecast's days late. Each task there has just the days that the summary counts for its own entries (see below), and a task with none isn't listed.
+- Each entry that's sent for a list or the ledger's table has its saved author's name and address, and says truly whether a present teammate has both.
 - A reply of the ledger's lines stops once it has about 2 MB of text, and only then says that it has left earlier ones out.
-- The totals by task add up to the forecast's days late. Each has just the days that the summary counts for its own task's entries, and a task whose entries all count for nothing has none.
 - Someone who isn't on a team, and asks for its heading, team, forecast, overview or ledger, is told just what an empty server would tell them. The compiler checks that no query can open a project's rows without the same test of the team.
 
 These are **proved** of the functions that work them out:
 - Each task starts on its date or just as the last of its prerequisites ends, whichever is later, and the launch is when the last task ends.
 - Each task in the controlling chain waits for the one before, and their lengths add up to the days from the chain's start to the launch.
-- In working out the overdue notice's launch, finished tasks stay put, and each other task ends as soon as its plan, today and its prerequisites allow. That launch is never before the forecast's, or before today while a task is unfinished.
-- The summary counts a revision that was taken back for nothing, and any other change for just its own days. Take-backs count only for the days that it then needs to add up. Which take-back gets those days, and that an entry's number is its place in the ledger, are only tested.
+- For the overdue notice, finished tasks stay put, and each other task ends as soon as its plan, today and its prerequisites allow. The notice's launch is never before the forecast's, or before today while a task is unfinished. That it's no later than the last of those ends is only tested.
+- The forecast's summary counts nothing for a revision that was taken back, and counts any other change at the days in its entry. If that doesn't add up to the days late, the difference is counted against take-backs. That can happen when other tasks changed before a mistake was taken back.
 - A new task holds up just the tasks that were chosen, in a draft too, and never brings the launch forward.
-- A call to join is always refused, and never reaches the code that makes an account or mails a code.
-- Putting a plan in order loses no task, and only gives up if no order would do.
+- Signing up without an invitation is always refused, and makes no account and sends no code.
+- Sorting a plan by its prerequisites loses no task, and fails only if they can't all be met.
 
 **Where the proofs stop.**
+- They don't say that the right task is blamed for days that a take-back leaves over, and it may not be. A slip that's reported while another task's mistake stands can be counted against that task, or later against a third. [REVIEWS.md](REVIEWS.md) has the cases.
 - They take Stet's store and sign-in at their word, including that changes are saved one at a time.
-- They say nothing of a call that panics or runs out of memory, or that a permitted change is accepted.
+- They say nothing of a call that panics or runs out of memory.
 - They rely on the saved plans being in order and the sums being right (src/valid.stet). That's proved of each change, and **checked at a start** for rows that another release saved. Nothing checks afterward what an older entry says.
 - They count in a project's own days, and take the calendar's word for which dates those are.
 
-The rest is **only tested.** That includes that a permitted change is accepted and saved as it was asked for; which dates are working days, have passed or are in the future; the length that a last day comes to; the refusals of a last day, of a cut into the past, of a finish, and of an edit that wouldn't move a finished task; who is offered a take-back, and which lines are marked as taken back; when a project is "At risk"; slack; that no two tasks or teammates share a name; that only an address which a team would take is invited; the other names and the reasons in a reply; one task's history and its sum; the order of the totals; that a promise or a deletion is of the draft that was shown; the list of projects; that a stranger's writes give nothing away; and all that the screens show. The rules about an account's name, address and archive, and that only staff or an admin add an account, are **checked on every save,** and tested, but not proved.
+The rest is **only tested.** That includes:
+- **Changes:** that a permitted one is accepted and saved as it was asked for, and that a promise or a deletion is of the draft that was shown.
+- **Dates:** which are working days, have passed or are in the future; the length that a last day comes to; slack; and when a project is "At risk".
+- **Refusals:** of a last day, of a cut into the past, of a finish, of an edit that wouldn't move a finished task, of a name that another task or teammate has, and of an invitation to an address that no team would take. Also that a stranger's writes give nothing away.
+- **Take-backs:** who is offered one, which lines are marked as taken back, and that the summary finds the right revision by its number.
+- **What's shown:** that a line has its saved entry's days, task, owner and reason; one task's history and its sum; the order of the totals; the list of projects; and all that the screens and the download show.
+
+The rules about an account's name, address and archive, and that only staff or an admin add an account, are **checked on every save,** and tested, but not proved.
 
 One scene draws a plan and then a history of additions that may hold up other tasks, drops, relinks, dates, new owners, revisions, take-backs, finishes and reopenings, by everyone on the team, as weeks go by. Another draws revisions and take-backs close together. Each compares what the server accepts and shows with a plain model. There are also scenes for several people reporting at once, screens that are out of date, lost replies, crashes and strangers. The scripts in test/ give the built server the largest plan, with dates and without, and a ledger of 120 MB, which grows to twice that between a revision and its take-back. A read still goes through the figures of every entry, so it slows as a ledger grows.
 
