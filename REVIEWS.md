@@ -44,3 +44,54 @@ The cases in the other two open questions went as the notes say, and do no lasti
 - A plan of 299 tasks that each wait for all before them, whose screens opened in under a second. The list of 24 such projects took the server half a second.
 
 Not tried: damaged data files, data from an older release, a real mail relay, and a ledger too long for one reply.
+
+## 2027-01-08, second review, at 301c1d8
+Three more bugs were found, all on the page, and the last two are small. Each was seen on the built server in Chromium. The code hasn't changed since the review above, so its bugs still stand. Atlas is the same as there.
+
+### Bugs
+**1. A task's name that's typed into "Starts after" or "Holds up", but not picked from the list, is dropped without a word when the form is saved.**
+
+Input: Atlas is promised. Ann presses "Add task", and enters Audit, Cy and 3 days. She types "Build" in "Starts after" and presses Tab, types "Ship" in "Holds up" and presses Tab, gives a reason, and presses "Add to the plan". The two fields still read "Build" and "Ship" as she does, and look just like the other filled fields.
+
+Right answer: Audit waits for Build, holds up Ship and is charged +3, for March 29. Or else the form stops her, or at least doesn't show names that it won't save. A form mustn't show one plan and save another, least of all into a ledger that can't be corrected.
+
+What it did: it saved Audit with no prerequisite, holding up nothing, and charged it 0. The launch stayed on March 24. The only hint was the preview's dates and cost, and nothing said that a field was being ignored.
+- Leaving the field with a click does the same as Tab.
+- It can end in the wrong blame. If only "Holds up" was missed, and Ann mends that by making Ship wait for Audit, sponsors read "Ship: Lost 3", and that entry can't be taken back.
+- In a draft, a new task of 3 days with "Ship" typed in "Starts after" left the launch on March 24, ready to be promised.
+- In "Edit" for Docs, typing "Build" in "Starts after" and pressing Save closed the form as if it had worked, and changed nothing. That form showed no preview at all.
+
+**2. A task that was finished on its real last day is said not to count, if the reader's date is behind the owner's.**
+
+Input: a promised project counts every day, and Design runs from January 5 to 9. At 14:07 UTC on January 8, which is January 9 in Auckland, its owner there marks it finished, with the day that the form offers. The task's screen is then opened in London.
+
+Right answer: it's just shown as finished. NOTES.md allows a last day once it has begun in any time zone, and the forecast has counted this one.
+
+What it did: London read "This finished ahead of its dates. The forecast won't count that until it's reopened, and finished on its real last day." That's untrue, and asks for a correct finish to be undone. Auckland saw no such notice. It goes once the reader's date catches up.
+
+**3. A tab that's left open goes on offering yesterday as today for some minutes.**
+
+Input: Atlas starts on January 4, so Design is due on Friday, January 8. Ann opens its screen at 23:59:50 on January 7, and at 00:03 presses "Mark finished". The page's clock was shifted to set this up.
+
+Right answer: the form offers January 8, which needs no entry. NOTES.md says that "today" in a form goes by the reader's own clock.
+
+What it did: it offered January 7 and asked why, and saving that credited Design with a day won back. The date and the credit were both in view. It also offered January 7 a minute after the page's clock had jumped 16 hours into January 8, which was meant to mimic a laptop waking. A real sleep wasn't tried.
+
+### For the owner to decide
+In each of these the program does as NOTES.md or README.md says, but someone could be misled or stuck.
+
+1. **A mistyped date stays in the summary for good.** Ann gives Build the date March 10, 2072, and corrects it to 2027. Sam reads that Build lost 11,743 days and won back 11,741. The ticket lets only a revision be taken back, but this is the harm that it set out to stop. Should a date be open to a take-back too?
+2. **A manager can move blame with no entry.** Build loses 10 days, and Ann swaps the names of Build and Docs. "Where the days went" then reads "Docs: Lost 10", while the chart says Build. Or she gives Design to Cy, revises it to 15 and takes it over again, and the ledger shows Cy as the owner of her slip, with Ann only as its author. Should renames and new owners leave a trace?
+3. **The task that's making the launch late can be missing from the summary, with no take-back involved.** Bo revises Build to 30, Cy revises Docs to 30, and Bo revises Build to 10. Sam reads only "Build: Lost 20", though Build is as promised and the controlling chain runs through Docs. This is the rule that blame never moves.
+4. **A draft can move a finished task into the future, and promise it so.** With a start on January 4, Design is finished on January 8. Ann adds Research, of 10 days, which holds it up, and fixes the promise. Design is now "finished" for January 18 to 22, and Cy can't revise Research until Design is reopened. Should a draft refuse that, or the promise warn of it?
+5. **A disabled manager silences the warning about a lone one.** With Dee's account disabled and Dee as second manager, Ann's Team screen has no warning and lists Dee like anyone else, though nobody could take over from Ann.
+
+### What was tried
+- Data saved by three older releases (28251e9, 4186baa and 39aa0fa). The ledgers came through unchanged, old revisions could be taken back, and an old finished mark stood. Going back to the older release was refused, and lost nothing.
+- A data file with a bit flipped, emptied or removed, each of which stopped the server from starting. One that was cut in mid-line started without the later entries, and said so in the log. A data folder reached through a link worked.
+- Invitations through a small SMTP relay on the same machine, with a rejected address before a good one, and with the relay down across a restart. Links that were replaced, disabled or withdrawn. ADMIN_EMAIL set to a member's address, and to an invited one.
+- A ledger of 6,001 long entries in Chromium: its three parts, their links and search, a bad part number, and its task's history. On a shorter one, sorting, the download, and filters on names with punctuation.
+- Forms after a reload, after Back and beside a take-back; a double click on Reopen; the keyboard in the pickers; odd numbers; and reasons and names of only Unicode spaces. The add, edit and drop forms on a dense plan of 299 tasks answered in about a tenth of a second.
+- A screen left open while its reader was taken off the team or disabled, Back after signing out, and settings left open while another manager made the promise.
+
+Not tried: a relay with TLS or a login, a release's backup tool, and any browser but Chromium.
