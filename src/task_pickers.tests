@@ -1,7 +1,8 @@
 // "Starts after" and "Holds up", which have to save just what they show.
 import test_tabs { BrowserTab, css }
 import server/scenarios
-import ./cast { build, design, docs, ship }
+import ./planning { TaskDetails }
+import ./cast { ann_id, build, design, docs, ship }
 import ./main { play }
 import ./plan_screen { fill_in_task, pick_prerequisite }
 import ./forecast
@@ -67,6 +68,82 @@ test "nor is an edit saved, until the name is cleared or picked" with test_tabs 
       tab.type("Starts after", "")
       tab.click("Save")
       expect atlas.task(docs).title == "Manual" and atlas.lines().is_empty()
+    }
+  })
+}
+
+table Picker   | label: Str     | id: Str {
+  starts_after | "Starts after" | "prerequisites"
+  holds_up     | "Holds up"     | "holds-up"
+}
+
+type Gesture = type_in(Text) | pick(Text) | backspace | leave
+
+fn make(tab: BrowserTab, picker: Picker, gesture: Gesture) {
+  match gesture {
+    :type_in(text) => tab.type(picker.label, text)
+    :pick(title) => {
+      tab.type(picker.label, title.first_bytes(2))
+      tab.click(css("[role=option]", text: title))
+    }
+    :backspace => tab.press_in(picker.label, "backspace")
+    :leave => tab.press_in(picker.label, "tab")
+  }
+}
+
+// All that a picker shows, whether as a chip or as typed text.
+fn reading(tab: BrowserTab, picker: Picker) -> List<Text> {
+  chips = tab.texts(css(".task-picker:has(#{picker.id}) .chip"))
+    .map(chip => Text(chip.replace("×", "").trim()))
+  (chips + [tab.value(picker.label)]).filter(text => not text.is_empty()).sorted()
+}
+
+test "whatever is done in a picker, a form saves just the names that it shows, or says why not"
+    with test_tabs {
+  set_time_limit(3m)
+  (is_adding, picker) =
+    each((true, Picker.starts_after), (true, Picker.holds_up), (false, Picker.starts_after))
+  first = each(Gesture.type_in("Design"), Gesture.pick("Design"))
+  second = each(
+    Gesture.type_in(""),
+    Gesture.type_in("Lunch"),
+    Gesture.pick("Build"),
+    Gesture.backspace,
+    Gesture.leave,
+  )
+  play(() => {
+    atlas = cast.with_team()
+    for title in ["Design", "Build", "Docs"] {
+      details = TaskDetails { title, owner: ann_id, days: 1 }
+      _ = atlas.ann.send(Server.planning.add(atlas.id, details))
+    }
+
+    tab = atlas.ann.open_tab("/projects/{atlas.id}/plan")
+    if is_adding {
+      fill_in_task(tab, "Audit", 3)
+    } else {
+      tab.click("Docs")
+      tab.click("Edit")
+      tab.type("Task name", "Audit")
+    }
+
+    make(tab, picker, first)
+    make(tab, picker, second)
+    shown = reading(tab, picker)
+    tab.press_in("Task name", "enter")
+
+    tasks = cast.proposal(atlas.sam, atlas.id).value.tasks
+    if tasks.first_where(task => task.title == "Audit") is some(audit) {
+      linked = tasks.filter(task => if picker is :holds_up {
+        task.waits_for(audit)
+      } else {
+        audit.waits_for(task)
+      })
+
+      expect linked.map(task => Text(task.title)).sorted() == shown
+    } else {
+      expect objecting(tab) == [picker.label] and reading(tab, picker) == shown
+      expect tab.value(picker.label) != ""
     }
   })
 }
