@@ -32,6 +32,7 @@ Anyone with an account can start a project, and is its manager. Roles belong to 
 13. After the promise, a finished task's dates never move until it's reopened.
 14. A take-back gives the task just the length that it had before that revision, and changes no other length, date or prerequisite.
 15. No revision is taken back twice, or after its 24 hours.
+16. A form never saves prerequisites other than those that it shows.
 
 ## Other rules
 - Staff and admins invite people, and no screen suggests creating an account. An account from before that rule still works.
@@ -68,6 +69,7 @@ Anyone with an account can start a project, and is its manager. Roles belong to 
 - A plan has up to 300 tasks, each of 1 to 999 days, and no two share a name.
 - Names count as the same if they differ only in case, spacing or invisible characters. Letters from different scripts still differ, even if they look alike.
 - As a manager adds a task, she can choose any tasks that it holds up, and each gains it as a prerequisite. The form shows the cost first, and the entry names those tasks wherever it's shown or downloaded.
+- While "Starts after" or "Holds up" has text that wasn't picked from its list, the form isn't saved, says so beside that field, and keeps what was entered. Spaces alone don't count.
 - An addition is refused if it makes a circle, or names a task that's no longer in the plan. After the promise it's also refused if it would move the launch by more than its length plus its wait, and she's told to change the held-up tasks' prerequisites first. One that reorders old work at no more than that cost is accepted.
 - When a task is dropped, those that waited for it wait for its prerequisites instead. They don't inherit its date.
 - A promise needs a task, and a launch date that hasn't passed. It fixes the start date and the days that count too. Until then the project is a draft, which records nothing and can be deleted.

@@ -34,6 +34,7 @@ fieldset[name=code] { display: contents }
 .field-pair { display: flex; gap: 1rem }
 .field-pair > * { flex: 1; min-width: 0 }
 .task-picker { --gap: 0.375rem }
+.task-picker .field-error { flex-basis: 100%; padding-inline: 0.375rem }
 .impact { display: grid; gap: 0.5rem }
 .impact > p { margin: 0 }
 .impact:empty { position: absolute }

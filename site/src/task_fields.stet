@@ -1,4 +1,5 @@
 // The fields that the forms for adding and editing a task share.
+import browser
 import editing { Draft }
 import text_search
 import widgets/combobox { Option }
@@ -55,6 +56,8 @@ pub view Prerequisites(edit chosen: Draft<List<Int>>, tasks: [Task], task_id: In
   />
 }
 
+const not_picked = "Pick a task from the list, or clear what's typed here."
+
 // The plan can change while the form is open. Each pick keeps its chip, so that it can be removed.
 pub view TaskPicker(
   id: HtmlName,
@@ -67,6 +70,13 @@ pub view TaskPicker(
 ) {
   var typed = ""
 
+  // Typed text looks like a choice, but only the chips are saved, so it has to stop the form.
+  fn search(text: Str) {
+    @typed = text
+    input = document.get_element_by_id(id)?.as<HTMLInputElement>() else panic("it's been typed in")
+    input.set_custom_validity(if text.is_blank() { "" } else { not_picked })
+  }
+
   <div class="stack task-picker">
     <label for={id}>{label}</label>
     <combobox.MultiSelect
@@ -74,7 +84,7 @@ pub view TaskPicker(
       placeholder={if chosen.is_empty() { if_empty }}
       chosen={chosen.map(task_id => as_chip(task_id, tasks))}
       options={offered.filter(task => text_search.contains(task.title, @typed)).map(as_option)}
-      on.search={@typed = value}
+      on.search={search(value)}
       on.change={on.change(plan.tidy(value.filter_map(option => option.value.to_int())))}
     />
   </div>
