@@ -1,6 +1,6 @@
 // What the page takes for today, around midnight and across time zones.
-import test_tabs { css }
-import server/scenarios { wait }
+import test_tabs { BrowserTab, css, open_blank_tab }
+import server/scenarios { TestClient, move_clock, wait }
 import ./cast { design }
 import ./main { play }
 
@@ -18,5 +18,61 @@ test "a tab that was opened before midnight offers the new day as a task's last"
     expect tab.value("Its last day") == "2027-03-05"
     tab.click("Finish it")
     expect atlas.task(design).is_finished and atlas.lines().is_empty()
+  })
+}
+
+// Each is this many hours ahead of UTC in early March.
+table Zone    | id: Str               | hours: Int {
+  auckland    | "Pacific/Auckland"    | 13
+  london      | "Europe/London"       | 0
+  los_angeles | "America/Los_Angeles" | -8
+}
+
+fn open_in(zone: Zone, client: TestClient, address: Str) -> BrowserTab {
+  open_blank_tab(zone.name).set_time_zone(zone.id)
+  client.open_tab(address, browser: zone.name)
+}
+
+// A scene starts at 09:00 UTC on March 1.
+fn wait_until(zone: Zone, day: Int, time: Duration) {
+  wait(24h * (day - 1) + time - 9h - 1h * zone.hours, jumps: 2)
+}
+
+table DatedForm | button: Str     | field: Str {
+  new_project   | "New project"   | "Work starts on"
+  new_task      | "Add task"      | "Not before"
+  finish        | "Mark finished" | "Its last day"
+}
+
+test "each form offers its reader's date as it opens, even after the computer has slept"
+    with test_tabs {
+  set_time_limit(2m)
+  (dated, zone) = (each(DatedForm.all), each(Zone.all))
+  (slept, offered) = each((1m, "2027-03-04"), (5m, "2027-03-05"), (40h, "2027-03-06"))
+  play(() => {
+    atlas = cast.with_promise()
+    wait_until(zone, 4, 23h + 58m)
+    tab = open_in(zone, atlas.ann, match dated {
+      :new_project => "/"
+      :new_task => "/projects/{atlas.id}/plan"
+      :finish => "/projects/{atlas.id}/plan/{design}"
+    })
+
+    tab.click(dated.button)
+    tab.click("Cancel")
+    move_clock(slept)  // No timer runs meanwhile.
+    tab.click(dated.button)
+    expect tab.value(dated.field) == offered
+  })
+}
+
+test "a form that's opened after a sleep also warns by that day" with test_tabs {
+  play(() => {
+    atlas = cast.with_promise()
+    tab = atlas.ann.open_tab("/projects/{atlas.id}/plan")
+    move_clock(24h)
+    tab.click("Add task")
+    tab.type("Not before", "2027-03-01")
+    expect tab.texts(css("dialog .warning")).any(text => text.contains("Mar 1, which has passed"))
   })
 }
