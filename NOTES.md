@@ -40,7 +40,7 @@ Anyone with an account can start a project, and is its manager. Roles belong to 
 - A project may have several managers. If it has just one, her Team screen says that nobody could take over if she left, and suggests making a second. A manager counts whether or not they have an account.
 - Managers are trusted to rename people and tasks, and to give a task to someone else, without an entry.
 - The manager chooses which days count in each project: Monday to Friday, or every day. Lengths, slips and the launch's distance from its promise are all in those days. Public holidays aren't known.
-- A date has passed once it's over in every time zone, and is in the future until it has begun in one. "Today" in a form, and "overdue", go by the reader's own clock.
+- A date has passed once it's over in every time zone, and is in the future until it has begun in one. "Overdue" goes by the reader's own clock, and a form that offers today reads that clock as it opens.
 - A manager can give any task a "not before" date from 2000 to 2100, even one that has passed. A date that doesn't count means the next that does. After the promise the add form offers today, and an addition's entry gives its date.
 - After the promise, setting, moving or clearing a task's date is one entry with the old and new dates, even if the task doesn't move. An edit that changes its prerequisites too is refused.
 - A revision can give a task's last day in place of its length. A last day that doesn't count means the previous one that does. The length is counted from the task's start as it stands when saved, and is what's kept, so the last day moves if the start does.

@@ -8,8 +8,9 @@ import ./layout { Field, FormDialog }
 import ./today
 
 pub view NewProjectDialog(on.close) {
+  var opened_on = today.read_clock()
   var draft = Draft<Settings>.blank().preset((edit new) => {
-    if StartDate.of(today.date) is some(start) { new.calendar.start.set(start) }
+    if StartDate.of(@opened_on) is some(start) { new.calendar.start.set(start) }
     new.calendar.workweek.set(:weekdays)
   })
 

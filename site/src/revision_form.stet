@@ -104,7 +104,7 @@ pub view FinishButton(project_id: Str, task: Task, shown: Forecast) {
 
 view FinishDialog(project_id: Str, task: Task, shown: Forecast, on.close) {
   live decision = calls.deciding_on(Estimate { task_id: task.id, days: task.days })
-  var last_day: Date? = today.date
+  var last_day: Date? = today.read_clock()
   live days = days_until(shown, task.id, @last_day)
   live proposed = with_length(shown, task.id, @days)
   live is_revision = @proposed is not none and @days != task.days

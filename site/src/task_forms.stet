@@ -2,6 +2,7 @@
 import calls
 import editing { Draft }
 import router
+import time { Date }
 import ../../share/calendar { StartDate }
 import ../../share/plan { Task }
 import ../../src/forecast { Forecast }
@@ -16,8 +17,9 @@ import ./today
 const new_task_id = -1
 
 pub view NewTaskDialog(project_id: Str, shown: Forecast, members: [Member], on.close) {
+  var opened_on = today.read_clock()
   var draft = Draft<TaskDetails>.blank().preset((edit new) => {
-    if shown.promised is not none { new.not_before.set(StartDate.of(today.date)) }
+    if shown.promised is not none { new.not_before.set(StartDate.of(@opened_on)) }
   })
 
   var holds_up = List<Int>()
@@ -53,7 +55,7 @@ pub view NewTaskDialog(project_id: Str, shown: Forecast, members: [Member], on.c
         tasks={tasks_of(shown)}
         on.change={@holds_up = value}
       />
-      <StartWarning shown={shown} draft={@draft}/>
+      <StartWarning shown={shown} draft={@draft} opened_on={@opened_on}/>
       <Impact
         shown={shown}
         proposed={with_draft(shown, new_task_id, @draft, @holds_up)}
@@ -69,13 +71,13 @@ pub view NewTaskDialog(project_id: Str, shown: Forecast, members: [Member], on.c
 }
 
 // New work that's scheduled in the past would look cheaper than it is.
-view StartWarning(shown: Forecast, draft: Draft<TaskDetails>) {
+view StartWarning(shown: Forecast, draft: Draft<TaskDetails>, opened_on: Date) {
   prerequisites = draft.prerequisites.value() else []
   earlier = shown.tasks.filter(row => prerequisites.has(row.task.id))
   first_day = shown.calendar.day_of(draft.not_before.value() else shown.calendar.start)
   start = shown.calendar.date_of(max(first_day, earlier.map(row => row.span.end).max() else 0))
 
-  if start < today.date {
+  if start < opened_on or start < today.date {
     <p class="alert warning">
       "It would start on {today.short_date(start)}, which has passed. Count its length from then, give it a later date, or have it start after a later task."
     </p>

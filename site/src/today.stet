@@ -2,6 +2,7 @@
 import locale
 import time { Date }
 
+// This can be minutes behind, so a form that offers today calls `read_clock` as it opens.
 pub var date = read_clock()
 
 task follow_clock {
@@ -11,7 +12,7 @@ task follow_clock {
   }
 }
 
-fn read_clock() -> Date { locale.local_date(Clock.now()) else time.date(Clock.now()) }
+pub fn read_clock() -> Date { locale.local_date(Clock.now()) else time.date(Clock.now()) }
 
 // Leaves out the year if it's this one.
 pub fn short_date(day: Date) -> Text {
