@@ -76,3 +76,22 @@ test "a form that's opened after a sleep also warns by that day" with test_tabs 
     expect tab.texts(css("dialog .warning")).any(text => text.contains("Mar 1, which has passed"))
   })
 }
+
+test "a task that's finished in Auckland is just finished for readers who are a day behind"
+    with test_tabs {
+  set_time_limit(2m)
+  zone = each(Zone.london, Zone.los_angeles)
+  play(() => {
+    atlas = cast.with_promise()
+    wait_until(:london, 4, 14h)
+    anns = open_in(:auckland, atlas.ann, "/projects/{atlas.id}/plan/{design}")
+    anns.click("Mark finished")
+    expect anns.value("Its last day") == "2027-03-05"
+    anns.click("Finish it")
+
+    sams = open_in(zone, atlas.sam, "/projects/{atlas.id}/plan/{design}")
+    expect sams.count(css(".alert")) == 0
+    sams.click("Build")
+    expect sams.texts(css("[aria-label='Starts after'] .badge")) == ["Finished"]
+  })
+}
