@@ -1,7 +1,7 @@
 // What the page takes for today, around midnight and across time zones.
 import test_tabs { BrowserTab, css, open_blank_tab }
-import server/scenarios { TestClient, move_clock, wait }
-import ./cast { design }
+import server/scenarios { TestClient, becomes_true, move_clock, wait }
+import ./cast { design, march }
 import ./main { play }
 
 with scenarios
@@ -93,5 +93,38 @@ test "a task that's finished in Auckland is just finished for readers who are a 
     expect sams.count(css(".alert")) == 0
     sams.click("Build")
     expect sams.texts(css("[aria-label='Starts after'] .badge")) == ["Finished"]
+  })
+}
+
+// March 5 begins in the first time zone at 10:00 UTC on March 4.
+test "no finish that's accepted is questioned, even in a tab that has slept since before that day"
+    with test_tabs {
+  set_time_limit(2m)
+  (zone, slept) = (each(Zone.all), each(3m, 4h, 20h))
+  play(() => {
+    atlas = cast.with_promise()
+    wait_until(:london, 4, 9h + 58m)
+    tab = open_in(zone, atlas.sam, "/projects/{atlas.id}/plan/{design}")
+    move_clock(slept)
+    atlas.finish_on_time([design])
+    _ = atlas.ann.send(atlas.editing(design, it => { it.title = "Sketch" }))
+    expect becomes_true(1m, () => tab.texts(css("h1")) == ["Sketch"])
+    expect tab.count(css(".alert")) == 0
+  })
+}
+
+test "a finish is questioned for every reader until its last day has begun somewhere"
+    with test_tabs {
+  set_time_limit(2m)
+  zone = each(Zone.all)
+  play(() => {
+    atlas = cast.with_plan()
+    _ = atlas.ann.send(atlas.finishing(design, march(1)))
+    _ = atlas.ann.send(atlas.editing(design, it => { it.days = 5 }))
+    wait_until(:london, 4, 9h + 58m)
+    tab = open_in(zone, atlas.sam, "/projects/{atlas.id}/plan/{design}")
+    expect tab.has_text(css(".alert"), "This finished ahead of its dates.")
+    wait(4m)
+    expect tab.count(css(".alert")) == 0
   })
 }
