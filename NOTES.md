@@ -55,6 +55,7 @@ Anyone with an account can start a project, and is its manager. Roles belong to 
 - After the promise, a finished task can't be revised, dropped or held up, or have its date or prerequisites edited. Any other change that would move it, either way, is refused and names it. It can be renamed, reassigned or reopened with no entry, and a task that it waits for can be dropped if that doesn't move it.
 - A task that's reopened behind a finished one stops the tasks after that one being revised by date, once its last day has passed. It doesn't stop them being finished, or push them back in the overdue notice.
 - A finished mark from before these rules stands, even if the task's prerequisites are unfinished or its dates are still to come.
+- A finished task's screen says that it "finished ahead of its dates" only while its last day hasn't begun in any time zone.
 - The forms that add, edit, revise or finish a task, or take back a revision, show its resulting dates and the cost before saving.
 - Blame never moves. If A slips five days, B grows into the room that this made, and A shrinks back, the launch is still five days late and the ledger still charges A.
 - Of two overlapping delays, the one that's saved first pays. The second is charged only what it adds.

@@ -1,4 +1,6 @@
 // One task: its dates, its history, and the form that revises it.
+import time { Date }
+import ../../share/calendar
 import ../../share/plan { Task }
 import ../../share/wording
 import ../../src/forecast { Forecast, ScheduledTask }
@@ -60,7 +62,24 @@ view Warning(row: ScheduledTask, shown: Forecast) {
     <p class="alert warning">
       "This should have ended by now. It needs a new length, or to be marked finished."
     </p>
-  } else if row.task.is_finished and shown.calendar.end_date(row.span.end) > today.date {
+  } else if row.task.is_finished {
+    last_day = shown.calendar.end_date(row.span.end)
+    <EarlyFinish key={last_day} last_day={last_day}/>
+  }
+}
+
+// Its owner's date may be ahead of the reader's, so this goes by the rule that accepted the finish.
+view EarlyFinish(last_day: Date) {
+  var now = Clock.now()
+
+  task follow_clock {
+    while calendar.is_in_future(last_day, @now) {
+      await sleep(1m)
+      @now = Clock.now()
+    }
+  }
+
+  if calendar.is_in_future(last_day, @now) {
     <p class="alert">
       "This finished ahead of its dates. The forecast won't count that until it's reopened, and finished on its real last day."
     </p>
