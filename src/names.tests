@@ -67,3 +67,22 @@ fn accepted(atlas: Cast, name: Str, mailbox: Str) -> List<Bool> {
     ann.post_call(Server.team.update(id, cy_id, Edit.of(cy, Details { ..cy, name }))),
   ].map(reply => reply.status() == 200)
 }
+
+test "the blank Braille character makes no new name, and isn't one by itself" {
+  play(() => {
+    atlas = cast.with_promise()
+    Cast { id, ann, .. } = atlas
+    for (title, refusal) in [
+      ("Build\u{2800}", "Another task already has that name."),
+      ("\u{2800}", "Enter a name of up to 100 characters."),
+    ] {
+      added = TaskDetails { title, owner: cy_id, days: 1 }
+      expect atlas.refusal(Server.planning.add(id, added, "More work")) == refusal
+      expect atlas.refusal(atlas.editing(docs, it => { it.title = title })) == refusal
+    }
+
+    twin = Details { name: "Bo\u{2800}", email: "twin@example.com" }
+    expect atlas.refusal(Server.team.add(id, twin)) == "Someone on the team already has that name."
+    expect ann.send(Server.team.list(id)).size == 4
+  })
+}
