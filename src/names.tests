@@ -1,9 +1,13 @@
 import calls { Edit }
 import unicode
 import server/scenarios
+import ../share/teammate { Name }
+import ./account { signed_in }
 import ./cast { Cast, cy_id, docs }
 import ./main { play }
+import ./people
 import ./planning { TaskDetails }
+import ./projects
 import ./team { Details }
 
 with scenarios
@@ -14,6 +18,7 @@ table Gap  | text: Str {
   tab      | "\t"
   line     | "\n"
   no_break | "\u{a0}"
+  braille  | "\u{2800}"
 }
 
 table Unseen  | text: Str {
@@ -28,7 +33,7 @@ table Unseen  | text: Str {
 data Spelling {
   is_upper: Bool,
   is_composed: Bool,
-  is_padded: Bool,
+  padding: Gap?,
   gaps: [Gap; 2],
   unseen: [Unseen; 3],
 }
@@ -38,7 +43,7 @@ fn Spelling.text(self) -> Text {
   gap = "{@gaps[0].text}{@unseen[1].text}{@gaps[1].text}"
   var name = "Zo{@unseen[0].text}{last_letter}{gap}Lee"
   if @is_upper { name = unicode.upper(name) }
-  "{name}{if @is_padded { " " } else { "" }}{@unseen[2].text}"
+  "{name}{@padding?.text else ""}{@unseen[2].text}"
 }
 
 test "a name is taken however it's written, and one that reads differently isn't" (
@@ -52,6 +57,22 @@ test "a name is taken however it's written, and one that reads differently isn't
     expect accepted(atlas, second.text(), "second") == [false, false, false, false]
     expect accepted(atlas, "Zoe Lee", "third") == [true, false, true, false]
     expect accepted(atlas, "ZoéLee", "fourth") == [true, false, true, false]
+  })
+}
+
+test "nothing can be given a name that shows as blank" {
+  (gap, unseen) = (each(Gap.all), each(Unseen.all))
+
+  // The type itself rules out the rest.
+  name = Name.of("{gap.text}{unseen.text}{gap.text}") else return
+  play(() => {
+    atlas = cast.with_plan()
+    expect accepted(atlas, name, "blank") == [false, false, false, false]
+    renaming = Edit.of(cast.settings("Atlas"), cast.settings(name))
+    inviting = Server.people.invite(name, "blank@example.com", :member)
+    expect atlas.ann.post_call(Server.projects.create(cast.settings(name))).status() == 400
+    expect atlas.ann.post_call(Server.projects.update(atlas.id, renaming)).status() == 400
+    expect signed_in("admin").post_call(inviting).status() == 400
   })
 }
 
