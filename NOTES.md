@@ -69,6 +69,7 @@ Anyone with an account can start a project, and is its manager. Roles belong to 
 - Someone who owns a task can't be removed or made a sponsor until it's given to someone else.
 - A plan has up to 300 tasks, each of 1 to 999 days, and no two share a name.
 - Names count as the same if they differ only in case, spacing or invisible characters. Letters from different scripts still differ, even if they look alike.
+- The blank Braille character, U+2800, counts as a space. No task, teammate, project or account can be given a name of only spaces and invisible characters. A saved name that would now be refused stays, and stops no other edit.
 - As a manager adds a task, she can choose any tasks that it holds up, and each gains it as a prerequisite. The form shows the cost first, and the entry names those tasks wherever it's shown or downloaded.
 - While "Starts after" or "Holds up" has text that wasn't picked from its list, the form isn't saved, says so beside that field, and keeps what was entered. Spaces alone don't count.
 - An addition is refused if it makes a circle, or names a task that's no longer in the plan. After the promise it's also refused if it would move the launch by more than its length plus its wait, and she's told to change the held-up tasks' prerequisites first. One that reorders old work at no more than that cost is accepted.

@@ -4,12 +4,13 @@ import time { Date }
 import server/scenarios { TestClient, wait }
 import ../share/calendar { Calendar }
 import ../share/plan { Task }
-import ../share/teammate { TeamRole }
+import ../share/teammate { TeamRole, Teammate }
 import ./account { joined }
 import ./entry { Reason }
 import ./forecast
 import ./ledger { Line }
 import ./planning { TaskDetails }
+import ./project { Project }
 import ./projects { Contents, Proposal, Settings }
 import ./revisions { Estimate }
 import ./take_backs
@@ -175,4 +176,17 @@ pub fn with_history() -> Cast {
   expect atlas.cy.send(atlas.revision(docs, 19, "Translations")) == 6
   expect atlas.ann.send(atlas.revision(ship, 1, "By air")) == -2
   atlas
+}
+
+// As an older release could save it. Two people read "Bo", two tasks read "Build", and one of each
+// shows as blank.
+pub fn with_lookalikes() -> Project {
+  var saved = Project { name: "Atlas", calendar: settings("Atlas").calendar, team: [] }
+  for (name, title) in [("Bo", "Build"), ("Bo\u{2800}", "Build\u{2800}"), ("\u{2800}", "\u{2800}")] {
+    id = saved.new_id()
+    saved.team.push(Teammate { id, name, address: "{id}@example.com", role: :manager })
+    saved.tasks.push(Task { id: saved.new_id(), title, owner: id, days: 1 })
+  }
+
+  saved
 }

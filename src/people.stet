@@ -11,6 +11,7 @@ import ./account
 import ./account { UserName }
 import ./account_mail
 import ./addresses
+import ./names
 import ./roles
 import ./roles { Role }
 import ./state { database, State }
@@ -63,6 +64,7 @@ data Invitation { name: UserName, email: Text, role: Role }
 Invitation is backend.Change {
   fn save(self, staff: Staff, edit db: State, edit tx: Tx) {
     if @role is not :member { roles.check_at_least(staff.role, :admin) }
+    names.check_not_blank(@name, field: "name")
     _ = addresses.checked(@email)
     member = password_reset.invite(edit tx, @email.trim(), members.as_staff(staff), database)
     members.set_role(edit tx, member.id, @role.rank(), members.as_staff(staff), database)

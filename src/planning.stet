@@ -296,8 +296,11 @@ fn checked(saved: Project, task_id: Int, details: TaskDetails) -> Task {
   TaskDetails { title, owner, days, not_before, .. } = details
   prerequisites = plan.tidy(details.prerequisites)
   others = saved.tasks.filter(task => task.id != task_id)
-  if others.any(other => names.key(other.title) == names.key(title)) {
-    fail calls.invalid("Another task already has that name.", field: "title")
+  if not saved.tasks.any(task => task.id == task_id and task.title == title) {
+    names.check_not_blank(title, field: "title")
+    if others.any(other => names.key(other.title) == names.key(title)) {
+      fail calls.invalid("Another task already has that name.", field: "title")
+    }
   }
 
   if not saved.can_own_tasks(owner) {

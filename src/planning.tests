@@ -85,3 +85,11 @@ test "a task that has changed isn't dropped from a screen that's behind" {
       and e.code == "changed_elsewhere"
   })
 }
+
+test "a task whose saved name would now be refused can be edited, and keep that name" {
+  saved = cast.with_lookalikes()
+  for task in saved.tasks {
+    expect checked(saved, task.id, TaskDetails { ..TaskDetails(task), days: 2 }).days == 2
+    expect checked(saved, task.id, TaskDetails { ..TaskDetails(task), title: "BUILD" }) fails _
+  }
+}

@@ -7,6 +7,7 @@ import ../share/calendar { Calendar }
 import ../share/plan { Task }
 import ../share/teammate { Name, TeamRole, Teammate }
 import ./access
+import ./names
 import ./project { Project, Promise }
 import ./state { State }
 import ./team { Member }
@@ -42,6 +43,7 @@ export mutation create(user: User, edit db: State, edit tx: Tx, settings: Settin
   (some(name), some(address)) = (db.names.get(user.id), db.addresses.get(user.id))
     else fail calls.forbidden("Your account hasn't been set up.")
 
+  names.check_not_blank(settings.name, field: "name")
   manager = Teammate { id: 0, name, address, role: :manager }
   started = Project { name: settings.name, calendar: settings.calendar, team: [manager] }
   id = tx.new_id()
@@ -52,6 +54,7 @@ export mutation create(user: User, edit db: State, edit tx: Tx, settings: Settin
 export mutation update(user: User, edit db: State, id: Text, change: Edit<Settings>) -> Settings {
   saved = access.as_manager(db, user, id).project
   settings = change.over(Settings(saved))
+  if settings.name != saved.name { names.check_not_blank(settings.name, field: "name") }
   if saved.promise is not none and settings.calendar != saved.calendar {
     fail calls.invalid(
       "The start and the days that count are part of the promise, so they can't change."

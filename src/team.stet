@@ -83,8 +83,11 @@ fn checked(saved: Project, person_id: Int, details: Details) -> Teammate {
     fail calls.invalid("That address is already on the team.", field: "email")
   }
 
-  if others.any(other => names.key(other.name) == names.key(details.name)) {
-    fail calls.invalid("Someone on the team already has that name.", field: "name")
+  if not saved.team.any(person => person.id == person_id and person.name == details.name) {
+    names.check_not_blank(details.name, field: "name")
+    if others.any(other => names.key(other.name) == names.key(details.name)) {
+      fail calls.invalid("Someone on the team already has that name.", field: "name")
+    }
   }
 
   Teammate { id: person_id, name: details.name, address, role: details.role }

@@ -152,3 +152,11 @@ test "when two managers demote each other at once, one is left" {
     expect sam.send(Server.team.list(id)).count(member => member.details.role is :manager) == 1
   })
 }
+
+test "someone whose saved name would now be refused can be edited, and keep that name" {
+  saved = cast.with_lookalikes()
+  for Member { id, details } in saved.team.map(it => Member(it)) {
+    expect checked(saved, id, Details { ..details, role: :contributor }).role is :contributor
+    expect checked(saved, id, Details { ..details, name: "BO" }) fails _
+  }
+}
