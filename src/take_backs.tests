@@ -3,11 +3,12 @@ import tasks
 import test_tabs { css }
 import server/scenarios { anonymous, kill, start, wait }
 import ./account { joined, signed_in }
-import ./cast { Cast, bo_id, build, cy_id, design, docs, march, ship }
+import ./cast { Cast, ann_id, bo_id, build, cy_id, design, docs, march, ship }
 import ./main { play }
 import ./plan_screen { column }
 import ./planning { TaskDetails, relink }
 import ./forecast
+import ./projects
 import ./team
 
 with scenarios
@@ -314,23 +315,121 @@ test "a move between a revision and its take-back is charted as if neither had h
   })
 }
 
-test "days that a take-back couldn't give back still count, so the summary adds up" with test_tabs {
+// Its "Effect on the launch".
+fn effect(atlas: Cast, task_id: Int) -> Text {
+  atlas.sam.open_tab("/projects/{atlas.id}/plan/{task_id}").texts(css("dt + dd"))[3]
+}
+
+fn Summary.on_time() -> Summary {
+  Summary { launch: "Mar 24, 2027", lost: "0 days", won_back: "0 days", chart: [], totals: [] }
+}
+
+fn Summary.two_days_lost_by(title: Str) -> Summary {
+  Summary {
+    launch: "Mar 26, 2027",
+    lost: "2 days",
+    won_back: "0 days",
+    chart: ["Promise 0", "{title} +2", "Forecast +2"],
+    totals: ["{title}: Lost 2"],
+  }
+}
+
+test "a slip or a recovery that a mistake hid counts for its own task" with test_tabs {
+  set_time_limit(2m)
   play(() => {
     atlas = cast.with_promise()
     _ = atlas.bo.send(atlas.revision(build, 130))
-    _ = atlas.cy.send(atlas.revision(docs, 12))
+    _ = atlas.cy.send(atlas.revision(docs, 40))
     _ = atlas.bo.send(atlas.taking_back(1))
     expect Summary(atlas) == Summary {
-      launch: "Mar 26, 2027",
-      lost: "2 days",
+      launch: "May 5, 2027",
+      lost: "30 days",
       won_back: "0 days",
-      chart: ["Promise 0", "Build +2", "Forecast +2"],
-      totals: ["Build: Lost 2"],
+      chart: ["Promise 0", "Docs +30", "Forecast +30"],
+      totals: ["Docs: Lost 30"],
     }
 
-    tab = atlas.sam.open_tab("/projects/{atlas.id}")
-    expect tab.attribute(css(".waterfall li:nth-child(2)"), "data-tip")
-      == "What's left after a take-back. Took back entry #1, from 130 to 10 days. A typo"
+    expect effect(atlas, docs) == "+30 days" and effect(atlas, build) == "0 days"
+
+    cast.skip_to_march(8)
+    _ = atlas.bo.send(atlas.revision(build, 120))
+    _ = atlas.cy.send(atlas.revision(docs, 7))
+    _ = atlas.bo.send(atlas.taking_back(4))
+    expect atlas.lines().map(line => line.moved) == [120, 0, -90, 80, 0, -110]
+    expect Summary(atlas) == Summary {
+      launch: "Mar 24, 2027",
+      lost: "30 days",
+      won_back: "30 days",
+      chart: ["Promise 0", "Docs +30", "Docs −30", "Forecast 0"],
+      totals: ["Docs: Lost 30, won back 30"],
+    }
+  })
+}
+
+test "a delay that only a mistake made costly counts for nothing" with test_tabs {
+  play(() => {
+    atlas = cast.with_promise()
+    _ = atlas.bo.send(atlas.revision(build, 1))
+    _ = atlas.cy.send(atlas.revision(docs, 9))
+    _ = atlas.bo.send(atlas.taking_back(1))
+    expect atlas.lines().map(line => line.moved) == [-3, 2, 1]
+    expect Summary(atlas) == Summary.on_time()
+  })
+}
+
+test "a revision that a mistake hid counts until it's taken back too" with test_tabs {
+  set_time_limit(2m)
+  (order, left, moves) = each(
+    ([1, 2], "Docs: Lost 60", [120, 0, -60, -60]),
+    ([2, 1], "Build: Lost 120", [120, 0, 0, -120]),
+  )
+  play(() => {
+    atlas = cast.with_promise()
+    _ = atlas.bo.send(atlas.revision(build, 130))
+    _ = atlas.cy.send(atlas.revision(docs, 70))
+    authors = [copy atlas.bo, copy atlas.cy]
+    _ = authors[order[0] - 1].send(atlas.taking_back(order[0]))
+    expect Summary(atlas).totals == [left]
+    _ = authors[order[1] - 1].send(atlas.taking_back(order[1]))
+    expect atlas.lines().map(line => line.moved) == moves and Summary(atlas) == Summary.on_time()
+    expect effect(atlas, build) == "0 days" and effect(atlas, docs) == "0 days"
+  })
+}
+
+test "later mistakes don't move an old slip onto another task" with test_tabs {
+  play(() => {
+    atlas = cast.with_plan()
+    Cast { id, ann, bo, cy, .. } = atlas
+    legal =
+      ann.send(Server.planning.add(id, TaskDetails { title: "Legal", owner: ann_id, days: 10 }))
+    ann.send(Server.projects.promise(id, cast.proposal(ann, id)))
+    _ = bo.send(atlas.revision(build, 130))
+    _ = cy.send(atlas.revision(docs, 12))
+    _ = bo.send(atlas.taking_back(1))
+    expect Summary(atlas) == Summary.two_days_lost_by("Docs")
+
+    cast.skip_to_march(8)
+    _ = ann.send(atlas.revision(legal, 100))
+    _ = bo.send(atlas.revision(ship, 1))
+    _ = ann.send(atlas.taking_back(4))
+    _ = bo.send(atlas.taking_back(5))
+    expect Summary(atlas) == Summary.two_days_lost_by("Docs")
+  })
+}
+
+test "an addition that a mistake hid counts by the links that it was saved with" with test_tabs {
+  play(() => {
+    atlas = cast.with_promise()
+    _ = atlas.bo.send(atlas.revision(build, 130))
+    proofread = TaskDetails { title: "Proofread", owner: cy_id, days: 5, prerequisites: [docs] }
+    _ = atlas.ann.send(Server.planning.add(atlas.id, proofread, "Typos", [ship]))
+    _ = atlas.ann.send(atlas.editing(docs, it => { it.title = "Manual" }))
+    _ = atlas.bo.send(atlas.taking_back(1))
+    expect atlas.charges() == ["Build 120", "Proofread 0", "Build -118"]
+    expect Summary(atlas) == Summary.two_days_lost_by("Proofread")
+    kill()
+    start([])
+    expect Summary(atlas) == Summary.two_days_lost_by("Proofread")
   })
 }
 
