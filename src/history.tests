@@ -98,11 +98,7 @@ test "it also agrees when revisions and take-backs come close together" (
   set_time_limit(5m)
   play(() => {
     var atlas = cast.with_team()
-    var plain = Model {}
-    for task in planned { _ = add(atlas, edit plain, :ann, task) }
-    expect add(atlas, edit plain, :ann, NewTask { ..planned[0], owner: :bo, holds_up: [none; 2] })
-    atlas.ann.send(Server.projects.promise(atlas.id, cast.proposal(atlas.ann, atlas.id)))
-    plain.promised = plain.tasks
+    var plain = promised_plan(atlas, planned)
     for Report { pick, days, taken_back, first_try, later_by } in reports {
       revising = Step { pick, action: :revise(days), first_try, later_by }
       play_step(atlas, edit plain, revising)
@@ -112,6 +108,60 @@ test "it also agrees when revisions and take-backs come close together" (
       }
     }
   })
+}
+
+// In each round a task is mistyped, the plan changes in any way, and some revisions are taken back.
+data Round {
+  mistyped: Pick,
+  days: MistypedDays,
+  changes: [(Pick, Action); 2],
+  taken_back: [Pick?; 2],
+}
+
+type MistypedDays = Int where 1 <= it <= 20
+
+test "the summary reads as if no mistake had been made, whatever changed while it stood" (
+  planned: [NewTask; 5],
+  rounds: [Round; 5],
+) {
+  set_time_limit(5m)
+  play(() => {
+    atlas = cast.with_team()
+    var plain = promised_plan(atlas, planned)
+    for Round { mistyped, days, changes, taken_back } in rounds {
+      task = copy plain.tasks[mistyped % plain.tasks.size]
+      revising = atlas.revision(task.id, days, plain.next_reason())
+      _ = agree(plain.revise(:ann, task, days), () => { _ = atlas.ann.send(revising) })
+      for (pick, action) in changes {
+        play_step(atlas, edit plain, Step { pick, action, first_try: :ann, later_by: 0 })
+      }
+
+      for pick in taken_back.filter_map(it => it) { take_back_one(atlas, edit plain, pick) }
+    }
+  })
+}
+
+// It's one of the revisions that are their tasks' latest entries, counting from the newest.
+fn take_back_one(atlas: Cast, edit plain: Model, pick: Pick) {
+  offered = plain.lines.reversed().filter(line => {
+    line.change is :revised(_, _)
+      and plain.lines[line.number..].all(it => it.task_id != line.task_id)
+  })
+
+  if offered.is_empty() { return }
+  number = offered[pick % offered.size].number
+  taking_back = Server.take_backs.take_back(atlas.id, number, plain.next_reason())
+  _ = agree(plain.take_back(:ann, number), () => { _ = atlas.ann.send(taking_back) })
+  compare(atlas, plain)
+}
+
+fn promised_plan(atlas: Cast, planned: [NewTask]) -> Model {
+  var plain = Model {}
+  for task in planned { _ = add(atlas, edit plain, :ann, task) }
+  expect add(atlas, edit plain, :ann, NewTask { ..planned[0], owner: :bo, holds_up: [none; 2] })
+  atlas.ann.send(Server.projects.promise(atlas.id, cast.proposal(atlas.ann, atlas.id)))
+  plain.promised = plain.tasks
+  plain
 }
 
 // Everyone signs in again each week, since a session doesn't last as long as a history can.

@@ -22,6 +22,7 @@ pub data Model {
   last_id: Int = Int(Person.sam),
   hour: Int = 9,               // Since March 1 began in UTC.
   line_hours: List<Int> = [],  // When each line was saved.
+  line_plans: List<List<Task>> = [],  // The plan as each line left it.
 }
 
 // The working days from Monday, March 1.
@@ -30,11 +31,6 @@ const working_days: List<Date> = Date { year: 2027, month: 3, day: 1 }.through(D
   month: 3,
   day: 1,
 }).filter(date => date.weekday() <= 5)
-
-// A balance that leaves out a mistake can put the launch before the start.
-fn working_day(day: Int) -> Date {
-  Date.from_day_number(working_days[0].day_number() + day.floor_div(5) * 7 + day.floor_mod(5))
-}
 
 fn ready_of(tasks: [Task], waiting: Task) -> Int {
   earlier = tasks.filter(task => waiting.prerequisites.has(task.id))
@@ -241,40 +237,32 @@ fn Model.record(edit self, author: Person, task: Task, change: Change, take task
 
     @lines.push(line)
     @line_hours.push(@hour)
+    @line_plans.push(tasks)
   }
 
   @tasks = tasks
 }
 
-// The lines that count in the summary, with the days that count and balances to match.
+// The lines that would have moved the launch if no revision that was taken back had been made, with
+// those days and balances.
 pub fn Model.moves(self) -> List<Line> {
-  // Each day that a take-back left over, as its line's number and 1 or -1.
-  var left = List<(Int, Int)>()
-  for line in @lines {
-    :took_back(number, _, _) = line.change else continue
-    net = line.moved + @lines[number - 1].moved
-    sign = if net > 0 { 1 } else { -1 }
-    for _ in 0..net.abs() {
-      if left.last() is some((_, last)) and last == -sign {
-        _ = left.pop()
-      } else {
-        left.push((line.number, sign))
+  promised = @promised else return []
+  var tasks = copy promised, moves = List<Line>()
+  for i, line in @lines {
+    if line.is_taken_back or line.change is :took_back(_, _, _) { continue }
+
+    // A change sets no length but its own task's.
+    var changed = copy @line_plans[i]
+    for edit task in changed {
+      if task.id != line.task_id and tasks.first_where(it => it.id == task.id) is some(was) {
+        task.days = was.days
       }
     }
-  }
 
-  var moves = List<Line>()
-  for line in @lines {
-    moved = if line.is_taken_back or line.change is :took_back(_, _, _) {
-      left.filter(day => day.0 == line.number).sum(day => day.1)
-    } else {
-      line.moved
-    }
-
-    if moved == 0 { continue }
-    days_late = moves.sum(it => it.moved) + moved
-    launch = working_day(length_of(@promised else []) + days_late - 1)
-    moves.push(Line { ..line, moved, days_late, launch })
+    moved = length_of(changed) - length_of(tasks)
+    days_late = length_of(changed) - length_of(promised)
+    if moved != 0 { moves.push(Line { ..line, moved, days_late, launch: launch_of(changed) }) }
+    tasks = changed
   }
 
   moves
