@@ -137,6 +137,13 @@ fn names_the_cause(written: Entry?, was: Project?, now: Project?) -> Bool {
   causes.is_true_entry(told, earlier, later)
 }
 
+fn leads_back(written: Entry?, was: Project?, now: Project?) -> Bool {
+  (some(told), some(earlier), some(later)) = (written, was, now) else return false
+  var tasks = copy later.tasks
+  undoing.undo(edit tasks, told)
+  causes.is_same_schedule(earlier.tasks, tasks)
+}
+
 fn needs_entry(was: Project?, now: Project?) -> Bool {
   (some(earlier), some(later)) = (was, now) else return false
   earlier.promise is not none and not causes.is_same_schedule(earlier.tasks, later.tasks)

@@ -1,5 +1,6 @@
 // An entry in the ledger, as it's saved.
 import ../share/change { Change }
+import ../share/plan { Task }
 import ../share/teammate { Name, Teammate }
 
 pub type Reason = Text
@@ -16,6 +17,18 @@ pub data Entry {
   change: Change,
   reason: Reason,
   moved: Int,  // How many days this put the launch back. It's negative for a recovery.
+  replaced: Replaced? = none,  // For new prerequisites or a drop, unless an older release saved it.
+}
+
+// What it takes to undo a change that `Change` doesn't say enough about. Titles wouldn't do, since
+// they can be edited.
+pub data Replaced { relinks: List<Relink>, dropped: Task? }
+
+// How one task's prerequisites changed.
+pub data Relink { task_id: Int, gained: List<Int>, lost: List<Int> }
+
+pub fn Entry.can_be_undone(self) -> Bool {
+  @replaced is not none or @change is not :relinked(_, _) | :dropped(_)
 }
 
 // A revision can be taken back until just before this.

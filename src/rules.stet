@@ -130,6 +130,13 @@ pub State is saved_state.Stored {
       tx.keeps_rule("a promised schedule doesn't change without an entry", is_recorded)
     proved require kept_recorded
 
+    // The summary counts on this, and an entry can't be mended afterward.
+    is_reversible = ledger.all_changes(before.ledger, ((id, _), _, written) => {
+      leads_back(opened(written), before.project(id), after.project(id))
+    })
+
+    tx.guard_rule("undoing an entry gives the schedule as it was", is_reversible)
+
     // These rest on valid.stet. Only the tests that break a rule on purpose skip their proofs.
     if not tx.skips_proof {
       proved require if before.is_sound() { in_proportion }

@@ -16,6 +16,7 @@ import ./causes
 import ./entry { Entry }
 import ./project { Project, Promise }
 import ./roles { Role }
+import ./undoing
 
 pub data ProjectIndexes { address: store.Index<Text> }
 

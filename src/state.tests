@@ -5,6 +5,7 @@ import ../share/calendar { Calendar }
 import ../share/change { Change }
 import ../share/plan { Task }
 import ../share/teammate { Teammate }
+import ./entry { Relink, Replaced }
 
 // Ann manages the project, Bo and Cy contribute, Sam sponsors it, and Mal is a stranger.
 fn sample_state() -> State {
@@ -98,7 +99,7 @@ test "every task has an owner on the team" {
 test "every task comes after its prerequisites" {
   circle = objection("ann", db => {
     db.edit_project(it => { it.tasks[0].prerequisites = [build] })
-    db.write_entry(db.new_entry("ann", build, :relinked(["Build"], [])))
+    db.write_entry(db.entry_for_waiting(build, gained: [build]))
   })
 
   expect circle.contains("comes after")
@@ -181,6 +182,12 @@ fn State.new_entry(self, author_id: Str, task_id: Int, change: Change, moved: In
     reason: "Rain",
     moved,
   }
+}
+
+// It says that the task now waits for Build.
+fn State.entry_for_waiting(self, task_id: Int, gained: List<Int>, moved: Int = 0) -> Entry {
+  replaced = Replaced { relinks: [Relink { task_id, gained, lost: [] }], dropped: none }
+  Entry { ..@new_entry("ann", task_id, :relinked(["Build"], []), moved), replaced }
 }
 
 fn State.write_entry(edit self, written: Entry, number: Int = 2) {
@@ -433,6 +440,22 @@ test "a take-back is of its task's latest entry, which is a revision, so none is
   later = each(Change.relinked([], ["Build"]), Change.took_back(1, 6, 7))
   before.write_entry(before.new_entry("ann", docs, later), number: 3)
   expect objection_to_take_back(before, number: each(1, 3)).contains(take_back_rule)
+}
+
+test "undoing an entry gives the schedule as it was" {
+  (gained, is_kept) = (each([build], [docs]), each(true, false))
+  found = objection("ann", db => {
+    db.edit_project(it => { it.tasks[1].prerequisites = [build] })
+    var written = db.entry_for_waiting(docs, gained, moved: 7)
+    if not is_kept { written.replaced = none }
+    db.write_entry(written)
+  })
+
+  expect if is_kept and gained == [build] {
+    found == ""
+  } else {
+    found.contains("undoing an entry")
+  }
 }
 
 test "a promised schedule doesn't change without an entry" {
