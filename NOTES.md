@@ -1,10 +1,7 @@
 # Notes
 
 ## Open questions
-Each has an answer for now, which is among the rules below.
-- What should a take-back give back if other tasks have changed since the revision? Giving back just what was charged would break rules 2 and 3, so its line has the days that the launch really moves. The summary then counts only what's left of the two lines, against that task, so that it still adds up.
-- May someone take back their revision once the task is no longer theirs? Not unless they're a manager, because of rule 1.
-- Can a revision that came with finishing a task be taken back? Not while the task is finished, because of rule 13. Once it's reopened, it can, like any other revision by date.
+None.
 
 ## Rules that always hold
 Anyone with an account can start a project, and is its manager. Roles belong to a project. The site's admins and staff get nothing extra in one, and can't appoint its manager.
@@ -33,6 +30,7 @@ Anyone with an account can start a project, and is its manager. Roles belong to 
 14. A take-back gives the task just the length that it had before that revision, and changes no other length, date or prerequisite.
 15. No revision is taken back twice, or after its 24 hours.
 16. A form never saves prerequisites other than those that it shows.
+17. A revision that was taken back makes no difference to the summary, which still adds up exactly to the launch's distance from its promise. README.md has the limit for older data.
 
 ## Other rules
 - Staff and admins invite people, and no screen suggests creating an account. An account from before that rule still works.
@@ -46,10 +44,12 @@ Anyone with an account can start a project, and is its manager. Roles belong to 
 - A revision can give a task's last day in place of its length. A last day that doesn't count means the previous one that does. The length is counted from the task's start as it stands when saved, and is what's kept, so the last day moves if the start does.
 - After the promise, a revision by date is refused while an unfinished task that this one waits for, however indirectly, has a last day that has passed. The refusal names one that's first in line. Any revision that shortens a task to end on a passed day is refused too, unless it comes with finishing the task. A draft refuses neither.
 - A manager may clear a date or a prerequisite so that an unfinished task lands in the past. It then shows as overdue.
-- A revision can be taken back for 24 hours after it was saved, while it's its task's latest entry, even if the task then ends on a day that has passed. No other entry can, and nor can a take-back. Whoever made a revision is known by their address.
-- A take-back is refused if its task is finished, or if it would move a finished one. A task's history offers it until the 24 hours are up by the reader's clock, and the server goes by its own.
+- A revision can be taken back for 24 hours after it was saved, while it's its task's latest entry, even if the task then ends on a day that has passed. No other entry can, and nor can a take-back. Whoever made a revision is known by their address. Once its task is no longer theirs, only a manager can take it back.
+- A take-back is refused if its task is finished, or if it would move a finished one. A revision that came with finishing a task can be taken back once that's reopened. A task's history offers it until the 24 hours are up by the reader's clock, and the server goes by its own.
 - A take-back is one more entry, which says which entry was taken back, and from what length to what. The revision stays, and is marked as taken back wherever it's listed or downloaded.
-- A revision and its take-back are left out of the chart, "Lost", "Won back" and "Where the days went". If they don't cancel out, what's left counts there as one move of that task, at the take-back. So if +120 is taken back for −118, sponsors read that the task lost 2. What's left of one take-back first cancels any opposite days that earlier ones left, the latest first, so two mistakes that overlapped both go.
+- The summary, which is the chart, "Lost", "Won back", "Where the days went" and "Effect on the launch", reads as if each revision that was taken back had never been made. Every other change keeps its order and the lengths, dates and prerequisites that it was saved with, and counts for the days that it would then have moved the launch. It counts even if it would then have been refused.
+- The ledger, the download and the histories keep the days that were recorded, so a take-back's line has the days that the launch really moved. If a task's effect differs from its history's sum, its screen gives both and says why.
+- A revision can't be left out in that way if it's followed by a relink or a drop that an older release saved. What it and its take-back don't cancel then counts as one move of its task, at the take-back. That first cancels any opposite days that are left of such mistakes that overlapped it, the latest first.
 - The take-back form warns if its line wouldn't cancel the revision's.
 - Finishing a task takes its last day, in a draft too. That can't be in the future or before its start, and its direct prerequisites have to be finished. If the length changes, that's a revision, which is saved with the mark or not at all. Otherwise there's no entry or reason.
 - After the promise, a finished task can't be revised, dropped or held up, or have its date or prerequisites edited. Any other change that would move it, either way, is refused and names it. It can be renamed, reassigned or reopened with no entry, and a task that it waits for can be dropped if that doesn't move it.
@@ -57,7 +57,7 @@ Anyone with an account can start a project, and is its manager. Roles belong to 
 - A finished mark from before these rules stands, even if the task's prerequisites are unfinished or its dates are still to come.
 - A finished task's screen says that it "finished ahead of its dates" only while its last day hasn't begun in any time zone.
 - The forms that add, edit, revise or finish a task, or take back a revision, show its resulting dates and the cost before saving.
-- Blame never moves. If A slips five days, B grows into the room that this made, and A shrinks back, the launch is still five days late and the ledger still charges A.
+- Without a take-back, blame never moves. If A slips five days, B grows into the room that this made, and A shrinks back, the launch is still five days late and the ledger still charges A.
 - Of two overlapping delays, the one that's saved first pays. The second is charged only what it adds.
 - After the promise, a manager can still add a task, drop one or change its prerequisites. Each is recorded against that task, as a revision is.
 - A promise is made once. A new promise takes a new project.

@@ -69,11 +69,12 @@ pub fn Viewer.charges(self, db: State) -> List<Charge> {
       and days_late == found.sum(it => it.moved)
       and days_late == keys[..i].sum(key => db.moved_by(key))
 
-    Entry { task_id, change, moved, .. } = @entry(db, number)
-    takes_back = change.takes_back()
+    written = @entry(db, number)
+    Entry { task_id, moved, .. } = written
+    (takes_back, can_be_undone) = (written.change.takes_back(), written.can_be_undone())
     if takes_back is some(taken) { found[taken - 1].is_taken_back = true }
     days_late += moved
-    found.push(Charge { number, task_id, moved, days_late, takes_back })
+    found.push(Charge { number, task_id, moved, days_late, takes_back, can_be_undone })
   }
 
   found

@@ -42,6 +42,7 @@ pub data Charge {
   moved: Int,
   days_late: Int,
   takes_back: Int?,
+  can_be_undone: Bool,
   is_taken_back: Bool = false,  // An entry is never changed, so this comes from the later ones.
 }
 

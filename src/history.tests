@@ -138,6 +138,12 @@ test "the summary reads as if no mistake had been made, whatever changed while i
 
       for pick in taken_back.filter_map(it => it) { take_back_one(atlas, edit plain, pick) }
     }
+
+    moves = plain.moves()
+    for task in plain.tasks {
+      effect = moves.filter(line => line.task_id == task.id).sum(line => line.moved)
+      expect atlas.sam.send(Server.ledger.lines(atlas.id, task.id)).effect == effect
+    }
   })
 }
 

@@ -8,6 +8,7 @@ import ../share/schedule
 import ../share/wording
 import ./access { Viewer }
 import ./causes
+import ./counting
 import ./entry { Charge, Entry, Reason }
 import ./forecast { Forecast }
 import ./project { Project }
@@ -115,6 +116,7 @@ pub data Excerpt {
   lines: List<Line>,
   has_earlier: Bool,
   moved: Int,
+  effect: Int?,  // For one task's history, the days that the forecast's summary counts for it.
 
   // For one task's history, if the reader may take back its latest entry. The page compares this
   // with its clock, since a query that took the time would be run again every few seconds.
@@ -151,6 +153,11 @@ export query lines(
 
   viewer = access.as_teammate(db, user, id)
   var wanted = viewer.charges(db)
+  effect = task_id.map(own => {
+    counted = counting.without_take_backs(db, viewer, wanted)
+    counted.sum(charge => if charge.task_id == own { charge.moved } else { 0 })
+  })
+
   if through is some(number) { wanted.truncate(min(number, wanted.size)) }
   if task_id is not none { wanted.retain(charge => charge.task_id == task_id) }
   found = latest_that_fit(db, viewer, wanted)
@@ -158,6 +165,7 @@ export query lines(
     has_earlier: found.size < wanted.size,
     lines: found,
     moved: wanted.sum(charge => charge.moved),
+    effect,
     take_back_until: if task_id is not none and through is none and wanted.last() is some(latest) {
       take_back_offer(viewer, viewer.entry(db, latest.number))
     } else {

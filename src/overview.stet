@@ -48,13 +48,14 @@ export query get(user: User, db: State, id: Text) -> Overview {
 
   // The totals are those of the whole ledger, apart from what was taken back.
   claim if succeeds
-      and without_take_backs(access.as_teammate(db, user, id).charges(db)) returns whole {
+      and access.as_teammate(db, user, id) returns reader
+      and without_take_backs(db, reader, reader.charges(db)) returns whole {
     every total in result.totals { is_total_of(total, whole) }
   }
 
   viewer = access.as_teammate(db, user, id)
   charges = viewer.charges(db)
-  counted = without_take_backs(charges)
+  counted = without_take_backs(db, viewer, charges)
   moves = counted.filter(charge => charge.moved != 0)
   proof last_move_has_the_balance(counted)
   Overview {

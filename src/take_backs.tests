@@ -366,6 +366,24 @@ test "a slip or a recovery that a mistake hid counts for its own task" with test
   })
 }
 
+test "a task's screen says why its effect isn't the sum of its history" with test_tabs {
+  play(() => {
+    atlas = cast.with_promise()
+    _ = atlas.bo.send(atlas.revision(build, 130))
+    _ = atlas.cy.send(atlas.revision(docs, 40))
+    _ = atlas.bo.send(atlas.taking_back(1))
+    why = "but this counts as if the revisions that were taken back had never been made."
+    for (task_id, note) in [
+      (build, "Its history adds up to +30 days, {why}"),
+      (docs, "Its history adds up to 0 days, {why}"),
+      (ship, "The sum of its history"),
+    ] {
+      tab = atlas.sam.open_tab("/projects/{atlas.id}/plan/{task_id}")
+      expect tab.texts(css(".stats dd")).last() == note
+    }
+  })
+}
+
 test "a delay that only a mistake made costly counts for nothing" with test_tabs {
   play(() => {
     atlas = cast.with_promise()

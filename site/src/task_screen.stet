@@ -35,7 +35,7 @@ view TaskScreen(id: Text, task_id: Int) at "/projects/{id}/plan/{task_id}" in Pr
       }
     </ScreenHeader>
     <Warning row={row} shown={@shown}/>
-    <Figures row={row} shown={@shown} charged={@history.moved}/>
+    <Figures row={row} shown={@shown} history={@history}/>
     <div class="columns halves">
       if row.may_revise {
         <section>
@@ -86,7 +86,9 @@ view EarlyFinish(last_day: Date) {
   }
 }
 
-view Figures(row: ScheduledTask, shown: Forecast, charged: Int) {
+view Figures(row: ScheduledTask, shown: Forecast, history: Excerpt) {
+  effect = history.effect else panic("it's one task's history")
+
   <dl class="stats">
     <div>
       <dt>"Length"</dt>
@@ -114,8 +116,14 @@ view Figures(row: ScheduledTask, shown: Forecast, charged: Int) {
     </div>
     <div>
       <dt>"Effect on the launch"</dt>
-      <dd class={tone(charged)}>{wording.signed_days(charged)}</dd>
-      <dd>"The sum of its history"</dd>
+      <dd class={tone(effect)}>{wording.signed_days(effect)}</dd>
+      <dd>
+        if effect == history.moved {
+          "The sum of its history"
+        } else {
+          "Its history adds up to {wording.signed_days(history.moved)}, but this counts as if the revisions that were taken back had never been made."
+        }
+      </dd>
     </div>
   </dl>
 }
