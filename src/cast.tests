@@ -182,7 +182,11 @@ pub fn with_history() -> Cast {
 // shows as blank.
 pub fn with_lookalikes() -> Project {
   var saved = Project { name: "Atlas", calendar: settings("Atlas").calendar, team: [] }
-  for (name, title) in [("Bo", "Build"), ("Bo\u{2800}", "Build\u{2800}"), ("\u{2800}", "\u{2800}")] {
+  for (name, title) in [
+    ("Bo", "Build"),
+    ("Bo\u{2800}", "Build\u{2800}"),
+    ("\u{2800}", "\u{2800}"),
+  ] {
     id = saved.new_id()
     saved.team.push(Teammate { id, name, address: "{id}@example.com", role: :manager })
     saved.tasks.push(Task { id: saved.new_id(), title, owner: id, days: 1 })

@@ -1,13 +1,10 @@
 // How the forecast's summary counts the ledger's entries: as if no revision that was taken back had
 // ever been made. Days are only ever moved from one entry to another, so the sum stays the same.
-import ../share/calendar { Calendar }
-import ../share/plan { Task }
-import ../share/schedule
 import ./access { Viewer }
 import ./entry { Charge, Entry }
+import ./past { Past }
 import ./project { Project }
 import ./state { State }
-import ./undoing
 
 // The entries with the days that count, and balances to match. `charges` is the whole ledger's.
 pub fn without_take_backs(db: State, viewer: Viewer, charges: [Charge]) -> List<Charge> {
@@ -99,12 +96,13 @@ fn recounted_days(charges: [Charge], saved: Project, entry_of: fn(Int) -> Entry)
   known_after = charges.last_where(charge => not charge.can_be_undone)?.number else 0
 
   // This take-back collects the mistakes' days and those that they hid, which come to nothing.
-  last =
-    charges.find_last_where(charge => (charge.takes_back else 0) > known_after) else return days
+  last = charges.find_last_where(
+    charge => charge.takes_back is some(number) and number > known_after
+  ) else return days
   first = charges.find_where(charge => charge.is_taken_back and charge.number > known_after)
     else panic("a take-back's revision is marked")
 
-  var past = Past { tasks: saved.tasks, calendar: saved.calendar }
+  var past = Past(saved)
   var mistaken_from = charges.size + 1  // The earliest revision of the take-backs so far.
   for at in reverse first..charges.size {
     invariant days.size == charges.size and days.sum() == charges.sum(it => it.moved)
@@ -134,26 +132,7 @@ fn recounted_days(charges: [Charge], saved: Project, entry_of: fn(Int) -> Entry)
   days
 }
 
-// A plan as it would have stood. Scheduling a large one is slow, so that's only done when asked.
-type Past { tasks: List<Task>, calendar: Calendar, known_length: Int? = none }
-
-fn Past.undo(edit self, written: Entry) {
-  undoing.undo(edit @tasks, written)
-  @known_length = none
-}
-
-fn Past.length(edit self) -> Int {
-  if @known_length is some(length) { return length }
-  if not plan.is_in_order(@tasks) {
-    @tasks = plan.put_in_order(@tasks) else panic("the plan once had these prerequisites")
-  }
-
-  length = schedule.length(@tasks, @calendar)
-  @known_length = length
-  length
-}
-
-// Two such mistakes that overlapped leave opposite amounts in their take-backs.
+// Two older mistakes that overlapped leave opposite amounts in their take-backs.
 fn cancel_leftovers(edit days: List<Int>, charges: [Charge]) {
   require days.size == charges.size
   claim days.size == charges.size and days.sum() == (old days).sum()

@@ -1,5 +1,6 @@
 // Ledgers with an entry that can't be undone, which only an older release could save.
 import ../share/change { Change }
+import ../share/plan { Task }
 import ../share/teammate { Teammate }
 import ./cast { build, design, docs, ship }
 

@@ -20,8 +20,8 @@ pub data Model {
   promised: List<Task>? = none,
   lines: List<Line> = [],
   last_id: Int = Int(Person.sam),
-  hour: Int = 9,               // Since March 1 began in UTC.
-  line_hours: List<Int> = [],  // When each line was saved.
+  hour: Int = 9,                      // Since March 1 began in UTC.
+  line_hours: List<Int> = [],         // When each line was saved.
   line_plans: List<List<Task>> = [],  // The plan as each line left it.
 }
 
@@ -261,7 +261,10 @@ pub fn Model.moves(self) -> List<Line> {
 
     moved = length_of(changed) - length_of(tasks)
     days_late = length_of(changed) - length_of(promised)
-    if moved != 0 { moves.push(Line { ..line, moved, days_late, launch: launch_of(changed) }) }
+    if moved != 0 {
+      moves.push(Line { ..line, moved, days_late, launch: launch_of(changed) })
+    }
+
     tasks = changed
   }
 
