@@ -1,6 +1,7 @@
 #!/usr/bin/env python3
 """Gives the built server the largest plan that it allows, revises many tasks at once, kills it,
-checks that the ledger still adds up, and takes the revisions back."""
+checks that the ledger still adds up, and takes the revisions back. Then it has the summary count
+hundreds of entries again."""
 import json
 import urllib.error
 from concurrent.futures import ThreadPoolExecutor
@@ -17,9 +18,9 @@ def add_task(project, prerequisites):
     return call("planning/add", id=project, details=details)
 
 
-def shorten(project, task):
-    seen = {"task_id": task, "days": DAYS}
-    return call("revisions/revise", id=project, seen=seen, days=DAYS - 2, reason="x" * 500)
+def revise(project, task, was, days):
+    seen = {"task_id": task, "days": was}
+    return call("revisions/revise", id=project, seen=seen, days=days, reason="x" * 500)
 
 
 def take_back(project, number):
@@ -45,7 +46,8 @@ with server():
 
     promise(project)
     with ThreadPoolExecutor(4) as pool:
-        assert list(pool.map(lambda task: shorten(project, task), tasks[:40])) == [-2] * 40
+        moves = list(pool.map(lambda task: revise(project, task, DAYS, DAYS - 2), tasks[:40]))
+    assert moves == [-2] * 40
 
 with server():
     forecast = call("overview/get", id=project)["forecast"]
@@ -72,3 +74,20 @@ with server():
     summary = call("overview/get", id=project)
     assert summary["forecast"]["days_late"] == 0
     assert [line["moved"] for line in summary["latest_moves"]] == [-DAYS, DAYS]
+
+    # The last two tasks run side by side, so the last one's length only matters under the mistake.
+    last = summary["forecast"]["tasks"][-1]["task"]
+    was = {key: last[key] for key in details}
+    now = {**was, "prerequisites": [n for n in was["prerequisites"] if n != tasks[-2]]}
+    change = {"was": was, "now": now}
+    call("planning/update", id=project, task_id=tasks[-1], details=change, reason="Side by side")
+    before_mistake = call("overview/get", id=project)
+    assert revise(project, tasks[-2], DAYS, 1) == 0
+    mistake = call("ledger/lines", id=project)["lines"][-1]["number"]
+    for _ in range(200):
+        assert revise(project, tasks[-1], DAYS, 9) == 9 - DAYS
+        assert revise(project, tasks[-1], 9, DAYS) == DAYS - 9
+    assert take_back(project, mistake) == 0
+    summary = call("overview/get", id=project)
+    assert all(summary[part] == before_mistake[part] for part in ["totals", "latest_moves"])
+    assert call("ledger/lines", id=project, task_id=tasks[-1])["effect"] == -DAYS
