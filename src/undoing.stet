@@ -5,6 +5,8 @@ import ./entry { Entry, Relink, Replaced }
 
 // What an entry has to save besides its change, so that `undo` can work from it.
 pub fn replaced_by(change: Change, was: [Task], now: [Task]) -> Replaced? {
+  claim (result is not none) == (change is :relinked(_, _) | :dropped(_))
+
   if change is not :relinked(_, _) | :dropped(_) { return none }
 
   var relinks = List<Relink>(), dropped: Task? = none
