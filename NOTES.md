@@ -16,7 +16,7 @@ Anyone with an account can start a project, and is its manager. Roles belong to 
 
 1. Only a task's owner or a manager can revise it.
 2. The recorded slips and recoveries add up exactly to the launch's distance from its promised date, even when two owners report at once.
-3. A delay that leaves the launch unmoved is never blamed. Each entry records just how far its own change moved the launch.
+3. A delay that leaves the launch unmoved is never blamed. Each entry records just how far its own change moved the launch. The summary judges that without the revisions that were taken back.
 4. A revision is never charged more days than the task grew by, or credited with more than it shrank by. Adding or dropping a task moves the launch by at most its length plus its wait, which is the days that its date holds it beyond its prerequisites, or beyond the project's start.
 5. Once there's a promise, no length, date or prerequisite changes without one entry, which names the task, its owner and whoever changed it, and says just what changed. Time passing makes none.
 6. A promise is the plan as it stood when it was made. It's never changed or deleted, and nor is an entry in the ledger.

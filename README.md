@@ -2,7 +2,7 @@
 
 A project forecast that records which task cost the launch each lost day, and which won days back.
 
-A **manager** puts people on a project's team, enters its tasks, and fixes the plan as the promise. If she adds work later, she says which tasks it holds up, and it's charged the days that it costs. She can give any task a "not before" date. **Owners** revise a task's length or its last day, and finish it on the day that it really ended. They see the dates and the cost before they save, and have 24 hours to take back a mistyped revision. **Sponsors** see the forecast, the chain of tasks that controls it, what overdue work would mean for it, and a ledger of every day lost and won back, with the reasons. [NOTES.md](NOTES.md) has the rules.
+A **manager** puts people on a project's team, enters its tasks, and fixes the plan as the promise. If she adds work later, she says which tasks it holds up, and it's charged the days that it costs. She can give any task a "not before" date. **Owners** revise a task's length or its last day, and finish it on the day that it really ended. They see the dates and the cost before they save, and have 24 hours to take back a mistyped revision, after which the summary reads as if it had never been made. **Sponsors** see the forecast, the chain of tasks that controls it, what overdue work would mean for it, and a ledger of every day lost and won back, with the reasons. [NOTES.md](NOTES.md) has the rules.
 
     stet run --watch       # serves it at http://127.0.0.1:8081, and prints each mail that it would send
     stet test --scripts    # needs Node 22.15 or later, Python 3 and Chromium
@@ -26,6 +26,10 @@ An older server's accounts keep working. If it has no admin to invite more, set 
 - **Invited people are trusted.** There's no quota, so one account can fill the server, and being put on a team needs no consent.
 - **Admins get nothing in a project,** and can't appoint its manager. If its only manager leaves, nobody can take over.
 - **Managers are trusted** to rename people and tasks, and to reassign tasks, without an entry.
+- **A disabled manager still counts as one,** so the Team screen may not warn that nobody could take over.
+- **A mistyped "not before" date can't be taken back.** It can be corrected, but both moves stay in the summary.
+- **A draft can move a finished task,** even into the future, and be promised like that.
+- **An older revision's take-back can leave days with its own task,** though another task slipped. That happens only if the revision is followed by a drop or a change of prerequisites that an older release saved, without recording what it replaced.
 
 ## What's proved, and what's tested
 These are **proved** for every mutation, and are also checked as each change is saved:
@@ -58,13 +62,13 @@ These are **proved** of the functions that work them out:
 - Each task starts on its date or just as the last of its prerequisites ends, whichever is later, and the launch is when the last task ends.
 - Each task in the controlling chain waits for the one before, and their lengths add up to the days from the chain's start to the launch.
 - For the overdue notice, finished tasks stay put, and each other task ends as soon as its plan, today and its prerequisites allow. The notice's launch is never before the forecast's, or before today while a task is unfinished. That it's no later than the last of those ends is only tested.
-- The forecast's summary counts nothing for a revision that was taken back, and counts any other change at the days in its entry. If that doesn't add up to the days late, the difference is counted against take-backs. That can happen when other tasks changed before a mistake was taken back.
+- The forecast's summary counts nothing for a revision that was taken back. It counts any other change at the days in its entry, unless that was made between such a revision and its take-back.
 - A new task holds up just the tasks that were chosen, in a draft too, and never brings the launch forward.
 - Signing up without an invitation is always refused, and makes no account and sends no code.
 - Sorting a plan by its prerequisites loses no task, and fails only if they can't all be met.
 
 **Where the proofs stop.**
-- They don't say that the right task is blamed for days that a take-back leaves over, and it may not be. A slip that's reported while another task's mistake stands can be counted against that task, or later against a third. [REVIEWS.md](REVIEWS.md) has the cases.
+- They don't say what the summary counts for a change that was made while a mistake stood, or that it counts nothing for the take-back itself. Both are only tested, so a slip there would still add up, but blame the wrong task.
 - They take Stet's store and sign-in at their word, including that changes are saved one at a time.
 - They say nothing of a call that panics or runs out of memory.
 - They rely on the saved plans being in order and the sums being right (src/valid.stet). That's proved of each change, and **checked at a start** for rows that another release saved. Nothing checks afterward what an older entry says.
@@ -72,18 +76,18 @@ These are **proved** of the functions that work them out:
 
 The rest is **only tested.** That includes:
 - **Changes:** that a permitted one is accepted and saved as it was asked for, and that a promise or a deletion is of the draft that was shown.
-- **Dates:** which are working days, have passed or are in the future; the length that a last day comes to; slack; and when a project is "At risk".
-- **Refusals:** of a last day, of a cut into the past, of a finish, of an edit that wouldn't move a finished task, of a name that another task or teammate has, and of an invitation to an address that no team would take. Also that a stranger's writes give nothing away.
+- **Dates:** which are working days, have passed or are in the future; the length that a last day comes to; slack; the date that a form offers; and when a project is "At risk".
+- **Refusals:** of a last day, of a cut into the past, of a finish, of an edit that wouldn't move a finished task, of a name that's blank or that another task or teammate has, of a form with a name that wasn't picked, and of an invitation to an address that no team would take. Also that a stranger's writes give nothing away.
 - **Take-backs:** who is offered one, which lines are marked as taken back, and that the summary finds the right revision by its number.
-- **What's shown:** that a line has its saved entry's days, task, owner and reason; one task's history and its sum; the order of the totals; the list of projects; and all that the screens and the download show.
+- **What's shown:** that a line has its saved entry's days, task, owner and reason; one task's history, its sum and its effect on the launch; the order of the totals; the list of projects; and all that the screens and the download show.
 
-The rules about an account's name, address and archive, and that only staff or an admin add an account, are **checked on every save,** and tested, but not proved.
+The rules about an account's name, address and archive, and that only staff or an admin add an account, are **checked on every save,** and tested, but not proved. So is the rule that undoing a new entry gives the schedule as it was, which the summary relies on.
 
-One scene draws a plan and then a history of additions that may hold up other tasks, drops, relinks, dates, new owners, revisions, take-backs, finishes and reopenings, by everyone on the team, as weeks go by. Another draws revisions and take-backs close together. Each compares what the server accepts and shows with a plain model. There are also scenes for several people reporting at once, screens that are out of date, lost replies, crashes and strangers. The scripts in test/ give the built server the largest plan, with dates and without, and a ledger of 120 MB, which grows to twice that between a revision and its take-back. A read still goes through the figures of every entry, so it slows as a ledger grows.
+One scene draws a plan and then a history of additions that may hold up other tasks, drops, relinks, dates, new owners, revisions, take-backs, finishes and reopenings, by everyone on the team, as weeks go by. Another draws revisions and take-backs close together, and a third draws every kind of change while mistakes stand. Each compares what the server accepts and shows with a plain model. There are also scenes for several people reporting at once, screens that are out of date, lost replies, crashes and strangers. The scripts in test/ give the built server the largest plan, with dates and without, and a ledger of 120 MB, which grows to twice that between a revision and its take-back. A read still goes through the figures of every entry, so it slows as a ledger grows. The forecast and a task's screen also measure the plan again for each entry that was made while a mistake stood. On the densest plan, 2,000 of those add about 0.4 s.
 
 ## Reading the code
 - share/ has the plan, the schedule, the calendar and what overdue work would mean, as plain functions that both sides use.
-- src/ is the server. Start with project.stet and rules.stet, then access.stet, and `record` in ledger.stet. planning.stet adds, edits and drops tasks, revisions.stet revises and finishes them, take_backs.stet undoes a revision, and causes.stet judges whether an entry is true. counting.stet leaves what was taken back out of the summary. The tests share the project in cast.tests.
+- src/ is the server. Start with project.stet and rules.stet, then access.stet, and `record` in ledger.stet. planning.stet adds, edits and drops tasks, revisions.stet revises and finishes them, take_backs.stet undoes a revision, and causes.stet judges whether an entry is true. counting.stet leaves what was taken back out of the summary, by walking a plan (past.stet) back through the entries (undoing.stet). The tests share the project in cast.tests.
 - share/proofs/ and src/proofs/ have lemmas, which a reader can skip.
 - site/ is the page, which starts in site/src/app.stet.
 
