@@ -1,24 +1,16 @@
 // Adding a task that holds others up.
-import calls { ExportCall, Seen }
 import tasks
 import test_tabs { BrowserTab, css }
 import server/scenarios { wait }
-import ./cast { Cast, build, cy_id, design, docs, ship }
+import ./cast { build, design, docs, ship }
 import ./main { play }
 import ./plan_screen { column, fill_in_task, pick_prerequisite }
-import ./planning { TaskDetails }
-import ./projects
 
 with scenarios
 
 fn hold_up(tab: BrowserTab, title: Str) {
   tab.type("Holds up", title)
   tab.click(css("[role=option]", text: title))
-}
-
-fn adding(atlas: Cast, title: Str, days: Int, after: [Int], holds_up: [Int]) -> ExportCall<Int> {
-  details = TaskDetails { title, owner: cy_id, days, prerequisites: after }
-  Server.planning.add(atlas.id, details, "We missed it", holds_up)
 }
 
 test "work that's put into the middle of a chain is charged to itself" with test_tabs {
@@ -53,7 +45,7 @@ test "new work is charged only what it takes beyond the slack" {
   (days, moved, launch) = each((2, 0, "2027-03-24"), (5, 2, "2027-03-26"))
   play(() => {
     atlas = cast.with_promise()
-    _ = atlas.ann.send(adding(atlas, "Proofread", days, [docs], [ship]))
+    _ = atlas.ann.send(atlas.adding("Proofread", days, after: [docs], holds_up: [ship]))
     expect atlas.charges() == ["Proofread {moved}"] and atlas.launch() == launch
   })
 }
@@ -61,7 +53,7 @@ test "new work is charged only what it takes beyond the slack" {
 test "one entry names all the tasks held up, wherever it's shown" with test_tabs {
   play(() => {
     atlas = cast.with_promise()
-    sign_off = atlas.ann.send(adding(atlas, "Sign-off", 2, [design], [build, docs]))
+    sign_off = atlas.ann.send(atlas.adding("Sign-off", 2, after: [design], holds_up: [build, docs]))
     expect atlas.charges() == ["Sign-off 2"] and atlas.launch() == "2027-03-26"
 
     told = "Added to the plan, at 2 days, holding up Build, Docs"
@@ -81,7 +73,7 @@ test "an addition can reorder old work in a draft, but not at the promise's cost
   is_promised = each(false, true)
   play(() => {
     atlas = if is_promised { cast.with_promise() } else { cast.with_plan() }
-    call = adding(atlas, "Check", 1, [build], [docs])
+    call = atlas.adding("Check", 1, after: [build], holds_up: [docs])
     if is_promised {
       expect atlas.refusal(call)
         == "That would cost the launch 8 working days, which is more than this task takes, since it reorders old work. Change the prerequisites of the tasks that it holds up first."
@@ -96,8 +88,9 @@ test "an addition is refused for costing even one day more than its length" {
   play(() => {
     atlas = cast.with_plan()
     _ = atlas.cy.send(atlas.revision(docs, 1))
-    atlas.ann.send(Server.projects.promise(atlas.id, cast.proposal(atlas.ann, atlas.id)))
-    expect atlas.refusal(adding(atlas, "Check", 2, [build], [docs])).contains("3 working days")
+    atlas.ann.send(atlas.promising())
+    expect atlas.refusal(atlas.adding("Check", 2, after: [build], holds_up: [docs]))
+      .contains("3 working days")
   })
 }
 
@@ -106,13 +99,13 @@ test "a new task can't make a circle, or hold up a task that isn't there" {
   play(() => {
     atlas = if is_promised { cast.with_promise() } else { cast.with_plan() }
     for (after, held_up) in [(ship, design), (build, build)] {
-      expect atlas.refusal(adding(atlas, "Loop", 1, [after], [held_up]))
+      expect atlas.refusal(atlas.adding("Loop", 1, after: [after], holds_up: [held_up]))
         == "It would wait for a task that it holds up, so neither could start."
     }
 
     its_own_id = ship + 1
     for held_up in [its_own_id, 99] {
-      expect atlas.refusal(adding(atlas, "Lost", 1, [], [ship, held_up]))
+      expect atlas.refusal(atlas.adding("Lost", 1, holds_up: [ship, held_up]))
         == "A task can only hold up other tasks that are still in the plan."
     }
   })
@@ -127,7 +120,7 @@ test "a held-up task that's dropped while the form is open can be taken off it" 
     hold_up(tab, "Docs")
     hold_up(tab, "Build")
     tab.type("Why", "Legal asked")
-    atlas.ann.send(Server.planning.drop(atlas.id, Seen.of(atlas.task(docs)), "Cut"))
+    atlas.ann.send(atlas.dropping(docs))
     wait(2s)
     expect tab.count(css(".impact p")) == 0
     tab.click("Add to the plan")
@@ -147,7 +140,10 @@ test "of two additions at once that would make a circle, just one is saved" {
   set_time_limit(2m)
   play(() => {
     atlas = cast.with_plan()
-    rivals = [adding(atlas, "One", 1, [build], [docs]), adding(atlas, "Two", 1, [docs], [build])]
+    rivals = [
+      atlas.adding("One", 1, after: [build], holds_up: [docs]),
+      atlas.adding("Two", 1, after: [docs], holds_up: [build]),
+    ]
     statuses =
       simulate(only: [], () => tasks.map_index(2, i => atlas.ann.post_call(rivals[i]).status()))
     expect statuses.sorted() == [200, 400] and atlas.launch() == "2027-04-05"
@@ -159,7 +155,7 @@ test "an addition that races with a revision is charged only what it adds" {
   play(() => {
     atlas = cast.with_promise()
     racers = [
-      (copy atlas.ann, adding(atlas, "Audit", 3, [build], [ship])),
+      (copy atlas.ann, atlas.adding("Audit", 3, after: [build], holds_up: [ship])),
       (copy atlas.cy, atlas.revision(docs, 12)),
     ]
     first = each(0, 1)

@@ -1,4 +1,4 @@
-// The people and the project that the scenes share.
+// The people, the project and the calls that the scenes share.
 import calls { Edit, ExportCall, Seen }
 import time { Date }
 import server/scenarios { TestClient, wait }
@@ -76,7 +76,7 @@ pub fn with_plan() -> Cast {
 
 pub fn with_promise() -> Cast {
   atlas = with_plan()
-  atlas.ann.send(Server.projects.promise(atlas.id, proposal(atlas.ann, atlas.id)))
+  atlas.ann.send(atlas.promising())
   atlas
 }
 
@@ -93,6 +93,8 @@ pub fn contents(client: TestClient, id: Str) -> Seen<Contents> {
     members: client.send(Server.team.list(id)),
   })
 }
+
+// ## Reading it back
 
 pub fn Cast.task(self, task_id: Int) -> Task {
   rows = @sam.send(Server.forecast.get(@id)).tasks
@@ -126,19 +128,45 @@ pub fn Cast.refusal<T: Owned>(self, call: ExportCall<T>) -> Text {
   panic("it was accepted")
 }
 
-// The call that edits a task from the details that it has now.
-pub fn Cast.editing(self, task_id: Int, change: fn(edit TaskDetails)) -> ExportCall<TaskDetails> {
+// ## Calls
+// Each is made from the project as it stands, for anyone to send. A draft needs no reason.
+
+pub fn Cast.promising(self) -> ExportCall<()> { Server.projects.promise(@id, proposal(@ann, @id)) }
+
+pub fn Cast.adding(
+  self,
+  title: Str,
+  days: Int,
+  owner: Int = cy_id,
+  after: [Int] = [],
+  holds_up: [Int] = [],
+  not_before: Date? = none,
+  reason: Reason? = "We missed it",
+) -> ExportCall<Int> {
+  details = TaskDetails { title, owner, days, prerequisites: after, not_before }
+  Server.planning.add(@id, details, reason, holds_up)
+}
+
+pub fn Cast.editing(
+  self,
+  task_id: Int,
+  reason: Reason? = "New plans",
+  change: fn(edit TaskDetails),
+) -> ExportCall<TaskDetails> {
   saved = TaskDetails(@task(task_id))
   var edited = copy saved
   change(edit edited)
-  Server.planning.update(@id, task_id, Edit.of(saved, edited), "New plans")
+  Server.planning.update(@id, task_id, Edit.of(saved, edited), reason)
+}
+
+pub fn Cast.dropping(self, task_id: Int, reason: Reason? = "Cut") -> ExportCall<()> {
+  Server.planning.drop(@id, Seen.of(@task(task_id)), reason)
 }
 
 pub fn Cast.estimate(self, task_id: Int) -> Seen<Estimate> {
   Seen.of(Estimate { task_id, days: @task(task_id).days })
 }
 
-// The call that revises a task from the length that it has now.
 pub fn Cast.revision(self, task_id: Int, days: Int, reason: Str = "Rain") -> ExportCall<Int> {
   Server.revisions.revise(@id, @estimate(task_id), days, reason)
 }
@@ -158,6 +186,13 @@ pub fn Cast.finishing(
   reason: Reason? = none,
 ) -> ExportCall<Int> {
   Server.revisions.finish(@id, @estimate(task_id), last_day, reason)
+}
+
+// ## Steps, and projects that are further on
+
+// Ann has the task wait for just these.
+pub fn Cast.relink(self, task_id: Int, prerequisites: [Int], reason: Reason?) {
+  _ = @ann.send(@editing(task_id, reason, it => { it.prerequisites = prerequisites }))
 }
 
 // Ann finishes each of these on the day that it was due.

@@ -1,9 +1,9 @@
 // A task's "not before" date.
-import calls { ExportCall, Seen }
+import calls { ExportCall }
 import test_tabs { css }
 import time { Date }
 import server/scenarios
-import ./cast { Cast, april, build, cy_id, design, docs, march, ship }
+import ./cast { Cast, april, build, design, docs, march, ship }
 import ./forecast
 import ./main { play }
 import ./plan_screen { column, fill_in_task }
@@ -15,28 +15,18 @@ fn dating(atlas: Cast, task_id: Int, date: Date?) -> ExportCall<TaskDetails> {
   atlas.editing(task_id, it => { it.not_before = date })
 }
 
-fn adding_press(atlas: Cast, date: Date, holds_up: Int) -> ExportCall<Int> {
-  press = TaskDetails {
-    title: "Press",
-    owner: cy_id,
-    days: 1,
-    prerequisites: [build],
-    not_before: date,
-  }
-
-  Server.planning.add(atlas.id, press, "Embargo", [holds_up])
-}
-
 test "a new task is charged for its wait too, and dropping it wins that back" {
   play(() => {
     atlas = cast.with_promise()
     cast.skip_to_march(12)
-    press = atlas.ann.send(adding_press(atlas, april(5), ship))
+    press = atlas.ann.send(
+      atlas.adding("Press", 1, after: [build], holds_up: [ship], not_before: april(5))
+    )
     expect atlas.launch() == "2027-04-08" and atlas.dates(press) == (april(5), april(5))
     expect atlas.lines()[0].change.describe()
       == "Added to the plan, at 1 day, not before Apr 5, 2027, holding up Ship"
 
-    atlas.ann.send(Server.planning.drop(atlas.id, Seen.of(atlas.task(press)), "Lifted"))
+    atlas.ann.send(atlas.dropping(press, "Lifted"))
     expect atlas.charges() == ["Press 11", "Press -11"] and atlas.launch() == "2027-03-24"
   })
 }
@@ -45,7 +35,8 @@ test "a new task can't cost more than its length and its wait" {
   (date, cost) = each((april(5), 18), (march(1), 8))
   play(() => {
     atlas = cast.with_promise()
-    expect atlas.refusal(adding_press(atlas, date, docs)).starts_with(
+    press = atlas.adding("Press", 1, after: [build], holds_up: [docs], not_before: date)
+    expect atlas.refusal(press).starts_with(
       "That would cost the launch {cost} working days, which is more than this task takes and waits"
     )
   })

@@ -1,5 +1,5 @@
 // Promising a draft and deleting it can't be undone, so each has to be of the draft that was shown.
-import calls { Edit, Seen }
+import calls { Edit }
 import test_tabs
 import time { Date }
 import server/scenarios { wait }
@@ -7,7 +7,7 @@ import ../share/calendar { Calendar }
 import ./cast { Cast, bo_id, design, docs }
 import ./home
 import ./main { play }
-import ./planning { TaskDetails, relink }
+import ./planning { TaskDetails }
 import ./projects { Settings }
 import ./team
 
@@ -21,12 +21,11 @@ fn set_settings(atlas: Cast, settings: Settings) {
 test "a calendar that has changed isn't promised unseen, even if its launch is the same" {
   play(() => {
     atlas = cast.with_plan()
-    seen = cast.proposal(atlas.ann, atlas.id)
+    promising = atlas.promising()
     calendar = Calendar { start: Date { year: 2027, month: 3, day: 7 }, workweek: :every_day }
     set_settings(atlas, Settings { name: "Atlas", calendar })
     expect atlas.launch() == "2027-03-24"
-    expect atlas.ann.send(Server.projects.promise(atlas.id, seen)) fails e
-      and e.code == "changed_elsewhere"
+    expect atlas.ann.send(promising) fails e and e.code == "changed_elsewhere"
   })
 }
 
@@ -36,12 +35,7 @@ test "a draft that was shown empty isn't deleted with the tasks that it has gain
     tab = atlas.ann.open_tab("/projects/{atlas.id}/plan")
     tab.click("Settings")
     tab.click("Delete draft")
-    _ = atlas.ann.send(Server.planning.add(atlas.id, TaskDetails {
-      title: "Dig",
-      owner: bo_id,
-      days: 3,
-    }))
-
+    _ = atlas.ann.send(atlas.adding("Dig", 3, owner: bo_id))
     wait(2s)
     tab.click("Delete")
     expect atlas.bo.send(Server.home.cards()).size == 1
@@ -78,13 +72,10 @@ fn change_draft(atlas: Cast, meanwhile: Meanwhile) {
     }
     :new_task => _ = ann.send(Server.planning.add(id, TaskDetails { ..saved, title: "Party" }))
     :length => _ = cy.send(atlas.revision(docs, 8))
-    :links => relink(atlas, docs, [])
-    :owner => {
-      reassigned = Edit.of(saved, TaskDetails { ..saved, owner: bo_id })
-      _ = ann.send(Server.planning.update(id, docs, reassigned))
-    }
+    :links => atlas.relink(docs, [], reason: none)
+    :owner => _ = ann.send(atlas.editing(docs, reason: none, it => { it.owner = bo_id }))
     :finished => atlas.finish_on_time([design])
-    :dropped => ann.send(Server.planning.drop(id, Seen.of(atlas.task(docs))))
+    :dropped => ann.send(atlas.dropping(docs, reason: none))
     :renamed => set_settings(atlas, cast.settings("Zeus"))
     :team => _ = ann.send(Server.team.add(id, cast.person("Di", :sponsor)))
   }
@@ -116,7 +107,7 @@ test "the server refuses those itself, for a screen that hasn't heard of the cha
     atlas = cast.with_plan()
     if meanwhile is :finished { cast.skip_to_march(5) }
     call = match decision {
-      :promise => Server.projects.promise(atlas.id, cast.proposal(atlas.ann, atlas.id))
+      :promise => atlas.promising()
       :delete => Server.projects.delete(atlas.id, cast.contents(atlas.ann, atlas.id))
     }
 

@@ -1,13 +1,11 @@
 // Finishing a task, and what that protects it from.
-import calls { Seen }
+import calls
 import tasks
 import test_tabs { css }
 import time { Date }
 import server/scenarios { kill, start }
 import ./cast { Cast, build, cy_id, design, docs, march, ship }
 import ./main { play }
-import ./planning { TaskDetails }
-import ./projects
 import ./revisions
 
 with scenarios
@@ -96,11 +94,7 @@ test "a task that's finished just as it's held up either waits, or stays put" {
   play(() => {
     atlas = cast.with_promise()
     cast.skip_to_march(5)
-    audit = TaskDetails { title: "Audit", owner: cy_id, days: 1 }
-    rivals = [
-      atlas.finishing(design, march(5)),
-      Server.planning.add(atlas.id, audit, "Legal asked", [design]),
-    ]
+    rivals = [atlas.finishing(design, march(5)), atlas.adding("Audit", 1, holds_up: [design])]
     statuses = simulate(
       only: [],
       () => tasks.map_index(2, i => atlas.ann.post_call(rivals[(first + i) % 2]).status()),
@@ -121,15 +115,14 @@ fn with_build_finished() -> Cast {
 test "a finished task can be renamed or reassigned, and nothing else" {
   play(() => {
     atlas = with_build_finished()
-    audit = TaskDetails { title: "Audit", owner: cy_id, days: 1 }
     for refusal in [
       atlas.refusal(atlas.revision(build, 12)),
       atlas.refusal(atlas.revision_to(build, march(24))),
       atlas.refusal(atlas.finishing(build, march(22), "Again")),
-      atlas.refusal(Server.planning.drop(atlas.id, Seen.of(atlas.task(build)), "Cut")),
+      atlas.refusal(atlas.dropping(build)),
       atlas.refusal(atlas.editing(build, it => { it.not_before = march(1) })),
       atlas.refusal(atlas.editing(build, it => { it.prerequisites = [] })),
-      atlas.refusal(Server.planning.add(atlas.id, audit, "Legal asked", [build])),
+      atlas.refusal(atlas.adding("Audit", 1, holds_up: [build])),
     ] {
       expect refusal == "“Build” is finished, so it would have to be reopened first."
     }
@@ -144,13 +137,12 @@ test "no change to another task can move a finished one, until it's reopened" {
   play(() => {
     atlas = with_build_finished()
     atlas.ann.send(Server.revisions.reopen(atlas.id, design))
-    audit = TaskDetails { title: "Audit", owner: cy_id, days: 1 }
     for refusal in [
       atlas.refusal(atlas.revision(design, 20)),
       atlas.refusal(atlas.finishing(design, march(4), "Sooner")),
-      atlas.refusal(Server.planning.drop(atlas.id, Seen.of(atlas.task(design)), "Cut")),
+      atlas.refusal(atlas.dropping(design)),
       atlas.refusal(atlas.editing(design, it => { it.not_before = march(2) })),
-      atlas.refusal(Server.planning.add(atlas.id, audit, "Legal asked", [design])),
+      atlas.refusal(atlas.adding("Audit", 1, holds_up: [design])),
     ] {
       expect refusal
         == "That would move “Build”, which is finished. It would have to be reopened first."
@@ -171,7 +163,7 @@ fn with_only_ship_finished() -> Cast {
     (it.days, it.prerequisites) = (3, [build, docs])
   }))
 
-  atlas.ann.send(Server.projects.promise(atlas.id, cast.proposal(atlas.ann, atlas.id)))
+  atlas.ann.send(atlas.promising())
   atlas
 }
 
@@ -181,7 +173,7 @@ test "a mark that's ahead of its prerequisites stands, and stops only what would
     expect atlas.task(ship).is_finished and atlas.launch() == "2027-03-24"
     expect atlas.refusal(atlas.revision(build, each(12, 9))).contains("would move “Ship”")
     expect atlas.cy.send(atlas.revision(docs, 8)) == 0
-    atlas.ann.send(Server.planning.drop(atlas.id, Seen.of(atlas.task(docs)), "Cut"))
+    atlas.ann.send(atlas.dropping(docs))
     atlas.bo.send(Server.revisions.reopen(atlas.id, ship))
     expect atlas.bo.send(atlas.revision(build, 12)) == 2
   })

@@ -12,7 +12,6 @@ import ./main { play }
 import ./model { Model, Person }
 import ./overview
 import ./planning { TaskDetails }
-import ./projects
 import ./revisions { Estimate }
 import ./take_backs
 
@@ -67,7 +66,7 @@ test "the server agrees with a plain model, whoever changes whatever" (
     for task in planned { _ = add(atlas, edit plain, :ann, task) }
     for step in drafted { play_step(atlas, edit plain, step) }
     expect add(atlas, edit plain, :ann, NewTask { ..planned[0], owner: :bo, holds_up: [none; 2] })
-    atlas.ann.send(Server.projects.promise(atlas.id, cast.proposal(atlas.ann, atlas.id)))
+    atlas.ann.send(atlas.promising())
     plain.promised = plain.tasks
     for step in promised {
       let_time_pass(edit atlas, edit plain, step.later_by)
@@ -165,7 +164,7 @@ fn promised_plan(atlas: Cast, planned: [NewTask]) -> Model {
   var plain = Model {}
   for task in planned { _ = add(atlas, edit plain, :ann, task) }
   expect add(atlas, edit plain, :ann, NewTask { ..planned[0], owner: :bo, holds_up: [none; 2] })
-  atlas.ann.send(Server.projects.promise(atlas.id, cast.proposal(atlas.ann, atlas.id)))
+  atlas.ann.send(atlas.promising())
   plain.promised = plain.tasks
   plain
 }

@@ -1,11 +1,8 @@
-import calls { Edit, Seen }
 import test_tabs { css }
 import server/scenarios { becomes_true, wait }
-import ./cast { Cast, bo_id, build, cy_id, design, docs, ship }
+import ./cast { Cast, bo_id, build, design, docs, ship }
 import ./main { play }
 import ./plan_screen { column }
-import ./planning { TaskDetails, relink }
-import ./projects
 
 with scenarios
 
@@ -16,11 +13,9 @@ test "nothing is recorded before the promise" {
 test "adding, relinking and dropping a task are each recorded against it" {
   play(() => {
     atlas = cast.with_promise()
-    Cast { id, ann, .. } = atlas
-    audit = TaskDetails { title: "Audit", owner: cy_id, days: 5, prerequisites: [build] }
-    audit_id = ann.send(Server.planning.add(id, audit, "Legal asked"))
-    relink(atlas, ship, [docs, audit_id], "It has to pass first")
-    ann.send(Server.planning.drop(id, Seen.of(atlas.task(design)), "We have last year's"))
+    audit_id = atlas.ann.send(atlas.adding("Audit", 5, after: [build], reason: "Legal asked"))
+    atlas.relink(ship, [docs, audit_id], "It has to pass first")
+    atlas.ann.send(atlas.dropping(design, "We have last year's"))
 
     recorded = atlas.lines()
     expect recorded.map(it => "{it.title} ({it.owner}) {it.moved} {it.days_late} {it.launch}")
@@ -35,7 +30,7 @@ test "adding, relinking and dropping a task are each recorded against it" {
 test "a change that has no reason isn't saved" {
   play(() => {
     atlas = cast.with_promise()
-    expect relink(atlas, build, [docs]) fails e and "{e}".contains("say why")
+    expect atlas.relink(build, [docs], reason: none) fails e and "{e}".contains("say why")
     expect atlas.launch() == "2027-03-24" and atlas.lines().is_empty()
   })
 }
@@ -43,18 +38,12 @@ test "a change that has no reason isn't saved" {
 test "an edit can rename or reassign a promised task with no entry, but can't change its length" {
   play(() => {
     atlas = cast.with_promise()
-    Cast { id, ann, .. } = atlas
-    saved = TaskDetails(atlas.task(docs))
-    longer = Edit.of(saved, TaskDetails { ..saved, days: 8 })
-    expect ann.send(Server.planning.update(id, docs, longer)) fails e
+    expect atlas.ann.send(atlas.editing(docs, reason: none, it => { it.days = 8 })) fails e
       and e.message.contains("recorded as a revision")
 
-    _ = ann.send(Server.planning.update(id, docs, Edit.of(saved, TaskDetails {
-      ..saved,
-      title: "Manual",
-      owner: bo_id,
-    })))
-
+    relabeling =
+      atlas.editing(docs, reason: none, it => { (it.title, it.owner) = ("Manual", bo_id) })
+    _ = atlas.ann.send(relabeling)
     expect atlas.task(docs).title == "Manual" and atlas.lines().is_empty()
   })
 }
@@ -62,12 +51,9 @@ test "an edit can rename or reassign a promised task with no entry, but can't ch
 test "a promised plan keeps its last task" {
   play(() => {
     atlas = cast.with_promise()
-    for task_id in [design, build, docs] {
-      atlas.ann.send(Server.planning.drop(atlas.id, Seen.of(atlas.task(task_id)), "Cut"))
-    }
+    for task_id in [design, build, docs] { atlas.ann.send(atlas.dropping(task_id)) }
 
-    expect atlas.ann.send(Server.planning.drop(atlas.id, Seen.of(atlas.task(ship)), "Cut")) fails e
-      and e.message.contains("the only task")
+    expect atlas.ann.send(atlas.dropping(ship)) fails e and e.message.contains("the only task")
   })
 }
 
@@ -107,7 +93,7 @@ test "an empty ledger says why it's empty" with test_tabs {
     atlas = cast.with_plan()
     tab = atlas.sam.open_tab("/projects/{atlas.id}/ledger")
     expect tab.is_visible("The ledger opens once the plan is fixed as the promise.")
-    atlas.ann.send(Server.projects.promise(atlas.id, cast.proposal(atlas.ann, atlas.id)))
+    atlas.ann.send(atlas.promising())
     expect becomes_true(15s, () => tab.is_visible("The schedule hasn't changed since the promise."))
   })
 }
@@ -120,16 +106,16 @@ test "a ledger that's too long for one reply is shown in parts, with its totals 
     Cast { id, ann, .. } = atlas
     chores = List.filled_by(100, n => {
       title = "{n.zero_pad(2)}{"😀".repeat(98)}"
-      ann.send(Server.planning.add(id, TaskDetails { title, owner: bo_id, days: 1 }))
+      ann.send(atlas.adding(title, 1, owner: bo_id))
     })
 
-    ann.send(Server.projects.promise(id, cast.proposal(ann, id)))
+    ann.send(atlas.promising())
     expect atlas.bo.send(atlas.revision(ship, 7)) == 4
 
     // Each of these takes just over 40,000 bytes, so 50 fill a reply.
     for _ in 0..26 {
-      relink(atlas, ship, copy chores + [build, docs], "x".repeat(300))
-      relink(atlas, ship, [build, docs], "x".repeat(300))
+      atlas.relink(ship, copy chores + [build, docs], "x".repeat(300))
+      atlas.relink(ship, [build, docs], "x".repeat(300))
     }
 
     tab = atlas.sam.open_tab("/projects/{id}/ledger")

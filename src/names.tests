@@ -97,8 +97,7 @@ test "the blank Braille character makes no new name, and isn't one by itself" {
       ("Build\u{2800}", "Another task already has that name."),
       ("\u{2800}", "Enter a name of up to 100 characters."),
     ] {
-      added = TaskDetails { title, owner: cy_id, days: 1 }
-      expect atlas.refusal(Server.planning.add(id, added, "More work")) == refusal
+      expect atlas.refusal(atlas.adding(title, 1)) == refusal
       expect atlas.refusal(atlas.editing(docs, it => { it.title = title })) == refusal
     }
 

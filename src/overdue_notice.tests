@@ -3,7 +3,6 @@ import test_tabs { css }
 import server/scenarios
 import ./cast { Cast, bo_id, build, design, docs, ship }
 import ./main { play }
-import ./planning { TaskDetails }
 
 with scenarios
 
@@ -78,11 +77,7 @@ test "the notice names five tasks at most, and has no distance in a draft" with 
   play(() => {
     atlas = cast.with_team()
     for title in ["A", "B", "C", "D", "E", "F", "G"][..count] {
-      _ = atlas.ann.send(Server.planning.add(atlas.id, TaskDetails {
-        title,
-        owner: bo_id,
-        days: 1,
-      }))
+      _ = atlas.ann.send(atlas.adding(title, 1, owner: bo_id))
     }
 
     cast.skip_to_march(3)

@@ -1,9 +1,7 @@
-import calls { Edit, Seen }
 import test_tabs { css }
 import server/scenarios { becomes_true, wait }
 import ./cast { build, design, docs, ship }
 import ./main { play }
-import ./planning { TaskDetails }
 
 with scenarios
 
@@ -55,13 +53,8 @@ test "the forecast follows a revision, and blames nobody for using up their slac
 test "a task's total follows a rename, and outlasts the task" with test_tabs {
   play(() => {
     atlas = cast.with_history()
-    saved = TaskDetails(atlas.task(docs))
-    _ = atlas.ann.send(Server.planning.update(atlas.id, docs, Edit.of(saved, TaskDetails {
-      ..saved,
-      title: "Manual",
-    })))
-
-    atlas.ann.send(Server.planning.drop(atlas.id, Seen.of(atlas.task(build)), "We'll buy one"))
+    _ = atlas.ann.send(atlas.editing(docs, reason: none, it => { it.title = "Manual" }))
+    atlas.ann.send(atlas.dropping(build, "We'll buy one"))
     tab = atlas.sam.open_tab("/projects/{atlas.id}")
     expect tab.texts(css(".totals .title")) == ["Manual", "Build (dropped)", "Ship"]
     expect tab.texts(css(".entries p"))

@@ -1,11 +1,10 @@
-import calls { Edit, Seen }
+import calls { Edit }
 import test_tabs { BrowserTab, css }
 import time { Date }
 import server/scenarios { wait }
 import ./cast { build, docs, ship }
 import ./home
 import ./main { play }
-import ./planning { relink }
 import ./projects
 
 with scenarios
@@ -62,8 +61,8 @@ test "a project that's under way and early has its tasks by date, and its promis
     var last_week = cast.settings("Atlas")
     last_week.calendar.start = Date { year: 2027, month: 2, day: 22 }
     _ = atlas.ann.send(Server.projects.update(atlas.id, Edit.of(cast.settings("Atlas"), last_week)))
-    atlas.ann.send(Server.projects.promise(atlas.id, cast.proposal(atlas.ann, atlas.id)))
-    relink(atlas, ship, [], "It went first")
+    atlas.ann.send(atlas.promising())
+    atlas.relink(ship, [], "It went first")
     atlas.finish_on_time([ship])
 
     tab = atlas.bo.open_tab("/projects/{atlas.id}/plan")
@@ -179,7 +178,7 @@ test "a prerequisite that's dropped while a task is being added can be taken off
     tab = atlas.ann.open_tab("/projects/{atlas.id}/plan")
     fill_in_task(tab, "Audit", 5)
     pick_prerequisite(tab, "Docs")
-    atlas.ann.send(Server.planning.drop(atlas.id, Seen.of(atlas.task(docs))))
+    atlas.ann.send(atlas.dropping(docs, reason: none))
     wait(2s)
     tab.click("Add to the plan")
     expect tab.is_visible("A task can only wait for other tasks that are still in the plan.")

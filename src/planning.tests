@@ -5,19 +5,13 @@ import ./team { Member }
 
 with scenarios
 
-pub fn relink(atlas: Cast, task_id: Int, prerequisites: [Int], reason: Reason? = none) {
-  saved = TaskDetails(atlas.task(task_id))
-  change = Edit.of(saved, TaskDetails { ..saved, prerequisites })
-  _ = atlas.ann.send(Server.planning.update(atlas.id, task_id, change, reason))
-}
-
 test "the forecast follows the plan, even when a task waits for one that was added later" {
   play(() => {
     atlas = cast.with_plan()
     expect atlas.launch() == "2027-03-24"
-    relink(atlas, build, [docs, docs])
+    atlas.relink(build, [docs, docs], reason: none)
     expect atlas.launch() == "2027-04-02" and atlas.task(build).prerequisites == [docs]
-    atlas.ann.send(Server.planning.drop(atlas.id, Seen.of(atlas.task(docs))))
+    atlas.ann.send(atlas.dropping(docs, reason: none))
     expect atlas.launch() == "2027-03-24" and atlas.task(build).prerequisites == [design]
   })
 }
@@ -25,9 +19,10 @@ test "the forecast follows the plan, even when a task waits for one that was add
 test "a task can't wait for itself, or for one that isn't there" {
   play(() => {
     atlas = cast.with_plan()
-    expect relink(atlas, design, [ship]) fails e and "{e}".contains("so neither could start")
+    expect atlas.relink(design, [ship], reason: none) fails e
+      and "{e}".contains("so neither could start")
     for wanted in [design, 99] {
-      expect relink(atlas, design, [wanted]) fails e
+      expect atlas.relink(design, [wanted], reason: none) fails e
         and "{e}".contains("can only wait for other tasks")
     }
   })
@@ -71,7 +66,7 @@ test "only a manager adds, edits or drops a task, even one that's someone's own"
       expect other.send(
         Server.planning.update(id, build, Edit.of(TaskDetails(task), renamed))
       ) fails e and e.kind is :forbidden
-      expect other.send(Server.planning.drop(id, Seen.of(task))) fails e and e.kind is :forbidden
+      expect other.send(atlas.dropping(build)) fails e and e.kind is :forbidden
     }
   })
 }
@@ -79,10 +74,9 @@ test "only a manager adds, edits or drops a task, even one that's someone's own"
 test "a task that has changed isn't dropped from a screen that's behind" {
   play(() => {
     atlas = cast.with_plan()
-    seen = Seen.of(atlas.task(docs))
-    relink(atlas, docs, [])
-    expect atlas.ann.send(Server.planning.drop(atlas.id, seen)) fails e
-      and e.code == "changed_elsewhere"
+    dropping = atlas.dropping(docs)
+    atlas.relink(docs, [], reason: none)
+    expect atlas.ann.send(dropping) fails e and e.code == "changed_elsewhere"
   })
 }
 

@@ -1,11 +1,10 @@
 import test_tabs { css, open_tab }
 import server/scenarios { wait }
-import ./account { join_by_form, joined, signed_in }
+import ./account { join_by_form, joined }
 import ./cast { Cast }
 import ./forecast
 import ./home
 import ./main { play }
-import ./planning { relink }
 
 with scenarios
 
@@ -27,12 +26,12 @@ test "whoever starts a project manages it, and nobody else has it listed" with t
 
 test "only a manager can change the settings, fix the promise or delete a draft" {
   play(() => {
-    Cast { id, ann, bo, sam, .. } = cast.with_plan()
+    atlas = cast.with_plan()
+    Cast { id, ann, bo, sam, .. } = atlas
     renamed = Edit.of(cast.settings("Atlas"), cast.settings("Zeus"))
     for other in [bo, sam] {
       expect other.send(Server.projects.update(id, renamed)) fails e and e.kind is :forbidden
-      expect other.send(Server.projects.promise(id, cast.proposal(other, id))) fails e
-        and e.kind is :forbidden
+      expect other.send(atlas.promising()) fails e and e.kind is :forbidden
       expect other.send(Server.projects.delete(id, cast.contents(ann, id))) fails e
         and e.kind is :forbidden
     }
@@ -44,9 +43,10 @@ test "only a manager can change the settings, fix the promise or delete a draft"
 
 test "a promise is made once, and then only the project's name can change" {
   play(() => {
-    Cast { id, ann, .. } = cast.with_promise()
+    atlas = cast.with_promise()
+    Cast { id, ann, .. } = atlas
     expect ann.send(Server.forecast.get(id)).promised == Date.of(2027, 3, 24)
-    expect ann.send(Server.projects.promise(id, cast.proposal(ann, id))) fails e
+    expect ann.send(atlas.promising()) fails e
       and e.message == "The promise has already been fixed."
     expect ann.send(Server.projects.delete(id, cast.contents(ann, id))) fails e
       and e.message.contains("can't be deleted")
@@ -63,8 +63,8 @@ test "a promise is made once, and then only the project's name can change" {
 
 test "an empty plan can't be promised" {
   play(() => {
-    Cast { id, ann, .. } = cast.with_team()
-    expect ann.send(Server.projects.promise(id, cast.proposal(ann, id))) fails e
+    atlas = cast.with_team()
+    expect atlas.ann.send(atlas.promising()) fails e
       and e.message == "Add a task before you fix the promise."
   })
 }
@@ -72,17 +72,17 @@ test "an empty plan can't be promised" {
 test "a plan that has changed isn't promised unseen, even if its date is the same" {
   play(() => {
     atlas = cast.with_plan()
-    seen = cast.proposal(atlas.ann, atlas.id)
-    relink(atlas, cast.docs, [])
-    expect atlas.ann.send(Server.projects.promise(atlas.id, seen)) fails e
-      and e.code == "changed_elsewhere"
+    promising = atlas.promising()
+    atlas.relink(cast.docs, [], reason: none)
+    expect atlas.ann.send(promising) fails e and e.code == "changed_elsewhere"
   })
 }
 
 test "a launch can be promised until its day is over everywhere" {
   (hours, is_too_late) = each((2, false), (4, true))
   play(() => {
-    Cast { id, ann, .. } = cast.with_plan()
+    atlas = cast.with_plan()
+    Cast { id, ann, .. } = atlas
 
     // This ends on February 28, and a scene starts at 09:00 UTC on March 1.
     calendar = Calendar { start: Date { year: 2027, month: 2, day: 11 }, workweek: :every_day }
@@ -92,7 +92,7 @@ test "a launch can be promised until its day is over everywhere" {
     })))
 
     wait(1h * hours)
-    reply = ann.post_call(Server.projects.promise(id, cast.proposal(ann, id)))
+    reply = ann.post_call(atlas.promising())
     expect reply.contains("That launch date has already passed.") == is_too_late
     expect ann.send(Server.projects.heading(id)).is_promised != is_too_late
   })

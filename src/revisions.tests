@@ -1,11 +1,10 @@
-import calls { Edit }
+import calls
 import tasks
 import server/scenarios { anonymous, kill, start }
 import ./account { joined, signed_in }
-import ./cast { Cast, build, cy_id, design, docs, ship }
+import ./cast { build, cy_id, design, docs, ship }
 import ./forecast
 import ./main { play }
-import ./planning { TaskDetails }
 
 with scenarios
 
@@ -78,12 +77,7 @@ test "only a task's owner or the manager can revise it, finish it or reopen it" 
 test "the right to revise a task goes with it to its new owner" {
   play(() => {
     atlas = cast.with_promise()
-    saved = TaskDetails(atlas.task(build))
-    _ = atlas.ann.send(Server.planning.update(atlas.id, build, Edit.of(saved, TaskDetails {
-      ..saved,
-      owner: cy_id,
-    })))
-
+    _ = atlas.ann.send(atlas.editing(build, reason: none, it => { it.owner = cy_id }))
     expect atlas.bo.send(atlas.revision(build, 11)) fails e and e.kind is :forbidden
     expect atlas.cy.send(atlas.revision(build, 11)) == 1
   })
@@ -115,7 +109,7 @@ test "a task that's revised and dropped at once gets just one of those, beside a
   set_time_limit(2m)
   play(() => {
     atlas = cast.with_promise()
-    dropping = Server.planning.drop(atlas.id, Seen.of(atlas.task(docs)), "Cut")
+    dropping = atlas.dropping(docs)
     (growing, shrinking) = (atlas.revision(docs, 16), atlas.revision(build, 2))
     first = each(0, 1, 2)
     statuses = simulate(only: [], () => tasks.map_index(3, i => match (first + i) % 3 {

@@ -2,7 +2,6 @@ import test_tabs { BrowserTab, css }
 import server/scenarios { TestClient, becomes_true, wait }
 import ./cast { Cast, build, cy_id, design, docs, march }
 import ./main { play }
-import ./planning { TaskDetails }
 
 with scenarios
 
@@ -64,8 +63,7 @@ test "it isn't offered for a date, an addition or a finished task" with test_tab
     atlas = cast.with_promise()
     _ = atlas.bo.send(atlas.revision(build, 14))
     _ = atlas.ann.send(atlas.editing(build, it => { it.not_before = march(10) }))
-    audit = TaskDetails { title: "Audit", owner: cy_id, days: 5 }
-    audit_id = atlas.ann.send(Server.planning.add(atlas.id, audit, "Legal asked"))
+    audit_id = atlas.ann.send(atlas.adding("Audit", 5))
     _ = atlas.ann.send(atlas.finishing(design, march(1), "We had one"))
     for task_id in [build, audit_id, design] {
       tab = open_task(atlas.ann, atlas, task_id)

@@ -1,4 +1,4 @@
-import calls { CallErrorKind, Edit, Seen }
+import calls { CallErrorKind, Edit }
 import tasks
 import test_tabs { css }
 import server/scenarios { anonymous, kill, start, wait }
@@ -6,9 +6,7 @@ import ./account { joined, signed_in }
 import ./cast { Cast, ann_id, bo_id, build, cy_id, design, docs, march, ship }
 import ./main { play }
 import ./plan_screen { column }
-import ./planning { TaskDetails, relink }
 import ./forecast
-import ./projects
 import ./team
 
 with scenarios
@@ -173,17 +171,16 @@ test "a take-back that races with a new revision never undoes that one" {
 test "no other kind of entry can be taken back, and each closes the revision before it" {
   play(() => {
     atlas = cast.with_promise()
-    Cast { id, ann, bo, .. } = atlas
+    Cast { ann, bo, .. } = atlas
     _ = bo.send(atlas.revision(build, 14))
     _ = ann.send(atlas.editing(build, it => { it.not_before = march(10) }))
-    audit = TaskDetails { title: "Audit", owner: cy_id, days: 5 }
-    _ = ann.send(Server.planning.add(id, audit, "Legal asked"))
-    relink(atlas, ship, [build], "Docs can follow")
+    _ = ann.send(atlas.adding("Audit", 5))
+    atlas.relink(ship, [build], "Docs can follow")
     expect [1, 2, 3, 4].map(number => atlas.refusal(atlas.taking_back(number)))
       == [not_latest, not_a_revision, not_a_revision, not_a_revision]
 
     _ = ann.send(atlas.revision(docs, 9))
-    ann.send(Server.planning.drop(id, Seen.of(atlas.task(docs)), "Cut"))
+    ann.send(atlas.dropping(docs))
     expect [5, 6].map(number => atlas.refusal(atlas.taking_back(number)))
       == [not_latest, not_a_revision]
   })
@@ -417,10 +414,9 @@ test "a revision that a mistake hid counts until it's taken back too" with test_
 test "later mistakes don't move an old slip onto another task" with test_tabs {
   play(() => {
     atlas = cast.with_plan()
-    Cast { id, ann, bo, cy, .. } = atlas
-    legal =
-      ann.send(Server.planning.add(id, TaskDetails { title: "Legal", owner: ann_id, days: 10 }))
-    ann.send(Server.projects.promise(id, cast.proposal(ann, id)))
+    Cast { ann, bo, cy, .. } = atlas
+    legal = ann.send(atlas.adding("Legal", 10, owner: ann_id))
+    ann.send(atlas.promising())
     _ = bo.send(atlas.revision(build, 130))
     _ = cy.send(atlas.revision(docs, 12))
     _ = bo.send(atlas.taking_back(1))
@@ -439,8 +435,7 @@ test "an addition that a mistake hid counts by the links that it was saved with"
   play(() => {
     atlas = cast.with_promise()
     _ = atlas.bo.send(atlas.revision(build, 130))
-    proofread = TaskDetails { title: "Proofread", owner: cy_id, days: 5, prerequisites: [docs] }
-    _ = atlas.ann.send(Server.planning.add(atlas.id, proofread, "Typos", [ship]))
+    _ = atlas.ann.send(atlas.adding("Proofread", 5, after: [docs], holds_up: [ship]))
     _ = atlas.ann.send(atlas.editing(docs, it => { it.title = "Manual" }))
     _ = atlas.bo.send(atlas.taking_back(1))
     expect atlas.charges() == ["Build 120", "Proofread 0", "Build -118"]

@@ -1,7 +1,6 @@
 // "Starts after" and "Holds up", which have to save just what they show.
 import test_tabs { BrowserTab, css }
 import server/scenarios
-import ./planning { TaskDetails }
 import ./cast { ann_id, build, design, docs, ship }
 import ./main { play }
 import ./plan_screen { fill_in_task, pick_prerequisite }
@@ -114,8 +113,7 @@ test "whatever is done in a picker, a form saves just the names that it shows, o
   play(() => {
     atlas = cast.with_team()
     for title in ["Design", "Build", "Docs"] {
-      details = TaskDetails { title, owner: ann_id, days: 1 }
-      _ = atlas.ann.send(Server.planning.add(atlas.id, details))
+      _ = atlas.ann.send(atlas.adding(title, 1, owner: ann_id))
     }
 
     tab = atlas.ann.open_tab("/projects/{atlas.id}/plan")

@@ -1,10 +1,8 @@
-import calls { Seen }
 import test_tabs { BrowserTab, css }
 import server/scenarios { TestClient, becomes_true, wait }
 import ./cast { Cast, build, design, docs, ship }
 import ./main { play }
 import ./plan_screen { column, pick_prerequisite }
-import ./planning { relink }
 
 with scenarios
 
@@ -193,11 +191,11 @@ test "a form shows each prerequisite that it would send, whatever has become of 
     pick_prerequisite(tab, "Build")
     match fate {
       :kept => {}
-      :dropped => atlas.ann.send(Server.planning.drop(atlas.id, Seen.of(atlas.task(build)), "Cut"))
-      :waits_for_it => relink(atlas, build, [docs], "Docs first")
+      :dropped => atlas.ann.send(atlas.dropping(build))
+      :waits_for_it => atlas.relink(build, [docs], "Docs first")
       :waits_indirectly => {
-        relink(atlas, ship, [docs], "Ship early")
-        relink(atlas, build, [ship], "Build last")
+        atlas.relink(ship, [docs], "Ship early")
+        atlas.relink(build, [ship], "Build last")
       }
     }
 
