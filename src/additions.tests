@@ -1,17 +1,12 @@
 // Adding a task that holds others up.
 import tasks
-import test_tabs { BrowserTab, css }
+import test_tabs { css }
 import server/scenarios { wait }
 import ./cast { build, design, docs, ship }
 import ./main { play }
-import ./plan_screen { column, fill_in_task, pick_prerequisite }
+import ./screens { column, fill_in_task, pick }
 
 with scenarios
-
-fn hold_up(tab: BrowserTab, title: Str) {
-  tab.type("Holds up", title)
-  tab.click(css("[role=option]", text: title))
-}
 
 test "work that's put into the middle of a chain is charged to itself" with test_tabs {
   play(() => {
@@ -19,8 +14,8 @@ test "work that's put into the middle of a chain is charged to itself" with test
     tab = atlas.ann.open_tab("/projects/{atlas.id}/plan")
     fill_in_task(tab, "Audit", 3)
     tab.type("Owned by", "Cy")
-    pick_prerequisite(tab, "Build")
-    hold_up(tab, "Ship")
+    pick(tab, "Starts after", "Build")
+    pick(tab, "Holds up", "Ship")
     expect tab.is_visible("This would cost the launch 3 working days, moving it to Mar 29, 2027.")
     tab.type("Why", "Legal asked")
     tab.click("Add to the plan")
@@ -116,9 +111,9 @@ test "a held-up task that's dropped while the form is open can be taken off it" 
     atlas = cast.with_promise()
     tab = atlas.ann.open_tab("/projects/{atlas.id}/plan")
     fill_in_task(tab, "Audit", 3)
-    pick_prerequisite(tab, "Design")
-    hold_up(tab, "Docs")
-    hold_up(tab, "Build")
+    pick(tab, "Starts after", "Design")
+    pick(tab, "Holds up", "Docs")
+    pick(tab, "Holds up", "Build")
     tab.type("Why", "Legal asked")
     atlas.ann.send(atlas.dropping(docs))
     wait(2s)

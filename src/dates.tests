@@ -6,8 +6,8 @@ import server/scenarios
 import ./cast { Cast, april, build, design, docs, march, ship }
 import ./forecast
 import ./main { play }
-import ./plan_screen { column, fill_in_task }
 import ./planning { TaskDetails }
+import ./screens { column, fill_in_task, open_task }
 
 with scenarios
 
@@ -137,7 +137,7 @@ test "a draft offers no date, and the one that's offered later can be cleared" w
 test "a manager sees what a date would cost, and the plan then shows it" with test_tabs {
   play(() => {
     atlas = cast.with_promise()
-    tab = atlas.ann.open_tab("/projects/{atlas.id}/plan/{docs}")
+    tab = open_task(atlas.ann, atlas, docs)
     tab.click("Edit")
     tab.type("Not before", each("1999-12-31", "2101-01-01"))
     tab.click("Save")

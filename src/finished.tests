@@ -7,6 +7,7 @@ import server/scenarios { kill, start }
 import ./cast { Cast, build, cy_id, design, docs, march, ship }
 import ./main { play }
 import ./revisions
+import ./screens { open_task }
 
 with scenarios
 
@@ -51,7 +52,7 @@ test "an owner is offered today, and asked why only if that changes the length" 
   play(() => {
     atlas = cast.with_promise()
     cast.skip_to_march(12)
-    tab = atlas.ann.open_tab("/projects/{atlas.id}/plan/{design}")
+    tab = open_task(atlas.ann, atlas, design)
     tab.click("Mark finished")
     expect tab.value("Its last day") == "2027-03-12"
     expect tab.texts(css("dialog .impact p")) == [
@@ -183,7 +184,7 @@ test "the forms offer no change to a finished task's dates, and warn of one that
     with test_tabs {
   play(() => {
     atlas = with_only_ship_finished()
-    tab = atlas.ann.open_tab("/projects/{atlas.id}/plan/{ship}")
+    tab = open_task(atlas.ann, atlas, ship)
     expect tab.texts(css("main button")) == ["Edit", "Reopen"]
     expect tab.has_text(css(".alert"), "This finished ahead of its dates.")
     tab.click("Edit")

@@ -6,6 +6,7 @@ import server/scenarios { wait }
 import ./cast { april, build, design, docs, march, ship }
 import ./main { play }
 import ./revisions
+import ./screens { open_task }
 
 with scenarios
 
@@ -123,7 +124,7 @@ test "a last day that races with an earlier task's revision counts from the star
 test "an owner sees the dates and the cost of a last day before saving it" with test_tabs {
   play(() => {
     atlas = cast.with_promise()
-    tab = atlas.cy.open_tab("/projects/{atlas.id}/plan/{docs}")
+    tab = open_task(atlas.cy, atlas, docs)
     tab.type("New length", "9")
     expect tab.is_visible("Its dates would be Mar 8 – Mar 18, which is 9 working days.")
     tab.click("By date")

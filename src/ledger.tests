@@ -2,7 +2,7 @@ import test_tabs { css }
 import server/scenarios { becomes_true, wait }
 import ./cast { Cast, bo_id, build, design, docs, ship }
 import ./main { play }
-import ./plan_screen { column }
+import ./screens { column }
 
 with scenarios
 

@@ -6,12 +6,9 @@ import ./cast { build, docs, ship }
 import ./home
 import ./main { play }
 import ./projects
+import ./screens { column, fill_in_task, pick }
 
 with scenarios
-
-pub fn column(tab: BrowserTab, number: Int) -> List<Text> {
-  tab.texts(css("tbody tr > :nth-child({number})"))
-}
 
 test "the plan shows each task's owner, length, dates and slack" with test_tabs {
   play(() => {
@@ -79,18 +76,6 @@ test "a project that's under way and early has its tasks by date, and its promis
   })
 }
 
-pub fn pick_prerequisite(tab: BrowserTab, title: Str) {
-  tab.type("Starts after", title)
-  tab.click(css("[role=option]", text: title))
-}
-
-pub fn fill_in_task(tab: BrowserTab, title: Str, days: Int) {
-  tab.click("Add task")
-  tab.type("Task name", title)
-  tab.type("Owned by", "Bo")
-  tab.type("Length in working days", "{days}")
-}
-
 test "a manager enters a plan and fixes it as the promise" with test_tabs {
   play(() => {
     atlas = cast.with_team()
@@ -104,7 +89,7 @@ test "a manager enters a plan and fixes it as the promise" with test_tabs {
     tab.click("Add to the plan")
 
     fill_in_task(tab, "Pour", 3)
-    pick_prerequisite(tab, "Dig")
+    pick(tab, "Starts after", "Dig")
     expect tab.is_visible("The launch would be on Mar 9, 2027.")
     tab.click("Add to the plan")
     expect tab.is_visible("This plan is a draft. It would launch on Mar 9, 2027.")
@@ -122,7 +107,7 @@ test "a task that's added after the promise shows its cost first, and takes a re
     atlas = cast.with_promise()
     tab = atlas.ann.open_tab("/projects/{atlas.id}/plan")
     fill_in_task(tab, "Audit", 5)
-    pick_prerequisite(tab, "Build")
+    pick(tab, "Starts after", "Build")
     expect tab.is_visible("This would cost the launch 2 working days, moving it to Mar 26, 2027.")
     tab.type("Why", "Legal asked")
     tab.click("Add to the plan")
@@ -140,7 +125,7 @@ test "a manager is warned if a new task would start in the past" with test_tabs 
     expect tab.count(css("dialog .warning")) == 0
     tab.type("Not before", "")
     expect tab.has_text(css("dialog .warning"), "It would start on Mar 1, which has passed.")
-    pick_prerequisite(tab, "Design")
+    pick(tab, "Starts after", "Design")
     expect tab.count(css("dialog .warning")) == 0
   })
 }
@@ -177,7 +162,7 @@ test "a prerequisite that's dropped while a task is being added can be taken off
     atlas = cast.with_plan()
     tab = atlas.ann.open_tab("/projects/{atlas.id}/plan")
     fill_in_task(tab, "Audit", 5)
-    pick_prerequisite(tab, "Docs")
+    pick(tab, "Starts after", "Docs")
     atlas.ann.send(atlas.dropping(docs, reason: none))
     wait(2s)
     tab.click("Add to the plan")

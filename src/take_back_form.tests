@@ -1,13 +1,10 @@
 import test_tabs { BrowserTab, css }
-import server/scenarios { TestClient, becomes_true, wait }
+import server/scenarios { becomes_true, wait }
 import ./cast { Cast, build, cy_id, design, docs, march }
 import ./main { play }
+import ./screens { open_task }
 
 with scenarios
-
-fn open_task(client: TestClient, atlas: Cast, task_id: Int) -> BrowserTab {
-  client.open_tab("/projects/{atlas.id}/plan/{task_id}")
-}
 
 // Says which of Ann, Bo, Cy and Sam are offered it.
 fn offered_to(atlas: Cast, task_id: Int) -> List<Bool> {

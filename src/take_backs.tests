@@ -5,8 +5,8 @@ import server/scenarios { anonymous, kill, start, wait }
 import ./account { joined, signed_in }
 import ./cast { Cast, ann_id, bo_id, build, cy_id, design, docs, march, ship }
 import ./main { play }
-import ./plan_screen { column }
 import ./forecast
+import ./screens { column, open_task }
 import ./team
 
 with scenarios
@@ -314,7 +314,7 @@ test "a move between a revision and its take-back is charted as if neither had h
 
 // Its "Effect on the launch".
 fn effect(atlas: Cast, task_id: Int) -> Text {
-  atlas.sam.open_tab("/projects/{atlas.id}/plan/{task_id}").texts(css("dt + dd"))[3]
+  open_task(atlas.sam, atlas, task_id).texts(css("dt + dd"))[3]
 }
 
 fn Summary.on_time() -> Summary {
@@ -375,7 +375,7 @@ test "a task's screen says why its effect isn't the sum of its history" with tes
       (docs, "Its history adds up to 0 days, {why}"),
       (ship, "The sum of its history"),
     ] {
-      tab = atlas.sam.open_tab("/projects/{atlas.id}/plan/{task_id}")
+      tab = open_task(atlas.sam, atlas, task_id)
       expect tab.texts(css(".stats dd")).last() == note
     }
   })

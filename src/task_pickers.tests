@@ -3,8 +3,8 @@ import test_tabs { BrowserTab, css }
 import server/scenarios
 import ./cast { ann_id, build, design, docs, ship }
 import ./main { play }
-import ./plan_screen { fill_in_task, pick_prerequisite }
 import ./forecast
+import ./screens { fill_in_task, open_task, pick }
 
 with scenarios
 
@@ -35,10 +35,9 @@ test "a task isn't added while a name is typed but not picked, and the form keep
     expect ["Task name", "Starts after", "Holds up"].map(label => tab.value(label))
       == ["Audit", "Build", "Ship"]
 
-    pick_prerequisite(tab, "Build")
+    pick(tab, "Starts after", "Build")
     expect objecting(tab) == ["Holds up"]
-    tab.type("Holds up", "Ship")
-    tab.click(css("[role=option]", text: "Ship"))
+    pick(tab, "Holds up", "Ship")
     tab.click("Add to the plan")
     expect atlas.launch() == "2027-03-29" and atlas.task(ship).prerequisites.size == 3
     if is_promised { expect atlas.charges() == ["Audit 3"] }
@@ -49,7 +48,7 @@ test "nor is an edit saved, until the name is cleared or picked" with test_tabs 
   is_picked = each(false, true)
   play(() => {
     atlas = cast.with_promise()
-    tab = atlas.ann.open_tab("/projects/{atlas.id}/plan/{docs}")
+    tab = open_task(atlas.ann, atlas, docs)
     tab.click("Edit")
     tab.type("Task name", "Manual")
     tab.type("Starts after", "Build")
@@ -58,7 +57,7 @@ test "nor is an edit saved, until the name is cleared or picked" with test_tabs 
     expect atlas.task(docs).title == "Docs" and objecting(tab) == ["Starts after"]
 
     if is_picked {
-      pick_prerequisite(tab, "Build")
+      pick(tab, "Starts after", "Build")
       tab.type(css("dialog textarea"), "It needs screenshots")
       tab.click("Save")
       expect atlas.task(docs).prerequisites == [design, build]
@@ -78,13 +77,10 @@ table Picker   | label: Str     | id: Str {
 
 type Gesture = type_in(Text) | pick(Text) | backspace | leave
 
-fn make(tab: BrowserTab, picker: Picker, gesture: Gesture) {
+fn perform(tab: BrowserTab, picker: Picker, gesture: Gesture) {
   match gesture {
     :type_in(text) => tab.type(picker.label, text)
-    :pick(title) => {
-      tab.type(picker.label, title.first_bytes(2))
-      tab.click(css("[role=option]", text: title))
-    }
+    :pick(title) => pick(tab, picker.label, title, typed: title.first_bytes(2))
     :backspace => tab.press_in(picker.label, "backspace")
     :leave => tab.press_in(picker.label, "tab")
   }
@@ -125,8 +121,8 @@ test "whatever is done in a picker, a form saves just the names that it shows, o
       tab.type("Task name", "Audit")
     }
 
-    make(tab, picker, first)
-    make(tab, picker, second)
+    perform(tab, picker, first)
+    perform(tab, picker, second)
     shown = reading(tab, picker)
     tab.press_in("Task name", "enter")
 

@@ -1,14 +1,10 @@
 import test_tabs { BrowserTab, css }
-import server/scenarios { TestClient, becomes_true, wait }
-import ./cast { Cast, build, design, docs, ship }
+import server/scenarios { becomes_true, wait }
+import ./cast { build, design, docs, ship }
 import ./main { play }
-import ./plan_screen { column, pick_prerequisite }
+import ./screens { column, open_task, pick }
 
 with scenarios
-
-fn open_task(client: TestClient, atlas: Cast, task_id: Int) -> BrowserTab {
-  client.open_tab("/projects/{atlas.id}/plan/{task_id}")
-}
 
 fn report(tab: BrowserTab, days: Int, reason: Str) {
   tab.type("New length", "{days}")
@@ -144,7 +140,7 @@ test "a manager relinks a task, and isn't offered a circle" with test_tabs {
     tab.click("Docs")
     tab.click("Edit")
     expect not tab.is_visible("Length in working days") and tab.count(css("dialog textarea")) == 0
-    pick_prerequisite(tab, "Build")
+    pick(tab, "Starts after", "Build")
     expect tab.is_visible("This would cost the launch 7 working days, moving it to Apr 2, 2027.")
     tab.type(css("dialog textarea"), "It needs screenshots")
     tab.click("Save")
@@ -188,7 +184,7 @@ test "a form shows each prerequisite that it would send, whatever has become of 
     tab = open_task(atlas.ann, atlas, docs)
     tab.click("Edit")
     tab.type("Task name", "Manual")
-    pick_prerequisite(tab, "Build")
+    pick(tab, "Starts after", "Build")
     match fate {
       :kept => {}
       :dropped => atlas.ann.send(atlas.dropping(build))

@@ -3,6 +3,7 @@ import test_tabs { BrowserTab, css, open_blank_tab }
 import server/scenarios { TestClient, becomes_true, move_clock, wait }
 import ./cast { design, march }
 import ./main { play }
+import ./screens { open_task }
 
 with scenarios
 
@@ -12,7 +13,7 @@ test "a tab that was opened before midnight offers the new day as a task's last"
     atlas = cast.with_promise()
     cast.skip_to_march(4)
     wait(14h + 58m, jumps: 2)
-    tab = atlas.ann.open_tab("/projects/{atlas.id}/plan/{design}")
+    tab = open_task(atlas.ann, atlas, design)
     wait(5m)
     tab.click("Mark finished")
     expect tab.value("Its last day") == "2027-03-05"
