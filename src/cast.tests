@@ -213,6 +213,14 @@ pub fn with_history() -> Cast {
   atlas
 }
 
+// Bo types 130 for 13, and takes it back.
+pub fn with_typo() -> Cast {
+  atlas = with_promise()
+  _ = atlas.bo.send(atlas.revision(build, 130))
+  _ = atlas.bo.send(atlas.taking_back(1))
+  atlas
+}
+
 // As an older release could save it. Two people read "Bo", two tasks read "Build", and one of each
 // shows as blank.
 pub fn with_lookalikes() -> Project {
