@@ -2,12 +2,10 @@
 """Gives the built server the largest plan that it allows, revises many tasks at once, kills it,
 checks that the ledger still adds up, and takes the revisions back. Then it has the summary count
 hundreds of entries again."""
-import json
-import urllib.error
 from concurrent.futures import ThreadPoolExecutor
 from datetime import date
 
-from serving import call, promise, server
+from serving import call, outcome, promise, server
 
 TASKS, DAYS = 300, 999
 
@@ -24,10 +22,7 @@ def revise(project, task, was, days):
 
 
 def take_back(project, number):
-    try:
-        return call("take_backs/take_back", id=project, number=number, reason="x" * 500)
-    except urllib.error.HTTPError as refusal:
-        assert json.load(refusal)["message"] == "That revision has already been taken back."
+    return call("take_backs/take_back", id=project, number=number, reason="x" * 500)
 
 
 with server():
@@ -38,11 +33,7 @@ with server():
     tasks = []
     for _ in range(TASKS):
         tasks.append(add_task(project, tasks))
-    try:
-        add_task(project, tasks)
-        raise AssertionError("one task too many was accepted")
-    except urllib.error.HTTPError as refusal:
-        assert json.load(refusal)["message"] == "A plan can have up to 300 tasks."
+    assert outcome(add_task, project, tasks) == "A plan can have up to 300 tasks."
 
     promise(project)
     with ThreadPoolExecutor(4) as pool:
@@ -69,8 +60,9 @@ with server():
 
     # All at once, and each of them twice.
     with ThreadPoolExecutor(4) as pool:
-        moves = list(pool.map(lambda n: take_back(project, 1 + n // 2), range(80)))
-    assert all({*moves[n : n + 2]} == {2, None} for n in range(0, 80, 2))
+        moves = list(pool.map(lambda n: outcome(take_back, project, 1 + n // 2), range(80)))
+    too_late = "That revision has already been taken back."
+    assert all({*moves[n : n + 2]} == {2, too_late} for n in range(0, 80, 2))
     summary = call("overview/get", id=project)
     assert summary["forecast"]["days_late"] == 0
     assert [line["moved"] for line in summary["latest_moves"]] == [-DAYS, DAYS]

@@ -1,11 +1,9 @@
 #!/usr/bin/env python3
 """Gives the built server the largest plan with a date on every task, reports on it by date, kills
 it, and checks that the finished tasks stayed put."""
-import json
-import urllib.error
 from datetime import date, timedelta
 
-from serving import call, promise, server
+from serving import call, outcome, promise, server
 
 TASKS, DAYS, START = 300, 999, date(2000, 1, 1)
 
@@ -19,14 +17,6 @@ def report(route, task, days, last_day):
     return call(f"revisions/{route}", id=project, seen=seen, last_day=last_day, reason="x" * 500)
 
 
-def refusal(*arguments):
-    try:
-        report(*arguments)
-    except urllib.error.HTTPError as error:
-        return json.load(error)["message"]
-    raise AssertionError("it was accepted")
-
-
 with server():
     calendar = {"start": day(0), "workweek": "every_day"}
     project = call("projects/create", settings={"name": "Pyramid", "calendar": calendar})
@@ -38,11 +28,11 @@ with server():
     promise(project)
 
     # The first few tasks have long been overdue, and each finishes a day early.
-    assert "“Task 0”" in refusal("revise_by_date", tasks[-1], DAYS, day(TASKS * DAYS - 2))
+    assert "“Task 0”" in outcome(report, "revise_by_date", tasks[-1], DAYS, day(TASKS * DAYS - 2))
     for n in range(5):
         assert report("finish", tasks[n], DAYS, day((n + 1) * (DAYS - 1) - 1)) == -1
     call("revisions/reopen", id=project, task_id=tasks[0])
-    assert "would move “Task 1”" in refusal("finish", tasks[0], DAYS - 1, day(DAYS - 1))
+    assert "would move “Task 1”" in outcome(report, "finish", tasks[0], DAYS - 1, day(DAYS - 1))
     assert report("finish", tasks[0], DAYS - 1, day(DAYS - 2)) == 0
 
     # The last task's date is still long before it could start, so moving that costs nothing.

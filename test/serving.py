@@ -3,6 +3,7 @@ import json
 import os
 import subprocess
 import time
+import urllib.error
 import urllib.request
 import uuid
 from contextlib import contextmanager
@@ -14,11 +15,26 @@ client = urllib.request.build_opener(
 )
 
 
+class Refused(Exception):
+    """The server turned a call down, and this has the message that it gave."""
+
+
 def call(route, **arguments):
     headers = {"content-type": "application/json", "origin": URL, "idempotency-key": uuid.uuid4().hex}
     request = urllib.request.Request(f"{URL}/_calls/{route}", json.dumps(arguments).encode(), headers)
-    with client.open(request, timeout=60) as reply:
-        return json.loads(reply.read() or "null")
+    try:
+        with client.open(request, timeout=60) as reply:
+            return json.loads(reply.read() or "null")
+    except urllib.error.HTTPError as error:
+        raise Refused(json.load(error)["message"]) from error
+
+
+def outcome(action, *arguments):
+    """Returns the action's result, or else the message that it was refused with."""
+    try:
+        return action(*arguments)
+    except Refused as refusal:
+        return str(refusal)
 
 
 @contextmanager
