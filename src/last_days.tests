@@ -1,10 +1,12 @@
 // Revising a task by its last day, and what the date stops a revision from doing.
+import calls { Edit }
 import tasks
 import test_tabs { css }
 import time { Date }
 import server/scenarios { wait }
 import ./cast { april, build, design, docs, march, ship }
 import ./main { play }
+import ./projects
 import ./revisions
 import ./screens { open_task }
 
@@ -50,6 +52,21 @@ test "overdue work stops a last day even from behind a finished task" {
     atlas.finish_on_time([design, build, docs])
     atlas.ann.send(Server.revisions.reopen(atlas.id, design))
     expect atlas.refusal(atlas.revision_to(ship, march(26))).contains("“Design”")
+  })
+}
+
+test "a Saturday is a last day like any other if every day counts" with test_tabs {
+  play(() => {
+    atlas = cast.with_plan()
+    var every_day = cast.settings("Atlas")
+    every_day.calendar.workweek = :every_day
+    _ = atlas.ann.send(Server.projects.update(atlas.id, Edit.of(cast.settings("Atlas"), every_day)))
+    atlas.ann.send(atlas.promising())
+    expect atlas.launch() == "2027-03-18"
+
+    expect atlas.bo.send(atlas.revision_to(build, march(20))) == 5
+    expect atlas.task(build).days == 15 and atlas.launch() == "2027-03-23"
+    expect atlas.sam.open_tab("/projects/{atlas.id}").texts(css("h1")) == ["5 days late"]
   })
 }
 

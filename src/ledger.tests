@@ -88,6 +88,23 @@ test "the download has every entry, and a reason can't run as a formula" with te
   })
 }
 
+test "a search narrows the table, but not the download" with test_tabs {
+  play(() => {
+    atlas = cast.with_promise()
+    _ = atlas.bo.send(atlas.revision(build, 14, "Rain"))
+    _ = atlas.bo.send(atlas.revision(build, 13, "Overtime"))
+    tab = atlas.sam.open_tab("/projects/{atlas.id}/ledger")
+    tab.type(css("input[type=search]"), "Overtime")
+    wait(1s)
+    expect tab.texts(css("tbody [data-tip] > span")) == ["#2 · Mar 1, 2027"]
+
+    tab.click("Download CSV")
+    text = tab.downloads()[0].body.utf8_lossy().replace("\"", "")
+    rows = text.lines()
+    expect rows.size == 3 and rows[1].contains(",Rain,4,") and rows[2].contains(",Overtime,-1,")
+  })
+}
+
 test "an empty ledger says why it's empty" with test_tabs {
   play(() => {
     atlas = cast.with_plan()

@@ -223,3 +223,54 @@ test "a mistake takes none of the chart's ten places, and isn't among its earlie
       == "Promise 0, Earlier moves +2, {"Build +1, ".repeat(10)}Forecast +12"
   })
 }
+
+test "a task that's dropped while a mistake stands wins back what it had lost" with test_tabs {
+  play(() => {
+    atlas = cast.with_promise()
+    _ = atlas.cy.send(atlas.revision(docs, 15))
+    _ = atlas.bo.send(atlas.revision(build, 130))
+    atlas.ann.send(atlas.dropping(docs))
+    _ = atlas.bo.send(atlas.taking_back(2))
+    expect atlas.lines().map(line => line.moved) == [5, 115, 0, -120]
+    expect Summary(atlas) == Summary {
+      launch: "Mar 24, 2027",
+      lost: "5 days",
+      won_back: "5 days",
+      chart: ["Promise 0", "Docs +5", "Docs −5", "Forecast 0"],
+      totals: ["Docs (dropped): Lost 5, won back 5"],
+    }
+  })
+}
+
+test "a date that a mistake hid counts for its own task" with test_tabs {
+  play(() => {
+    atlas = cast.with_promise()
+    _ = atlas.bo.send(atlas.revision(build, 130))
+    _ = atlas.ann.send(atlas.editing(docs, it => { it.not_before = cast.march(15) }))
+    _ = atlas.bo.send(atlas.taking_back(1))
+    expect atlas.lines().map(line => line.moved) == [120, 0, -118]
+    expect Summary(atlas) == Summary.two_days_lost_by("Docs")
+  })
+}
+
+test "an addition counts even if only the mistake kept it from being refused" with test_tabs {
+  play(() => {
+    atlas = cast.with_plan()
+    legal = atlas.ann.send(atlas.adding("Legal", 10, owner: ann_id))
+    atlas.ann.send(atlas.promising())
+    check = atlas.adding("Check", 1, after: [build], holds_up: [docs])
+    expect atlas.refusal(check).starts_with("That would cost the launch 8 working days")
+
+    _ = atlas.ann.send(atlas.revision(legal, 100))
+    _ = atlas.ann.send(check)
+    _ = atlas.ann.send(atlas.taking_back(1))
+    expect atlas.lines().map(line => line.moved) == [82, 0, -74]
+    expect Summary(atlas) == Summary {
+      launch: "Apr 5, 2027",
+      lost: "8 days",
+      won_back: "0 days",
+      chart: ["Promise 0", "Check +8", "Forecast +8"],
+      totals: ["Check: Lost 8"],
+    }
+  })
+}

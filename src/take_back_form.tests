@@ -55,6 +55,18 @@ test "it's offered to the revision's author while the task is theirs, and to a m
   })
 }
 
+test "it's still offered after a rename, and each entry keeps the name of its time" with test_tabs {
+  play(() => {
+    atlas = cast.with_promise()
+    _ = atlas.bo.send(atlas.revision(build, 13))
+    _ = atlas.ann.send(atlas.editing(build, it => { it.title = "Make" }))
+    tab = open_task(atlas.bo, atlas, build)
+    tab.click("Take back")
+    confirm(tab)
+    expect atlas.charges() == ["Build 3", "Make -3"] and atlas.launch() == "2027-03-24"
+  })
+}
+
 test "it isn't offered for a date, an addition or a finished task" with test_tabs {
   play(() => {
     atlas = cast.with_promise()

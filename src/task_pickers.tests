@@ -70,6 +70,23 @@ test "nor is an edit saved, until the name is cleared or picked" with test_tabs 
   })
 }
 
+test "spaces alone stop nothing, and link nothing" with test_tabs {
+  play(() => {
+    atlas = cast.with_promise()
+    tab = atlas.ann.open_tab("/projects/{atlas.id}/plan")
+    fill_in_task(tab, "Audit", 3)
+    tab.type("Starts after", "  ")
+    tab.press("tab")
+    tab.type("Holds up", "  ")
+    tab.press("tab")
+    tab.type("Why", "Legal asked")
+    tab.click("Add to the plan")
+    expect atlas.charges() == ["Audit 0"]
+    expect cast.proposal(atlas.sam, atlas.id).value.tasks.map(task => copy task.prerequisites)
+      == [[], [design], [design], [build, docs], []]
+  })
+}
+
 table Picker   | label: Str     | id: Str {
   starts_after | "Starts after" | "prerequisites"
   holds_up     | "Holds up"     | "holds-up"

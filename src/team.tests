@@ -1,11 +1,11 @@
 import tasks
 import test_tabs { css }
 import server/scenarios { becomes_true }
-import ./account { joined }
+import ./account { joined, signed_in }
 import ./cast { Cast, ann_id, bo_id, person, sam_id }
 import ./home
 import ./main { play }
-import ./people { invited }
+import ./people { id_of, invited }
 
 with scenarios
 
@@ -130,6 +130,22 @@ test "a project's only manager is warned of that, until she makes a second" with
     tabs[1].click("Remove Ann")
     tabs[1].click(css("dialog .danger"))
     expect tabs[1].count(css(".warning")) == 1
+  })
+}
+
+test "a manager whose account is disabled still counts, and still owns his tasks" with test_tabs {
+  play(() => {
+    (atlas, admin) = (cast.with_promise(), signed_in("admin"))
+    promotion = Edit.of(person("Bo", :contributor), person("Bo", :manager))
+    _ = atlas.ann.send(Server.team.update(atlas.id, bo_id, promotion))
+    admin.send(Server.people.set_disabled(id_of(admin, "Bo"), true))
+    expect atlas.bo.send(Server.team.list(atlas.id)) fails e and e.kind is :signed_out
+
+    tab = atlas.ann.open_tab("/projects/{atlas.id}/team")
+    expect tab.is_visible("4 people") and tab.count(css(".warning")) == 0
+    _ = atlas.ann.send(atlas.revision(cast.build, 12))
+    expect atlas.lines().map(line => "{line.author} for {line.owner} {line.moved}")
+      == ["Ann for Bo 2"]
   })
 }
 
