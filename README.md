@@ -81,13 +81,13 @@ The rest is **only tested.** That includes:
 - **Take-backs:** who is offered one, which lines are marked as taken back, and that the summary finds the right revision by its number.
 - **What's shown:** that a line has its saved entry's days, task, owner and reason; one task's history, its sum and its effect on the launch; the order of the totals; the list of projects; and all that the screens and the download show.
 
-The rules about an account's name, address and archive, and that only staff or an admin add an account, are **checked on every save,** and tested, but not proved. So is the rule that undoing a new entry gives the schedule as it was, which the summary relies on.
+The rules about an account's name, address and archive, and that only staff or an admin add an account, are **checked on every save,** and tested, but not proved. So is the rule that rewinding a new entry gives the schedule as it was, which the summary relies on.
 
 One scene draws a plan and then a history of additions that may hold up other tasks, drops, relinks, dates, new owners, revisions, take-backs, finishes and reopenings, by everyone on the team, as weeks go by. Another draws revisions and take-backs close together, and a third draws every kind of change while mistakes stand. Each compares what the server accepts and shows with a plain model. There are also scenes for several people reporting at once, screens that are out of date, lost replies, crashes and strangers. The scripts in test/ give the built server the largest plan, with dates and without, and a ledger of 120 MB, which grows to twice that between a revision and its take-back. A read still goes through the figures of every entry, so it slows as a ledger grows. The forecast and a task's screen also measure the plan again for each entry that was made while a mistake stood. On the densest plan, 2,000 of those add about 0.4 s.
 
 ## Reading the code
 - share/ has the plan, the schedule, the calendar and what overdue work would mean, as plain functions that both sides use.
-- src/ is the server. Start with project.stet and rules.stet, then access.stet, and `record` in ledger.stet. planning.stet adds, edits and drops tasks, revisions.stet revises and finishes them, take_backs.stet undoes a revision, and causes.stet judges whether an entry is true. counting.stet leaves what was taken back out of the summary, by walking a plan (past.stet) back through the entries (undoing.stet). The tests share the project in cast.tests.
+- src/ is the server. Start with project.stet and rules.stet, then access.stet, and `record` in ledger.stet. planning.stet adds, edits and drops tasks, revisions.stet revises and finishes them, take_backs.stet undoes a revision, and causes.stet judges whether an entry is true. counting.stet leaves what was taken back out of the summary, by walking a plan (past.stet) back through the entries (rewinding.stet). The tests share the project in cast.tests.
 - share/proofs/ and src/proofs/ have lemmas, which a reader can skip.
 - site/ is the page, which starts in site/src/app.stet.
 

@@ -4,8 +4,8 @@ import ./calendar { Workweek }
 
 pub fn days(count: Int) -> Text { count.with_noun("day", "days") }
 
-// For a distance between dates, where "3 days" could be taken to include a weekend.
-pub fn counted_days(count: Int, workweek: Workweek) -> Text {
+// A count of the days that a project counts, where "3 days" could be taken to include a weekend.
+pub fn project_days(count: Int, workweek: Workweek) -> Text {
   count.with_noun(workweek.unit, "{workweek.unit}s")
 }
 
@@ -24,7 +24,7 @@ pub fn signed_days(count: Int) -> Text {
 
 pub fn standing(days_late: Int, workweek: Workweek) -> Text {
   if days_late == 0 { return "On time" }
-  "{counted_days(days_late.abs(), workweek)} {if days_late > 0 { "late" } else { "early" }}"
+  "{project_days(days_late.abs(), workweek)} {if days_late > 0 { "late" } else { "early" }}"
 }
 
 // The server refuses with this, and a form warns with it first.

@@ -71,10 +71,10 @@ pub fn Viewer.charges(self, db: State) -> List<Charge> {
 
     written = @entry(db, number)
     Entry { task_id, moved, .. } = written
-    (takes_back, can_be_undone) = (written.change.takes_back(), written.can_be_undone())
+    (takes_back, can_be_rewound) = (written.change.takes_back(), written.can_be_rewound())
     if takes_back is some(taken) { found[taken - 1].is_taken_back = true }
     days_late += moved
-    found.push(Charge { number, task_id, moved, days_late, takes_back, can_be_undone })
+    found.push(Charge { number, task_id, moved, days_late, takes_back, can_be_rewound })
   }
 
   found

@@ -140,7 +140,7 @@ fn names_the_cause(written: Entry?, was: Project?, now: Project?) -> Bool {
 fn leads_back(written: Entry?, was: Project?, now: Project?) -> Bool {
   (some(told), some(earlier), some(later)) = (written, was, now) else return false
   var tasks = copy later.tasks
-  undoing.undo(edit tasks, told)
+  rewinding.rewind(edit tasks, told)
   causes.is_same_schedule(earlier.tasks, tasks)
 }
 

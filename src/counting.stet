@@ -35,7 +35,7 @@ pub fn without_take_backs(db: State, viewer: Viewer, charges: [Charge]) -> List<
 spec fn leaves_out_mistakes(charges: [Charge], days: [Int]) -> Bool {
   days.size == charges.size and every i, charge in charges {
     if charge.takes_back is none {
-      if is_undone(charges, i + 1) {
+      if has_take_back(charges, i + 1) {
         days[i] == 0
       } else {
         days[i] == charge.moved or is_under_mistake(charges, i)
@@ -44,7 +44,7 @@ spec fn leaves_out_mistakes(charges: [Charge], days: [Int]) -> Bool {
   }
 }
 
-spec fn is_undone(charges: [Charge], number: Int) -> Bool {
+spec fn has_take_back(charges: [Charge], number: Int) -> Bool {
   any charge in charges { charge.takes_back == number }
 }
 
@@ -67,7 +67,7 @@ fn counted_days(charges: [Charge], saved: Project, entry_of: fn(Int) -> Entry) -
     invariant days.size == charges.size and days.sum() == charges.sum(it => it.moved)
     invariant every i, it in charges {
       if it.takes_back is none {
-        days[i] == if is_undone(charges[..at], i + 1) { 0 } else { recounted[i] }
+        days[i] == if has_take_back(charges[..at], i + 1) { 0 } else { recounted[i] }
       }
     }
 
@@ -83,9 +83,9 @@ fn counted_days(charges: [Charge], saved: Project, entry_of: fn(Int) -> Entry) -
   days
 }
 
-// Walks back from the saved plan, undoing every entry but the mistakes and their take-backs, and
+// Walks back from the saved plan, rewinding every entry but the mistakes and their take-backs, and
 // measures again each change that a mistake stood over. It can't go past an entry that doesn't say
-// how to undo it, so it treats a mistake from before that as any other change.
+// how to rewind it, so it treats a mistake from before that as any other change.
 fn recounted_days(charges: [Charge], saved: Project, entry_of: fn(Int) -> Entry) -> List<Int> {
   claim result.size == charges.size and result.sum() == charges.sum(charge => charge.moved)
   claim every i, charge in charges {
@@ -93,7 +93,7 @@ fn recounted_days(charges: [Charge], saved: Project, entry_of: fn(Int) -> Entry)
   }
 
   var days = charges.map(charge => charge.moved)
-  known_after = charges.last_where(charge => not charge.can_be_undone)?.number else 0
+  known_after = charges.last_where(charge => not charge.can_be_rewound)?.number else 0
 
   // This take-back collects the mistakes' days and those that they hid, which come to nothing.
   last = charges.find_last_where(
@@ -117,12 +117,12 @@ fn recounted_days(charges: [Charge], saved: Project, entry_of: fn(Int) -> Entry)
       mistaken_from = min(mistaken_from, number)
       if at != last { fold(edit days, at, into: last) }
     } else if at + 1 < mistaken_from {
-      past.undo(entry_of(charge.number))
+      past.rewind(entry_of(charge.number))
     } else if charge.is_taken_back {
       fold(edit days, at, into: last)
     } else {
       length = past.length()
-      past.undo(entry_of(charge.number))
+      past.rewind(entry_of(charge.number))
       hidden = length - past.length() - charge.moved
       days[at] += hidden
       days[last] -= hidden

@@ -1,4 +1,4 @@
-// Ledgers with an entry that can't be undone, which only an older release could save.
+// Ledgers with an entry that can't be rewound, which only an older release could save.
 import ../share/change { Change }
 import ../share/plan { Task }
 import ../share/teammate { Teammate }
@@ -43,7 +43,7 @@ fn summary(steps: [Step]) -> List<Text> {
       moved,
     }
 
-    (takes_back, can_be_undone) = (written.change.takes_back(), written.can_be_undone())
+    (takes_back, can_be_rewound) = (written.change.takes_back(), written.can_be_rewound())
     if takes_back is some(number) { charges[number - 1].is_taken_back = true }
     charges.push(Charge {
       number: charges.size + 1,
@@ -51,7 +51,7 @@ fn summary(steps: [Step]) -> List<Text> {
       moved,
       days_late: 0,
       takes_back,
-      can_be_undone,
+      can_be_rewound,
     })
 
     entries.push(written)
@@ -131,14 +131,14 @@ fn left_of(pairs: [(Int, Int)]) -> List<Int> {
       moved: charged,
       days_late: 0,
       takes_back: none,
-      can_be_undone: false,
+      can_be_rewound: false,
     }
 
     revisions.push(Charge { ..revision, is_taken_back: true })
     take_backs.push(Charge { ..revision, number: number + pairs.size, moved, takes_back: number })
   }
 
-  counted = counted_days(revisions + take_backs, atlas(), _ => panic("none is undone"))
+  counted = counted_days(revisions + take_backs, atlas(), _ => panic("none is rewound"))
   expect counted[..pairs.size].all(days => days == 0)
   counted[pairs.size..]
 }

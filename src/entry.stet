@@ -20,14 +20,14 @@ pub data Entry {
   replaced: Replaced? = none,  // For new prerequisites or a drop, unless an older release saved it.
 }
 
-// What it takes to undo a change that `Change` doesn't say enough about. Titles wouldn't do, since
-// they can be edited.
+// What it takes to rewind a change that `Change` doesn't say enough about. Titles wouldn't do,
+// since they can be edited.
 pub data Replaced { relinks: List<Relink>, dropped: Task? }
 
 // How one task's prerequisites changed.
 pub data Relink { task_id: Int, gained: List<Int>, lost: List<Int> }
 
-pub fn Entry.can_be_undone(self) -> Bool {
+pub fn Entry.can_be_rewound(self) -> Bool {
   @replaced is not none or @change is not :relinked(_, _) | :dropped(_)
 }
 
@@ -42,7 +42,7 @@ pub data Charge {
   moved: Int,
   days_late: Int,
   takes_back: Int?,
-  can_be_undone: Bool,
+  can_be_rewound: Bool,
   is_taken_back: Bool = false,  // An entry is never changed, so this comes from the later ones.
 }
 

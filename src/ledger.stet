@@ -12,8 +12,8 @@ import ./counting
 import ./entry { Charge, Entry, Reason }
 import ./forecast { Forecast }
 import ./project { Project }
+import ./rewinding
 import ./state { State }
-import ./undoing
 
 // What was done to which task, and why.
 pub data Cause { task: Task, change: Change, reason: Reason? }
@@ -53,7 +53,7 @@ pub fn record(edit db: State, tx: Tx, viewer: Viewer, changed: Project, cause: C
     reason: cause.reason
       else fail calls.invalid("This goes in the ledger, so say why.", field: "reason"),
     moved,
-    replaced: undoing.replaced_by(cause.change, viewer.project.tasks, changed.tasks),
+    replaced: rewinding.replaced_by(cause.change, viewer.project.tasks, changed.tasks),
   }
 
   proof causes.explained_entry_is_true(written, cause.task, viewer.project, balanced)

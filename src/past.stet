@@ -5,7 +5,7 @@ import ../share/plan { Task }
 import ../share/schedule
 import ./entry { Entry }
 import ./project { Project }
-import ./undoing
+import ./rewinding
 
 pub type Past {
   tasks: List<Task>,
@@ -16,8 +16,8 @@ pub type Past {
 
 pub fn Past.new(saved: Project) -> Past { Past { tasks: saved.tasks, calendar: saved.calendar } }
 
-pub fn Past.undo(edit self, written: Entry) {
-  undoing.undo(edit @tasks, written)
+pub fn Past.rewind(edit self, written: Entry) {
+  rewinding.rewind(edit @tasks, written)
   @known_length = none
   if written.change is not :revised(_, _) | :took_back(_, _, _) | :redated(_, _) { @links = none }
 }

@@ -2,7 +2,7 @@ import ../share/change { Change }
 import ../share/teammate { Teammate }
 import ./cast
 
-test "a relink or a drop that's undone is measured in the order that the plan then had" {
+test "a relink or a drop that's rewound is measured in the order that the plan then had" {
   author = Teammate { id: 0, name: "Ann", address: "ann@example.com", role: :manager }
   dig = Task { id: 1, title: "Dig", owner: 0, days: 4 }
   pour = Task { id: 2, title: "Pour", owner: 0, days: 3 }
@@ -13,7 +13,7 @@ test "a relink or a drop that's undone is measured in the order that the plan th
 
   var past = Past { tasks: now, calendar: cast.settings("Atlas").calendar }
   expect past.length() == if is_drop { 3 } else { 4 }
-  past.undo(Entry {
+  past.rewind(Entry {
     at: Moment.epoch(),
     author,
     task_id: if is_drop { dig.id } else { pour.id },
@@ -22,7 +22,7 @@ test "a relink or a drop that's undone is measured in the order that the plan th
     change,
     reason: "Rain",
     moved: 0,
-    replaced: undoing.replaced_by(change, was, now),
+    replaced: rewinding.replaced_by(change, was, now),
   })
 
   expect past.length() == 7

@@ -118,7 +118,7 @@ fn check_cost(saved: Project, tasks: [Task], added: Task) {
 
   moved = schedule.length(tasks, saved.calendar) - saved.length()
   if moved > most_days(saved, added) {
-    cost = wording.counted_days(moved, saved.calendar.workweek)
+    cost = wording.project_days(moved, saved.calendar.workweek)
     takes = if added.not_before is none { "takes" } else { "takes and waits for its date" }
     fail calls.invalid(
       "That would cost the launch {cost}, which is more than this task {takes}, since it reorders old work. Change the prerequisites of the tasks that it holds up first."

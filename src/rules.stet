@@ -111,15 +111,15 @@ pub State is saved_state.Stored {
     kept_authentic = tx.keeps_rule("an entry says who made the change, and when", is_authentic)
     proved require kept_authentic
 
-    is_undoing = ledger.all_changes(before.ledger, ((id, number), _, written) => {
+    may_take_back = ledger.all_changes(before.ledger, ((id, number), _, written) => {
       opened(written) is some(told) and before.allows_take_back(id, number, told)
     })
 
-    kept_undoing = tx.keeps_rule(
+    kept_take_back = tx.keeps_rule(
       "a take-back undoes its task's latest revision, once, in time, for its author or a manager",
-      is_undoing,
+      may_take_back,
     )
-    proved require kept_undoing
+    proved require kept_take_back
 
     is_recorded = projects.all_changes(before.projects, (id, was, now) => {
       not needs_entry(opened(was), opened(now))
@@ -135,7 +135,7 @@ pub State is saved_state.Stored {
       leads_back(opened(written), before.project(id), after.project(id))
     })
 
-    tx.guard_rule("undoing an entry gives the schedule as it was", is_reversible)
+    tx.guard_rule("rewinding an entry gives the schedule as it was", is_reversible)
 
     // These rest on valid.stet. Only the tests that break a rule on purpose skip their proofs.
     if not tx.skips_proof {

@@ -15,8 +15,8 @@ import ../share/teammate { Name }
 import ./causes
 import ./entry { Entry }
 import ./project { Project, Promise }
+import ./rewinding
 import ./roles { Role }
-import ./undoing
 
 pub data ProjectIndexes { address: store.Index<Text> }
 

@@ -442,7 +442,7 @@ test "a take-back is of its task's latest entry, which is a revision, so none is
   expect objection_to_take_back(before, number: each(1, 3)).contains(take_back_rule)
 }
 
-test "undoing an entry gives the schedule as it was" {
+test "rewinding an entry gives the schedule as it was" {
   (gained, is_kept) = (each([build], [docs]), each(true, false))
   found = objection("ann", db => {
     db.edit_project(it => { it.tasks[1].prerequisites = [build] })
@@ -454,7 +454,7 @@ test "undoing an entry gives the schedule as it was" {
   expect if is_kept and gained == [build] {
     found == ""
   } else {
-    found.contains("undoing an entry")
+    found.contains("rewinding an entry")
   }
 }
 

@@ -22,12 +22,12 @@ pub view Impact(shown: Forecast, proposed: List<Task>?, task_id: Int, taken_back
       length = schedule.length(tasks, shown.calendar)
       moved = length - schedule.length(tasks_of(shown), shown.calendar)
       launch = locale.date(shown.calendar.end_date(length))
-      days = wording.counted_days(moved.abs(), shown.calendar.workweek)
+      days = wording.project_days(moved.abs(), shown.calendar.workweek)
       if tasks.find_where(task => task.id == task_id) is some(at) {
         end = schedule.end_days(tasks, shown.calendar)[at]
         span = Span { start: end - tasks[at].days, end }
         <p>
-          "Its dates would be {dates(span, shown.calendar)}, which is {wording.counted_days(tasks[at].days, shown.calendar.workweek)}."
+          "Its dates would be {dates(span, shown.calendar)}, which is {wording.project_days(tasks[at].days, shown.calendar.workweek)}."
         </p>
       }
       if shown.promised is none {

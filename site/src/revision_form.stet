@@ -146,6 +146,6 @@ pub fn with_length(shown: Forecast, task_id: Int, length: Int?) -> List<Task>? {
 fn outcome(moved: Int, shown: Forecast) -> Text {
   if shown.promised is none { return "The draft has been updated." }
   if moved == 0 { return "Recorded. The launch didn't move." }
-  days = wording.counted_days(moved.abs(), shown.calendar.workweek)
+  days = wording.project_days(moved.abs(), shown.calendar.workweek)
   if moved > 0 { "Recorded. It cost the launch {days}." } else { "Recorded. It won back {days}." }
 }

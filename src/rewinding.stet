@@ -1,9 +1,10 @@
-// Working out from an entry what the plan was before it. Nothing here changes the saved plan.
+// Rewinding an entry, which is working out what the plan was before it. Unlike a take-back, this
+// saves nothing.
 import ../share/change { Change }
 import ../share/plan { Task }
 import ./entry { Entry, Relink, Replaced }
 
-// What an entry has to save besides its change, so that `undo` can work from it.
+// What an entry has to save besides its change, so that `rewind` can work from it.
 pub fn replaced_by(change: Change, was: [Task], now: [Task]) -> Replaced? {
   claim (result is not none) == (change is :relinked(_, _) | :dropped(_))
 
@@ -27,7 +28,7 @@ pub fn replaced_by(change: Change, was: [Task], now: [Task]) -> Replaced? {
 
 // Puts back just the lengths, dates and prerequisites that this entry changed. That may leave the
 // tasks out of order.
-pub fn undo(edit tasks: List<Task>, written: Entry) {
+pub fn rewind(edit tasks: List<Task>, written: Entry) {
   match written.change {
     :revised(days, _) | :took_back(_, days, _) => for edit task in tasks {
       if task.id == written.task_id { task.days = days }
