@@ -32,12 +32,9 @@ pub fn is_same_schedule(was: [Task], now: [Task]) -> Bool {
 // to wait for one that was added, or to close the chain around one that was dropped.
 fn is_whole_change(change: Change, task_id: Int, was: [Task], now: [Task]) -> Bool {
   match (change, with_id(was, task_id), with_id(now, task_id)) {
-    (:added(days), none, some(later)) =>
-      has_figures(later, days, none) and only_holds_up([], task_id, was, now)
-    (:inserted(days, held_up), none, some(later)) =>
-      has_figures(later, days, none) and only_holds_up(held_up, task_id, was, now)
-    (:added_with_date(days, held_up, date), none, some(later)) =>
-      has_figures(later, days, date) and only_holds_up(held_up, task_id, was, now)
+    (_, none, some(later)) => change.addition() is some(addition)
+      and has_figures(later, addition.days, addition.not_before)
+      and only_holds_up(addition.held_up, task_id, was, now)
     (:dropped(days), some(earlier), none) =>
       days == earlier.days and closes_chain(earlier, was, now)
     (:revised(from, to) | :took_back(_, from, to), some(earlier), some(later)) => {

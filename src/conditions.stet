@@ -98,10 +98,13 @@ fn is_in_proportion(written: Entry?, was: Project?, now: Project?) -> Bool {
   (some(earlier), some(later)) = (was, now) else return false
   match change {
     :revised(from, to) | :took_back(_, from, to) => min(0, to - from) <= moved <= max(0, to - from)
-    :added(days) | :inserted(days, _) => 0 <= moved <= days
-    :added_with_date(days, _, _) => 0 <= moved <= days + causes.days_waited(task_id, earlier, later)
     :dropped(days) => 0 <= -moved <= days + causes.days_waited(task_id, earlier, later)
     :relinked(_, _) | :redated(_, _) => true
+    else => {
+      Addition { days, not_before, .. } = change.addition() else return false
+      waited = if not_before is none { 0 } else { causes.days_waited(task_id, earlier, later) }
+      0 <= moved <= days + waited
+    }
   }
 }
 

@@ -3,7 +3,7 @@
 import calls { Edit, Seen }
 import server/backend { Tx, User }
 import ../share/calendar { StartDate }
-import ../share/change { Change }
+import ../share/change { Addition, Change }
 import ../share/plan { Days, Task, max_tasks }
 import ../share/schedule
 import ../share/teammate { Name }
@@ -130,8 +130,7 @@ fn addition(tasks: [Task], added: Task) -> Change {
   claim causes.describes_adding(result, tasks, added)
 
   held_up = tasks.filter(task => task.waits_for(added)).map(task => Text(task.title))
-  if added.not_before is some(date) { return :added_with_date(added.days, held_up, date) }
-  if held_up.is_empty() { :added(added.days) } else { :inserted(added.days, held_up) }
+  Addition { days: added.days, held_up, not_before: added.not_before }.as_change()
 }
 
 export mutation update(

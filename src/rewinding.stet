@@ -36,12 +36,13 @@ pub fn rewind(edit tasks: List<Task>, written: Entry) {
     :redated(date, _) => for edit task in tasks {
       if task.id == written.task_id { task.not_before = date }
     }
-    :added(_) | :inserted(_, _) | :added_with_date(_, _, _) => {
-      tasks.retain(task => task.id != written.task_id)
-      for edit task in tasks { task.prerequisites.retain(id => id != written.task_id) }
-    }
     :relinked(_, _) | :dropped(_) => {
       if written.replaced is some(replaced) { restore(edit tasks, replaced) }
+    }
+    else => {
+      if written.change.addition() is none { panic("every other change is an addition") }
+      tasks.retain(task => task.id != written.task_id)
+      for edit task in tasks { task.prerequisites.retain(id => id != written.task_id) }
     }
   }
 }

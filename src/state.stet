@@ -9,6 +9,7 @@ import server/members
 import server/private_rows { Private }
 import server/saved_state
 import server/store
+import ../share/change { Addition }
 import ../share/plan { Task }
 import ../share/schedule
 import ../share/teammate { Name }

@@ -21,14 +21,9 @@ pub spec fn tells_truth(written: Entry, was: Project, now: Project) -> Bool {
 pub spec fn describes_adding(change: Change, tasks: [Task], added: Task) -> Bool {
   opaque
 
-  match change {
-    :added(days) => has_figures(added, days, none) and lists_waiting([], tasks, added.id)
-    :inserted(days, held_up) =>
-      has_figures(added, days, none) and lists_waiting(held_up, tasks, added.id)
-    :added_with_date(days, held_up, date) =>
-      has_figures(added, days, date) and lists_waiting(held_up, tasks, added.id)
-    else => false
-  }
+  change.addition() is some(addition)
+    and has_figures(added, addition.days, addition.not_before)
+    and lists_waiting(addition.held_up, tasks, added.id)
 }
 
 pub spec fn describes_relinking(change: Change, tasks: [Task], was: Task, now: Task) -> Bool {
