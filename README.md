@@ -87,7 +87,7 @@ One scene draws a plan and then a history of additions that may hold up other ta
 
 ## Reading the code
 - share/ has the plan, the schedule, the calendar and what overdue work would mean, as plain functions that both sides use.
-- src/ is the server. Start with project.stet and rules.stet, then access.stet, and `record` in ledger.stet. planning.stet adds, edits and drops tasks, revisions.stet revises and finishes them, take_backs.stet undoes a revision, and causes.stet judges whether an entry is true. counting.stet leaves what was taken back out of the summary, by walking a plan (past.stet) back through the entries (rewinding.stet). The tests share the project in cast.tests.
+- src/ is the server. Start with project.stet and rules.stet, then access.stet, and recording.stet. planning.stet adds, edits and drops tasks, revisions.stet revises and finishes them, take_backs.stet undoes a revision, and causes.stet judges whether an entry is true. counting.stet leaves what was taken back out of the summary, by walking a plan (past.stet) back through the entries (rewinding.stet). The tests share the project in cast.tests.
 - share/proofs/ and src/proofs/ have lemmas, which a reader can skip.
 - site/ is the page, which starts in site/src/app.stet.
 

@@ -11,9 +11,9 @@ import ../share/wording
 import ./access
 import ./causes
 import ./entry { Reason }
-import ./ledger { Cause }
 import ./names
 import ./project { Project }
+import ./recording { Cause }
 import ./state { State }
 
 pub data TaskDetails {
@@ -45,7 +45,7 @@ export mutation add(
   }
 
   (changed, cause) = with_task(viewer.project, details, plan.tidy(holds_up), reason)
-  _ = ledger.record(edit db, tx, viewer, changed, cause)
+  _ = recording.record(edit db, tx, viewer, changed, cause)
   cause.task.id
 }
 
@@ -154,10 +154,10 @@ export mutation update(
 
   if task.prerequisites != saved.prerequisites {
     (changed, change) = relinked(viewer.project, at, task)
-    _ = ledger.record(edit db, tx, viewer, changed, Cause { task, change, reason })
+    _ = recording.record(edit db, tx, viewer, changed, Cause { task, change, reason })
   } else if task.not_before != saved.not_before {
     (changed, change) = redated(viewer.project, at, task)
-    _ = ledger.record(edit db, tx, viewer, changed, Cause { task, change, reason })
+    _ = recording.record(edit db, tx, viewer, changed, Cause { task, change, reason })
   } else {
     var changed = copy viewer.project
     changed.tasks[at] = task
@@ -259,7 +259,7 @@ export mutation drop(
   }
 
   changed = without_task(saved, at)
-  _ = ledger.record(edit db, tx, viewer, changed, Cause {
+  _ = recording.record(edit db, tx, viewer, changed, Cause {
     task,
     change: :dropped(task.days),
     reason,

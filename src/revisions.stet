@@ -10,8 +10,8 @@ import ../share/wording
 import ./access { Viewer }
 import ./causes
 import ./entry { Reason }
-import ./ledger { Cause }
 import ./project { Project }
+import ./recording { Cause }
 import ./state { State }
 
 // A revision is only out of date if its own task's length has changed, so owners can report at
@@ -168,7 +168,7 @@ fn record_length(
 
   task = viewer.project.tasks[at]
   changed = with_length(viewer.project, at, days, finishes)
-  ledger.record(edit db, tx, viewer, changed, Cause {
+  recording.record(edit db, tx, viewer, changed, Cause {
     task,
     change: :revised(task.days, days),
     reason,

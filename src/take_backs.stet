@@ -1,10 +1,10 @@
 // Taking back a mistyped revision. The revision stays in the ledger, and this adds an entry too.
 import calls
 import server/backend { Tx, User }
-import ../share/plan { Days }
 import ./access { Viewer }
 import ./entry { Reason }
-import ./ledger { Cause, EntryNumber }
+import ./ledger { EntryNumber }
+import ./recording { Cause }
 import ./revisions
 import ./state { State }
 
@@ -34,7 +34,7 @@ export mutation take_back(
   }
 
   changed = revisions.with_length(viewer.project, at, days, finishes: false)
-  ledger.record(edit db, tx, viewer, changed, Cause {
+  recording.record(edit db, tx, viewer, changed, Cause {
     task,
     change: :took_back(number, task.days, days),
     reason,

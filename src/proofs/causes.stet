@@ -1,7 +1,7 @@
 // The terms and lemmas with which a mutation proves that its entry is true.
 part of causes
 
-// What `ledger.record` has each of its callers prove.
+// What `recording.record` has each of its callers prove.
 pub spec fn explains(change: Change, task: Task, was: [Task], now: [Task]) -> Bool {
   opaque
 
