@@ -8,7 +8,8 @@ import ../share/teammate { TeamRole, Teammate }
 import ./account { joined }
 import ./entry { Reason }
 import ./forecast
-import ./ledger { Line }
+import ./ledger
+import ./line { Line }
 import ./planning { TaskDetails }
 import ./project { Project }
 import ./projects { Contents, Proposal, Settings }

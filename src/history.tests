@@ -7,7 +7,8 @@ import ../share/plan { Task }
 import ./account { signed_in }
 import ./cast { Cast }
 import ./forecast { Forecast, Span }
-import ./ledger { Line }
+import ./ledger
+import ./line { Line }
 import ./main { play }
 import ./model { Model, Person }
 import ./overview

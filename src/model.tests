@@ -3,7 +3,7 @@
 import time { Date }
 import ../share/change { Change }
 import ../share/plan { Task }
-import ./ledger { Line }
+import ./line { Line }
 import ./overview { TaskTotal }
 
 // In the order of their ids on the team.

@@ -6,7 +6,8 @@ import ./access
 import ./counting { without_take_backs }
 import ./entry { Charge }
 import ./forecast { Forecast }
-import ./ledger { Line }
+import ./ledger
+import ./line { Line }
 import ./state { State }
 
 pub data TaskTotal {
@@ -62,8 +63,8 @@ export query get(user: User, db: State, id: Text) -> Overview {
     forecast: Forecast(viewer),
     promised_at: viewer.project.promise?.made_at,
     totals: totals_by_task(counted, viewer.project.tasks, number => viewer.entry(db, number).title),
-    latest: ledger.read_lines(db, viewer, last_few(charges, 5)),
-    latest_moves: ledger.read_lines(db, viewer, last_few(moves, 10)),
+    latest: line.read_all(db, viewer, last_few(charges, 5)),
+    latest_moves: line.read_all(db, viewer, last_few(moves, 10)),
   }
 }
 

@@ -1,6 +1,7 @@
 // A proof that a stranger who asks about a project is told just what they would be if it didn't
 // exist. Nothing calls this. Their list of projects, and their writes, are left to access.tests.
 import server/backend { User }
+import ./excerpt { EntryNumber }
 import ./forecast
 import ./ledger
 import ./overview
@@ -28,7 +29,7 @@ pub fn hides_project(
   user: User,
   id: Text,
   task_id: Int?,
-  through: ledger.EntryNumber?,
+  through: EntryNumber?,
 ) -> ProofOnly<Bool> fails nothing {
   claim result
 

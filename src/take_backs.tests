@@ -8,6 +8,7 @@ import ./main { play }
 import ./forecast
 import ./screens { column }
 import ./team
+import ./ledger
 
 with scenarios
 

@@ -1,7 +1,7 @@
 // The ledger's entries, as the screens show them.
 import locale
 import ../../share/wording
-import ../../src/ledger { Line }
+import ../../src/line { Line }
 
 // The look's class for days lost or won back.
 pub fn tone(days: Int) -> Literal {

@@ -7,7 +7,9 @@ import locale
 import time { Date }
 import extra/data_table { DataTable }
 import ../../share/wording
-import ../../src/ledger { EntryNumber, Excerpt, Line }
+import ../../src/excerpt { EntryNumber, Excerpt }
+import ../../src/ledger
+import ../../src/line { Line }
 import ../../src/projects
 import ./entries { Move, byline, what_changed }
 import ./project_frame { ProjectFrame, ScreenHeader }

@@ -2,7 +2,7 @@
 import widgets/toasts
 import ../../share/wording
 import ../../src/forecast { Forecast }
-import ../../src/ledger { Line }
+import ../../src/line { Line }
 import ../../src/take_backs
 import ./impact { Impact, ReasonField }
 import ./layout { FormDialog }

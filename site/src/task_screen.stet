@@ -3,8 +3,10 @@ import time { Date }
 import ../../share/calendar
 import ../../share/plan { Task }
 import ../../share/wording
+import ../../src/excerpt { Excerpt }
 import ../../src/forecast { Forecast, ScheduledTask }
-import ../../src/ledger { Excerpt, Line }
+import ../../src/ledger
+import ../../src/line { Line }
 import ../../src/projects
 import ../../src/team
 import ./entries { EntryList, tone }

@@ -2,7 +2,7 @@
 import locale
 import time { Date }
 import ../../share/wording
-import ../../src/ledger { Line }
+import ../../src/line { Line }
 import ./drawing { percent }
 import ./today
 
