@@ -28,7 +28,6 @@ main > form.card { max-width: 32rem }
 .sign-in-again[open] { display: grid; gap: 1rem }
 .sign-in-again > .row { order: -1 }
 .sign-in-again::backdrop { background: var(--background) }
-fieldset[name=code] { display: contents }
 
 /* Forms */
 .field-pair { display: flex; gap: 1rem }

@@ -1,9 +1,7 @@
-// Joining, signing in, and a user's own account.
+// Signing in, and a user's own account. An account comes from an invitation (people.stet).
 import calls
 import server/backend { Password, Session, User }
-import ../share/joining { anyone_may_join }
 import ../share/teammate
-import ./account_mail
 import ./roles { Role }
 import ./state { database, State }
 
@@ -16,11 +14,10 @@ export query my_name(user: User, db: State) -> Text { name_of(db, user.id) }
 export query is_staff(user: User) -> Bool { user.role >= Role.staff.rank() }
 export query is_admin(user: User) -> Bool { user.role >= Role.admin.rank() }
 
-// The page calls this twice: the first call mails a code, and the second brings it. Without that, a
-// stranger could take someone's address, and with it their place on every team. The function
-// that's passed last runs in the transaction that adds the user.
+// Joining is by invitation only, and the page never calls this. It stays so that a direct call is
+// told why, and the claims say that it makes no account and mails no code.
 export mutation join(
-  edit session: Session,
+  edit _session: Session,
   name: UserName,
   email: Text,
   password: Password,
@@ -28,15 +25,11 @@ export mutation join(
 ) by anyone {
   safe to repeat
 
-  // Joining is by invitation only, so this makes no account and mails no code.
   claim fails
   claim backend.sign_up_with_code never called
 
-  if not anyone_may_join { fail calls.forbidden("You need an invitation to join.") }
-  account_mail.check_can_send()
-  backend.sign_up_with_code(edit session, email, password, code, database, (draft, user) => {
-    draft.state.add_account(user.id, name, user.name)
-  })
+  _ = (name, email, password, code)  // A caller sends these by name, so they keep their names.
+  fail calls.forbidden("You need an invitation to join.")
 }
 
 export mutation sign_in(edit session: Session, email: Text, password: Password) by anyone {

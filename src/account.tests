@@ -1,7 +1,7 @@
-// Scenes get their users from `joined`, `signed_in` and `join_by_form`, and from people.tests.
+// Scenes get their users from `joined` and `signed_in`, and from people.tests.
 import test_tabs { BrowserTab, css, open_tab }
 import server/scenarios {
-  Checkpoint, Reply, TestClient, anonymous, as_user, becomes_true, checkpoint, last_as_reply, wait,
+  Checkpoint, TestClient, anonymous, as_user, becomes_true, checkpoint, last_as_reply, wait,
 }
 import ./cast
 import ./main { play }
@@ -10,47 +10,20 @@ import ./reset
 
 // `Server.FILE.NAME(…)` makes the call that the page would. A client's `send` sends it and returns
 // the result, or fails as it would on the page. `post_call` returns the whole reply.
-pub fn joined(name: Str) -> TestClient {
-  if not anyone_may_join { return invited(name).0 }
-  since = checkpoint()
-  _ = post_join(name, none)
-  as_user(name).with_login(post_join(name, mailed_code(name, since)))
-}
+pub fn joined(name: Str) -> TestClient { invited(name).0 }
 
-fn post_join(name: Str, code: Text?) -> Reply {
-  anonymous().post_call(Server.account.join(name, "{name}@example.com", "a-password", code))
-}
-
-// Returns the code in the newest mail to them, which starts with that or with a link that ends in
-// it.
+// Returns the code that ends the link in the newest mail to them.
 pub fn mailed_code(name: Str, since: Checkpoint) -> Text {
-  // An invitation goes to the address as it was typed, and a code to join goes to its lower case.
-  to_them: Text = "MAIL {if anyone_may_join { name.lower_ascii() } else { Text(name) }}@example.com"
+  to_them: Text = "MAIL {name}@example.com"
   expect becomes_true(20s, () => not since.outgoing_calls(to_them).is_empty())
   line = copy last_as_reply(since.outgoing_calls(to_them)).body.lines()[0]
-  Text(line.cut('#').1 else line)
+  Text(line.cut('#').1 else panic("a mail starts with its link"))
 }
 
 // The settings in `play` add an admin, who is `signed_in("admin")`.
 pub fn signed_in(name: Str) -> TestClient {
   signing_in = Server.account.sign_in("{name}@example.com", "a-password")
   as_user(name).with_login(anonymous().post_call(signing_in))
-}
-
-pub fn join_by_form(tab: BrowserTab, name: Str) {
-  if not anyone_may_join {
-    _ = invited(name)
-    return sign_in_by_form(tab, name, "a-password")
-  }
-
-  tab.click("Create an account")
-  tab.type("Email", "{name}@example.com")
-  tab.type("Name", name)
-  tab.type("Password", "a-password")
-  since = checkpoint()
-  tab.click("Join")
-  tab.type("Code", mailed_code(name, since))
-  tab.click("Join")
 }
 
 pub fn sign_in_by_form(tab: BrowserTab, name: Str, password: Str) {
@@ -84,7 +57,8 @@ test "nobody joins without an invitation, even with a place on a team" with scen
 
     since = checkpoint()
     for code in [none, some("123456")] {
-      expect post_join("di", code).contains("You need an invitation to join.")
+      joining = Server.account.join("di", "di@example.com", "a-password", code)
+      expect anonymous().post_call(joining).contains("You need an invitation to join.")
     }
 
     anonymous().send(Server.reset.send_link("di@example.com"))

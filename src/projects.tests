@@ -1,6 +1,6 @@
 import test_tabs { css, open_tab }
 import server/scenarios { wait }
-import ./account { join_by_form, joined }
+import ./account { joined, sign_in_by_form }
 import ./cast { Cast }
 import ./forecast
 import ./home
@@ -10,8 +10,8 @@ with scenarios
 
 test "whoever starts a project manages it, and nobody else has it listed" with test_tabs {
   play(() => {
-    tab = open_tab("/")
-    join_by_form(tab, "Ann")
+    (_, tab) = (joined("Ann"), open_tab("/"))
+    sign_in_by_form(tab, "Ann", "a-password")
     expect tab.has_text(css(".empty"), "You aren't on any projects yet.")
     tab.click("New project")
     expect tab.value("Work starts on") == "2027-03-01"
