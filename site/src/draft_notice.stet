@@ -6,7 +6,7 @@ import widgets/dialog
 import widgets/toasts
 import ../../src/forecast { Forecast }
 import ../../src/projects { Proposal }
-import ./impact { tasks_of }
+import ./shown_plan { tasks_of }
 
 pub view DraftNotice(project_id: Str, shown: Forecast, may_manage: Bool) {
   live decision = calls.deciding_on(Proposal {

@@ -9,8 +9,8 @@ import ../../src/projects
 import ./chain { Chain }
 import ./draft_notice { DraftNotice }
 import ./entries { EntryList, tone }
-import ./impact { tasks_of }
 import ./project_frame { ProjectFrame, ScreenHeader }
+import ./shown_plan { tasks_of }
 import ./task_status
 import ./task_totals { TaskTotals }
 import ./today

@@ -100,6 +100,17 @@ pub view AddressField(label: Str, ...Field) {
   />
 }
 
+// For a form whose change goes in the ledger.
+pub view ReasonField() {
+  <div>
+    <label>
+      "Why"
+      <textarea name="reason" aria-label="Why" rows="2" required></textarea>
+      <small>"Everyone on the team can read this in the ledger, and it can't be edited."</small>
+    </label>
+  </div>
+}
+
 // Escape cancels it, but a click outside doesn't, since a stray one would lose what was typed.
 pub view FormDialog(label: Str, on.close, children: view()) {
   <dialog.AlertDialog role="dialog" aria-label={label} on.close={on.close()}>

@@ -9,9 +9,9 @@ import ../../src/forecast { Forecast, ScheduledTask }
 import ../../src/projects { Contents }
 import ../../src/team
 import ./draft_notice { DraftNotice }
-import ./impact { tasks_of }
 import ./project_forms { SettingsDialog }
 import ./project_frame { ProjectFrame, ScreenHeader }
+import ./shown_plan { tasks_of }
 import ./task_forms { NewTaskDialog }
 import ./task_status { TaskStatus }
 import ./timeline { Scale }

@@ -2,13 +2,14 @@
 import calls
 import time { Date }
 import widgets/toasts
-import ../../share/plan { Days, Task }
+import ../../share/plan { Task }
 import ../../share/schedule
 import ../../share/wording
 import ../../src/forecast { Forecast }
 import ../../src/revisions { Estimate }
-import ./impact { Impact, ReasonField, tasks_of }
-import ./layout { Field, FormDialog }
+import ./impact { Impact }
+import ./layout { Field, FormDialog, ReasonField }
+import ./shown_plan { tasks_of, with_length }
 import ./today
 
 pub view RevisionForm(project_id: Str, task: Task, shown: Forecast) {
@@ -134,12 +135,6 @@ view FinishDialog(project_id: Str, task: Task, shown: Forecast, on.close) {
 fn days_until(shown: Forecast, task_id: Int, last_day: Date?) -> Int? {
   at = try shown.tasks.find_where(row => row.task.id == task_id)
   schedule.days_to_end_on(tasks_of(shown), shown.calendar, at, try last_day)
-}
-
-pub fn with_length(shown: Forecast, task_id: Int, length: Int?) -> List<Task>? {
-  days = try Days.of(try length)
-  tasks_of(shown)
-    .map(task => Task { ..task, days: if task.id == task_id { days } else { task.days } })
 }
 
 // This gives the server's figure, which differs from the preview if someone else has just reported.

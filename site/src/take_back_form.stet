@@ -4,9 +4,9 @@ import ../../share/wording
 import ../../src/forecast { Forecast }
 import ../../src/line { Line }
 import ../../src/take_backs
-import ./impact { Impact, ReasonField }
-import ./layout { FormDialog }
-import ./revision_form { with_length }
+import ./impact { Preview }
+import ./layout { FormDialog, ReasonField }
+import ./shown_plan { with_length }
 
 // It goes when its time is up, even in a tab that's left open.
 pub view TakeBackButton(until: Moment, on.click) {
@@ -46,12 +46,15 @@ pub view TakeBackDialog(
         "Its length goes back from {mistyped} to {wording.days(restored)}. The ledger keeps the revision, marked as taken back."
       </p>
       if is_latest {
-        <Impact
+        <Preview
           shown={shown}
           proposed={with_length(shown, revision.task_id, restored)}
           task_id={revision.task_id}
-          taken_back={revision.moved}
-        />
+        >
+          view entry(launch, moved) {
+            <Refund launch={launch} moved={moved} charged={revision.moved}/>
+          }
+        </Preview>
       } else {
         <p class="alert warning">"This task has a newer entry now, so it's too late."</p>
       }
@@ -62,4 +65,15 @@ pub view TakeBackDialog(
       </footer>
     </form>
   </FormDialog>
+}
+
+// A take-back isn't a slip or a recovery, so this speaks of days only if they wouldn't cancel those
+// that the revision was `charged`.
+view Refund(launch: Str, moved: Int, charged: Int) {
+  <p class="alert">"The launch would {if moved == 0 { "stay on" } else { "move to" }} {launch}."</p>
+  if charged + moved != 0 {
+    <p class="alert warning">
+      "The ledger has {wording.signed_days(charged)} for this revision. Other tasks have changed since, so taking it back would record {wording.signed_days(moved)}."
+    </p>
+  }
 }

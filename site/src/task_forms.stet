@@ -8,8 +8,9 @@ import ../../share/plan { Task }
 import ../../src/forecast { Forecast }
 import ../../src/planning { TaskDetails }
 import ../../src/team { Member }
-import ./impact { Impact, ReasonField, is_locked, tasks_of }
-import ./layout { FormDialog }
+import ./impact { Impact }
+import ./layout { FormDialog, ReasonField }
+import ./shown_plan { is_locked, tasks_of }
 import ./task_fields { NotBefore, Prerequisites, TaskFields, TaskPicker }
 import ./today
 

@@ -10,9 +10,9 @@ import ../../src/line { Line }
 import ../../src/projects
 import ../../src/team
 import ./entries { EntryList, tone }
-import ./impact { is_locked }
 import ./project_frame { ProjectFrame, ScreenHeader }
 import ./revision_form { FinishButton, RevisionForm }
+import ./shown_plan { is_locked }
 import ./take_back_form { TakeBackButton, TakeBackDialog }
 import ./task_forms { DropButton, EditButton }
 import ./task_status { TaskStatus, dates }
