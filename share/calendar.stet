@@ -37,7 +37,9 @@ pub fn Calendar.days_through(self, date: Date) -> Int {
 pub fn has_passed(date: Date, now: Moment) -> Bool { date < time.date(now - 12h) }
 
 // It's in the future until it has begun in the first time zone, 14 hours ahead of UTC.
-pub fn is_in_future(date: Date, now: Moment) -> Bool { date > time.date(now + 14h) }
+pub fn is_in_future(date: Date, now: Moment) -> Bool { now < first_begins(date) }
+
+pub fn first_begins(date: Date) -> Moment { date.start_of_day() - 14h }
 
 // The day number of the Monday that weeks are counted from.
 const first_monday = 4

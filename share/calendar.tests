@@ -39,3 +39,9 @@ test "a date is in the future until 10:00 UTC on the day before it" {
   ten = march(4).start_of_day() + 10h
   expect is_in_future(march(5), ten - 1ms) and not is_in_future(march(5), ten)
 }
+
+test "the first date that a caller can send isn't in the future, and the last one is" {
+  now = march(1).start_of_day()
+  expect not is_in_future(Date { year: 0, month: 1, day: 1 }, now)
+  expect is_in_future(Date { year: 9999, month: 12, day: 31 }, now)
+}

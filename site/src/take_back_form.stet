@@ -1,4 +1,4 @@
-// The button and the form that take back a mistyped revision.
+// The form that takes back a mistyped revision.
 import widgets/toasts
 import ../../share/wording
 import ../../src/forecast { Forecast }
@@ -7,22 +7,6 @@ import ../../src/take_backs
 import ./impact { Preview }
 import ./layout { FormDialog, ReasonField }
 import ./shown_plan { with_length }
-
-// It goes when its time is up, even in a tab that's left open.
-pub view TakeBackButton(until: Moment, on.click) {
-  var now = Clock.now()
-
-  task follow_clock {
-    while @now < until {
-      await sleep(min(1m, until - @now))
-      @now = Clock.now()
-    }
-  }
-
-  if @now < until {
-    <button class="small" on.click={on.click()}>"Take back"</button>
-  }
-}
 
 pub view TakeBackDialog(
   project_id: Str,

@@ -1,5 +1,4 @@
 // One task: its dates, its history, and the form that revises it.
-import time { Date }
 import ../../share/calendar
 import ../../share/plan { Task }
 import ../../share/wording
@@ -13,10 +12,11 @@ import ./entries { EntryList, tone }
 import ./project_frame { ProjectFrame, ScreenHeader }
 import ./revision_form { FinishButton, RevisionForm }
 import ./shown_plan { is_locked }
-import ./take_back_form { TakeBackButton, TakeBackDialog }
+import ./take_back_form { TakeBackDialog }
 import ./task_forms { DropButton, EditButton }
 import ./task_status { TaskStatus, dates }
 import ./today
+import ./until { Until }
 
 view TaskScreen(id: Text, task_id: Int) at "/projects/{id}/plan/{task_id}" in ProjectFrame {
   live heading = await Server.projects.heading(id)
@@ -65,26 +65,14 @@ view Warning(row: ScheduledTask, shown: Forecast) {
       "This should have ended by now. It needs a new length, or to be marked finished."
     </p>
   } else if row.task.is_finished {
-    last_day = shown.calendar.end_date(row.span.end)
-    <EarlyFinish key={last_day} last_day={last_day}/>
-  }
-}
-
-// Its owner's date may be ahead of the reader's, so this goes by the rule that accepted the finish.
-view EarlyFinish(last_day: Date) {
-  var now = Clock.now()
-
-  task follow_clock {
-    while calendar.is_in_future(last_day, @now) {
-      await sleep(1m)
-      @now = Clock.now()
-    }
-  }
-
-  if calendar.is_in_future(last_day, @now) {
-    <p class="alert">
-      "This finished ahead of its dates. The forecast won't count that until it's reopened, and finished on its real last day."
-    </p>
+    // Its owner's date may be ahead of the reader's, so this goes by the rule that accepts a
+    // finish.
+    begins = calendar.first_begins(shown.calendar.end_date(row.span.end))
+    <Until key={begins} deadline={begins}>
+      <p class="alert">
+        "This finished ahead of its dates. The forecast won't count that until it's reopened, and finished on its real last day."
+      </p>
+    </Until>
   }
 }
 
@@ -140,8 +128,10 @@ view History(project_id: Str, history: Excerpt, shown: Forecast) {
       <p class="muted">"Nothing has been recorded against this task."</p>
     }
     <EntryList lines={history.lines} has_titles={false}>
-      if history.take_back_until is some(until) {
-        <TakeBackButton until={until} on.click={@taking_back = history.lines.last()}/>
+      if history.take_back_until is some(deadline) {
+        <Until key={deadline} deadline={deadline}>
+          <button class="small" on.click={@taking_back = history.lines.last()}>"Take back"</button>
+        </Until>
       }
     </EntryList>
     if @taking_back is some(revision) {
