@@ -1,11 +1,14 @@
 // The form that takes back a mistyped revision.
+import locale
+import time { Date }
 import widgets/toasts
 import ../../share/wording
 import ../../src/forecast { Forecast }
 import ../../src/line { Line }
 import ../../src/take_backs
-import ./impact { Preview }
+import ./impact { NewDates }
 import ./layout { FormDialog, ReasonField }
+import ./preview
 import ./shown_plan { with_length }
 
 pub view TakeBackDialog(
@@ -30,15 +33,15 @@ pub view TakeBackDialog(
         "Its length goes back from {mistyped} to {wording.days(restored)}. The ledger keeps the revision, marked as taken back."
       </p>
       if is_latest {
-        <Preview
-          shown={shown}
-          proposed={with_length(shown, revision.task_id, restored)}
-          task_id={revision.task_id}
-        >
-          view entry(launch, moved) {
-            <Refund launch={launch} moved={moved} charged={revision.moved}/>
+        proposed = with_length(shown, revision.task_id, restored)
+        <div class="impact" role="status">
+          if preview.of(shown, proposed, revision.task_id) is some(foreseen) {
+            <NewDates foreseen={foreseen} calendar={shown.calendar}/>
+            if foreseen.outcome is :recorded(moved) {
+              <Refund launch={foreseen.launch} moved={moved} charged={revision.moved}/>
+            }
           }
-        </Preview>
+        </div>
       } else {
         <p class="alert warning">"This task has a newer entry now, so it's too late."</p>
       }
@@ -53,8 +56,10 @@ pub view TakeBackDialog(
 
 // A take-back isn't a slip or a recovery, so this speaks of days only if they wouldn't cancel those
 // that the revision was `charged`.
-view Refund(launch: Str, moved: Int, charged: Int) {
-  <p class="alert">"The launch would {if moved == 0 { "stay on" } else { "move to" }} {launch}."</p>
+view Refund(launch: Date, moved: Int, charged: Int) {
+  verb = if moved == 0 { "stay on" } else { "move to" }
+
+  <p class="alert">"The launch would {verb} {locale.date(launch)}."</p>
   if charged + moved != 0 {
     <p class="alert warning">
       "The ledger has {wording.signed_days(charged)} for this revision. Other tasks have changed since, so taking it back would record {wording.signed_days(moved)}."
