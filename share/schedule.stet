@@ -56,6 +56,25 @@ pub spec fn follows_on(tasks: [Task], ends: [Int], i: Int) -> Bool {
   }
 }
 
+// The first day that both a task's date and its prerequisites allow. `ends` has when the first few
+// of the `tasks` end, which have to include those prerequisites.
+pub fn start_day(task: Task, calendar: Calendar, tasks: [Task], ends: [Int]) -> Int {
+  require ends.size <= tasks.size
+  claim result >= first_day(task, calendar) and every j in 0..ends.size {
+    if task.waits_for(tasks[j]) { ends[j] <= result }
+  }
+
+  claim result == first_day(task, calendar)
+    or any j in 0..ends.size { task.waits_for(tasks[j]) and ends[j] == result }
+
+  var start = first_day(task, calendar)
+  for j, end in ends {
+    if task.waits_for(tasks[j]) { start = max(start, end) }
+  }
+
+  start
+}
+
 // How many days have gone by when each task ends.
 pub fn end_days(tasks: [Task], calendar: Calendar) -> List<Int> {
   claim result.size == tasks.size
@@ -69,14 +88,7 @@ pub fn end_days(tasks: [Task], calendar: Calendar) -> List<Int> {
   for i, task in tasks {
     invariant ends.size == i and every end in ends { 0 <= end <= max_first_day + i * max_days }
 
-    var start = first_day(task, calendar)
-    for j in 0..i {
-      invariant first_day(task, calendar) <= start <= max_first_day + i * max_days
-
-      if task.waits_for(tasks[j]) { start = max(start, ends[j]) }
-    }
-
-    ends.push(start + task.days)
+    ends.push(start_day(task, calendar, tasks, ends) + task.days)
   }
 
   ends

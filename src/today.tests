@@ -78,6 +78,19 @@ test "a form that's opened after a sleep also warns by that day" with test_tabs 
   })
 }
 
+test "a form that stays open past midnight warns by the new day" with test_tabs {
+  set_time_limit(2m)
+  play(() => {
+    atlas = cast.with_promise()
+    wait_until(:london, 1, 23h + 58m)
+    tab = atlas.ann.open_tab("/projects/{atlas.id}/plan")
+    tab.click("Add task")
+    expect tab.count(css("dialog .warning")) == 0
+    wait(11m)
+    expect tab.has_text(css("dialog .warning"), "Mar 1, which has passed")
+  })
+}
+
 test "a task that's finished in Auckland is just finished for readers who are a day behind"
     with test_tabs {
   set_time_limit(2m)

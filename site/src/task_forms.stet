@@ -4,7 +4,8 @@ import editing { Draft }
 import router
 import time { Date }
 import ../../share/calendar { StartDate }
-import ../../share/plan { Task }
+import ../../share/plan { Days, Task }
+import ../../share/schedule
 import ../../src/forecast { Forecast }
 import ../../src/planning { TaskDetails }
 import ../../src/team { Member }
@@ -24,6 +25,7 @@ pub view NewTaskDialog(project_id: Str, shown: Forecast, members: [Member], on.c
   })
 
   var holds_up = List<Int>()
+  live tasks = tasks_of(shown)
 
   <FormDialog label="Add a task" on.close={on.close()}>
     <form
@@ -41,22 +43,18 @@ pub view NewTaskDialog(project_id: Str, shown: Forecast, members: [Member], on.c
         workweek={shown.calendar.workweek}
         has_length={true}
       />
-      <Prerequisites
-        chosen={edit @draft.prerequisites}
-        tasks={tasks_of(shown)}
-        task_id={new_task_id}
-      />
+      <Prerequisites chosen={edit @draft.prerequisites} tasks={@tasks} task_id={new_task_id}/>
       <NotBefore date={edit @draft.not_before}/>
       <TaskPicker
         id="holds-up"
         label="Holds up"
         if_empty="Nothing, so no other task waits for it"
         chosen={@holds_up}
-        offered={tasks_of(shown).filter(task => not is_locked(task, shown))}
-        tasks={tasks_of(shown)}
+        offered={@tasks.filter(task => not is_locked(task, shown))}
+        tasks={@tasks}
         on.change={@holds_up = value}
       />
-      <StartWarning shown={shown} draft={@draft} opened_on={@opened_on}/>
+      <StartWarning shown={shown} tasks={@tasks} draft={@draft} opened_on={@opened_on}/>
       <Impact
         shown={shown}
         proposed={with_draft(shown, new_task_id, @draft, @holds_up)}
@@ -72,13 +70,13 @@ pub view NewTaskDialog(project_id: Str, shown: Forecast, members: [Member], on.c
 }
 
 // New work that's scheduled in the past would look cheaper than it is.
-view StartWarning(shown: Forecast, draft: Draft<TaskDetails>, opened_on: Date) {
-  prerequisites = draft.prerequisites.value() else []
-  earlier = shown.tasks.filter(row => prerequisites.has(row.task.id))
-  first_day = shown.calendar.day_of(draft.not_before.value() else shown.calendar.start)
-  start = shown.calendar.date_of(max(first_day, earlier.map(row => row.span.end).max() else 0))
+view StartWarning(shown: Forecast, tasks: [Task], draft: Draft<TaskDetails>, opened_on: Date) {
+  // Its length makes no difference to its start, so this warns before that's filled in.
+  drafted = stand_in(new_task_id, 1, draft.prerequisites.value() else [], draft.not_before.value())
+  ends = shown.tasks.map(row => row.span.end)
+  start = shown.calendar.date_of(schedule.start_day(drafted, shown.calendar, tasks, ends))
 
-  if start < opened_on or start < today.date {
+  if start < today.latest(opened_on) {
     <p class="alert warning">
       "It would start on {today.short_date(start)}, which has passed. Count its length from then, give it a later date, or have it start after a later task."
     </p>
@@ -179,8 +177,7 @@ pub view DropButton(project_id: Str, task: Task, shown: Forecast) {
   }
 }
 
-// The plan as it would be with the draft in it. Only its length, date and prerequisites matter
-// here, so the rest needn't be filled in.
+// The plan as it would be with the draft in it.
 fn with_draft(
   shown: Forecast,
   id: Int,
@@ -192,6 +189,11 @@ fn with_draft(
   if not holds_up.all(wanted => others.any(task => task.id == wanted)) { return none }
   not_before = draft.not_before.value()
   if not_before is none and not draft.not_before.text().is_empty() { return none }
-  drafted = Task { id, title: "Draft", owner: 0, days, prerequisites, not_before }
-  plan.with_added(others, drafted, holds_up)
+  plan.with_added(others, stand_in(id, days, prerequisites, not_before), holds_up)
+}
+
+// Only a task's length, date and prerequisites matter to a preview, so the rest of its form needn't
+// be filled in.
+fn stand_in(id: Int, days: Days, prerequisites: [Int], not_before: StartDate?) -> Task {
+  Task { id, title: "Draft", owner: 0, days, prerequisites, not_before }
 }
