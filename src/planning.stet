@@ -61,6 +61,14 @@ fn with_task(
     identical(result.0, Project { ..saved, tasks: result.0.tasks, last_id: saved.last_id + 1 })
   }
 
+  // The rules' proofs need to know which kind of entry it makes.
+  claim if succeeds {
+    result.1.change.takes_back() is none
+      and result.1.change.addition() is some(told)
+      and told.days == result.1.task.days
+      and told.not_before == result.1.task.not_before
+  }
+
   // In a draft too, where no entry is judged.
   claim if succeeds {
     plan.adds_only(saved.tasks, result.0.tasks, result.1.task, holds_up)
